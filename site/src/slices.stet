@@ -1,4 +1,5 @@
 // A slice is one flat layer of the block's cells.
+import json { Json }
 import ./block { Axis, Shape, Spot }
 
 // The three ways to cut the block: the axis that a plane's slices are stacked along, and the ones
@@ -9,10 +10,12 @@ pub table Plane | title: Str | through: Axis | across: Axis | down: Axis {
   side          | "Side"     | :x            | :y           | :z
 }
 
-pub data Slice { plane: Plane, index: Int }
+pub Plane is Json
+
+pub data Slice is Json { plane: Plane, index: Int }
 
 // A cell's place in the picture of a slice.
-pub data Point { column: Int, row: Int }
+pub data Point is Json { column: Int, row: Int }
 
 pub fn Plane.columns(self, shape: Shape) -> Int { shape.side(@across) }
 pub fn Plane.rows(self, shape: Shape) -> Int { shape.side(@down) }
