@@ -74,3 +74,18 @@ pub fn Spot.moved_to(self, axis: Axis, position: Int) -> Spot {
     :z => Spot { ..self, z: position }
   }
 }
+
+// These two say that `beside` finds the cells that touch a cell, and no others.
+pub proof fn beside_touches(shape: Shape, cell: Size, direction: Direction) {
+  require cell < shape.cell_count()
+  claim if shape.beside(shape.spot_of(cell), direction) is some(other) {
+    touches(shape, cell, other)
+  }
+}
+
+pub proof fn touching_is_beside(shape: Shape, cell: Size, other: Size) {
+  require touches(shape, cell, other)
+  claim any at in 0..6 {
+    shape.beside(shape.spot_of(cell), Direction.all[at]) == other
+  }
+}
