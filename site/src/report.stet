@@ -1,0 +1,119 @@
+// What the labels add up to: each one's volume, the separate pieces of each bone, and the places
+// where two bones touch. A cell is a cubic millimeter, so counts are volumes and areas too.
+import ./block { Direction, Shape, Spot }
+import ./labels { Label }
+
+// How many cells have each label. The unlabeled ones are counted like any others.
+pub type Tally { pub readonly block_size: Size, counts: [Size; 7] }
+  claim @counts[0] + @counts[1] + @counts[2] + @counts[3] + @counts[4] + @counts[5] + @counts[6]
+    == @block_size
+
+pub fn Tally.of(labels: [Label]) -> Tally {
+  claim result.block_size == labels.size
+  claim every label: Label { result.count(label) == labels.count(other => other == label) }
+
+  var counts = [Size(0); 7]
+  for label in labels { counts[Int(label)] += 1 }
+  Tally { block_size: labels.size, counts }
+}
+
+pub fn Tally.count(self, label: Label) -> Size { @counts[Int(label)] }
+
+pub fn Tally.bone_count(self) -> Size {
+  claim result + @count(:rock) + @count(:unlabeled) == @block_size
+
+  @count(:bone_1) + @count(:bone_2) + @count(:bone_3) + @count(:bone_4) + @count(:bone_5)
+}
+
+// A piece of a bone that doesn't touch the rest of it. `heart` is one of its own cells.
+pub data Fragment { bone: Label, volume: Size, heart: Spot }
+
+// `area` is how many faces the two bones share.
+pub data Contact { other: Label, area: Size }
+
+pub data BoneReport {
+  key bone: Label,
+  volume: Size,
+  fragments: List<Fragment>,
+  contacts: List<Contact>,
+}
+
+pub data Report { tally: Tally, bones: List<BoneReport> }
+
+pub fn Report.of(shape: Shape, cells: [Label]) -> Report {
+  require cells.size == shape.cell_count()
+  claim result.tally.block_size == shape.cell_count()
+  claim every label: Label {
+    result.tally.count(label) == cells.count(other => other == label)
+  }
+
+  claim every row in result.bones { row.volume == result.tally.count(row.bone) }
+
+  tally = Tally.of(cells)
+  fragments = find_fragments(shape, cells)
+  bones = labels.bones.map(bone => BoneReport {
+    bone,
+    volume: tally.count(bone),
+    fragments: fragments.filter(fragment => fragment.bone == bone),
+    contacts: find_contacts(shape, cells, bone),
+  })
+
+  Report { tally, bones }
+}
+
+// The fragments of every bone, largest first.
+fn find_fragments(shape: Shape, cells: [Label]) -> List<Fragment> {
+  var fragments = List<Fragment>(), is_found = List.filled(cells.size, false)
+  for cell, bone in cells {
+    if not bone.is_bone() or is_found[cell] { continue }
+    members = flood(shape, cells, cell, edit is_found)
+    fragments.push(Fragment { bone, volume: members.size, heart: heart_of(shape, members) })
+  }
+
+  fragments.sorted_by(fragment => -fragment.volume)
+}
+
+// Collects the cells that can be reached from `start` without leaving its label.
+fn flood(shape: Shape, cells: [Label], start: Size, edit is_found: [Bool]) -> List<Size> {
+  var members: List<Size> = [start], visited = 0
+  is_found[start] = true
+  while visited < members.size {
+    spot = shape.spot_of(members[visited])
+    visited += 1
+    for direction in Direction.all {
+      next = shape.beside(spot, direction) else continue
+      if is_found[next] or cells[next] != cells[start] { continue }
+      is_found[next] = true
+      members.push(next)
+    }
+  }
+
+  members
+}
+
+// The member that's nearest the middle. The middle itself may be outside a curved shape.
+pub fn heart_of(shape: Shape, members: [Size]) -> Spot {
+  require members.size > 0
+
+  spots = members.map(cell => shape.spot_of(cell))
+  x = spots.sum(spot => spot.x) / spots.size
+  y = spots.sum(spot => spot.y) / spots.size
+  z = spots.sum(spot => spot.z) / spots.size
+  spots.min_by(spot => (spot.x - x).pow(2) + (spot.y - y).pow(2) + (spot.z - z).pow(2))
+    else panic("there's at least one member")
+}
+
+fn find_contacts(shape: Shape, cells: [Label], bone: Label) -> List<Contact> {
+  var faces = [Size(0); 7]
+  for cell, label in cells {
+    if label != bone { continue }
+    spot = shape.spot_of(cell)
+    for direction in Direction.all {
+      if shape.beside(spot, direction) is some(next) { faces[Int(cells[next])] += 1 }
+    }
+  }
+
+  labels.bones
+    .filter(other => other != bone and faces[Int(other)] > 0)
+    .map(other => Contact { other, area: faces[Int(other)] })
+}
