@@ -6,15 +6,15 @@ import ./labels { Label }
 
 part proofs/growth
 
-const longest_delay = 1000
+const longest_delay = 2000
 
-// How long a label takes to step between two touching cells. The cube makes one sharp edge cost
+// How long a label takes to step between two touching cells. The square makes one sharp edge cost
 // far more than the same change spread over a gentle slope.
 pub fn delay(from: u8, to: u8) -> Size {
   claim result >= 1
 
-  change = (Int(from) - Int(to)).abs()
-  min(1 + change * change * change / 4, longest_delay)
+  change = Int(from) - Int(to)
+  min(1 + 20 * change * change, longest_delay)
 }
 
 // The outcome of the race. Only this file can make one, and every one keeps the rules.

@@ -10,7 +10,7 @@ pub type Cell = Int where 0 <= it < 24
 // Few different shades make for many dead heats.
 pub fn shades_from(seed: u16) -> List<u8> {
   var rng = random.new(seed)
-  List.filled_by(24, _ => u8(100 + 2 * rng.below(1 + Int(seed) % 12)))
+  List.filled_by(24, _ => u8(100 + rng.below(1 + Int(seed) % 14)))
 }
 
 pub fn painted_from(dabs: [(Cell, Label)]) -> List<Label> {
@@ -33,7 +33,7 @@ pub fn solo_times(shades: [u8], painted: [Label], label: Label) -> List<Int> {
       for from in 0..24 {
         if painted[to] != :unlabeled or not are_neighbors(from, to) { continue }
         change = (Int(shades[from]) - Int(shades[to])).abs()
-        times[to] = min(times[to], times[from] + min(1 + change.pow(3) / 4, 1000))
+        times[to] = min(times[to], times[from] + min(1 + 20 * change.pow(2), 2000))
       }
     }
   }
