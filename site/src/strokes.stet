@@ -91,12 +91,6 @@ fn Mark.apply(self, edit painted: [Label]) {
   for cell in @cells { painted[cell] = @label }
 }
 
-pub fn paint_strokes(shape: Shape, strokes: [Stroke]) -> List<Label> {
-  claim result.size == shape.cell_count()
-
-  paint(shape, strokes.map(stroke => stroke.mark(shape)))
-}
-
 // Order only matters on a cell that was painted with two different labels.
 pub proof fn order_is_ignored(marks: [Mark], shuffled: [Mark], cell: Size) {
   require is_permutation(marks, shuffled)

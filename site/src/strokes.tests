@@ -5,9 +5,13 @@ fn stroke(label: Label, size: BrushSize, path: [(Int, Int)], slice: Slice = uppe
   Stroke { label, slice, size, path: path.map(((column, row)) => Point { column, row }) }
 }
 
+fn paint_strokes(strokes: [Stroke]) -> List<Label> {
+  paint(shape, strokes.map(it => it.mark(shape)))
+}
+
 // Draws the upper slice as text, with a dot for no label, 1 for rock, 2 for bone 1 and so on.
 fn picture(strokes: [Stroke]) -> List<Text> {
-  painted = paint_strokes(shape, strokes)
+  painted = paint_strokes(strokes)
   symbols = upper.cells(shape).map(cell => "{Int(painted[cell])}".replace("0", "."))
   List.filled_by(5, row => symbols[row * 7..row * 7 + 7].join(""))
 }
@@ -38,5 +42,5 @@ test "a later stroke repaints a cell, and the eraser clears it" {
 }
 
 test "any stroke at all stays inside the block" (strokes: List<Stroke>) {
-  expect paint_strokes(shape, strokes).size == 70
+  expect paint_strokes(strokes).size == 70
 }

@@ -1,0 +1,44 @@
+// Everything that follows from the strokes on a scan.
+import ./advice { Advice, Doubts }
+import ./block { Shape }
+import ./growth { Growth }
+import ./labels { Label }
+import ./report { Report }
+import ./strokes { Mark, latest_label }
+import ./ties
+
+pub data Separation {
+  growth: Growth,
+  // The label that nearly won each cell, or `unlabeled` where none did.
+  rivals: List<Label>,
+  report: Report,
+  doubts: Doubts,
+  advice: Advice?,
+}
+
+pub fn separate(shape: Shape, shades: [u8], marks: [Mark], reach: Size?) -> Separation {
+  require shades.size == shape.cell_count()
+  spec grown = result.growth.labels
+  spec tally = result.report.tally
+
+  // The strokes that growth has to keep, and to connect to, are the ones that were made.
+  claim result.growth.shape == shape
+  claim every cell in 0..shape.cell_count() {
+    result.growth.painted[cell] == latest_label(marks, cell)
+  }
+
+  // The counts are those of the grown labels, and add up to the block.
+  claim every label: Label { tally.count(label) == grown.count(other => other == label) }
+  claim Label.all.sum(label => tally.count(label)) == shape.width * shape.depth * shape.height
+
+  growth = growth.grow(shape, shades, strokes.paint(shape, marks), reach: reach)
+  rivals = ties.near_ties(growth, shades)
+  doubts = Doubts.of(shape, advice.doubtful_spots(shape, growth.labels, rivals))
+  Separation {
+    report: Report.of(shape, growth.labels),
+    advice: advice.advise(shape, doubts, growth.labels, rivals),
+    growth,
+    rivals,
+    doubts,
+  }
+}
