@@ -33,6 +33,16 @@ pub fn Shape.contains(self, spot: Spot) -> Bool {
 
 pub fn Shape.middle(self) -> Spot { Spot { x: @width / 2, y: @depth / 2, z: @height / 2 } }
 
+pub fn Shape.nearest(self, spot: Spot) -> Spot {
+  claim @contains(result) and if @contains(spot) { result == spot }
+
+  Spot {
+    x: spot.x.clamp(0, @width - 1),
+    y: spot.y.clamp(0, @depth - 1),
+    z: spot.z.clamp(0, @height - 1),
+  }
+}
+
 pub fn Shape.cell_at(self, spot: Spot) -> Size {
   require @contains(spot)
   claim result < @cell_count() and @spot_of(result) == spot

@@ -1,0 +1,38 @@
+import test_tabs { css }
+import ./block { Spot }
+import ./lab_steps { color_of_cell, open_lab, point_at_cell, positions, settle, stage }
+import ./scan { Scan }
+
+with test_tabs
+
+test "pointing in one view moves the other two" {
+  tab = open_lab()
+  expect positions(tab) == ["25", "37", "49"]
+  point_at_cell(tab, :side, 10, 40)
+  tab.pointer_down()
+  tab.pointer_up()
+  expect positions(tab) == ["41", "11", "49"]
+  expect tab.texts(css(".position")) == ["slice 41 of 48", "slice 11 of 72", "slice 49 of 96"]
+}
+
+test "the wheel steps through the slices, and stops at the last" {
+  tab = open_lab()
+  tab.type("Top slice", "47")
+  for _ in 0..3 { tab.scroll_by(stage(:top), 0.0, 100.0) }
+  tab.scroll_by(stage(:front), 0.0, -100.0)
+  expect positions(tab) == ["48", "36", "49"]
+}
+
+test "all three views show the scan's own brightness where they cross" {
+  tab = open_lab()
+  tab.type("Top slice", "11")
+  tab.type("Front slice", "21")
+  tab.type("Side slice", "71")
+  tab.type("Contrast", "5")
+  settle()
+  level = Scan.of(1).brightness[shape.cell_at(Spot { x: 70, y: 20, z: 10 })]
+  gray = 96 + (Int(level) - 128) * 5
+  expect color_of_cell(tab, :top, 70, 20).g == gray
+  expect color_of_cell(tab, :front, 70, 10).g == gray
+  expect color_of_cell(tab, :side, 20, 10).g == gray
+}

@@ -1,0 +1,25 @@
+// Where the three views cross, and what they show.
+import ./block { Spot }
+import ./scan { shape }
+import ./section { Contrast }
+import ./slices { Plane }
+
+pub var crosshair = shape.middle()
+pub var contrast: Contrast = 3
+
+// A spot that's outside the block counts as the nearest one inside it.
+pub fn look_at(spot: Spot) { @crosshair = shape.nearest(spot) }
+
+pub fn show_slice(plane: Plane, index: Int) { look_at(@crosshair.moved_to(plane.through, index)) }
+
+pub fn step_slice(plane: Plane, steps: Int) {
+  show_slice(plane, plane.slice_at(@crosshair).index + steps)
+}
+
+pub view ViewOptions() {
+  <div class="options" role="group" aria-label="View">
+    <label class="slider">
+      "Contrast" <input type="range" min="1" max="10" value={edit @contrast}/>
+    </label>
+  </div>
+}
