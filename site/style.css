@@ -48,7 +48,7 @@
 
 .pane { display: flex; flex-direction: column; border-radius: var(--radius); background: var(--panel); }
 .pane > header { display: flex; align-items: center; gap: 8px; height: 28px; padding: 0 10px; }
-.pane h2 { font: 600 0.85rem var(--font-sans); color: var(--plane, inherit); }
+.pane h2 { margin: 0; font: 600 0.85rem var(--font-sans); color: var(--plane, inherit); }
 .position { font-size: 0.85rem; color: var(--muted-foreground); font-variant-numeric: tabular-nums; }
 
 .stage { position: relative; background: var(--well); }
@@ -57,9 +57,17 @@
 .stage svg * { pointer-events: none; vector-effect: non-scaling-stroke; }
 .crosshair { fill: none; stroke: var(--plane); opacity: 0.55; }
 
+.brush { fill: none; stroke: white; stroke-width: 1.5; }
+
+.toolbar { display: flex; flex-wrap: wrap; align-items: center; justify-content: space-between; gap: 6px 8px; }
+.tools { display: flex; flex-wrap: wrap; gap: 2px; }
+.toolbar button { gap: 6px; padding-inline: 8px; }
+.toolbar button[aria-pressed="true"] { background: #3a342e; box-shadow: inset 0 0 0 1.5px var(--foreground); }
+.swatch { display: inline-block; flex: none; width: 0.8em; height: 0.8em; border-radius: 50%; }
+
 .options { display: flex; flex-wrap: wrap; align-items: center; gap: 6px 18px; }
-.options label { display: flex; align-items: center; gap: 8px; white-space: nowrap; }
-.slider input { width: 6rem; }
+.options label, .toolbar label { display: flex; align-items: center; gap: 8px; white-space: nowrap; }
+.slider input { width: 5.5rem; }
 
 @media (max-width: 1100px) {
   .lab { grid-template: "masthead" auto "bench" auto "findings" 1fr / minmax(0, 1fr); padding: 12px; }

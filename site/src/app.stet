@@ -1,4 +1,8 @@
+import icons { Icon }
 import site
+import widgets/tooltips { Tooltips }
+import ./bench
+import ./brush { Toolbar }
 import ./slice_view { SliceView }
 import ./slices { Plane }
 import ./viewer { ViewOptions }
@@ -12,12 +16,47 @@ view Page() {
       <p>
         "Five bones lie in this block. Brush a little bone and rock onto a slice, and watch your labels grow through the rest."
       </p>
+      <div class="row"><HistoryButtons/></div>
     </header>
     <main class="bench">
+      <Toolbar/>
       <div class="views">
         for plane in Plane.all { <SliceView plane={plane}/> }
       </div>
       <ViewOptions/>
     </main>
+    <Tooltips/>
+  </div>
+}
+
+view HistoryButtons() {
+  <div class="tools end">
+    <button
+      class="ghost icon"
+      aria-label="Undo"
+      data-tip="Undo"
+      disabled={not bench.history.can_undo()}
+      on.click={bench.undo()}
+    >
+      <Icon name={icons.undo_2}/>
+    </button>
+    <button
+      class="ghost icon"
+      aria-label="Redo"
+      data-tip="Redo"
+      disabled={not bench.history.can_redo()}
+      on.click={bench.redo()}
+    >
+      <Icon name={icons.redo_2}/>
+    </button>
+    <button
+      class="ghost icon"
+      aria-label="Clear all strokes"
+      data-tip="Clear all strokes"
+      disabled={bench.strokes.is_empty()}
+      on.click={bench.clear()}
+    >
+      <Icon name={icons.trash_2}/>
+    </button>
   </div>
 }

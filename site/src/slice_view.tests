@@ -8,6 +8,7 @@ with test_tabs
 test "pointing in one view moves the other two" {
   tab = open_lab()
   expect positions(tab) == ["25", "37", "49"]
+  tab.click("Move the crosshair")
   point_at_cell(tab, :side, 10, 40)
   tab.pointer_down()
   tab.pointer_up()

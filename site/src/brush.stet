@@ -1,0 +1,60 @@
+// The tool in hand, and the stroke that's being made with it.
+import icons { Icon }
+import ./bench
+import ./colors { Swatch }
+import ./labels { Label }
+import ./slices { Point, Slice }
+import ./strokes { BrushSize, Stroke }
+
+// The eraser paints `unlabeled`, and the `look` tool moves the crosshair.
+pub type Tool = paint(Label) | look
+
+pub var tool = Tool.paint(:bone_1)
+pub var size: BrushSize = 3
+pub var draft: Stroke? = none
+
+pub fn pick(tool: Tool) { @tool = tool }
+
+pub fn begin(slice: Slice, point: Point) {
+  finish()
+  if @tool is :paint(label) { @draft = Stroke { label, slice, size: @size, path: [point] } }
+}
+
+// A stroke stays on one slice, so it ends if the view has moved on to another.
+pub fn extend(slice: Slice, point: Point) {
+  if @draft?.slice != slice { return finish() }
+  if edit @draft is some(stroke) and stroke.path.last() != point { stroke.path.push(point) }
+}
+
+pub fn finish() {
+  if @draft.take() is some(stroke) { bench.add_strokes([stroke]) }
+}
+
+pub fn cancel() { @draft = none }
+
+pub view Toolbar() {
+  <div class="toolbar" role="group" aria-label="Tools">
+    <div class="tools">
+      for label in [Label.rock] + labels.bones {
+        <ToolButton tool={:paint(label)}><Swatch label={label}/>{label.title}</ToolButton>
+      }
+    </div>
+    <div class="tools">
+      <ToolButton tool={:paint(:unlabeled)} aria-label="Eraser" data-tip="Eraser">
+        <Icon name={icons.eraser}/>
+      </ToolButton>
+      <ToolButton
+        tool={:look}
+        aria-label="Move the crosshair"
+        data-tip="Move the crosshair, or drag with the right button"
+      >
+        <Icon name={icons.crosshair}/>
+      </ToolButton>
+    </div>
+    <label class="slider">"Brush" <input type="range" min="1" max="9" value={edit @size}/></label>
+  </div>
+}
+
+view ToolButton(tool: Tool, children: view(), ...button) {
+  <button class="ghost" aria-pressed={tool == @tool} on.click={pick(tool)} ...>children()</button>
+}

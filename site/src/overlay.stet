@@ -1,0 +1,97 @@
+// The lines over a slice, which also take the pointer. One unit is one cell.
+import ./brush
+import ./scan { shape }
+import ./slices { Plane, Point, Slice }
+import ./viewer
+
+// A notch of a mouse's wheel is at least this many pixels. A trackpad sends many smaller moves.
+const wheel_notch = 40.0
+
+// A pointer that's down, and whether it's moving the crosshair or painting.
+data Drag { pointer: Int, is_looking: Bool }
+
+pub view Overlay(slice: Slice) {
+  var drag: Drag? = none
+  var hover: Point? = none
+  var wheel_travel = 0.0
+
+  fn press(event: PointerEvent) {
+    if @drag is some(drag) and drag.pointer != event.id { return }
+    point = point_under(event, slice.plane)
+    is_looking = brush.tool == :look or event.button != 0 or event.shift
+    @drag = Drag { pointer: event.id, is_looking }
+    if is_looking { viewer.look_at(slice.spot_at(point)) } else { brush.begin(slice, point) }
+  }
+
+  fn move(event: PointerEvent) {
+    point = point_under(event, slice.plane)
+    @hover = if event.touch { none } else { point }
+    if @drag is some(drag) and drag.pointer == event.id {
+      if drag.is_looking {
+        viewer.look_at(slice.spot_at(point))
+      } else {
+        brush.extend(slice, point)
+      }
+    }
+  }
+
+  fn release(event: PointerEvent, keeps_stroke: Bool) {
+    if @drag?.pointer != event.id { return }
+    @drag = none
+    if keeps_stroke { brush.finish() } else { brush.cancel() }
+  }
+
+  fn turn_wheel(event: PointerEvent) {
+    @wheel_travel += event.dy
+    if @wheel_travel.abs() < wheel_notch { return }
+    viewer.step_slice(slice.plane, if @wheel_travel > 0.0 { 1 } else { -1 })
+    @wheel_travel = 0.0
+  }
+
+  <svg
+    viewBox="0 0 {slice.plane.columns(shape)} {slice.plane.rows(shape)}"
+    role="img"
+    aria-label={slice.title()}
+    on.pointerdown={press(event)}
+    on.pointermove={move(event)}
+    on.pointerup={release(event, true)}
+    on.pointercancel={release(event, false)}
+    on.pointerleave={@hover = none}
+    on.wheel.prevent={turn_wheel(event)}
+    on.contextmenu={event.prevent_default()}
+  >
+    <Crosshair plane={slice.plane}/>
+    if @hover is some(point) and brush.tool != :look {
+      <circle
+        class="brush"
+        cx={F64(point.column) + 0.5}
+        cy={F64(point.row) + 0.5}
+        r={F64(brush.size) / 2.0}
+      />
+    }
+  </svg>
+}
+
+fn point_under(event: PointerEvent, plane: Plane) -> Point {
+  cells_per_pixel = F64(plane.columns(shape)) / event.width
+  Point {
+    column: (event.x * cells_per_pixel).floor().to_int_clamped(-999, 999),
+    row: (event.y * cells_per_pixel).floor().to_int_clamped(-999, 999),
+  }
+}
+
+// Each line is another view's slice seen edge on, and has that view's color.
+view Crosshair(plane: Plane) {
+  live point = plane.point_at(viewer.crosshair)
+  live x = F64(@point.column) + 0.5
+  live y = F64(@point.row) + 0.5
+
+  <path
+    class="crosshair axis-{plane.across.name}"
+    d="M {@x} 0 V {@y - 2.0} m 0 4 V {plane.rows(shape)}"
+  />
+  <path
+    class="crosshair axis-{plane.down.name}"
+    d="M 0 {@y} H {@x - 2.0} m 4 0 H {plane.columns(shape)}"
+  />
+}
