@@ -8,6 +8,7 @@
   --radius: 8px;
   --panel: #1c1917;
   --well: #0b0a09;
+  --tie: #ff5fd2;
 }
 
 /* The page's frame. On a wide screen the views take all the room that the window has. */
@@ -57,6 +58,10 @@
 .stage svg * { pointer-events: none; vector-effect: non-scaling-stroke; }
 .crosshair { fill: none; stroke: var(--plane); opacity: 0.55; }
 
+.outline { fill: none; stroke-width: 1.5; stroke-linecap: square; }
+.hatch { fill: var(--tie); opacity: 0.8; }
+.key-ties { width: 14px; height: 14px; background: repeating-linear-gradient(135deg, var(--tie) 0 1.5px, transparent 0 4px); }
+.reach { min-width: 7.5em; }
 .brush { fill: none; stroke: white; stroke-width: 1.5; }
 
 .toolbar { display: flex; flex-wrap: wrap; align-items: center; justify-content: space-between; gap: 6px 8px; }

@@ -3,6 +3,7 @@ import site
 import widgets/tooltips { Tooltips }
 import ./bench
 import ./brush { Toolbar }
+import ./overlay { HatchPattern }
 import ./slice_view { SliceView }
 import ./slices { Plane }
 import ./viewer { ViewOptions }
@@ -25,6 +26,7 @@ view Page() {
       </div>
       <ViewOptions/>
     </main>
+    <HatchPattern/>
     <Tooltips/>
   </div>
 }

@@ -12,7 +12,7 @@ pub var history = History<List<Stroke>>.new(max_steps: 200)
 pub live marks = @strokes.map(stroke => stroke.mark(shape))
 pub live painted = paint(shape, @marks)
 
-task load_scan { @scan = await worker.run(() => Scan.of(1)) }
+task load_scan { @scan = await worker.run(() => Scan.of(1)) else Scan.of(1) }
 
 // The strokes are one step to undo.
 pub fn add_strokes(added: [Stroke]) { @history.change(edit @strokes, all => all.extend(added)) }

@@ -2,11 +2,14 @@
 import test_tabs { BrowserTab, TestColor, css, open_tab, wait }
 import ./colors { color_of }
 import ./labels { Label }
-import ./scan { shape }
-import ./slices { Plane }
+import ./scan { Scan, shape }
+import ./separation { Separation, separate }
+import ./slices { Plane, Point, Slice }
+import ./strokes { Stroke }
 
 pub fn open_lab() -> BrowserTab {
   tab = open_tab("/")
+  tab.set_frame_rate(8)
   settle()
   tab
 }
@@ -48,4 +51,33 @@ pub fn paint_on(tab: BrowserTab, plane: Plane, column: Int, row: Int) -> Label {
   Label.all.first_where(
     label => color_of(label).pixel().map(part => Int(part)) == [seen.r, seen.g, seen.b, 255]
   ) else :unlabeled
+}
+
+// On the first specimen's middle slice, this paints the roof of the skull and the rock under it.
+pub fn paint_skull_and_rock(tab: BrowserTab) {
+  tab.click("Bone 1")
+  drag_through(tab, :top, [(45, 16), (68, 18)])
+  tab.click("Rock")
+  drag_through(tab, :top, [(35, 42), (85, 42)])
+}
+
+// The same strokes, as the rules would grow them.
+pub fn skull_and_rock(reach: Size? = none) -> Separation {
+  slice = Slice { plane: :top, index: 24 }
+  made = [
+    Stroke {
+      label: :bone_1,
+      slice,
+      size: 3,
+      path: [Point { column: 45, row: 16 }, Point { column: 68, row: 18 }],
+    },
+    Stroke {
+      label: :rock,
+      slice,
+      size: 3,
+      path: [Point { column: 35, row: 42 }, Point { column: 85, row: 42 }],
+    },
+  ]
+
+  separate(shape, Scan.of(1).shades, made.map(stroke => stroke.mark(shape)), reach)
 }

@@ -1,6 +1,9 @@
 // The lines over a slice, which also take the pointer. One unit is one cell.
 import ./brush
+import ./colors { color_of }
+import ./labels
 import ./scan { shape }
+import ./section { Section }
 import ./slices { Plane, Point, Slice }
 import ./viewer
 
@@ -10,7 +13,7 @@ const wheel_notch = 40.0
 // A pointer that's down, and whether it's moving the crosshair or painting.
 data Drag { pointer: Int, is_looking: Bool }
 
-pub view Overlay(slice: Slice) {
+pub view Overlay(slice: Slice, section: Section) {
   var drag: Drag? = none
   var hover: Point? = none
   var wheel_travel = 0.0
@@ -60,6 +63,7 @@ pub view Overlay(slice: Slice) {
     on.wheel.prevent={turn_wheel(event)}
     on.contextmenu={event.prevent_default()}
   >
+    <Markings section={section}/>
     <Crosshair plane={slice.plane}/>
     if @hover is some(point) and brush.tool != :look {
       <circle
@@ -77,6 +81,33 @@ fn point_under(event: PointerEvent, plane: Plane) -> Point {
   Point {
     column: (event.x * cells_per_pixel).floor().to_int_clamped(-999, 999),
     row: (event.y * cells_per_pixel).floor().to_int_clamped(-999, 999),
+  }
+}
+
+// The hatching that every view shares. The page draws this once.
+pub view HatchPattern() {
+  <svg class="sr-only" aria-hidden="true">
+    <pattern
+      id="hatch"
+      width="1.2"
+      height="1.2"
+      patternUnits="userSpaceOnUse"
+      patternTransform="rotate(45)"
+    >
+      <rect class="hatch" width="0.35" height="1.2"/>
+    </pattern>
+  </svg>
+}
+
+view Markings(section: Section) {
+  <path class="flagged" fill="url(#hatch)" d={section.flagged_area()}/>
+  for bone in labels.bones {
+    color = color_of(bone)
+    <path
+      class="outline {bone.name}"
+      stroke="rgb({color.red} {color.green} {color.blue})"
+      d={section.outline(bone)}
+    />
   }
 }
 

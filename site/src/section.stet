@@ -1,40 +1,67 @@
-// What one slice looks like. Every list here has an item for each of its cells, in reading order.
+// What one slice looks like.
 import ./colors { Color, color_of }
 import ./labels { Label }
-import ./scan { Scan, shape }
-import ./slices { Slice }
-import ./strokes { Stroke }
 
 // The scan's brightness that's drawn as a middling gray.
 const middle_shade = 128.0
 
 pub type Contrast = Int where 1 <= it <= 10
 
-pub data Section { columns: Int, rows: Int, brightness: List<u8>, painted: List<Label> }
+// One cell, as it's to be drawn. A flagged one is hatched.
+pub data Tile { brightness: u8, label: Label, is_painted: Bool = false, is_flagged: Bool = false }
 
-pub fn Section.of(scan: Scan, slice: Slice, painted: [Label], draft: Stroke?) -> Section {
-  cells = slice.cells(shape)
-  drafted = Set.of(draft?.mark(shape).cells else [])
-  Section {
-    columns: slice.plane.columns(shape),
-    rows: slice.plane.rows(shape),
-    brightness: cells.map(cell => scan.brightness[cell]),
-    painted: cells.map(cell => if draft is some(stroke) and drafted.has(cell) {
-      stroke.label
-    } else {
-      painted[cell]
-    }),
-  }
-}
+// The tiles are in reading order.
+pub data Section { columns: Int, rows: Int, tiles: List<Tile> }
 
 // Red, green, blue and opacity for each cell.
 pub fn Section.pixels(self, contrast: Contrast) -> List<u8> {
   var pixels = List<u8>()
-  for i, level in @brightness {
-    gray = 96.0 + (F64(level) - middle_shade) * F64(contrast)
-    color = if @painted[i] == :unlabeled { Color(gray, gray, gray) } else { color_of(@painted[i]) }
-    pixels.extend(color.pixel())
+  for tile in @tiles { pixels.extend(tile.color(contrast).pixel()) }
+  pixels
+}
+
+// Paint is solid, and a grown label only tints the scan, so that its edges can still be judged.
+fn Tile.color(self, contrast: Contrast) -> Color {
+  if @is_painted { return color_of(@label) }
+  gray = 96.0 + (F64(@brightness) - middle_shade) * F64(contrast)
+  tint = match @label {
+    :unlabeled => 0.0
+    :rock => 0.12
+    else => 0.3
   }
 
-  pixels
+  Color(gray, gray, gray).mixed(color_of(@label), tint)
+}
+
+// An SVG path along every edge between a cell that has the label and one that hasn't.
+pub fn Section.outline(self, label: Label) -> Text {
+  var path = ""
+  for i, tile in @tiles {
+    (column, row) = (i % @columns, i / @columns)
+    is_inside = tile.label == label
+    if column > 0 and is_inside != (@tiles[i - 1].label == label) { path.add("M{column} {row}v1") }
+    if row > 0 and is_inside != (@tiles[i - @columns].label == label) {
+      path.add("M{column} {row}h1")
+    }
+  }
+
+  path
+}
+
+// An SVG path that covers the flagged cells, with a rectangle for each run of them.
+pub fn Section.flagged_area(self) -> Text {
+  var path = ""
+  for row in 0..@rows {
+    var run = 0
+    for column in 0..=@columns {
+      if column < @columns and @tiles[row * @columns + column].is_flagged {
+        run += 1
+      } else if run > 0 {
+        path.add("M{column - run} {row}h{run}v1h-{run}z")
+        run = 0
+      }
+    }
+  }
+
+  path
 }

@@ -2,21 +2,23 @@
 import browser
 import ./bench
 import ./brush
+import ./growing
+import ./labels { Label }
 import ./overlay { Overlay }
 import ./scan { shape }
-import ./section { Section }
-import ./slices { Plane }
+import ./section { Section, Tile }
+import ./slices { Plane, Slice }
 import ./viewer
 
 pub view SliceView(plane: Plane) {
   live slice = plane.slice_at(viewer.crosshair)
-  live section = bench.scan.map(scan => Section.of(scan, @slice, bench.painted, brush.draft))
+  live section = section_of(@slice)
 
   task draw {
     restart on @section, viewer.contrast
 
     await next_draw()
-    if @section is some(section) { draw_section(plane, section) }
+    draw_section(plane, @section)
   }
 
   <section class="pane plane-{plane.name}" aria-label="{plane.title} view">
@@ -30,7 +32,7 @@ pub view SliceView(plane: Plane) {
         width={plane.columns(shape)}
         height={plane.rows(shape)}
       ></canvas>
-      <Overlay slice={@slice}/>
+      <Overlay slice={@slice} section={@section}/>
     </div>
     <input
       type="range"
@@ -41,6 +43,30 @@ pub view SliceView(plane: Plane) {
       on.input={viewer.show_slice(plane, value - 1)}
     />
   </section>
+}
+
+fn section_of(slice: Slice) -> Section {
+  mark = if brush.draft is some(draft) { some(draft.mark(shape)) } else { none }
+  drafted = Set.of(mark?.cells else [])
+  tiles = slice.cells(shape).map(cell => {
+    tile_at(
+      cell,
+      if mark is some(fresh) and drafted.has(cell) { fresh.label } else { bench.painted[cell] },
+    )
+  })
+
+  Section { columns: slice.plane.columns(shape), rows: slice.plane.rows(shape), tiles }
+}
+
+// Paint shows at once, without waiting for the labels to grow again.
+fn tile_at(cell: Size, paint: Label) -> Tile {
+  brightness = if bench.scan is some(scan) { scan.brightness[cell] } else { 0 }
+  if paint != :unlabeled { return Tile { brightness, label: paint, is_painted: true } }
+  Tile {
+    brightness,
+    label: if viewer.shows_labels { growing.shown_label(cell) } else { :unlabeled },
+    is_flagged: viewer.shows_ties and growing.is_nearly_tied(cell),
+  }
 }
 
 fn draw_section(plane: Plane, section: Section) {

@@ -1,11 +1,14 @@
 // Where the three views cross, and what they show.
 import ./block { Spot }
+import ./growing { ReachSlider }
 import ./scan { shape }
 import ./section { Contrast }
 import ./slices { Plane }
 
 pub var crosshair = shape.middle()
 pub var contrast: Contrast = 3
+pub var shows_labels = true
+pub var shows_ties = true
 
 // A spot that's outside the block counts as the nearest one inside it.
 pub fn look_at(spot: Spot) { @crosshair = shape.nearest(spot) }
@@ -18,8 +21,13 @@ pub fn step_slice(plane: Plane, steps: Int) {
 
 pub view ViewOptions() {
   <div class="options" role="group" aria-label="View">
+    <label><input type="checkbox" checked={edit @shows_labels}/>"Grown labels"</label>
+    <label>
+      <input type="checkbox" checked={edit @shows_ties}/>"Near ties"<span class="key-ties"></span>
+    </label>
     <label class="slider">
       "Contrast" <input type="range" min="1" max="10" value={edit @contrast}/>
     </label>
+    <ReachSlider/>
   </div>
 }

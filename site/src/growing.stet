@@ -1,0 +1,84 @@
+// Keeps the grown labels up to date with the strokes.
+import browser
+import worker
+import ./bench
+import ./labels { Label }
+import ./scan { shape }
+import ./separation { Separation, separate }
+
+// The times at which growth can be stopped. The slider's last step has no limit.
+const reaches: List<Size> = [0, 4, 8, 16, 32, 64, 128, 256, 512]
+const wave_ms = 600.0
+const wave_end = 1500.0
+
+// The latest result, which is behind the strokes while `is_busy`.
+pub var separation: Separation? = none
+pub var is_busy = true
+var reach_step: Int = reaches.size
+
+// For a moment after each result, the views replay the race. Cells that it reaches after
+// `wave_time` still show the labels that they had before.
+var wave_time: F64? = none
+var labels_before = List<Label>()
+
+task keep_growing {
+  restart on bench.scan?.specimen, bench.marks, @reach_step
+
+  (@is_busy, @wave_time) = (true, none)
+  shades = bench.scan?.shades else return
+  (marks, reach) = (bench.marks, reaches.get(@reach_step))
+  fresh = await worker.run(() => separate(shape, shades, marks, reach))
+    else separate(shape, shades, marks, reach)
+  @labels_before = @separation?.growth.labels else []
+  (@separation, @is_busy) = (fresh, false)
+  if not window.match_media("(prefers-reduced-motion: reduce)").matches { await play_wave() }
+}
+
+fn play_wave() {
+  @wave_time = 0.0
+  start = await Window.next_frame()
+  loop {
+    progress = (await Window.next_frame() - start) / wave_ms
+    if progress >= 1.0 { break }
+    @wave_time = wave_end.pow(progress)
+  }
+
+  @wave_time = none
+}
+
+pub fn shown_label(cell: Size) -> Label {
+  latest = @separation else return :unlabeled
+  if @wave_time is some(time) and F64(latest.growth.arrivals[cell]) > time {
+    return @labels_before.get(cell) else :unlabeled
+  }
+
+  latest.growth.labels[cell]
+}
+
+pub fn is_nearly_tied(cell: Size) -> Bool {
+  @wave_time is none and @separation is some(separation) and separation.rivals[cell] != :unlabeled
+}
+
+pub view ReachSlider() {
+  live description = match reaches.get(@reach_step) {
+    none => "whole block"
+    some(0) => "strokes only"
+    some(time) => "{time} cells at most"
+  }
+
+  <label
+    class="slider"
+    data-tip="How far the labels may grow. Hold them back to see where they spread first."
+  >
+    "Reach"
+    <input
+      type="range"
+      aria-label="Reach"
+      aria-valuetext={@description}
+      min="0"
+      max={reaches.size}
+      value={edit @reach_step}
+    />
+    <span class="reach muted">{@description}</span>
+  </label>
+}
