@@ -74,6 +74,18 @@
 .options label, .toolbar label { display: flex; align-items: center; gap: 8px; white-space: nowrap; }
 .slider input { width: 5.5rem; }
 
+.findings { grid-area: findings; display: flex; flex-direction: column; gap: 14px; min-width: 0; }
+.stale { opacity: 0.55; transition: opacity 0.2s 0.15s; }
+
+.bones :is(th, td) { padding-inline: 8px; white-space: nowrap; }
+.name, .contact { display: inline-flex; align-items: center; gap: 6px; }
+.contacts { display: flex; flex-wrap: wrap; gap: 0 8px; }
+.contact { gap: 3px; }
+.bones button.link { min-width: 24px; justify-content: end; }
+
+.tally-bar { display: block; width: 100%; height: 8px; margin-top: 10px; border-radius: 4px; }
+.tally { margin-top: 6px; font-size: 0.85rem; color: var(--muted-foreground); font-variant-numeric: tabular-nums; }
+
 @media (max-width: 1100px) {
   .lab { grid-template: "masthead" auto "bench" auto "findings" 1fr / minmax(0, 1fr); padding: 12px; }
   .bench { width: auto; }

@@ -3,6 +3,7 @@ import site
 import widgets/tooltips { Tooltips }
 import ./bench
 import ./brush { Toolbar }
+import ./findings { Findings }
 import ./overlay { HatchPattern }
 import ./slice_view { SliceView }
 import ./slices { Plane }
@@ -26,6 +27,7 @@ view Page() {
       </div>
       <ViewOptions/>
     </main>
+    <Findings/>
     <HatchPattern/>
     <Tooltips/>
   </div>

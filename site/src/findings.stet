@@ -1,0 +1,16 @@
+// The column beside the views, which says what the labels amount to.
+import ./growing
+import ./report_view { BoneTable, TallyBar }
+
+pub view Findings() {
+  <aside class="findings" aria-label="Findings">
+    if growing.separation is some(separation) {
+      <section class="report" class.stale={growing.is_busy} aria-label="Report">
+        <BoneTable bones={separation.report.bones}/>
+        <TallyBar tally={separation.report.tally}/>
+      </section>
+    } else {
+      <p class="muted" role="status">"Scanning the block…"</p>
+    }
+  </aside>
+}

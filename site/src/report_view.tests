@@ -1,0 +1,48 @@
+import test_tabs { BrowserTab, css }
+import ./lab_steps {
+  drag_through, open_lab, paint_skull_and_rock, positions, settle, skull_and_rock,
+}
+
+with test_tabs
+
+fn rows(tab: BrowserTab) -> List<Text> { tab.texts(css(".bones tbody tr", showing: "Bone")) }
+
+// With no reach the report is of the strokes alone, which can be counted by hand.
+test "volumes, fragments, contacts and the total" {
+  tab = open_lab()
+  expect tab.texts(css(".tally")) == ["0 bone + 0 rock + 331,776 unlabeled = 331,776 cells"]
+  tab.type("Reach", "0")
+  tab.type("Brush", "1")
+  drag_through(tab, :top, [(10, 10), (20, 10)])
+  drag_through(tab, :top, [(70, 60), (72, 60)])
+  tab.click("Bone 4")
+  drag_through(tab, :top, [(17, 11), (23, 11)])
+  tab.click("Rock")
+  drag_through(tab, :top, [(10, 9), (14, 9)])
+
+  expect rows(tab) == [
+    "Bone 1 14 mm³ 2 4", "Bone 2 not painted", "Bone 3 not painted", "Bone 4 7 mm³ 1 1",
+    "Bone 5 not painted",
+  ]
+  expect tab.is_visible("Touches Bone 4 over 4 mm²") and tab.is_visible("Touches Bone 1 over 4 mm²")
+  expect tab.texts(css(".tally")) == ["21 bone + 5 rock + 331,750 unlabeled = 331,776 cells"]
+  expect tab.attribute(css(".tally-bar rect:nth-child(2)"), "x") == "21"
+  expect tab.attribute(css(".tally-bar rect:nth-child(2)"), "width") == "5"
+
+  expect tab.attribute("Bone 1: 2 fragments", "data-tip")
+    == "11 + 3 mm³. Press to visit each in turn."
+  for expected in [["25", "11", "16"], ["25", "61", "72"], ["25", "11", "16"]] {
+    tab.click("Bone 1: 2 fragments")
+    expect positions(tab).join(" ") == expected.join(" ")
+  }
+}
+
+test "the report counts the grown cells, and follows an undo" {
+  tab = open_lab()
+  paint_skull_and_rock(tab)
+  volume = skull_and_rock().growth.labels.count(label => label == :bone_1)
+  expect rows(tab)[0] == "Bone 1 {volume.with_commas()} mm³ 1 none"
+  tab.click("Undo")
+  settle()
+  expect rows(tab)[0] == "Bone 1 331,776 mm³ 1 none"
+}
