@@ -64,6 +64,19 @@
 .reach { min-width: 7.5em; }
 .brush { fill: none; stroke: white; stroke-width: 1.5; }
 
+.scrubber { position: relative; height: 30px; }
+.scrubber svg { position: absolute; inset: 4px 0 2px; width: 100%; height: 24px; }
+.doubts { fill: var(--tie); opacity: 0.4; }
+.advised { fill: var(--primary); }
+.painted { fill: var(--foreground); }
+
+/* The thumb is as narrow as a slice, so that it lines up with the chart behind it. */
+.scrubber input { position: absolute; inset: 0; width: 100%; height: 100%; min-height: 0; margin: 0; appearance: none; background: none; cursor: ew-resize; }
+.scrubber input::-webkit-slider-runnable-track { height: 30px; background: linear-gradient(#4a443e, #4a443e) 0 24px / 100% 1px no-repeat; }
+.scrubber input::-webkit-slider-thumb { appearance: none; width: 5px; height: 28px; margin: 1px 0 0; border: 0; border-radius: 2px; background: var(--plane); box-shadow: 0 0 0 1px var(--well); }
+.scrubber input::-moz-range-track, .scrubber input::-moz-range-progress { background: none; }
+.scrubber input::-moz-range-thumb { width: 5px; height: 28px; border: 0; border-radius: 2px; background: var(--plane); }
+
 .toolbar { display: flex; flex-wrap: wrap; align-items: center; justify-content: space-between; gap: 6px 8px; }
 .tools { display: flex; flex-wrap: wrap; gap: 2px; }
 .toolbar button { gap: 6px; padding-inline: 8px; }
@@ -77,9 +90,13 @@
 .findings { grid-area: findings; display: flex; flex-direction: column; gap: 14px; min-width: 0; }
 .stale { opacity: 0.55; transition: opacity 0.2s 0.15s; }
 
-.bones :is(th, td) { padding-inline: 8px; white-space: nowrap; }
+.next-step { display: grid; gap: 10px; padding: 12px 14px; border-left: 3px solid var(--primary); border-radius: var(--radius); background: var(--panel); }
+.findings h2 { margin: 0 0 4px; font-size: 1.2rem; }
+.next-step p { min-height: 2lh; color: var(--muted-foreground); }
+
+.bones :is(th, td) { height: 34px; padding-block: 0; white-space: nowrap; }
 .name, .contact { display: inline-flex; align-items: center; gap: 6px; }
-.contacts { display: flex; flex-wrap: wrap; gap: 0 8px; }
+.contacts { display: flex; flex-wrap: wrap; justify-content: end; gap: 0 8px; }
 .contact { gap: 3px; }
 .bones button.link { min-width: 24px; justify-content: end; }
 

@@ -1,10 +1,12 @@
 // The column beside the views, which says what the labels amount to.
+import ./advice_view { NextStep }
 import ./growing
 import ./report_view { BoneTable, TallyBar }
 
 pub view Findings() {
   <aside class="findings" aria-label="Findings">
     if growing.separation is some(separation) {
+      <NextStep/>
       <section class="report" class.stale={growing.is_busy} aria-label="Report">
         <BoneTable bones={separation.report.bones}/>
         <TallyBar tally={separation.report.tally}/>

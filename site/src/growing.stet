@@ -16,6 +16,12 @@ pub var separation: Separation? = none
 pub var is_busy = true
 var reach_step: Int = reaches.size
 
+pub live has_bone = @separation is some(latest) and latest.report.tally.bone_count() > 0
+pub live has_rock = @separation is some(latest) and latest.report.tally.count(:rock) > 0
+
+// Advice means little until there's both bone and rock to tell apart.
+pub live advice = if @has_bone and @has_rock { @separation?.advice } else { none }
+
 // For a moment after each result, the views replay the race. Cells that it reaches after
 // `wave_time` still show the labels that they had before.
 var wave_time: F64? = none

@@ -11,10 +11,10 @@ data Row { bone: Text, volume: Int, fragments: Int, contacts: Int }
 Row is fields.Fields
 
 const columns: List<data_table.Column> = [
-  data_table.column("bone", "Bone"),
-  data_table.column("volume", "Volume", numeric: true),
-  data_table.column("fragments", "Fragments", numeric: true),
-  data_table.column("contacts", "Contacts"),
+  data_table.column("bone", "Bone", width: 88),
+  data_table.column("volume", "Volume", width: 104, numeric: true),
+  data_table.column("fragments", "Fragments", width: 104, numeric: true),
+  data_table.column("contacts", "Contacts", width: 104, numeric: true),
 ]
 
 pub view BoneTable(bones: List<BoneReport>) {

@@ -6,12 +6,14 @@ import ./growing
 import ./labels { Label }
 import ./overlay { Overlay }
 import ./scan { shape }
+import ./scrubber { Scrubber }
 import ./section { Section, Tile }
 import ./slices { Plane, Slice }
 import ./viewer
 
 pub view SliceView(plane: Plane) {
   live slice = plane.slice_at(viewer.crosshair)
+  live is_advised = growing.advice?.slice == @slice
   live section = section_of(@slice)
 
   task draw {
@@ -25,6 +27,7 @@ pub view SliceView(plane: Plane) {
     <header>
       <h2>{plane.title}</h2>
       <span class="position">"slice {@slice.index + 1} of {plane.slice_count(shape)}"</span>
+      if @is_advised { <span class="badge primary end">"Paint here next"</span> }
     </header>
     <div class="stage">
       <canvas
@@ -34,14 +37,7 @@ pub view SliceView(plane: Plane) {
       ></canvas>
       <Overlay slice={@slice} section={@section}/>
     </div>
-    <input
-      type="range"
-      aria-label="{plane.title} slice"
-      min="1"
-      max={plane.slice_count(shape)}
-      value={@slice.index + 1}
-      on.input={viewer.show_slice(plane, value - 1)}
-    />
+    <Scrubber plane={plane}/>
   </section>
 }
 

@@ -1,0 +1,49 @@
+import test_tabs { css }
+import ./lab_steps { drag_through, open_lab, paint_skull_and_rock, settle, skull_and_rock, stage }
+import ./scan { shape }
+import ./slices { Plane, Slice }
+
+with test_tabs
+
+test "it asks for bone, then for rock, and only then recommends a slice" {
+  tab = open_lab()
+  expect tab.is_visible("Start with a bone")
+  drag_through(tab, :top, [(60, 17)])
+  expect tab.is_visible("Now mark some rock") and not tab.is_visible("Go to that slice")
+  tab.click("Rock")
+  drag_through(tab, :top, [(60, 42)])
+  expect tab.is_visible("Go to that slice")
+}
+
+test "the recommended slice is the one with the most near ties, and the button goes there" {
+  tab = open_lab()
+  paint_skull_and_rock(tab)
+  rivals = skull_and_rock().rivals
+  slices = Plane.all.flat_map(plane => List.filled_by(plane.slice_count(shape), index => Slice {
+    plane,
+    index,
+  }))
+
+  counted =
+    slices.map(slice => (slice, slice.cells(shape).count(cell => rivals[cell] != :unlabeled)))
+  (worst, ties) = counted.max_by(entry => entry.1) else panic("there are slices")
+
+  expect tab.texts(css(".next-step h2")) == ["Paint next: {worst.title()}"]
+  expect tab.texts(css(".next-step p"))
+    == ["It has {ties.with_commas()} cells in doubt, most often where Rock and Bone 1 nearly tied."]
+  expect tab.attribute(css(".plane-{worst.plane.name} .advised"), "x") == "{worst.index}"
+  chart = tab.attribute(css(".plane-{worst.plane.name} .doubts"), "d") else ""
+  expect chart.contains("M{worst.index} 20h1v-20")
+  expect tab.attribute(css(".plane-top .painted"), "d") == "M24 21h1v3h-1z".repeat(2)
+  expect tab.attribute(css(".plane-side .painted"), "d") == ""
+
+  expect not tab.is_visible("Paint here next")
+  tab.click("Go to that slice")
+  expect tab.name_of(stage(worst.plane)) == worst.title()
+  expect tab.has_text(css(".plane-{worst.plane.name}"), "Paint here next")
+
+  tab.type("Reach", "0")
+  settle()
+  expect tab.texts(css(".next-step p"))
+    == ["It has 6,912 cells in doubt, most often where no label has reached."]
+}
