@@ -24,6 +24,8 @@ pub fn Color.mixed(self, other: Color, share: F64) -> Color {
   )
 }
 
+pub fn Color.lit(self, light: F64) -> Color { Color(@red * light, @green * light, @blue * light) }
+
 pub fn Color.pixel(self) -> [u8; 4] { [byte(@red), byte(@green), byte(@blue), 255] }
 
 fn byte(level: F64) -> u8 { u8(level.to_int_clamped(0, 255)) }
