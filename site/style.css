@@ -64,6 +64,14 @@
 .reach { min-width: 7.5em; }
 .brush { fill: none; stroke: white; stroke-width: 1.5; }
 
+.model { grid-area: model; overflow: hidden; background: radial-gradient(circle at 45% 45%, #2b2622, var(--well) 85%); }
+.model .stage { margin-block: auto; background: none; }
+.model .stage canvas { image-rendering: auto; }
+.model .stage svg { cursor: grab; }
+.cut { fill: none; stroke: var(--plane); opacity: 0.28; }
+.crossing { fill: white; stroke: black; }
+.placeholder { position: absolute; inset: 60% 20% auto; text-align: center; color: var(--muted-foreground); pointer-events: none; }
+
 .scrubber { position: relative; height: 30px; }
 .scrubber svg { position: absolute; inset: 4px 0 2px; width: 100%; height: 24px; }
 .doubts { fill: var(--tie); opacity: 0.4; }

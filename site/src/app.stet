@@ -4,6 +4,7 @@ import widgets/tooltips { Tooltips }
 import ./bench
 import ./brush { Toolbar }
 import ./findings { Findings }
+import ./model_view { ModelView }
 import ./overlay { HatchPattern }
 import ./slice_view { SliceView }
 import ./slices { Plane }
@@ -24,6 +25,7 @@ view Page() {
       <Toolbar/>
       <div class="views">
         for plane in Plane.all { <SliceView plane={plane}/> }
+        <ModelView/>
       </div>
       <ViewOptions/>
     </main>

@@ -3,8 +3,10 @@ import browser
 import worker
 import ./bench
 import ./labels { Label }
+import ./mesh { Mesh }
 import ./scan { shape }
 import ./separation { Separation, separate }
+import ./strokes { Mark }
 
 // The times at which growth can be stopped. The slider's last step has no limit.
 const reaches: List<Size> = [0, 4, 8, 16, 32, 64, 128, 256, 512]
@@ -13,6 +15,7 @@ const wave_end = 1500.0
 
 // The latest result, which is behind the strokes while `is_busy`.
 pub var separation: Separation? = none
+pub var mesh = Mesh {}
 pub var is_busy = true
 var reach_step: Int = reaches.size
 
@@ -33,11 +36,15 @@ task keep_growing {
   (@is_busy, @wave_time) = (true, none)
   shades = bench.scan?.shades else return
   (marks, reach) = (bench.marks, reaches.get(@reach_step))
-  fresh = await worker.run(() => separate(shape, shades, marks, reach))
-    else separate(shape, shades, marks, reach)
+  (fresh, surface) = await worker.run(() => work_out(shades, marks, reach)) else work_out(shades, marks, reach)
   @labels_before = @separation?.growth.labels else []
-  (@separation, @is_busy) = (fresh, false)
+  (@separation, @mesh, @is_busy) = (fresh, surface, false)
   if not window.match_media("(prefers-reduced-motion: reduce)").matches { await play_wave() }
+}
+
+fn work_out(shades: [u8], marks: [Mark], reach: Size?) -> (Separation, Mesh) {
+  fresh = separate(shape, shades, marks, reach)
+  (fresh, Mesh.of(shape, fresh.growth.labels))
 }
 
 fn play_wave() {

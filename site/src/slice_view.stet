@@ -1,7 +1,7 @@
 // One of the three crossing views.
-import browser
 import ./bench
 import ./brush
+import ./canvas { show_pixels }
 import ./growing
 import ./labels { Label }
 import ./overlay { Overlay }
@@ -20,7 +20,7 @@ pub view SliceView(plane: Plane) {
     restart on @section, viewer.contrast
 
     await next_draw()
-    draw_section(plane, @section)
+    show_pixels("scan-{plane.name}", @section.pixels(viewer.contrast))
   }
 
   <section class="pane plane-{plane.name}" aria-label="{plane.title} view">
@@ -63,11 +63,4 @@ fn tile_at(cell: Size, paint: Label) -> Tile {
     label: if viewer.shows_labels { growing.shown_label(cell) } else { :unlabeled },
     is_flagged: viewer.shows_ties and growing.is_nearly_tied(cell),
   }
-}
-
-fn draw_section(plane: Plane, section: Section) {
-  canvas = document.get_element_by_id("scan-{plane.name}")?.as<HTMLCanvasElement>() else return
-  pen = canvas.get_context("2d") else return
-  pixels = Uint8ClampedArray(section.pixels(viewer.contrast))
-  pen.put_image_data(ImageData(pixels, section.columns, sh: section.rows), 0, 0)
 }

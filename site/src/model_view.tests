@@ -1,0 +1,44 @@
+import test_tabs { BrowserTab, css }
+import ./lab_steps { open_lab, paint_skull_and_rock, positions, settle, skull_and_rock }
+
+with test_tabs
+
+fn model() -> Text { css(".model svg[role=img]") }
+
+// `x` and `y` are cells from the middle of the picture.
+fn has_bone_at(tab: BrowserTab, x: F64, y: F64) -> Bool {
+  width = tab.bounding_box(css("#model")).width
+  tab.color_at(
+    css("#model"),
+    (0.5 + x / field_of_view) * width,
+    (0.5 + y / field_of_view) * width,
+  ).a > 0
+}
+
+test "the model shows the grown bone, and a click on it moves the views there" {
+  tab = open_lab()
+  expect tab.is_visible("The bones will appear here as you paint them.")
+    and not has_bone_at(tab, 18.0, -17.0)
+  paint_skull_and_rock(tab)
+  expect has_bone_at(tab, 18.0, -17.0) and not has_bone_at(tab, 18.0, 40.0)
+
+  tab.point_at(model(), 18.0, -17.0)
+  tab.pointer_down()
+  tab.pointer_up()
+  [z, y, x] =
+    positions(tab).map(text => (text.to_int() else 0) - 1) else panic("there are three views")
+  expect skull_and_rock().growth.labels[shape.cell_at(Spot { x, y, z })] == :bone_1
+}
+
+test "a drag turns the model and leaves the views alone" {
+  tab = open_lab()
+  paint_skull_and_rock(tab)
+  expect not has_bone_at(tab, -18.0, -22.0)
+  tab.point_at(model(), -50.0, 0.0)
+  tab.pointer_down()
+  tab.point_at(model(), 50.0, 0.0)
+  tab.pointer_up()
+  settle()
+  expect has_bone_at(tab, -18.0, -22.0)
+  expect positions(tab) == ["25", "37", "49"]
+}
