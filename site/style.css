@@ -105,11 +105,18 @@
 .bones :is(th, td) { height: 34px; padding-block: 0; white-space: nowrap; }
 .name, .contact { display: inline-flex; align-items: center; gap: 6px; }
 .contacts { display: flex; flex-wrap: wrap; justify-content: end; gap: 0 8px; }
-.contact { gap: 3px; }
+.contact { gap: 3px; font-size: 0.8rem; }
 .bones button.link { min-width: 24px; justify-content: end; }
 
 .tally-bar { display: block; width: 100%; height: 8px; margin-top: 10px; border-radius: 4px; }
 .tally { margin-top: 6px; font-size: 0.85rem; color: var(--muted-foreground); font-variant-numeric: tabular-nums; }
+
+.answers { display: grid; gap: 8px; }
+.key-mistakes { width: 10px; height: 10px; background: white; }
+.scores { display: grid; gap: 2px; margin: 0; padding: 0; list-style: none; }
+.scores li { display: grid; grid-template-columns: 9.5rem 4.5rem 1fr 2.6rem; align-items: center; gap: 8px; margin: 0; }
+.scores meter { width: 100%; }
+.percent { text-align: end; font-variant-numeric: tabular-nums; }
 
 @media (max-width: 1100px) {
   .lab { grid-template: "masthead" auto "bench" auto "findings" 1fr / minmax(0, 1fr); padding: 12px; }

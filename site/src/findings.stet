@@ -1,5 +1,6 @@
 // The column beside the views, which says what the labels amount to.
 import ./advice_view { NextStep }
+import ./answers { Answers }
 import ./growing
 import ./report_view { BoneTable, TallyBar }
 
@@ -11,6 +12,7 @@ pub view Findings() {
         <BoneTable bones={separation.report.bones}/>
         <TallyBar tally={separation.report.tally}/>
       </section>
+      <Answers/>
     } else {
       <p class="muted" role="status">"Scanning the block…"</p>
     }

@@ -17,6 +17,3 @@ pub Label is Json
 pub const bones: List<Label> = [:bone_1, :bone_2, :bone_3, :bone_4, :bone_5]
 
 pub fn Label.is_bone(self) -> Bool { self != :unlabeled and self != :rock }
-
-// Bones are numbered from 1.
-pub fn Label.bone_number(self) -> Int { Int(self) - Int(Label.rock) }

@@ -11,10 +11,10 @@ data Row { bone: Text, volume: Int, fragments: Int, contacts: Int }
 Row is fields.Fields
 
 const columns: List<data_table.Column> = [
-  data_table.column("bone", "Bone", width: 88),
+  data_table.column("bone", "Bone", width: 84),
   data_table.column("volume", "Volume", width: 104, numeric: true),
-  data_table.column("fragments", "Fragments", width: 104, numeric: true),
-  data_table.column("contacts", "Contacts", width: 104, numeric: true),
+  data_table.column("fragments", "Fragments", width: 116, numeric: true),
+  data_table.column("contacts", "Contacts", width: 96, numeric: true),
 ]
 
 pub view BoneTable(bones: List<BoneReport>) {
@@ -71,7 +71,7 @@ view Contacts(found: BoneReport) {
     for contact in found.contacts key contact.other {
       description = "Touches {contact.other.title} over {contact.area.with_commas()} mm²"
       <span class="contact" role="img" tabindex="0" aria-label={description} data-tip={description}>
-        <Swatch label={contact.other}/>"{contact.other.bone_number()}"
+        <Swatch label={contact.other}/>{contact.other.title}
       </span>
     }
   </span>

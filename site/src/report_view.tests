@@ -21,7 +21,10 @@ test "volumes, fragments, contacts and the total" {
   drag_through(tab, :top, [(10, 9), (14, 9)])
 
   expect rows(tab) == [
-    "Bone 1 14 mm³ 2 4", "Bone 2 not painted", "Bone 3 not painted", "Bone 4 7 mm³ 1 1",
+    "Bone 1 14 mm³ 2 Bone 4",
+    "Bone 2 not painted",
+    "Bone 3 not painted",
+    "Bone 4 7 mm³ 1 Bone 1",
     "Bone 5 not painted",
   ]
   expect tab.is_visible("Touches Bone 4 over 4 mm²") and tab.is_visible("Touches Bone 1 over 4 mm²")

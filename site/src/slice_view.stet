@@ -1,4 +1,5 @@
 // One of the three crossing views.
+import ./answers
 import ./bench
 import ./brush
 import ./canvas { show_pixels }
@@ -57,10 +58,13 @@ fn section_of(slice: Slice) -> Section {
 // Paint shows at once, without waiting for the labels to grow again.
 fn tile_at(cell: Size, paint: Label) -> Tile {
   brightness = if bench.scan is some(scan) { scan.brightness[cell] } else { 0 }
-  if paint != :unlabeled { return Tile { brightness, label: paint, is_painted: true } }
+  is_painted = paint != :unlabeled
+  label = if is_painted or not viewer.shows_labels { paint } else { growing.shown_label(cell) }
   Tile {
     brightness,
-    label: if viewer.shows_labels { growing.shown_label(cell) } else { :unlabeled },
-    is_flagged: viewer.shows_ties and growing.is_nearly_tied(cell),
+    label,
+    is_painted,
+    is_flagged: viewer.shows_ties and not is_painted and growing.is_nearly_tied(cell),
+    is_wrong: answers.is_mistake(cell, label),
   }
 }

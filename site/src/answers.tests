@@ -1,0 +1,33 @@
+import test_tabs { css }
+import ./lab_steps { color_of_cell, drag_through, open_lab, paint_skull_and_rock, skull_and_rock }
+import ./scan { shape }
+
+with test_tabs
+
+test "checking names the bones, scores them and whitens the mistakes" {
+  tab = open_lab()
+  paint_skull_and_rock(tab)
+
+  // This cell is in the shed tooth, which has been left as rock.
+  expect color_of_cell(tab, :top, 70, 61).g < 200 and not tab.has_text(css("body"), "skull")
+  tab.click("Check my work")
+  expect color_of_cell(tab, :top, 70, 61).g > 230
+  expect color_of_cell(tab, :top, 60, 12).g < 200 and color_of_cell(tab, :top, 50, 60).g < 200
+
+  (truth, grown) = (Scan.of(1).truth, skull_and_rock().growth.labels)
+  cells = List.filled_by(shape.cell_count(), cell => cell)
+  real = cells.filter(cell => truth[cell] == :bone_1)
+  percent = 200 * real.count(cell => grown[cell] == :bone_1)
+    / (real.size + grown.count(label => label == :bone_1))
+  expect tab.texts(css(".scores li"))[..2] == ["skull Bone 1 {percent}%", "lower jaw not found"]
+
+  tab.click("Bone 2")
+  drag_through(tab, :top, [(70, 61)])
+  expect tab.texts(css(".scores li"))[4].starts_with("shed tooth Bone 2 9")
+  expect tab.has_text(
+    css(".verdict"),
+    "Bones that match 90% or better: {if percent >= 90 { 2 } else { 1 }} of 5.",
+  )
+  tab.click("Hide the answers")
+  expect not tab.has_text(css("body"), "skull")
+}

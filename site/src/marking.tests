@@ -1,0 +1,26 @@
+// A digit is a bone, r is rock and a dot is unlabeled.
+fn cells(picture: Str) -> List<Label> {
+  picture.bytes.map(symbol => match symbol {
+    '.' => Label.unlabeled
+    'r' => Label.rock
+    else => labels.bones[symbol - '1']
+  })
+}
+
+test "bones are matched by where they were painted, and scored by what grew" {
+  truth = cells("1111rr2222r33rr")
+  naming = Naming.of(truth, cells(".4..r..11.....2"))
+  expect labels.bones.map(real => naming.label_for(real)) == cells("41352")
+  expect scores(naming, truth, cells("444rrr111111rr2")).map(score => score.percent)
+    == [85, 80, 0, 0, 0]
+}
+
+test "one label on two bones stands for the one that has more of it" {
+  naming = Naming.of(cells("1112222"), cells("1..11.."))
+  expect naming.label_for(:bone_2) == :bone_1 and naming.label_for(:bone_1) == :bone_2
+}
+
+test "each bone gets a label of its own" (truth: [Label; 12], painted: [Label; 12]) {
+  naming = Naming.of(truth, painted)
+  expect labels.bones.map(real => Int(naming.label_for(real))).sorted() == [2, 3, 4, 5, 6]
+}
