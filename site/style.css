@@ -50,7 +50,7 @@
 .pane { display: flex; flex-direction: column; border-radius: var(--radius); background: var(--panel); }
 .pane > header { display: flex; align-items: center; gap: 8px; height: 28px; padding: 0 10px; }
 .pane h2 { margin: 0; font: 600 0.85rem var(--font-sans); color: var(--plane, inherit); }
-.position { font-size: 0.85rem; color: var(--muted-foreground); font-variant-numeric: tabular-nums; }
+.position, .hint { font-size: 0.85rem; color: var(--muted-foreground); font-variant-numeric: tabular-nums; }
 
 .stage { position: relative; background: var(--well); }
 .stage canvas { display: block; width: 100%; image-rendering: pixelated; }

@@ -36,7 +36,8 @@ task keep_growing {
   (@is_busy, @wave_time) = (true, none)
   shades = bench.scan?.shades else return
   (marks, reach) = (bench.marks, reaches.get(@reach_step))
-  (fresh, surface) = await worker.run(() => work_out(shades, marks, reach)) else work_out(shades, marks, reach)
+  (fresh, surface) =
+    await worker.run(() => work_out(shades, marks, reach)) else work_out(shades, marks, reach)
   @labels_before = @separation?.growth.labels else []
   (@separation, @mesh, @is_busy) = (fresh, surface, false)
   if not window.match_media("(prefers-reduced-motion: reduce)").matches { await play_wave() }

@@ -33,7 +33,7 @@ pub view ModelView() {
   <section class="pane model" aria-label="Model">
     <header>
       <h2>"Rock removed"</h2>
-      <span class="position">"drag to turn"</span>
+      <span class="hint">"drag to turn"</span>
     </header>
     <div class="stage">
       <canvas id="model" width={picture_size} height={picture_size}></canvas>

@@ -8,7 +8,13 @@ const middle_shade = 128.0
 pub type Contrast = Int where 1 <= it <= 10
 
 // One cell, as it's to be drawn. A flagged one is hatched.
-pub data Tile { brightness: u8, label: Label, is_painted: Bool = false, is_flagged: Bool = false, is_wrong: Bool = false }
+pub data Tile {
+  brightness: u8,
+  label: Label,
+  is_painted: Bool = false,
+  is_flagged: Bool = false,
+  is_wrong: Bool = false,
+}
 
 // The tiles are in reading order.
 pub data Section { columns: Int, rows: Int, tiles: List<Tile> }
@@ -22,7 +28,10 @@ pub fn Section.pixels(self, contrast: Contrast) -> List<u8> {
 
 // Paint is solid, and a grown label only tints the scan, so that its edges can still be judged.
 fn Tile.color(self, contrast: Contrast) -> Color {
-  if @is_wrong { return Color(255, 255, 255).mixed(color_of(@label), if @is_painted { 0.5 } else { 0.1 }) }
+  if @is_wrong {
+    return Color(255, 255, 255).mixed(color_of(@label), if @is_painted { 0.5 } else { 0.1 })
+  }
+
   if @is_painted { return color_of(@label) }
   gray = 96.0 + (F64(@brightness) - middle_shade) * F64(contrast)
   tint = match @label {
