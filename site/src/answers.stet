@@ -7,8 +7,9 @@ import ./labels { Label }
 import ./marking { Naming, Score }
 import ./scan { Scan }
 
-// A bone counts as freed from this score up.
-const pass_mark = 90
+// A bone counts as freed from this score up. A small one is mostly edge, and seldom gets far
+// past 90.
+const pass_mark = 85
 
 var is_checking = false
 

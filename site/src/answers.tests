@@ -26,7 +26,7 @@ test "checking names the bones, scores them and whitens the mistakes" {
   expect tab.texts(css(".scores li"))[4].starts_with("shed tooth Bone 2 9")
   expect tab.has_text(
     css(".verdict"),
-    "Bones that match 90% or better: {if percent >= 90 { 2 } else { 1 }} of 5.",
+    "Bones that match 85% or better: {if percent >= 85 { 2 } else { 1 }} of 5.",
   )
   tab.click("Hide the answers")
   expect not tab.has_text(css("body"), "skull")

@@ -88,7 +88,7 @@ fn expose(bones: [List<F64>], seed: Int) -> List<u8> {
     }
 
     speckle = grain * noise.at(seed, spot.x, y: spot.y, z: spot.z)
-    shade = rock_shade + 4.0 * mottling.at(Vector.of(spot)) + contrast * density + speckle
+    shade = rock_shade + 3.0 * mottling.at(Vector.of(spot)) + contrast * density + speckle
     u8(shade.round().to_int_clamped(0, 255))
   })
 }

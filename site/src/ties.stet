@@ -4,8 +4,8 @@ import ./frontier { Frontier }
 import ./growth { Growth, delay }
 import ./labels { Label }
 
-// It's a near tie if the runner-up took no more than twice as long as the winner.
-fn is_close(winner: Size, runner_up: Size) -> Bool { runner_up <= 2 * winner }
+// It's a near tie if the runner-up took at most half as long again as the winner.
+fn is_close(winner: Size, runner_up: Size) -> Bool { 2 * runner_up <= 3 * winner }
 
 // The label that nearly won each cell, or `unlabeled` where none did.
 pub fn near_ties(growth: Growth, shades: [u8]) -> List<Label> {

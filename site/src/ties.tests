@@ -10,11 +10,11 @@ fn ties_from_the_ends(shades: [u8]) -> List<Int> {
 }
 
 test "on even ground the middle is nearly tied, and at a sharp edge nothing is" {
-  expect ties_from_the_ends([9; 7]) == [0, 0, 1, 2, 2, 0, 0]
+  expect ties_from_the_ends([9; 7]) == [0, 0, 0, 2, 0, 0, 0]
   expect ties_from_the_ends([9, 9, 9, 4, 4, 4, 4]) == [0; 7]
 }
 
-test "a cell is nearly tied just when a second label could get there in twice the time" (
+test "a cell is nearly tied just when a second label could get there in 1.5 times the time" (
   seed: u16,
   dabs: List<(Cell, Label)>,
 ) {
@@ -23,7 +23,7 @@ test "a cell is nearly tied just when a second label could get there in twice th
   times = Label.all.map(label => tiny_blocks.solo_times(shades, painted, label))
   for cell, rival in near_ties(growth, shades) {
     finishes = times[1..].map(solo => solo[cell]).sorted()
-    if finishes[1] < too_late and finishes[1] <= 2 * finishes[0] {
+    if finishes[1] < too_late and F64(finishes[1]) <= 1.5 * F64(finishes[0]) {
       expect rival != :unlabeled and rival != growth.labels[cell]
       expect times[Int(rival)][cell] == finishes[1]
     } else {
