@@ -100,7 +100,7 @@
 
 .next-step { display: grid; gap: 10px; padding: 12px 14px; border-left: 3px solid var(--primary); border-radius: var(--radius); background: var(--panel); }
 .findings h2 { margin: 0 0 4px; font-size: 1.2rem; }
-.next-step p { min-height: 2lh; color: var(--muted-foreground); }
+.next-step p { color: var(--muted-foreground); }
 
 .bones :is(th, td) { height: 34px; padding-block: 0; white-space: nowrap; }
 .name, .contact { display: inline-flex; align-items: center; gap: 6px; }

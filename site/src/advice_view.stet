@@ -1,9 +1,15 @@
 // Tells the preparator where to paint next.
+import widgets/toasts
 import ./advice { Advice }
+import ./bench
 import ./growing
+import ./slices { Plane }
+import ./tutor
 import ./viewer
 
 pub view NextStep() {
+  is_finished = growing.has_bone and growing.has_rock and growing.advice is none
+
   <section class="next-step" aria-label="Next step">
     <div class="words" role="status">
       if not growing.has_bone {
@@ -15,6 +21,9 @@ pub view NextStep() {
       } else if growing.advice is some(advice) {
         <h2>"Paint next: {advice.slice.title()}"</h2>
         <p>{reason(advice)}</p>
+        <p>
+          "Brush over the pink hatching with what it really is. Give each new bone a number of its own."
+        </p>
       } else {
         <h2>"Nothing is in doubt"</h2>
         <p>"Every cell has a clear winner."</p>
@@ -24,8 +33,26 @@ pub view NextStep() {
       if growing.advice is some(advice) {
         <button class="primary" on.click={viewer.look_at(advice.spot)}>"Go to that slice"</button>
       }
+      if not is_finished {
+        <button aria-disabled={growing.is_busy} on.click={ask_tutor()}>"Paint it for me"</button>
+      }
     </div>
   </section>
+}
+
+// The tutor paints the recommended slice, or the top view's if there's no advice yet. A press while
+// the labels are growing is ignored, since the advice is then out of date.
+pub fn ask_tutor() {
+  if growing.is_busy { return }
+  (some(scan), some(separation)) = (bench.scan, growing.separation) else return
+  if growing.advice is some(advice) { viewer.look_at(advice.spot) }
+  slice = growing.advice?.slice else Plane.top.slice_at(viewer.crosshair)
+  strokes = tutor.lesson(scan.truth, separation, slice)
+  if strokes.is_empty() {
+    toasts.show("There's nothing to add on this slice. Try another.")
+  }
+
+  bench.add_strokes(strokes)
 }
 
 fn reason(advice: Advice) -> Text {

@@ -29,7 +29,7 @@ test "the recommended slice is the one with the most near ties, and the button g
   (worst, ties) = counted.max_by(entry => entry.1) else panic("there are slices")
 
   expect tab.texts(css(".next-step h2")) == ["Paint next: {worst.title()}"]
-  expect tab.texts(css(".next-step p"))
+  expect tab.texts(css(".next-step p:first-of-type"))
     == ["It has {ties.with_commas()} cells in doubt, most often where Rock and Bone 1 nearly tied."]
   expect tab.attribute(css(".plane-{worst.plane.name} .advised"), "x") == "{worst.index}"
   chart = tab.attribute(css(".plane-{worst.plane.name} .doubts"), "d") else ""
@@ -44,6 +44,23 @@ test "the recommended slice is the one with the most near ties, and the button g
 
   tab.type("Reach", "0")
   settle()
-  expect tab.texts(css(".next-step p"))
+  expect tab.texts(css(".next-step p:first-of-type"))
     == ["It has 6,912 cells in doubt, most often where no label has reached."]
+}
+
+test "the tutor paints a slice as one step to undo, and then goes where the advice says" {
+  tab = open_lab()
+  tab.click("Paint it for me")
+  settle()
+  advised = tab.texts(css(".next-step h2"))[0]
+  expect advised.starts_with("Paint next: ")
+  tally = tab.texts(css(".tally"))
+
+  tab.click("Paint it for me")
+  settle()
+  expect Plane.all.any(plane => "Paint next: {tab.name_of(stage(plane))}" == advised)
+  expect tab.texts(css(".tally")) != tally
+  tab.click("Undo")
+  settle()
+  expect tab.texts(css(".tally")) == tally
 }

@@ -1,5 +1,6 @@
 import icons { Icon }
 import site
+import widgets/toasts { ToastList }
 import widgets/tooltips { Tooltips }
 import ./bench
 import ./brush { Toolbar }
@@ -31,6 +32,7 @@ view Page() {
     </main>
     <Findings/>
     <HatchPattern/>
+    <ToastList/>
     <Tooltips/>
   </div>
 }
