@@ -23,6 +23,8 @@
 
 .masthead { grid-area: masthead; }
 .masthead h1 { font-size: 1.7rem; line-height: 1.2; }
+.masthead .row { margin-top: 8px; }
+.specimen { align-items: center; margin-left: -8px; }
 .masthead p { margin-top: 4px; color: var(--muted-foreground); }
 
 .bench {

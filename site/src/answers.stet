@@ -13,6 +13,13 @@ const pass_mark = 85
 
 var is_checking = false
 
+// A new specimen's answers are a secret again.
+task hide_answers {
+  restart on bench.specimen
+
+  @is_checking = false
+}
+
 live naming = if @is_checking and bench.scan is some(scan) and growing.separation is some(latest) {
   some(Naming.of(scan.truth, latest.growth.painted))
 } else {

@@ -7,6 +7,7 @@ import ./brush { Toolbar }
 import ./findings { Findings }
 import ./model_view { ModelView }
 import ./overlay { HatchPattern }
+import ./scan { Specimen }
 import ./slice_view { SliceView }
 import ./slices { Plane }
 import ./viewer { ViewOptions }
@@ -20,7 +21,7 @@ view Page() {
       <p>
         "Five bones lie in this block. Brush a little bone and rock onto a slice, and watch your labels grow through the rest."
       </p>
-      <div class="row"><HistoryButtons/></div>
+      <div class="row"><SpecimenPicker/><HistoryButtons/></div>
     </header>
     <main class="bench">
       <Toolbar/>
@@ -34,6 +35,30 @@ view Page() {
     <HatchPattern/>
     <ToastList/>
     <Tooltips/>
+  </div>
+}
+
+view SpecimenPicker() {
+  <div class="tools specimen">
+    <button
+      class="ghost icon"
+      aria-label="Previous specimen"
+      data-tip="Previous specimen"
+      disabled={Specimen.of(bench.specimen - 1) is none}
+      on.click={bench.open(bench.specimen - 1)}
+    >
+      <Icon name={icons.chevron_left}/>
+    </button>
+    <strong>"Specimen {bench.specimen}"</strong>
+    <button
+      class="ghost icon"
+      aria-label="Next specimen"
+      data-tip="Next specimen. Your strokes on this one are kept."
+      disabled={Specimen.of(bench.specimen + 1) is none}
+      on.click={bench.open(bench.specimen + 1)}
+    >
+      <Icon name={icons.chevron_right}/>
+    </button>
   </div>
 }
 

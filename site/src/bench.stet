@@ -1,22 +1,63 @@
-// The block that's on the bench, and the strokes that have been made on it. The heavy work is done
-// in a worker, so that the page stays lively.
+// The block that's on the bench, and the strokes that have been made on it.
+import storage
 import worker
 import extra/undo { History }
-import ./scan { Scan, shape }
+import ./notebook { Notebook }
+import ./scan { Scan, Specimen, shape }
 import ./strokes { Stroke, paint }
 
-pub var scan: Scan? = none
-pub var strokes: List<Stroke> = []
+// Undo would erase what another tab has painted, so its changes end the history.
+live notebook = storage.slot("notebook", Notebook.first(), on.outside_change: @history.clear())
+live last_opened = storage.slot("specimen", Specimen(1))
+
+pub var specimen: Specimen = @last_opened.value
 pub var history = History<List<Stroke>>.new(max_steps: 200)
 
+// This is none until the specimen's own scan is ready.
+pub var scan: Scan? = none
+
+pub live strokes = @notebook.value.strokes.get(@specimen) else []
 pub live marks = @strokes.map(stroke => stroke.mark(shape))
 pub live painted = paint(shape, @marks)
 
-task load_scan { @scan = await worker.run(() => Scan.of(1)) else Scan.of(1) }
+// The work is done in a worker if there is one, so that the page stays lively.
+task load_scan {
+  restart on @specimen
+
+  number = @specimen
+  @scan = await worker.run(() => Scan.of(number)) else Scan.of(number)
+}
+
+pub fn open(number: Int) {
+  chosen = Specimen.of(number) else return
+  if chosen == @specimen { return }
+  (@specimen, @scan) = (chosen, none)
+  @history.clear()
+  @last_opened.set(chosen)
+}
 
 // The strokes are one step to undo.
-pub fn add_strokes(added: [Stroke]) { @history.change(edit @strokes, all => all.extend(added)) }
+pub fn add_strokes(added: List<Stroke>) { replace_strokes(@strokes + added) }
 
-pub fn clear() { @history.change(edit @strokes, all => all.clear()) }
-pub fn undo() { @history.undo(edit @strokes) }
-pub fn redo() { @history.redo(edit @strokes) }
+pub fn clear() { replace_strokes([]) }
+
+fn replace_strokes(next: List<Stroke>) {
+  if next == @strokes { return }
+  @history.record(@strokes)
+  save(next)
+}
+
+pub fn undo() {
+  var all = copy @strokes
+  if @history.undo(edit all) { save(all) }
+}
+
+pub fn redo() {
+  var all = copy @strokes
+  if @history.redo(edit all) { save(all) }
+}
+
+fn save(all: List<Stroke>) {
+  number = @specimen
+  @notebook.change(it => it.strokes[number] = copy all)
+}

@@ -13,6 +13,13 @@ pub var tool = Tool.paint(:bone_1)
 pub var size: BrushSize = 3
 pub var draft: Stroke? = none
 
+// A stroke that was begun on one specimen mustn't land on the next.
+task drop_draft {
+  restart on bench.specimen
+
+  cancel()
+}
+
 pub fn pick(tool: Tool) { @tool = tool }
 
 pub fn begin(slice: Slice, point: Point) {

@@ -34,7 +34,11 @@ task keep_growing {
   restart on bench.scan?.specimen, bench.marks, @reach_step
 
   (@is_busy, @wave_time) = (true, none)
-  shades = bench.scan?.shades else return
+  shades = bench.scan?.shades else {
+    (@separation, @mesh) = (none, Mesh {})
+    return
+  }
+
   (marks, reach) = (bench.marks, reaches.get(@reach_step))
   (fresh, surface) =
     await worker.run(() => work_out(shades, marks, reach)) else work_out(shades, marks, reach)

@@ -1,5 +1,5 @@
 // Steps that the page tests share.
-import test_tabs { BrowserTab, TestColor, css, open_tab, wait }
+import test_tabs { BrowserTab, TestColor, css, open_blank_tab, wait }
 import ./colors { color_of }
 import ./labels { Label }
 import ./scan { Scan, shape }
@@ -7,8 +7,11 @@ import ./separation { Separation, separate }
 import ./slices { Plane, Point, Slice }
 import ./strokes { Stroke }
 
+// Opens the first specimen with no strokes on it.
 pub fn open_lab() -> BrowserTab {
-  tab = open_tab("/")
+  tab = open_blank_tab()
+  tab.store(:local, "notebook", "\{}")
+  tab.visit("/")
   tab.set_frame_rate(8)
   settle()
   tab

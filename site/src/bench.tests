@@ -1,0 +1,79 @@
+import test_tabs { BrowserTab, css, open_tab }
+import ./lab_steps { drag_through, open_lab, paint_on, point_at_cell, settle }
+
+with test_tabs
+
+const untouched = "0 bone + 0 rock + 331,776 unlabeled = 331,776 cells"
+
+fn tally(tab: BrowserTab) -> Text { tab.texts(css(".tally")).join("") }
+
+test "a newcomer's example strokes are right, and stay cleared once they're cleared" {
+  truth = Scan.of(1).truth
+  for stroke in Notebook.first().strokes.get(1) else [] {
+    expect stroke.mark(shape).cells.all(cell => truth[cell] == stroke.label)
+  }
+
+  tab = open_tab("/")
+  tab.set_frame_rate(8)
+  settle()
+  expect tab.is_visible("Go to that slice")
+  tab.click("Clear all strokes")
+  tab.reload()
+  settle()
+  expect tally(tab) == untouched
+}
+
+test "each specimen keeps its own strokes, through a reload" {
+  tab = open_lab()
+  expect tab.is_disabled("Previous specimen")
+  drag_through(tab, :top, [(10, 10)])
+  tab.click("Check my work")
+  tab.click("Next specimen")
+  expect tab.is_visible("Scanning the block…")
+  settle()
+  expect tally(tab) == untouched and tab.is_disabled("Undo") and tab.is_visible("Check my work")
+  drag_through(tab, :top, [(30, 30)])
+
+  tab.reload()
+  settle()
+  expect tab.is_visible("Specimen 2") and paint_on(tab, :top, 30, 30) == :bone_1
+  tab.click("Previous specimen")
+  settle()
+  expect paint_on(tab, :top, 10, 10) == :bone_1 and paint_on(tab, :top, 30, 30) == :unlabeled
+}
+
+test "a half-made stroke doesn't land on the next specimen" {
+  tab = open_lab()
+  point_at_cell(tab, :top, 10, 10)
+  tab.pointer_down()
+  tab.press_in("Next specimen", "enter")
+  tab.pointer_up()
+  settle()
+  expect tab.is_visible("Specimen 2") and tally(tab) == untouched
+}
+
+test "two tabs that paint at the same time keep both strokes, and neither can undo the other's" {
+  (one, other) = (open_lab(), open_tab("/"))
+  other.set_frame_rate(8)
+  settle()
+  point_at_cell(one, :top, 10, 10)
+  one.pointer_down()
+  drag_through(other, :top, [(30, 30)])
+  one.pointer_up()
+  settle()
+  expect paint_on(one, :top, 30, 30) == :bone_1 and paint_on(other, :top, 10, 10) == :bone_1
+  expect other.is_disabled("Undo")
+  one.click("Undo")
+  expect paint_on(one, :top, 30, 30) == :bone_1 and one.is_disabled("Undo")
+}
+
+test "painting goes on when storage is damaged or full" {
+  tab = open_lab()
+  tab.store(:local, "notebook", "[oops")
+  tab.store(:local, "specimen", "-4")
+  tab.reload()
+  settle()
+  tab.set_storage_full(true)
+  drag_through(tab, :top, [(10, 10)])
+  expect tab.is_visible("Specimen 1") and paint_on(tab, :top, 10, 10) == :bone_1
+}

@@ -1,0 +1,28 @@
+// What's saved in the browser: the strokes on each specimen that has been worked on.
+import json { Json }
+import ./labels { Label }
+import ./scan { Specimen }
+import ./slices { Point, Slice }
+import ./strokes { Stroke }
+
+pub data Notebook is Json { strokes: Map<Specimen, List<Stroke>> = Map() }
+
+// A newcomer finds two strokes on the first specimen, so that there's something to see at once.
+pub fn Notebook.first() -> Notebook {
+  var notebook = Notebook {}
+  notebook.strokes[1] = [
+    example(:bone_1, [(44, 18), (52, 16), (61, 17), (68, 20)]),
+    example(:rock, [(34, 47), (48, 42), (66, 42), (84, 47)]),
+  ]
+
+  notebook
+}
+
+fn example(label: Label, path: [(Int, Int)]) -> Stroke {
+  Stroke {
+    label,
+    slice: Slice { plane: :top, index: 24 },
+    size: 3,
+    path: path.map(((column, row)) => Point { column, row }),
+  }
+}
