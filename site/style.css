@@ -120,6 +120,11 @@
 .scores meter { width: 100%; }
 .percent { text-align: end; font-variant-numeric: tabular-nums; }
 
+dialog.help { grid-template-columns: repeat(auto-fit, minmax(17rem, 1fr)); gap: 12px 36px; width: 54rem; max-width: calc(100vw - 24px); }
+dialog.help[open] { display: grid; }
+.help p { margin-block: 10px; }
+.help dl { margin: 0; font-size: 0.9rem; }
+
 @media (max-width: 1100px) {
   .lab { grid-template: "masthead" auto "bench" auto "findings" 1fr / minmax(0, 1fr); padding: 12px; }
   .bench { width: auto; }

@@ -30,8 +30,8 @@ pub view NextStep() {
       }
     </div>
     <div class="row">
-      if growing.advice is some(advice) {
-        <button class="primary" on.click={viewer.look_at(advice.spot)}>"Go to that slice"</button>
+      if growing.advice is not none {
+        <button class="primary" on.click={viewer.follow_advice()}>"Go to that slice"</button>
       }
       if not is_finished {
         <button aria-disabled={growing.is_busy} on.click={ask_tutor()}>"Paint it for me"</button>
@@ -42,10 +42,10 @@ pub view NextStep() {
 
 // The tutor paints the recommended slice, or the top view's if there's no advice yet. A press while
 // the labels are growing is ignored, since the advice is then out of date.
-pub fn ask_tutor() {
+fn ask_tutor() {
   if growing.is_busy { return }
   (some(scan), some(separation)) = (bench.scan, growing.separation) else return
-  if growing.advice is some(advice) { viewer.look_at(advice.spot) }
+  viewer.follow_advice()
   slice = growing.advice?.slice else Plane.top.slice_at(viewer.crosshair)
   strokes = tutor.lesson(scan.truth, separation, slice)
   if strokes.is_empty() {

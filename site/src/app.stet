@@ -4,6 +4,7 @@ import widgets/toasts { ToastList }
 import widgets/tooltips { Tooltips }
 import ./bench
 import ./brush { Toolbar }
+import ./commands { Help }
 import ./findings { Findings }
 import ./model_view { ModelView }
 import ./overlay { HatchPattern }
@@ -15,13 +16,13 @@ import ./viewer { ViewOptions }
 const config = site.Config { base: "./" }
 
 view Page() {
-  <div class="lab dark">
+  <div class="lab dark" on.keydown={commands.press(event)}>
     <header class="masthead">
       <h1>"Fossil Slice Separator"</h1>
       <p>
         "Five bones lie in this block. Brush a little bone and rock onto a slice, and watch your labels grow through the rest."
       </p>
-      <div class="row"><SpecimenPicker/><HistoryButtons/></div>
+      <div class="row"><SpecimenPicker/><HistoryButtons/><Help/></div>
     </header>
     <main class="bench">
       <Toolbar/>

@@ -22,6 +22,8 @@ task drop_draft {
 
 pub fn pick(tool: Tool) { @tool = tool }
 
+pub fn resize(change: Int) { @size = BrushSize.of(@size + change) else @size }
+
 pub fn begin(slice: Slice, point: Point) {
   finish()
   if @tool is :paint(label) { @draft = Stroke { label, slice, size: @size, path: [point] } }

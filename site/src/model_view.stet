@@ -11,6 +11,7 @@ import ./viewer
 
 const picture_size = 720
 const radians_per_pixel = 0.01
+const pixels_per_key = 15.0
 
 // A press that moves fewer pixels than this is a click.
 const click_slack = 4.0
@@ -51,8 +52,7 @@ view Turntable() {
   fn move(event: PointerEvent) {
     if edit @drag is some(drag) and drag.pointer == event.id {
       drag.travel += event.dx.hypot(event.dy)
-      @yaw -= event.dx * radians_per_pixel
-      @pitch = (@pitch + event.dy * radians_per_pixel).clamp(-1.5, 1.5)
+      spin(event.dx, event.dy)
     }
   }
 
@@ -63,8 +63,13 @@ view Turntable() {
 
   <svg
     viewBox="{-field_of_view / 2.0} {-field_of_view / 2.0} {field_of_view} {field_of_view}"
-    role="img"
+    role="application"
+    tabindex="0"
     aria-label="The labeled bones in three dimensions"
+    on.keydown.left.prevent={spin(-pixels_per_key, 0.0)}
+    on.keydown.right.prevent={spin(pixels_per_key, 0.0)}
+    on.keydown.up.prevent={spin(0.0, -pixels_per_key)}
+    on.keydown.down.prevent={spin(0.0, pixels_per_key)}
     on.pointerdown={@drag = Drag { pointer: event.id }}
     on.pointermove={move(event)}
     on.pointerup={release(event)}
@@ -83,6 +88,11 @@ view Turntable() {
       r="0.9"
     />
   </svg>
+}
+
+fn spin(right: F64, down: F64) {
+  @yaw -= right * radians_per_pixel
+  @pitch = (@pitch + down * radians_per_pixel).clamp(-1.5, 1.5)
 }
 
 fn look_where_clicked(event: PointerEvent) {

@@ -3,7 +3,7 @@ import ./lab_steps { open_lab, paint_skull_and_rock, positions, settle, skull_an
 
 with test_tabs
 
-fn model() -> Text { css(".model svg[role=img]") }
+fn model() -> Text { css(".model .stage svg") }
 
 // `x` and `y` are cells from the middle of the picture.
 fn has_bone_at(tab: BrowserTab, x: F64, y: F64) -> Bool {

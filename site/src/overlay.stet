@@ -53,8 +53,10 @@ pub view Overlay(slice: Slice, section: Section) {
 
   <svg
     viewBox="0 0 {slice.plane.columns(shape)} {slice.plane.rows(shape)}"
-    role="img"
+    role="application"
+    tabindex="0"
     aria-label={slice.title()}
+    on.keydown={press_key(event, slice)}
     on.pointerdown={press(event)}
     on.pointermove={move(event)}
     on.pointerup={release(event, true)}
@@ -74,6 +76,25 @@ pub view Overlay(slice: Slice, section: Section) {
       />
     }
   </svg>
+}
+
+fn press_key(event: KeyEvent, slice: Slice) {
+  Point { column, row } = slice.plane.point_at(viewer.crosshair)
+  match event.key {
+    "ArrowLeft" => viewer.look_at(slice.spot_at(Point { column: column - 1, row }))
+    "ArrowRight" => viewer.look_at(slice.spot_at(Point { column: column + 1, row }))
+    "ArrowUp" => viewer.look_at(slice.spot_at(Point { column, row: row - 1 }))
+    "ArrowDown" => viewer.look_at(slice.spot_at(Point { column, row: row + 1 }))
+    "PageUp" => viewer.step_slice(slice.plane, -1)
+    "PageDown" => viewer.step_slice(slice.plane, 1)
+    "Enter" => {
+      brush.begin(slice, Point { column, row })
+      brush.finish()
+    }
+    else => return
+  }
+
+  event.prevent_default()
 }
 
 fn point_under(event: PointerEvent, plane: Plane) -> Point {

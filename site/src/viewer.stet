@@ -19,6 +19,13 @@ pub fn step_slice(plane: Plane, steps: Int) {
   show_slice(plane, plane.slice_at(@crosshair).index + steps)
 }
 
+pub fn follow_advice() {
+  if growing.advice is some(advice) { look_at(advice.spot) }
+}
+
+pub fn toggle_labels() { @shows_labels = not @shows_labels }
+pub fn toggle_ties() { @shows_ties = not @shows_ties }
+
 pub view ViewOptions() {
   <div class="options" role="group" aria-label="View">
     <label><input type="checkbox" checked={edit @shows_labels}/>"Grown labels"</label>

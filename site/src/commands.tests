@@ -1,0 +1,41 @@
+import test_tabs { role }
+import ./lab_steps {
+  open_lab, paint_on, paint_skull_and_rock, point_at_cell, positions, settle, stage,
+}
+
+with test_tabs
+
+test "a block can be painted with the keyboard alone" {
+  tab = open_lab()
+  for key in ["4", "[", "[", "[", "]"] { tab.press(key) }
+  expect tab.value("Brush") == "2"
+  for key in ["right", "right", "up", "pagedown", "enter"] { tab.press_in(stage(:top), key) }
+  expect positions(tab) == ["26", "36", "51"]
+  expect paint_on(tab, :top, 50, 35) == :bone_4
+  tab.press("ctrl+z")
+  expect paint_on(tab, :top, 50, 35) == :unlabeled
+  tab.press("ctrl+shift+z")
+  expect paint_on(tab, :top, 50, 35) == :bone_4
+}
+
+test "Escape drops the stroke that's being made" {
+  tab = open_lab()
+  point_at_cell(tab, :top, 10, 10)
+  tab.pointer_down()
+  expect paint_on(tab, :top, 10, 10) == :bone_1
+  tab.press("escape")
+  point_at_cell(tab, :top, 20, 10)
+  tab.pointer_up()
+  settle()
+  expect paint_on(tab, :top, 10, 10) == :unlabeled and tab.is_disabled("Undo")
+}
+
+test "keys follow the advice, hide the overlays and open the help" {
+  tab = open_lab()
+  paint_skull_and_rock(tab)
+  for key in ["n", "g", "t", "?"] { tab.press(key) }
+  expect tab.is_visible(role(:dialog))
+  tab.click("Back to the block")
+  expect tab.is_visible("Paint here next")
+  expect not tab.is_checked("Grown labels") and not tab.is_checked("Near ties")
+}
