@@ -54,6 +54,12 @@
 .pane h2 { margin: 0; font: 600 0.85rem var(--font-sans); color: var(--plane, inherit); }
 .position, .hint { font-size: 0.85rem; color: var(--muted-foreground); font-variant-numeric: tabular-nums; }
 
+.pane > header { white-space: nowrap; padding-right: 2px; }
+.enlarge { width: 26px; height: 26px; min-height: 0; margin-left: auto; color: var(--muted-foreground); }
+.views:has(.enlarged) .pane:not(.enlarged) { display: none; }
+.pane.enlarged { grid-area: 1 / 1 / -1 / -1; }
+.model.enlarged .stage { width: min(100%, 100dvh - 170px); margin-inline: auto; }
+
 .stage { position: relative; background: var(--well); }
 .stage canvas { display: block; width: 100%; image-rendering: pixelated; }
 .stage svg { position: absolute; inset: 0; width: 100%; height: 100%; cursor: crosshair; touch-action: none; }

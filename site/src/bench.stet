@@ -37,7 +37,11 @@ pub fn open(number: Int) {
 }
 
 // The strokes are one step to undo.
-pub fn add_strokes(added: List<Stroke>) { replace_strokes(@strokes + added) }
+pub fn add_strokes(added: [Stroke]) {
+  var all = copy @strokes
+  all.extend(added)
+  replace_strokes(all)
+}
 
 pub fn clear() { replace_strokes([]) }
 

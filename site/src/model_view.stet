@@ -7,7 +7,7 @@ import ./render { field_of_view, pick }
 import ./scan { shape }
 import ./slices { Plane, Point, Slice }
 import ./vector { Turn, Vector }
-import ./viewer
+import ./viewer { EnlargeButton, Pane }
 
 const picture_size = 720
 const radians_per_pixel = 0.01
@@ -31,10 +31,11 @@ pub view ModelView() {
     show_pixels("model", render.render(growing.mesh, @turn, picture_size))
   }
 
-  <section class="pane model" aria-label="Model">
+  <section class="pane model" class.enlarged={viewer.enlarged == Pane.model} aria-label="Model">
     <header>
       <h2>"Rock removed"</h2>
       <span class="hint">"drag to turn"</span>
+      <EnlargeButton pane={:model} name="the model"/>
     </header>
     <div class="stage">
       <canvas id="model" width={picture_size} height={picture_size}></canvas>

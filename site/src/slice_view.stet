@@ -10,7 +10,7 @@ import ./scan { shape }
 import ./scrubber { Scrubber }
 import ./section { Section, Tile }
 import ./slices { Plane, Slice }
-import ./viewer
+import ./viewer { EnlargeButton, Pane }
 
 pub view SliceView(plane: Plane) {
   live slice = plane.slice_at(viewer.crosshair)
@@ -24,11 +24,16 @@ pub view SliceView(plane: Plane) {
     show_pixels("scan-{plane.name}", @section.pixels(viewer.contrast))
   }
 
-  <section class="pane plane-{plane.name}" aria-label="{plane.title} view">
+  <section
+    class="pane plane-{plane.name}"
+    class.enlarged={viewer.enlarged == Pane.slices(plane)}
+    aria-label="{plane.title} view"
+  >
     <header>
       <h2>{plane.title}</h2>
       <span class="position">"slice {@slice.index + 1} of {plane.slice_count(shape)}"</span>
-      if @is_advised { <span class="badge primary end">"Paint here next"</span> }
+      if @is_advised { <span class="badge primary">"Paint here next"</span> }
+      <EnlargeButton pane={:slices(plane)} name="the {plane.name} view"/>
     </header>
     <div class="stage">
       <canvas

@@ -1,6 +1,9 @@
 import test_tabs { css }
 import ./block { Spot }
-import ./lab_steps { color_of_cell, open_lab, point_at_cell, positions, settle, stage }
+import ./lab_steps {
+  color_of_cell, drag_through, open_lab, paint_on, paint_skull_and_rock, point_at_cell, positions,
+  settle, stage,
+}
 import ./scan { Scan }
 
 with test_tabs
@@ -36,4 +39,18 @@ test "all three views show the scan's own brightness where they cross" {
   expect color_of_cell(tab, :top, 70, 20).g == gray
   expect color_of_cell(tab, :front, 70, 10).g == gray
   expect color_of_cell(tab, :side, 20, 10).g == gray
+}
+
+test "an enlarged view paints the right cells, and gives way to the recommended one" {
+  tab = open_lab()
+  paint_skull_and_rock(tab)
+  tab.click("Enlarge the side view")
+  expect tab.texts(css(".pane h2")) == ["Side"]
+  tab.type("Brush", "1")
+  drag_through(tab, :side, [(70, 46)])
+  expect paint_on(tab, :side, 70, 46) == :rock and paint_on(tab, :side, 69, 46) == :unlabeled
+  tab.click("Go to that slice")
+  expect tab.is_visible("Paint here next")
+  tab.click("Show all four views")
+  expect tab.texts(css(".pane h2")) == ["Top", "Front", "Side", "Rock removed"]
 }

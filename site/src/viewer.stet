@@ -1,10 +1,14 @@
 // Where the three views cross, and what they show.
+import icons { Icon }
 import ./block { Spot }
 import ./growing { ReachSlider }
 import ./scan { shape }
 import ./section { Contrast }
 import ./slices { Plane }
 
+pub type Pane = slices(Plane) | model
+
+pub var enlarged: Pane? = none
 pub var crosshair = shape.middle()
 pub var contrast: Contrast = 3
 pub var shows_labels = true
@@ -20,11 +24,22 @@ pub fn step_slice(plane: Plane, steps: Int) {
 }
 
 pub fn follow_advice() {
-  if growing.advice is some(advice) { look_at(advice.spot) }
+  advice = growing.advice else return
+  look_at(advice.spot)
+  if @enlarged is not none { @enlarged = :slices(advice.slice.plane) }
 }
 
 pub fn toggle_labels() { @shows_labels = not @shows_labels }
 pub fn toggle_ties() { @shows_ties = not @shows_ties }
+
+pub view EnlargeButton(pane: Pane, name: Str) {
+  live is_enlarged = @enlarged == pane
+  live label = if @is_enlarged { "Show all four views" } else { "Enlarge {name}" }
+
+  <button class="ghost icon small enlarge" aria-label={@label} data-tip={@label} on.click={@enlarged = if @is_enlarged { none } else { pane }}>
+    <Icon name={if @is_enlarged { icons.minimize_2 } else { icons.maximize_2 }}/>
+  </button>
+}
 
 pub view ViewOptions() {
   <div class="options" role="group" aria-label="View">
