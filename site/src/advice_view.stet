@@ -3,6 +3,8 @@ import widgets/toasts
 import ./advice { Advice }
 import ./bench
 import ./growing
+import ./notebook
+import ./scan { shape }
 import ./slices { Plane }
 import ./tutor
 import ./viewer
@@ -22,7 +24,11 @@ pub view NextStep() {
         <h2>"Paint next: {advice.slice.title()}"</h2>
         <p>{reason(advice)}</p>
         <p>
-          "Brush over the pink hatching with what it really is. Give each new bone a number of its own."
+          if bench.strokes == notebook.example_strokes {
+            "Two example strokes grew all this. Now brush over the pink hatching, and give each new bone a number of its own."
+          } else {
+            "Brush over the pink hatching with what it really is."
+          }
         </p>
       } else {
         <h2>"Nothing is in doubt"</h2>
@@ -40,16 +46,17 @@ pub view NextStep() {
   </section>
 }
 
-// The tutor paints the recommended slice, or the top view's if there's no advice yet. A press while
+// The tutor paints the recommended slice, or the middle one if there's no advice yet. A press while
 // the labels are growing is ignored, since the advice is then out of date.
 fn ask_tutor() {
   if growing.is_busy { return }
   (some(scan), some(separation)) = (bench.scan, growing.separation) else return
-  viewer.follow_advice()
-  slice = growing.advice?.slice else Plane.top.slice_at(viewer.crosshair)
-  strokes = tutor.lesson(scan.truth, separation, slice)
+  spot = growing.advice?.spot else shape.middle()
+  plane = growing.advice?.slice.plane else Plane.top
+  viewer.look_at(spot)
+  strokes = tutor.lesson(scan.truth, separation, plane.slice_at(spot))
   if strokes.is_empty() {
-    toasts.show("There's nothing to add on this slice. Try another.")
+    toasts.show("The tutor won't paint over your strokes on this slice.")
   }
 
   bench.add_strokes(strokes)

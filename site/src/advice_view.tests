@@ -34,7 +34,7 @@ test "the recommended slice is the one with the most near ties, and the button g
   expect tab.attribute(css(".plane-{worst.plane.name} .advised"), "x") == "{worst.index}"
   chart = tab.attribute(css(".plane-{worst.plane.name} .doubts"), "d") else ""
   expect chart.contains("M{worst.index} 20h1v-20")
-  expect tab.attribute(css(".plane-top .painted"), "d") == "M24 21h1v3h-1z".repeat(2)
+  expect tab.attribute(css(".plane-top .painted"), "d") == "M24 21h1v3h-1z"
   expect tab.attribute(css(".plane-side .painted"), "d") == ""
 
   expect not tab.is_visible("Paint here next")
@@ -63,4 +63,22 @@ test "the tutor paints a slice as one step to undo, and then goes where the advi
   tab.click("Undo")
   settle()
   expect tab.texts(css(".tally")) == tally
+}
+
+test "the tutor starts where there's bone, wherever the views have been left" {
+  tab = open_lab()
+  tab.type("Top slice", "1")
+  tab.click("Paint it for me")
+  settle()
+  expect tab.is_visible("Go to that slice") and tab.value("Top slice") == "25"
+}
+
+test "a slice loses its mark when its strokes are erased" {
+  tab = open_lab()
+  drag_through(tab, :front, [(10, 10)])
+  expect tab.attribute(css(".plane-front .painted"), "d") == "M36 21h1v3h-1z"
+  tab.click("Eraser")
+  drag_through(tab, :front, [(10, 10)])
+  expect tab.attribute(css(".plane-front .painted"), "d") == ""
+    and tab.is_visible("Start with a bone")
 }

@@ -1,5 +1,6 @@
 import test_tabs { BrowserTab, css, open_tab }
-import ./lab_steps { drag_through, open_lab, paint_on, point_at_cell, settle }
+import ./lab_steps { drag_through, open_lab, paint_on, point_at_cell, positions, settle }
+import ./notebook { example_strokes }
 
 with test_tabs
 
@@ -9,7 +10,7 @@ fn tally(tab: BrowserTab) -> Text { tab.texts(css(".tally")).join("") }
 
 test "a newcomer's example strokes are right, and stay cleared once they're cleared" {
   truth = Scan.of(1).truth
-  for stroke in Notebook.first().strokes.get(1) else [] {
+  for stroke in example_strokes {
     expect stroke.mark(shape).cells.all(cell => truth[cell] == stroke.label)
   }
 
@@ -28,10 +29,12 @@ test "each specimen keeps its own strokes, through a reload" {
   expect tab.is_disabled("Previous specimen")
   drag_through(tab, :top, [(10, 10)])
   tab.click("Check my work")
+  tab.type("Top slice", "3")
   tab.click("Next specimen")
   expect tab.is_visible("Scanning the block…")
   settle()
   expect tally(tab) == untouched and tab.is_disabled("Undo") and tab.is_visible("Check my work")
+  expect positions(tab) == ["25", "37", "49"]
   drag_through(tab, :top, [(30, 30)])
 
   tab.reload()

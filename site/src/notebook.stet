@@ -8,13 +8,14 @@ import ./strokes { Stroke }
 pub data Notebook is Json { strokes: Map<Specimen, List<Stroke>> = Map() }
 
 // A newcomer finds two strokes on the first specimen, so that there's something to see at once.
+pub const example_strokes: List<Stroke> = [
+  example(:bone_1, [(44, 18), (52, 16), (61, 17), (68, 20)]),
+  example(:rock, [(34, 47), (48, 42), (66, 42), (84, 47)]),
+]
+
 pub fn Notebook.first() -> Notebook {
   var notebook = Notebook {}
-  notebook.strokes[1] = [
-    example(:bone_1, [(44, 18), (52, 16), (61, 17), (68, 20)]),
-    example(:rock, [(34, 47), (48, 42), (66, 42), (84, 47)]),
-  ]
-
+  notebook.strokes[1] = example_strokes
   notebook
 }
 

@@ -1,5 +1,5 @@
 // The slider under a view. It's drawn over a chart of how much doubt each slice has, and marks the
-// slices that have been painted on.
+// slices that have strokes.
 import ./bench
 import ./growing
 import ./scan { shape }
@@ -11,9 +11,7 @@ const chart_height = 20
 pub view Scrubber(plane: Plane) {
   live count = plane.slice_count(shape)
   live doubts = growing.separation?.doubts.along(plane).list() else []
-  live painted = bench.strokes
-    .filter(it => it.slice.plane == plane and it.label != :unlabeled)
-    .map(it => it.slice.index)
+  live painted = painted_slices(plane)
 
   <div class="scrubber">
     <svg viewBox="0 0 {@count} {chart_height + 4}" preserveAspectRatio="none" aria-hidden="true">
@@ -37,6 +35,17 @@ pub view Scrubber(plane: Plane) {
       on.input={viewer.show_slice(plane, value - 1)}
     />
   </div>
+}
+
+// A stroke that has been wholly erased doesn't count.
+fn painted_slices(plane: Plane) -> List<Int> {
+  var indexes = List<Int>()
+  for i, stroke in bench.strokes {
+    if stroke.slice.plane != plane or stroke.label == :unlabeled or indexes.has(stroke.slice.index) { continue }
+    if bench.marks[i].cells.any(cell => bench.painted[cell] == stroke.label) { indexes.push(stroke.slice.index) }
+  }
+
+  indexes
 }
 
 // All three charts have one scale, on which `highest` is the full height. Any doubt at all shows.

@@ -1,5 +1,6 @@
 // Where the three views cross, and what they show.
 import icons { Icon }
+import ./bench
 import ./block { Spot }
 import ./growing { ReachSlider }
 import ./scan { shape }
@@ -13,6 +14,12 @@ pub var crosshair = shape.middle()
 pub var contrast: Contrast = 3
 pub var shows_labels = true
 pub var shows_ties = true
+
+task start_in_the_middle {
+  restart on bench.specimen
+
+  @crosshair = shape.middle()
+}
 
 // A spot that's outside the block counts as the nearest one inside it.
 pub fn look_at(spot: Spot) { @crosshair = shape.nearest(spot) }
