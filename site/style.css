@@ -29,10 +29,13 @@
 
 .bench {
   grid-area: bench;
+  position: sticky;
+  top: 14px;
+  align-self: start;
   display: flex;
   flex-direction: column;
   gap: 10px;
-  width: min(100vw - 28.75rem, max((100dvh - 250px) * 1.4 + 10px, 700px));
+  width: min(100vw - 28.75rem, max((100dvh - 232px) * 1.4 + 10px, 700px));
 }
 
 /* The columns are in the proportion of the block's sides, so a cell is one size in every view. */
@@ -103,25 +106,27 @@
 .options label, .toolbar label { display: flex; align-items: center; gap: 8px; white-space: nowrap; }
 .slider input { width: 5.5rem; }
 
-.findings { grid-area: findings; display: flex; flex-direction: column; gap: 14px; min-width: 0; }
+.findings { grid-area: findings; display: flex; flex-direction: column; gap: 10px; min-width: 0; }
 .stale { opacity: 0.55; transition: opacity 0.2s 0.15s; }
 
 .next-step { display: grid; gap: 10px; padding: 12px 14px; border-left: 3px solid var(--primary); border-radius: var(--radius); background: var(--panel); }
 .findings h2 { margin: 0 0 4px; font-size: 1.2rem; }
-.next-step p { color: var(--muted-foreground); }
+.next-step p { margin: 2px 0 0; color: var(--muted-foreground); }
 
-.bones :is(th, td) { height: 34px; padding-block: 0; white-space: nowrap; }
+.bones :is(th, td) { height: 32px; padding-block: 0; white-space: nowrap; }
+.bones td:last-child { padding-left: 0; }
 .name, .contact { display: inline-flex; align-items: center; gap: 6px; }
 .contacts { display: flex; flex-wrap: wrap; justify-content: end; gap: 0 8px; }
-.contact { gap: 3px; font-size: 0.8rem; }
+.contact { gap: 3px; font-size: 0.8rem; line-height: 1.25; }
 .bones button.link { min-width: 24px; justify-content: end; }
 
 .tally-bar { display: block; width: 100%; height: 8px; margin-top: 10px; border-radius: 4px; }
 .tally { margin-top: 6px; font-size: 0.85rem; color: var(--muted-foreground); font-variant-numeric: tabular-nums; }
 
 .answers { display: grid; gap: 8px; }
+.verdict { margin: 0; }
 .key-mistakes { width: 10px; height: 10px; background: white; }
-.scores { display: grid; gap: 2px; margin: 0; padding: 0; list-style: none; }
+.scores { display: grid; gap: 1px; margin: 0; padding: 0; list-style: none; }
 .scores li { display: grid; grid-template-columns: 9.5rem 4.5rem 1fr 2.6rem; align-items: center; gap: 8px; margin: 0; }
 .scores meter { width: 100%; }
 .percent { text-align: end; font-variant-numeric: tabular-nums; }
@@ -130,12 +135,32 @@ dialog.help { grid-template-columns: repeat(auto-fit, minmax(17rem, 1fr)); gap: 
 dialog.help[open] { display: grid; }
 .help p { margin-block: 10px; }
 .help dl { margin: 0; font-size: 0.9rem; }
+.help dl :is(div, dt, dd) { min-height: 0; padding-block: 2px; }
 
+/* In one column, the advice comes before the views and the tools stay in reach. The advice
+   keeps one height, so that a view doesn't move under a finger when its words change. */
 @media (max-width: 1100px) {
-  .lab { grid-template: "masthead" auto "bench" auto "findings" 1fr / minmax(0, 1fr); padding: 12px; }
-  .bench { width: auto; }
+  .lab { display: flex; flex-direction: column; justify-content: start; max-width: 54rem; margin-inline: auto; padding: 12px; }
+  .findings { display: contents; }
+  .next-step { min-height: 9.5rem; align-content: space-between; }
+  .bench { order: 1; position: static; width: auto; }
+  .report, .answers { order: 2; }
+  .toolbar { position: sticky; top: 0; z-index: 2; padding-block: 4px; background: var(--background); }
+  .model .stage svg { touch-action: pan-y; }
 }
 
 @media (max-width: 620px) {
-  .views { grid-template: "top" "front" "side" "model" / minmax(0, 1fr); }
+  .views { grid-template: "top top" auto "front side" auto "model model" auto / minmax(0, 4fr) minmax(0, 3fr); gap: 6px; }
+  .next-step { min-height: 12.5rem; }
+  .pane { position: relative; }
+  .pane > header { gap: 4px; padding-left: 6px; }
+  .pane .badge { position: absolute; top: 32px; left: 4px; z-index: 1; pointer-events: none; }
+  .position { font-size: 0.75rem; }
+  .toolbar .tools:first-child { flex: 1 0 100%; flex-wrap: nowrap; }
+  .toolbar .tools:first-child button { flex: 1; flex-direction: column; gap: 2px; padding: 4px 0; font-size: 0.8rem; }
+
+  /* The table's columns have fixed widths, which add up to more than a phone has. */
+  .bones table { table-layout: auto !important; width: 100% !important; min-width: 0 !important; }
+  .bones :is(col, th) { width: auto !important; }
+  .bones :is(th, td) { padding-inline: 4px; }
 }

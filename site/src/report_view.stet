@@ -12,7 +12,7 @@ Row is fields.Fields
 
 const columns: List<data_table.Column> = [
   data_table.column("bone", "Bone", width: 84),
-  data_table.column("volume", "Volume", width: 104, numeric: true),
+  data_table.column("volume", "Volume", width: 100, numeric: true),
   data_table.column("fragments", "Fragments", width: 116, numeric: true),
   data_table.column("contacts", "Contacts", width: 96, numeric: true),
 ]
