@@ -66,6 +66,7 @@
 .stage { position: relative; background: var(--well); }
 .stage canvas { display: block; width: 100%; image-rendering: pixelated; }
 .stage svg { position: absolute; inset: 0; width: 100%; height: 100%; cursor: crosshair; touch-action: none; }
+.stage svg:focus:not(:focus-visible) { outline: none; }
 .stage svg * { pointer-events: none; vector-effect: non-scaling-stroke; }
 .crosshair { fill: none; stroke: var(--plane); opacity: 0.55; }
 
