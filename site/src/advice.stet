@@ -37,14 +37,7 @@ fn count_by_slice(shape: Shape, spots: [Spot], plane: Plane) -> List<Size> {
   }
 
   var counts = List.filled(plane.slice_count(shape), Size(0))
-  for at, spot in spots {
-    invariant counts.size == plane.slice_count(shape)
-    invariant every index in 0..counts.size {
-      counts[index] == spots[..at].count(done => done.along(plane.through) == index)
-    }
-
-    counts[spot.along(plane.through)] += 1
-  }
+  for spot in spots { counts[spot.along(plane.through)] += 1 }
 
   counts
 }

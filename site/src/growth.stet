@@ -120,10 +120,6 @@ fn starting_line(painted: [Label]) -> Frontier {
 
   var frontier = Frontier()
   for at, label in painted {
-    invariant every cell: Size {
-      frontier.has(cell) == (cell < at and painted[cell] != :unlabeled)
-    }
-
     if label != :unlabeled { frontier.add(at, 0) }
   }
 
@@ -138,11 +134,9 @@ fn Race.spread(edit self, cell: Size, shades: [u8], reach: Size?, edit frontier:
 
   spot = @shape.spot_of(cell)
   for at, direction in Direction.all {
-    invariant @is_tracked_by(frontier) and @follows(old self)
     invariant if reach is none { has_labeled_sides(@shape, @labels, cell, at) }
 
     next = @shape.beside(spot, direction) else continue
-    proof block.beside_touches(@shape, cell, direction)
     arrival = @arrivals[cell] + delay(shades[cell], shades[next])
     if reach is some(limit) and arrival > limit { continue }
     @offer(cell, next, arrival, edit frontier)

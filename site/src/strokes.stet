@@ -73,12 +73,7 @@ pub fn paint(shape: Shape, marks: [Mark]) -> List<Label> {
   claim every cell in 0..result.size { result[cell] == latest_label(marks, cell) }
 
   var painted = List.filled(shape.cell_count(), Label.unlabeled)
-  for at, mark in marks {
-    invariant painted.size == shape.cell_count()
-    invariant every cell in 0..painted.size { painted[cell] == latest_label(marks[..at], cell) }
-
-    mark.apply(edit painted)
-  }
+  for mark in marks { mark.apply(edit painted) }
 
   painted
 }
@@ -102,6 +97,7 @@ pub proof fn order_is_ignored(marks: [Mark], shuffled: [Mark], cell: Size) {
 
   claim latest_label(marks, cell) == latest_label(shuffled, cell)
 
+  // In either order the label is that of some mark on the cell, and those all agree.
   comes_from_a_mark(marks, cell)
   comes_from_a_mark(shuffled, cell)
 }

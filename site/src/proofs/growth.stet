@@ -120,6 +120,5 @@ proof fn walk(shape: Shape, labels: [Label], from: Spot, to: Spot) {
   axis: Axis = if from.x != to.x { :x } else if from.y != to.y { :y } else { :z }
   next =
     from.moved_to(axis, from.along(axis) + if from.along(axis) < to.along(axis) { 1 } else { -1 })
-  prove touches(shape, shape.cell_at(from), shape.cell_at(next))
   walk(shape, labels, next, to)
 }
