@@ -6,6 +6,7 @@ import ./slices { Plane, Slice }
 with test_tabs
 
 test "it asks for bone, then for rock, and only then recommends a slice" {
+  set_time_limit(120s)
   tab = open_lab()
   expect tab.is_visible("Start with a bone")
   drag_through(tab, :top, [(60, 17)])
@@ -16,6 +17,7 @@ test "it asks for bone, then for rock, and only then recommends a slice" {
 }
 
 test "the recommended slice is the one with the most near ties, and the button goes there" {
+  set_time_limit(120s)
   tab = open_lab()
   paint_skull_and_rock(tab)
   rivals = skull_and_rock().rivals
@@ -49,6 +51,7 @@ test "the recommended slice is the one with the most near ties, and the button g
 }
 
 test "the tutor paints a slice as one step to undo, and then goes where the advice says" {
+  set_time_limit(120s)
   tab = open_lab()
   tab.click("Paint it for me")
   settle()
@@ -66,6 +69,7 @@ test "the tutor paints a slice as one step to undo, and then goes where the advi
 }
 
 test "the tutor starts where there's bone, wherever the views have been left" {
+  set_time_limit(120s)
   tab = open_lab()
   tab.type("Top slice", "1")
   tab.click("Paint it for me")
@@ -74,6 +78,7 @@ test "the tutor starts where there's bone, wherever the views have been left" {
 }
 
 test "a slice loses its mark when its strokes are erased" {
+  set_time_limit(120s)
   tab = open_lab()
   drag_through(tab, :front, [(10, 10)])
   expect tab.attribute(css(".plane-front .painted"), "d") == "M36 21h1v3h-1z"

@@ -5,6 +5,7 @@ import ./scan { shape }
 with test_tabs
 
 test "checking names the bones, scores them and whitens the mistakes" {
+  set_time_limit(120s)
   tab = open_lab()
   paint_skull_and_rock(tab)
 

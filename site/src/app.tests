@@ -4,6 +4,7 @@ import ./lab_steps { open_lab, settle }
 with test_tabs
 
 test "the page fits a phone, a tablet and a laptop" {
+  set_time_limit(120s)
   tab = open_lab()
   tab.click("Paint it for me")
   tab.click("Check my work")

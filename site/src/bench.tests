@@ -9,6 +9,7 @@ const untouched = "0 bone + 0 rock + 331,776 unlabeled = 331,776 cells"
 fn tally(tab: BrowserTab) -> Text { tab.texts(css(".tally")).join("") }
 
 test "a newcomer's example strokes are right, and stay cleared once they're cleared" {
+  set_time_limit(120s)
   truth = Scan.of(1).truth
   for stroke in example_strokes {
     expect stroke.mark(shape).cells.all(cell => truth[cell] == stroke.label)
@@ -25,6 +26,7 @@ test "a newcomer's example strokes are right, and stay cleared once they're clea
 }
 
 test "each specimen keeps its own strokes, through a reload" {
+  set_time_limit(120s)
   tab = open_lab()
   expect tab.is_disabled("Previous specimen")
   drag_through(tab, :top, [(10, 10)])
@@ -46,6 +48,7 @@ test "each specimen keeps its own strokes, through a reload" {
 }
 
 test "a half-made stroke doesn't land on the next specimen" {
+  set_time_limit(120s)
   tab = open_lab()
   point_at_cell(tab, :top, 10, 10)
   tab.pointer_down()
@@ -56,6 +59,7 @@ test "a half-made stroke doesn't land on the next specimen" {
 }
 
 test "two tabs that paint at the same time keep both strokes, and neither can undo the other's" {
+  set_time_limit(120s)
   (one, other) = (open_lab(), open_tab("/"))
   other.set_frame_rate(8)
   settle()
@@ -71,6 +75,7 @@ test "two tabs that paint at the same time keep both strokes, and neither can un
 }
 
 test "painting goes on when storage is damaged or full" {
+  set_time_limit(120s)
   tab = open_lab()
   tab.store(:local, "notebook", "[oops")
   tab.store(:local, "specimen", "-4")

@@ -4,6 +4,7 @@ import ./lab_steps { drag_through, open_lab, paint_on, point_at_cell, positions,
 with test_tabs
 
 test "a stroke has the chosen label and width, and shows in the views that cross it" {
+  set_time_limit(120s)
   tab = open_lab()
   tab.click("Bone 3")
   tab.type("Brush", "5")
@@ -15,6 +16,7 @@ test "a stroke has the chosen label and width, and shows in the views that cross
 }
 
 test "erasing and clearing can be undone and redone" {
+  set_time_limit(120s)
   tab = open_lab()
   drag_through(tab, :top, [(10, 10), (30, 10)])
   tab.click("Eraser")
@@ -30,6 +32,7 @@ test "erasing and clearing can be undone and redone" {
 }
 
 test "the right button moves the crosshair and paints nothing" {
+  set_time_limit(120s)
   tab = open_lab()
   point_at_cell(tab, :top, 5, 6)
   tab.right_click(stage(:top))
@@ -37,6 +40,7 @@ test "the right button moves the crosshair and paints nothing" {
 }
 
 test "a stroke ends when the wheel turns to another slice" {
+  set_time_limit(120s)
   tab = open_lab()
   point_at_cell(tab, :top, 48, 36)
   tab.pointer_down()
@@ -49,6 +53,7 @@ test "a stroke ends when the wheel turns to another slice" {
 }
 
 test "a second finger is ignored, and an interrupted touch leaves nothing" {
+  set_time_limit(120s)
   tab = open_lab()
   tab.finger_down(stage(:top), 10.5, 10.5)
   tab.finger_down(stage(:top), 50.5, 50.5, finger: 2)

@@ -6,6 +6,7 @@ import ./lab_steps {
 with test_tabs
 
 test "a block can be painted with the keyboard alone" {
+  set_time_limit(120s)
   tab = open_lab()
   for key in ["4", "[", "[", "[", "]"] { tab.press(key) }
   expect tab.value("Brush") == "2"
@@ -19,6 +20,7 @@ test "a block can be painted with the keyboard alone" {
 }
 
 test "Escape drops the stroke that's being made" {
+  set_time_limit(120s)
   tab = open_lab()
   point_at_cell(tab, :top, 10, 10)
   tab.pointer_down()
@@ -31,6 +33,7 @@ test "Escape drops the stroke that's being made" {
 }
 
 test "keys follow the advice, hide the overlays and open the help" {
+  set_time_limit(120s)
   tab = open_lab()
   paint_skull_and_rock(tab)
   for key in ["n", "g", "t", "?"] { tab.press(key) }

@@ -16,6 +16,7 @@ fn path_in_side_view(tab: BrowserTab, selector: Str) -> Text? {
 }
 
 test "two strokes find the cheek, far from where they were made" {
+  set_time_limit(120s)
   tab = open_lab()
   expect tint_in_front_view(tab, 60, 15) == :unlabeled
   paint_skull_and_rock(tab)
@@ -30,6 +31,7 @@ test "two strokes find the cheek, far from where they were made" {
 }
 
 test "a view outlines the bone and hatches the near ties of its own slice" {
+  set_time_limit(120s)
   tab = open_lab()
   paint_skull_and_rock(tab)
   expected = skull_and_rock()

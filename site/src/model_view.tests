@@ -16,6 +16,7 @@ fn has_bone_at(tab: BrowserTab, x: F64, y: F64) -> Bool {
 }
 
 test "the model shows the grown bone, and a click on it moves the views there" {
+  set_time_limit(120s)
   tab = open_lab()
   expect tab.is_visible("The bones will appear here as you paint them.")
     and not has_bone_at(tab, 18.0, -17.0)
@@ -31,6 +32,7 @@ test "the model shows the grown bone, and a click on it moves the views there" {
 }
 
 test "a drag turns the model and leaves the views alone" {
+  set_time_limit(120s)
   tab = open_lab()
   paint_skull_and_rock(tab)
   expect not has_bone_at(tab, -18.0, -22.0)

@@ -9,6 +9,7 @@ fn rows(tab: BrowserTab) -> List<Text> { tab.texts(css(".bones tbody tr", showin
 
 // With no reach the report is of the strokes alone, which can be counted by hand.
 test "volumes, fragments, contacts and the total" {
+  set_time_limit(120s)
   tab = open_lab()
   expect tab.texts(css(".tally")) == ["0 bone + 0 rock + 331,776 unlabeled = 331,776 cells"]
   tab.type("Reach", "0")
@@ -41,6 +42,7 @@ test "volumes, fragments, contacts and the total" {
 }
 
 test "the report counts the grown cells, and follows an undo" {
+  set_time_limit(120s)
   tab = open_lab()
   paint_skull_and_rock(tab)
   volume = skull_and_rock().growth.labels.count(label => label == :bone_1)

@@ -41,8 +41,15 @@ pub view Scrubber(plane: Plane) {
 fn painted_slices(plane: Plane) -> List<Int> {
   var indexes = List<Int>()
   for i, stroke in bench.strokes {
-    if stroke.slice.plane != plane or stroke.label == :unlabeled or indexes.has(stroke.slice.index) { continue }
-    if bench.marks[i].cells.any(cell => bench.painted[cell] == stroke.label) { indexes.push(stroke.slice.index) }
+    if stroke.slice.plane != plane
+        or stroke.label == :unlabeled
+        or indexes.has(stroke.slice.index) {
+      continue
+    }
+
+    if bench.marks[i].cells.any(cell => bench.painted[cell] == stroke.label) {
+      indexes.push(stroke.slice.index)
+    }
   }
 
   indexes

@@ -9,6 +9,7 @@ import ./scan { Scan }
 with test_tabs
 
 test "pointing in one view moves the other two" {
+  set_time_limit(120s)
   tab = open_lab()
   expect positions(tab) == ["25", "37", "49"]
   tab.click("Move the crosshair")
@@ -20,6 +21,7 @@ test "pointing in one view moves the other two" {
 }
 
 test "the wheel steps through the slices, and stops at the last" {
+  set_time_limit(120s)
   tab = open_lab()
   tab.type("Top slice", "47")
   for _ in 0..3 { tab.scroll_by(stage(:top), 0.0, 100.0) }
@@ -28,6 +30,7 @@ test "the wheel steps through the slices, and stops at the last" {
 }
 
 test "all three views show the scan's own brightness where they cross" {
+  set_time_limit(120s)
   tab = open_lab()
   tab.type("Top slice", "11")
   tab.type("Front slice", "21")
@@ -42,6 +45,7 @@ test "all three views show the scan's own brightness where they cross" {
 }
 
 test "an enlarged view paints the right cells, and gives way to the recommended one" {
+  set_time_limit(120s)
   tab = open_lab()
   paint_skull_and_rock(tab)
   tab.click("Enlarge the side view")

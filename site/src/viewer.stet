@@ -43,7 +43,12 @@ pub view EnlargeButton(pane: Pane, name: Str) {
   live is_enlarged = @enlarged == pane
   live label = if @is_enlarged { "Show all four views" } else { "Enlarge {name}" }
 
-  <button class="ghost icon small enlarge" aria-label={@label} data-tip={@label} on.click={@enlarged = if @is_enlarged { none } else { pane }}>
+  <button
+    class="ghost icon small enlarge"
+    aria-label={@label}
+    data-tip={@label}
+    on.click={@enlarged = if @is_enlarged { none } else { pane }}
+  >
     <Icon name={if @is_enlarged { icons.minimize_2 } else { icons.maximize_2 }}/>
   </button>
 }
