@@ -35,12 +35,15 @@ test "a drag turns the model and leaves the views alone" {
   set_time_limit(120s)
   tab = open_lab()
   paint_skull_and_rock(tab)
-  expect not has_bone_at(tab, -18.0, -22.0)
+  expect not has_bone_at(tab, -18.0, -18.5)
+
+  // This many pixels make half a turn, which brings the back of the skull round to the left.
+  travel = 314.0 * field_of_view / tab.bounding_box(model()).width
   tab.point_at(model(), -50.0, 0.0)
   tab.pointer_down()
-  tab.point_at(model(), 50.0, 0.0)
+  tab.point_at(model(), -50.0 + travel, 0.0)
   tab.pointer_up()
   settle()
-  expect has_bone_at(tab, -18.0, -22.0)
+  expect has_bone_at(tab, -18.0, -18.5)
   expect positions(tab) == ["25", "37", "49"]
 }
