@@ -34,8 +34,13 @@ test "the recommended slice is the one with the most near ties, and the button g
   expect tab.texts(css(".next-step p:first-of-type"))
     == ["It has {ties.with_commas()} cells in doubt, most often where Rock and Bone 1 nearly tied."]
   expect tab.attribute(css(".plane-{worst.plane.name} .advised"), "x") == "{worst.index}"
-  chart = tab.attribute(css(".plane-{worst.plane.name} .doubts"), "d") else ""
-  expect chart.contains("M{worst.index} 20h1v-20")
+  for plane in Plane.all {
+    bars = counted
+      .filter(entry => entry.0.plane == plane and entry.1 > 0)
+      .map(((slice, count)) => "M{slice.index} 20h1v-{(20 * count).ceil_div(ties)}h-1z")
+    expect tab.attribute(css(".plane-{plane.name} .doubts"), "d") == bars.join("")
+  }
+
   expect tab.attribute(css(".plane-top .painted"), "d") == "M24 21h1v3h-1z"
   expect tab.attribute(css(".plane-side .painted"), "d") == ""
 

@@ -32,3 +32,13 @@ test "checking names the bones, scores them and whitens the mistakes" {
   tab.click("Hide the answers")
   expect not tab.has_text(css("body"), "skull")
 }
+
+test "any number will do for a bone" {
+  set_time_limit(120s)
+  tab = open_lab()
+  tab.click("Bone 4")
+  drag_through(tab, :top, [(45, 16), (68, 18)])
+  tab.click("Check my work")
+  expect tab.texts(css(".scores li"))[0].starts_with("skull Bone 4 ")
+  expect color_of_cell(tab, :top, 60, 12).g < 200 and color_of_cell(tab, :top, 50, 60).g > 230
+}

@@ -1,5 +1,8 @@
-import test_tabs { BrowserTab, css }
-import ./lab_steps { color_of_cell, open_lab, paint_skull_and_rock, settle, skull_and_rock }
+import test_tabs { BrowserTab, css, wait }
+import ./lab_steps {
+  color_of_cell, drag_through, open_lab, paint_skull_and_rock, point_at_cell, settle,
+  skull_and_rock,
+}
 import ./section { Section, Tile }
 import ./slices { Slice }
 
@@ -47,4 +50,18 @@ test "a view outlines the bone and hatches the near ties of its own slice" {
   expect path_in_side_view(tab, ".flagged") == section.flagged_area()
   tab.click("Near ties")
   expect path_in_side_view(tab, ".flagged") == ""
+}
+
+test "a far cell keeps its old label until the new one has spread to it" {
+  set_time_limit(120s)
+  tab = open_lab()
+  drag_through(tab, :top, [(60, 17)])
+  tab.click("Rock")
+  point_at_cell(tab, :top, 90, 68)
+  tab.pointer_down()
+  tab.pointer_up()
+  wait(50ms)
+  expect tab.is_visible("Go to that slice") and tint_in_front_view(tab, 60, 27) == :bone_1
+  settle()
+  expect tint_in_front_view(tab, 60, 27) == :rock
 }

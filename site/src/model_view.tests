@@ -47,3 +47,14 @@ test "a drag turns the model and leaves the views alone" {
   expect has_bone_at(tab, -18.0, -18.5)
   expect positions(tab) == ["25", "37", "49"]
 }
+
+test "the model marks where the views cut the block" {
+  set_time_limit(120s)
+  tab = open_lab()
+  for plane in Plane.all { tab.type("{plane.title} slice", "1") }
+
+  // This is the block's first corner at the model's starting angle, worked out by hand.
+  for axis in ["x", "y", "z"] {
+    expect (tab.attribute(css(".cut.axis-{axis}"), "points") else "").starts_with("-36.6,-24.9 ")
+  }
+}

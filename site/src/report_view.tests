@@ -39,6 +39,12 @@ test "volumes, fragments, contacts and the total" {
     tab.click("Bone 1: 2 fragments")
     expect positions(tab).join(" ") == expected.join(" ")
   }
+
+  // Bone 4 becomes the larger, though it has fewer fragments.
+  tab.click("Bone 4")
+  drag_through(tab, :top, [(23, 11), (43, 11)])
+  tab.click("Volume")
+  expect rows(tab)[3..] == ["Bone 1 14 mm³ 2 Bone 4", "Bone 4 27 mm³ 1 Bone 1"]
 }
 
 test "the report counts the grown cells, and follows an undo" {

@@ -18,6 +18,8 @@ test "pointing in one view moves the other two" {
   tab.pointer_up()
   expect positions(tab) == ["41", "11", "49"]
   expect tab.texts(css(".position")) == ["slice 41 of 48", "slice 11 of 72", "slice 49 of 96"]
+  expect tab.attribute(css(".plane-side .crosshair.axis-y"), "d") == "M 10.5 0 V 38.5 m 0 4 V 48"
+  expect tab.attribute(css(".plane-front .crosshair.axis-z"), "d") == "M 0 40.5 H 46.5 m 4 0 H 96"
 }
 
 test "the wheel steps through the slices, and stops at the last" {
