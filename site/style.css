@@ -45,6 +45,7 @@
   gap: 10px;
 }
 
+/* Each plane has a color, for its title, its slider and its line in the other views. */
 .axis-z, .plane-top { --plane: #8fb8ff; }
 .axis-y, .plane-front { --plane: #a5e0a0; }
 .axis-x, .plane-side { --plane: #ff9d94; }
@@ -52,37 +53,74 @@
 .plane-front { grid-area: front; }
 .plane-side { grid-area: side; }
 
-.pane { display: flex; flex-direction: column; border-radius: var(--radius); background: var(--panel); }
+.pane {
+  display: flex;
+  flex-direction: column;
+  border-radius: var(--radius);
+  background: var(--panel);
+}
 .pane > header { display: flex; align-items: center; gap: 8px; height: 28px; padding: 0 10px; }
 .pane h2 { margin: 0; font: 600 0.85rem var(--font-sans); color: var(--plane, inherit); }
-.position, .hint { font-size: 0.85rem; color: var(--muted-foreground); font-variant-numeric: tabular-nums; }
+.position, .hint {
+  font-size: 0.85rem;
+  color: var(--muted-foreground);
+  font-variant-numeric: tabular-nums;
+}
 
 .pane > header { white-space: nowrap; padding-right: 2px; }
-.enlarge { width: 26px; height: 26px; min-height: 0; margin-left: auto; color: var(--muted-foreground); }
+.enlarge {
+  width: 26px;
+  height: 26px;
+  min-height: 0;
+  margin-left: auto;
+  color: var(--muted-foreground);
+}
 .views:has(.enlarged) .pane:not(.enlarged) { display: none; }
 .pane.enlarged { grid-area: 1 / 1 / -1 / -1; }
 .model.enlarged .stage { width: min(100%, 100dvh - 170px); margin-inline: auto; }
 
+/* A stage is a canvas with an SVG over it. */
 .stage { position: relative; background: var(--well); }
 .stage canvas { display: block; width: 100%; image-rendering: pixelated; }
-.stage svg { position: absolute; inset: 0; width: 100%; height: 100%; cursor: crosshair; touch-action: none; }
+.stage svg {
+  position: absolute;
+  inset: 0;
+  width: 100%;
+  height: 100%;
+  cursor: crosshair;
+  touch-action: none;
+}
 .stage svg:focus:not(:focus-visible) { outline: none; }
 .stage svg * { pointer-events: none; vector-effect: non-scaling-stroke; }
 .crosshair { fill: none; stroke: var(--plane); opacity: 0.55; }
 
 .outline { fill: none; stroke-width: 1.5; stroke-linecap: square; }
 .hatch { fill: var(--tie); opacity: 0.8; }
-.key-ties { width: 14px; height: 14px; background: repeating-linear-gradient(135deg, var(--tie) 0 1.5px, transparent 0 4px); }
+.key-ties {
+  width: 14px;
+  height: 14px;
+  background: repeating-linear-gradient(135deg, var(--tie) 0 1.5px, transparent 0 4px);
+}
 .reach { min-width: 7.5em; }
 .brush { fill: none; stroke: white; stroke-width: 1.5; }
 
-.model { grid-area: model; overflow: hidden; background: radial-gradient(circle at 45% 45%, #2b2622, var(--well) 85%); }
+.model {
+  grid-area: model;
+  overflow: hidden;
+  background: radial-gradient(circle at 45% 45%, #2b2622, var(--well) 85%);
+}
 .model .stage { margin-block: auto; background: none; }
 .model .stage canvas { image-rendering: auto; }
 .model .stage svg { cursor: grab; }
 .cut { fill: none; stroke: var(--plane); opacity: 0.28; }
 .crossing { fill: white; stroke: black; }
-.placeholder { position: absolute; inset: 60% 20% auto; text-align: center; color: var(--muted-foreground); pointer-events: none; }
+.placeholder {
+  position: absolute;
+  inset: 60% 20% auto;
+  text-align: center;
+  color: var(--muted-foreground);
+  pointer-events: none;
+}
 
 .scrubber { position: relative; height: 30px; }
 .scrubber svg { position: absolute; inset: 4px 0 2px; width: 100%; height: 24px; }
@@ -91,26 +129,77 @@
 .painted { fill: var(--foreground); }
 
 /* The thumb is as narrow as a slice, so that it lines up with the chart behind it. */
-.scrubber input { position: absolute; inset: 0; width: 100%; height: 100%; min-height: 0; margin: 0; appearance: none; background: none; cursor: ew-resize; }
-.scrubber input::-webkit-slider-runnable-track { height: 30px; background: linear-gradient(#4a443e, #4a443e) 0 24px / 100% 1px no-repeat; }
-.scrubber input::-webkit-slider-thumb { appearance: none; width: 5px; height: 28px; margin: 1px 0 0; border: 0; border-radius: 2px; background: var(--plane); box-shadow: 0 0 0 1px var(--well); }
+.scrubber input {
+  position: absolute;
+  inset: 0;
+  width: 100%;
+  height: 100%;
+  min-height: 0;
+  margin: 0;
+  appearance: none;
+  background: none;
+  cursor: ew-resize;
+}
+.scrubber input::-webkit-slider-runnable-track {
+  height: 30px;
+  background: linear-gradient(#4a443e, #4a443e) 0 24px / 100% 1px no-repeat;
+}
+.scrubber input::-webkit-slider-thumb {
+  appearance: none;
+  width: 5px;
+  height: 28px;
+  margin: 1px 0 0;
+  border: 0;
+  border-radius: 2px;
+  background: var(--plane);
+  box-shadow: 0 0 0 1px var(--well);
+}
 .scrubber input::-moz-range-track, .scrubber input::-moz-range-progress { background: none; }
-.scrubber input::-moz-range-thumb { width: 5px; height: 28px; border: 0; border-radius: 2px; background: var(--plane); }
+.scrubber input::-moz-range-thumb {
+  width: 5px;
+  height: 28px;
+  border: 0;
+  border-radius: 2px;
+  background: var(--plane);
+}
 
-.toolbar { display: flex; flex-wrap: wrap; align-items: center; justify-content: space-between; gap: 6px 8px; }
+/* The controls above and below the views. */
+.toolbar {
+  display: flex;
+  flex-wrap: wrap;
+  align-items: center;
+  justify-content: space-between;
+  gap: 6px 8px;
+}
 .tools { display: flex; flex-wrap: wrap; gap: 2px; }
 .toolbar button { gap: 6px; padding-inline: 8px; }
-.toolbar button[aria-pressed="true"] { background: #3a342e; box-shadow: inset 0 0 0 1.5px var(--foreground); }
+.toolbar button[aria-pressed="true"] {
+  background: #3a342e;
+  box-shadow: inset 0 0 0 1.5px var(--foreground);
+}
 .swatch { display: inline-block; flex: none; width: 0.8em; height: 0.8em; border-radius: 50%; }
 
 .options { display: flex; flex-wrap: wrap; align-items: center; gap: 6px 18px; }
-.options label, .toolbar label { display: flex; align-items: center; gap: 8px; white-space: nowrap; }
+.options label, .toolbar label {
+  display: flex;
+  align-items: center;
+  gap: 8px;
+  white-space: nowrap;
+}
 .slider input { width: 5.5rem; }
 
+/* The advice, the report and the answers. */
 .findings { grid-area: findings; display: flex; flex-direction: column; gap: 10px; min-width: 0; }
 .stale { opacity: 0.55; transition: opacity 0.2s 0.15s; }
 
-.next-step { display: grid; gap: 10px; padding: 12px 14px; border-left: 3px solid var(--primary); border-radius: var(--radius); background: var(--panel); }
+.next-step {
+  display: grid;
+  gap: 10px;
+  padding: 12px 14px;
+  border-left: 3px solid var(--primary);
+  border-radius: var(--radius);
+  background: var(--panel);
+}
 .findings h2 { margin: 0 0 4px; font-size: 1.2rem; }
 .next-step p { margin: 2px 0 0; color: var(--muted-foreground); }
 
@@ -122,17 +211,33 @@
 .bones button.link { min-width: 24px; justify-content: end; }
 
 .tally-bar { display: block; width: 100%; height: 8px; margin-top: 10px; border-radius: 4px; }
-.tally { margin-top: 6px; font-size: 0.85rem; color: var(--muted-foreground); font-variant-numeric: tabular-nums; }
+.tally {
+  margin-top: 6px;
+  font-size: 0.85rem;
+  color: var(--muted-foreground);
+  font-variant-numeric: tabular-nums;
+}
 
 .answers { display: grid; gap: 8px; }
 .verdict { margin: 0; }
 .key-mistakes { width: 10px; height: 10px; background: white; }
 .scores { display: grid; gap: 1px; margin: 0; padding: 0; list-style: none; }
-.scores li { display: grid; grid-template-columns: 9.5rem 4.5rem 1fr 2.6rem; align-items: center; gap: 8px; margin: 0; }
+.scores li {
+  display: grid;
+  grid-template-columns: 9.5rem 4.5rem 1fr 2.6rem;
+  align-items: center;
+  gap: 8px;
+  margin: 0;
+}
 .scores meter { width: 100%; }
 .percent { text-align: end; font-variant-numeric: tabular-nums; }
 
-dialog.help { grid-template-columns: repeat(auto-fit, minmax(17rem, 1fr)); gap: 12px 36px; width: 54rem; max-width: calc(100vw - 24px); }
+dialog.help {
+  grid-template-columns: repeat(auto-fit, minmax(17rem, 1fr));
+  gap: 12px 36px;
+  width: 54rem;
+  max-width: calc(100vw - 24px);
+}
 dialog.help[open] { display: grid; }
 .help p { margin-block: 10px; }
 .help dl { margin: 0; font-size: 0.9rem; }
@@ -141,24 +246,46 @@ dialog.help[open] { display: grid; }
 /* In one column, the advice comes before the views and the tools stay in reach. The advice
    keeps one height, so that a view doesn't move under a finger when its words change. */
 @media (max-width: 1100px) {
-  .lab { display: flex; flex-direction: column; justify-content: start; max-width: 54rem; margin-inline: auto; padding: 12px; }
+  .lab {
+    display: flex;
+    flex-direction: column;
+    justify-content: start;
+    max-width: 54rem;
+    margin-inline: auto;
+    padding: 12px;
+  }
   .findings { display: contents; }
   .next-step { min-height: 9.5rem; align-content: space-between; }
   .bench { order: 1; position: static; width: auto; }
   .report, .answers { order: 2; }
-  .toolbar { position: sticky; top: 0; z-index: 2; padding-block: 4px; background: var(--background); }
+  .toolbar {
+    position: sticky;
+    top: 0;
+    z-index: 2;
+    padding-block: 4px;
+    background: var(--background);
+  }
   .model .stage svg { touch-action: pan-y; }
 }
 
 @media (max-width: 620px) {
-  .views { grid-template: "top top" auto "front side" auto "model model" auto / minmax(0, 4fr) minmax(0, 3fr); gap: 6px; }
+  .views {
+    grid-template: "top top" auto "front side" auto "model model" auto / minmax(0, 4fr) minmax(0, 3fr);
+    gap: 6px;
+  }
   .next-step { min-height: 12.5rem; }
   .pane { position: relative; }
   .pane > header { gap: 4px; padding-left: 6px; }
   .pane .badge { position: absolute; top: 32px; left: 4px; z-index: 1; pointer-events: none; }
   .position { font-size: 0.75rem; }
   .toolbar .tools:first-child { flex: 1 0 100%; flex-wrap: nowrap; }
-  .toolbar .tools:first-child button { flex: 1; flex-direction: column; gap: 2px; padding: 4px 0; font-size: 0.8rem; }
+  .toolbar .tools:first-child button {
+    flex: 1;
+    flex-direction: column;
+    gap: 2px;
+    padding: 4px 0;
+    font-size: 0.8rem;
+  }
 
   /* The table's columns have fixed widths, which add up to more than a phone has. */
   .bones table { table-layout: auto !important; width: 100% !important; min-width: 0 !important; }
