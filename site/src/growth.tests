@@ -27,16 +27,20 @@ test "each cell goes to the label that could get there first" (
   dabs: List<(Cell, Label)>,
   reach: u8?,
 ) {
-  (shades, painted) = (tiny_blocks.shades_from(seed), tiny_blocks.painted_from(dabs))
-  growth = grow(tiny_blocks.shape, shades, painted, reach: reach.map(limit => Size(limit)))
-  runners = Label.all[1..].map(label => (label, tiny_blocks.solo_times(shades, painted, label)))
-  limit = reach.map(limit => Int(limit)) else tiny_blocks.too_late - 1
-  for cell in 0..24 {
-    (winner, times) = runners.min_by(runner => runner.1[cell]) else panic("there are labels")
-    if times[cell] <= limit {
-      expect growth.labels[cell] == winner and growth.arrivals[cell] == times[cell]
-    } else {
-      expect growth.labels[cell] == :unlabeled
+  for shape in tiny_blocks.shapes {
+    shades = tiny_blocks.shades_from(shape, seed)
+    painted = tiny_blocks.painted_from(shape, dabs)
+    growth = grow(shape, shades, painted, reach: reach.map(limit => Size(limit)))
+    runners =
+      Label.all[1..].map(label => (label, tiny_blocks.solo_times(shape, shades, painted, label)))
+    limit = reach.map(limit => Int(limit)) else tiny_blocks.too_late - 1
+    for cell in 0..shape.cell_count() {
+      (winner, times) = runners.min_by(runner => runner.1[cell]) else panic("there are labels")
+      if times[cell] <= limit {
+        expect growth.labels[cell] == winner and growth.arrivals[cell] == times[cell]
+      } else {
+        expect growth.labels[cell] == :unlabeled
+      }
     }
   }
 }

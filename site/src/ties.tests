@@ -18,16 +18,19 @@ test "a cell is nearly tied just when a second label could get there in 1.5 time
   seed: u16,
   dabs: List<(Cell, Label)>,
 ) {
-  (shades, painted) = (tiny_blocks.shades_from(seed), tiny_blocks.painted_from(dabs))
-  growth = grow(tiny_blocks.shape, shades, painted)
-  times = Label.all.map(label => tiny_blocks.solo_times(shades, painted, label))
-  for cell, rival in near_ties(growth, shades) {
-    finishes = times[1..].map(solo => solo[cell]).sorted()
-    if finishes[1] < too_late and F64(finishes[1]) <= 1.5 * F64(finishes[0]) {
-      expect rival != :unlabeled and rival != growth.labels[cell]
-      expect times[Int(rival)][cell] == finishes[1]
-    } else {
-      expect rival == :unlabeled
+  for shape in tiny_blocks.shapes {
+    shades = tiny_blocks.shades_from(shape, seed)
+    painted = tiny_blocks.painted_from(shape, dabs)
+    growth = grow(shape, shades, painted)
+    times = Label.all.map(label => tiny_blocks.solo_times(shape, shades, painted, label))
+    for cell, rival in near_ties(growth, shades) {
+      finishes = times[1..].map(solo => solo[cell]).sorted()
+      if finishes[1] < too_late and F64(finishes[1]) <= 1.5 * F64(finishes[0]) {
+        expect rival != :unlabeled and rival != growth.labels[cell]
+        expect times[Int(rival)][cell] == finishes[1]
+      } else {
+        expect rival == :unlabeled
+      }
     }
   }
 }

@@ -9,15 +9,16 @@ test "the tutor is right, and leaves her paint alone" (
   dabs: List<(Cell, Label)>,
   plane: Plane,
 ) {
-  (shape, shades) = (tiny_blocks.shape, tiny_blocks.shades_from(seed))
-  truth = shades.map(shade => if shade > 103 { Label.bone_1 } else { Label.rock })
-  separation =
-    separate(shape, shades, dabs.map(((cell, label)) => Mark { label, cells: [cell] }), none)
-  naming = Naming.of(truth, separation.growth.painted)
-  for stroke in lesson(truth, separation, Slice { plane, index: 1 }) {
-    for cell in stroke.mark(shape).cells {
-      expect stroke.label == naming.label_for(truth[cell])
-      expect separation.growth.painted[cell] == :unlabeled
+  for shape in tiny_blocks.shapes {
+    shades = tiny_blocks.shades_from(shape, seed)
+    truth = shades.map(shade => if shade > 103 { Label.bone_1 } else { Label.rock })
+    separation = separate(shape, shades, tiny_blocks.marks_from(shape, dabs), none)
+    naming = Naming.of(truth, separation.growth.painted)
+    for stroke in lesson(truth, separation, plane.slice_at(shape.middle())) {
+      for cell in stroke.mark(shape).cells {
+        expect stroke.label == naming.label_for(truth[cell])
+        expect separation.growth.painted[cell] == :unlabeled
+      }
     }
   }
 }
