@@ -58,7 +58,8 @@ The rest is only tested.
   rock, and then to the lowest-numbered bone.
 - A cell is nearly tied if another label could reach it, without crossing paint, in 1.5 times the
   winner's time. It's in doubt if it's nearly tied or unlabeled. Cells are unlabeled when nothing
-  is painted, or when **Reach** holds the growth back.
+  is painted, or when **Reach** holds the growth back. Reach doesn't hold a rival back, so a cell
+  that has a label is nearly tied at every reach or at none.
 - Painting or erasing by hand replaces earlier paint. The tutor never does.
 - You number the bones as you like, and checking matches each with the true bone that you painted it
   on. The score is their Dice overlap, and a bone is freed at 85%.

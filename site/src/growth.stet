@@ -17,16 +17,22 @@ pub fn delay(from: u8, to: u8) -> Size {
   min(1 + 20 * change * change, longest_delay)
 }
 
+pub fn is_within(reach: Size?, time: Size) -> Bool { time <= (reach else time) }
+
 // The outcome of the race. Only this file can make one, and every one keeps the rules.
 pub type Growth {
   pub readonly shape: Shape,
   pub readonly painted: List<Label>,
+  pub readonly reach: Size?,
   pub readonly labels: List<Label>,
   pub readonly arrivals: List<Size>,
   sources: ProofOnly<List<Size>>,
 }
   claim has_sizes(@shape, @painted, @labels, @arrivals, @sources)
   claim keeps_paint(@painted, @labels)
+  claim every cell in 0..@painted.size {
+    if @painted[cell] != :unlabeled { @arrivals[cell] == 0 }
+  }
   claim has_sources(@shape, @painted, @labels, @arrivals, @sources)
 
 // A hand-painted cell keeps its label.
@@ -78,7 +84,7 @@ type Race {
 // With a `reach`, the labels stop wherever they are at that time.
 pub fn grow(shape: Shape, shades: [u8], painted: List<Label>, reach: Size? = none) -> Growth {
   require painted.size == shape.cell_count() and shades.size == painted.size
-  claim result.shape == shape and result.painted == painted
+  claim result.shape == shape and result.painted == painted and result.reach == reach
 
   // With no limit on its reach, one painted cell is enough to label the whole block.
   claim if reach is none and painted.any(label => label != :unlabeled) {
@@ -110,7 +116,29 @@ pub fn grow(shape: Shape, shades: [u8], painted: List<Label>, reach: Size? = non
   }
 
   proof all_or_nothing(shape, race.labels)
-  Growth { shape, painted, labels: race.labels, arrivals: race.arrivals, sources: race.sources }
+  Growth {
+    shape,
+    painted,
+    reach,
+    labels: race.labels,
+    arrivals: race.arrivals,
+    sources: race.sources,
+  }
+}
+
+// The same race, as it stood at an earlier time.
+pub fn Growth.held_back(take self, reach: Size?) -> Growth {
+  require @reach is none or (reach is some(limit) and is_within(@reach, limit))
+  claim result.shape == @shape and result.painted == @painted and result.reach == reach
+  claim if reach is none { result.labels == @labels }
+
+  limit = reach else return self
+  labels = List.filled_by(@labels.size, cell => {
+    if @arrivals[cell] > limit { Label.unlabeled } else { @labels[cell] }
+  })
+
+  arrivals = @arrivals.map(time => if time > limit { Size(0) } else { time })
+  Growth { ..self, reach, labels, arrivals }
 }
 
 fn starting_line(painted: [Label]) -> Frontier {
@@ -138,7 +166,7 @@ fn Race.spread(edit self, cell: Size, shades: [u8], reach: Size?, edit frontier:
 
     next = @shape.beside(spot, direction) else continue
     arrival = @arrivals[cell] + delay(shades[cell], shades[next])
-    if reach is some(limit) and arrival > limit { continue }
+    if not is_within(reach, arrival) { continue }
     @offer(cell, next, arrival, edit frontier)
   }
 

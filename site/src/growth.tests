@@ -44,3 +44,17 @@ test "each cell goes to the label that could get there first" (
     }
   }
 }
+
+test "holding a race back is the same as stopping it early" (
+  seed: u16,
+  dabs: List<(Cell, Label)>,
+  last_reached: Cell,
+) {
+  for shape in tiny_blocks.shapes {
+    shades = tiny_blocks.shades_from(shape, seed)
+    whole = grow(shape, shades, tiny_blocks.painted_from(shape, dabs))
+    reach = whole.arrivals[last_reached % whole.arrivals.size]
+    (held, stopped) = (whole.held_back(reach), grow(shape, shades, whole.painted, reach: reach))
+    expect held.labels == stopped.labels and held.arrivals == stopped.arrivals
+  }
+}

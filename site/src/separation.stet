@@ -1,7 +1,7 @@
 // Everything that follows from the strokes on a scan.
 import ./advice { Advice, Doubts }
 import ./block { Shape }
-import ./growth { Growth }
+import ./growth { Growth, grow }
 import ./labels { Label }
 import ./report { Report }
 import ./strokes { Mark, latest_label }
@@ -31,8 +31,9 @@ pub fn separate(shape: Shape, shades: [u8], marks: [Mark], reach: Size?) -> Sepa
   claim every label: Label { tally.count(label) == grown.count(other => other == label) }
   claim Label.all.sum(label => tally.count(label)) == shape.width * shape.depth * shape.height
 
-  growth = growth.grow(shape, shades, strokes.paint(shape, marks), reach: reach)
-  rivals = ties.near_ties(growth, shades)
+  ahead = grow(shape, shades, strokes.paint(shape, marks), reach: ties.lookahead(reach))
+  rivals = ties.near_ties(ahead, shades, reach)
+  growth = ahead.held_back(reach)
   doubts = Doubts.of(shape, advice.doubtful_spots(shape, growth.labels, rivals))
   Separation {
     report: Report.of(shape, growth.labels),
