@@ -3,6 +3,7 @@
 import ./block { Axis, Direction, Shape, Spot, touches }
 import ./frontier { Frontier }
 import ./labels { Label }
+import ./race_rules { Course, allows, are_earned, are_unbeaten, beats, can_reach, step_time }
 
 part proofs/growth
 
@@ -11,7 +12,7 @@ const longest_delay = 2000
 // How long a label takes to step between two touching cells. The square makes one sharp edge cost
 // far more than the same change spread over a gentle slope.
 pub fn delay(from: u8, to: u8) -> Size {
-  claim result >= 1
+  claim result == step_time(from, to)
 
   change = Int(from) - Int(to)
   min(1 + 20 * change * change, longest_delay)
@@ -22,23 +23,26 @@ pub fn is_within(reach: Size?, time: Size) -> Bool { time <= (reach else time) }
 // The outcome of the race. Only this file can make one, and every one keeps the rules.
 pub type Growth {
   pub readonly shape: Shape,
+  pub readonly shades: ProofOnly<List<u8>>,
   pub readonly painted: List<Label>,
   pub readonly reach: Size?,
   pub readonly labels: List<Label>,
   pub readonly arrivals: List<Size>,
   sources: ProofOnly<List<Size>>,
 }
-  claim has_sizes(@shape, @painted, @labels, @arrivals, @sources)
-  claim keeps_paint(@painted, @labels)
-  claim every cell in 0..@painted.size {
-    if @painted[cell] != :unlabeled { @arrivals[cell] == 0 }
-  }
+  claim has_sizes(@shape, @shades, @painted, @labels, @arrivals, @sources)
+  claim keeps_paint(@painted, @labels, @arrivals)
   claim has_sources(@shape, @painted, @labels, @arrivals, @sources)
+  // Each cell goes to the label that could get there first, if any could within the reach.
+  claim are_earned(course_of(@shape, @shades, @painted), @reach, @labels, @arrivals)
+  claim are_unbeaten(course_of(@shape, @shades, @painted), @reach, @labels, @arrivals)
+
+pub spec fn Growth.course(self) -> Course { course_of(@shape, @shades, @painted) }
 
 // A hand-painted cell keeps its label.
-spec fn keeps_paint(painted: [Label], labels: [Label]) -> Bool {
+spec fn keeps_paint(painted: [Label], labels: [Label], arrivals: [Size]) -> Bool {
   every cell in 0..painted.size {
-    if painted[cell] != :unlabeled { labels[cell] == painted[cell] }
+    if painted[cell] != :unlabeled { labels[cell] == painted[cell] and arrivals[cell] == 0 }
   }
 }
 
@@ -63,28 +67,28 @@ spec fn has_sources(
 // label can't change after that.
 type Race {
   shape: Shape,
+  shades: ProofOnly<List<u8>>,
   painted: List<Label>,
+  reach: Size?,
   labels: List<Label>,
   arrivals: List<Size>,
   sources: ProofOnly<List<Size>>,
   is_settled: List<Bool>,
 }
-  claim has_sizes(@shape, @painted, @labels, @arrivals, @sources)
+  claim has_sizes(@shape, @shades, @painted, @labels, @arrivals, @sources)
     and @is_settled.size == @painted.size
-  claim keeps_paint(@painted, @labels)
+  claim keeps_paint(@painted, @labels, @arrivals)
   claim has_sources(@shape, @painted, @labels, @arrivals, @sources)
+  claim are_earned(course_of(@shape, @shades, @painted), @reach, @labels, @arrivals)
   claim every cell in 0..@painted.size {
-    if @painted[cell] != :unlabeled {
-      @arrivals[cell] == 0
-    } else if @labels[cell] != :unlabeled {
-      @is_settled[@sources[cell]]
-    }
+    if @painted[cell] == :unlabeled and @labels[cell] != :unlabeled { @is_settled[@sources[cell]] }
   }
 
 // With a `reach`, the labels stop wherever they are at that time.
 pub fn grow(shape: Shape, shades: [u8], painted: List<Label>, reach: Size? = none) -> Growth {
   require painted.size == shape.cell_count() and shades.size == painted.size
-  claim result.shape == shape and result.painted == painted and result.reach == reach
+  claim result.shape == shape and result.shades == shades
+  claim result.painted == painted and result.reach == reach
 
   // With no limit on its reach, one painted cell is enough to label the whole block.
   claim if reach is none and painted.any(label => label != :unlabeled) {
@@ -93,7 +97,9 @@ pub fn grow(shape: Shape, shades: [u8], painted: List<Label>, reach: Size? = non
 
   var race = Race {
     shape,
+    shades: proof_only(shades),
     painted,
+    reach,
     labels: painted,
     arrivals: List.filled(painted.size, Size(0)),
     sources: proof_only(List.filled(painted.size, Size(0))),
@@ -101,23 +107,29 @@ pub fn grow(shape: Shape, shades: [u8], painted: List<Label>, reach: Size? = non
   }
 
   var frontier = starting_line(painted)
+  spec var now = 0
   loop {
-    invariant race.shape == shape and race.painted == painted and race.is_tracked_by(frontier)
-    invariant if reach is none {
-      every cell in 0..painted.size {
-        if race.is_settled[cell] { is_surrounded(shape, race.labels, cell) }
-      }
+    invariant race.shape == shape
+      and race.shades == shades
+      and race.painted == painted
+      and race.reach == reach
+    invariant race.is_tracked_by(frontier) and race.is_at(now)
+    invariant every cell in 0..painted.size {
+      if race.is_settled[cell] { race.has_spread(cell) }
     }
 
     cell = frontier.next() else break
     if race.is_settled[cell] { continue }
+    spec now = race.arrivals[cell]
     race.is_settled[cell] = true
-    race.spread(cell, shades, reach, edit frontier)
+    race.spread(cell, shades, edit frontier)
   }
 
+  proof nothing_is_beaten(race)
   proof all_or_nothing(shape, race.labels)
   Growth {
     shape,
+    shades: race.shades,
     painted,
     reach,
     labels: race.labels,
@@ -129,7 +141,8 @@ pub fn grow(shape: Shape, shades: [u8], painted: List<Label>, reach: Size? = non
 // The same race, as it stood at an earlier time.
 pub fn Growth.held_back(take self, reach: Size?) -> Growth {
   require @reach is none or (reach is some(limit) and is_within(@reach, limit))
-  claim result.shape == @shape and result.painted == @painted and result.reach == reach
+  claim result.shape == @shape and result.shades == @shades
+  claim result.painted == @painted and result.reach == reach
   claim if reach is none { result.labels == @labels }
 
   limit = reach else return self
@@ -143,7 +156,9 @@ pub fn Growth.held_back(take self, reach: Size?) -> Growth {
 
 fn starting_line(painted: [Label]) -> Frontier {
   claim every cell: Size {
-    result.has(cell) == (cell < painted.size and painted[cell] != :unlabeled)
+    every time: Size {
+      result.has(cell, time) == (time == 0 and cell < painted.size and painted[cell] != :unlabeled)
+    }
   }
 
   var frontier = Frontier()
@@ -155,29 +170,32 @@ fn starting_line(painted: [Label]) -> Frontier {
 }
 
 // Offers a settled cell's label to each of its neighbors.
-fn Race.spread(edit self, cell: Size, shades: [u8], reach: Size?, edit frontier: Frontier) {
-  proved require cell < @labels.size and @is_settled[cell] and @is_tracked_by(frontier)
-  claim @is_tracked_by(frontier) and @follows(old self)
-  claim if reach is none { is_surrounded(@shape, @labels, cell) }
+fn Race.spread(edit self, cell: Size, shades: [u8], edit frontier: Frontier) {
+  proved require cell < @labels.size and @is_settled[cell] and @shades == shades
+  proved require @is_tracked_by(frontier) and @is_at(@arrivals[cell])
+  claim @is_tracked_by(frontier) and @is_at(@arrivals[cell]) and @follows(old self)
+  claim @has_spread(cell)
 
   spot = @shape.spot_of(cell)
   for at, direction in Direction.all {
-    invariant if reach is none { has_labeled_sides(@shape, @labels, cell, at) }
+    invariant @is_tracked_by(frontier) and @follows(old self) and @is_at(@arrivals[cell])
+    invariant @has_spread_sideways(cell, at)
 
     next = @shape.beside(spot, direction) else continue
     arrival = @arrivals[cell] + delay(shades[cell], shades[next])
-    if not is_within(reach, arrival) { continue }
-    @offer(cell, next, arrival, edit frontier)
+    if is_within(@reach, arrival) { @offer(cell, next, arrival, edit frontier) }
   }
 
-  proof six_sides_surround(@shape, @labels, cell)
+  proof six_sides_surround(self, cell)
 }
 
 // In a dead heat the label that's listed first wins, so nothing depends on the order of the work.
 fn Race.offer(edit self, from: Size, to: Size, arrival: Size, edit frontier: Frontier) {
-  proved require touches(@shape, from, to) and @is_settled[from] and arrival > @arrivals[from]
-  proved require @is_tracked_by(frontier)
-  claim @is_tracked_by(frontier) and @follows(old self) and @labels[to] != :unlabeled
+  proved require touches(@shape, from, to) and @is_settled[from]
+  proved require arrival == @arrivals[from] + step_time(@shades[from], @shades[to])
+  proved require allows(@reach, arrival) and @is_tracked_by(frontier) and @is_at(@arrivals[from])
+  claim @is_tracked_by(frontier) and @is_at(@arrivals[from]) and @follows(old self)
+  claim @has_offered(from, to)
 
   if @is_settled[to] { return }
   (label, holder) = (@labels[from], @labels[to])

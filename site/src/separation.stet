@@ -3,6 +3,7 @@ import ./advice { Advice, Doubts }
 import ./block { Shape }
 import ./growth { Growth, grow }
 import ./labels { Label }
+import ./race_rules { Course, are_earned, are_unbeaten }
 import ./report { Report }
 import ./strokes { Mark, latest_label }
 import ./ties
@@ -18,6 +19,7 @@ pub data Separation {
 
 pub fn separate(shape: Shape, shades: [u8], marks: [Mark], reach: Size?) -> Separation {
   require shades.size == shape.cell_count()
+  spec course = Course { shape, shades, painted: result.growth.painted }
   spec grown = result.growth.labels
   spec tally = result.report.tally
 
@@ -25,6 +27,17 @@ pub fn separate(shape: Shape, shades: [u8], marks: [Mark], reach: Size?) -> Sepa
   claim result.growth.shape == shape
   claim every cell in 0..shape.cell_count() {
     result.growth.painted[cell] == latest_label(marks, cell)
+  }
+
+  // Each cell goes to the first label that could get there on this scan, within this reach.
+  claim are_earned(course, reach, grown, result.growth.arrivals)
+  claim are_unbeaten(course, reach, grown, result.growth.arrivals)
+  claim result.growth.reach == reach
+
+  // The two ends of the slider: "strokes only" and "whole block".
+  claim if reach == 0 { grown == result.growth.painted }
+  claim if reach is none and result.growth.painted.any(label => label != :unlabeled) {
+    not grown.has(:unlabeled)
   }
 
   // The counts are those of the grown labels, and add up to the block.

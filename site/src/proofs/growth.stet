@@ -22,6 +22,10 @@ pub proof fn connects_to_a_stroke(growth: Growth, cell: Size) {
   require cell < growth.labels.size and growth.labels[cell] != :unlabeled
   claim is_trail(growth, trail_from(growth, cell), growth.labels[cell])
   claim trail_from(growth, cell)[0] == cell
+
+  // The slider promises that a label spreads "so many cells at most".
+  claim trail_from(growth, cell).size - 1 <= growth.arrivals[cell]
+  claim allows(growth.reach, trail_from(growth, cell).size - 1)
   decreases growth.arrivals[cell]
 
   if growth.painted[cell] == :unlabeled { connects_to_a_stroke(growth, growth.sources[cell]) }
@@ -31,60 +35,164 @@ pub proof fn connects_to_a_stroke(growth: Growth, cell: Size) {
 
 spec fn has_sizes(
   shape: Shape,
+  shades: [u8],
   painted: [Label],
   labels: [Label],
   arrivals: [Size],
   sources: [Size],
 ) -> Bool {
   painted.size == shape.cell_count()
+    and shades.size == painted.size
     and labels.size == painted.size
     and arrivals.size == painted.size
     and sources.size == painted.size
 }
 
-// Each labeled cell has had its turn or is waiting for it, and no other cell has or is.
+spec fn course_of(shape: Shape, shades: [u8], painted: [Label]) -> Course {
+  Course { shape, shades, painted }
+}
+
+// Each labeled cell has had its turn or is waiting for it at its own time, and no other cell has or
+// is. A cell may also be waiting at a later time, which has since been beaten.
 spec fn Race.is_tracked_by(self, frontier: Frontier) -> Bool {
-  every cell: Size {
-    (cell < @labels.size and @labels[cell] != :unlabeled)
-      == ((cell < @labels.size and @is_settled[cell]) or frontier.has(cell))
+  (every cell in 0..@labels.size {
+    if @is_settled[cell] {
+      @labels[cell] != :unlabeled
+    } else if @labels[cell] != :unlabeled {
+      frontier.has(cell, @arrivals[cell])
+    }
+  })
+    and every cell: Size {
+      every time: Size {
+        if frontier.has(cell, time) {
+          cell < @labels.size and @labels[cell] != :unlabeled and @arrivals[cell] <= time
+        }
+      }
+    }
+}
+
+// Cells have their turns in order of time.
+spec fn Race.is_at(self, now: Int) -> Bool {
+  every cell in 0..@labels.size {
+    if @is_settled[cell] {
+      @arrivals[cell] <= now
+    } else if @labels[cell] != :unlabeled {
+      @arrivals[cell] >= now
+    }
   }
 }
 
-// Spreading settles nothing, and takes no cell's label away.
+// Spreading settles nothing, leaves the settled cells alone, and only gives a cell to a better
+// offer.
 spec fn Race.follows(self, earlier: Race) -> Bool {
   @shape == earlier.shape
+    and @shades == earlier.shades
     and @painted == earlier.painted
+    and @reach == earlier.reach
     and @is_settled == earlier.is_settled
     and every cell in 0..@labels.size {
-      if earlier.labels[cell] != :unlabeled { @labels[cell] != :unlabeled }
+      if @is_settled[cell] {
+        @labels[cell] == earlier.labels[cell] and @arrivals[cell] == earlier.arrivals[cell]
+      } else if earlier.labels[cell] != :unlabeled {
+        @holds_off(cell, earlier.labels[cell], earlier.arrivals[cell])
+      }
     }
+}
+
+// The cell has a label, and wouldn't give it up for this one.
+spec fn Race.holds_off(self, cell: Size, label: Label, time: Int) -> Bool {
+  require cell < @labels.size
+
+  @labels[cell] != :unlabeled and not beats(label, time, @labels[cell], @arrivals[cell])
+}
+
+spec fn Race.has_offered(self, from: Size, to: Size) -> Bool {
+  require from < @labels.size and to < @labels.size
+
+  arrival = @arrivals[from] + step_time(@shades[from], @shades[to])
+  if allows(@reach, arrival) { @holds_off(to, @labels[from], arrival) }
+}
+
+spec fn Race.has_spread(self, cell: Size) -> Bool {
+  every other in 0..@labels.size {
+    if touches(@shape, cell, other) { @has_offered(cell, other) }
+  }
+}
+
+// The same, for the first `count` directions.
+spec fn Race.has_spread_sideways(self, cell: Size, count: Int) -> Bool {
+  require cell < @labels.size and count <= 6
+
+  every at in 0..count {
+    if @shape.beside(@shape.spot_of(cell), Direction.all[at]) is some(other) {
+      @has_offered(cell, other)
+    }
+  }
+}
+
+proof fn six_sides_surround(race: Race, cell: Size) {
+  require cell < race.labels.size and race.has_spread_sideways(cell, 6)
+  claim race.has_spread(cell)
+
+  prove every other in 0..race.labels.size {
+    if touches(race.shape, cell, other) { race.has_offered(cell, other) }
+  } by {
+    block.touching_is_beside(race.shape, cell, other)
+  }
+}
+
+spec fn Race.is_over(self) -> Bool {
+  every cell in 0..@labels.size {
+    if @labels[cell] != :unlabeled { @has_spread(cell) }
+  }
+}
+
+spec fn Race.course(self) -> Course { course_of(@shape, @shades, @painted) }
+
+// If no single step would win a cell, then no route would.
+proof fn nothing_is_beaten(race: Race) {
+  require race.is_over()
+  claim are_unbeaten(race.course(), race.reach, race.labels, race.arrivals)
+
+  prove every cell in 0..race.labels.size {
+    every label: Label {
+      every time: Int {
+        if can_reach(race.course(), label, cell, time) and allows(race.reach, time) {
+          race.holds_off(cell, label, time)
+        }
+      }
+    }
+  } by {
+    no_route_wins(race, label, cell, time)
+  }
+}
+
+proof fn no_route_wins(race: Race, label: Label, cell: Size, time: Int) {
+  require race.is_over() and cell < race.labels.size
+  require can_reach(race.course(), label, cell, time) and allows(race.reach, time)
+  claim race.holds_off(cell, label, time)
+  decreases time
+
+  if race.painted[cell] != :unlabeled { return }
+  prove every from in 0..race.labels.size {
+    if touches(race.shape, from, cell)
+        and can_reach(
+          race.course(),
+          label,
+          from,
+          time - step_time(race.shades[from], race.shades[cell]),
+        ) {
+      race.holds_off(cell, label, time)
+    }
+  } by {
+    no_route_wins(race, label, from, time - step_time(race.shades[from], race.shades[cell]))
+  }
 }
 
 // Every cell that touches this one has a label.
 spec fn is_surrounded(shape: Shape, labels: [Label], cell: Size) -> Bool {
   every other in 0..labels.size {
     if touches(shape, cell, other) { labels[other] != :unlabeled }
-  }
-}
-
-// The cells beside this one have labels, in the first `count` directions.
-spec fn has_labeled_sides(shape: Shape, labels: [Label], cell: Size, count: Int) -> Bool {
-  every at in 0..count {
-    if shape.beside(shape.spot_of(cell), Direction.all[at]) is some(other) {
-      labels[other] != :unlabeled
-    }
-  }
-}
-
-proof fn six_sides_surround(shape: Shape, labels: [Label], cell: Size) {
-  require labels.size == shape.cell_count()
-  claim if has_labeled_sides(shape, labels, cell, 6) { is_surrounded(shape, labels, cell) }
-
-  if not has_labeled_sides(shape, labels, cell, 6) { return }
-  prove every other in 0..labels.size {
-    if touches(shape, cell, other) { labels[other] != :unlabeled }
-  } by {
-    block.touching_is_beside(shape, cell, other)
   }
 }
 

@@ -1,0 +1,67 @@
+// What the race should come to, as README.md gives it. These definitions are for claims alone. They
+// share nothing with the code that runs the race, so that one slip can't change both.
+import ./block { Shape, touches }
+import ./labels { Label }
+
+pub spec data Course { shape: Shape, shades: [u8], painted: [Label] }
+
+pub spec fn Course.is_whole(self) -> Bool {
+  @painted.size == @shape.cell_count() and @shades.size == @painted.size
+}
+
+pub spec fn step_time(from: u8, to: u8) -> Int {
+  opaque
+
+  claim 1 <= result <= 2000
+
+  min(1 + 20 * (Int(from) - Int(to)) * (Int(from) - Int(to)), 2000)
+}
+
+// Whether a label could be at a cell by some time, along any route from its own paint that crosses
+// no other.
+pub spec fn can_reach(course: Course, label: Label, cell: Size, time: Int) -> Bool {
+  require course.is_whole() and cell < course.painted.size
+  decreases max(time + 1, 0)
+
+  if time < 0 or label == :unlabeled { return false }
+  if course.painted[cell] != :unlabeled { return course.painted[cell] == label }
+  any from in 0..course.painted.size {
+    touches(course.shape, from, cell)
+      and can_reach(course, label, from, time - step_time(course.shades[from], course.shades[cell]))
+  }
+}
+
+pub spec fn allows(reach: Size?, time: Int) -> Bool {
+  if reach is some(limit) { time <= limit }
+}
+
+// The earlier label wins. A dead heat goes to rock, and then to the lowest-numbered bone.
+pub spec fn beats(label: Label, time: Int, other: Label, other_time: Int) -> Bool {
+  time < other_time or (time == other_time and Int(label) < Int(other))
+}
+
+// Each cell's label could be there at the time that's recorded, and that's within the reach.
+pub spec fn are_earned(course: Course, reach: Size?, labels: [Label], arrivals: [Size]) -> Bool {
+  require course.is_whole() and labels.size == course.painted.size and arrivals.size == labels.size
+
+  every cell in 0..labels.size {
+    if labels[cell] != :unlabeled {
+      can_reach(course, labels[cell], cell, arrivals[cell]) and allows(reach, arrivals[cell])
+    }
+  }
+}
+
+// A cell that any label could get to within the reach has a label, which no route beats.
+pub spec fn are_unbeaten(course: Course, reach: Size?, labels: [Label], arrivals: [Size]) -> Bool {
+  require course.is_whole() and labels.size == course.painted.size and arrivals.size == labels.size
+
+  every cell in 0..labels.size {
+    every label: Label {
+      every time: Int {
+        if can_reach(course, label, cell, time) and allows(reach, time) {
+          labels[cell] != :unlabeled and not beats(label, time, labels[cell], arrivals[cell])
+        }
+      }
+    }
+  }
+}
