@@ -143,7 +143,13 @@ pub fn Growth.held_back(take self, reach: Size?) -> Growth {
   require @reach is none or (reach is some(limit) and is_within(@reach, limit))
   claim result.shape == @shape and result.shades == @shades
   claim result.painted == @painted and result.reach == reach
-  claim if reach is none { result.labels == @labels }
+  claim every cell in 0..@labels.size {
+    if allows(reach, @arrivals[cell]) {
+      result.labels[cell] == @labels[cell] and result.arrivals[cell] == @arrivals[cell]
+    } else {
+      result.labels[cell] == :unlabeled
+    }
+  }
 
   limit = reach else return self
   labels = List.filled_by(@labels.size, cell => {

@@ -65,3 +65,65 @@ pub spec fn are_unbeaten(course: Course, reach: Size?, labels: [Label], arrivals
     }
   }
 }
+
+// A cell has a rival just when it has a winner, and another label could be there in 1.5 times the
+// winner's time. The rival is the quickest of those.
+pub spec fn are_near_ties(
+  course: Course,
+  labels: [Label],
+  arrivals: [Size],
+  rivals: [Label],
+) -> Bool {
+  require course.is_whole() and labels.size == course.painted.size and arrivals.size == labels.size
+
+  rivals.size == labels.size and every cell in 0..labels.size {
+    if labels[cell] == :unlabeled {
+      rivals[cell] == :unlabeled
+    } else {
+      is_rival(course, cell, labels[cell], arrivals[cell] * 3 / 2, rivals[cell])
+    }
+  }
+}
+
+pub spec fn is_rival(
+  course: Course,
+  cell: Size,
+  winner: Label,
+  deadline: Int,
+  rival: Label,
+) -> Bool {
+  require course.is_whole() and cell < course.painted.size
+
+  rival != winner
+    and (rival == :unlabeled or can_reach(course, rival, cell, deadline))
+    and every other: Label {
+      every time: Int {
+        if other != winner and time <= deadline and can_reach(course, other, cell, time) {
+          can_reach(course, rival, cell, time)
+        }
+      }
+    }
+}
+
+pub proof fn can_wait(course: Course, label: Label, cell: Size, time: Int, later: Int) {
+  require course.is_whole() and cell < course.painted.size
+  require can_reach(course, label, cell, time) and time <= later
+  claim can_reach(course, label, cell, later)
+  decreases time
+
+  if course.painted[cell] != :unlabeled { return }
+  prove every from in 0..course.painted.size {
+    if touches(course.shape, from, cell)
+        and can_reach(
+          course,
+          label,
+          from,
+          time - step_time(course.shades[from], course.shades[cell]),
+        ) {
+      can_reach(course, label, cell, later)
+    }
+  } by {
+    spec step = step_time(course.shades[from], course.shades[cell])
+    can_wait(course, label, from, time - step, later - step)
+  }
+}

@@ -3,7 +3,7 @@ import ./advice { Advice, Doubts }
 import ./block { Shape }
 import ./growth { Growth, grow }
 import ./labels { Label }
-import ./race_rules { Course, are_earned, are_unbeaten }
+import ./race_rules { Course, are_earned, are_near_ties, are_unbeaten }
 import ./report { Report }
 import ./strokes { Mark, latest_label }
 import ./ties
@@ -33,6 +33,14 @@ pub fn separate(shape: Shape, shades: [u8], marks: [Mark], reach: Size?) -> Sepa
   claim are_earned(course, reach, grown, result.growth.arrivals)
   claim are_unbeaten(course, reach, grown, result.growth.arrivals)
   claim result.growth.reach == reach
+
+  // The near ties follow one rule, whatever the reach.
+  claim are_near_ties(course, grown, result.growth.arrivals, result.rivals)
+
+  // A hand-painted cell is never in doubt.
+  claim every cell in 0..shape.cell_count() {
+    if latest_label(marks, cell) != :unlabeled { result.rivals[cell] == :unlabeled }
+  }
 
   // The two ends of the slider: "strokes only" and "whole block".
   claim if reach == 0 { grown == result.growth.painted }

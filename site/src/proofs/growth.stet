@@ -54,21 +54,33 @@ spec fn course_of(shape: Shape, shades: [u8], painted: [Label]) -> Course {
 
 // Each labeled cell has had its turn or is waiting for it at its own time, and no other cell has or
 // is. A cell may also be waiting at a later time, which has since been beaten.
-spec fn Race.is_tracked_by(self, frontier: Frontier) -> Bool {
-  (every cell in 0..@labels.size {
-    if @is_settled[cell] {
-      @labels[cell] != :unlabeled
-    } else if @labels[cell] != :unlabeled {
-      frontier.has(cell, @arrivals[cell])
+pub spec fn is_waiting_in(
+  frontier: Frontier,
+  labels: [Label],
+  arrivals: [Size],
+  is_settled: [Bool],
+) -> Bool {
+  require arrivals.size == labels.size and is_settled.size == labels.size
+
+  has_every_cell = every cell in 0..labels.size {
+    if is_settled[cell] {
+      labels[cell] != :unlabeled
+    } else if labels[cell] != :unlabeled {
+      frontier.has(cell, arrivals[cell])
     }
-  })
-    and every cell: Size {
-      every time: Size {
-        if frontier.has(cell, time) {
-          cell < @labels.size and @labels[cell] != :unlabeled and @arrivals[cell] <= time
-        }
+  }
+
+  has_every_cell and every cell: Size {
+    every time: Size {
+      if frontier.has(cell, time) {
+        cell < labels.size and labels[cell] != :unlabeled and arrivals[cell] <= time
       }
     }
+  }
+}
+
+spec fn Race.is_tracked_by(self, frontier: Frontier) -> Bool {
+  is_waiting_in(frontier, @labels, @arrivals, @is_settled)
 }
 
 // Cells have their turns in order of time.
