@@ -4,6 +4,38 @@ import ./labels { Label }
 import ./report { heart_of }
 import ./slices { Plane, Slice }
 
+// Claims speak of doubt in these terms, which the code doesn't use.
+pub spec data Outcome { shape: Shape, labels: [Label], rivals: [Label] }
+
+pub spec fn Outcome.is_in_doubt(self, cell: Int) -> Bool {
+  0 <= cell < min(@labels.size, @rivals.size)
+    and (@labels[cell] == :unlabeled or @rivals[cell] != :unlabeled)
+}
+
+spec fn Outcome.is_in_doubt_on(self, plane: Plane, index: Int, cell: Int) -> Bool {
+  @is_in_doubt(cell) and @shape.spot_of(cell).along(plane.through) == index
+}
+
+pub spec fn Outcome.doubt_on(self, plane: Plane, index: Int) -> Int {
+  range_list(0, @labels.size).count(cell => @is_in_doubt_on(plane, index, cell))
+}
+
+pub proof fn every_doubt_is_counted(outcome: Outcome) {
+  require outcome.labels.size == outcome.shape.cell_count()
+  claim if every index in 0..outcome.shape.height { outcome.doubt_on(:top, index) == 0 } {
+    every cell in 0..outcome.labels.size { not outcome.is_in_doubt(cell) }
+  }
+
+  prove every cell in 0..outcome.labels.size {
+    if outcome.is_in_doubt(cell) {
+      0 <= outcome.shape.spot_of(cell).z < outcome.shape.height
+        and outcome.doubt_on(:top, outcome.shape.spot_of(cell).z) > 0
+    }
+  } by {
+    prove range_list(0, outcome.labels.size)[cell] == cell
+  }
+}
+
 // How many doubtful cells each slice has.
 pub data Doubts { top: List<Size>, front: List<Size>, side: List<Size> }
 
@@ -82,8 +114,23 @@ fn peak(counts: [Size]) -> Size? {
 
 // A cell is in doubt if it has no label, or if a rival nearly won it.
 pub fn doubtful_spots(shape: Shape, labels: [Label], rivals: [Label]) -> List<Spot> {
+  require rivals.size == labels.size
+  spec outcome = Outcome { shape, labels, rivals }
+  claim every plane: Plane {
+    every index: Int {
+      result.count(spot => spot.along(plane.through) == index) == outcome.doubt_on(plane, index)
+    }
+  }
+
   var spots = List<Spot>()
   for cell, label in labels {
+    invariant every plane: Plane {
+      every index: Int {
+        spots.count(spot => spot.along(plane.through) == index)
+          == range_list(0, cell).count(other => outcome.is_in_doubt_on(plane, index, other))
+      }
+    }
+
     if label == :unlabeled or rivals[cell] != :unlabeled { spots.push(shape.spot_of(cell)) }
   }
 
@@ -96,12 +143,34 @@ pub type Dispute = unreached | between(Label, Label)
 // `spot` is in the thick of the dispute.
 pub data Advice { slice: Slice, doubtful: Size, dispute: Dispute, spot: Spot }
 
+// Whether a cell of this slice is in doubt for this reason.
+pub spec fn Outcome.has_dispute(self, slice: Slice, cell: Size, dispute: Dispute) -> Bool {
+  if not @is_in_doubt_on(slice.plane, slice.index, cell) { return false }
+  (winner, rival) = (@labels[cell], @rivals[cell])
+  match dispute {
+    :unreached => winner == :unlabeled
+    :between(one, other) =>
+      winner != :unlabeled and ((winner, rival) == (one, other) or (winner, rival) == (other, one))
+  }
+}
+
 pub fn advise(shape: Shape, doubts: Doubts, labels: [Label], rivals: [Label]) -> Advice? {
+  require labels.size == shape.cell_count() and rivals.size == labels.size
+  spec outcome = Outcome { shape, labels, rivals }
   claim result?.slice == doubts.worst_slice()
+  claim if result is some(advice) {
+    advice.doubtful == doubts.along(advice.slice.plane)[advice.slice.index]
+      and shape.contains(advice.spot)
+      and outcome.has_dispute(advice.slice, shape.cell_at(advice.spot), advice.dispute)
+  }
 
   slice = try doubts.worst_slice()
   var disputes = Map<Dispute, List<Size>>()
   for cell in slice.cells(shape) {
+    invariant every dispute, cells in disputes {
+      every member in cells { outcome.has_dispute(slice, member, dispute) }
+    }
+
     if dispute_over(labels[cell], rivals[cell]) is some(dispute) {
       disputes.get_or_insert(dispute, []).push(cell)
     }

@@ -25,3 +25,30 @@ test "an empty block is begun in the middle of its largest face" {
   advice = advise(shape, Doubts.of(shape, doubtful_spots(shape, blank, blank)), blank, blank)
   expect advice?.slice == Slice { plane: :front, index: 1 } and advice?.dispute == Dispute.unreached
 }
+
+test "among equally doubtful slices, it picks the one nearest the middle" {
+  expect advice_for([(0, 0, 0), (1, 1, 3), (2, 2, 4)])?.slice == Slice { plane: :top, index: 3 }
+}
+
+test "the reason that's given is the commonest one on the slice" (
+  winners: [Label; 60],
+  rivals: [Label; 60],
+) {
+  doubts = Doubts.of(shape, doubtful_spots(shape, winners, rivals))
+  advice = advise(shape, doubts, winners, rivals) else return
+  cells = advice.slice.cells(shape)
+  unreached = cells.count(cell => winners[cell] == :unlabeled)
+  var counts: List<(Dispute, Int)> = [(:unreached, unreached)]
+  for at, one in Label.all[1..] {
+    for other in Label.all[1 + at..] {
+      pairs = [(one, other), (other, one)]
+      counts.push(
+        (:between(one, other), cells.count(cell => pairs.has((winners[cell], rivals[cell]))))
+      )
+    }
+  }
+
+  most = counts.map(entry => entry.1).max() else panic("there are disputes")
+  expect counts.has((advice.dispute, most))
+  expect advice.doubtful == counts.sum(entry => entry.1)
+}

@@ -94,6 +94,7 @@ fn flood(shape: Shape, cells: [Label], start: Size, edit is_found: [Bool]) -> Li
 // The member that's nearest the middle. The middle itself may be outside a curved shape.
 pub fn heart_of(shape: Shape, members: [Size]) -> Spot {
   require members.size > 0
+  claim any cell in members { result == shape.spot_of(cell) }
 
   spots = members.map(cell => shape.spot_of(cell))
   x = spots.sum(spot => spot.x) / spots.size

@@ -1,10 +1,11 @@
 // Everything that follows from the strokes on a scan.
-import ./advice { Advice, Doubts }
+import ./advice { Advice, Doubts, Outcome }
 import ./block { Shape }
 import ./growth { Growth, grow }
 import ./labels { Label }
 import ./race_rules { Course, are_earned, are_near_ties, are_unbeaten }
 import ./report { Report }
+import ./slices { Plane }
 import ./strokes { Mark, latest_label }
 import ./ties
 
@@ -21,6 +22,7 @@ pub fn separate(shape: Shape, shades: [u8], marks: [Mark], reach: Size?) -> Sepa
   require shades.size == shape.cell_count()
   spec course = Course { shape, shades, painted: result.growth.painted }
   spec grown = result.growth.labels
+  spec outcome = Outcome { shape, labels: grown, rivals: result.rivals }
   spec tally = result.report.tally
 
   // The strokes that growth has to keep, and to connect to, are the ones that were made.
@@ -52,10 +54,29 @@ pub fn separate(shape: Shape, shades: [u8], marks: [Mark], reach: Size?) -> Sepa
   claim every label: Label { tally.count(label) == grown.count(other => other == label) }
   claim Label.all.sum(label => tally.count(label)) == shape.width * shape.depth * shape.height
 
+  // The chart counts each slice's doubtful cells, and no slice has more than the recommended one.
+  claim every plane: Plane {
+    result.doubts.along(plane).size == plane.slice_count(shape)
+      and every index in 0..plane.slice_count(shape) {
+        result.doubts.along(plane)[index] == outcome.doubt_on(plane, index)
+          and outcome.doubt_on(plane, index) <= (result.advice?.doubtful else 0)
+      }
+  }
+
+  claim if result.advice is some(advice) {
+    advice.doubtful == outcome.doubt_on(advice.slice.plane, advice.slice.index)
+      and shape.contains(advice.spot)
+      and outcome.has_dispute(advice.slice, shape.cell_at(advice.spot), advice.dispute)
+  }
+
+  // She's never told that nothing is in doubt while something is, nor the other way round.
+  claim (result.advice is none) == every cell in 0..grown.size { not outcome.is_in_doubt(cell) }
+
   ahead = grow(shape, shades, strokes.paint(shape, marks), reach: ties.lookahead(reach))
   rivals = ties.near_ties(ahead, shades, reach)
   growth = ahead.held_back(reach)
   doubts = Doubts.of(shape, advice.doubtful_spots(shape, growth.labels, rivals))
+  proof advice.every_doubt_is_counted(Outcome { shape, labels: growth.labels, rivals })
   Separation {
     report: Report.of(shape, growth.labels),
     advice: advice.advise(shape, doubts, growth.labels, rivals),

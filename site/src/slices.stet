@@ -41,6 +41,10 @@ pub fn Slice.spot_at(self, point: Point) -> Spot {
 
 // The slice's cells in reading order.
 pub fn Slice.cells(self, shape: Shape) -> List<Size> {
+  claim every cell in result {
+    cell < shape.cell_count() and @plane.slice_at(shape.spot_of(cell)) == self
+  }
+
   var cells = List<Size>()
   for row in 0..@plane.rows(shape) {
     for column in 0..@plane.columns(shape) {
