@@ -1,7 +1,9 @@
 // What the labels add up to: each one's volume, the separate pieces of each bone, and the places
 // where two bones touch. A cell is a cubic millimeter, so counts are volumes and areas too.
-import ./block { Direction, Shape, Spot }
+import ./block { Direction, Shape, Spot, touches }
 import ./labels { Label }
+
+part proofs/report
 
 // How many cells have each label. The unlabeled ones are counted like any others.
 pub type Tally { pub readonly block_size: Size, counts: [Size; 7] }
@@ -38,6 +40,60 @@ pub data BoneReport {
   contacts: List<Contact>,
 }
 
+// How many pairs of touching cells have the one label and the other.
+pub spec fn shared_faces(shape: Shape, cells: [Label], one: Label, other: Label) -> Int {
+  range_list(0, cells.size).sum(a => faces_of(shape, cells, one, other, a))
+}
+
+spec fn faces_of(shape: Shape, cells: [Label], one: Label, other: Label, a: Int) -> Int {
+  range_list(0, cells.size).sum(b => Int(is_a_face(shape, cells, one, other, a, b)))
+}
+
+spec fn is_a_face(shape: Shape, cells: [Label], one: Label, other: Label, a: Int, b: Int) -> Bool {
+  0 <= a < cells.size
+    and 0 <= b < cells.size
+    and cells[a] == one
+    and cells[b] == other
+    and touches(shape, a, b)
+}
+
+// The other bones that touch this one, in order, each with the area that they share.
+pub spec fn are_contacts(shape: Shape, cells: [Label], bone: Label, contacts: [Contact]) -> Bool {
+  (every contact in contacts {
+    contact.other.is_bone()
+      and contact.other != bone
+      and contact.area > 0
+      and contact.area == shared_faces(shape, cells, bone, contact.other)
+  })
+    and (every other: Label {
+      if other.is_bone() and other != bone and shared_faces(shape, cells, bone, other) > 0 {
+        contacts.any(contact => contact.other == other)
+      }
+    })
+    and every i in 1..contacts.size { Int(contacts[i - 1].other) < Int(contacts[i].other) }
+}
+
+// There's a row for each bone, painted or not, and its figures are those of these cells.
+pub spec fn describes_the_bones(shape: Shape, cells: [Label], rows: [BoneReport]) -> Bool {
+  rows.map(row => row.bone) == [:bone_1, :bone_2, :bone_3, :bone_4, :bone_5] and every row in rows {
+    row.volume == cells.count(label => label == row.bone)
+      and are_contacts(shape, cells, row.bone, row.contacts)
+  }
+}
+
+// If one bone's row lists another, then that one's lists it, with the same area.
+pub spec fn contacts_are_mutual(rows: [BoneReport]) -> Bool {
+  every one in rows {
+    every other in rows {
+      every contact in one.contacts {
+        if contact.other == other.bone {
+          other.contacts.has(Contact { other: one.bone, area: contact.area })
+        }
+      }
+    }
+  }
+}
+
 pub data Report { tally: Tally, bones: List<BoneReport> }
 
 pub fn Report.of(shape: Shape, cells: [Label]) -> Report {
@@ -48,6 +104,8 @@ pub fn Report.of(shape: Shape, cells: [Label]) -> Report {
   }
 
   claim every row in result.bones { row.volume == result.tally.count(row.bone) }
+  claim describes_the_bones(shape, cells, result.bones)
+  claim contacts_are_mutual(result.bones)
 
   tally = Tally.of(cells)
   fragments = find_fragments(shape, cells)
@@ -58,6 +116,7 @@ pub fn Report.of(shape: Shape, cells: [Label]) -> Report {
     contacts: find_contacts(shape, cells, bone),
   })
 
+  proof rows_agree(shape, cells, bones)
   Report { tally, bones }
 }
 
@@ -105,16 +164,40 @@ pub fn heart_of(shape: Shape, members: [Size]) -> Spot {
 }
 
 fn find_contacts(shape: Shape, cells: [Label], bone: Label) -> List<Contact> {
+  require cells.size == shape.cell_count()
+  claim are_contacts(shape, cells, bone, result)
+
+  faces = count_faces(shape, cells, bone)
+  labels.bones
+    .filter(other => other != bone and faces[Int(other)] > 0)
+    .map(other => Contact { other, area: faces[Int(other)] })
+}
+
+// How many faces a bone shares with each label.
+fn count_faces(shape: Shape, cells: [Label], bone: Label) -> [Size; 7] {
+  require cells.size == shape.cell_count()
+  claim every other: Label {
+    result[Int(other)] == shared_faces(shape, cells, bone, other)
+  }
+
   var faces = [Size(0); 7]
   for cell, label in cells {
+    invariant every other: Label {
+      faces[Int(other)] == range_list(0, cell).sum(a => faces_of(shape, cells, bone, other, a))
+    }
+
+    proof faces_are_on_six_sides(shape, cells, bone, cell)
     if label != bone { continue }
+    spec before = faces
     spot = shape.spot_of(cell)
-    for direction in Direction.all {
+    for at, direction in Direction.all {
+      invariant every other: Label {
+        faces[Int(other)] == before[Int(other)] + sides_with(shape, cells, cell, other, at)
+      }
+
       if shape.beside(spot, direction) is some(next) { faces[Int(cells[next])] += 1 }
     }
   }
 
-  labels.bones
-    .filter(other => other != bone and faces[Int(other)] > 0)
-    .map(other => Contact { other, area: faces[Int(other)] })
+  faces
 }
