@@ -2,8 +2,13 @@
 // where two bones touch. A cell is a cubic millimeter, so counts are volumes and areas too.
 import ./block { Direction, Shape, Spot, touches }
 import ./labels { Label }
+import ./report_rules {
+  Steps, are_contacts, are_fragments, are_joined, contacts_are_mutual, describes_the_bones,
+  faces_of, holds, is_a_face, is_chained, is_largest_first, is_true_to, shared_faces, times_held,
+}
 
-part proofs/report
+part proofs/contacts
+part proofs/fragments
 
 // How many cells have each label. The unlabeled ones are counted like any others.
 pub type Tally { pub readonly block_size: Size, counts: [Size; 7] }
@@ -40,60 +45,6 @@ pub data BoneReport {
   contacts: List<Contact>,
 }
 
-// How many pairs of touching cells have the one label and the other.
-pub spec fn shared_faces(shape: Shape, cells: [Label], one: Label, other: Label) -> Int {
-  range_list(0, cells.size).sum(a => faces_of(shape, cells, one, other, a))
-}
-
-spec fn faces_of(shape: Shape, cells: [Label], one: Label, other: Label, a: Int) -> Int {
-  range_list(0, cells.size).sum(b => Int(is_a_face(shape, cells, one, other, a, b)))
-}
-
-spec fn is_a_face(shape: Shape, cells: [Label], one: Label, other: Label, a: Int, b: Int) -> Bool {
-  0 <= a < cells.size
-    and 0 <= b < cells.size
-    and cells[a] == one
-    and cells[b] == other
-    and touches(shape, a, b)
-}
-
-// The other bones that touch this one, in order, each with the area that they share.
-pub spec fn are_contacts(shape: Shape, cells: [Label], bone: Label, contacts: [Contact]) -> Bool {
-  (every contact in contacts {
-    contact.other.is_bone()
-      and contact.other != bone
-      and contact.area > 0
-      and contact.area == shared_faces(shape, cells, bone, contact.other)
-  })
-    and (every other: Label {
-      if other.is_bone() and other != bone and shared_faces(shape, cells, bone, other) > 0 {
-        contacts.any(contact => contact.other == other)
-      }
-    })
-    and every i in 1..contacts.size { Int(contacts[i - 1].other) < Int(contacts[i].other) }
-}
-
-// There's a row for each bone, painted or not, and its figures are those of these cells.
-pub spec fn describes_the_bones(shape: Shape, cells: [Label], rows: [BoneReport]) -> Bool {
-  rows.map(row => row.bone) == [:bone_1, :bone_2, :bone_3, :bone_4, :bone_5] and every row in rows {
-    row.volume == cells.count(label => label == row.bone)
-      and are_contacts(shape, cells, row.bone, row.contacts)
-  }
-}
-
-// If one bone's row lists another, then that one's lists it, with the same area.
-pub spec fn contacts_are_mutual(rows: [BoneReport]) -> Bool {
-  every one in rows {
-    every other in rows {
-      every contact in one.contacts {
-        if contact.other == other.bone {
-          other.contacts.has(Contact { other: one.bone, area: contact.area })
-        }
-      }
-    }
-  }
-}
-
 pub data Report { tally: Tally, bones: List<BoneReport> }
 
 pub fn Report.of(shape: Shape, cells: [Label]) -> Report {
@@ -106,9 +57,16 @@ pub fn Report.of(shape: Shape, cells: [Label]) -> Report {
   claim every row in result.bones { row.volume == result.tally.count(row.bone) }
   claim describes_the_bones(shape, cells, result.bones)
   claim contacts_are_mutual(result.bones)
+  claim every row in result.bones { row.fragments.sum(fragment => fragment.volume) == row.volume }
 
   tally = Tally.of(cells)
   fragments = find_fragments(shape, cells)
+  prove every bone in labels.bones {
+    are_fragments(shape, cells, bone, fragments.filter(fragment => fragment.bone == bone))
+  } by {
+    one_bones_share(shape, cells, fragments, bone)
+  }
+
   bones = labels.bones.map(bone => BoneReport {
     bone,
     volume: tally.count(bone),
@@ -116,17 +74,37 @@ pub fn Report.of(shape: Shape, cells: [Label]) -> Report {
     contacts: find_contacts(shape, cells, bone),
   })
 
+  prove every row in bones { row.fragments.sum(fragment => fragment.volume) == row.volume } by {
+    fragments_add_up(shape, cells, row.bone, row.fragments)
+  }
+
   proof rows_agree(shape, cells, bones)
   Report { tally, bones }
 }
 
 // The fragments of every bone, largest first.
 fn find_fragments(shape: Shape, cells: [Label]) -> List<Fragment> {
+  require cells.size == shape.cell_count()
+  claim are_all_the_fragments(shape, cells, result)
+
   var fragments = List<Fragment>(), is_found = List.filled(cells.size, false)
   for cell, bone in cells {
+    invariant is_found.size == cells.size and has_whole_pieces(shape, cells, is_found)
+    invariant every fragment in fragments { is_true_to(shape, cells, fragment) }
+    invariant every other in 0..cells.size {
+      times_held(shape, cells, fragments, other) == Int(is_found[other])
+        and if is_found[other] {
+          cells[other].is_bone()
+        } else {
+          other >= cell or not cells[other].is_bone()
+        }
+    }
+
     if not bone.is_bone() or is_found[cell] { continue }
     members = flood(shape, cells, cell, edit is_found)
-    fragments.push(Fragment { bone, volume: members.size, heart: heart_of(shape, members) })
+    fragment = Fragment { bone, volume: members.size, heart: heart_of(shape, members) }
+    proof any_member_will_do(shape, cells, cell, fragment)
+    fragments.push(fragment)
   }
 
   fragments.sorted_by(fragment => -fragment.volume)
@@ -134,19 +112,47 @@ fn find_fragments(shape: Shape, cells: [Label]) -> List<Fragment> {
 
 // Collects the cells that can be reached from `start` without leaving its label.
 fn flood(shape: Shape, cells: [Label], start: Size, edit is_found: [Bool]) -> List<Size> {
+  proved require cells.size == shape.cell_count()
+    and is_found.size == cells.size
+    and start < cells.size
+  proved require has_whole_pieces(shape, cells, is_found) and not is_found[start]
+  claim has_whole_pieces(shape, cells, is_found) and is_found[start]
+  claim every member in result {
+    member < cells.size and are_joined(shape, cells, start, member)
+  }
+
+  claim result.size == piece_size(shape, cells, start)
+  claim has_marked_a_piece(shape, cells, start, old is_found, is_found)
+
   var members: List<Size> = [start], visited = 0
   is_found[start] = true
+  proof joins_itself(shape, cells, start)
   while visited < members.size {
-    spot = shape.spot_of(members[visited])
-    visited += 1
-    for direction in Direction.all {
+    invariant 0 <= visited <= members.size and is_found[start]
+    invariant is_flooding(shape, cells, start, old is_found, is_found, members)
+    invariant every i in 0..visited { is_followed(shape, cells, is_found, members[i]) }
+
+    cell = members[visited]
+    spot = shape.spot_of(cell)
+    for at, direction in Direction.all {
+      invariant visited < members.size and members[visited] == cell and is_found[start]
+      invariant is_flooding(shape, cells, start, old is_found, is_found, members)
+      invariant every i in 0..visited { is_followed(shape, cells, is_found, members[i]) }
+      invariant is_followed_sideways(shape, cells, is_found, cell, at)
+
       next = shape.beside(spot, direction) else continue
       if is_found[next] or cells[next] != cells[start] { continue }
+      proof block.beside_touches(shape, cell, direction)
+      proof joins_a_neighbor(shape, cells, start, cell, next)
       is_found[next] = true
       members.push(next)
     }
+
+    proof six_sides_are_all(shape, cells, is_found, cell)
+    visited += 1
   }
 
+  proof flood_is_whole(shape, cells, start, old is_found, is_found, members)
   members
 }
 

@@ -4,7 +4,8 @@ import ./block { Shape }
 import ./growth { Growth, grow }
 import ./labels { Label }
 import ./race_rules { Course, are_earned, are_near_ties, are_unbeaten }
-import ./report { Report, contacts_are_mutual, describes_the_bones }
+import ./report { Report }
+import ./report_rules { contacts_are_mutual, describes_the_bones }
 import ./slices { Plane }
 import ./strokes { Mark, latest_label }
 import ./ties
@@ -54,9 +55,12 @@ pub fn separate(shape: Shape, shades: [u8], marks: [Mark], reach: Size?) -> Sepa
   claim every label: Label { tally.count(label) == grown.count(other => other == label) }
   claim Label.all.sum(label => tally.count(label)) == shape.width * shape.depth * shape.height
 
-  // So are each bone's volume and contacts.
+  // So are each bone's volume, fragments and contacts.
   claim describes_the_bones(shape, grown, result.report.bones)
   claim contacts_are_mutual(result.report.bones)
+  claim every row in result.report.bones {
+    row.fragments.sum(fragment => fragment.volume) == row.volume
+  }
 
   // The chart counts each slice's doubtful cells, and no slice has more than the recommended one.
   claim every plane: Plane {

@@ -1,4 +1,4 @@
-// This file only serves the proofs in report.stet.
+// This file only serves the proofs about contacts in report.stet.
 part of report
 
 spec fn side_of(shape: Shape, cell: Size, at: Int) -> Size? {
