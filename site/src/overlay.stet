@@ -5,6 +5,7 @@ import ./labels
 import ./scan { shape }
 import ./section { Section }
 import ./slices { Plane, Point, Slice }
+import ./strokes { farthest }
 import ./viewer
 
 // A notch of a mouse's wheel is at least this many pixels. A trackpad sends many smaller moves.
@@ -100,8 +101,8 @@ fn press_key(event: KeyEvent, slice: Slice) {
 fn point_under(event: PointerEvent, plane: Plane) -> Point {
   cells_per_pixel = F64(plane.columns(shape)) / event.width
   Point {
-    column: (event.x * cells_per_pixel).floor().to_int_clamped(-999, 999),
-    row: (event.y * cells_per_pixel).floor().to_int_clamped(-999, 999),
+    column: (event.x * cells_per_pixel).floor().to_int_clamped(-farthest, farthest),
+    row: (event.y * cells_per_pixel).floor().to_int_clamped(-farthest, farthest),
   }
 }
 

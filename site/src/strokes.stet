@@ -7,6 +7,10 @@ import ./slices { Point, Slice }
 // The width of the round brush, in cells.
 pub type BrushSize = Int where 1 <= it <= 9
 
+// A drag can go this far outside a slice. Only damaged storage has a point that's further out, and
+// that's pulled in, so that the brush's sums are exact.
+pub const farthest = 999
+
 // One drag of the brush over one slice. The eraser is a stroke of `unlabeled`.
 pub data Stroke is Json { label: Label, slice: Slice, size: BrushSize, path: List<Point> }
 
@@ -32,14 +36,14 @@ pub fn Stroke.mark(self, shape: Shape) -> Mark {
 // The brush is swept along straight lines, so a quick drag leaves no gaps.
 fn Stroke.points_under_brush(self, shape: Shape) -> List<Point> {
   var points = List<Point>()
-  for i, to in @path {
-    from = @path[max(i - 1, 0)]
+  for i in 0..@path.size {
+    (from, to) = (pulled_in(@path[max(i - 1, 0)]), pulled_in(@path[i]))
     (top, bottom) = @span(from.row, to.row, @slice.plane.rows(shape))
     (left, right) = @span(from.column, to.column, @slice.plane.columns(shape))
     for row in top..bottom {
       for column in left..right {
         point = Point { column, row }
-        if distance_to_line(point, from, to) <= F64(@size) / 2.0 { points.push(point) }
+        if is_under_line(point, from, to, @size) { points.push(point) }
       }
     }
   }
@@ -47,17 +51,29 @@ fn Stroke.points_under_brush(self, shape: Shape) -> List<Point> {
   points
 }
 
-// The rows or columns, out of `count`, that the brush might reach between `a` and `b`.
-fn Stroke.span(self, a: Int, b: Int, count: Int) -> (Int, Int) {
-  (max(min(a, b), @size) - @size, min(max(a, b), count - @size) + @size)
+fn pulled_in(point: Point) -> Point {
+  Point {
+    column: point.column.clamp(-farthest, farthest),
+    row: point.row.clamp(-farthest, farthest),
+  }
 }
 
-fn distance_to_line(point: Point, from: Point, to: Point) -> F64 {
-  (x, y) = (F64(point.column) - F64(from.column), F64(point.row) - F64(from.row))
-  (run, rise) = (F64(to.column) - F64(from.column), F64(to.row) - F64(from.row))
-  along = if from == to { 0.0 } else { (x * run + y * rise) / (run * run + rise * rise) }
-  share = along.clamp(0.0, 1.0)
-  (x - share * run).hypot(y - share * rise)
+// The rows or columns, out of `count`, that the brush might reach between `a` and `b`.
+fn Stroke.span(self, a: Int, b: Int, count: Int) -> (Int, Int) {
+  (max(min(a, b) - @size, 0), min(max(a, b) + @size, count))
+}
+
+// This uses whole numbers, since rounding would decide a cell that's just on the brush's rim.
+fn is_under_line(point: Point, from: Point, to: Point, size: BrushSize) -> Bool {
+  (x, y) = (point.column - from.column, point.row - from.row)
+  if from == to { return 4 * (x * x + y * y) <= size * size }
+
+  // The distances along the line and to one side of it are both multiplied by its length.
+  (run, rise) = (to.column - from.column, to.row - from.row)
+  (along, aside) = (x * run + y * rise, x * rise - y * run)
+  length_squared = run * run + rise * rise
+  beyond = along - along.clamp(0, length_squared)
+  4 * (aside * aside + beyond * beyond) <= size * size * length_squared
 }
 
 // The label of the last mark on a cell.

@@ -44,3 +44,22 @@ test "a later stroke repaints a cell, and the eraser clears it" {
 test "any stroke at all stays inside the block" (strokes: List<Stroke>) {
   expect paint_strokes(strokes).size == 70
 }
+
+// Some cells are exactly half the brush's width from a line of slope 3/4 or 5/12.
+test "a drag covers the same cells in either direction" {
+  wide = Shape { width: 40, depth: 40, height: 1 }
+  (size, end) = (BrushSize(each(1..=9)), each((12, 14), (15, 18), (21, 26), (30, 16), (27, 26)))
+  (out, back) = (stroke(:rock, size, [(6, 6), end]), stroke(:rock, size, [end, (6, 6)]))
+  expect Set.of(out.mark(wide).cells) == Set.of(back.mark(wide).cells)
+}
+
+// The rim is where 3 × column - 4 × row is -2 or 8, as it is at (2, 2) and at (4, 1).
+test "a cell that's just on the brush's rim is covered" {
+  expect picture([stroke(:rock, 2, [(-3, -3), (5, 3)])])
+    == ["111....", ".1111..", "..1111.", "....111", ".....1."]
+}
+
+test "the furthest drag still crosses the slice in a straight line" {
+  expect picture([stroke(:rock, 1, [(-999, -999), (999, 999)])])
+    == ["1......", ".1.....", "..1....", "...1...", "....1.."]
+}
