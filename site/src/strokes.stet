@@ -1,8 +1,11 @@
 // Brush strokes, and the cells that they paint by hand.
 import json { Json }
 import ./block { Shape }
+import ./brush_rules { corner, is_brushed, is_swept, is_under_dab, squared, step_count }
 import ./labels { Label }
-import ./slices { Point, Slice }
+import ./slices { Plane, Point, Slice }
+
+part proofs/strokes
 
 // The width of the round brush, in cells.
 pub type BrushSize = Int where 1 <= it <= 9
@@ -24,8 +27,34 @@ pub fn Stroke.mark(self, shape: Shape) -> Mark {
     cell < shape.cell_count() and @slice.plane.slice_at(shape.spot_of(cell)) == @slice
   }
 
+  // It has just those cells of its slice that the brush passed over.
+  claim every cell in 0..shape.cell_count() {
+    result.cells.has(cell)
+      == (@slice.plane.slice_at(shape.spot_of(cell)) == @slice
+        and is_brushed(self, @path.size, @slice.plane.point_at(shape.spot_of(cell))))
+  }
+
+  // So no click is lost, however fine the brush is.
+  claim every point in @path {
+    if shape.contains(@slice.spot_at(point)) {
+      result.cells.has(shape.cell_at(@slice.spot_at(point)))
+    }
+  }
+
+  prove every i in 0..@path.size { is_brushed(self, @path.size, corner(self, i)) } by {
+    covers_its_path(self, i)
+  }
+
   var cells = List<Size>()
-  for point in @points_under_brush(shape) {
+  points = @points_under_brush(shape)
+  for at, point in points {
+    invariant every cell in cells { cell < shape.cell_count() }
+    invariant every cell in 0..shape.cell_count() {
+      cells.has(cell)
+        == (@slice.plane.slice_at(shape.spot_of(cell)) == @slice
+          and points[..at].has(@slice.plane.point_at(shape.spot_of(cell))))
+    }
+
     spot = @slice.spot_at(point)
     if shape.contains(spot) { cells.push(shape.cell_at(spot)) }
   }
@@ -35,20 +64,57 @@ pub fn Stroke.mark(self, shape: Shape) -> Mark {
 
 // The brush is swept along straight lines, so a quick drag leaves no gaps.
 fn Stroke.points_under_brush(self, shape: Shape) -> List<Point> {
+  claim every point: Point {
+    result.has(point)
+      == (is_in_picture(shape, @slice.plane, point) and is_brushed(self, @path.size, point))
+  }
+
   var points = List<Point>()
   for i in 0..@path.size {
-    (from, to) = (pulled_in(@path[max(i - 1, 0)]), pulled_in(@path[i]))
-    (top, bottom) = @span(from.row, to.row, @slice.plane.rows(shape))
-    (left, right) = @span(from.column, to.column, @slice.plane.columns(shape))
-    for row in top..bottom {
-      for column in left..right {
-        point = Point { column, row }
-        if is_under_line(point, from, to, @size) { points.push(point) }
-      }
+    invariant every point: Point {
+      points.has(point)
+        == (is_in_picture(shape, @slice.plane, point) and is_brushed(self, i, point))
     }
+
+    @sweep(shape, pulled_in(@path[max(i - 1, 0)]), pulled_in(@path[i]), edit points)
   }
 
   points
+}
+
+fn Stroke.sweep(self, shape: Shape, from: Point, to: Point, edit points: List<Point>) {
+  claim every point: Point {
+    points.has(point)
+      == ((old points).has(point)
+        or (is_in_picture(shape, @slice.plane, point) and is_swept(point, from, to, @size)))
+  }
+
+  proof sweep_stays_alongside(from, to, @size)
+  (top, bottom) = @span(from.row, to.row, @slice.plane.rows(shape))
+  (left, right) = @span(from.column, to.column, @slice.plane.columns(shape))
+  for row in top..bottom {
+    invariant every point: Point {
+      points.has(point)
+        == ((old points).has(point)
+          or (top <= point.row < row
+            and left <= point.column < right
+            and is_swept(point, from, to, @size)))
+    }
+
+    spec above = points
+    for column in left..right {
+      invariant every point: Point {
+        points.has(point)
+          == (above.has(point)
+            or (point.row == row
+              and left <= point.column < column
+              and is_swept(point, from, to, @size)))
+      }
+
+      point = Point { column, row }
+      if is_under_line(point, from, to, @size) { points.push(point) }
+    }
+  }
 }
 
 fn pulled_in(point: Point) -> Point {
@@ -65,6 +131,9 @@ fn Stroke.span(self, a: Int, b: Int, count: Int) -> (Int, Int) {
 
 // This uses whole numbers, since rounding would decide a cell that's just on the brush's rim.
 fn is_under_line(point: Point, from: Point, to: Point, size: BrushSize) -> Bool {
+  claim result == is_swept(point, from, to, size)
+
+  proof dab_is_round(point, from, size)
   (x, y) = (point.column - from.column, point.row - from.row)
   if from == to { return 4 * (x * x + y * y) <= size * size }
 
@@ -73,6 +142,15 @@ fn is_under_line(point: Point, from: Point, to: Point, size: BrushSize) -> Bool 
   (along, aside) = (x * run + y * rise, x * rise - y * run)
   length_squared = run * run + rise * rise
   beyond = along - along.clamp(0, length_squared)
+  proof nearest_step_decides(
+    point,
+    from,
+    to,
+    size,
+    length_squared,
+    along,
+    aside * aside + beyond * beyond,
+  )
   4 * (aside * aside + beyond * beyond) <= size * size * length_squared
 }
 
