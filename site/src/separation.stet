@@ -93,3 +93,38 @@ pub fn separate(shape: Shape, shades: [u8], marks: [Mark], reach: Size?) -> Sepa
     doubts,
   }
 }
+
+// Unless two strokes give one cell different labels, their order changes nothing that's shown.
+pub proof fn order_changes_nothing(
+  shape: Shape,
+  shades: [u8],
+  marks: [Mark],
+  shuffled: [Mark],
+  reach: Size?,
+) {
+  require shades.size == shape.cell_count() and is_permutation(marks, shuffled)
+  require marks.all(mark => mark.cells.all(cell => cell < shape.cell_count()))
+  require every a in marks {
+    every b in marks {
+      every cell in a.cells {
+        if b.cells.has(cell) { a.label == b.label }
+      }
+    }
+  }
+
+  claim if separate(shape, shades, marks, reach) returns one
+      and separate(shape, shades, shuffled, reach) returns other {
+    identical(one, other)
+  }
+
+  prove every cell in 0..shape.cell_count() {
+    latest_label(marks, cell) == latest_label(shuffled, cell)
+  } by {
+    strokes.order_is_ignored(marks, shuffled, cell)
+  }
+
+  prove if strokes.paint(shape, marks) returns one
+      and strokes.paint(shape, shuffled) returns other {
+    identical(one, other)
+  }
+}
