@@ -4,12 +4,8 @@ import ./bench
 import ./colors { Swatch }
 import ./growing
 import ./labels { Label }
-import ./marking { Naming, Score }
+import ./marking { Naming, Score, pass_mark }
 import ./scan { Scan }
-
-// A bone counts as freed from this score up. A small one is mostly edge, and seldom gets far
-// past 90.
-const pass_mark = 85
 
 var is_checking = false
 
@@ -54,7 +50,7 @@ pub view Answers() {
 }
 
 view ScoreList(scan: Scan, scores: List<Score>) {
-  live freed = scores.count(score => score.percent >= pass_mark)
+  live freed = scores.count(score => score.is_freed())
 
   <p class="verdict" class.success={@freed == scores.size}>
     "It's {scan.find}. "

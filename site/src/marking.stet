@@ -28,6 +28,18 @@ pub fn Naming.label_for(self, real: Label) -> Label { @labels[Int(real)] }
 
 // How many cells have each true label, and then each given one.
 fn overlaps(truth: [Label], given: [Label]) -> [[Int; 7]; 7] {
+  require given.size == truth.size
+  claim every real: Label {
+    every label: Label {
+      result[Int(real)][Int(label)] == overlap(truth, given, real, label, truth.size)
+    }
+  }
+
+  claim every label: Label {
+    result[Int(label)].sum() == truth.count(it => it == label)
+      and result.sum(row => row[Int(label)]) == given.count(it => it == label)
+  }
+
   var shared = [[0; 7]; 7]
   for cell, real in truth { shared[Int(real)][Int(given[cell])] += 1 }
   shared
@@ -37,7 +49,35 @@ fn overlaps(truth: [Label], given: [Label]) -> [[Int; 7]; 7] {
 // of their average size. Both missed bone and rock that's taken for bone lower it.
 pub data Score { key real: Label, given: Label, percent: Int }
 
+// A bone counts as freed from this score up. A small one is mostly edge, and seldom gets far
+// past 90.
+pub const pass_mark = 85
+
+pub fn Score.is_freed(self) -> Bool { @percent >= pass_mark }
+
+// How many of the first `count` cells are really one thing and were given a certain label.
+spec fn overlap(truth: [Label], given: [Label], real: Label, label: Label, count: Int) -> Int {
+  require 0 <= count <= min(truth.size, given.size)
+  claim 0 <= result <= truth[..count].count(it => it == real)
+  claim result <= given[..count].count(it => it == label)
+
+  if count == 0 { return 0 }
+  overlap(truth, given, real, label, count - 1)
+    + Int(truth[count - 1] == real and given[count - 1] == label)
+}
+
 pub fn scores(naming: Naming, truth: [Label], grown: [Label]) -> List<Score> {
+  require grown.size == truth.size
+  claim result.map(score => score.real) == labels.bones
+  claim every score in result {
+    sizes = truth.count(it => it == score.real) + grown.count(it => it == score.given)
+    score.given == naming.label_for(score.real)
+      and score.percent
+        == 200 * overlap(truth, grown, score.real, score.given, truth.size) / max(sizes, 1)
+  }
+
+  claim every score in result { 0 <= score.percent <= 100 }
+
   shared = overlaps(truth, grown)
   labels.bones.map(real => {
     given = naming.label_for(real)

@@ -1,3 +1,5 @@
+import random
+
 // A digit is a bone, r is rock and a dot is unlabeled.
 fn cells(picture: Str) -> List<Label> {
   picture.bytes.map(symbol => match symbol {
@@ -23,4 +25,23 @@ test "one label on two bones stands for the one that has more of it" {
 test "each bone gets a label of its own" (truth: [Label; 12], painted: [Label; 12]) {
   naming = Naming.of(truth, painted)
   expect labels.bones.map(real => Int(naming.label_for(real))).sorted() == [2, 3, 4, 5, 6]
+}
+
+// Of 20 true cells and 20 labeled ones, sharing 17 scores exactly 85.
+test "a bone is freed at 85%, and not just under it" {
+  truth = cells("1".repeat(20) + "rrrr")
+  naming = Naming.of(truth, truth)
+  just = scores(naming, truth, cells("rrr" + "1".repeat(20) + "r"))[0]
+  expect just.percent == 85 and just.is_freed()
+  short = scores(naming, truth, cells("rrr" + "1".repeat(16) + "rrr11"))[0]
+  expect short.percent == 84 and not short.is_freed()
+}
+
+test "however she numbers the bones, perfect work scores 100" (truth: [Label; 24], seed: u16) {
+  var numbers = copy labels.bones, rng = random.new(seed)
+  rng.shuffle(edit numbers)
+  given = truth.map(real => if labels.bones.find(real) is some(at) { numbers[at] } else { real })
+  for score in scores(Naming.of(truth, given), truth, given) {
+    expect score.percent == if truth.has(score.real) { 100 } else { 0 }
+  }
 }
