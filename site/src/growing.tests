@@ -33,23 +33,47 @@ test "two strokes find the cheek, far from where they were made" {
   expect tint_in_front_view(tab, 60, 15) == :unlabeled and tab.is_visible("4 cells at most")
 }
 
-test "a view outlines the bone and hatches the near ties of its own slice" {
-  set_time_limit(120s)
-  tab = open_lab()
-  paint_skull_and_rock(tab)
-  expected = skull_and_rock()
-  tiles = Slice { plane: :side, index: 48 }.cells(shape).map(cell => Tile {
+fn side_section(expected: Separation, index: Int) -> Section {
+  tiles = Slice { plane: :side, index }.cells(shape).map(cell => Tile {
     brightness: 0,
     label: expected.growth.labels[cell],
     is_flagged: expected.rivals[cell] != :unlabeled,
   })
 
-  section = Section { columns: 72, rows: 48, tiles }
+  Section { columns: 72, rows: 48, tiles }
+}
+
+test "a view outlines the bone and hatches the near ties of its own slice" {
+  set_time_limit(120s)
+  tab = open_lab()
+  paint_skull_and_rock(tab)
+  section = side_section(skull_and_rock(), 48)
   expect section.outline(:bone_1) != "" and section.flagged_area() != ""
   expect path_in_side_view(tab, ".outline.bone_1") == section.outline(:bone_1)
   expect path_in_side_view(tab, ".flagged") == section.flagged_area()
   tab.click("Near ties")
   expect path_in_side_view(tab, ".flagged") == ""
+}
+
+test "the hatching and the counts are those of the reach that the slider names" {
+  set_time_limit(120s)
+  tab = open_lab()
+  paint_skull_and_rock(tab)
+  tab.type("Reach", "6")
+  settle()
+  expect tab.is_visible("128 cells at most")
+
+  expected = skull_and_rock(reach: 128)
+  tied = expected.rivals.find_where(rival => rival != :unlabeled) else panic("there are near ties")
+  tab.type("Side slice", "{shape.spot_of(tied).x + 1}")
+  expect path_in_side_view(tab, ".flagged")
+    == side_section(expected, shape.spot_of(tied).x).flagged_area()
+  unlabeled = expected.report.tally.count(:unlabeled)
+  expect unlabeled > 0 and tab.has_text(css(".tally"), "+ {unlabeled.with_commas()} unlabeled")
+
+  tab.type("Reach", "9")
+  settle()
+  expect tab.is_visible("whole block") and tab.has_text(css(".tally"), "+ 0 unlabeled")
 }
 
 test "a far cell keeps its old label until the new one has spread to it" {

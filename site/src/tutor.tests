@@ -4,6 +4,19 @@ import ./slices { Plane }
 import ./strokes { Mark }
 import ./tiny_blocks { Cell }
 
+fn expect_a_sound_lesson(truth: [Label], separation: Separation, slice: Slice) -> List<Stroke> {
+  naming = Naming.of(truth, separation.growth.painted)
+  strokes = lesson(truth, separation, slice)
+  for stroke in strokes {
+    cells = stroke.mark(separation.growth.shape).cells
+    expect stroke.slice == slice and not cells.is_empty()
+    expect cells.all(cell => stroke.label == naming.label_for(truth[cell]))
+    expect cells.all(cell => separation.growth.painted[cell] == :unlabeled)
+  }
+
+  strokes
+}
+
 test "the tutor is right, and leaves her paint alone" (
   seed: u16,
   dabs: List<(Cell, Label)>,
@@ -13,13 +26,28 @@ test "the tutor is right, and leaves her paint alone" (
     shades = tiny_blocks.shades_from(shape, seed)
     truth = shades.map(shade => if shade > 103 { Label.bone_1 } else { Label.rock })
     separation = separate(shape, shades, tiny_blocks.marks_from(shape, dabs), none)
-    naming = Naming.of(truth, separation.growth.painted)
-    for stroke in lesson(truth, separation, plane.slice_at(shape.middle())) {
-      for cell in stroke.mark(shape).cells {
-        expect stroke.label == naming.label_for(truth[cell])
-        expect separation.growth.painted[cell] == :unlabeled
-      }
-    }
+    _ = expect_a_sound_lesson(truth, separation, plane.slice_at(shape.middle()))
+  }
+}
+
+// Speckled blocks leave no room for the wider brush, or for a long stroke. Bands do, at any slant.
+test "so are its long strokes along bands of bone, between her own dabs" (
+  seed: u16,
+  dabs: List<(Cell, Label)>,
+) {
+  shape = Shape { width: 12, depth: 8, height: 1 }
+  separation =
+    separate(shape, tiny_blocks.shades_from(shape, seed), tiny_blocks.marks_from(shape, dabs), 0)
+  for (right, down) in [(1, 0), (0, 1), (1, 1), (1, -1), (2, 1)] {
+    truth = List.filled_by(96, cell => {
+      band = (cell % 12 * right + cell / 12 * down + Int(seed)).floor_div(4)
+      [Label.rock, :bone_2, :bone_5][band.floor_mod(3)]
+    })
+
+    strokes = expect_a_sound_lesson(truth, separation, Slice { plane: :top, index: 0 })
+
+    // It always has something to show, unless she has painted the whole slice.
+    expect strokes.is_empty() == not separation.growth.painted.has(:unlabeled)
   }
 }
 
@@ -30,7 +58,8 @@ test "a dozen recommended slices free every bone" {
   var marks = List<Mark>(), separation = separate(scan.shape, block.shades, [], none)
   for _ in 0..12 {
     slice = separation.advice?.slice else break
-    marks.append(lesson(block.truth, separation, slice).map(stroke => stroke.mark(scan.shape)))
+    strokes = expect_a_sound_lesson(block.truth, separation, slice)
+    marks.append(strokes.map(stroke => stroke.mark(scan.shape)))
     separation = separate(scan.shape, block.shades, marks, none)
   }
 
