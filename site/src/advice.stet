@@ -31,8 +31,6 @@ pub proof fn every_doubt_is_counted(outcome: Outcome) {
       0 <= outcome.shape.spot_of(cell).z < outcome.shape.height
         and outcome.doubt_on(:top, outcome.shape.spot_of(cell).z) > 0
     }
-  } by {
-    prove range_list(0, outcome.labels.size)[cell] == cell
   }
 }
 

@@ -89,8 +89,8 @@ fn find_fragments(shape: Shape, cells: [Label]) -> List<Fragment> {
 
   var fragments = List<Fragment>(), is_found = List.filled(cells.size, false)
   for cell, bone in cells {
+    // Pieces are found whole, and each cell that has been found is in one fragment.
     invariant is_found.size == cells.size and has_whole_pieces(shape, cells, is_found)
-    invariant every fragment in fragments { is_true_to(shape, cells, fragment) }
     invariant every other in 0..cells.size {
       times_held(shape, cells, fragments, other) == Int(is_found[other])
         and if is_found[other] {

@@ -48,7 +48,6 @@ pub fn Stroke.mark(self, shape: Shape) -> Mark {
   var cells = List<Size>()
   points = @points_under_brush(shape)
   for at, point in points {
-    invariant every cell in cells { cell < shape.cell_count() }
     invariant every cell in 0..shape.cell_count() {
       cells.has(cell)
         == (@slice.plane.slice_at(shape.spot_of(cell)) == @slice
@@ -133,7 +132,6 @@ fn Stroke.span(self, a: Int, b: Int, count: Int) -> (Int, Int) {
 fn is_under_line(point: Point, from: Point, to: Point, size: BrushSize) -> Bool {
   claim result == is_swept(point, from, to, size)
 
-  proof dab_is_round(point, from, size)
   (x, y) = (point.column - from.column, point.row - from.row)
   if from == to { return 4 * (x * x + y * y) <= size * size }
 

@@ -80,7 +80,6 @@ fn run_chase(growth: Growth, shades: [u8]) -> Chase {
     invariant chase.is_sound(growth)
       and chase.is_tracked()
       and chase.has_winners_spread(growth, cell)
-    invariant every other in 0..size { not chase.is_settled[other] }
 
     if label != :unlabeled {
       chase.spread(growth, shades, cell, label, growth.arrivals[cell])

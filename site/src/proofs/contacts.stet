@@ -49,12 +49,6 @@ proof fn sides_are_cells(shape: Shape, cells: [Label], cell: Size, label: Label,
       b => Int(is_on_a_side(shape, cells, cell, label, count, b)),
       b => Int(is_on_a_side(shape, cells, cell, label, count - 1, b)),
     )
-  } else {
-    sum_same(
-      all,
-      b => Int(is_on_a_side(shape, cells, cell, label, count, b)),
-      b => Int(is_on_a_side(shape, cells, cell, label, count - 1, b)),
-    )
   }
 }
 

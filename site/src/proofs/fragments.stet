@@ -4,8 +4,6 @@ part of report
 proof fn joins_itself(shape: Shape, cells: [Label], a: Size) {
   require a < cells.size
   claim are_joined(shape, cells, a, a)
-
-  chain_joins(shape, cells, a, a, Steps { count: 0 })
 }
 
 proof fn chain_joins(shape: Shape, cells: [Label], a: Int, b: Int, steps: Steps) {
@@ -47,6 +45,8 @@ proof fn chain_ends_match(shape: Shape, cells: [Label], a: Int, b: Int, steps: I
     }
   } by {
     chain_ends_match(shape, cells, a, near, steps - 1, other)
+
+    // The last link of the chain can be crossed either way.
     if are_joined(shape, cells, other, near) { joins_a_neighbor(shape, cells, other, near, b) }
     if are_joined(shape, cells, other, b) { joins_a_neighbor(shape, cells, other, b, near) }
   }
@@ -67,6 +67,8 @@ proof fn joins_both_ways(shape: Shape, cells: [Label], a: Int, b: Int) {
   claim if are_joined(shape, cells, a, b) { are_joined(shape, cells, b, a) }
 
   if not are_joined(shape, cells, a, b) { return }
+
+  // What's joined to one end is joined to the other, and `b` is joined to itself.
   joined_cells_match(shape, cells, a, b, b)
   joins_itself(shape, cells, b)
 }
@@ -207,7 +209,6 @@ proof fn flood_is_whole(
   claim has_whole_pieces(shape, cells, marks) and members.size == piece_size(shape, cells, start)
   claim has_marked_a_piece(shape, cells, start, before, marks)
 
-  prove has_whole_pieces(shape, cells, marks)
   prove every cell in 0..cells.size {
     if are_joined(shape, cells, start, cell) {
       marks[cell] and not before[cell] and cells[cell] == cells[start]
@@ -240,17 +241,8 @@ proof fn any_member_will_do(shape: Shape, cells: [Label], start: Size, fragment:
     holds(shape, cells, fragment, cell) == are_joined(shape, cells, start, cell)
   } by {
     joined_cells_match(shape, cells, start, heart, cell)
-    joins_both_ways(shape, cells, start, cell)
-    joins_both_ways(shape, cells, cell, start)
     joins_both_ways(shape, cells, heart, cell)
-    joins_both_ways(shape, cells, cell, heart)
   }
-
-  sum_same(
-    range_list(0, cells.size),
-    cell => Int(holds(shape, cells, fragment, cell)),
-    cell => Int(are_joined(shape, cells, start, cell)),
-  )
 }
 
 spec fn are_all_the_fragments(shape: Shape, cells: [Label], fragments: [Fragment]) -> Bool {
@@ -275,12 +267,6 @@ proof fn one_bones_share(shape: Shape, cells: [Label], fragments: [Fragment], bo
     } by {
       joined_cells_match(shape, cells, shape.cell_at(fragment.heart), cell, cell)
     }
-
-    filter_sum(
-      fragments,
-      fragment => fragment.bone == bone,
-      fragment => Int(holds(shape, cells, fragment, cell)),
-    )
   }
 }
 
@@ -296,9 +282,4 @@ proof fn fragments_add_up(shape: Shape, cells: [Label], bone: Label, fragments: 
     fragment => fragment.volume,
     cell => times_held(shape, cells, fragments, cell),
   )
-
-  prove every n in 0..=cells.size {
-    range_list(0, n).sum(cell => times_held(shape, cells, fragments, cell))
-      == cells[..n].count(label => label == bone)
-  }
 }

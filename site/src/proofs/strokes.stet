@@ -59,14 +59,6 @@ proof fn nearest_step_decides(
 
 proof fn squares_grow(a: Int, b: Int) { claim (a.abs() <= b.abs()) == (squared(a) <= squared(b)) }
 
-proof fn dab_is_round(point: Point, at: Point, size: Int) {
-  claim is_swept(point, at, at, size)
-    == (4 * (squared(point.column - at.column) + squared(point.row - at.row)) <= size * size)
-
-  prove is_under_dab(point, at, at, size, 0)
-    == (4 * (squared(point.column - at.column) + squared(point.row - at.row)) <= size * size)
-}
-
 // A position is no more than half the brush's width outside the two ends.
 spec fn is_alongside(position: Int, a: Int, b: Int, size: Int) -> Bool {
   2 * min(a, b) - size <= 2 * position <= 2 * max(a, b) + size
@@ -82,7 +74,6 @@ proof fn stays_alongside(position: Int, a: Int, b: Int, size: Int, step: Int, st
   claim is_alongside(position, a, b, size)
 
   squares_grow(2 * gap, size * steps)
-  prove steps * (position - max(a, b)) <= gap <= steps * (position - min(a, b))
 }
 
 proof fn sweep_stays_alongside(from: Point, to: Point, size: BrushSize) {
@@ -110,8 +101,4 @@ proof fn sweep_stays_alongside(from: Point, to: Point, size: BrushSize) {
 proof fn covers_its_path(stroke: Stroke, i: Size) {
   require i < stroke.path.size
   claim is_brushed(stroke, stroke.path.size, corner(stroke, i))
-
-  spec (from, to) = (corner(stroke, i - 1), corner(stroke, i))
-  prove is_under_dab(to, from, to, stroke.size, step_count(from, to))
-  prove is_swept(to, from, to, stroke.size)
 }

@@ -165,6 +165,7 @@ proof fn finds_the_rival(chase: Chase, growth: Growth, cell: Size) {
       }
     }
   } by {
+    // The runner-up is there by that time, and can wait.
     no_loser_is_quicker(chase, growth, other, cell, time)
     race_rules.can_wait(growth.course(), rival, cell, chase.arrivals[cell], time)
   }
