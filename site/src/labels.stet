@@ -16,4 +16,8 @@ pub Label is Json
 
 pub const bones: List<Label> = [:bone_1, :bone_2, :bone_3, :bone_4, :bone_5]
 
-pub fn Label.is_bone(self) -> Bool { self != :unlabeled and self != :rock }
+pub fn Label.is_bone(self) -> Bool {
+  claim result == bones.has(self)
+
+  self != :unlabeled and self != :rock
+}

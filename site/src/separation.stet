@@ -40,9 +40,11 @@ pub fn separate(shape: Shape, shades: [u8], marks: [Mark], reach: Size?) -> Sepa
   // The near ties follow one rule, whatever the reach.
   claim are_near_ties(course, grown, result.growth.arrivals, result.rivals)
 
-  // A hand-painted cell is never in doubt.
+  // A hand-painted cell keeps its label, and is never in doubt.
   claim every cell in 0..shape.cell_count() {
-    if latest_label(marks, cell) != :unlabeled { result.rivals[cell] == :unlabeled }
+    if latest_label(marks, cell) != :unlabeled {
+      grown[cell] == latest_label(marks, cell) and not outcome.is_in_doubt(cell)
+    }
   }
 
   // The two ends of the slider: "strokes only" and "whole block".

@@ -45,6 +45,13 @@ pub fn Slice.cells(self, shape: Shape) -> List<Size> {
     cell < shape.cell_count() and @plane.slice_at(shape.spot_of(cell)) == self
   }
 
+  spec columns = @plane.columns(shape)
+  claim result.size == @plane.rows(shape) * columns
+  claim every at, cell in result {
+    point = @plane.point_at(shape.spot_of(cell))
+    point.row * columns + point.column == at
+  }
+
   var cells = List<Size>()
   for row in 0..@plane.rows(shape) {
     for column in 0..@plane.columns(shape) {
