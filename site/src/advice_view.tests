@@ -1,5 +1,7 @@
 import test_tabs { css }
-import ./lab_steps { drag_through, open_lab, paint_skull_and_rock, settle, skull_and_rock, stage }
+import ./lab_steps {
+  drag_through, open_lab, paint_skull_and_rock, positions, settle, skull_and_rock, stage,
+}
 import ./scan { shape }
 import ./slices { Plane, Slice }
 
@@ -20,7 +22,8 @@ test "the recommended slice is the one with the most near ties, and the button g
   set_time_limit(120s)
   tab = open_lab()
   paint_skull_and_rock(tab)
-  rivals = skull_and_rock().rivals
+  expected = skull_and_rock()
+  rivals = expected.rivals
   slices = Plane.all.flat_map(plane => List.filled_by(plane.slice_count(shape), index => Slice {
     plane,
     index,
@@ -48,6 +51,8 @@ test "the recommended slice is the one with the most near ties, and the button g
   tab.click("Go to that slice")
   expect tab.name_of(stage(worst.plane)) == worst.title()
   expect tab.has_text(css(".plane-{worst.plane.name}"), "Paint here next")
+  spot = expected.advice?.spot else panic("there's advice")
+  expect positions(tab) == ["{spot.z + 1}", "{spot.y + 1}", "{spot.x + 1}"]
 
   tab.type("Reach", "0")
   settle()
@@ -71,6 +76,15 @@ test "the tutor paints a slice as one step to undo, and then goes where the advi
   tab.click("Undo")
   settle()
   expect tab.texts(css(".tally")) == tally
+}
+
+test "the tutor waits for the labels, and doesn't paint from advice that's out of date" {
+  set_time_limit(120s)
+  tab = open_lab()
+  tab.double_click("Paint it for me")
+  settle()
+  tab.click("Undo")
+  expect tab.is_disabled("Undo") and tab.is_disabled("Clear all strokes")
 }
 
 test "the tutor starts where there's bone, wherever the views have been left" {

@@ -1,5 +1,7 @@
 import test_tabs { css }
-import ./lab_steps { color_of_cell, drag_through, open_lab, paint_skull_and_rock, skull_and_rock }
+import ./lab_steps {
+  color_of_cell, drag_through, open_lab, paint_skull_and_rock, settle, skull_and_rock,
+}
 import ./scan { shape }
 
 with test_tabs
@@ -41,4 +43,21 @@ test "any number will do for a bone" {
   tab.click("Check my work")
   expect tab.texts(css(".scores li"))[0].starts_with("skull Bone 4 ")
   expect color_of_cell(tab, :top, 60, 12).g < 200 and color_of_cell(tab, :top, 50, 60).g > 230
+}
+
+test "a label stands for the bone that it was painted on, and an unlabeled cell isn't wrong" {
+  set_time_limit(120s)
+  tab = open_lab()
+  tab.click("Bone 2")
+  drag_through(tab, :top, [(70, 61)])
+  tab.click("Check my work")
+
+  // With no rock, the dab on the shed tooth grows over the skull too, which is far larger.
+  expect tab.texts(css(".scores li"))[0] == "skull not found"
+  expect color_of_cell(tab, :top, 60, 12).g > 230
+
+  tab.type("Reach", "0")
+  settle()
+  expect color_of_cell(tab, :top, 60, 12).g < 200
+  expect tab.texts(css(".scores li"))[4].starts_with("shed tooth Bone 2 ")
 }

@@ -45,6 +45,14 @@ test "volumes, fragments, contacts and the total" {
   drag_through(tab, :top, [(23, 11), (43, 11)])
   tab.click("Volume")
   expect rows(tab)[3..] == ["Bone 1 14 mm³ 2 Bone 4", "Bone 4 27 mm³ 1 Bone 1"]
+
+  // With a dab of Bone 2 beside it, Bone 4 has the most contacts and Bone 1 the most fragments.
+  tab.click("Bone 2")
+  drag_through(tab, :top, [(40, 12)])
+  tab.click("Contacts")
+  expect rows(tab)[4] == "Bone 4 27 mm³ 1 Bone 1 Bone 2"
+  tab.click("Fragments")
+  expect rows(tab)[4] == "Bone 1 14 mm³ 2 Bone 4"
 }
 
 test "the report counts the grown cells, and follows an undo" {
