@@ -25,30 +25,62 @@ Press `?` for the keys. The strokes on each of the 999 specimens are kept in the
 
 ## The rules, and how they're checked
 
-These are proved, for a block of any shape and any strokes, of every call that returns.
+### Proved
 
-- **A hand-painted cell keeps its label.** It has the label of the last stroke that covered it, and
-  growth never changes that. Which cells a drag of the brush covers is only tested.
+These hold for a block of any shape, and any shades, strokes and reach. They reach up to the
+functions that the page calls: `Stroke.mark`, `separate` and `scores`.
+
+- **A stroke covers just the cells that the brush passed over.** Those are the cells of its slice
+  whose centers are within half the brush's width of its path. So no click on a slice is lost.
+- **A hand-painted cell keeps its label.** It has the label of the last stroke that covered it,
+  growth never changes that, and it's never in doubt.
 - **Every grown region connects to a stroke of the same label.** From any labeled cell, a chain of
-  touching cells with that label leads to one that was painted with it.
+  touching cells with that label leads to one that was painted with it, in no more steps than the
+  reach.
+- **The first label to arrive wins,** by the quickest of all the routes that cross no other paint.
+  A cell is unlabeled only if no label could be there within the reach. At a reach of 0 only the
+  paint has labels, and at full reach one painted cell is enough to label every cell.
+- **The near ties are just those that the rule below gives,** at every reach, and each names a
+  runner-up that no other loser is quicker than.
 - **The counts add up.** Each label's count is the number of cells that have it, and with the
   unlabeled ones they total the block's size, in whatever order the strokes were made.
-- **Order matters only where strokes disagree.** Reordering them can't change a cell's paint unless
-  two of them gave it different labels. That the grown labels and the report are then the same too
-  is only tested.
-- **Growth reaches everywhere.** At full reach, one painted cell is enough to label every cell.
-- **No slice has more doubtful cells than the recommended one.** The counting and the choice are
-  proved. Finding the doubtful cells is only tested.
+- **Order matters only where strokes disagree.** Unless two of them give one cell different labels,
+  reordering them changes nothing: not the labels, the near ties, the report or the advice. The
+  eraser counts as a label here.
+- **The report has all five bones, and their true figures.** A bone's fragments are exactly its
+  connected pieces, largest first, and add up to its volume. Its contacts are exactly the other bones
+  that it touches, each with the number of faces that they share. Two bones give the same area for
+  each other.
+- **No slice has more doubtful cells than the recommended one.** Each slice's count is right, and
+  there's a recommendation just when some cell is in doubt. The spot that it points to is on that
+  slice, and is in doubt for the reason that's given.
+- **A score is the Dice overlap** of a true bone and the label that it's matched with.
 
-The rest is only tested.
+### Where the proofs stop
 
-- Which label wins a cell, the near ties, the fragments and the contacts are compared with slow,
-  plain versions on small generated blocks.
-- The tutor's strokes are right and spare yours. On one specimen of each kind, its painting a dozen
-  recommended slices frees every bone.
+- They're about calls that return. That none panics or runs forever is only tested. The lengths of
+  the lists that are passed in, and that painted cells are inside the block, are checked as it runs.
+- They take the block's geometry as given: the small functions in block.stet and slices.stet that
+  say where a cell is and which way a plane faces. Tests check those against numbers worked out by
+  hand.
+- They don't cover the page's state or its views. That a drag becomes the right path, that the
+  page passes on the right scan, strokes and reach, and all that's drawn are only tested.
+
+### Only tested
+
+- Which of several equally doubtful slices is recommended, that the reason given is the commonest
+  one there, and that a spot to visit is near the middle of its region.
+- Which label is matched with which true bone, and the pass mark.
+- The tutor's strokes are right and spare yours, on generated blocks and on real ones. On one
+  specimen of each kind, its painting a dozen recommended slices frees every bone.
+- The making and smoothing of a scan, and the 3D model.
 - Page tests paint, undo, reload, interrupt gestures and use two tabs at once, and read back the
-  figures and the pictures. No proof covers what's drawn. For about a second after a change, the
-  views still show some of the earlier labels while the new ones grow in.
+  figures and the pictures. For about a second after a change, the views still show some of the
+  earlier labels while the new ones grow in.
+
+As a check on the claims themselves, winners, near ties, fragments and contacts are also compared
+with slow, plain versions, on generated blocks of seven shapes up to 4 × 4 × 6. The near ties of the
+example strokes are compared at full size too, with a reach of 128.
 
 ## What the brief left open
 
@@ -60,6 +92,9 @@ The rest is only tested.
   winner's time. It's in doubt if it's nearly tied or unlabeled. Cells are unlabeled when nothing
   is painted, or when **Reach** holds the growth back. Reach doesn't hold a rival back, so a cell
   that has a label is nearly tied at every reach or at none.
+- The page recommends no slice until there's both bone and rock.
+- The brush covers a cell whose center is exactly on its rim. A path's columns and rows are held
+  between -999 and 999.
 - Painting or erasing by hand replaces earlier paint. The tutor never does.
 - You number the bones as you like, and checking matches each with the true bone that you painted it
   on. The score is their Dice overlap, and a bone is freed at 85%.
@@ -71,7 +106,8 @@ It's all in site/src. Start at separation.stet, which goes from strokes to resul
 
 | For | Files |
 |-|-|
-| The rules | block, slices, labels, strokes, frontier, growth and proofs/growth, ties, advice, report, separation |
+| The rules | block, slices, labels, strokes, frontier, growth, ties, advice, report, separation |
+| What the claims hold them to | brush_rules, race_rules, report_rules, with the lemmas in proofs/ |
 | Making a scan | skeletons, burial, noise, denoise, scan, vector |
 | Practice | marking, tutor |
 | Pictures | section, mesh, render, colors, canvas |
