@@ -1,5 +1,8 @@
+import json
 import test_tabs { BrowserTab, css, open_tab }
-import ./lab_steps { drag_through, open_lab, paint_on, point_at_cell, positions, settle }
+import ./lab_steps {
+  drag_through, open_lab, paint_on, point_at_cell, positions, saved_strokes, settle,
+}
 import ./notebook { example_strokes }
 
 with test_tabs
@@ -72,6 +75,25 @@ test "two tabs that paint at the same time keep both strokes, and neither can un
   expect other.is_disabled("Undo")
   one.click("Undo")
   expect paint_on(one, :top, 30, 30) == :bone_1 and one.is_disabled("Undo")
+}
+
+// A tab that's frozen isn't told what the others save.
+fn save_unheard(tab: BrowserTab, added: Stroke) {
+  var theirs = Notebook {}
+  theirs.strokes[1] = saved_strokes(tab) + [added]
+  tab.store(:local, "notebook", json.encode(theirs), is_heard: false)
+}
+
+test "a stroke is added to those of another tab, even if this one hasn't heard of them" {
+  set_time_limit(120s)
+  tab = open_lab()
+  save_unheard(tab, example_strokes[1])
+  drag_through(tab, :top, [(10, 10)])
+  expect saved_strokes(tab).map(stroke => stroke.label) == [:rock, :bone_1]
+  expect paint_on(tab, :top, 48, 42) == :rock and paint_on(tab, :top, 10, 10) == :bone_1
+
+  tab.click("Undo")
+  expect saved_strokes(tab) == [example_strokes[1]] and tab.is_disabled("Undo")
 }
 
 test "painting goes on when storage is damaged or full" {

@@ -1,7 +1,9 @@
 // Steps that the page tests share.
+import json
 import test_tabs { BrowserTab, TestColor, css, open_blank_tab, wait }
 import ./colors { color_of }
 import ./labels { Label }
+import ./notebook { Notebook }
 import ./scan { Scan, shape }
 import ./separation { Separation, separate }
 import ./slices { Plane, Point, Slice }
@@ -54,6 +56,12 @@ pub fn paint_on(tab: BrowserTab, plane: Plane, column: Int, row: Int) -> Label {
   Label.all.first_where(
     label => color_of(label).pixel().map(part => Int(part)) == [seen.r, seen.g, seen.b, 255]
   ) else :unlabeled
+}
+
+// The strokes that a reload would find on the first specimen.
+pub fn saved_strokes(tab: BrowserTab) -> List<Stroke> {
+  text = tab.stored(:local, "notebook") else panic("there's a notebook")
+  json.decode<Notebook>(text).strokes.get(1) else []
 }
 
 // On the first specimen's middle slice, this paints the roof of the skull and the rock under it.
