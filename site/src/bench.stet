@@ -16,7 +16,7 @@ pub var history = History<List<Stroke>>.new(max_steps: 200)
 // This is none until the specimen's own scan is ready.
 pub var scan: Scan? = none
 
-pub live strokes = @notebook.value.strokes.get(@specimen) else []
+pub live strokes = @notebook.value.strokes_on(@specimen)
 pub live marks = @strokes.map(stroke => stroke.mark(shape))
 pub live painted = paint(shape, @marks)
 
@@ -62,6 +62,6 @@ pub fn redo() {
 }
 
 fn save(all: List<Stroke>) {
-  number = @specimen
-  @notebook.change(it => it.strokes[number] = copy all)
+  (number, seen) = (@specimen, @strokes)
+  @notebook.change(it => it.replace(number, seen, all))
 }

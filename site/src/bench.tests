@@ -4,6 +4,7 @@ import ./lab_steps {
   drag_through, open_lab, paint_on, point_at_cell, positions, saved_strokes, settle,
 }
 import ./notebook { example_strokes }
+import ./slices { Point }
 
 with test_tabs
 
@@ -79,8 +80,8 @@ test "two tabs that paint at the same time keep both strokes, and neither can un
 
 // A tab that's frozen isn't told what the others save.
 fn save_unheard(tab: BrowserTab, added: Stroke) {
-  var theirs = Notebook {}
-  theirs.strokes[1] = saved_strokes(tab) + [added]
+  var theirs = Notebook.first()
+  theirs.replace(1, example_strokes, saved_strokes(tab) + [added])
   tab.store(:local, "notebook", json.encode(theirs), is_heard: false)
 }
 
@@ -94,6 +95,28 @@ test "a stroke is added to those of another tab, even if this one hasn't heard o
 
   tab.click("Undo")
   expect saved_strokes(tab) == [example_strokes[1]] and tab.is_disabled("Undo")
+}
+
+test "a button that goes by strokes that are out of date only brings them up to date" {
+  set_time_limit(120s)
+  tab = open_lab()
+  tab.type("Reach", "0")
+  for at, button in ["Undo", "Redo", "Clear all strokes", "Paint it for me"] {
+    for column in [10, 20] { drag_through(tab, :top, [(column, 10 + 5 * at)]) }
+    tab.click("Undo")
+    settle()
+
+    save_unheard(tab, Stroke {
+      ..example_strokes[0],
+      path: [Point { column: 90, row: 10 + 5 * at }],
+    })
+
+    before = saved_strokes(tab)
+    tab.click(button)
+    settle()
+    expect saved_strokes(tab) == before
+    expect paint_on(tab, :top, 90, 10 + 5 * at) == :bone_1
+  }
 }
 
 test "painting goes on when storage is damaged or full" {

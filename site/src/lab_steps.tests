@@ -61,7 +61,7 @@ pub fn paint_on(tab: BrowserTab, plane: Plane, column: Int, row: Int) -> Label {
 // The strokes that a reload would find on the first specimen.
 pub fn saved_strokes(tab: BrowserTab) -> List<Stroke> {
   text = tab.stored(:local, "notebook") else panic("there's a notebook")
-  json.decode<Notebook>(text).strokes.get(1) else []
+  json.decode<Notebook>(text).strokes_on(1)
 }
 
 // On the first specimen's middle slice, this paints the roof of the skull and the rock under it.

@@ -5,7 +5,29 @@ import ./scan { Specimen }
 import ./slices { Point, Slice }
 import ./strokes { Stroke }
 
-pub data Notebook is Json { strokes: Map<Specimen, List<Stroke>> = Map() }
+// Every tab shares one notebook, which may have more in it than a tab has seen. So it can only be
+// changed by the methods here, none of which drops a stroke unseen.
+pub type Notebook { strokes: Map<Specimen, List<Stroke>> = Map() }
+
+pub Notebook is Json
+
+pub fn Notebook.strokes_on(self, specimen: Specimen) -> List<Stroke> {
+  @strokes.get(specimen) else []
+}
+
+pub fn Notebook.replace(edit self, specimen: Specimen, seen: List<Stroke>, next: List<Stroke>) {
+  claim every stroke in (old self).strokes_on(specimen) {
+    seen.has(stroke) or @strokes_on(specimen).has(stroke)
+  }
+
+  claim if (old self).strokes_on(specimen) == seen { @strokes_on(specimen) == next }
+  claim every other: Specimen {
+    if other != specimen { @strokes_on(other) == (old self).strokes_on(other) }
+  }
+
+  _ = seen
+  @strokes[specimen] = next
+}
 
 // A newcomer finds two strokes on the first specimen, so that there's something to see at once.
 pub const example_strokes: List<Stroke> = [
