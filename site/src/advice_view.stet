@@ -59,7 +59,7 @@ fn ask_tutor() {
     toasts.show("The tutor won't paint over your strokes on this slice.")
   }
 
-  bench.add_strokes(strokes)
+  bench.add_lesson(strokes)
 }
 
 fn reason(advice: Advice) -> Text {

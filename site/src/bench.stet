@@ -36,32 +36,35 @@ pub fn open(number: Int) {
   @last_opened.set(chosen)
 }
 
-// The strokes are one step to undo.
-pub fn add_strokes(added: [Stroke]) {
-  var all = copy @strokes
-  all.extend(added)
-  replace_strokes(all)
+// Her own stroke goes on top of whatever has been saved.
+pub fn add_stroke(stroke: Stroke) {
+  number = @specimen
+  before = @notebook.change(it => it.add(number, stroke))
+  @history.record(before)
 }
+
+// The tutor's strokes are one step to undo, and are only right for the paint that it saw.
+pub fn add_lesson(lesson: List<Stroke>) { replace_strokes(@strokes + copy lesson) }
 
 pub fn clear() { replace_strokes([]) }
 
 fn replace_strokes(next: List<Stroke>) {
-  if next == @strokes { return }
-  @history.record(@strokes)
-  save(next)
+  before = copy @strokes
+  if next != before and save(next) { @history.record(before) }
 }
 
 pub fn undo() {
   var all = copy @strokes
-  if @history.undo(edit all) { save(all) }
+  if @history.undo(edit all) { _ = save(all) }
 }
 
 pub fn redo() {
   var all = copy @strokes
-  if @history.redo(edit all) { save(all) }
+  if @history.redo(edit all) { _ = save(all) }
 }
 
-fn save(all: List<Stroke>) {
+// If another tab has changed the strokes unheard, this takes those in instead, and returns false.
+fn save(next: List<Stroke>) -> Bool {
   (number, seen) = (@specimen, @strokes)
-  @notebook.change(it => it.replace(number, seen, all))
+  @notebook.change(it => it.replace(number, seen, next))
 }

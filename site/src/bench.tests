@@ -81,7 +81,7 @@ test "two tabs that paint at the same time keep both strokes, and neither can un
 // A tab that's frozen isn't told what the others save.
 fn save_unheard(tab: BrowserTab, added: Stroke) {
   var theirs = Notebook.first()
-  theirs.replace(1, example_strokes, saved_strokes(tab) + [added])
+  expect theirs.replace(1, example_strokes, saved_strokes(tab) + [added])
   tab.store(:local, "notebook", json.encode(theirs), is_heard: false)
 }
 

@@ -36,7 +36,7 @@ pub fn extend(slice: Slice, point: Point) {
 }
 
 pub fn finish() {
-  if @draft.take() is some(stroke) { bench.add_strokes([stroke]) }
+  if @draft.take() is some(stroke) { bench.add_stroke(stroke) }
 }
 
 pub fn cancel() { @draft = none }

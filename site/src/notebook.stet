@@ -15,18 +15,38 @@ pub fn Notebook.strokes_on(self, specimen: Specimen) -> List<Stroke> {
   @strokes.get(specimen) else []
 }
 
-pub fn Notebook.replace(edit self, specimen: Specimen, seen: List<Stroke>, next: List<Stroke>) {
-  claim every stroke in (old self).strokes_on(specimen) {
-    seen.has(stroke) or @strokes_on(specimen).has(stroke)
-  }
-
-  claim if (old self).strokes_on(specimen) == seen { @strokes_on(specimen) == next }
+// Returns the strokes that the specimen had before.
+pub fn Notebook.add(edit self, specimen: Specimen, stroke: Stroke) -> List<Stroke> {
+  claim result == (old self).strokes_on(specimen) and @strokes_on(specimen) == result + [stroke]
   claim every other: Specimen {
     if other != specimen { @strokes_on(other) == (old self).strokes_on(other) }
   }
 
-  _ = seen
+  before = copy @strokes_on(specimen)
+  @strokes[specimen] = before + [stroke]
+  before
+}
+
+// Returns false, and changes nothing, if the specimen's strokes are no longer those that were seen.
+pub fn Notebook.replace(
+  edit self,
+  specimen: Specimen,
+  seen: List<Stroke>,
+  next: List<Stroke>,
+) -> Bool {
+  claim every stroke in (old self).strokes_on(specimen) {
+    seen.has(stroke) or @strokes_on(specimen).has(stroke)
+  }
+
+  claim result == ((old self).strokes_on(specimen) == seen)
+  claim if result { @strokes_on(specimen) == next } else { identical(self, old self) }
+  claim every other: Specimen {
+    if other != specimen { @strokes_on(other) == (old self).strokes_on(other) }
+  }
+
+  if @strokes_on(specimen) != seen { return false }
   @strokes[specimen] = next
+  true
 }
 
 // A newcomer finds two strokes on the first specimen, so that there's something to see at once.
