@@ -64,3 +64,14 @@ test "a second finger is ignored, and an interrupted touch leaves nothing" {
   settle()
   expect paint_on(tab, :top, 15, 10) == :unlabeled and tab.is_disabled("Undo")
 }
+
+test "a finger that lands on another view doesn't cut the stroke short" {
+  set_time_limit(120s)
+  tab = open_lab()
+  tab.finger_down(stage(:top), 10.5, 10.5)
+  tab.finger_down(stage(:front), 50.5, 40.5, finger: 2)
+  tab.finger_move(stage(:top), 30.5, 10.5)
+  tab.finger_up(finger: 2)
+  tab.finger_up()
+  expect paint_on(tab, :top, 30, 10) == :bone_1 and paint_on(tab, :front, 50, 40) == :unlabeled
+}
