@@ -1,5 +1,8 @@
-import test_tabs
-import ./lab_steps { drag_through, open_lab, paint_on, point_at_cell, positions, settle, stage }
+import test_tabs { BrowserTab }
+import ./lab_steps {
+  drag_through, open_lab, paint_on, point_at_cell, positions, saved_strokes, settle, stage,
+}
+import ./slices { Plane }
 
 with test_tabs
 
@@ -74,4 +77,51 @@ test "a finger that lands on another view doesn't cut the stroke short" {
   tab.finger_up(finger: 2)
   tab.finger_up()
   expect paint_on(tab, :top, 30, 10) == :bone_1 and paint_on(tab, :front, 50, 40) == :unlabeled
+}
+
+// Draws along a row of the top view with one finger, and is interrupted halfway.
+fn draw_across(tab: BrowserTab, row: Int, interrupt: fn()) {
+  tab.finger_down(stage(:top), 10.5, F64(row) + 0.5)
+  tab.finger_move(stage(:top), 18.5, F64(row) + 0.5)
+  interrupt()
+  tab.finger_move(stage(:top), 26.5, F64(row) + 0.5)
+  tab.finger_up()
+}
+
+fn drawn_across(row: Int) -> Stroke {
+  Stroke {
+    label: :bone_1,
+    slice: Slice { plane: :top, index: 24 },
+    size: 3,
+    path: List.filled_by(17, i => Point { column: 10 + i, row }),
+  }
+}
+
+test "only the first finger's path is saved, wherever a second one goes and whenever it lifts" {
+  set_time_limit(120s)
+  tab = open_lab()
+  tab.type("Reach", "0")
+  var expected = List<Stroke>()
+  for plane in Plane.all {
+    for lifts_first in [true, false] {
+      row = 5 * (expected.size + 1)
+      draw_across(tab, row, () => {
+        tab.finger_down(stage(plane), 50.5, 40.5, finger: 2)
+        tab.finger_move(stage(plane), 60.5, 40.5, finger: 2)
+        if lifts_first { tab.finger_up(finger: 2) }
+      })
+
+      if not lifts_first { tab.finger_up(finger: 2) }
+      expected.push(drawn_across(row))
+      expect saved_strokes(tab) == expected
+    }
+  }
+}
+
+test "a stroke is saved whole, even if Enter dabs at the crosshair meanwhile" {
+  set_time_limit(120s)
+  tab = open_lab()
+  draw_across(tab, 10, () => tab.press_in(stage(:top), "enter"))
+  dab = Stroke { ..drawn_across(10), path: [Point { column: 48, row: 36 }] }
+  expect saved_strokes(tab) == [dab, drawn_across(10)]
 }
