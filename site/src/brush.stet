@@ -24,9 +24,19 @@ pub fn pick(tool: Tool) { @tool = tool }
 
 pub fn resize(change: Int) { @size = BrushSize.of(@size + change) else @size }
 
+fn stroke_at(slice: Slice, point: Point) -> Stroke? {
+  :paint(label) = @tool else return none
+  Stroke { label, slice, size: @size, path: [point] }
+}
+
+// This leaves alone any stroke that's being made.
+pub fn dab(slice: Slice, point: Point) {
+  if stroke_at(slice, point) is some(stroke) { bench.add_stroke(stroke) }
+}
+
 pub fn begin(slice: Slice, point: Point) {
   finish()
-  if @tool is :paint(label) { @draft = Stroke { label, slice, size: @size, path: [point] } }
+  @draft = stroke_at(slice, point)
 }
 
 // A stroke stays on one slice, so it ends if the view has moved on to another.

@@ -11,11 +11,13 @@ import ./viewer
 // A notch of a mouse's wheel is at least this many pixels. A trackpad sends many smaller moves.
 const wheel_notch = 40.0
 
-// A pointer that's down, and whether it's moving the crosshair or painting.
-data Drag { pointer: Int, is_looking: Bool }
+// A pointer that's down on a view, and whether it's moving the crosshair or painting.
+data Drag { pointer: Int, plane: Plane, is_looking: Bool }
+
+// The views share one brush and one crosshair, so between them they follow one pointer.
+var drag: Drag? = none
 
 pub view Overlay(slice: Slice, section: Section) {
-  var drag: Drag? = none
   var hover: Point? = none
   var wheel_travel = 0.0
 
@@ -23,14 +25,14 @@ pub view Overlay(slice: Slice, section: Section) {
     if @drag is some(drag) and drag.pointer != event.id { return }
     point = point_under(event, slice.plane)
     is_looking = brush.tool == :look or event.button != 0 or event.shift
-    @drag = Drag { pointer: event.id, is_looking }
+    @drag = Drag { pointer: event.id, plane: slice.plane, is_looking }
     if is_looking { viewer.look_at(slice.spot_at(point)) } else { brush.begin(slice, point) }
   }
 
   fn move(event: PointerEvent) {
     point = point_under(event, slice.plane)
     @hover = if event.touch { none } else { point }
-    if @drag is some(drag) and drag.pointer == event.id {
+    if @drag is some(drag) and drag.pointer == event.id and drag.plane == slice.plane {
       if drag.is_looking {
         viewer.look_at(slice.spot_at(point))
       } else {
@@ -88,10 +90,7 @@ fn press_key(event: KeyEvent, slice: Slice) {
     "ArrowDown" => viewer.look_at(slice.spot_at(Point { column, row: row + 1 }))
     "PageUp" => viewer.step_slice(slice.plane, -1)
     "PageDown" => viewer.step_slice(slice.plane, 1)
-    "Enter" => {
-      brush.begin(slice, Point { column, row })
-      brush.finish()
-    }
+    "Enter" => brush.dab(slice, Point { column, row })
     else => return
   }
 
