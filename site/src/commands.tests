@@ -1,6 +1,6 @@
 import test_tabs { role }
 import ./lab_steps {
-  open_lab, paint_on, paint_skull_and_rock, point_at_cell, positions, settle, stage,
+  drag_through, open_lab, paint_on, paint_skull_and_rock, point_at_cell, positions, settle, stage,
 }
 
 with test_tabs
@@ -30,6 +30,17 @@ test "Escape drops the stroke that's being made" {
   tab.pointer_up()
   settle()
   expect paint_on(tab, :top, 10, 10) == :unlabeled and tab.is_disabled("Undo")
+}
+
+test "Undo takes back the stroke that's being made, and not the one before" {
+  set_time_limit(120s)
+  tab = open_lab()
+  drag_through(tab, :top, [(50, 50)])
+  point_at_cell(tab, :top, 10, 10)
+  tab.pointer_down()
+  tab.press("ctrl+z")
+  tab.pointer_up()
+  expect paint_on(tab, :top, 50, 50) == :bone_1 and paint_on(tab, :top, 10, 10) == :unlabeled
 }
 
 test "keys follow the advice, hide the overlays and open the help" {
