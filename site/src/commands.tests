@@ -1,6 +1,7 @@
-import test_tabs { role }
+import test_tabs { BrowserTab, role }
 import ./lab_steps {
-  drag_through, open_lab, paint_on, paint_skull_and_rock, point_at_cell, positions, settle, stage,
+  drag_through, open_lab, paint_on, paint_skull_and_rock, point_at_cell, positions, saved_strokes,
+  settle, stage,
 }
 
 with test_tabs
@@ -41,6 +42,28 @@ test "Undo takes back the stroke that's being made, and not the one before" {
   tab.press("ctrl+z")
   tab.pointer_up()
   expect paint_on(tab, :top, 50, 50) == :bone_1 and paint_on(tab, :top, 10, 10) == :unlabeled
+}
+
+fn expect_no_loss_in_mid_stroke(tab: BrowserTab, interrupt: fn()) {
+  finished = saved_strokes(tab)
+  tab.press("1")
+  point_at_cell(tab, :top, 10 + finished.size, 10)
+  tab.pointer_down()
+  interrupt()
+  tab.pointer_up()
+  saved = saved_strokes(tab)
+  expect saved.size >= finished.size and saved[..finished.size] == finished
+}
+
+test "no shortcut that's pressed during a stroke costs her a finished one, and nor does Undo" {
+  set_time_limit(180s)
+  tab = open_lab()
+  tab.type("Reach", "0")
+  drag_through(tab, :top, [(50, 50)])
+  expect_no_loss_in_mid_stroke(tab, () => tab.press_in("Undo", "enter"))
+  for shortcut in commands {
+    expect_no_loss_in_mid_stroke(tab, () => tab.press(shortcut.keys.replace("mod", "ctrl")))
+  }
 }
 
 test "keys follow the advice, hide the overlays and open the help" {
