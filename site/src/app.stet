@@ -70,7 +70,7 @@ view HistoryButtons() {
       aria-label="Undo"
       data-tip="Undo"
       disabled={not bench.history.can_undo()}
-      on.click={bench.undo()}
+      on.click={brush.undo()}
     >
       <Icon name={icons.undo_2}/>
     </button>

@@ -51,6 +51,11 @@ pub fn finish() {
 
 pub fn cancel() { @draft = none }
 
+// The stroke that's being made is the latest, so that's the one to take back.
+pub fn undo() {
+  if @draft is none { bench.undo() } else { cancel() }
+}
+
 pub view Toolbar() {
   <div class="toolbar" role="group" aria-label="Tools">
     <div class="tools">

@@ -51,7 +51,7 @@ pub fn press(key: KeyEvent) {
     :toggle_labels => viewer.toggle_labels()
     :toggle_ties => viewer.toggle_ties()
     :cancel => brush.cancel()
-    :undo => bench.undo()
+    :undo => brush.undo()
     :redo => bench.redo()
     :help => @shows_help = true
   }
