@@ -20,6 +20,18 @@ test "a block can be painted with the keyboard alone" {
   expect paint_on(tab, :top, 50, 35) == :bone_4
 }
 
+test "holding Enter down is one dab, and one step to undo" {
+  set_time_limit(120s)
+  tab = open_lab()
+  tab.focus(stage(:top))
+  tab.key_down("enter")
+  for _ in 0..3 { tab.key_repeat("enter") }
+  tab.key_up("enter")
+  expect saved_strokes(tab).size == 1
+  tab.click("Undo")
+  expect saved_strokes(tab).is_empty()
+}
+
 test "Escape drops the stroke that's being made" {
   set_time_limit(120s)
   tab = open_lab()
