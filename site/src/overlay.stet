@@ -90,7 +90,7 @@ fn press_key(event: KeyEvent, slice: Slice) {
     "ArrowDown" => viewer.look_at(slice.spot_at(Point { column, row: row + 1 }))
     "PageUp" => viewer.step_slice(slice.plane, -1)
     "PageDown" => viewer.step_slice(slice.plane, 1)
-    "Enter" => brush.dab(slice, Point { column, row })
+    "Enter" => if not event.repeat { brush.dab(slice, Point { column, row }) }
     else => return
   }
 
