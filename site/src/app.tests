@@ -1,5 +1,5 @@
 import test_tabs { css, open_tab }
-import ./lab_steps { open_lab, settle }
+import ./lab_steps { open_lab, settle, stage }
 
 with test_tabs
 
@@ -15,6 +15,17 @@ test "the page fits a phone, a tablet and a laptop" {
     table = tab.bounding_box(css(".bones table"))
     expect table.x + table.width <= F64(width)
   }
+}
+
+test "on a phone, the first findings don't push the view out from under a finger" {
+  set_time_limit(120s)
+  tab = open_lab()
+  tab.resize(360, 900)
+  tab.click("Next specimen")
+  expect tab.is_visible("Scanning the block…")
+  before = tab.bounding_box(stage(:top))
+  settle()
+  expect tab.is_visible("Start with a bone") and tab.bounding_box(stage(:top)) == before
 }
 
 test "nothing that a person does at random breaks the page" {
