@@ -1,5 +1,5 @@
-import test_tabs { css, open_tab }
-import ./lab_steps { open_lab, settle, stage }
+import test_tabs { BrowserTab, css, open_tab }
+import ./lab_steps { drag_through, open_lab, settle, stage }
 
 with test_tabs
 
@@ -26,6 +26,39 @@ test "on a phone, the first findings don't push the view out from under a finger
   before = tab.bounding_box(stage(:top))
   settle()
   expect tab.is_visible("Start with a bone") and tab.bounding_box(stage(:top)) == before
+}
+
+// How far down the page the top view is, at each side of each change of layout.
+fn view_offsets(tab: BrowserTab) -> List<Text> {
+  var offsets = List<Text>()
+  for width in [320, 620, 621, 1100, 1101] {
+    tab.resize(width, 900)
+    offset = tab.bounding_box(stage(:top)).y - tab.bounding_box(css(".masthead")).y
+    offsets.push("{offset.to_fixed(0)} at {width}")
+  }
+
+  offsets
+}
+
+test "the views stay where they are, whatever the findings say" {
+  set_time_limit(180s)
+  tab = open_tab("/")
+  tab.set_frame_rate(8)
+  settle()
+  with_examples = view_offsets(tab)
+  tab.click("Next specimen")
+  expect tab.is_visible("Scanning the block…") and view_offsets(tab) == with_examples
+  settle()
+  expect tab.is_visible("Start with a bone") and view_offsets(tab) == with_examples
+  drag_through(tab, :top, [(10, 10)])
+  expect tab.is_visible("Now mark some rock") and view_offsets(tab) == with_examples
+  tab.click("Paint it for me")
+  tab.click("Check my work")
+  settle()
+  expect tab.is_visible("Go to that slice") and view_offsets(tab) == with_examples
+  tab.type("Reach", "0")
+  settle()
+  expect tab.has_text(css(".next-step"), "no label") and view_offsets(tab) == with_examples
 }
 
 test "nothing that a person does at random breaks the page" {
