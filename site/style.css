@@ -255,7 +255,7 @@ dialog.help[open] { display: grid; }
     padding: 12px;
   }
   .findings { display: contents; }
-  .next-step { min-height: 9.5rem; align-content: space-between; }
+  .next-step { min-height: 10rem; align-content: space-between; }
   .bench { order: 1; position: static; width: auto; }
   .report, .answers { order: 2; }
   .toolbar {

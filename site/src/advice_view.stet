@@ -9,12 +9,17 @@ import ./slices { Plane }
 import ./tutor
 import ./viewer
 
+// This is drawn even before there's a result, since on a narrow screen it would push the views down
+// as it came in.
 pub view NextStep() {
+  is_scanning = growing.separation is none
   is_finished = growing.has_bone and growing.has_rock and growing.advice is none
 
   <section class="next-step" aria-label="Next step">
     <div class="words" role="status">
-      if not growing.has_bone {
+      if is_scanning {
+        <h2>"Scanning the block…"</h2>
+      } else if not growing.has_bone {
         <h2>"Start with a bone"</h2>
         <p>"The paler shapes are bone. Pick Bone 1, and drag a short stroke inside one of them."</p>
       } else if not growing.has_rock {
@@ -39,7 +44,7 @@ pub view NextStep() {
       if growing.advice is not none {
         <button class="primary" on.click={viewer.follow_advice()}>"Go to that slice"</button>
       }
-      if not is_finished {
+      if not is_scanning and not is_finished {
         <button aria-disabled={growing.is_busy} on.click={ask_tutor()}>"Paint it for me"</button>
       }
     </div>

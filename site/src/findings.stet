@@ -6,15 +6,13 @@ import ./report_view { BoneTable, TallyBar }
 
 pub view Findings() {
   <aside class="findings" aria-label="Findings">
+    <NextStep/>
     if growing.separation is some(separation) {
-      <NextStep/>
       <section class="report" class.stale={growing.is_busy} aria-label="Report">
         <BoneTable bones={separation.report.bones}/>
         <TallyBar tally={separation.report.tally}/>
       </section>
       <Answers/>
-    } else {
-      <p class="muted" role="status">"Scanning the block…"</p>
     }
   </aside>
 }
