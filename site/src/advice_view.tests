@@ -106,3 +106,13 @@ test "a slice loses its mark when its strokes are erased" {
   expect tab.attribute(css(".plane-front .painted"), "d") == ""
     and tab.is_visible("Start with a bone")
 }
+
+test "with another view enlarged, the tutor shows the slice that it paints" {
+  set_time_limit(120s)
+  tab = open_lab()
+  paint_skull_and_rock(tab)
+  expect tab.is_visible("Paint next: Top slice 17")
+  tab.click("Enlarge the side view")
+  tab.click("Paint it for me")
+  expect tab.texts(css(".pane h2")) == ["Top"] and tab.value("Top slice") == "17"
+}
