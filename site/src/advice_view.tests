@@ -116,3 +116,20 @@ test "with another view enlarged, the tutor shows the slice that it paints" {
   tab.click("Paint it for me")
   expect tab.texts(css(".pane h2")) == ["Top"] and tab.value("Top slice") == "17"
 }
+
+test "whatever is enlarged, both buttons end on the recommended slice" {
+  set_time_limit(180s)
+  tab = open_lab()
+  paint_skull_and_rock(tab)
+  tab.type("Reach", "0")
+  for pane in ["the top view", "the front view", "the side view", "the model"] {
+    for button in ["Go to that slice", "Paint it for me"] {
+      settle()
+      advised = tab.texts(css(".next-step h2"))
+      tab.click("Enlarge {pane}")
+      tab.click(button)
+      expect ["Paint next: {tab.name_of(css(".enlarged .stage svg"))}"] == advised
+      tab.click("Show all four views")
+    }
+  }
+}
