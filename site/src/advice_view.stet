@@ -58,7 +58,7 @@ fn ask_tutor() {
   (some(scan), some(separation)) = (bench.scan, growing.separation) else return
   spot = growing.advice?.spot else shape.middle()
   plane = growing.advice?.slice.plane else Plane.top
-  viewer.look_at(spot)
+  viewer.go_to(plane, spot)
   strokes = tutor.lesson(scan.truth, separation, plane.slice_at(spot))
   if strokes.is_empty() {
     toasts.show("The tutor won't paint over your strokes on this slice.")

@@ -1,4 +1,4 @@
-import test_tabs { css }
+import test_tabs { css, role }
 import ./lab_steps {
   drag_through, open_lab, paint_skull_and_rock, positions, settle, skull_and_rock, stage,
 }
@@ -126,10 +126,10 @@ test "whatever is enlarged, both buttons end on the recommended slice" {
     for button in ["Go to that slice", "Paint it for me"] {
       settle()
       advised = tab.texts(css(".next-step h2"))
-      tab.click("Enlarge {pane}")
+      tab.click(role(:button, "Enlarge {pane}"))
       tab.click(button)
       expect ["Paint next: {tab.name_of(css(".enlarged .stage svg"))}"] == advised
-      tab.click("Show all four views")
+      tab.click(role(:button, "Show all four views"))
     }
   }
 }

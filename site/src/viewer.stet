@@ -30,10 +30,14 @@ pub fn step_slice(plane: Plane, steps: Int) {
   show_slice(plane, plane.slice_at(@crosshair).index + steps)
 }
 
+// If a pane is enlarged, it gives way to this plane's.
+pub fn go_to(plane: Plane, spot: Spot) {
+  look_at(spot)
+  if @enlarged is not none { @enlarged = :slices(plane) }
+}
+
 pub fn follow_advice() {
-  advice = growing.advice else return
-  look_at(advice.spot)
-  if @enlarged is not none { @enlarged = :slices(advice.slice.plane) }
+  if growing.advice is some(advice) { go_to(advice.slice.plane, advice.spot) }
 }
 
 pub fn toggle_labels() { @shows_labels = not @shows_labels }
