@@ -2,9 +2,10 @@ import test_tabs { css }
 import ./block { Spot }
 import ./lab_steps {
   color_of_cell, drag_through, open_lab, paint_on, paint_skull_and_rock, point_at_cell, positions,
-  settle, stage,
+  saved_strokes, settle, stage,
 }
 import ./scan { Scan }
+import ./slices { Point }
 
 with test_tabs
 
@@ -59,4 +60,28 @@ test "an enlarged view paints the right cells, and gives way to the recommended 
   expect tab.is_visible("Paint here next")
   tab.click("Show all four views")
   expect tab.texts(css(".pane h2")) == ["Top", "Front", "Side", "Rock removed"]
+}
+
+test "the keys go on working when N swaps one enlarged view for another" {
+  set_time_limit(120s)
+  tab = open_lab()
+  paint_skull_and_rock(tab)
+  tab.click("Enlarge the side view")
+  tab.press_in(stage(:side), "n")
+  tab.press("pagedown")
+  expect tab.texts(css(".position")) == ["slice 18 of 48"]
+}
+
+test "a stroke goes no further once N has hidden its view" {
+  set_time_limit(120s)
+  tab = open_lab()
+  paint_skull_and_rock(tab)
+  tab.click("Go to that slice")
+  tab.click("Enlarge the side view")
+  point_at_cell(tab, :side, 10, 10)
+  tab.pointer_down()
+  tab.press("n")
+  point_at_cell(tab, :top, 30, 30)
+  tab.pointer_up()
+  expect saved_strokes(tab)[2].path == [Point { column: 10, row: 10 }]
 }
