@@ -1,4 +1,4 @@
-import test_tabs { css }
+import test_tabs { css, role }
 import ./block { Spot }
 import ./lab_steps {
   color_of_cell, drag_through, open_lab, paint_on, paint_skull_and_rock, point_at_cell, positions,
@@ -84,4 +84,31 @@ test "a stroke goes no further once N has hidden its view" {
   point_at_cell(tab, :top, 30, 30)
   tab.pointer_up()
   expect saved_strokes(tab)[2].path == [Point { column: 10, row: 10 }]
+}
+
+test "whichever view N hides, a drag on it does nothing more, and the new one takes over" {
+  set_time_limit(180s)
+  tab = open_lab()
+  paint_skull_and_rock(tab)
+  tab.type("Reach", "0")
+  for plane in [Plane.front, Plane.side] {
+    for tool in ["Move the crosshair", "Eraser"] {
+      settle()
+      tab.click(role(:button, tool))
+      tab.click("Go to that slice")
+      advised = positions(tab)
+      tab.click(role(:button, "Enlarge the {plane.name} view"))
+      tab.finger_down(stage(plane), 3.5, 3.5)
+      tab.press("n")
+      tab.finger_move(stage(:top), 30.5, 30.5)
+      tab.finger_up()
+      expect saved_strokes(tab)[2..].all(stroke => stroke.path == [Point { column: 3, row: 3 }])
+      expect tab.is_focused(stage(:top))
+      tab.click(role(:button, "Show all four views"))
+      expect positions(tab) == advised
+    }
+  }
+
+  // Each of the eraser's touches is kept, so no view was left waiting for a finger to lift.
+  expect saved_strokes(tab).size == 4
 }
