@@ -5,6 +5,7 @@ import widgets/shortcuts { Command, Keys }
 import ./bench
 import ./brush { Tool }
 import ./labels
+import ./overlay
 import ./viewer
 
 type Action =
@@ -47,7 +48,7 @@ pub fn press(key: KeyEvent) {
   match action {
     :pick(tool) => brush.pick(tool)
     :resize(change) => brush.resize(change)
-    :follow_advice => viewer.follow_advice()
+    :follow_advice => follow_advice()
     :toggle_labels => viewer.toggle_labels()
     :toggle_ties => viewer.toggle_ties()
     :cancel => brush.cancel()
@@ -55,6 +56,12 @@ pub fn press(key: KeyEvent) {
     :redo => bench.redo()
     :help => @shows_help = true
   }
+}
+
+// The view that had the focus may have been hidden to make way.
+fn follow_advice() {
+  viewer.follow_advice()
+  if viewer.enlarged is some(:slices(plane)) { overlay.focus(plane) }
 }
 
 pub view Help() {

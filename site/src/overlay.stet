@@ -30,6 +30,8 @@ pub view Overlay(slice: Slice, section: Section) {
   }
 
   fn move(event: PointerEvent) {
+    // A view that's hidden during a drag still hears the pointer, but has no cells under it.
+    if event.width == 0.0 { return }
     point = point_under(event, slice.plane)
     @hover = if event.touch { none } else { point }
     if @drag is some(drag) and drag.pointer == event.id and drag.plane == slice.plane {
@@ -55,6 +57,7 @@ pub view Overlay(slice: Slice, section: Section) {
   }
 
   <svg
+    id="stage-{slice.plane.name}"
     viewBox="0 0 {slice.plane.columns(shape)} {slice.plane.rows(shape)}"
     role="application"
     tabindex="0"
@@ -80,6 +83,8 @@ pub view Overlay(slice: Slice, section: Section) {
     }
   </svg>
 }
+
+pub fn focus(plane: Plane) { Window.focus("stage-{plane.name}") }
 
 fn press_key(event: KeyEvent, slice: Slice) {
   Point { column, row } = slice.plane.point_at(viewer.crosshair)
