@@ -60,6 +60,18 @@ test "the recommended slice is the one with the most near ties, and the button g
     == ["It has 6,912 cells in doubt, most often where no label has reached."]
 }
 
+test "she isn't sent to look for hatching on a slice that has none" {
+  set_time_limit(120s)
+  tab = open_lab()
+  paint_skull_and_rock(tab)
+  expect tab.texts(css(".next-step p:last-of-type"))
+    == ["Brush over the pink hatching with what it really is."]
+  tab.type("Reach", "0")
+  settle()
+  expect tab.texts(css(".next-step p:last-of-type"))
+    == ["Brush the bare cells with what they really are, or raise Reach."]
+}
+
 test "the tutor paints a slice as one step to undo, and then goes where the advice says" {
   set_time_limit(120s)
   tab = open_lab()
