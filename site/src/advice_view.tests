@@ -1,4 +1,4 @@
-import test_tabs { css, role }
+import test_tabs { css, open_tab, role }
 import ./lab_steps {
   drag_through, open_lab, paint_skull_and_rock, positions, settle, skull_and_rock, stage,
 }
@@ -70,6 +70,21 @@ test "she isn't sent to look for hatching on a slice that has none" {
   settle()
   expect tab.texts(css(".next-step p:last-of-type"))
     == ["Brush the bare cells with what they really are, or raise Reach."]
+}
+
+test "at every reach, the advice speaks of hatching only if its slice has some" {
+  set_time_limit(180s)
+  tab = open_tab("/")
+  tab.set_frame_rate(8)
+  for step in 0..=9 {
+    tab.type("Reach", "{step}")
+    settle()
+    tab.click("Go to that slice")
+    hatching = tab.attribute(css(".pane:has(.badge) .flagged"), "d")
+    speaks_of_hatching = tab.has_text(css(".next-step"), "hatching")
+    expect not speaks_of_hatching or hatching != ""
+    expect speaks_of_hatching == tab.has_text(css(".next-step"), "nearly tied")
+  }
 }
 
 test "the tutor paints a slice as one step to undo, and then goes where the advice says" {
