@@ -29,7 +29,9 @@ pub view NextStep() {
         <h2>"Paint next: {advice.slice.title()}"</h2>
         <p>{reason(advice)}</p>
         <p>
-          if bench.strokes == notebook.example_strokes {
+          if advice.dispute == :unreached {
+            "Brush the bare cells with what they really are, or raise Reach."
+          } else if bench.strokes == notebook.example_strokes {
             "Two example strokes grew all this. Now brush over the pink hatching, and give each new bone a number of its own."
           } else {
             "Brush over the pink hatching with what it really is."
