@@ -1,4 +1,4 @@
-import test_tabs { BrowserTab, css, wait }
+import test_tabs { BrowserTab, css, role, wait }
 import ./lab_steps {
   color_of_cell, drag_through, open_lab, paint_skull_and_rock, point_at_cell, settle,
   skull_and_rock,
@@ -88,4 +88,13 @@ test "a far cell keeps its old label until the new one has spread to it" {
   expect tab.is_visible("Go to that slice") and tint_in_front_view(tab, 60, 27) == :bone_1
   settle()
   expect tint_in_front_view(tab, 60, 27) == :rock
+}
+
+test "the keyboard finds out what Reach does" {
+  set_time_limit(120s)
+  tab = open_lab()
+  tab.press_in("Contrast", "tab")
+  settle()
+  expect tab.texts(role(:tooltip))
+    == ["How far the labels may grow. Hold them back to see where they spread first."]
 }
