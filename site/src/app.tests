@@ -61,6 +61,16 @@ test "the views stay where they are, whatever the findings say" {
   expect tab.has_text(css(".next-step"), "no label") and view_offsets(tab) == with_examples
 }
 
+test "every tip is on something that the keyboard can reach" {
+  set_time_limit(120s)
+  tab = open_lab()
+  tab.click("Paint it for me")
+  tab.click("Check my work")
+  settle()
+  expect tab.count(css("[data-tip]")) > 10
+  expect tab.count(css("[data-tip]:not(button, input, [tabindex='0'])")) == 0
+}
+
 test "nothing that a person does at random breaks the page" {
   set_time_limit(3m)
   tab = open_tab("/")
