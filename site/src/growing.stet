@@ -84,15 +84,13 @@ pub view ReachSlider() {
     some(time) => "{time} cells at most"
   }
 
-  <label
-    class="slider"
-    data-tip="How far the labels may grow. Hold them back to see where they spread first."
-  >
+  <label class="slider">
     "Reach"
     <input
       type="range"
       aria-label="Reach"
       aria-valuetext={@description}
+      data-tip="How far the labels may grow. Hold them back to see where they spread first."
       min="0"
       max={reaches.size}
       value={edit @reach_step}
