@@ -48,6 +48,18 @@ test "a drag turns the model and leaves the views alone" {
   expect positions(tab) == ["25", "37", "49"]
 }
 
+// On Linux and macOS the menu opens at the press, and the page never hears the button come up.
+test "the model stops following the mouse once the browser's menu has opened on it" {
+  set_time_limit(120s)
+  tab = open_lab()
+  before = tab.attribute(css(".cut.axis-x"), "points")
+  tab.point_at(model(), -50.0, 0.0)
+  tab.pointer_down()
+  tab.fire_event(model(), "contextmenu")
+  tab.point_at(model(), 0.0, 0.0)
+  expect tab.attribute(css(".cut.axis-x"), "points") == before
+}
+
 test "the model marks where the views cut the block" {
   set_time_limit(120s)
   tab = open_lab()
