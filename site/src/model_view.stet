@@ -75,6 +75,7 @@ view Turntable() {
     on.pointermove={move(event)}
     on.pointerup={release(event)}
     on.pointercancel={@drag = none}
+    on.contextmenu={if not event.touch { @drag = none }}
   >
     for plane in Plane.all {
       <polygon
