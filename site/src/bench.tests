@@ -130,3 +130,16 @@ test "painting goes on when storage is damaged or full" {
   drag_through(tab, :top, [(10, 10)])
   expect tab.is_visible("Specimen 1") and paint_on(tab, :top, 10, 10) == :bone_1
 }
+
+const unreadable = "Your saved strokes couldn't be read, so the page has started afresh."
+
+test "she's told if her saved strokes can't be read" {
+  set_time_limit(120s)
+  tab = open_lab()
+  drag_through(tab, :top, [(10, 10)])
+  saved = tab.stored(:local, "notebook") else panic("there's a notebook")
+  tab.store(:local, "notebook", saved.replace(`"size":3`, `"size":10`))
+  tab.reload()
+  settle()
+  expect tab.is_visible(unreadable)
+}
