@@ -1,5 +1,5 @@
 import json
-import test_tabs { BrowserTab, css, open_tab }
+import test_tabs { BrowserTab, css, open_blank_tab, open_tab }
 import ./lab_steps {
   drag_through, open_lab, paint_on, point_at_cell, positions, saved_strokes, settle,
 }
@@ -142,4 +142,28 @@ test "she's told if her saved strokes can't be read" {
   tab.reload()
   settle()
   expect tab.is_visible(unreadable)
+}
+
+test "a notebook is either read or reported, and its text is never lost" {
+  set_time_limit(180s)
+  sound = json.encode(Notebook.first())
+  texts = [
+    sound,
+    sound.first_bytes(sound.size / 2),
+    sound.replace("bone_1", "bone_6"),
+    sound.replace("[[1,", "[[1000,"),
+    sound.replace("path", "route"),
+  ]
+
+  for at, text in texts {
+    tab = open_blank_tab(browser: "browser {at}")
+    tab.store(:local, "notebook", text)
+    tab.visit("/")
+    tab.set_frame_rate(8)
+    settle()
+    expect tab.is_visible(unreadable) == (text != sound)
+    tab.click("Clear all strokes")
+    expect tab.stored(:local, "notebook.unread") == if text == sound { none } else { some(text) }
+    tab.close()
+  }
 }
