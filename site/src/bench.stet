@@ -2,6 +2,7 @@
 import storage
 import worker
 import extra/undo { History }
+import widgets/toasts
 import ./notebook { Notebook }
 import ./scan { Scan, Specimen, shape }
 import ./strokes { Stroke, paint }
@@ -26,6 +27,16 @@ task load_scan {
 
   number = @specimen
   @scan = await worker.run(() => Scan.of(number)) else Scan.of(number)
+}
+
+task report_damage {
+  run while @notebook.is_unreadable
+
+  toasts.show(
+    "Your saved strokes couldn't be read, so the page has started afresh.",
+    kind: :error,
+    duration: 0s,
+  )
 }
 
 pub fn open(number: Int) {
