@@ -40,6 +40,13 @@ pub spec fn beats(label: Label, time: Int, other: Label, other_time: Int) -> Boo
   time < other_time or (time == other_time and Int(label) < Int(other))
 }
 
+// The race goes by the labels' numbers too, so this keeps a new order from changing both unnoticed.
+claim beats(:rock, 0, :bone_1, 0)
+  and beats(:bone_1, 0, :bone_2, 0)
+  and beats(:bone_2, 0, :bone_3, 0)
+  and beats(:bone_3, 0, :bone_4, 0)
+  and beats(:bone_4, 0, :bone_5, 0)
+
 // Each cell's label could be there at the time that's recorded, and that's within the reach.
 pub spec fn are_earned(course: Course, reach: Size?, labels: [Label], arrivals: [Size]) -> Bool {
   require course.is_whole() and labels.size == course.painted.size and arrivals.size == labels.size
