@@ -12,6 +12,25 @@ It's written in Stet, whose pages are experimental. It has only been tried in Ch
     stet prove
     stet release        # writes the site to site/dist
 
+## Questions for the owner
+
+The brief doesn't settle these. Each says what the page does now, and what it could do instead.
+
+1. **Should Clear ask first?** It's one click, and only Undo brings the strokes back. Undo forgets
+   its steps on a reload, on another specimen, or when another tab paints on any specimen, and the
+   cleared work is then gone. Asking would cost a click.
+2. **Should the strokes be stored more safely?** They're all in one value in local storage. That's
+   full at about 65 specimens of 100 strokes each, after which the page says that it can't save. A
+   browser that's killed can lose its last minute, two tabs that save within a few milliseconds can
+   lose a stroke, and one damaged stroke makes every specimen's unreadable. A record for each
+   specimen would mend most of that, but the strokes would have to be moved, and an older build
+   wouldn't find them.
+3. **Should the advice lead to a bone that she has missed?** It counts near ties, and a bone that
+   rock wins clearly has none. On specimen 82 a fang still scores 0 after a dozen recommended
+   slices. Unpainted bright cells could count as doubt too, but so would the pebbles.
+4. **Should the model show the smallest fragments?** Its smoothing shrinks a piece of one cell to
+   nothing, though the report counts it. Less smoothing would make the bones look like bricks.
+
 ## Using it
 
 1. Pick **Rock** or one of the five **bones**, and drag on any of the three views. Scroll, or use the
@@ -21,14 +40,15 @@ It's written in Stet, whose pages are experimental. It has only been tried in Ch
 3. Turn the model to see the bones without their rock. **Check my work** names them, scores each
    one against what's really there, and whitens the cells that are wrong.
 
-Press `?` for the keys. The strokes on each of the 999 specimens are kept in the browser.
+Press `?` for the keys. There are 999 specimens, and each one's strokes are kept in the browser
+while it has room.
 
 ## The rules, and how they're checked
 
 ### Proved
 
 These hold for a block of any shape, and any shades, strokes and reach. They reach up to the
-functions that the page calls: `Stroke.mark`, `separate` and `scores`.
+functions that the page calls: `Stroke.mark`, `separate`, `scores` and the notebook's two changes.
 
 - **A stroke covers just the cells that the brush passed over.** Those are the cells of its slice
   whose centers are within half the brush's width of its path. So no click on a slice is lost.
@@ -38,8 +58,9 @@ functions that the page calls: `Stroke.mark`, `separate` and `scores`.
   touching cells with that label leads to one that was painted with it, in no more steps than the
   reach.
 - **The first label to arrive wins,** by the quickest of all the routes that cross no other paint.
-  A cell is unlabeled only if no label could be there within the reach. At a reach of 0 only the
-  paint has labels, and at full reach one painted cell is enough to label every cell.
+  A dead heat goes to rock, and then to the lowest-numbered bone. A cell is unlabeled only if no
+  label could be there within the reach. At a reach of 0 only the paint has labels, and at full
+  reach one painted cell is enough to label every cell.
 - **The near ties are just those that the rule below gives,** at every reach, and each names a
   runner-up that no other loser is quicker than.
 - **The counts add up.** Each label's count is the number of cells that have it, and with the
@@ -54,7 +75,10 @@ functions that the page calls: `Stroke.mark`, `separate` and `scores`.
 - **No slice has more doubtful cells than the recommended one.** Each slice's count is right, and
   there's a recommendation just when some cell is in doubt. The spot that it points to is on that
   slice, and is in doubt for the reason that's given.
-- **A score is the Dice overlap** of a true bone and the label that it's matched with.
+- **A score is the Dice overlap** of a true bone and the label that it's matched with, rounded down.
+- **A change to the notebook drops no stroke unseen.** A new stroke goes after all that are there.
+  Any other change is made just when the specimen's strokes are those that it was told to expect.
+  Neither touches another specimen.
 
 ### Where the proofs stop
 
@@ -64,7 +88,8 @@ functions that the page calls: `Stroke.mark`, `separate` and `scores`.
   say where a cell is and which way a plane faces. Tests check those against numbers worked out by
   hand.
 - They don't cover the page's state or its views. That a drag becomes the right path, that the
-  page passes on the right scan, strokes and reach, and all that's drawn are only tested.
+  page passes on the right scan, strokes and reach, that it saves through the newest notebook and
+  expects the strokes that it showed, and all that's drawn are only tested.
 
 ### Only tested
 
@@ -72,7 +97,8 @@ functions that the page calls: `Stroke.mark`, `separate` and `scores`.
   one there, and that a spot to visit is near the middle of its region.
 - Which label is matched with which true bone, and the pass mark.
 - The tutor's strokes are right and spare yours, on generated blocks and on real ones. On one
-  specimen of each kind, its painting a dozen recommended slices frees every bone.
+  specimen of each kind, its painting a dozen recommended slices frees every bone. That isn't so
+  for all: in one run over the first 150, it was for 126, and the slowest took 36 slices.
 - The making and smoothing of a scan, and the 3D model.
 - Page tests paint, undo, reload, interrupt gestures and use two tabs at once, and read back the
   figures and the pictures. For about a second after a change, the views still show some of the
@@ -86,8 +112,7 @@ example strokes are compared at full size too, with a reach of 128.
 
 - A cell is a cubic millimeter. Cells touch by their faces, and not by their edges or corners.
 - A step between two cells takes 1 + 20 × (their change in brightness)², up to 2,000, on a copy of
-  the scan with its grain smoothed away. The first label to arrive wins a cell. A dead heat goes to
-  rock, and then to the lowest-numbered bone.
+  the scan with its grain smoothed away. The first label to arrive wins a cell.
 - A cell is nearly tied if another label could reach it, without crossing paint, in 1.5 times the
   winner's time. It's in doubt if it's nearly tied or unlabeled. Cells are unlabeled when nothing
   is painted, or when **Reach** holds the growth back. Reach doesn't hold a rival back, so a cell
@@ -98,7 +123,12 @@ example strokes are compared at full size too, with a reach of 128.
 - Painting or erasing by hand replaces earlier paint. The tutor never does.
 - You number the bones as you like, and checking matches each with the true bone that you painted it
   on. The score is their Dice overlap, and a bone is freed at 85%.
-- Undo forgets its steps on a reload, on another specimen, or when another tab paints.
+- One pointer paints at a time, and any other is ignored until it lifts. Escape, Undo, an
+  interrupted touch or a change of specimen drops the stroke that's being made.
+- If another tab has painted on the specimen and this one hasn't heard, a new stroke is added to
+  that work. Undo, Redo, Clear and the tutor then only bring the views up to date.
+- If the saved strokes can't be read, the page says so and starts afresh. Their text is kept in
+  local storage as `notebook.unread`.
 
 ## The code
 
