@@ -12,25 +12,6 @@ It's written in Stet, whose pages are experimental. It has only been tried in Ch
     stet prove
     stet release        # writes the site to site/dist
 
-## Questions for the owner
-
-The brief doesn't settle these. Each says what the page does now, and what it could do instead.
-
-1. **Should Clear ask first?** It's one click, and only Undo brings the strokes back. Undo forgets
-   its steps on a reload, on another specimen, or when another tab paints on any specimen, and the
-   cleared work is then gone. Asking would cost a click.
-2. **Should the strokes be stored more safely?** They're all in one value in local storage. That's
-   full at about 65 specimens of 100 strokes each, after which the page says that it can't save. A
-   browser that's killed can lose its last minute, two tabs that save within a few milliseconds can
-   lose a stroke, and one damaged stroke makes every specimen's unreadable. A record for each
-   specimen would mend most of that, but the strokes would have to be moved, and an older build
-   wouldn't find them.
-3. **Should the advice lead to a bone that she has missed?** It counts near ties, and a bone that
-   rock wins clearly has none. On specimen 82 a fang still scores 0 after a dozen recommended
-   slices. Unpainted bright cells could count as doubt too, but so would the pebbles.
-4. **Should the model show the smallest fragments?** Its smoothing shrinks a piece of one cell to
-   nothing, though the report counts it. Less smoothing would make the bones look like bricks.
-
 ## Using it
 
 1. Pick **Rock** or one of the five **bones**, and drag on any of the three views. Scroll, or use the
@@ -38,7 +19,8 @@ The brief doesn't settle these. Each says what the page does now, and what it co
 2. Pink hatching marks the near ties. **Go to that slice** takes you to the slice with the most
    doubt, and **Paint it for me** has a tutor paint it.
 3. Turn the model to see the bones without their rock. **Check my work** names them, scores each
-   one against what's really there, and whitens the cells that are wrong.
+   one against what's really there, and whitens the cells that are wrong. A bone that's not found
+   has **Show me**, which moves the crosshair well inside it.
 
 Press `?` for the keys. There are 999 specimens, and each one's strokes are kept in the browser
 while it has room.
@@ -117,7 +99,10 @@ example strokes are compared at full size too, with a reach of 128.
   winner's time. It's in doubt if it's nearly tied or unlabeled. Cells are unlabeled when nothing
   is painted, or when **Reach** holds the growth back. Reach doesn't hold a rival back, so a cell
   that has a label is nearly tied at every reach or at none.
-- The page recommends no slice until there's both bone and rock.
+- The page recommends no slice until there's both bone and rock. The advice goes by doubt alone, and
+  never looks at the answers, so it can miss a bone that rock wins clearly.
+- The smallest fragments may not show in the model, whose smoothing shrinks them to nothing. The
+  report counts them, and visits them.
 - The brush covers a cell whose center is exactly on its rim. A path's columns and rows are held
   between -999 and 999.
 - Painting or erasing by hand replaces earlier paint. The tutor never does.
@@ -125,6 +110,8 @@ example strokes are compared at full size too, with a reach of 128.
   on. The score is their Dice overlap, and a bone is freed at 85%.
 - One pointer paints at a time, and any other is ignored until it lifts. Escape, Undo, an
   interrupted touch or a change of specimen drops the stroke that's being made.
+- Clear asks first, and names the specimen and its number of strokes. Enter and Escape keep them. If
+  they change while the question is open, it closes and nothing is cleared.
 - If another tab has painted on the specimen and this one hasn't heard, a new stroke is added to
   that work. Undo, Redo, Clear and the tutor then only bring the views up to date.
 - If the saved strokes can't be read, the page says so and starts afresh. Their text is kept in
