@@ -167,3 +167,43 @@ test "a notebook is either read or reported, and its text is never lost" {
     tab.close()
   }
 }
+
+// A stroke of one point with Bone 1, as the page saved it when all specimens shared one value.
+fn old_dab(column: Int, size: Int = 3) -> Text {
+  `{"label":"bone_1","slice":{"plane":"top","index":24},"size":SIZE,"path":[{"column":AT,"row":AT}]}`
+    .replace("SIZE", "{size}")
+    .replace("AT", "{column}")
+}
+
+const all_bone = "331,776 bone + 0 rock + 0 unlabeled = 331,776 cells"
+
+fn notices(tab: BrowserTab) -> List<Text> { tab.texts(css("[data-kind=error]")) }
+
+fn turn_to(tab: BrowserTab, button: Str) {
+  tab.click("{button} specimen")
+  settle()
+}
+
+fn reload(tab: BrowserTab) {
+  tab.reload()
+  settle()
+}
+
+test "a damaged stroke that an earlier page saved costs only its own specimen" {
+  set_time_limit(120s)
+  text = `{"strokes":[[1,[` + old_dab(10) + "]],[2,[" + old_dab(30, size: 30) + "]]]}"
+  tab = open_lab()
+  tab.store(:local, "notebook", text)
+  reload(tab)
+  expect tally(tab) == all_bone and paint_on(tab, :top, 10, 10) == :bone_1
+  turn_to(tab, "Next")
+  expect tally(tab) == untouched
+  expect notices(tab) == ["Specimen 2's saved strokes couldn't be read, so it has started empty."]
+
+  drag_through(tab, :top, [(20, 20)])
+  reload(tab)
+  expect paint_on(tab, :top, 20, 20) == :bone_1 and paint_on(tab, :top, 30, 30) == :unlabeled
+  turn_to(tab, "Previous")
+  expect tally(tab) == all_bone and paint_on(tab, :top, 10, 10) == :bone_1
+  expect notices(tab) == [] and tab.stored(:local, "notebook") == text
+}
