@@ -207,3 +207,30 @@ test "a damaged stroke that an earlier page saved costs only its own specimen" {
   expect tally(tab) == all_bone and paint_on(tab, :top, 10, 10) == :bone_1
   expect notices(tab) == [] and tab.stored(:local, "notebook") == text
 }
+
+fn open_other_tab() -> BrowserTab {
+  tab = open_tab("/")
+  tab.set_frame_rate(8)
+  settle()
+  tab
+}
+
+// The column at which each saved stroke starts.
+fn saved_columns(tab: BrowserTab, specimen: Specimen) -> List<Int> {
+  saved_strokes(tab, specimen).map(stroke => stroke.path[0].column)
+}
+
+test "a stroke that had no room is saved with the next, after any of another tab's" {
+  set_time_limit(120s)
+  theirs: Specimen = each(1, 2)
+  (tab, other) = (open_lab(), open_other_tab())
+  if theirs == 2 { turn_to(other, "Next") }
+  tab.set_storage_full(true)
+  drag_through(tab, :top, [(10, 10)])
+  tab.set_storage_full(false)
+  drag_through(other, :top, [(30, 30)])
+  drag_through(tab, :top, [(20, 20)])
+  reload(tab)
+  expect saved_columns(tab, 1) == if theirs == 1 { [30, 10, 20] } else { [10, 20] }
+  expect saved_columns(tab, 2) == if theirs == 1 { [] } else { [30] }
+}

@@ -4,7 +4,7 @@ import test_tabs { BrowserTab, TestColor, css, open_blank_tab, wait }
 import ./colors { color_of }
 import ./labels { Label }
 import ./notebook { Notebook }
-import ./scan { Scan, shape }
+import ./scan { Scan, Specimen, shape }
 import ./separation { Separation, separate }
 import ./slices { Plane, Point, Slice }
 import ./strokes { Stroke }
@@ -58,10 +58,10 @@ pub fn paint_on(tab: BrowserTab, plane: Plane, column: Int, row: Int) -> Label {
   ) else :unlabeled
 }
 
-// The strokes that a reload would find on the first specimen.
-pub fn saved_strokes(tab: BrowserTab) -> List<Stroke> {
+// The strokes that a reload would find.
+pub fn saved_strokes(tab: BrowserTab, specimen: Specimen = 1) -> List<Stroke> {
   text = tab.stored(:local, "notebook") else panic("there's a notebook")
-  json.decode<Notebook>(text).strokes_on(1)
+  json.decode<Notebook>(text).strokes_on(specimen)
 }
 
 // On the first specimen's middle slice, this paints the roof of the skull and the rock under it.
