@@ -1,7 +1,7 @@
 import json
 import test_tabs { BrowserTab, css, open_blank_tab, open_tab }
 import ./lab_steps {
-  drag_through, open_lab, paint_on, point_at_cell, positions, saved_strokes, settle,
+  drag_through, open_lab, paint_on, point_at_cell, positions, saved_strokes, settle, stage,
 }
 import ./notebook { example_strokes }
 import ./slices { Point }
@@ -233,4 +233,41 @@ test "a stroke that had no room is saved with the next, after any of another tab
   reload(tab)
   expect saved_columns(tab, 1) == if theirs == 1 { [30, 10, 20] } else { [10, 20] }
   expect saved_columns(tab, 2) == if theirs == 1 { [] } else { [30] }
+}
+
+// What one of two tabs does next, and whether there's room to save it.
+data Turn { is_first_tab: Bool, is_full: Bool, changes_specimen: Bool }
+
+test "once there's room, two tabs save every stroke, once and in order" (turns: [Turn; 5]) {
+  set_time_limit(180s)
+  tabs = [open_lab(), open_other_tab()]
+  for tab in tabs { tab.type("Reach", "0") }
+  ending = [true, false].map(is_first_tab => Turn {
+    is_first_tab,
+    is_full: false,
+    changes_specimen: false,
+  })
+
+  var opened: [Specimen; 2] = [1, 1], made = List<(Int, Specimen, Int)>()
+  for column, turn in turns[..] + ending {
+    who = Int(not turn.is_first_tab)
+    tabs[who].set_storage_full(turn.is_full)
+    if turn.changes_specimen {
+      tabs[who].click(if opened[who] == 1 { "Next specimen" } else { "Previous specimen" })
+      opened[who] = 3 - opened[who]
+    }
+
+    tabs[who].type("Side slice", "{column + 1}")
+    tabs[who].press_in(stage(:top), "enter")
+    made.push((who, opened[who], column))
+  }
+
+  for specimen in [Specimen(1), Specimen(2)] {
+    saved = saved_columns(tabs[0], specimen)
+    expect saved.size == made.count(it => it.1 == specimen)
+    for who in 0..2 {
+      own = made.filter(it => it.0 == who and it.1 == specimen).map(it => it.2)
+      expect saved.filter(column => own.has(column)) == own
+    }
+  }
 }
