@@ -30,7 +30,7 @@ while it has room.
 ### Proved
 
 These hold for a block of any shape, and any shades, strokes and reach. They reach up to the
-functions that the page calls: `Stroke.mark`, `separate`, `scores` and the notebook's two changes.
+functions that the page calls: `Stroke.mark`, `separate`, `scores` and the notebook's changes.
 
 - **A stroke covers just the cells that the brush passed over.** Those are the cells of its slice
   whose centers are within half the brush's width of its path. So no click on a slice is lost.
@@ -58,9 +58,11 @@ functions that the page calls: `Stroke.mark`, `separate`, `scores` and the noteb
   there's a recommendation just when some cell is in doubt. The spot that it points to is on that
   slice, and is in doubt for the reason that's given.
 - **A score is the Dice overlap** of a true bone and the label that it's matched with, rounded down.
-- **A change to the notebook drops no stroke unseen.** A new stroke goes after all that are there.
-  Any other change is made just when the specimen's strokes are those that it was told to expect.
-  Neither touches another specimen.
+- **A change to a tab's notebook drops no stroke unseen.** A new stroke goes after all that are
+  there. Any other change is made just when the specimen's strokes are those that it was told to
+  expect. When storage turns out to have changed, all its strokes stay, and hers go after them.
+  Hers are those that storage lacked at the last try at saving, and those that she has painted since,
+  less any that she has taken back. None of this touches another specimen.
 
 ### Where the proofs stop
 
@@ -70,8 +72,8 @@ functions that the page calls: `Stroke.mark`, `separate`, `scores` and the noteb
   say where a cell is and which way a plane faces. Tests check those against numbers worked out by
   hand.
 - They don't cover the page's state or its views. That a drag becomes the right path, that the
-  page passes on the right scan, strokes and reach, that it saves through the newest notebook and
-  expects the strokes that it showed, and all that's drawn are only tested.
+  page passes on the right scan, strokes and reach, that it reads storage afresh before each save and
+  writes what the notebook then has, and all that's drawn are only tested.
 
 ### Only tested
 
@@ -114,8 +116,25 @@ example strokes are compared at full size too, with a reach of 128.
   they change while the question is open, it closes and nothing is cleared.
 - If another tab has painted on the specimen and this one hasn't heard, a new stroke is added to
   that work. Undo, Redo, Clear and the tutor then only bring the views up to date.
-- If the saved strokes can't be read, the page says so and starts afresh. Their text is kept in
-  local storage as `notebook.unread`.
+  Another tab's change ends Undo's steps only if it's to the same specimen.
+
+## How strokes are kept
+
+- Each specimen's strokes are a file of their own, `strokes/N`, in the browser's IndexedDB, so the
+  device's room is the only limit. A change shows at once and is on disk a moment later. Until
+  then, the browser asks before the tab is closed.
+- If a save fails, a notice says so until one succeeds. The tab keeps those strokes, even if she
+  moves to another specimen, and tries again at each change. If another tab has painted on that
+  specimen meanwhile, its strokes stay, and the unsaved ones go after them. An unsaved Undo or Clear
+  then takes away only strokes that were never saved.
+- A specimen whose strokes can't be read starts empty, and a notice names it when it's opened. Before
+  it's saved again, its text is copied to a file under `unread/N/`.
+- Earlier pages kept all the specimens in local storage, as `notebook`. That text is never changed.
+  A specimen that has no file yet is read from its own part of it, so damage elsewhere doesn't
+  matter. If it has no part there, or only the example strokes, a sound one in `notebook.unread` is
+  used, which is where those pages put a damaged notebook. Damage that belongs to no one specimen
+  gets one notice.
+- The example strokes are on specimen 1 only while it has no file and there's no `notebook`.
 
 ## The code
 
@@ -128,7 +147,8 @@ It's all in site/src. Start at separation.stet, which goes from strokes to resul
 | Making a scan | skeletons, burial, noise, denoise, scan, vector |
 | Practice | marking, tutor |
 | Pictures | section, mesh, render, colors, canvas |
-| State, each with its controls | bench, notebook, brush, growing, viewer, answers, commands |
+| Saving | notebook, keeping, drawer, old_notebook |
+| State, each with its controls | bench, brush, growing, viewer, answers, commands |
 | Views | app, slice_view, overlay, scrubber, model_view, findings, advice_view, report_view |
 
 It uses Stet's look, data table, undo, dialog, shortcuts, tooltips, toasts and icons. It leaves

@@ -5,6 +5,7 @@ import widgets/tooltips { Tooltips }
 import ./bench
 import ./brush { Toolbar }
 import ./commands { Help }
+import ./drawer { BrowserDrawer, Drawer }
 import ./findings { Findings }
 import ./model_view { ModelView }
 import ./overlay { HatchPattern }
@@ -14,6 +15,8 @@ import ./slices { Plane }
 import ./viewer { ViewOptions }
 
 const config = site.Config { base: "./" }
+
+with Drawer = BrowserDrawer {}
 
 view Page() {
   <div class="lab dark" on.keydown={commands.press(event)}>

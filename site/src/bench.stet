@@ -2,13 +2,10 @@
 import storage
 import worker
 import extra/undo { History }
-import widgets/toasts
-import ./notebook { Notebook }
+import ./keeping { keeper }
 import ./scan { Scan, Specimen, shape }
 import ./strokes { Stroke, paint }
 
-// Undo would erase what another tab has painted, so its changes end the history.
-live notebook = storage.slot("notebook", Notebook.first(), on.outside_change: @history.clear())
 live last_opened = storage.slot("specimen", Specimen(1))
 
 pub var specimen: Specimen = @last_opened.value
@@ -17,7 +14,9 @@ pub var history = History<List<Stroke>>.new(max_steps: 200)
 // This is none until the specimen's own scan is ready.
 pub var scan: Scan? = none
 
-pub live strokes = @notebook.value.strokes_on(@specimen)
+live kept = keeper(@specimen, on.outside_change: restart_history(value))
+
+pub live strokes = @kept.strokes
 pub live marks = @strokes.map(stroke => stroke.mark(shape))
 pub live painted = paint(shape, @marks)
 
@@ -29,14 +28,10 @@ task load_scan {
   @scan = await worker.run(() => Scan.of(number)) else Scan.of(number)
 }
 
-task report_damage {
-  run while @notebook.is_unreadable
-
-  toasts.show(
-    "Your saved strokes couldn't be read, so the page has started afresh.",
-    kind: :error,
-    duration: 0s,
-  )
+// Undo would erase what another tab has painted, so it can only go back as far as those strokes.
+fn restart_history(their_count: Size) {
+  @history.clear()
+  for count in their_count..@strokes.size { @history.record(@strokes[..count]) }
 }
 
 pub fn open(number: Int) {
@@ -48,11 +43,7 @@ pub fn open(number: Int) {
 }
 
 // Her own stroke goes on top of whatever has been saved.
-pub fn add_stroke(stroke: Stroke) {
-  number = @specimen
-  before = @notebook.change(it => it.add(number, stroke))
-  @history.record(before)
-}
+pub fn add_stroke(stroke: Stroke) { @history.record(@kept.add(stroke)) }
 
 // The tutor's strokes are one step to undo, and are only right for the paint that it saw.
 pub fn add_lesson(lesson: List<Stroke>) { replace_strokes(@strokes + copy lesson) }
@@ -61,21 +52,15 @@ pub fn clear() { replace_strokes([]) }
 
 fn replace_strokes(next: List<Stroke>) {
   before = copy @strokes
-  if next != before and save(next) { @history.record(before) }
+  if next != before and @kept.replace(before, next) { @history.record(before) }
 }
 
 pub fn undo() {
   var all = copy @strokes
-  if @history.undo(edit all) { _ = save(all) }
+  if @history.undo(edit all) { _ = @kept.replace(@strokes, all) }
 }
 
 pub fn redo() {
   var all = copy @strokes
-  if @history.redo(edit all) { _ = save(all) }
-}
-
-// If another tab has changed the strokes unheard, this takes those in instead, and returns false.
-fn save(next: List<Stroke>) -> Bool {
-  (number, seen) = (@specimen, @strokes)
-  @notebook.change(it => it.replace(number, seen, next))
+  if @history.redo(edit all) { _ = @kept.replace(@strokes, all) }
 }

@@ -1,5 +1,8 @@
 import json
+import random
 import test_tabs { BrowserTab, css, open_blank_tab, open_tab }
+import ./drawer { Drawer }
+import ./fake_drawer { FakeDrawer, in_drawer, save_unheard }
 import ./lab_steps {
   drag_through, open_lab, paint_on, point_at_cell, positions, saved_strokes, settle, stage,
 }
@@ -78,26 +81,21 @@ test "two tabs that paint at the same time keep both strokes, and neither can un
   expect paint_on(one, :top, 30, 30) == :bone_1 and one.is_disabled("Undo")
 }
 
-// A tab that's frozen isn't told what the others save.
-fn save_unheard(tab: BrowserTab, added: Stroke) {
-  var theirs = Notebook.first()
-  expect theirs.replace(1, example_strokes, saved_strokes(tab) + [added])
-  tab.store(:local, "notebook", json.encode(theirs), is_heard: false)
-}
-
-test "a stroke is added to those of another tab, even if this one hasn't heard of them" {
+test "a stroke is added to those of another tab, even if this one hasn't heard of them"
+    with Drawer = FakeDrawer {} {
   set_time_limit(120s)
   tab = open_lab()
-  save_unheard(tab, example_strokes[1])
+  save_unheard(example_strokes[1])
   drag_through(tab, :top, [(10, 10)])
-  expect saved_strokes(tab).map(stroke => stroke.label) == [:rock, :bone_1]
+  expect in_drawer().map(stroke => stroke.label) == [:rock, :bone_1]
   expect paint_on(tab, :top, 48, 42) == :rock and paint_on(tab, :top, 10, 10) == :bone_1
 
   tab.click("Undo")
-  expect saved_strokes(tab) == [example_strokes[1]] and tab.is_disabled("Undo")
+  expect in_drawer() == [example_strokes[1]] and tab.is_disabled("Undo")
 }
 
-test "a button that goes by strokes that are out of date only brings them up to date" {
+test "a button that goes by strokes that are out of date only brings them up to date"
+    with Drawer = FakeDrawer {} {
   set_time_limit(120s)
   tab = open_lab()
   tab.type("Reach", "0")
@@ -106,15 +104,12 @@ test "a button that goes by strokes that are out of date only brings them up to 
     tab.click("Undo")
     settle()
 
-    save_unheard(tab, Stroke {
-      ..example_strokes[0],
-      path: [Point { column: 90, row: 10 + 5 * at }],
-    })
+    save_unheard(Stroke { ..example_strokes[0], path: [Point { column: 90, row: 10 + 5 * at }] })
 
-    before = saved_strokes(tab)
+    before = in_drawer()
     tab.click(button)
     settle()
-    expect saved_strokes(tab) == before
+    expect in_drawer() == before
     expect paint_on(tab, :top, 90, 10 + 5 * at) == :bone_1
   }
 }
@@ -131,14 +126,17 @@ test "painting goes on when storage is damaged or full" {
   expect tab.is_visible("Specimen 1") and paint_on(tab, :top, 10, 10) == :bone_1
 }
 
-const unreadable = "Your saved strokes couldn't be read, so the page has started afresh."
+const unreadable = "Specimen 1's saved strokes couldn't be read, so it has started empty."
+
+const stray =
+  "Some of your saved strokes couldn't be read, and there's no telling which specimen's."
 
 test "she's told if her saved strokes can't be read" {
   set_time_limit(120s)
   tab = open_lab()
   drag_through(tab, :top, [(10, 10)])
-  saved = tab.stored(:local, "notebook") else panic("there's a notebook")
-  tab.store(:local, "notebook", saved.replace(`"size":3`, `"size":10`))
+  saved = tab.stored_file("strokes/1")?.text() else panic("there's a file")
+  tab.store_file("strokes/1", saved.replace(`"size":3`, `"size":10`))
   tab.reload()
   settle()
   expect tab.is_visible(unreadable)
@@ -146,24 +144,25 @@ test "she's told if her saved strokes can't be read" {
 
 test "a notebook is either read or reported, and its text is never lost" {
   set_time_limit(180s)
-  sound = json.encode(Notebook.first())
-  texts = [
-    sound,
-    sound.first_bytes(sound.size / 2),
-    sound.replace("bone_1", "bone_6"),
-    sound.replace("[[1,", "[[1000,"),
-    sound.replace("path", "route"),
+  sound = `{"strokes":[[1,` + json.encode(example_strokes) + "]]}"
+  cases: List<(Text, List<Text>)> = [
+    (sound, []),
+    (sound.first_bytes(sound.size / 2), [stray, unreadable]),
+    (sound.replace("bone_1", "bone_6"), [unreadable]),
+    (sound.replace("[[1,", "[[1000,"), [stray]),
+    (sound.replace("path", "route"), [unreadable]),
   ]
 
-  for at, text in texts {
+  for at, (text, expected) in cases {
     tab = open_blank_tab(browser: "browser {at}")
     tab.store(:local, "notebook", text)
     tab.visit("/")
     tab.set_frame_rate(8)
     settle()
-    expect tab.is_visible(unreadable) == (text != sound)
-    tab.click("Clear all strokes")
-    expect tab.stored(:local, "notebook.unread") == if text == sound { none } else { some(text) }
+    expect notices(tab).sorted() == expected and (tally(tab) == untouched) == (text != sound)
+    drag_through(tab, :top, [(10, 10)])
+    reload(tab)
+    expect notices(tab) == [] and tab.stored(:local, "notebook") == text
     tab.close()
   }
 }
@@ -177,7 +176,9 @@ fn old_dab(column: Int, size: Int = 3) -> Text {
 
 const all_bone = "331,776 bone + 0 rock + 0 unlabeled = 331,776 cells"
 
-fn notices(tab: BrowserTab) -> List<Text> { tab.texts(css("[data-kind=error]")) }
+fn notices(tab: BrowserTab) -> List<Text> {
+  tab.texts(css("[data-kind=error]")).map(text => text.replace(" ×", ""))
+}
 
 fn turn_to(tab: BrowserTab, button: Str) {
   tab.click("{button} specimen")
@@ -235,24 +236,18 @@ test "a stroke that had no room is saved with the next, after any of another tab
   expect saved_columns(tab, 2) == if theirs == 1 { [] } else { [30] }
 }
 
-// What one of two tabs does next, and whether there's room to save it.
-data Turn { is_first_tab: Bool, is_full: Bool, changes_specimen: Bool }
-
-test "once there's room, two tabs save every stroke, once and in order" (turns: [Turn; 5]) {
+test "once there's room, two tabs save every stroke, once and in order" {
   set_time_limit(180s)
+  var rng = random.new(each(1, 2))
   tabs = [open_lab(), open_other_tab()]
   for tab in tabs { tab.type("Reach", "0") }
-  ending = [true, false].map(is_first_tab => Turn {
-    is_first_tab,
-    is_full: false,
-    changes_specimen: false,
-  })
 
+  // The last two turns give each tab a stroke with room to save it.
   var opened: [Specimen; 2] = [1, 1], made = List<(Int, Specimen, Int)>()
-  for column, turn in turns[..] + ending {
-    who = Int(not turn.is_first_tab)
-    tabs[who].set_storage_full(turn.is_full)
-    if turn.changes_specimen {
+  for column in 0..14 {
+    who = if column < 12 { rng.below(2) } else { column - 12 }
+    tabs[who].set_storage_full(column < 12 and rng.below(2) == 0)
+    if rng.below(4) == 0 {
       tabs[who].click(if opened[who] == 1 { "Next specimen" } else { "Previous specimen" })
       opened[who] = 3 - opened[who]
     }

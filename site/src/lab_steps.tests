@@ -3,7 +3,7 @@ import json
 import test_tabs { BrowserTab, TestColor, css, open_blank_tab, wait }
 import ./colors { color_of }
 import ./labels { Label }
-import ./notebook { Notebook }
+import ./drawer { Saved }
 import ./scan { Scan, Specimen, shape }
 import ./separation { Separation, separate }
 import ./slices { Plane, Point, Slice }
@@ -60,8 +60,8 @@ pub fn paint_on(tab: BrowserTab, plane: Plane, column: Int, row: Int) -> Label {
 
 // The strokes that a reload would find.
 pub fn saved_strokes(tab: BrowserTab, specimen: Specimen = 1) -> List<Stroke> {
-  text = tab.stored(:local, "notebook") else panic("there's a notebook")
-  json.decode<Notebook>(text).strokes_on(specimen)
+  file = tab.stored_file("strokes/{specimen}") else return []
+  json.decode<Saved>(file.body).strokes
 }
 
 // On the first specimen's middle slice, this paints the roof of the skull and the rock under it.

@@ -1,9 +1,11 @@
 // Earlier pages saved every specimen's strokes in one text, as {"strokes":[[1,[…]],[2,[…]]]}. It's
 // cut into entries before any is parsed, so that damage to one can't spoil the rest.
-import json
-import ./notebook { Notebook, example_strokes }
+import json { Json }
+import ./notebook { example_strokes }
 import ./scan { Specimen }
 import ./strokes { Stroke }
+
+data OldNotebook is Json { strokes: Map<Specimen, List<Stroke>> = Map() }
 
 pub type Found = sound(List<Stroke>) | damaged
 
@@ -36,8 +38,8 @@ fn find(text: Str, specimen: Specimen) -> Found? {
   // Damage can look like the start of an entry, so one that's in place comes first.
   own = entries(text).filter(it => it.specimen == specimen).sorted_by(it => not it.is_in_place)
   for entry in own {
-    notebook = json.decode_saved<Notebook>(notebook_of([entry.text])) catch _ { continue }
-    return :sound(notebook.strokes_on(specimen))
+    notebook = json.decode_saved<OldNotebook>(notebook_of([entry.text])) catch _ { continue }
+    return :sound(notebook.strokes.get(specimen) else continue)
   }
 
   if own.is_empty() { none } else { :damaged }

@@ -1,0 +1,121 @@
+// Keeps a tab's notebook and the browser's storage in step. A change shows at once, and is saved a
+// moment later.
+import router
+import storage
+import widgets/toasts
+import ./drawer
+import ./notebook { Notebook }
+import ./old_notebook
+import ./scan { Specimen }
+import ./strokes { Stroke }
+
+// `on.outside_change` says that the specimen's strokes now start with that many from storage.
+pub helper keeper(specimen: Specimen, on.outside_change: Size) {
+  var notebook = Notebook()
+  var damaged = Set<Specimen>()
+
+  // The specimens whose latest try went wrong. Each failure shows the notice again.
+  var problems = Map<Specimen, Text>()
+  var failures = 0
+
+  pub live strokes = @notebook.strokes_on(specimen)
+  live other_tabs = storage.watch(drawer.folder, on.outside_change: catch_up())
+
+  pub fn add(stroke: Stroke) -> List<Stroke> {
+    before = @notebook.add(specimen, stroke)
+    catch_up()
+    before
+  }
+
+  pub fn replace(seen: List<Stroke>, next: List<Stroke>) -> Bool {
+    is_replaced = @notebook.replace(specimen, seen, next)
+    catch_up()
+    is_replaced
+  }
+
+  task load {
+    restart on specimen
+
+    catch_up()
+  }
+
+  // Reads the open specimen afresh, and saves any specimen that needs it.
+  action catch_up() {
+    queue if running
+
+    due = Set.of([specimen] + @notebook.unsaved())
+    @problems.retain((number, _) => due.has(number))
+    for number in due {
+      await drawer.exclusively(number, () => await exchange(number))
+    }
+  }
+
+  fn exchange(number: Specimen) {
+    newest = await drawer.read(number) else return give_up(
+      number,
+      "The browser won't open specimen {number}'s strokes, or save new ones.",
+    )
+
+    note_damage(number, newest.is_damaged)
+    if @notebook.take_in(number, newest.strokes) and number == specimen {
+      on.outside_change(newest.strokes.size)
+    }
+
+    next = copy @notebook.strokes_on(number)
+    if next != newest.strokes and not await drawer.write(number, next, newest) {
+      return give_up(
+        number,
+        "Specimen {number}'s latest strokes can't be saved. The browser may be out of room.",
+      )
+    }
+
+    @notebook.settle(number, next)
+    @problems.swap_remove(number)
+  }
+
+  fn give_up(number: Specimen, problem: Str) {
+    @notebook.settle(number, none)
+    @problems[number] = problem
+    @failures += 1
+  }
+
+  fn note_damage(number: Specimen, is_damaged: Bool) {
+    if not is_damaged {
+      @damaged.swap_remove(number)
+    } else if @damaged.add(number) {
+      warn("Specimen {number}'s saved strokes couldn't be read, so it has started empty.")
+    }
+  }
+
+  task report_problems {
+    run while not @problems.is_empty()
+    restart on @failures
+
+    if await toasts.show_with_button(
+      @problems.values().join(" "),
+      "Try again",
+      kind: :error,
+      duration: 0s,
+    ) {
+      catch_up()
+    }
+  }
+
+  task guard_unsaved {
+    run while not @notebook.unsaved().is_empty()
+
+    await router.ask_before_leaving("Your latest strokes haven't been saved. Leave anyway?")
+  }
+}
+
+// The old text is never mended, so its size is noted, and she's told only once.
+task report_stray_damage {
+  text = drawer.old_text() else return
+  size = "{text.size}"
+  if Storage.get(:local, "notebook.reported") != size and old_notebook.has_stray_damage(text) {
+    warn("Some of your saved strokes couldn't be read, and there's no telling which specimen's.")
+    _ = Storage.set(:local, "notebook.reported", size)
+  }
+}
+
+fn warn(text: Str) { toasts.show(text, kind: :error, duration: 0s) }
