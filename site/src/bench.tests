@@ -4,16 +4,13 @@ import test_tabs { BrowserTab, css, open_blank_tab, open_tab }
 import ./drawer { Drawer }
 import ./fake_drawer { FakeDrawer, in_drawer, save_unheard }
 import ./lab_steps {
+  notices, open_other_tab, reload, saved_columns, tally, turn_to, untouched,
   drag_through, open_lab, paint_on, point_at_cell, positions, saved_strokes, settle, stage,
 }
 import ./notebook { example_strokes }
 import ./slices { Point }
 
 with test_tabs
-
-const untouched = "0 bone + 0 rock + 331,776 unlabeled = 331,776 cells"
-
-fn tally(tab: BrowserTab) -> Text { tab.texts(css(".tally")).join("") }
 
 test "a newcomer's example strokes are right, and stay cleared once they're cleared" {
   set_time_limit(120s)
@@ -176,20 +173,6 @@ fn old_dab(column: Int, size: Int = 3) -> Text {
 
 const all_bone = "331,776 bone + 0 rock + 0 unlabeled = 331,776 cells"
 
-fn notices(tab: BrowserTab) -> List<Text> {
-  tab.texts(css("[data-kind=error]")).map(text => text.replace(" ×", ""))
-}
-
-fn turn_to(tab: BrowserTab, button: Str) {
-  tab.click("{button} specimen")
-  settle()
-}
-
-fn reload(tab: BrowserTab) {
-  tab.reload()
-  settle()
-}
-
 test "a damaged stroke that an earlier page saved costs only its own specimen" {
   set_time_limit(120s)
   text = `{"strokes":[[1,[` + old_dab(10) + "]],[2,[" + old_dab(30, size: 30) + "]]]}"
@@ -207,18 +190,6 @@ test "a damaged stroke that an earlier page saved costs only its own specimen" {
   turn_to(tab, "Previous")
   expect tally(tab) == all_bone and paint_on(tab, :top, 10, 10) == :bone_1
   expect notices(tab) == [] and tab.stored(:local, "notebook") == text
-}
-
-fn open_other_tab() -> BrowserTab {
-  tab = open_tab("/")
-  tab.set_frame_rate(8)
-  settle()
-  tab
-}
-
-// The column at which each saved stroke starts.
-fn saved_columns(tab: BrowserTab, specimen: Specimen) -> List<Int> {
-  saved_strokes(tab, specimen).map(stroke => stroke.path[0].column)
 }
 
 test "a stroke that had no room is saved with the next, after any of another tab's" {

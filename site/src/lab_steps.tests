@@ -1,6 +1,6 @@
 // Steps that the page tests share.
 import json
-import test_tabs { BrowserTab, TestColor, css, open_blank_tab, wait }
+import test_tabs { BrowserTab, TestColor, css, open_blank_tab, open_tab, wait }
 import ./colors { color_of }
 import ./labels { Label }
 import ./drawer { Saved }
@@ -91,4 +91,34 @@ pub fn skull_and_rock(reach: Size? = none) -> Separation {
   ]
 
   separate(shape, Scan.of(1).shades, made.map(stroke => stroke.mark(shape)), reach)
+}
+
+pub const untouched = "0 bone + 0 rock + 331,776 unlabeled = 331,776 cells"
+
+pub fn tally(tab: BrowserTab) -> Text { tab.texts(css(".tally")).join("") }
+
+pub fn notices(tab: BrowserTab) -> List<Text> {
+  tab.texts(css("[data-kind=error]")).map(text => text.replace(" ×", ""))
+}
+
+pub fn turn_to(tab: BrowserTab, button: Str) {
+  tab.click("{button} specimen")
+  settle()
+}
+
+pub fn reload(tab: BrowserTab) {
+  tab.reload()
+  settle()
+}
+
+pub fn open_other_tab() -> BrowserTab {
+  tab = open_tab("/")
+  tab.set_frame_rate(8)
+  settle()
+  tab
+}
+
+// The column at which each saved stroke starts.
+pub fn saved_columns(tab: BrowserTab, specimen: Specimen) -> List<Int> {
+  saved_strokes(tab, specimen).map(stroke => stroke.path[0].column)
 }
