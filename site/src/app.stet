@@ -1,5 +1,6 @@
 import icons { Icon }
 import site
+import widgets/dialog { ConfirmDialog }
 import widgets/toasts { ToastList }
 import widgets/tooltips { Tooltips }
 import ./bench
@@ -15,6 +16,8 @@ import ./slices { Plane }
 import ./viewer { ViewOptions }
 
 const config = site.Config { base: "./" }
+
+claim before bench.clear() { dialog.confirm returned true }
 
 with Drawer = BrowserDrawer {}
 
@@ -37,6 +40,7 @@ view Page() {
     </main>
     <Findings/>
     <HatchPattern/>
+    <ConfirmDialog/>
     <ToastList/>
     <Tooltips/>
   </div>
@@ -91,7 +95,7 @@ view HistoryButtons() {
       aria-label="Clear all strokes"
       data-tip="Clear all strokes"
       disabled={bench.strokes.is_empty()}
-      on.click={bench.clear()}
+      on.click={bench.ask_to_clear()}
     >
       <Icon name={icons.trash_2}/>
     </button>

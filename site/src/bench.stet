@@ -2,6 +2,7 @@
 import storage
 import worker
 import extra/undo { History }
+import widgets/dialog
 import ./keeping { keeper }
 import ./scan { Scan, Specimen, shape }
 import ./strokes { Stroke, paint }
@@ -47,6 +48,26 @@ pub fn add_stroke(stroke: Stroke) { @history.record(@kept.add(stroke)) }
 
 // The tutor's strokes are one step to undo, and are only right for the paint that it saw.
 pub fn add_lesson(lesson: List<Stroke>) { replace_strokes(@strokes + copy lesson) }
+
+pub action ask_to_clear() {
+  skip if running
+
+  is_sure = await dialog.confirm(
+    "Clear the {@strokes.size.with_noun("stroke", "strokes")} on specimen {@specimen}?",
+    detail: "Undo can bring them back until you reload or leave this specimen.",
+    accept: "Clear",
+    decline: "Keep them",
+    is_destructive: true,
+  )
+  if is_sure { clear() }
+}
+
+// The question is only about the strokes that it counted.
+task withdraw_question {
+  restart on @specimen, @strokes
+
+  ask_to_clear.stop()
+}
 
 pub fn clear() { replace_strokes([]) }
 

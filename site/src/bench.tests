@@ -1,11 +1,11 @@
 import json
 import random
-import test_tabs { BrowserTab, css, open_blank_tab, open_tab }
-import ./drawer { Drawer }
+import test_tabs { BrowserTab, css, open_blank_tab, open_tab, role }
+import ./drawer { Drawer, Saved }
 import ./fake_drawer { FakeDrawer, in_drawer, save_unheard }
 import ./lab_steps {
-  notices, open_other_tab, reload, saved_columns, tally, turn_to, untouched,
-  drag_through, open_lab, paint_on, point_at_cell, positions, saved_strokes, settle, stage,
+  notices, open_page, reload, saved_columns, tally, turn_to, untouched, drag_through, open_lab,
+  paint_on, point_at_cell, positions, saved_strokes, settle, stage,
 }
 import ./notebook { example_strokes }
 import ./slices { Point }
@@ -24,6 +24,7 @@ test "a newcomer's example strokes are right, and stay cleared once they're clea
   settle()
   expect tab.is_visible("Go to that slice")
   tab.click("Clear all strokes")
+  tab.click("Clear")
   tab.reload()
   settle()
   expect tally(tab) == untouched
@@ -105,6 +106,7 @@ test "a button that goes by strokes that are out of date only brings them up to 
 
     before = in_drawer()
     tab.click(button)
+    if button == "Clear all strokes" { tab.click("Clear") }
     settle()
     expect in_drawer() == before
     expect paint_on(tab, :top, 90, 10 + 5 * at) == :bone_1
@@ -195,7 +197,7 @@ test "a damaged stroke that an earlier page saved costs only its own specimen" {
 test "a stroke that had no room is saved with the next, after any of another tab's" {
   set_time_limit(120s)
   theirs: Specimen = each(1, 2)
-  (tab, other) = (open_lab(), open_other_tab())
+  (tab, other) = (open_lab(), open_page())
   if theirs == 2 { turn_to(other, "Next") }
   tab.set_storage_full(true)
   drag_through(tab, :top, [(10, 10)])
@@ -210,7 +212,7 @@ test "a stroke that had no room is saved with the next, after any of another tab
 test "once there's room, two tabs save every stroke, once and in order" {
   set_time_limit(180s)
   var rng = random.new(each(1, 2))
-  tabs = [open_lab(), open_other_tab()]
+  tabs = [open_lab(), open_page()]
   for tab in tabs { tab.type("Reach", "0") }
 
   // The last two turns give each tab a stroke with room to save it.
@@ -236,4 +238,76 @@ test "once there's room, two tabs save every stroke, once and in order" {
       expect saved.filter(column => own.has(column)) == own
     }
   }
+}
+
+const with_examples = "13,366 bone + 318,410 rock + 0 unlabeled = 331,776 cells"
+
+test "Clear asks first, Enter and Escape keep the strokes, and a yes can be undone" {
+  set_time_limit(120s)
+  tab = open_page()
+  for key in ["enter", "escape"] {
+    tab.click(role(:button, "Clear all strokes"))
+    expect tab.is_visible("Clear the 2 strokes on specimen 1?") and tab.is_focused("Keep them")
+    tab.press(key)
+    settle()
+    expect not tab.is_visible(css("dialog")) and tally(tab) == with_examples
+  }
+
+  tab.click(role(:button, "Clear all strokes"))
+  tab.click("Clear")
+  settle()
+  expect tally(tab) == untouched
+  tab.click("Undo")
+  settle()
+  expect tally(tab) == with_examples
+}
+
+test "the question closes if another tab paints on that specimen, and nothing is cleared" {
+  set_time_limit(120s)
+  (tab, other) = (open_page(), open_page())
+  tab.click("Clear all strokes")
+  other.store_file("strokes/2", json.encode(Saved { strokes: example_strokes }))
+  expect tab.is_visible(css("dialog"))
+  drag_through(other, :top, [(10, 10)])
+  expect not tab.is_visible(css("dialog"))
+  for either in [tab, other] {
+    reload(either)
+    expect [(52, 16), (48, 42), (10, 10)].map(
+      ((column, row)) => paint_on(either, :top, column, row)
+    ) == [:bone_1, :rock, :bone_1]
+  }
+}
+
+test "a yes clears nothing if another tab has painted unheard" with Drawer = FakeDrawer {} {
+  set_time_limit(120s)
+  tab = open_page()
+  tab.click("Clear all strokes")
+  added = Stroke { ..example_strokes[0], path: [Point { column: 10, row: 10 }] }
+  for stroke in example_strokes + [added] { save_unheard(stroke) }
+  tab.click("Clear")
+  settle()
+  expect in_drawer() == example_strokes + [added] and tab.is_disabled("Undo")
+  expect paint_on(tab, :top, 10, 10) == :bone_1 and paint_on(tab, :top, 48, 42) == :rock
+}
+
+// Where a specimen has paint, out of the four dabs that the next test saves.
+fn dabs_on(tab: BrowserTab, specimen: Specimen) -> List<Int> {
+  tab.store(:local, "specimen", "{specimen}")
+  reload(tab)
+  [10, 20, 30, 40].filter(at => paint_on(tab, :top, at, at) == :bone_1)
+}
+
+test "all that an earlier page saved opens, and what's cleared stays cleared" {
+  set_time_limit(180s)
+  tab = open_lab()
+  entries = ["[1,[{old_dab(20)},{old_dab(10)}]]", "[2,[{old_dab(30)}]]", "[999,[{old_dab(40)}]]"]
+  tab.store(:local, "notebook", `{"strokes":[` + entries.join(",") + "]}")
+  expect dabs_on(tab, 2) == [30]
+  tab.click("Clear all strokes")
+  expect tab.is_visible("Clear the 1 stroke on specimen 2?")
+  tab.click("Clear")
+  tab.reload()
+  expect dabs_on(tab, 2) == [] and dabs_on(tab, 999) == [40] and dabs_on(tab, 1) == [10, 20]
+  drag_through(tab, :top, [(50, 50)])
+  expect saved_columns(tab, 1) == [20, 10, 50]
 }

@@ -26,6 +26,7 @@ test "erasing and clearing can be undone and redone" {
   drag_through(tab, :top, [(20, 10)])
   expect paint_on(tab, :top, 20, 10) == :unlabeled and paint_on(tab, :top, 10, 10) == :bone_1
   tab.click("Clear all strokes")
+  tab.click("Clear")
   expect paint_on(tab, :top, 10, 10) == :unlabeled and tab.is_disabled("Clear all strokes")
   tab.click("Undo")
   tab.click("Undo")

@@ -3,7 +3,7 @@ import test_tabs { BrowserTab, css, wait }
 import ./drawer { Drawer, Saved }
 import ./fake_drawer { FakeDrawer, in_drawer, save_unheard }
 import ./lab_steps {
-  drag_through, notices, open_lab, open_other_tab, paint_on, reload, saved_columns, saved_strokes,
+  drag_through, notices, open_lab, open_page, paint_on, reload, saved_columns, saved_strokes,
   settle, stage, tally, turn_to, untouched,
 }
 import ./notebook { example_strokes }
@@ -94,7 +94,7 @@ test "what she does while a save is under way is saved after it"
 test "two tabs that save at the same moment keep both strokes"
     with Drawer = FakeDrawer { write_ms: 1000 } {
   set_time_limit(120s)
-  (tab, other) = (open_lab(), open_other_tab())
+  (tab, other) = (open_lab(), open_page())
   dab_at(tab, 10)
   dab_at(other, 20)
   wait(10s)

@@ -111,7 +111,7 @@ pub fn reload(tab: BrowserTab) {
   settle()
 }
 
-pub fn open_other_tab() -> BrowserTab {
+pub fn open_page() -> BrowserTab {
   tab = open_tab("/")
   tab.set_frame_rate(8)
   settle()
