@@ -1,16 +1,17 @@
 // Files that a test can change without the page hearing of it, as a frozen tab wouldn't.
 import json
-import sim
 import ./drawer { Drawer, Saved }
 import ./strokes { Stroke }
 
-pub shared type FakeDrawer { pub files: Map<Text, List<u8>> = Map(), pub write_ms: Int = 0 }
+pub shared type FakeDrawer { pub files: Map<Text, List<u8>> = Map(), pub is_stalled: Bool = false }
 
 pub FakeDrawer is Drawer {
-  fn get(self, key: Str) -> Drawer.get { :found(@files.get(key) else return :missing) }
+  fn get(self, key: Str) -> Drawer.get {
+    :found(@files.get(key) else return :missing)
+  }
 
   fn put(edit self, key: Str, bytes: [u8]) -> Drawer.put {
-    if @write_ms > 0 { Sim.delay(@write_ms) }
+    if @is_stalled { return :timed_out }
     @files[key] = bytes
     :stored
   }

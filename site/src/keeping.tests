@@ -80,23 +80,27 @@ fn dab_at(tab: BrowserTab, column: Int) {
 }
 
 test "what she does while a save is under way is saved after it"
-    with Drawer = FakeDrawer { write_ms: 1000 } {
+    with Drawer = FakeDrawer { is_stalled: true } {
   set_time_limit(120s)
   tab = open_lab()
   for column in [10, 20, 30] { dab_at(tab, column) }
   tab.click("Undo")
   dab_at(tab, 40)
   tab.click("Next specimen")
+  expect in_drawer() == []
+  Drawer.is_stalled = false
   wait(10s)
   expect in_drawer().map(stroke => stroke.path[0].column) == [10, 20, 40]
 }
 
 test "two tabs that save at the same moment keep both strokes"
-    with Drawer = FakeDrawer { write_ms: 1000 } {
+    with Drawer = FakeDrawer { is_stalled: true } {
   set_time_limit(120s)
   (tab, other) = (open_lab(), open_page())
   dab_at(tab, 10)
   dab_at(other, 20)
+  expect in_drawer() == []
+  Drawer.is_stalled = false
   wait(10s)
   expect in_drawer().map(stroke => stroke.path[0].column) == [10, 20]
 }
