@@ -17,8 +17,6 @@ import ./viewer { ViewOptions }
 
 const config = site.Config { base: "./" }
 
-claim before bench.clear() { dialog.confirm returned true }
-
 with Drawer = BrowserDrawer {}
 
 view Page() {

@@ -59,7 +59,7 @@ pub action ask_to_clear() {
     decline: "Keep them",
     is_destructive: true,
   )
-  if is_sure { clear() }
+  if is_sure { replace_strokes([]) }
 }
 
 // The question is only about the strokes that it counted.
@@ -68,8 +68,6 @@ task withdraw_question {
 
   ask_to_clear.stop()
 }
-
-pub fn clear() { replace_strokes([]) }
 
 fn replace_strokes(next: List<Stroke>) {
   before = copy @strokes
