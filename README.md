@@ -30,7 +30,8 @@ while it has room.
 ### Proved
 
 These hold for a block of any shape, and any shades, strokes and reach. They reach up to the
-functions that the page calls: `Stroke.mark`, `separate`, `scores` and the notebook's changes.
+functions that the page calls: `Stroke.mark`, `separate`, `Naming.of`, `scores` and the notebook's
+changes.
 
 - **A stroke covers just the cells that the brush passed over.** Those are the cells of its slice
   whose centers are within half the brush's width of its path. So no click on a slice is lost.
@@ -57,6 +58,9 @@ functions that the page calls: `Stroke.mark`, `separate`, `scores` and the noteb
 - **No slice has more doubtful cells than the recommended one.** Each slice's count is right, and
   there's a recommendation just when some cell is in doubt. The spot that it points to is on that
   slice, and is in doubt for the reason that's given.
+- **The true bone and the label that share the most painted cells are paired first,** and so on
+  down, until each bone has a label of its own. Among equals the label with the fewest painted cells
+  goes first, and then the lowest numbers.
 - **A score is the Dice overlap** of a true bone and the label that it's matched with, rounded down.
 - **A change to a tab's notebook drops no stroke unseen.** A new stroke goes after all that are
   there. Any other change is made just when the specimen's strokes are those that it was told to
@@ -79,7 +83,7 @@ functions that the page calls: `Stroke.mark`, `separate`, `scores` and the noteb
 
 - Which of several equally doubtful slices is recommended, that the reason given is the commonest
   one there, and that a spot to visit is near the middle of its region.
-- Which label is matched with which true bone, and the pass mark.
+- The pass mark.
 - The tutor's strokes are right and spare yours, on generated blocks and on real ones. On one
   specimen of each kind, its painting a dozen recommended slices frees every bone. That isn't so
   for all: in one run over the first 150, it was for 126, and the slowest took 36 slices.

@@ -6,9 +6,7 @@ import ./strokes { Stroke }
 pub shared type FakeDrawer { pub files: Map<Text, List<u8>> = Map(), pub is_stalled: Bool = false }
 
 pub FakeDrawer is Drawer {
-  fn get(self, key: Str) -> Drawer.get {
-    :found(@files.get(key) else return :missing)
-  }
+  fn get(self, key: Str) -> Drawer.get { :found(@files.get(key) else return :missing) }
 
   fn put(edit self, key: Str, bytes: [u8]) -> Drawer.put {
     if @is_stalled { return :timed_out }

@@ -1,27 +1,94 @@
 // Compares the preparator's labels with what's really in the block.
 import ./labels { Label }
 
+part proofs/marking
+
 // She numbers the bones as she likes. This has her label for each true one.
 pub data Naming { labels: [Label; 7] }
 
 // The true bone and the label that share the most painted cells are paired first, and so on down.
 // A bone that she hasn't painted gets a label that she hasn't used, if there is one.
 pub fn Naming.of(truth: [Label], painted: [Label]) -> Naming {
+  require painted.size == truth.size
+  claim result.label_for(:rock) == :rock and result.label_for(:unlabeled) == :unlabeled
+  claim every real in labels.bones { result.label_for(real).is_bone() }
+  claim every real in labels.bones {
+    every other in labels.bones {
+      real == other or result.label_for(real) != result.label_for(other)
+    }
+  }
+
+  // This leaves just one way to pair them all.
+  claim every real in labels.bones {
+    every given in labels.bones { result.had_its_turn(truth, painted, real, given) }
+  }
+
   shared = overlaps(truth, painted)
   var pairs = labels.bones.flat_map(real => labels.bones.map(given => (real, given)))
   pairs.sort_by(
-    ((real, given)) => (-shared[Int(real)][Int(given)], shared.sum(row => row[Int(given)]))
+    ((real, given)) => (
+      -shared[Int(real)][Int(given)],
+      shared.sum(row => row[Int(given)]),
+      Int(real),
+      Int(given),
+    )
   )
+
+  naming = Naming.first_come(pairs)
+  proof no_bone_is_left(naming, pairs)
+  proof pairs_take_turns(naming, pairs, truth, painted)
+  naming
+}
+
+// Takes each pair whose bone and label are both still free.
+fn Naming.first_come(pairs: [(Label, Label)]) -> Naming {
+  proved require every pair in pairs { pair.0.is_bone() and pair.1.is_bone() }
+  claim result.is_one_to_one() and every i in 0..pairs.size { result.settles(pairs, i) }
 
   var naming = Naming { labels: [Label.unlabeled; 7] }
   naming.labels[Int(Label.rock)] = :rock
-  for (real, given) in pairs {
+  for at, (real, given) in pairs {
+    invariant naming.is_one_to_one() and every i in 0..at { naming.settles(pairs, i) }
+    invariant every bone in labels.bones {
+      naming.label_for(bone) == :unlabeled or pairs[..at].has((bone, naming.label_for(bone)))
+    }
+
     if naming.label_for(real) == :unlabeled and not naming.labels.has(given) {
       naming.labels[Int(real)] = given
     }
   }
 
   naming
+}
+
+// Whether a bone and a label are paired, or were kept apart by an earlier pair that took one of
+// them.
+spec fn Naming.had_its_turn(
+  self,
+  truth: [Label],
+  painted: [Label],
+  real: Label,
+  given: Label,
+) -> Bool {
+  require painted.size == truth.size
+
+  any other in labels.bones {
+    (other == real or @label_for(other) == given)
+      and turn(truth, painted, other, @label_for(other)) <= turn(truth, painted, real, given)
+  }
+}
+
+// Pairs go by the most painted cells shared, then by the label that's least used, and then by
+// number.
+spec fn turn(truth: [Label], painted: [Label], real: Label, given: Label) -> (Int, Int, Int, Int) {
+  require painted.size == truth.size
+
+  (
+    -overlap(truth, painted, real, given, truth.size),
+    painted.count(it => it == given),
+    Int(real),
+    Int(given),
+  )
 }
 
 pub fn Naming.label_for(self, real: Label) -> Label { @labels[Int(real)] }
