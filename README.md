@@ -30,8 +30,8 @@ while it has room.
 ### Proved
 
 These hold for a block of any shape, and any shades, strokes and reach. They reach up to the
-functions that the page calls: `Stroke.mark`, `separate`, `Naming.of`, `scores` and the notebook's
-changes.
+functions that the page calls: `Stroke.mark`, `separate`, `Naming.of`, `scores`, `core_of` and the
+notebook's changes.
 
 - **A stroke covers just the cells that the brush passed over.** Those are the cells of its slice
   whose centers are within half the brush's width of its path. So no click on a slice is lost.
@@ -62,6 +62,8 @@ changes.
   down, until each bone has a label of its own. Among equals the label with the fewest painted cells
   goes first, and then the lowest numbers.
 - **A score is the Dice overlap** of a true bone and the label that it's matched with, rounded down.
+- **Show me's cell is in the true bone,** and so are the six that touch it, if the bone has any such
+  cell.
 - **A change to a tab's notebook drops no stroke unseen.** A new stroke goes after all that are
   there. Any other change is made just when the specimen's strokes are those that it was told to
   expect. When storage turns out to have changed, all its strokes stay, and hers go after them.
@@ -83,7 +85,7 @@ changes.
 
 - Which of several equally doubtful slices is recommended, that the reason given is the commonest
   one there, and that a spot to visit is near the middle of its region.
-- The pass mark.
+- The pass mark, and that Show me's cell is the bone's deepest.
 - The tutor's strokes are right and spare yours, on generated blocks and on real ones. On one
   specimen of each kind, its painting a dozen recommended slices frees every bone. That isn't so
   for all: in one run over the first 150, it was for 126, and the slowest took 36 slices.
@@ -149,7 +151,7 @@ It's all in site/src. Start at separation.stet, which goes from strokes to resul
 | The rules | block, slices, labels, strokes, frontier, growth, ties, advice, report, separation |
 | What the claims hold them to | brush_rules, race_rules, report_rules, with the lemmas in proofs/ |
 | Making a scan | skeletons, burial, noise, denoise, scan, vector |
-| Practice | marking, tutor |
+| Practice | marking, core, tutor |
 | Pictures | section, mesh, render, colors, canvas |
 | Saving | notebook, keeping, drawer, old_notebook |
 | State, each with its controls | bench, brush, growing, viewer, answers, commands |

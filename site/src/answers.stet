@@ -2,10 +2,12 @@
 import icons { Icon }
 import ./bench
 import ./colors { Swatch }
+import ./core { core_of }
 import ./growing
 import ./labels { Label }
 import ./marking { Naming, Score, pass_mark }
-import ./scan { Scan }
+import ./scan { Scan, shape }
+import ./viewer
 
 var is_checking = false
 
@@ -49,6 +51,10 @@ pub view Answers() {
   </section>
 }
 
+fn show(scan: Scan, bone: Label) {
+  viewer.look_at(core_of(shape, scan.truth, bone) else panic("every scan has all five bones"))
+}
+
 view ScoreList(scan: Scan, scores: List<Score>) {
   live freed = scores.count(score => score.is_freed())
 
@@ -80,6 +86,13 @@ view ScoreList(scan: Scan, scores: List<Score>) {
           <span class="percent">"{score.percent}%"</span>
         } else {
           <span class="muted">"not found"</span>
+          <button
+            class="link"
+            aria-label="Show me the {scan.bone_names[i]}"
+            on.click={show(scan, score.real)}
+          >
+            "Show me"
+          </button>
         }
       </li>
     }

@@ -1,6 +1,8 @@
 import test_tabs { css }
+import ./block { Spot }
 import ./lab_steps {
-  color_of_cell, drag_through, open_lab, paint_skull_and_rock, settle, skull_and_rock,
+  color_of_cell, drag_through, open_lab, open_page, paint_skull_and_rock, positions, settle,
+  skull_and_rock, tally,
 }
 import ./scan { shape }
 
@@ -22,7 +24,8 @@ test "checking names the bones, scores them and whitens the mistakes" {
   real = cells.filter(cell => truth[cell] == :bone_1)
   percent = 200 * real.count(cell => grown[cell] == :bone_1)
     / (real.size + grown.count(label => label == :bone_1))
-  expect tab.texts(css(".scores li"))[..2] == ["skull Bone 1 {percent}%", "lower jaw not found"]
+  expect tab.texts(css(".scores li"))[..2]
+    == ["skull Bone 1 {percent}%", "lower jaw not found Show me"]
 
   tab.click("Bone 2")
   drag_through(tab, :top, [(70, 61)])
@@ -53,11 +56,37 @@ test "a label stands for the bone that it was painted on, and an unlabeled cell 
   tab.click("Check my work")
 
   // With no rock, the dab on the shed tooth grows over the skull too, which is far larger.
-  expect tab.texts(css(".scores li"))[0] == "skull not found"
+  expect tab.texts(css(".scores li"))[0] == "skull not found Show me"
   expect color_of_cell(tab, :top, 60, 12).g > 230
 
   tab.type("Reach", "0")
   settle()
   expect color_of_cell(tab, :top, 60, 12).g < 200
   expect tab.texts(css(".scores li"))[4].starts_with("shed tooth Bone 2 ")
+}
+
+test "Show me takes the crosshair inside a bone that's not found, and paints nothing" {
+  set_time_limit(120s)
+  tab = open_page()
+  before = tally(tab)
+  tab.click("Check my work")
+  expect tab.texts(css(".scores li"))[0] == "skull Bone 1 87%"
+  expect tab.texts(css(".scores button")) == ["Show me"; 4]
+
+  scan = Scan.of(1)
+  for at in 1..5 {
+    tab.click("Show me the {scan.bone_names[at]}")
+    [z, y, x] = positions(tab).map(text => (text.to_int() else 0) - 1) else panic("there are three")
+    for (right, front, down) in [
+      (0, 0, 0), (1, 0, 0), (-1, 0, 0), (0, 1, 0), (0, -1, 0), (0, 0, 1), (0, 0, -1),
+    ] {
+      expect scan.truth[shape.cell_at(Spot { x: x + right, y: y + front, z: z + down })]
+        == labels.bones[at]
+    }
+  }
+
+  settle()
+  expect tally(tab) == before and tab.is_disabled("Undo")
+  tab.click("Hide the answers")
+  expect tab.count(css(".scores button")) == 0
 }

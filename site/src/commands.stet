@@ -79,6 +79,9 @@ pub view Help() {
           "Pink hatching marks a near tie, where a second label needed at most half as long again. The chart under each view shows which slices have the most cells in doubt. Watch for faded bone, cracks, and pebbles that only look like bone."
         </p>
         <p>
+          "The advice goes by doubt alone, so it can miss a bone that rock wins clearly. Check my work lists any bone that's not found, and Show me takes you to it."
+        </p>
+        <p>
           "Scroll over a view to step through its slices, and drag with the right button or Shift to move the crosshair. Click the model to jump to that place."
         </p>
         <p>

@@ -84,6 +84,7 @@ test "keys follow the advice, hide the overlays and open the help" {
   paint_skull_and_rock(tab)
   for key in ["n", "g", "t", "?"] { tab.press(key) }
   expect tab.is_visible(role(:dialog))
+  expect tab.has_text(role(:dialog), "it can miss a bone that rock wins clearly")
   tab.click("Back to the block")
   expect tab.is_visible("Paint here next")
   expect not tab.is_checked("Grown labels") and not tab.is_checked("Near ties")
