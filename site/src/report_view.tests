@@ -65,3 +65,25 @@ test "the report counts the grown cells, and follows an undo" {
   settle()
   expect rows(tab)[0] == "Bone 1 331,776 mm³ 1 none"
 }
+
+test "one row's contacts stand well apart from the next row's, at any width" {
+  set_time_limit(120s)
+  tab = open_lab()
+  for at, (column, row) in [(40, 30), (49, 30), (58, 30), (40, 39), (49, 39)] {
+    tab.click("Bone {at + 1}")
+    drag_through(tab, :top, [(column, row)])
+  }
+
+  for width in [360, 820, 1120, 1280, 1900] {
+    tab.resize(width, 900)
+    rows_of_names = List.filled_by(
+      5,
+      i => tab.bounding_boxes(css(".bones tbody tr:nth-child({i + 1} of :has(.name)) .contact")),
+    )
+    for i in 1..5 {
+      (above, below) = (rows_of_names[i - 1], rows_of_names[i])
+      expect above.size > 1 and below.size > 1
+      expect above.all(one => below.all(other => other.y - (one.y + one.height) >= 12.0))
+    }
+  }
+}
