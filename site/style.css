@@ -204,9 +204,12 @@
 .next-step p { margin: 2px 0 0; color: var(--muted-foreground); }
 
 .bones :is(th, td) { height: 32px; padding-block: 0; white-space: nowrap; }
+.bones td { border-color: #4a443e; }
 .bones td:last-child { padding-left: 0; }
 .name, .contact { display: inline-flex; align-items: center; gap: 6px; }
-.contacts { display: flex; flex-wrap: wrap; justify-content: end; gap: 0 8px; }
+/* The padding keeps a row's names closer to each other than to the next row's. */
+.contacts { display: flex; flex-wrap: wrap; justify-content: end; gap: 0 6px; }
+.contacts:has(.contact) { padding-block: 7px; }
 .contact { gap: 3px; font-size: 0.8rem; line-height: 1.25; }
 .bones button.link { min-width: 24px; justify-content: end; }
 
