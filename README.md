@@ -101,8 +101,9 @@ example strokes are compared at full size too, with a reach of 128.
 ## What the brief left open
 
 - A cell is a cubic millimeter. Cells touch by their faces, and not by their edges or corners.
-- A step between two cells takes 1 + 20 × (their change in brightness)², up to 2,000, on a copy of
-  the scan with its grain smoothed away. The first label to arrive wins a cell.
+- A step between two cells takes 1 + 20 × (their change in brightness)² ticks, up to 2,000, on a copy
+  of the scan with its grain smoothed away. The first label to arrive wins a cell. **Reach** is how
+  many ticks the labels grow for.
 - A cell is nearly tied if another label could reach it, without crossing paint, in 1.5 times the
   winner's time. It's in doubt if it's nearly tied or unlabeled. Cells are unlabeled when nothing
   is painted, or when **Reach** holds the growth back. Reach doesn't hold a rival back, so a cell

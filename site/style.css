@@ -101,7 +101,7 @@
   height: 14px;
   background: repeating-linear-gradient(135deg, var(--tie) 0 1.5px, transparent 0 4px);
 }
-.reach { min-width: 7.5em; }
+.reach { min-width: 8.5em; }
 .brush { fill: none; stroke: white; stroke-width: 1.5; }
 
 .model {

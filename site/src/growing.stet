@@ -81,7 +81,7 @@ pub view ReachSlider() {
   live description = match reaches.get(@reach_step) {
     none => "whole block"
     some(0) => "strokes only"
-    some(time) => "{time} cells at most"
+    some(time) => "grow for {time} ticks"
   }
 
   <label class="slider">
@@ -90,7 +90,7 @@ pub view ReachSlider() {
       type="range"
       aria-label="Reach"
       aria-valuetext={@description}
-      data-tip="How far the labels may grow. Hold them back to see where they spread first."
+      data-tip="How long the labels may grow. They cross a cell of even ground in one tick. Stop them early to see where they spread first."
       min="0"
       max={reaches.size}
       value={edit @reach_step}

@@ -30,7 +30,7 @@ test "two strokes find the cheek, far from where they were made" {
   tab.click("Grown labels")
   tab.type("Reach", "1")
   settle()
-  expect tint_in_front_view(tab, 60, 15) == :unlabeled and tab.is_visible("4 cells at most")
+  expect tint_in_front_view(tab, 60, 15) == :unlabeled and tab.is_visible("grow for 4 ticks")
 }
 
 fn side_section(expected: Separation, index: Int) -> Section {
@@ -61,7 +61,7 @@ test "the hatching and the counts are those of the reach that the slider names" 
   paint_skull_and_rock(tab)
   tab.type("Reach", "6")
   settle()
-  expect tab.is_visible("128 cells at most")
+  expect tab.is_visible("grow for 128 ticks")
 
   expected = skull_and_rock(reach: 128)
   tied = expected.rivals.find_where(rival => rival != :unlabeled) else panic("there are near ties")
@@ -95,6 +95,7 @@ test "the keyboard finds out what Reach does" {
   tab = open_lab()
   tab.press_in("Contrast", "tab")
   settle()
-  expect tab.texts(role(:tooltip))
-    == ["How far the labels may grow. Hold them back to see where they spread first."]
+  expect tab.texts(role(:tooltip)) == [
+    "How long the labels may grow. They cross a cell of even ground in one tick. Stop them early to see where they spread first.",
+  ]
 }
