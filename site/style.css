@@ -232,7 +232,7 @@
   gap: 8px;
   margin: 0;
 }
-.scores button { justify-self: start; min-height: 0; }
+.scores button { grid-column: span 2; justify-self: start; min-height: 0; }
 .scores meter { width: 100%; }
 .percent { text-align: end; font-variant-numeric: tabular-nums; }
 

@@ -54,7 +54,7 @@ pub action ask_to_clear() {
 
   is_sure = await dialog.confirm(
     "Clear the {@strokes.size.with_noun("stroke", "strokes")} on specimen {@specimen}?",
-    detail: "Undo can bring them back until you reload or leave this specimen.",
+    detail: "Undo can bring them back until you reload, leave this specimen or change it in another tab.",
     accept: "Clear",
     decline: "Keep them",
     is_destructive: true,
