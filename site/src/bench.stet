@@ -7,7 +7,8 @@ import ./keeping { keeper }
 import ./scan { Scan, Specimen, shape }
 import ./strokes { Stroke, paint }
 
-live last_opened = storage.slot("specimen", Specimen(1))
+// An earlier page may have filled local storage, and a notice would be taken to be about strokes.
+live last_opened = storage.slot("specimen", Specimen(1), shows_notice: false)
 
 pub var specimen: Specimen = @last_opened.value
 pub var history = History<List<Stroke>>.new(max_steps: 200)

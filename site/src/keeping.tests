@@ -21,6 +21,7 @@ test "she's told that a stroke isn't saved until it is, and asked before she lea
   expect notices(tab) == ["{no_room} Try again"]
   turn_to(tab, "Next")
   expect notices(tab) == ["{no_room} Try again"]
+  expect not tab.has_text(css("body"), "couldn't be saved on this device")
   tab.set_storage_full(false)
   tab.click("Try again")
   settle()
