@@ -48,6 +48,7 @@ fn Naming.first_come(pairs: [(Label, Label)]) -> Naming {
   var naming = Naming { labels: [Label.unlabeled; 7] }
   naming.labels[Int(Label.rock)] = :rock
   for at, (real, given) in pairs {
+    // A label is never taken back, so a pair that's settled stays so.
     invariant naming.is_one_to_one() and every i in 0..at { naming.settles(pairs, i) }
     invariant every bone in labels.bones {
       naming.label_for(bone) == :unlabeled or pairs[..at].has((bone, naming.label_for(bone)))

@@ -49,9 +49,6 @@ proof fn one_is_taken(naming: Naming, pairs: [(Label, Label)], real: Label, give
   require every pair in pairs { pair.0.is_bone() and pair.1.is_bone() }
   require every i in 0..pairs.size { naming.settles(pairs, i) }
   claim naming.label_for(real).is_bone() or naming.uses(given)
-
-  at = pairs.find((real, given)) else return
-  prove naming.settles(pairs, at)
 }
 
 proof fn pairs_take_turns(
@@ -70,11 +67,5 @@ proof fn pairs_take_turns(
 
   claim every real in labels.bones {
     every given in labels.bones { naming.had_its_turn(truth, painted, real, given) }
-  }
-
-  prove every real in labels.bones {
-    every given in labels.bones { naming.had_its_turn(truth, painted, real, given) }
-  } by {
-    if pairs.find((real, given)) is some(at) { prove naming.settles(pairs, at) }
   }
 }
