@@ -67,8 +67,8 @@ notebook's changes.
 - **A change to a tab's notebook drops no stroke unseen.** A new stroke goes after all that are
   there. Any other change is made just when the specimen's strokes are those that it was told to
   expect. When storage turns out to have changed, all its strokes stay, and hers go after them.
-  Hers are those that storage lacked at the last try at saving, and those that she has painted since,
-  less any that she has taken back. None of this touches another specimen.
+  Hers are those that storage lacked at the last try at saving, and those that she has painted by
+  hand since, less any that she no longer has. None of this touches another specimen.
 
 ### Where the proofs stop
 
@@ -90,13 +90,17 @@ notebook's changes.
   specimen of each kind, its painting a dozen recommended slices frees every bone. That isn't so
   for all: in one run over the first 150, it was for 126, and the slowest took 36 slices.
 - The making and smoothing of a scan, and the 3D model.
+- Saving: that damage to one specimen spares the others, that an earlier page's strokes open, that
+  two tabs lose nothing when storage is full or they save at once, and that there's room for 200
+  specimens of 100 strokes. That Clear asks first is only tested too.
 - Page tests paint, undo, reload, interrupt gestures and use two tabs at once, and read back the
   figures and the pictures. For about a second after a change, the views still show some of the
   earlier labels while the new ones grow in.
 
 As a check on the claims themselves, winners, near ties, fragments and contacts are also compared
 with slow, plain versions, on generated blocks of seven shapes up to 4 × 4 × 6. The near ties of the
-example strokes are compared at full size too, with a reach of 128.
+example strokes are compared at full size too, with a reach of 128. The pairing of bones and labels
+has a slow version as well.
 
 ## What the brief left open
 
@@ -122,8 +126,8 @@ example strokes are compared at full size too, with a reach of 128.
 - Clear asks first, and names the specimen and its number of strokes. Enter and Escape keep them. If
   they change while the question is open, it closes and nothing is cleared.
 - If another tab has painted on the specimen and this one hasn't heard, a new stroke is added to
-  that work. Undo, Redo, Clear and the tutor then only bring the views up to date.
-  Another tab's change ends Undo's steps only if it's to the same specimen.
+  that work. Undo, Redo, Clear and the tutor then only bring the views up to date. Another tab's
+  change ends Undo's steps only if it's to the same specimen.
 
 ## How strokes are kept
 
@@ -142,6 +146,17 @@ example strokes are compared at full size too, with a reach of 128.
   used, which is where those pages put a damaged notebook. Damage that belongs to no one specimen
   gets one notice.
 - The example strokes are on specimen 1 only while it has no file and there's no `notebook`.
+
+The limits:
+
+- A killed browser loses only a save that's still under way. In trials by hand, Chromium lost
+  nothing when it was killed 5, 1 or 0.3 seconds after a stroke. A private window keeps nothing, and
+  a browser may erase a site's data when the disk is nearly full.
+- Tabs take turns by a lock, which a browser only gives over https or on localhost. Elsewhere, two
+  tabs that save one specimen at the same moment can lose a stroke.
+- Reload any tab that still runs an earlier page. What it saves isn't seen on a specimen that this
+  page has saved.
+- Damage that leaves sound strokes, such as a changed column, can't be noticed.
 
 ## The code
 
