@@ -21,6 +21,7 @@ It's written in Stet, whose pages are experimental. It has only been tried in Ch
 3. Turn the model to see the bones without their rock. **Check my work** names them, scores each
    one against what's really there, and whitens the cells that are wrong. A bone that's not found
    has **Show me**, which moves the crosshair well inside it.
+4. When a bone is done, press **Lock** in its row of the report, so that later strokes can't spoil it.
 
 Press `?` for the keys. There are 999 specimens, and each one's strokes are kept in the browser
 while it has room.
@@ -128,6 +129,38 @@ has a slow version as well.
 - If another tab has painted on the specimen and this one hasn't heard, a new stroke is added to
   that work. Undo, Redo, Clear and the tutor then only bring the views up to date. Another tab's
   change ends Undo's steps only if it's to the same specimen.
+
+## Locks
+
+These must always hold:
+
+- A locked bone has exactly the cells that it had when it was locked, whatever is painted afterwards.
+- Locking a bone changes no cell's label.
+- With locks as without, a hand-painted cell keeps its label, every region connects to a stroke of
+  its own label, and the counts add up to the block.
+
+The rules:
+
+- Lock fixes the cells that a bone has at the Reach that's set, and they're then its cells at every
+  Reach. A bone with no cells can't be locked, nor can any while the labels are being worked out, and
+  rock never can. Unlock works at any time, and lets the bone grow from its strokes again.
+- A locked bone grows no further and is nobody's rival. No label grows into or through its cells, and
+  they're never in doubt. A cell that they wall off from every stroke is unlabeled.
+- A lock adds no hand paint, so it doesn't change which label is matched with which true bone. The
+  strokes under it still count.
+- The brush and the eraser skip locked cells, and a locked bone's own brush paints nothing. A notice
+  names the bone. What a stroke skipped stays skipped, even if the lock is then undone in another tab
+  or dropped. A stroke that a lock leaves with nothing isn't kept, and changes nothing.
+- The tutor never paints a locked cell, or with a locked bone, and says so if that leaves it nothing.
+- A lock or an unlock is one step for Undo and Redo. Clear removes the locks too.
+- A stroke that goes after another tab's lock obeys it. A lock or an unlock that isn't saved yet is
+  dropped if another tab changes the specimen first, and a notice says so. That goes for one that's
+  made by Undo, Redo or Clear too.
+- After a stroke, a lesson, a lock, an unlock, Undo or Redo, each volume shows its difference from
+  the figure that was shown before. The differences go when Reach or the specimen changes, on Clear,
+  on another tab's change to the specimen, and on reload.
+- When nothing is in doubt, the advice names the bones that aren't locked, painted or not. If all five
+  are, it calls the specimen finished. It still asks for rock first, if there's none.
 
 ## How strokes are kept
 
