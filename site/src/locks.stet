@@ -1,0 +1,97 @@
+// A lock fixes the cells that a bone has, so that later strokes can't spoil it.
+import json { Json }
+import ./block { Shape }
+import ./labels { Label }
+
+// A run is the cells from its first number up to, but not including, its second. Runs keep a lock
+// small enough to save at every stroke, and to copy into every step of Undo.
+pub data Lock is Json { bone: Label, runs: List<(Size, Size)> }
+
+pub spec fn Lock.holds(self, cell: Int) -> Bool {
+  any run in @runs { run.0 <= cell < run.1 }
+}
+
+// Gives none for rock, and for a bone that has no cells.
+pub fn Lock.of(bone: Label, cells: [Label]) -> Lock? {
+  claim (result is not none) == (bone.is_bone() and cells.has(bone))
+  claim if result is some(lock) {
+    lock.bone == bone and every cell: Int {
+      lock.holds(cell) == (0 <= cell < cells.size and cells[cell] == bone)
+    }
+  }
+
+  if not bone.is_bone() or not cells.has(bone) { return none }
+  var runs = List<(Size, Size)>(), from: Size = 0
+  for cell, label in cells {
+    if label == bone { continue }
+    if from < cell { runs.push((from, cell)) }
+    from = cell + 1
+  }
+
+  if from < cells.size { runs.push((from, cells.size)) }
+  Lock { bone, runs }
+}
+
+// A block's locks, laid out to be looked up. `cells` has the bone that each cell is locked to, or
+// `unlabeled` where it's free.
+pub type Locks { pub readonly bones: List<Label>, pub readonly cells: List<Label> }
+  claim every bone in @bones { bone.is_bone() }
+  claim every bone in @cells { bone == :unlabeled or @bones.has(bone) }
+
+// Gives none unless each lock is on a bone of its own, and has cells of its own inside the block.
+pub fn Locks.of(shape: Shape, locks: [Lock]) -> Locks? {
+  claim if result is some(laid) { laid.lays_out(shape, locks) }
+
+  var bones = List<Label>(), cells = List.filled(shape.cell_count(), Label.unlabeled)
+  for lock in locks {
+    if not lock.bone.is_bone() or bones.has(lock.bone) or not lock.apply(edit cells) { return none }
+    bones.push(lock.bone)
+  }
+
+  Locks { bones, cells }
+}
+
+pub fn Locks.new(shape: Shape, locks: [Lock]) -> Locks {
+  claim result.lays_out(shape, locks)
+
+  Locks.of(shape, locks) else panic("locks are checked when they're read")
+}
+
+pub spec fn Locks.lays_out(self, shape: Shape, locks: [Lock]) -> Bool {
+  @bones == locks.map(lock => lock.bone)
+    and @cells.size == shape.cell_count()
+    and every lock in locks {
+      every cell in 0..@cells.size { (@cells[cell] == lock.bone) == lock.holds(cell) }
+    }
+}
+
+// Returns whether it found all its cells free.
+fn Lock.apply(self, edit cells: [Label]) -> Bool {
+  for (from, to) in @runs {
+    if not (from < to <= cells.size) or cells[from..to].any(it => it != :unlabeled) { return false }
+    cells[from..to].fill(@bone)
+  }
+
+  not @runs.is_empty()
+}
+
+// A locked bone has all the cells that were painted with it, and none that were painted otherwise.
+pub fn Locks.fit(self, painted: [Label]) -> Bool {
+  claim result == @agree_with(painted)
+
+  if painted.size != @cells.size { return false }
+  for cell, label in painted {
+    if label == :unlabeled { continue }
+    if @cells[cell] != if @bones.has(label) { label } else { :unlabeled } { return false }
+  }
+
+  true
+}
+
+pub spec fn Locks.agree_with(self, painted: [Label]) -> Bool {
+  painted.size == @cells.size and every cell in 0..painted.size {
+    if painted[cell] != :unlabeled and (@cells[cell] != :unlabeled or @bones.has(painted[cell])) {
+      @cells[cell] == painted[cell]
+    }
+  }
+}
