@@ -65,6 +65,15 @@ pub spec fn Locks.lays_out(self, shape: Shape, locks: [Lock]) -> Bool {
     }
 }
 
+// Whether a lock keeps a label from being painted on a cell, or from growing into it.
+pub spec fn Locks.stop(self, label: Label, cell: Size) -> Bool {
+  require cell < @cells.size
+
+  @cells[cell] != :unlabeled or @bones.has(label)
+}
+
+pub fn Locks.has_cell(self, cell: Size) -> Bool { @cells[cell] != :unlabeled }
+
 // Returns whether it found all its cells free.
 fn Lock.apply(self, edit cells: [Label]) -> Bool {
   for (from, to) in @runs {
@@ -90,8 +99,6 @@ pub fn Locks.fit(self, painted: [Label]) -> Bool {
 
 pub spec fn Locks.agree_with(self, painted: [Label]) -> Bool {
   painted.size == @cells.size and every cell in 0..painted.size {
-    if painted[cell] != :unlabeled and (@cells[cell] != :unlabeled or @bones.has(painted[cell])) {
-      @cells[cell] == painted[cell]
-    }
+    if painted[cell] != :unlabeled and @stop(painted[cell], cell) { @cells[cell] == painted[cell] }
   }
 }

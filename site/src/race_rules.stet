@@ -2,11 +2,14 @@
 // share nothing with the code that runs the race, so that one slip can't change both.
 import ./block { Shape, touches }
 import ./labels { Label }
+import ./locks { Locks }
 
-pub spec data Course { shape: Shape, shades: [u8], painted: [Label] }
+pub spec data Course { shape: Shape, shades: [u8], painted: [Label], locks: Locks }
 
 pub spec fn Course.is_whole(self) -> Bool {
-  @painted.size == @shape.cell_count() and @shades.size == @painted.size
+  @painted.size == @shape.cell_count()
+    and @shades.size == @painted.size
+    and @locks.agree_with(@painted)
 }
 
 pub spec fn step_time(from: u8, to: u8) -> Int {
@@ -18,12 +21,13 @@ pub spec fn step_time(from: u8, to: u8) -> Int {
 }
 
 // Whether a label could be at a cell by some time, along any route from its own paint that crosses
-// no other.
+// no other, and no locked cell. A locked bone is in its own cells from the start, and goes nowhere.
 pub spec fn can_reach(course: Course, label: Label, cell: Size, time: Int) -> Bool {
   require course.is_whole() and cell < course.painted.size
   decreases max(time + 1, 0)
 
   if time < 0 or label == :unlabeled { return false }
+  if course.locks.stop(label, cell) { return course.locks.cells[cell] == label }
   if course.painted[cell] != :unlabeled { return course.painted[cell] == label }
   any from in 0..course.painted.size {
     touches(course.shape, from, cell)
@@ -118,7 +122,7 @@ pub proof fn can_wait(course: Course, label: Label, cell: Size, time: Int, later
   claim can_reach(course, label, cell, later)
   decreases time
 
-  if course.painted[cell] != :unlabeled { return }
+  if course.painted[cell] != :unlabeled or course.locks.stop(label, cell) { return }
   prove every from in 0..course.painted.size {
     if touches(course.shape, from, cell)
         and can_reach(

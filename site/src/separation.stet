@@ -1,8 +1,9 @@
-// Everything that follows from the strokes on a scan.
+// Everything that follows from the strokes and the locks on a scan.
 import ./advice { Advice, Doubts, Outcome }
 import ./block { Shape }
 import ./growth { Growth, grow }
 import ./labels { Label }
+import ./locks { Lock, Locks }
 import ./race_rules { Course, are_earned, are_near_ties, are_unbeaten }
 import ./report { Report }
 import ./report_rules { contacts_are_mutual, describes_the_bones }
@@ -19,9 +20,15 @@ pub data Separation {
   advice: Advice?,
 }
 
-pub fn separate(shape: Shape, shades: [u8], marks: [Mark], reach: Size?) -> Separation {
+pub fn separate(
+  shape: Shape,
+  shades: [u8],
+  marks: [Mark],
+  reach: Size?,
+  locks: [Lock] = [],
+) -> Separation {
   require shades.size == shape.cell_count()
-  spec course = Course { shape, shades, painted: result.growth.painted }
+  spec course = Course { shape, shades, painted: result.growth.painted, locks: result.growth.locks }
   spec grown = result.growth.labels
   spec outcome = Outcome { shape, labels: grown, rivals: result.rivals }
   spec tally = result.report.tally
@@ -30,6 +37,16 @@ pub fn separate(shape: Shape, shades: [u8], marks: [Mark], reach: Size?) -> Sepa
   claim result.growth.shape == shape
   claim every cell in 0..shape.cell_count() {
     result.growth.painted[cell] == latest_label(marks, cell)
+  }
+
+  // A locked bone has just the cells of its lock. They're never in doubt, and it's nobody's rival.
+  claim result.growth.locks.lays_out(shape, locks)
+  claim every lock in locks {
+    every cell in 0..shape.cell_count() {
+      (grown[cell] == lock.bone) == lock.holds(cell)
+        and not (lock.holds(cell) and outcome.is_in_doubt(cell))
+        and result.rivals[cell] != lock.bone
+    }
   }
 
   // Each cell goes to the first label that could get there on this scan, within this reach.
@@ -48,8 +65,15 @@ pub fn separate(shape: Shape, shades: [u8], marks: [Mark], reach: Size?) -> Sepa
   }
 
   // The two ends of the slider: "strokes only" and "whole block".
-  claim if reach == 0 { grown == result.growth.painted }
-  claim if reach is none and result.growth.painted.any(label => label != :unlabeled) {
+  claim every cell in 0..shape.cell_count() {
+    if reach == 0 and not result.growth.locks.has_cell(cell) {
+      grown[cell] == result.growth.painted[cell]
+    }
+  }
+
+  claim if reach is none
+      and locks.is_empty()
+      and result.growth.painted.any(label => label != :unlabeled) {
     not grown.has(:unlabeled)
   }
 
@@ -82,7 +106,13 @@ pub fn separate(shape: Shape, shades: [u8], marks: [Mark], reach: Size?) -> Sepa
   // She's never told that nothing is in doubt while something is, nor the other way round.
   claim (result.advice is none) == every cell in 0..grown.size { not outcome.is_in_doubt(cell) }
 
-  ahead = grow(shape, shades, strokes.paint(shape, marks), reach: ties.lookahead(reach))
+  ahead = grow(
+    shape,
+    shades,
+    strokes.paint(shape, marks),
+    Locks(shape, locks),
+    reach: ties.lookahead(reach),
+  )
   rivals = ties.near_ties(ahead, shades, reach)
   growth = ahead.held_back(reach)
   doubts = Doubts.of(shape, advice.doubtful_spots(shape, growth.labels, rivals))
@@ -103,6 +133,7 @@ pub proof fn order_changes_nothing(
   marks: [Mark],
   shuffled: [Mark],
   reach: Size?,
+  locks: [Lock],
 ) {
   require shades.size == shape.cell_count() and is_permutation(marks, shuffled)
   require marks.all(mark => mark.cells.all(cell => cell < shape.cell_count()))
@@ -114,8 +145,8 @@ pub proof fn order_changes_nothing(
     }
   }
 
-  claim if separate(shape, shades, marks, reach) returns one
-      and separate(shape, shades, shuffled, reach) returns other {
+  claim if separate(shape, shades, marks, reach, locks) returns one
+      and separate(shape, shades, shuffled, reach, locks) returns other {
     identical(one, other)
   }
 

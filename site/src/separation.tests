@@ -28,3 +28,21 @@ test "the counts add up even when strokes paint over each other" (
     expect Label.all.sum(label => tally.count(label)) == shape.width * shape.depth * shape.height
   }
 }
+
+test "a locked bone ends the near ties round it, and can wall a cell off" {
+  (shape, shades) = (Shape { width: 5, depth: 2, height: 1 }, [u8(9); 10])
+  marks = tiny_blocks.marks_from(shape, [(0, :rock), (2, :bone_1), (4, :bone_2)])
+  free = separate(shape, shades, marks, none)
+  expect free.growth.labels.map(label => Int(label)) == [1, 1, 2, 2, 3, 1, 1, 2, 2, 3]
+  expect free.rivals.count(rival => rival != :unlabeled) == 4
+
+  made = [Lock.of(:bone_1, free.growth.labels) else panic("it has cells")]
+  locked = separate(shape, shades, marks, none, locks: made)
+  expect locked.growth.labels == free.growth.labels and locked.advice is none
+
+  erased = marks + [Mark { label: :unlabeled, cells: [4] }]
+  walled = separate(shape, shades, erased, none, locks: made)
+  expect walled.growth.labels.map(label => Int(label)) == [1, 1, 2, 2, 0, 1, 1, 2, 2, 0]
+  expect walled.doubts.side == [0, 0, 0, 0, 2] and walled.advice?.dispute == :unreached
+  expect separate(shape, shades, erased, none).report.tally.count(:bone_1) == 6
+}

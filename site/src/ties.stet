@@ -60,7 +60,7 @@ pub fn near_ties(growth: Growth, shades: [u8], reach: Size?) -> List<Label> {
 }
 
 // A second race, for second place. Each label carries on past its border into the cells that
-// others won, though never through a painted one.
+// others won, though never through a painted or a locked one.
 type Chase { labels: List<Label>, arrivals: List<Size>, is_settled: List<Bool>, frontier: Frontier }
   claim @arrivals.size == @labels.size and @is_settled.size == @labels.size
 
@@ -81,7 +81,7 @@ fn run_chase(growth: Growth, shades: [u8]) -> Chase {
       and chase.is_tracked()
       and chase.has_winners_spread(growth, cell)
 
-    if label != :unlabeled {
+    if label != :unlabeled and not growth.locks.has_cell(cell) {
       chase.spread(growth, shades, cell, label, growth.arrivals[cell])
     }
   }
@@ -111,6 +111,7 @@ fn Chase.spread(edit self, growth: Growth, shades: [u8], cell: Size, label: Labe
     and @has_settled_by(time)
     and growth.shades == shades
   proved require cell < growth.labels.size and can_reach(growth.course(), label, cell, time)
+  proved require not growth.locks.bones.has(label)
   claim @is_sound(growth) and @is_tracked() and @follows(old self)
   claim @has_spread(growth, cell, label, time)
 
@@ -122,6 +123,7 @@ fn Chase.spread(edit self, growth: Growth, shades: [u8], cell: Size, label: Labe
     next = growth.shape.beside(spot, direction) else continue
     winner = growth.labels[next]
     if winner == label or winner == :unlabeled or growth.painted[next] != :unlabeled { continue }
+    if growth.locks.has_cell(next) { continue }
     arrival = time + delay(shades[cell], shades[next])
     if is_within(growth.reach, arrival) { @offer(next, label, arrival) }
   }

@@ -1,19 +1,21 @@
 import ./block { Shape }
 import ./growth { grow }
+import ./locks { Lock, Locks }
 import ./notebook { example_strokes }
 import ./scan { Scan }
 import ./separation { separate }
-import ./strokes { Mark, paint }
-import ./tiny_blocks { Cell, too_late }
+import ./strokes { paint }
+import ./tiny_blocks { Cell, Past, too_late }
 
 // This goes through `separate`, since it takes part in holding the race back.
-fn rivals_on(shape: Shape, shades: [u8], painted: [Label], reach: Size?) -> List<Label> {
-  marks = Label.all.map(label => Mark {
-    label,
-    cells: List.filled_by(painted.size, cell => Size(cell)).filter(cell => painted[cell] == label),
-  })
-
-  separate(shape, shades, marks, reach).rivals
+fn rivals_on(
+  shape: Shape,
+  shades: [u8],
+  painted: [Label],
+  reach: Size?,
+  made: [Lock] = [],
+) -> List<Label> {
+  separate(shape, shades, tiny_blocks.marks_of(painted), reach, locks: made).rivals
 }
 
 fn ties_from_the_ends(shades: [u8], reach: Size? = none) -> List<Int> {
@@ -42,11 +44,19 @@ test "half as long again is a near tie, and any longer isn't" {
   expect ties_from_the_ends([9; 9], reach: 3) == [0; 9]
 }
 
-fn expect_the_plain_ties(shape: Shape, shades: [u8], painted: List<Label>, reach: Size?) -> Int {
-  growth = grow(shape, shades, painted, reach: reach)
-  times = Label.all[1..].map(label => tiny_blocks.solo_times(shape, shades, painted, label))
+fn expect_the_plain_ties(
+  shape: Shape,
+  shades: [u8],
+  painted: List<Label>,
+  reach: Size?,
+  made: [Lock] = [],
+) -> Int {
+  growth = grow(shape, shades, painted, Locks(shape, made), reach: reach)
+  times = Label.all[1..].map(
+    label => tiny_blocks.solo_times(shape, shades, painted, growth.locks.cells, label)
+  )
   limit = reach.map(time => Int(time)) else too_late - 1
-  rivals = rivals_on(shape, shades, painted, reach)
+  rivals = rivals_on(shape, shades, painted, reach, made: made)
   expect rivals.size == painted.size
   for cell, rival in rivals {
     finishes = times.map(solo => solo[cell]).sorted()
@@ -63,17 +73,19 @@ fn expect_the_plain_ties(shape: Shape, shades: [u8], painted: List<Label>, reach
 
 test "a cell is nearly tied just when a second label could get there in 1.5 times the time" (
   seed: u16,
-  dabs: List<(Cell, Label)>,
+  past: Past,
   last_reached: Cell,
 ) {
   for shape in tiny_blocks.shapes {
     shades = tiny_blocks.shades_from(shape, seed)
-    painted = tiny_blocks.painted_from(shape, dabs)
-    _ = expect_the_plain_ties(shape, shades, painted, none)
+    (painted, all) = past.on(shape, shades)
+    for made in [all[..0], all[..]] {
+      _ = expect_the_plain_ties(shape, shades, painted, none, made: made)
 
-    // A reach that's some cell's own time stops the race partway, whatever the shades are.
-    reach = grow(shape, shades, painted).arrivals[last_reached % painted.size]
-    _ = expect_the_plain_ties(shape, shades, painted, reach)
+      // A reach that's some cell's own time stops the race partway, whatever the shades are.
+      reach = grow(shape, shades, painted, Locks(shape, made)).arrivals[last_reached % painted.size]
+      _ = expect_the_plain_ties(shape, shades, painted, reach, made: made)
+    }
   }
 }
 

@@ -11,6 +11,7 @@ spec fn is_trail(growth: Growth, trail: [Size], label: Label) -> Bool {
 
 spec fn trail_from(growth: Growth, cell: Size) -> [Size] {
   require cell < growth.labels.size and growth.labels[cell] != :unlabeled
+  require not growth.locks.has_cell(cell)
   decreases growth.arrivals[cell]
 
   if growth.painted[cell] != :unlabeled { return [cell] }
@@ -20,6 +21,7 @@ spec fn trail_from(growth: Growth, cell: Size) -> [Size] {
 // Every grown region connects to a stroke of the same label.
 pub proof fn connects_to_a_stroke(growth: Growth, cell: Size) {
   require cell < growth.labels.size and growth.labels[cell] != :unlabeled
+  require not growth.locks.has_cell(cell)
   claim is_trail(growth, trail_from(growth, cell), growth.labels[cell])
   claim trail_from(growth, cell)[0] == cell
 
@@ -48,8 +50,8 @@ spec fn has_sizes(
     and sources.size == painted.size
 }
 
-spec fn course_of(shape: Shape, shades: [u8], painted: [Label]) -> Course {
-  Course { shape, shades, painted }
+spec fn course_of(shape: Shape, shades: [u8], painted: [Label], locks: Locks) -> Course {
+  Course { shape, shades, painted, locks }
 }
 
 // Each labeled cell has had its turn or is waiting for it at its own time, and no other cell has or
@@ -100,6 +102,7 @@ spec fn Race.follows(self, earlier: Race) -> Bool {
   @shape == earlier.shape
     and @shades == earlier.shades
     and @painted == earlier.painted
+    and @locks == earlier.locks
     and @reach == earlier.reach
     and @is_settled == earlier.is_settled
     and every cell in 0..@labels.size {
@@ -155,11 +158,11 @@ proof fn six_sides_surround(race: Race, cell: Size) {
 
 spec fn Race.is_over(self) -> Bool {
   every cell in 0..@labels.size {
-    if @labels[cell] != :unlabeled { @has_spread(cell) }
+    if @labels[cell] != :unlabeled and not @locks.has_cell(cell) { @has_spread(cell) }
   }
 }
 
-spec fn Race.course(self) -> Course { course_of(@shape, @shades, @painted) }
+spec fn Race.course(self) -> Course { course_of(@shape, @shades, @painted, @locks) }
 
 // If no single step would win a cell, then no route would.
 proof fn nothing_is_beaten(race: Race) {
@@ -185,7 +188,7 @@ proof fn no_route_wins(race: Race, label: Label, cell: Size, time: Int) {
   claim race.holds_off(cell, label, time)
   decreases time
 
-  if race.painted[cell] != :unlabeled { return }
+  if race.painted[cell] != :unlabeled or race.locks.stop(label, cell) { return }
   prove every from in 0..race.labels.size {
     if touches(race.shape, from, cell)
         and can_reach(

@@ -55,6 +55,7 @@ spec fn Chase.has_offered(
   is_open = growth.labels[to] != label
     and growth.labels[to] != :unlabeled
     and growth.painted[to] == :unlabeled
+    and not growth.locks.has_cell(to)
   if is_open and allows(growth.reach, arrival) { @holds_off(to, arrival) }
 }
 
@@ -97,7 +98,7 @@ spec fn Chase.has_winners_spread(self, growth: Growth, count: Int) -> Bool {
   require count <= growth.labels.size
 
   every cell in 0..count {
-    if growth.labels[cell] != :unlabeled {
+    if growth.labels[cell] != :unlabeled and not growth.locks.has_cell(cell) {
       @has_spread(growth, cell, growth.labels[cell], growth.arrivals[cell])
     }
   }
