@@ -21,3 +21,11 @@ pub fn Label.is_bone(self) -> Bool {
 
   self != :unlabeled and self != :rock
 }
+
+pub fn listed(chosen: [Label]) -> Text {
+  titles = chosen.map(label => label.title)
+  if titles.size < 2 { return titles.join("") }
+  "{titles[..titles.size - 1].join(", ")} and {titles[titles.size - 1]}"
+}
+
+expect listed(bones[..1]) == "Bone 1" and listed(bones[2..]) == "Bone 3, Bone 4 and Bone 5"

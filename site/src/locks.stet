@@ -2,6 +2,7 @@
 import json { Json }
 import ./block { Shape }
 import ./labels { Label }
+import ./strokes { Stroke }
 
 // A run is the cells from its first number up to, but not including, its second. Runs keep a lock
 // small enough to save at every stroke, and to copy into every step of Undo.
@@ -101,4 +102,49 @@ pub spec fn Locks.agree_with(self, painted: [Label]) -> Bool {
   painted.size == @cells.size and every cell in 0..painted.size {
     if painted[cell] != :unlabeled and @stop(painted[cell], cell) { @cells[cell] == painted[cell] }
   }
+}
+
+// What the locks leave of a stroke, or none if they leave nothing.
+pub fn Locks.admit(self, shape: Shape, stroke: Stroke) -> Stroke? {
+  require @cells.size == shape.cell_count()
+  claim (result is none) == @leave_nothing_of(shape, stroke)
+  claim if result is some(rest) { @leave(shape, stroke, rest) }
+  claim if @bones.is_empty() { result == stroke }
+
+  if @bones.has(stroke.label) { return none }
+  cells = stroke.mark(shape).cells
+  locked = cells.filter(cell => @has_cell(cell))
+  if locked.is_empty() { return stroke }
+  if cells.all(cell => @has_cell(cell)) { return none }
+  Stroke { ..stroke, skipped: stroke.skipped.union(Set.of(locked)) }
+}
+
+pub spec fn Locks.leave_nothing_of(self, shape: Shape, stroke: Stroke) -> Bool {
+  @bones.has(stroke.label)
+    or ((any cell in 0..@cells.size { stroke.covers(shape, cell) })
+      and every cell in 0..@cells.size {
+        if stroke.covers(shape, cell) { @has_cell(cell) }
+      })
+}
+
+// Whether `rest` paints just the cells of a stroke that no lock keeps it from.
+pub spec fn Locks.leave(self, shape: Shape, stroke: Stroke, rest: Stroke) -> Bool {
+  rest.label == stroke.label and every cell in 0..@cells.size {
+    rest.covers(shape, cell) == (stroke.covers(shape, cell) and not @stop(stroke.label, cell))
+  }
+}
+
+// What to tell her about a stroke, if a lock is in its way.
+pub fn Locks.notice_for(self, shape: Shape, stroke: Stroke) -> Text? {
+  if @bones.has(stroke.label) {
+    return "{are_locked([stroke.label])}, so its brush paints nothing."
+  }
+
+  cells = stroke.mark(shape).cells
+  crossed = labels.bones.filter(bone => cells.any(cell => @cells[cell] == bone))
+  if crossed.is_empty() { none } else { "{are_locked(crossed)}, so those cells were skipped." }
+}
+
+pub fn are_locked(bones: [Label]) -> Text {
+  "{labels.listed(bones)} {if bones.size == 1 { "is" } else { "are" }} locked"
 }

@@ -1,3 +1,5 @@
+import ./slices { Point, Slice }
+
 const row = Shape { width: 6, depth: 1, height: 1 }
 
 // A dot is no label, r is rock, and a digit is that bone.
@@ -41,4 +43,39 @@ test "a lock fits paint that's all inside it, with no other paint there" {
   locked = Locks(row, [Lock { bone: :bone_1, runs: [(1, 3)] }])
   expect locked.fit(cells("r1.2.."))
   expect not locked.fit(cells("r1r2..")) and not locked.fit(cells("r1.1.."))
+}
+
+fn drag(label: Label, from: Int, to: Int) -> Stroke {
+  Stroke {
+    label,
+    slice: Slice { plane: :top, index: 0 },
+    size: 1,
+    path: [Point { column: from, row: 0 }, Point { column: to, row: 0 }],
+  }
+}
+
+fn two_locks() -> Locks {
+  Locks(row, [Lock { bone: :bone_3, runs: [(1, 3)] }, Lock { bone: :bone_1, runs: [(4, 5)] }])
+}
+
+test "the brush and the eraser skip locked cells, and she's told whose" {
+  stroke = drag(each(Label.rock, :unlabeled, :bone_2), 0, 5)
+  rest = two_locks().admit(row, stroke) else panic("some cells are free")
+  expect Set.of(rest.mark(row).cells) == Set.of([0, 3, 5]) and rest.label == stroke.label
+  expect two_locks().notice_for(row, stroke)
+    == "Bone 1 and Bone 3 are locked, so those cells were skipped."
+
+  // It still skips those when it meets other locks.
+  again = Locks(row, [Lock { bone: :bone_4, runs: [(3, 4)] }]).admit(row, rest)
+  expect again.map(it => Set.of(it.mark(row).cells)) == Set.of([0, 5])
+}
+
+test "a stroke is lost only if it's all on locked cells, or is a locked bone's" {
+  expect two_locks().admit(row, drag(:rock, 1, 2)) is none
+  expect two_locks().admit(row, drag(:bone_1, 0, 0)) is none
+  expect two_locks().notice_for(row, drag(:bone_1, 0, 2))
+    == "Bone 1 is locked, so its brush paints nothing."
+  for clear in [drag(:rock, 0, 0), drag(:rock, 8, 9)] {
+    expect two_locks().admit(row, clear) == clear and two_locks().notice_for(row, clear) is none
+  }
 }

@@ -1,4 +1,6 @@
 import random
+import ./slices { Point, Slice }
+import ./strokes { Stroke }
 import ./tiny_blocks { Cell }
 
 test "strokes on different cells give the same result in any order" (
@@ -45,4 +47,69 @@ test "a locked bone ends the near ties round it, and can wall a cell off" {
   expect walled.growth.labels.map(label => Int(label)) == [1, 1, 2, 2, 0, 1, 1, 2, 2, 0]
   expect walled.doubts.side == [0, 0, 0, 0, 2] and walled.advice?.dispute == :unreached
   expect separate(shape, shades, erased, none).report.tally.count(:bone_1) == 6
+}
+
+// A stroke is on a top slice, and runs between the places of two cells.
+type Deed = stroke(Label, Cell, Cell) | toggle_lock(Label) | set_reach(u8?)
+
+// The cells that can be reached from paint without leaving its label.
+fn joined_to_paint(growth: Growth) -> Set<Int> {
+  var joined = Set<Int>()
+  for cell, label in growth.painted {
+    if label != :unlabeled { joined.add(cell) }
+  }
+
+  var at = 0
+  while at < joined.size {
+    cell = copy joined.key_at(at)
+    joined.extend(
+      tiny_blocks.neighbors(growth.shape, cell)
+        .filter(it => growth.labels[it] == growth.labels[cell])
+    )
+    at += 1
+  }
+
+  joined
+}
+
+test "through any strokes, locks and unlocks, a locked bone keeps its cells and the old rules hold" (
+  seed: u16,
+  deeds: List<Deed>,
+) {
+  shape = Shape { width: 8, depth: 4, height: 2 }
+  shades = tiny_blocks.shades_from(shape, seed)
+  var marks =
+    tiny_blocks.marks_from(shape, [(0, :rock), (20, :bone_1), (43, :bone_2), (63, :bone_3)])
+  var made = List<Lock>(), reach: Size? = none, when_locked = Map<Label, List<Label>>()
+  for deed in deeds {
+    (before, lock_count) = (separate(shape, shades, marks, reach, locks: made).growth, made.size)
+    match deed {
+      :stroke(label, from, to) => {
+        path = [from, to].map(cell => Point { column: cell % 8, row: cell / 8 % 4 })
+        stroke = Stroke { label, slice: Slice { plane: :top, index: from / 48 }, size: 1, path }
+        if before.locks.admit(shape, stroke) is some(rest) { marks.push(rest.mark(shape)) }
+      }
+      :toggle_lock(bone) => if when_locked.swap_remove(bone) is not none {
+        made.retain(lock => lock.bone != bone)
+      } else if Lock.of(bone, before.labels) is some(lock) {
+        made.push(lock)
+        when_locked[bone] = before.labels
+      }
+      :set_reach(limit) => reach = limit.map(it => Size(it))
+    }
+
+    after = separate(shape, shades, marks, reach, locks: made)
+    grown = after.growth.labels
+    if made.size > lock_count { expect grown == before.labels }
+    for bone, was in when_locked {
+      expect grown.map(label => label == bone) == was.map(label => label == bone)
+    }
+
+    for cell, label in strokes.paint(shape, marks) {
+      expect label == :unlabeled or grown[cell] == label
+    }
+
+    expect joined_to_paint(after.growth).size == grown.count(label => label != :unlabeled)
+    expect Label.all.sum(label => after.report.tally.count(label)) == 64
+  }
 }

@@ -15,7 +15,24 @@ pub type BrushSize = Int where 1 <= it <= 9
 pub const farthest = 999
 
 // One drag of the brush over one slice. The eraser is a stroke of `unlabeled`.
-pub data Stroke is Json { label: Label, slice: Slice, size: BrushSize, path: List<Point> }
+pub data Stroke {
+  label: Label,
+  slice: Slice,
+  size: BrushSize,
+  path: List<Point>,
+  // The cells that were locked when it was made. It keeps them, so that an unlock can't paint them.
+  skipped: Set<Size> = Set(),
+}
+
+pub Stroke is Json { omits_defaults = true }
+
+// A stroke covers the cells of its slice that the brush passed over, apart from any that it
+// skipped.
+pub spec fn Stroke.covers(self, shape: Shape, cell: Size) -> Bool {
+  @slice.plane.slice_at(shape.spot_of(cell)) == @slice
+    and is_brushed(self, @path.size, @slice.plane.point_at(shape.spot_of(cell)))
+    and not @skipped.has(cell)
+}
 
 // What a stroke leaves behind. A cell may be listed more than once.
 pub data Mark { label: Label, cells: List<Size> }
@@ -27,16 +44,12 @@ pub fn Stroke.mark(self, shape: Shape) -> Mark {
     cell < shape.cell_count() and @slice.plane.slice_at(shape.spot_of(cell)) == @slice
   }
 
-  // It has just those cells of its slice that the brush passed over.
-  claim every cell in 0..shape.cell_count() {
-    result.cells.has(cell)
-      == (@slice.plane.slice_at(shape.spot_of(cell)) == @slice
-        and is_brushed(self, @path.size, @slice.plane.point_at(shape.spot_of(cell))))
-  }
+  claim every cell in 0..shape.cell_count() { result.cells.has(cell) == @covers(shape, cell) }
 
   // So no click is lost, however fine the brush is.
   claim every point in @path {
-    if shape.contains(@slice.spot_at(point)) {
+    if shape.contains(@slice.spot_at(point))
+        and not @skipped.has(shape.cell_at(@slice.spot_at(point))) {
       result.cells.has(shape.cell_at(@slice.spot_at(point)))
     }
   }
@@ -58,7 +71,7 @@ pub fn Stroke.mark(self, shape: Shape) -> Mark {
     if shape.contains(spot) { cells.push(shape.cell_at(spot)) }
   }
 
-  Mark { label: @label, cells }
+  Mark { label: @label, cells: cells.filter(cell => not @skipped.has(cell)) }
 }
 
 // The brush is swept along straight lines, so a quick drag leaves no gaps.

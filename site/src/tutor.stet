@@ -53,7 +53,7 @@ fn targets_for(blank: Stroke, answers: [Label], separation: Separation) -> Set<P
     is_settled = growth.labels[cell] == blank.label and separation.rivals[cell] == :unlabeled
     if answers[cell] != blank.label or is_settled { continue }
     point = point_of(growth.shape, blank.slice, cell)
-    dab = Stroke { ..blank, path: [point] }.mark(growth.shape)
+    dab = Stroke { ..copy blank, path: [point] }.mark(growth.shape)
     if dab.cells.all(
       other => answers[other] == blank.label and growth.painted[other] == :unlabeled
     ) {
