@@ -1,4 +1,4 @@
-// The block that's on the bench, and the strokes that have been made on it.
+// The block that's on the bench, and the strokes and locks that have been made on it.
 import storage
 import worker
 import extra/undo { History }
@@ -6,19 +6,20 @@ import widgets/dialog
 import ./keeping { keeper }
 import ./scan { Scan, Specimen, shape }
 import ./strokes { Stroke, paint }
+import ./work { Work }
 
 // An earlier page may have filled local storage, and a notice would be taken to be about strokes.
 live last_opened = storage.slot("specimen", Specimen(1), shows_notice: false)
 
 pub var specimen: Specimen = @last_opened.value
-pub var history = History<List<Stroke>>.new(max_steps: 200)
+pub var history = History<Work>.new(max_steps: 200)
 
 // This is none until the specimen's own scan is ready.
 pub var scan: Scan? = none
 
 live kept = keeper(@specimen, on.outside_change: restart_history(value))
 
-pub live strokes = @kept.strokes
+pub live strokes = @kept.work.strokes
 pub live marks = @strokes.map(stroke => stroke.mark(shape))
 pub live painted = paint(shape, @marks)
 
@@ -33,7 +34,9 @@ task load_scan {
 // Undo would erase what another tab has painted, so it can only go back as far as those strokes.
 fn restart_history(their_count: Size) {
   @history.clear()
-  for count in their_count..@strokes.size { @history.record(@strokes[..count]) }
+  for count in their_count..@strokes.size {
+    @history.record(Work { ..@kept.work, strokes: @strokes[..count] })
+  }
 }
 
 pub fn open(number: Int) {
@@ -48,7 +51,7 @@ pub fn open(number: Int) {
 pub fn add_stroke(stroke: Stroke) { @history.record(@kept.add(stroke)) }
 
 // The tutor's strokes are one step to undo, and are only right for the paint that it saw.
-pub fn add_lesson(lesson: List<Stroke>) { replace_strokes(@strokes + copy lesson) }
+pub fn add_lesson(lesson: List<Stroke>) { replace_work(@kept.work.with_strokes(lesson)) }
 
 pub action ask_to_clear() {
   skip if running
@@ -60,27 +63,27 @@ pub action ask_to_clear() {
     decline: "Keep them",
     is_destructive: true,
   )
-  if is_sure { replace_strokes([]) }
+  if is_sure { replace_work(Work {}) }
 }
 
-// The question is only about the strokes that it counted.
+// The question is only about the work that it counted.
 task withdraw_question {
-  restart on @specimen, @strokes
+  restart on @specimen, @kept.work
 
   ask_to_clear.stop()
 }
 
-fn replace_strokes(next: List<Stroke>) {
-  before = copy @strokes
+fn replace_work(next: Work) {
+  before = copy @kept.work
   if next != before and @kept.replace(before, next) { @history.record(before) }
 }
 
 pub fn undo() {
-  var all = copy @strokes
-  if @history.undo(edit all) { _ = @kept.replace(@strokes, all) }
+  var all = copy @kept.work
+  if @history.undo(edit all) { _ = @kept.replace(@kept.work, all) }
 }
 
 pub fn redo() {
-  var all = copy @strokes
-  if @history.redo(edit all) { _ = @kept.replace(@strokes, all) }
+  var all = copy @kept.work
+  if @history.redo(edit all) { _ = @kept.replace(@kept.work, all) }
 }

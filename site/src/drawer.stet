@@ -1,14 +1,16 @@
-// Each specimen's strokes are a file of their own in the browser, which outlasts a crash.
+// Each specimen's strokes and locks are a file of their own in the browser, which outlasts a crash.
 import browser
 import json { Json }
 import page
+import ./locks { Lock }
 import ./old_notebook { Found }
-import ./scan { Specimen }
+import ./scan { Specimen, shape }
 import ./strokes { Stroke }
+import ./work { Work }
 
 pub const folder = "strokes/"
 
-pub data Saved is Json { strokes: List<Stroke> }
+pub data Saved is Json { strokes: List<Stroke>, locks: List<Lock> = [] }
 
 // The browser's files are behind a port so that a test can make them slow, or change them unheard.
 pub port Drawer {
@@ -33,41 +35,44 @@ pub BrowserDrawer is Drawer {
   }
 }
 
-// A damaged specimen has no strokes. `unread` has its file's bytes, which mustn't be lost.
-pub data Reading { strokes: List<Stroke> = [], is_damaged: Bool = false, unread: List<u8>? = none }
+// A damaged specimen starts empty. `unread` has its file's bytes, which mustn't be lost.
+pub data Reading { work: Work = Work {}, is_damaged: Bool = false, unread: List<u8>? = none }
 
 // Gives none if the browser won't say what it has.
 pub fn read(specimen: Specimen) -> Reading? {
   match await Drawer.get("{folder}{specimen}") {
-    :found(bytes) => {
-      saved = json.decode_saved<Saved>(bytes) catch _ {
-        return Reading { is_damaged: true, unread: bytes }
-      }
-
-      Reading { strokes: saved.strokes }
+    :found(bytes) => Reading {
+      work: work_in(bytes) else return Reading { is_damaged: true, unread: bytes },
     }
     :missing => match old_notebook.strokes_on(
       specimen,
       old_text(),
       Storage.get(:local, "notebook.unread"),
     ) {
-      :sound(strokes) => Reading { strokes }
+      :sound(strokes) => Reading { work: Work { strokes } }
       :damaged => Reading { is_damaged: true }
     }
     else => none
   }
 }
 
+fn work_in(bytes: [u8]) -> Work? {
+  saved = json.decode_saved<Saved>(bytes) catch _ { return none }
+  found = Work { strokes: saved.strokes, locks: saved.locks }
+  if found.is_sound(shape) { found } else { none }
+}
+
 // What an earlier page saved. It's never changed, so there's no move that could be cut short.
 pub fn old_text() -> Text? { Storage.get(:local, "notebook") }
 
-// Returns whether the strokes are on disk.
-pub fn write(specimen: Specimen, strokes: List<Stroke>, over: Reading) -> Bool {
+// Returns whether the work is on disk.
+pub fn write(specimen: Specimen, next: Work, over: Reading) -> Bool {
   if over.unread is some(bytes) {
     if await Drawer.put("unread/{specimen}/{page.uuid()}", bytes) is not :stored { return false }
   }
 
-  await Drawer.put("{folder}{specimen}", json.encode(Saved { strokes })) is :stored
+  saved = Saved { strokes: next.strokes, locks: next.locks }
+  await Drawer.put("{folder}{specimen}", json.encode(saved)) is :stored
 }
 
 // Keeps other tabs off a specimen until the work is done. A page that's served by plain http has no

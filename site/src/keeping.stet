@@ -8,6 +8,7 @@ import ./notebook { Notebook }
 import ./old_notebook
 import ./scan { Specimen }
 import ./strokes { Stroke }
+import ./work { Work }
 
 // `on.outside_change` says that the specimen's strokes now start with that many from storage.
 pub helper keeper(specimen: Specimen, on.outside_change: Size) {
@@ -18,16 +19,16 @@ pub helper keeper(specimen: Specimen, on.outside_change: Size) {
   var problems = Map<Specimen, Text>()
   var failures = 0
 
-  pub live strokes = @notebook.strokes_on(specimen)
+  pub live work = @notebook.work_on(specimen)
   live other_tabs = storage.watch(drawer.folder, on.outside_change: catch_up())
 
-  pub fn add(stroke: Stroke) -> List<Stroke> {
+  pub fn add(stroke: Stroke) -> Work {
     before = @notebook.add(specimen, stroke)
     catch_up()
     before
   }
 
-  pub fn replace(seen: List<Stroke>, next: List<Stroke>) -> Bool {
+  pub fn replace(seen: Work, next: Work) -> Bool {
     is_replaced = @notebook.replace(specimen, seen, next)
     catch_up()
     is_replaced
@@ -57,12 +58,12 @@ pub helper keeper(specimen: Specimen, on.outside_change: Size) {
     )
 
     note_damage(number, newest.is_damaged)
-    if @notebook.take_in(number, newest.strokes) and number == specimen {
-      on.outside_change(newest.strokes.size)
+    if @notebook.take_in(number, newest.work) and number == specimen {
+      on.outside_change(newest.work.strokes.size)
     }
 
-    next = copy @notebook.strokes_on(number)
-    if next != newest.strokes and not await drawer.write(number, next, newest) {
+    next = copy @notebook.work_on(number)
+    if next != newest.work and not await drawer.write(number, next, newest) {
       return give_up(
         number,
         "Specimen {number}'s latest strokes can't be saved. The browser may be out of room.",

@@ -134,6 +134,22 @@ pub spec fn Locks.leave(self, shape: Shape, stroke: Stroke, rest: Stroke) -> Boo
   }
 }
 
+pub fn Locks.admit_all(self, shape: Shape, made: [Stroke]) -> List<Stroke> {
+  require @cells.size == shape.cell_count()
+  claim @let_through(shape, made, result)
+  claim if @bones.is_empty() { result == made }
+
+  made.filter_map(stroke => @admit(shape, stroke))
+}
+
+// Whether `kept` is what the locks leave of some strokes, in their order.
+pub spec fn Locks.let_through(self, shape: Shape, made: [Stroke], kept: [Stroke]) -> Bool {
+  stroke = made.last() else return kept.is_empty()
+  if @leave_nothing_of(shape, stroke) { return @let_through(shape, made[..made.size - 1], kept) }
+  rest = kept.last() else return false
+  @leave(shape, stroke, rest) and @let_through(shape, made[..made.size - 1], kept[..kept.size - 1])
+}
+
 // What to tell her about a stroke, if a lock is in its way.
 pub fn Locks.notice_for(self, shape: Shape, stroke: Stroke) -> Text? {
   if @bones.has(stroke.label) {

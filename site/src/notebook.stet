@@ -1,29 +1,31 @@
-// What this tab knows of each specimen's strokes, and which of them it has yet to save.
+// What this tab knows of each specimen's work, and how much of that it has yet to save.
 import ./labels { Label }
-import ./scan { Specimen }
+import ./locks { Locks }
+import ./scan { Specimen, shape }
 import ./slices { Point, Slice }
 import ./strokes { Stroke }
+import ./work { Work }
 
-// `saved` is what storage had when it was last looked at, and `strokes` is what she sees. If
-// another tab turns out to have changed the specimen, only those in `carried` go after its strokes.
-data Sheet { saved: List<Stroke> = [], strokes: List<Stroke> = [], carried: List<Stroke> = [] }
+// `saved` is what storage had when it was last looked at, and `work` is what she sees. If another
+// tab turns out to have changed the specimen, only the strokes in `carried` go after its work.
+pub data Sheet { saved: Work = Work {}, work: Work = Work {}, carried: List<Stroke> = [] }
 
 // Storage may have more in it than a tab has seen. So the notebook can only be changed by the
-// methods here, none of which drops a stroke unseen or touches another specimen.
+// methods here, none of which drops a stroke or a lock unseen, or touches another specimen.
 pub type Notebook { sheets: Map<Specimen, Sheet> = Map() }
 
 pub fn Notebook.new() -> Notebook { Notebook {} }
 
-fn Notebook.sheet(self, specimen: Specimen) -> Sheet { @sheets.get(specimen) else Sheet {} }
+pub fn Notebook.sheet(self, specimen: Specimen) -> Sheet { @sheets.get(specimen) else Sheet {} }
 
-pub fn Notebook.strokes_on(self, specimen: Specimen) -> List<Stroke> { @sheet(specimen).strokes }
+pub fn Notebook.work_on(self, specimen: Specimen) -> Work { @sheet(specimen).work }
 
 pub fn Notebook.unsaved(self) -> List<Specimen> {
   claim every specimen: Specimen {
-    result.has(specimen) == (@strokes_on(specimen) != @sheet(specimen).saved)
+    result.has(specimen) == (@work_on(specimen) != @sheet(specimen).saved)
   }
 
-  @sheets.keys().filter(specimen => @strokes_on(specimen) != @sheet(specimen).saved)
+  @sheets.keys().filter(specimen => @work_on(specimen) != @sheet(specimen).saved)
 }
 
 spec fn differs_only_on(one: Notebook, other: Notebook, specimen: Specimen) -> Bool {
@@ -32,85 +34,108 @@ spec fn differs_only_on(one: Notebook, other: Notebook, specimen: Specimen) -> B
   }
 }
 
-// Returns the strokes that the specimen had before.
-pub fn Notebook.add(edit self, specimen: Specimen, stroke: Stroke) -> List<Stroke> {
+// Returns the work that the specimen had before.
+pub fn Notebook.add(edit self, specimen: Specimen, stroke: Stroke) -> Work {
   spec was = (old self).sheet(specimen)
-  claim result == was.strokes and @strokes_on(specimen) == result + [stroke]
+  claim result == was.work and @work_on(specimen).strokes == result.strokes + [stroke]
+  claim @work_on(specimen).locks == result.locks
   claim @sheet(specimen).carried == was.carried + [stroke] and @sheet(specimen).saved == was.saved
   claim differs_only_on(self, old self, specimen)
 
-  Sheet { saved, strokes, carried } = @sheet(specimen)
-  @sheets[specimen] = Sheet { saved, strokes: strokes + [stroke], carried: carried + [stroke] }
-  strokes
+  Sheet { saved, work, carried } = @sheet(specimen)
+  @sheets[specimen] = Sheet {
+    saved,
+    work: work.with_strokes([stroke]),
+    carried: carried + [stroke],
+  }
+
+  work
 }
 
-// Returns false, and changes nothing, if the specimen's strokes are no longer those that were seen.
-// Nothing that this adds is carried until `settle`, since it may not suit another tab's strokes.
-pub fn Notebook.replace(
-  edit self,
-  specimen: Specimen,
-  seen: List<Stroke>,
-  next: List<Stroke>,
-) -> Bool {
+// Returns false, and changes nothing, if the specimen's work is no longer what was seen. Nothing
+// that this adds is carried until `settle`, since it may not suit another tab's strokes.
+pub fn Notebook.replace(edit self, specimen: Specimen, seen: Work, next: Work) -> Bool {
   spec was = (old self).sheet(specimen)
-  claim every stroke in was.strokes { seen.has(stroke) or @strokes_on(specimen).has(stroke) }
-  claim result == (was.strokes == seen)
-  claim if result { @strokes_on(specimen) == next } else { identical(self, old self) }
+  claim every stroke in was.work.strokes {
+    seen.strokes.has(stroke) or @work_on(specimen).strokes.has(stroke)
+  }
+
+  claim result == (was.work == seen)
+  claim if result { @work_on(specimen) == next } else { identical(self, old self) }
   claim if result {
-    @sheet(specimen).carried == was.carried.filter(stroke => next.has(stroke))
+    @sheet(specimen).carried == was.carried.filter(stroke => next.strokes.has(stroke))
   }
 
   claim @sheet(specimen).saved == was.saved and differs_only_on(self, old self, specimen)
 
-  Sheet { saved, strokes, carried } = @sheet(specimen)
-  if strokes != seen { return false }
+  Sheet { saved, work, carried } = @sheet(specimen)
+  if work != seen { return false }
   @sheets[specimen] = Sheet {
     saved,
-    strokes: next,
-    carried: carried.filter(stroke => next.has(stroke)),
+    work: next,
+    carried: carried.filter(stroke => next.strokes.has(stroke)),
   }
 
   true
 }
 
-// Takes in what storage has now, and returns whether that's news.
-pub fn Notebook.take_in(edit self, specimen: Specimen, newest: List<Stroke>) -> Bool {
+// Takes in what storage has now, and returns whether that's news. If it is, its locks take the
+// place of hers, and her strokes obey them.
+pub fn Notebook.take_in(edit self, specimen: Specimen, newest: Work) -> Bool {
   spec was = (old self).sheet(specimen)
   claim result == (newest != was.saved)
   claim if result {
-    @strokes_on(specimen) == newest + was.carried
+    @work_on(specimen).strokes == newest.strokes + @sheet(specimen).carried
+      and @work_on(specimen).locks == newest.locks
   } else {
     identical(self, old self)
   }
 
-  claim @sheet(specimen).saved == newest and @sheet(specimen).carried == was.carried
-  claim differs_only_on(self, old self, specimen)
+  claim if result and Locks(shape, newest.locks) returns theirs {
+    theirs.let_through(shape, was.carried, @sheet(specimen).carried)
+  }
+
+  claim if newest.locks.is_empty() { @sheet(specimen).carried == was.carried }
+  claim @sheet(specimen).saved == newest and differs_only_on(self, old self, specimen)
 
   // So a save that follows drops nothing that this tab hadn't seen.
-  claim every stroke in newest { was.saved.has(stroke) or @strokes_on(specimen).has(stroke) }
+  claim every stroke in newest.strokes {
+    was.saved.strokes.has(stroke) or @work_on(specimen).strokes.has(stroke)
+  }
 
-  Sheet { saved, carried, .. } = @sheet(specimen)
-  if newest == saved { return false }
-  @sheets[specimen] = Sheet { saved: newest, strokes: newest + copy carried, carried }
+  claim every lock in newest.locks {
+    was.saved.locks.has(lock) or @work_on(specimen).locks.has(lock)
+  }
+
+  sheet = @sheet(specimen)
+  if newest == sheet.saved { return false }
+  carried = Locks(shape, newest.locks).admit_all(shape, sheet.carried)
+  @sheets[specimen] = Sheet { saved: newest, work: newest.with_strokes(carried), carried }
   true
 }
 
-// Ends a try at saving. `written` is what it wrote, if it succeeded. All that storage still lacks
-// is carried from now on.
-pub fn Notebook.settle(edit self, specimen: Specimen, written: List<Stroke>?) {
+// Ends a try at saving. `written` is what it wrote, if it succeeded. All the strokes that storage
+// still lacks are carried from now on.
+pub fn Notebook.settle(edit self, specimen: Specimen, written: Work?) {
   spec was = (old self).sheet(specimen)
   spec stored = written else was.saved
-  claim @strokes_on(specimen) == was.strokes and @sheet(specimen).saved == stored
-  claim is_rest(@sheet(specimen).carried, was.strokes, stored)
-  claim every stroke in was.strokes { stored.has(stroke) or @sheet(specimen).carried.has(stroke) }
+  claim @work_on(specimen) == was.work and @sheet(specimen).saved == stored
+  claim is_rest(@sheet(specimen).carried, was.work.strokes, stored.strokes)
+  claim every stroke in was.work.strokes {
+    stored.strokes.has(stroke) or @sheet(specimen).carried.has(stroke)
+  }
+
   claim differs_only_on(self, old self, specimen)
 
-  strokes = @strokes_on(specimen)
+  work = @work_on(specimen)
   saved = written else @sheet(specimen).saved
   var shared = 0
-  while shared < min(saved.size, strokes.size) and saved[shared] == strokes[shared] { shared += 1 }
+  while shared < min(saved.strokes.size, work.strokes.size)
+      and saved.strokes[shared] == work.strokes[shared] {
+    shared += 1
+  }
 
-  @sheets[specimen] = Sheet { carried: strokes[shared..], saved, strokes }
+  @sheets[specimen] = Sheet { carried: work.strokes[shared..], saved, work }
 }
 
 // Whether `rest` is the strokes from the first place where they differ from those that are saved.

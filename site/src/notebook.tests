@@ -1,32 +1,36 @@
+import ./locks { Lock }
+
 type Deed = paint | undo | clear | save | fail_to_save
 data Step { is_first_tab: Bool, is_first_specimen: Bool, deed: Deed }
 
 fn dab(number: Int) -> Stroke { example(:rock, [(number, 0)]) }
 
+fn dabs(numbers: [Int]) -> Work { Work { strokes: numbers.map(dab) } }
+
 // Takes in what's stored and then writes, as the page does under its lock.
-fn exchange(edit tab: Notebook, specimen: Specimen, edit stored: List<Stroke>, has_room: Bool) {
+fn exchange(edit tab: Notebook, specimen: Specimen, edit stored: Work, has_room: Bool) {
   _ = tab.take_in(specimen, stored)
-  if has_room { stored = tab.strokes_on(specimen) }
+  if has_room { stored = tab.work_on(specimen) }
   tab.settle(specimen, if has_room { some(copy stored) } else { none })
 }
 
 test "a stroke ends up saved once, on its specimen, unless someone saw it and took it back" (
   steps: List<Step>,
 ) {
-  var tabs = [Notebook(), Notebook()], stored: [List<Stroke>; 2] = [[], []]
+  var tabs = [Notebook(), Notebook()], stored = [Work {}, Work {}]
   var made: [List<Stroke>; 2] = [[], []], taken_back = List<Stroke>()
   for number, step in steps {
     (who, at) = (Int(step.is_first_tab), Int(step.is_first_specimen))
-    seen = copy tabs[who].strokes_on(at + 1)
+    seen = copy tabs[who].work_on(at + 1)
     match step.deed {
       :paint => {
         _ = tabs[who].add(at + 1, dab(number))
         made[at].push(dab(number))
       }
       :undo | :clear => {
-        left = if step.deed == :undo { max(seen.size - 1, 0) } else { 0 }
-        expect tabs[who].replace(at + 1, seen, seen[..left])
-        taken_back.extend(seen[left..])
+        left = if step.deed == :undo { max(seen.strokes.size - 1, 0) } else { 0 }
+        expect tabs[who].replace(at + 1, seen, Work { strokes: seen.strokes[..left] })
+        taken_back.extend(seen.strokes[left..])
       }
       :save | :fail_to_save => exchange(edit tabs[who], at + 1, edit stored[at], step.deed == :save)
     }
@@ -34,9 +38,9 @@ test "a stroke ends up saved once, on its specimen, unless someone saw it and to
 
   for at in 0..2 {
     for edit tab in tabs { exchange(edit tab, at + 1, edit stored[at], true) }
-    expect made[at].all(stroke => stored[at].has(stroke) or taken_back.has(stroke))
-    expect stored[at].all(
-      stroke => made[at].has(stroke) and stored[at].count(it => it == stroke) == 1
+    expect made[at].all(stroke => stored[at].strokes.has(stroke) or taken_back.has(stroke))
+    expect stored[at].strokes.all(
+      stroke => made[at].has(stroke) and stored[at].strokes.count(it => it == stroke) == 1
     )
   }
 
@@ -44,13 +48,45 @@ test "a stroke ends up saved once, on its specimen, unless someone saw it and to
 }
 
 test "after a failed save, a lesson goes after another tab's strokes, and an undone dab doesn't" {
-  var tab = Notebook(), stored: List<Stroke> = [dab(1)]
+  var tab = Notebook(), stored = dabs([1])
   exchange(edit tab, 1, edit stored, false)
   for number in [2, 2] { _ = tab.add(1, dab(number)) }
-  expect tab.replace(1, [dab(1), dab(2), dab(2)], [dab(1), dab(2)])
-  expect tab.replace(1, [dab(1), dab(2)], [dab(1), dab(2), dab(3)])
+  expect tab.replace(1, dabs([1, 2, 2]), dabs([1, 2]))
+  expect tab.replace(1, dabs([1, 2]), dabs([1, 2, 3]))
   exchange(edit tab, 1, edit stored, false)
-  stored.push(dab(4))
+  stored.strokes.push(dab(4))
   exchange(edit tab, 1, edit stored, true)
-  expect stored == [dab(1), dab(4), dab(2), dab(3)]
+  expect stored == dabs([1, 4, 2, 3])
+}
+
+// This has columns 10 to 19 of the two rows that a dab covers.
+fn lock_under_dabs() -> Lock {
+  Lock {
+    bone: :bone_1,
+    runs: [0, 1].map(row => (first_cell + Size(row) * 96 + 10, first_cell + Size(row) * 96 + 20)),
+  }
+}
+
+const first_cell: Size = 24 * 96 * 72
+
+fn cell_counts(stored: Work) -> List<Size> {
+  stored.strokes.map(stroke => Set.of(stroke.mark(shape).cells).size)
+}
+
+test "strokes that go after another tab's lock obey it, and one that's left with nothing goes" {
+  var tab = Notebook(), stored = Work { locks: [lock_under_dabs()] }
+  for number in [5, 15, 20] { _ = tab.add(1, dab(number)) }
+  _ = tab.add(1, Stroke { ..dab(50), label: :bone_1 })
+  exchange(edit tab, 1, edit stored, true)
+  expect cell_counts(stored) == [6, 4] and stored.locks == [lock_under_dabs()]
+}
+
+test "her unsaved lock is dropped if another tab paints first, and what it spared stays spared" {
+  var tab = Notebook(), stored = Work {}
+  expect tab.replace(1, Work {}, Work { locks: [lock_under_dabs()] })
+  _ = tab.add(1, Locks(shape, [lock_under_dabs()]).admit(shape, dab(20)) else panic("some is free"))
+  exchange(edit tab, 1, edit stored, false)
+  stored.strokes.push(dab(5))
+  exchange(edit tab, 1, edit stored, true)
+  expect cell_counts(stored) == [6, 4] and stored.locks == []
 }

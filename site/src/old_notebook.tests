@@ -1,5 +1,16 @@
+import ./labels { Label }
+import ./slices { Point, Slice }
+import ./strokes { BrushSize }
+
 type Few = Int where 0 <= it <= 3
-type Sound = List<List<Stroke>> where it.size == 3
+type Sound = List<List<OldStroke>> where it.size == 3
+
+// The pages that wrote this text had no locks, so their strokes had nothing to skip.
+data OldStroke is Json { label: Label, slice: Slice, size: BrushSize, path: List<Point> }
+
+fn as_read(saved: [OldStroke]) -> Found {
+  :sound(saved.map(it => Stroke { label: it.label, slice: it.slice, size: it.size, path: it.path }))
+}
 
 const numbers: List<Specimen> = [1, 2, 999]
 
@@ -41,7 +52,7 @@ test "no damage to one specimen's strokes changes another's" (
   from = Int(at) % whole.size
   lists[hit] = whole[..from] + junk[Int(added) % junk.size] + whole[min(from + cut, whole.size)..]
   for i, specimen in numbers {
-    if i != hit { expect opened(written(lists), specimen) == :sound(sound[i]) }
+    if i != hit { expect opened(written(lists), specimen) == as_read(sound[i]) }
   }
 }
 
@@ -52,7 +63,7 @@ test "sound strokes open as they were saved, with or without spaces" (sound: Sou
   packed_text = written(sound.map(strokes => json.encode(strokes)))
   for text in [packed_text, json.pretty(packed_text)] {
     expect not has_stray_damage(text) and opened(text, 3) == :sound([])
-    for i, specimen in numbers { expect opened(text, specimen) == :sound(sound[i]) }
+    for i, specimen in numbers { expect opened(text, specimen) == as_read(sound[i]) }
   }
 }
 
