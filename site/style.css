@@ -211,6 +211,8 @@
 .contacts { display: flex; flex-wrap: wrap; justify-content: end; gap: 0 6px; }
 .contacts:has(.contact) { padding-block: 7px; }
 .contact { gap: 3px; font-size: 0.8rem; line-height: 1.25; }
+.bones .lock { display: flex; width: 4.2rem; min-height: 24px; margin-block: 2px 6px; padding: 0; }
+.bones td:first-child { padding-top: 4px; }
 .bones button.link { min-width: 24px; justify-content: end; }
 
 .tally-bar { display: block; width: 100%; height: 8px; margin-top: 10px; border-radius: 4px; }

@@ -3,7 +3,10 @@ import storage
 import worker
 import extra/undo { History }
 import widgets/dialog
+import widgets/toasts
 import ./keeping { keeper }
+import ./labels { Label }
+import ./locks { Lock, Locks }
 import ./scan { Scan, Specimen, shape }
 import ./strokes { Stroke, paint }
 import ./work { Work }
@@ -22,6 +25,8 @@ live kept = keeper(@specimen, on.outside_change: restart_history(value))
 pub live strokes = @kept.work.strokes
 pub live marks = @strokes.map(stroke => stroke.mark(shape))
 pub live painted = paint(shape, @marks)
+pub live locks = @kept.work.locks
+pub live locked = Locks(shape, @locks)
 
 // The work is done in a worker if there is one, so that the page stays lively.
 task load_scan {
@@ -48,16 +53,27 @@ pub fn open(number: Int) {
 }
 
 // Her own stroke goes on top of whatever has been saved.
-pub fn add_stroke(stroke: Stroke) { @history.record(@kept.add(stroke)) }
+pub fn add_stroke(stroke: Stroke) {
+  if @locked.notice_for(shape, stroke) is some(notice) { toasts.show(notice) }
+  if @locked.admit(shape, stroke) is some(rest) { @history.record(@kept.add(rest)) }
+}
 
 // The tutor's strokes are one step to undo, and are only right for the paint that it saw.
 pub fn add_lesson(lesson: List<Stroke>) { replace_work(@kept.work.with_strokes(lesson)) }
 
+// `grown` has to be what the present strokes and locks have grown into.
+pub fn lock(bone: Label, grown: [Label]) {
+  if Lock.of(bone, grown) is some(made) { replace_work(@kept.work.with_lock(made)) }
+}
+
+pub fn unlock(bone: Label) { replace_work(@kept.work.without_lock(bone)) }
+
 pub action ask_to_clear() {
   skip if running
 
+  and_locks = if @locks.is_empty() { "" } else { " and the {@locks.size.with_noun("lock", "locks")}" }
   is_sure = await dialog.confirm(
-    "Clear the {@strokes.size.with_noun("stroke", "strokes")} on specimen {@specimen}?",
+    "Clear the {@strokes.size.with_noun("stroke", "strokes")}{and_locks} on specimen {@specimen}?",
     detail: "Undo can bring them back until you reload, leave this specimen or change it in another tab.",
     accept: "Clear",
     decline: "Keep them",

@@ -1,8 +1,9 @@
-// Keeps the grown labels up to date with the strokes.
+// Keeps the grown labels up to date with the strokes and the locks.
 import browser
 import worker
 import ./bench
 import ./labels { Label }
+import ./locks { Lock }
 import ./mesh { Mesh }
 import ./scan { shape }
 import ./separation { Separation, separate }
@@ -31,7 +32,7 @@ var wave_time: F64? = none
 var labels_before = List<Label>()
 
 task keep_growing {
-  restart on bench.scan?.specimen, bench.marks, @reach_step
+  restart on bench.scan?.specimen, bench.marks, bench.locks, @reach_step
 
   (@is_busy, @wave_time) = (true, none)
   shades = bench.scan?.shades else {
@@ -39,16 +40,16 @@ task keep_growing {
     return
   }
 
-  (marks, reach) = (bench.marks, reaches.get(@reach_step))
+  (marks, locks, reach) = (bench.marks, bench.locks, reaches.get(@reach_step))
   (fresh, surface) =
-    await worker.run(() => work_out(shades, marks, reach)) else work_out(shades, marks, reach)
+    await worker.run(() => work_out(shades, marks, locks, reach)) else work_out(shades, marks, locks, reach)
   @labels_before = @separation?.growth.labels else []
   (@separation, @mesh, @is_busy) = (fresh, surface, false)
   if not window.match_media("(prefers-reduced-motion: reduce)").matches { await play_wave() }
 }
 
-fn work_out(shades: [u8], marks: [Mark], reach: Size?) -> (Separation, Mesh) {
-  fresh = separate(shape, shades, marks, reach)
+fn work_out(shades: [u8], marks: [Mark], locks: [Lock], reach: Size?) -> (Separation, Mesh) {
+  fresh = separate(shape, shades, marks, reach, locks: locks)
   (fresh, Mesh.of(shape, fresh.growth.labels))
 }
 

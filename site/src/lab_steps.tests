@@ -1,6 +1,6 @@
 // Steps that the page tests share.
 import json
-import test_tabs { BrowserTab, TestColor, css, open_blank_tab, open_tab, wait }
+import test_tabs { BrowserTab, TestColor, css, open_blank_tab, open_tab, role, wait }
 import ./colors { color_of }
 import ./labels { Label }
 import ./drawer { Saved }
@@ -121,4 +121,28 @@ pub fn open_page() -> BrowserTab {
 // The column at which each saved stroke starts.
 pub fn saved_columns(tab: BrowserTab, specimen: Specimen) -> List<Int> {
   saved_strokes(tab, specimen).map(stroke => stroke.path[0].column)
+}
+
+pub fn press(tab: BrowserTab, button: Str) {
+  tab.click(role(:button, button))
+  settle()
+}
+
+// Each bone's volume, as the report gives it.
+pub fn volumes(tab: BrowserTab) -> List<Text> { tab.texts(css(".bones .volume")) }
+
+// The bones that the report offers to unlock.
+pub fn locked_bones(tab: BrowserTab) -> List<Label> {
+  labels.bones.filter(bone => tab.is_visible("Unlock {bone.title}"))
+}
+
+// The newest is first.
+pub fn brief_notices(tab: BrowserTab) -> List<Text> {
+  tab.texts(css("[data-kind=info]")).map(text => text.replace(" ×", ""))
+}
+
+// On a newcomer's specimen, this runs from the rock above the skull to the rock inside it.
+pub fn drag_rock_across_skull(tab: BrowserTab) {
+  tab.click("Rock")
+  drag_through(tab, :top, [(52, 5), (52, 30)])
 }

@@ -1,7 +1,9 @@
 // The table of bones, and the sum that accounts for every cell.
 import fields
 import extra/data_table
+import ./bench
 import ./colors { Swatch, color_of }
+import ./growing
 import ./labels { Label }
 import ./report { BoneReport, Fragment, Report, Tally }
 import ./viewer
@@ -31,16 +33,46 @@ pub view BoneTable(bones: List<BoneReport>) {
     view cell(row, field) {
       found = bones.first_where(it => it.bone.title == row.bone) else return
       match field {
-        "bone" => <span class="name"><Swatch label={found.bone}/>{row.bone}</span>
-        _ if found.volume == 0 => <span class="muted">
-          if field == "volume" { "not painted" }
-        </span>
-        "volume" => "{found.volume.with_commas()} mm³"
+        "bone" => {
+          <span class="name"><Swatch label={found.bone}/>{row.bone}</span>
+          <LockButton bone={found.bone} has_cells={found.volume > 0}/>
+        }
+        "volume" => <Volume found={found}/>
+        _ if found.volume == 0 => {}
         "fragments" => <FragmentButton bone={found.bone} fragments={found.fragments}/>
         else => <Contacts found={found}/>
       }
     }
   </data_table.Table>
+}
+
+view Volume(found: BoneReport) {
+  <span class="volume" class.muted={found.volume == 0}>
+    if found.volume == 0 { "not painted" } else { "{found.volume.with_commas()} mm³" }
+  </span>
+}
+
+// It keeps the focus while the labels grow, and ignores a press, since the cells are out of date.
+view LockButton(bone: Label, has_cells: Bool) {
+  live is_locked = bench.locked.bones.has(bone)
+  live verb = if @is_locked { "Unlock" } else { "Lock" }
+
+  fn press() {
+    if @is_locked { return bench.unlock(bone) }
+    if not growing.is_busy and growing.separation is some(latest) {
+      bench.lock(bone, latest.growth.labels)
+    }
+  }
+
+  <button
+    class="small lock"
+    aria-label="{@verb} {bone.title}"
+    disabled={not @is_locked and not has_cells}
+    aria-disabled={not @is_locked and growing.is_busy}
+    on.click={press()}
+  >
+    {@verb}
+  </button>
 }
 
 // Each press moves the crosshair to the bone's next fragment, from the largest down.

@@ -22,11 +22,11 @@ test "volumes, fragments, contacts and the total" {
   drag_through(tab, :top, [(10, 9), (14, 9)])
 
   expect rows(tab) == [
-    "Bone 1 14 mm³ 2 Bone 4",
-    "Bone 2 not painted",
-    "Bone 3 not painted",
-    "Bone 4 7 mm³ 1 Bone 1",
-    "Bone 5 not painted",
+    "Bone 1 Lock 14 mm³ 2 Bone 4",
+    "Bone 2 Lock not painted",
+    "Bone 3 Lock not painted",
+    "Bone 4 Lock 7 mm³ 1 Bone 1",
+    "Bone 5 Lock not painted",
   ]
   expect tab.is_visible("Touches Bone 4 over 4 mm²") and tab.is_visible("Touches Bone 1 over 4 mm²")
   expect tab.texts(css(".tally")) == ["21 bone + 5 rock + 331,750 unlabeled = 331,776 cells"]
@@ -44,15 +44,15 @@ test "volumes, fragments, contacts and the total" {
   tab.click("Bone 4")
   drag_through(tab, :top, [(23, 11), (43, 11)])
   tab.click("Volume")
-  expect rows(tab)[3..] == ["Bone 1 14 mm³ 2 Bone 4", "Bone 4 27 mm³ 1 Bone 1"]
+  expect rows(tab)[3..] == ["Bone 1 Lock 14 mm³ 2 Bone 4", "Bone 4 Lock 27 mm³ 1 Bone 1"]
 
   // With a dab of Bone 2 beside it, Bone 4 has the most contacts and Bone 1 the most fragments.
   tab.click("Bone 2")
   drag_through(tab, :top, [(40, 12)])
   tab.click("Contacts")
-  expect rows(tab)[4] == "Bone 4 27 mm³ 1 Bone 1 Bone 2"
+  expect rows(tab)[4] == "Bone 4 Lock 27 mm³ 1 Bone 1 Bone 2"
   tab.click("Fragments")
-  expect rows(tab)[4] == "Bone 1 14 mm³ 2 Bone 4"
+  expect rows(tab)[4] == "Bone 1 Lock 14 mm³ 2 Bone 4"
 }
 
 test "the report counts the grown cells, and follows an undo" {
@@ -60,10 +60,10 @@ test "the report counts the grown cells, and follows an undo" {
   tab = open_lab()
   paint_skull_and_rock(tab)
   volume = skull_and_rock().growth.labels.count(label => label == :bone_1)
-  expect rows(tab)[0] == "Bone 1 {volume.with_commas()} mm³ 1 none"
+  expect rows(tab)[0] == "Bone 1 Lock {volume.with_commas()} mm³ 1 none"
   tab.click("Undo")
   settle()
-  expect rows(tab)[0] == "Bone 1 331,776 mm³ 1 none"
+  expect rows(tab)[0] == "Bone 1 Lock 331,776 mm³ 1 none"
 }
 
 test "one row's contacts stand well apart from the next row's, at any width" {

@@ -48,7 +48,8 @@ pub view SliceView(plane: Plane) {
 }
 
 fn section_of(slice: Slice) -> Section {
-  mark = if brush.draft is some(draft) { some(draft.mark(shape)) } else { none }
+  allowed = if brush.draft is some(draft) { bench.locked.admit(shape, draft) } else { none }
+  mark = allowed.map(stroke => stroke.mark(shape))
   drafted = Set.of(mark?.cells else [])
   tiles = slice.cells(shape).map(cell => {
     tile_at(

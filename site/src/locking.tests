@@ -1,0 +1,114 @@
+// Locking a bone, as she meets it on the page.
+import test_tabs { BrowserTab, css }
+import ./lab_steps {
+  brief_notices, drag_rock_across_skull, drag_through, locked_bones, open_page, paint_on,
+  point_at_cell, press, reload, saved_strokes, settle, stage, tally, turn_to, volumes,
+}
+import ./scan { shape }
+import ./labels
+
+with test_tabs
+
+const with_examples = "13,366 bone + 318,410 rock + 0 unlabeled = 331,776 cells"
+const skipped = "Bone 1 is locked, so those cells were skipped."
+
+fn set_reach(tab: BrowserTab, step: Int) {
+  tab.type("Reach", "{step}")
+  settle()
+}
+
+test "a locked bone has the same cells at any reach, and after a reload" {
+  set_time_limit(120s)
+  tab = open_page()
+  expect labels.bones.filter(bone => tab.is_enabled("Lock {bone.title}")) == [:bone_1]
+  press(tab, "Lock Bone 1")
+  tab.click("Check my work")
+  expect tally(tab) == with_examples and tab.texts(css(".scores li"))[0] == "skull Bone 1 87%"
+  expect tab.attribute(css(".plane-top .flagged"), "d") == ""
+  set_reach(tab, 0)
+  expect tally(tab) == "13,366 bone + 165 rock + 318,245 unlabeled = 331,776 cells"
+  reload(tab)
+  expect locked_bones(tab) == [:bone_1] and volumes(tab)[0] == "13,366 mm³"
+  turn_to(tab, "Next")
+  expect locked_bones(tab) == []
+}
+
+test "a lock takes the cells of the reach that's set, once they're worked out" {
+  set_time_limit(120s)
+  tab = open_page()
+  tab.type("Reach", "0")
+  expect tab.is_disabled("Lock Bone 1")
+  settle()
+  press(tab, "Lock Bone 1")
+  set_reach(tab, 9)
+  expect tally(tab) == "85 bone + 331,691 rock + 0 unlabeled = 331,776 cells"
+
+  // The second press would lock the 85 cells that are still shown.
+  tab.focus("Unlock Bone 1")
+  for _ in 0..2 { tab.press("enter") }
+  settle()
+  expect locked_bones(tab) == [] and tally(tab) == with_examples
+  tab.press("enter")
+  expect locked_bones(tab) == [:bone_1]
+}
+
+test "a stroke that a lock leaves with nothing brings a notice, and is no step to undo" {
+  set_time_limit(120s)
+  tab = open_page()
+  press(tab, "Lock Bone 1")
+  for (tool, column, row, notice) in [
+    ("r", 52, 16, skipped),
+    ("1", 5, 5, "Bone 1 is locked, so its brush paints nothing."),
+    ("e", 52, 16, skipped),
+  ] {
+    tab.press(tool)
+    drag_through(tab, :top, [(column, row)])
+    expect brief_notices(tab).first() == notice
+    expect tally(tab) == with_examples and saved_strokes(tab).size == 2
+  }
+
+  press(tab, "Undo")
+  expect locked_bones(tab) == [] and tab.is_disabled("Undo")
+  expect tab.is_visible("Paint next: Top slice 17")
+  expect tab.has_text(css(".next-step"), "It has 613 cells in doubt")
+}
+
+test "what a stroke skipped stays skipped, and undoing an unlock brings back the same cells" {
+  set_time_limit(120s)
+  tab = open_page()
+  press(tab, "Lock Bone 1")
+  drag_rock_across_skull(tab)
+  stroke = copy saved_strokes(tab)[2]
+  expect stroke.skipped.size == 29 and Set.of(stroke.mark(shape).cells).size == 55
+  expect brief_notices(tab) == [skipped] and volumes(tab)[0] == "13,366 mm³"
+  press(tab, "Unlock Bone 1")
+  expect volumes(tab)[0] == "13,314 mm³"
+  press(tab, "Undo")
+  expect locked_bones(tab) == [:bone_1] and volumes(tab)[0] == "13,366 mm³"
+  press(tab, "Redo")
+  reload(tab)
+  expect locked_bones(tab) == [] and volumes(tab)[0] == "13,314 mm³"
+}
+
+test "the stroke that's being made shows only where it will land" {
+  set_time_limit(120s)
+  tab = open_page()
+  press(tab, "Lock Bone 1")
+  tab.click("Rock")
+  point_at_cell(tab, :top, 52, 5)
+  tab.pointer_down()
+  point_at_cell(tab, :top, 52, 30)
+  expect paint_on(tab, :top, 52, 5) == :rock and paint_on(tab, :top, 52, 16) == :bone_1
+}
+
+test "Clear's question counts the locks apart from the strokes, and Undo brings both back" {
+  set_time_limit(120s)
+  tab = open_page()
+  press(tab, "Lock Bone 1")
+  press(tab, "Clear all strokes")
+  expect tab.is_visible("Clear the 2 strokes and the 1 lock on specimen 1?")
+  press(tab, "Clear")
+  expect locked_bones(tab) == [] and tally(tab) == lab_steps.untouched
+  press(tab, "Undo")
+  expect locked_bones(tab) == [:bone_1] and tally(tab) == with_examples
+}
