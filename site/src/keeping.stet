@@ -4,9 +4,10 @@ import router
 import storage
 import widgets/toasts
 import ./drawer
-import ./notebook { Notebook }
+import ./locks { Locks }
+import ./notebook { Notebook, Sheet }
 import ./old_notebook
-import ./scan { Specimen }
+import ./scan { Specimen, shape }
 import ./strokes { Stroke }
 import ./work { Work }
 
@@ -58,20 +59,31 @@ pub helper keeper(specimen: Specimen, on.outside_change: Size) {
     )
 
     note_damage(number, newest.is_damaged)
-    if @notebook.take_in(number, newest.work) and number == specimen {
-      on.outside_change(newest.work.strokes.size)
+    own = @notebook.sheet(number)
+    if @notebook.take_in(number, newest.work) {
+      report_dropped_locks(number, own)
+      report_skips(number, own.carried, newest.work)
+      if number == specimen { on.outside_change(newest.work.strokes.size) }
     }
 
     next = copy @notebook.work_on(number)
     if next != newest.work and not await drawer.write(number, next, newest) {
+      what = if next.locks == newest.work.locks { "strokes" } else { "strokes and locks" }
       return give_up(
         number,
-        "Specimen {number}'s latest strokes can't be saved. The browser may be out of room.",
+        "Specimen {number}'s latest {what} can't be saved. The browser may be out of room.",
       )
     }
 
     @notebook.settle(number, next)
     @problems.swap_remove(number)
+  }
+
+  fn report_skips(number: Specimen, carried: [Stroke], theirs: Work) {
+    locked = Locks(shape, theirs.locks)
+    for notice in Set.of(carried.filter_map(stroke => locked.notice_for(shape, stroke))) {
+      toasts.show(if number == specimen { notice } else { "On specimen {number}, {notice}" })
+    }
   }
 
   fn give_up(number: Specimen, problem: Str) {
@@ -106,6 +118,14 @@ pub helper keeper(specimen: Specimen, on.outside_change: Size) {
     run while not @notebook.unsaved().is_empty()
 
     await router.ask_before_leaving("Your latest strokes haven't been saved. Leave anyway?")
+  }
+}
+
+// This stays until it's dismissed, since she may be looking at the other tab.
+fn report_dropped_locks(number: Specimen, own: Sheet) {
+  for bone in own.unsaved_locks() {
+    deed = if own.work.lock_on(bone) is none { "unlock" } else { "lock" }
+    warn("Another tab changed specimen {number} first, so your {deed} of {bone.title} was dropped.")
   }
 }
 

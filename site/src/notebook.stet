@@ -10,6 +10,11 @@ import ./work { Work }
 // tab turns out to have changed the specimen, only the strokes in `carried` go after its work.
 pub data Sheet { saved: Work = Work {}, work: Work = Work {}, carried: List<Stroke> = [] }
 
+// The bones that she has locked or unlocked since then.
+pub fn Sheet.unsaved_locks(self) -> List<Label> {
+  labels.bones.filter(bone => @work.lock_on(bone) != @saved.lock_on(bone))
+}
+
 // Storage may have more in it than a tab has seen. So the notebook can only be changed by the
 // methods here, none of which drops a stroke or a lock unseen, or touches another specimen.
 pub type Notebook { sheets: Map<Specimen, Sheet> = Map() }
