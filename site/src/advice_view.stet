@@ -3,6 +3,7 @@ import widgets/toasts
 import ./advice { Advice }
 import ./bench
 import ./growing
+import ./locks { are_locked }
 import ./notebook
 import ./scan { shape }
 import ./slices { Plane }
@@ -63,7 +64,10 @@ fn ask_tutor() {
   viewer.go_to(plane, spot)
   strokes = tutor.lesson(scan.truth, separation, plane.slice_at(spot))
   if strokes.is_empty() {
-    toasts.show("The tutor won't paint over your strokes on this slice.")
+    match tutor.locks_in_the_way(scan.truth, separation, plane.slice_at(spot)) {
+      [] => toasts.show("The tutor won't paint over your strokes on this slice.")
+      bones => toasts.show("The tutor has nothing to paint on this slice while {are_locked(bones)}.")
+    }
   }
 
   bench.add_lesson(strokes)

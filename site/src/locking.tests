@@ -112,3 +112,30 @@ test "Clear's question counts the locks apart from the strokes, and Undo brings 
   press(tab, "Undo")
   expect locked_bones(tab) == [:bone_1] and tally(tab) == with_examples
 }
+
+fn fang_score(tab: BrowserTab) -> Text? {
+  tab.texts(css(".scores li")).first_where(line => line.starts_with("upper fang"))
+}
+
+test "a lock saves the fang from the tutor's twelfth lesson" {
+  set_time_limit(180s)
+  tab = open_page()
+  for _ in 0..11 { press(tab, "Paint it for me") }
+  tab.click("Check my work")
+  expect volumes(tab)[3] == "293 mm³" and fang_score(tab) == "upper fang Bone 4 91%"
+  press(tab, "Paint it for me")
+  expect volumes(tab)[3] == "462 mm³" and fang_score(tab) == "upper fang Bone 4 76%"
+  for button in ["Undo", "Lock Bone 4", "Paint it for me"] { press(tab, button) }
+  expect volumes(tab)[3] == "293 mm³" and fang_score(tab) == "upper fang Bone 4 91%"
+  expect tab.is_disabled("Redo") and brief_notices(tab) == []
+}
+
+test "the tutor says so if a lock leaves it nothing to paint" {
+  set_time_limit(120s)
+  tab = lab_steps.open_lab()
+  drag_through(tab, :top, [(60, 17)])
+  for button in ["Lock Bone 1", "Paint it for me"] { press(tab, button) }
+  expect brief_notices(tab)
+    == ["The tutor has nothing to paint on this slice while Bone 1 is locked."]
+  expect saved_strokes(tab).size == 1
+}

@@ -13,20 +13,42 @@ const longest_stroke = 28
 const influence: BrushSize = 9
 
 // Short, straight strokes through the cells that are wrong or in doubt. They're always right, and
-// never change a cell that's already painted.
+// never change a cell that's already painted or locked, or use a locked bone.
 pub fn lesson(truth: [Label], separation: Separation, slice: Slice) -> List<Stroke> {
-  naming = Naming.of(truth, separation.growth.painted)
-  answers = truth.map(real => naming.label_for(real))
+  answers = answers_for(truth, separation)
+  free = Label.all.filter(label => not separation.growth.locks.bones.has(label))
 
   // The finest brush is only for a slice whose doubts are all slivers.
   for size in [BrushSize(2), BrushSize(1)] {
-    found = Label.all.flat_map(
+    found = free.flat_map(
       label => strokes_like(Stroke { label, slice, size, path: [] }, answers, separation)
     )
     if not found.is_empty() { return found }
   }
 
   []
+}
+
+// The locked bones that keep the tutor from a cell of this slice that it would otherwise paint.
+pub fn locks_in_the_way(truth: [Label], separation: Separation, slice: Slice) -> List<Label> {
+  (answers, growth) = (answers_for(truth, separation), separation.growth)
+  needy = slice.cells(growth.shape).filter(
+    cell => growth.painted[cell] == :unlabeled and not is_settled(separation, cell, answers[cell])
+  )
+  labels.bones.filter(
+    bone => growth.locks.bones.has(bone)
+      and needy.any(cell => answers[cell] == bone or growth.locks.cells[cell] == bone)
+  )
+}
+
+// The label that each cell should have, by her numbering.
+fn answers_for(truth: [Label], separation: Separation) -> List<Label> {
+  naming = Naming.of(truth, separation.growth.painted)
+  truth.map(real => naming.label_for(real))
+}
+
+fn is_settled(separation: Separation, cell: Size, answer: Label) -> Bool {
+  separation.growth.labels[cell] == answer and separation.rivals[cell] == :unlabeled
 }
 
 // Gives paths to a stroke that has none yet, longest first.
@@ -50,12 +72,13 @@ fn targets_for(blank: Stroke, answers: [Label], separation: Separation) -> Set<P
   growth = separation.growth
   var targets = Set<Point>()
   for cell in blank.slice.cells(growth.shape) {
-    is_settled = growth.labels[cell] == blank.label and separation.rivals[cell] == :unlabeled
-    if answers[cell] != blank.label or is_settled { continue }
+    if answers[cell] != blank.label or is_settled(separation, cell, blank.label) { continue }
     point = point_of(growth.shape, blank.slice, cell)
     dab = Stroke { ..copy blank, path: [point] }.mark(growth.shape)
     if dab.cells.all(
-      other => answers[other] == blank.label and growth.painted[other] == :unlabeled
+      other => answers[other] == blank.label
+        and growth.painted[other] == :unlabeled
+        and not growth.locks.has_cell(other)
     ) {
       targets.add(point)
     }
