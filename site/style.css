@@ -95,7 +95,9 @@
 .crosshair { fill: none; stroke: var(--plane); opacity: 0.55; }
 
 .outline { fill: none; stroke-width: 1.5; stroke-linecap: square; }
+.outline.thick { stroke-width: 2.5; }
 .hatch { fill: var(--tie); opacity: 0.8; }
+.dot { fill: black; opacity: 0.8; }
 .key-ties {
   width: 14px;
   height: 14px;
@@ -178,6 +180,10 @@
   box-shadow: inset 0 0 0 1.5px var(--foreground);
 }
 .swatch { display: inline-block; flex: none; width: 0.8em; height: 0.8em; border-radius: 50%; }
+.swatch:not(.locked) { background: currentColor; }
+/* The padlock takes no more room than the dot, so that the toolbar doesn't wrap anew. */
+.swatch.locked { position: relative; }
+.swatch svg { position: absolute; inset: -0.2em; width: 1.2em; height: 1.2em; stroke-width: 2.75; }
 
 .options { display: flex; flex-wrap: wrap; align-items: center; gap: 6px 18px; }
 .options label, .toolbar label {
@@ -212,6 +218,7 @@
 .contacts:has(.contact) { padding-block: 7px; }
 .contact { gap: 3px; font-size: 0.8rem; line-height: 1.25; }
 .bones .lock { display: flex; width: 4.2rem; min-height: 24px; margin-block: 2px 6px; padding: 0; }
+.bones :is(th, td):first-child { padding-left: 4px; }
 .bones td:first-child { padding-top: 4px; }
 .bones button.link { min-width: 24px; justify-content: end; }
 

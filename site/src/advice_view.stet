@@ -66,7 +66,8 @@ fn ask_tutor() {
   if strokes.is_empty() {
     match tutor.locks_in_the_way(scan.truth, separation, plane.slice_at(spot)) {
       [] => toasts.show("The tutor won't paint over your strokes on this slice.")
-      bones => toasts.show("The tutor has nothing to paint on this slice while {are_locked(bones)}.")
+      bones =>
+        toasts.show("The tutor has nothing to paint on this slice while {are_locked(bones)}.")
     }
   }
 

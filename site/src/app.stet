@@ -9,7 +9,7 @@ import ./commands { Help }
 import ./drawer { BrowserDrawer, Drawer }
 import ./findings { Findings }
 import ./model_view { ModelView }
-import ./overlay { HatchPattern }
+import ./overlay { Patterns }
 import ./scan { Specimen }
 import ./slice_view { SliceView }
 import ./slices { Plane }
@@ -37,7 +37,7 @@ view Page() {
       <ViewOptions/>
     </main>
     <Findings/>
-    <HatchPattern/>
+    <Patterns/>
     <ConfirmDialog/>
     <ToastList/>
     <Tooltips/>

@@ -71,7 +71,12 @@ pub fn unlock(bone: Label) { replace_work(@kept.work.without_lock(bone)) }
 pub action ask_to_clear() {
   skip if running
 
-  and_locks = if @locks.is_empty() { "" } else { " and the {@locks.size.with_noun("lock", "locks")}" }
+  and_locks = if @locks.is_empty() {
+    ""
+  } else {
+    " and the {@locks.size.with_noun("lock", "locks")}"
+  }
+
   is_sure = await dialog.confirm(
     "Clear the {@strokes.size.with_noun("stroke", "strokes")}{and_locks} on specimen {@specimen}?",
     detail: "Undo can bring them back until you reload, leave this specimen or change it in another tab.",

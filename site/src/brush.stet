@@ -60,7 +60,13 @@ pub view Toolbar() {
   <div class="toolbar" role="group" aria-label="Tools">
     <div class="tools">
       for label in [Label.rock] + labels.bones {
-        <ToolButton tool={:paint(label)}><Swatch label={label}/>{label.title}</ToolButton>
+        is_locked = bench.locked.bones.has(label)
+        <ToolButton
+          tool={:paint(label)}
+          aria-description={if is_locked { some("Locked") } else { none }}
+        >
+          <Swatch label={label} is_locked={is_locked}/>{label.title}
+        </ToolButton>
       }
     </div>
     <div class="tools">

@@ -1,4 +1,5 @@
 // Each label's color, which the slices, the model and the controls all share.
+import icons { Icon }
 import ./labels { Label }
 
 // Each part is from 0 to 255.
@@ -30,11 +31,15 @@ pub fn Color.pixel(self) -> [u8; 4] { [byte(@red), byte(@green), byte(@blue), 25
 
 fn byte(level: F64) -> u8 { u8(level.to_int_clamped(0, 255)) }
 
-pub view Swatch(label: Label) {
+// A locked bone's dot gives way to a padlock.
+pub view Swatch(label: Label, is_locked: Bool = false) {
   live color = color_of(label)
 
   <span
     class="swatch"
-    style.background-color="rgb({@color.red} {@color.green} {@color.blue})"
-  ></span>
+    class.locked={is_locked}
+    style.color="rgb({@color.red} {@color.green} {@color.blue})"
+  >
+    if is_locked { <Icon name={icons.lock}/> }
+  </span>
 }

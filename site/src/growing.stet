@@ -41,8 +41,8 @@ task keep_growing {
   }
 
   (marks, locks, reach) = (bench.marks, bench.locks, reaches.get(@reach_step))
-  (fresh, surface) =
-    await worker.run(() => work_out(shades, marks, locks, reach)) else work_out(shades, marks, locks, reach)
+  (fresh, surface) = await worker.run(() => work_out(shades, marks, locks, reach))
+    else work_out(shades, marks, locks, reach)
   @labels_before = @separation?.growth.labels else []
   (@separation, @mesh, @is_busy) = (fresh, surface, false)
   if not window.match_media("(prefers-reduced-motion: reduce)").matches { await play_wave() }

@@ -139,3 +139,39 @@ test "the tutor says so if a lock leaves it nothing to paint" {
     == ["The tutor has nothing to paint on this slice while Bone 1 is locked."]
   expect saved_strokes(tab).size == 1
 }
+
+fn dotted(tab: BrowserTab) -> Text? { tab.attribute(css(".plane-top path.locked"), "d") }
+
+test "a locked bone has a padlock in the toolbar and the report, and dots on the slices" {
+  set_time_limit(120s)
+  tab = lab_steps.open_lab()
+  set_reach(tab, 0)
+  tab.type("Brush", "1")
+  for (key, row) in [("1", 10), ("4", 20)] {
+    tab.press(key)
+    drag_through(tab, :top, [(10, row), (14, row)])
+  }
+
+  expect dotted(tab) == "" and tab.count(css(".swatch svg")) == 0
+  press(tab, "Lock Bone 4")
+  expect dotted(tab) == "M10 20h5v1h-5z"
+  expect tab.attribute(css(".plane-top .thick"), "class") == "outline bone_4 thick"
+  expect tab.texts(css(".toolbar button:has(.swatch svg)")) == ["Bone 4"]
+  expect tab.texts(css(".toolbar [aria-description=Locked]")) == ["Bone 4"]
+  expect tab.texts(css(".bones .name:has(.swatch svg)")) == ["Bone 4"]
+  press(tab, "Unlock Bone 4")
+  expect dotted(tab) == "" and tab.count(css(".swatch svg")) == 0
+  tab.click("Help")
+  expect tab.has_text(css("dialog"), "press Lock in the report when a bone is done")
+}
+
+test "locked cells aren't drawn as hand paint" {
+  set_time_limit(120s)
+  tab = open_page()
+  before = lab_steps.color_of_cell(tab, :front, 60, 15)
+  press(tab, "Lock Bone 1")
+  expect lab_steps.color_of_cell(tab, :front, 60, 15) == before
+  expect tab.attribute(css(".plane-front path.locked"), "d") != ""
+  tab.click("Grown labels")
+  expect tab.attribute(css(".plane-front path.locked"), "d") == ""
+}

@@ -1,4 +1,5 @@
 // The lines over a slice, which also take the pointer. One unit is one cell.
+import ./bench
 import ./brush
 import ./colors { color_of }
 import ./labels
@@ -110,8 +111,8 @@ fn point_under(event: PointerEvent, plane: Plane) -> Point {
   }
 }
 
-// The hatching that every view shares. The page draws this once.
-pub view HatchPattern() {
+// The hatching and the dots that every view shares. The page draws this once.
+pub view Patterns() {
   <svg class="sr-only" aria-hidden="true">
     <pattern
       id="hatch"
@@ -122,15 +123,20 @@ pub view HatchPattern() {
     >
       <rect class="hatch" width="0.35" height="1.2"/>
     </pattern>
+    <pattern id="dots" width="2" height="2" patternUnits="userSpaceOnUse">
+      <circle class="dot" cx="0.5" cy="0.5" r="0.42"/>
+    </pattern>
   </svg>
 }
 
 view Markings(section: Section) {
   <path class="flagged" fill="url(#hatch)" d={section.flagged_area()}/>
+  <path class="locked" fill="url(#dots)" d={section.locked_area()}/>
   for bone in labels.bones {
     color = color_of(bone)
     <path
       class="outline {bone.name}"
+      class.thick={bench.locked.bones.has(bone)}
       stroke="rgb({color.red} {color.green} {color.blue})"
       d={section.outline(bone)}
     />

@@ -34,7 +34,9 @@ pub view BoneTable(bones: List<BoneReport>) {
       found = bones.first_where(it => it.bone.title == row.bone) else return
       match field {
         "bone" => {
-          <span class="name"><Swatch label={found.bone}/>{row.bone}</span>
+          <span class="name">
+            <Swatch label={found.bone} is_locked={bench.locked.bones.has(found.bone)}/>{row.bone}
+          </span>
           <LockButton bone={found.bone} has_cells={found.volume > 0}/>
         }
         "volume" => <Volume found={found}/>

@@ -7,12 +7,13 @@ const middle_shade = 128.0
 
 pub type Contrast = Int where 1 <= it <= 10
 
-// One cell, as it's to be drawn. A flagged one is hatched.
+// One cell, as it's to be drawn. A flagged one is hatched, and a locked one is dotted.
 pub data Tile {
   brightness: u8,
   label: Label,
   is_painted: Bool = false,
   is_flagged: Bool = false,
+  is_locked: Bool = false,
   is_wrong: Bool = false,
 }
 
@@ -58,13 +59,16 @@ pub fn Section.outline(self, label: Label) -> Text {
   path
 }
 
-// An SVG path that covers the flagged cells, with a rectangle for each run of them.
-pub fn Section.flagged_area(self) -> Text {
+pub fn Section.flagged_area(self) -> Text { @area_where(tile => tile.is_flagged) }
+pub fn Section.locked_area(self) -> Text { @area_where(tile => tile.is_locked) }
+
+// An SVG path that covers some of the cells, with a rectangle for each run of them.
+fn Section.area_where(self, is_covered: fn(Tile) -> Bool) -> Text {
   var path = ""
   for row in 0..@rows {
     var run = 0
     for column in 0..=@columns {
-      if column < @columns and @tiles[row * @columns + column].is_flagged {
+      if column < @columns and is_covered(@tiles[row * @columns + column]) {
         run += 1
       } else if run > 0 {
         path.add("M{column - run} {row}h{run}v1h-{run}z")

@@ -61,16 +61,28 @@ fn section_of(slice: Slice) -> Section {
   Section { columns: slice.plane.columns(shape), rows: slice.plane.rows(shape), tiles }
 }
 
-// Paint shows at once, without waiting for the labels to grow again.
+// Paint and locks show at once, without waiting for the labels to grow again.
 fn tile_at(cell: Size, paint: Label) -> Tile {
   brightness = if bench.scan is some(scan) { scan.brightness[cell] } else { 0 }
   is_painted = paint != :unlabeled
-  label = if is_painted or not viewer.shows_labels { paint } else { growing.shown_label(cell) }
+  is_locked = bench.locked.has_cell(cell)
+  label = if is_painted or not viewer.shows_labels {
+    paint
+  } else if is_locked {
+    bench.locked.cells[cell]
+  } else {
+    growing.shown_label(cell)
+  }
+
   Tile {
     brightness,
     label,
     is_painted,
-    is_flagged: viewer.shows_ties and not is_painted and growing.is_nearly_tied(cell),
+    is_flagged: viewer.shows_ties
+      and not is_painted
+      and not is_locked
+      and growing.is_nearly_tied(cell),
+    is_locked: is_locked and label != :unlabeled,
     is_wrong: answers.is_mistake(cell, label),
   }
 }
