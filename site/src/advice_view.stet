@@ -3,6 +3,7 @@ import widgets/toasts
 import ./advice { Advice }
 import ./bench
 import ./growing
+import ./labels
 import ./locks { are_locked }
 import ./notebook
 import ./scan { shape }
@@ -14,7 +15,8 @@ import ./viewer
 // as it came in.
 pub view NextStep() {
   is_scanning = growing.separation is none
-  is_finished = growing.has_bone and growing.has_rock and growing.advice is none
+  is_settled = growing.has_bone and growing.has_rock and growing.advice is none
+  unlocked = labels.bones.filter(bone => growing.separation?.growth.locks.bones.has(bone) != true)
 
   <section class="next-step" aria-label="Next step">
     <div class="words" role="status">
@@ -25,29 +27,41 @@ pub view NextStep() {
         <p>"The paler shapes are bone. Pick Bone 1, and drag a short stroke inside one of them."</p>
       } else if not growing.has_rock {
         <h2>"Now mark some rock"</h2>
-        <p>"Nothing is holding the bone back yet. Pick Rock, and drag across the darker ground."</p>
+        if bench.locked.cells.has(:unlabeled) {
+          <p>"Nothing is holding the bone back yet. Pick Rock, and drag across the darker ground."</p>
+        } else {
+          <p>"Every cell is locked. Unlock a bone, pick Rock, and drag across the darker ground."</p>
+        }
       } else if growing.advice is some(advice) {
         <h2>"Paint next: {advice.slice.title()}"</h2>
         <p>{reason(advice)}</p>
         <p>
           if advice.dispute == :unreached {
-            "Brush the bare cells with what they really are, or raise Reach."
+            if growing.separation?.growth.reach is none {
+              "Locked bones wall these cells off. Brush them with what they really are."
+            } else {
+              "Brush the bare cells with what they really are, or raise Reach."
+            }
           } else if bench.strokes == notebook.example_strokes {
             "Two example strokes grew all this. Now brush over the pink hatching, and give each new bone a number of its own."
           } else {
             "Brush over the pink hatching with what it really is."
           }
         </p>
+      } else if unlocked.is_empty() {
+        <h2>"This specimen is finished"</h2>
+        <p>"Nothing is in doubt, and all five bones are locked."</p>
       } else {
         <h2>"Nothing is in doubt"</h2>
         <p>"Every cell has a clear winner."</p>
+        <p>"Still to be locked: {labels.listed(unlocked)}."</p>
       }
     </div>
     <div class="row">
       if growing.advice is not none {
         <button class="primary" on.click={viewer.follow_advice()}>"Go to that slice"</button>
       }
-      if not is_scanning and not is_finished {
+      if not is_scanning and not is_settled {
         <button aria-disabled={growing.is_busy} on.click={ask_tutor()}>"Paint it for me"</button>
       }
     </div>

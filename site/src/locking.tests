@@ -25,6 +25,7 @@ test "a locked bone has the same cells at any reach, and after a reload" {
   tab.click("Check my work")
   expect tally(tab) == with_examples and tab.texts(css(".scores li"))[0] == "skull Bone 1 87%"
   expect tab.attribute(css(".plane-top .flagged"), "d") == ""
+  expect tab.is_visible("Still to be locked: Bone 2, Bone 3, Bone 4 and Bone 5.")
   set_reach(tab, 0)
   expect tally(tab) == "13,366 bone + 165 rock + 318,245 unlabeled = 331,776 cells"
   reload(tab)
@@ -137,7 +138,7 @@ test "the tutor says so if a lock leaves it nothing to paint" {
   for button in ["Lock Bone 1", "Paint it for me"] { press(tab, button) }
   expect brief_notices(tab)
     == ["The tutor has nothing to paint on this slice while Bone 1 is locked."]
-  expect saved_strokes(tab).size == 1
+  expect saved_strokes(tab).size == 1 and tab.has_text(css(".next-step"), "Every cell is locked.")
 }
 
 fn dotted(tab: BrowserTab) -> Text? { tab.attribute(css(".plane-top path.locked"), "d") }
@@ -174,4 +175,52 @@ test "locked cells aren't drawn as hand paint" {
   expect tab.attribute(css(".plane-front path.locked"), "d") != ""
   tab.click("Grown labels")
   expect tab.attribute(css(".plane-front path.locked"), "d") == ""
+}
+
+fn report(tab: BrowserTab) -> List<Text> {
+  volumes(tab) + tab.texts(css(".bones button.link")) + tab.texts(css(".bones .contacts"))
+}
+
+test "with all five bones locked the specimen is finished, and its report is as it was" {
+  set_time_limit(180s)
+  tab = open_page()
+  for _ in 0..5 { press(tab, "Paint it for me") }
+  expect tab.is_visible("Paint next: Top slice 48")
+  expect tab.has_text(css(".next-step"), "It has 729 cells in doubt")
+  before = report(tab)
+  press(tab, "Lock Bone 2")
+  expect tab.is_visible("Paint next: Side slice 60")
+  expect tab.has_text(css(".next-step"), "It has 201 cells in doubt")
+  for number in [1, 3, 4] { press(tab, "Lock Bone {number}") }
+  expect not tab.is_visible("This specimen is finished")
+  press(tab, "Lock Bone 5")
+  expect tab.is_visible("This specimen is finished") and report(tab) == before
+  expect volumes(tab) == ["12,906", "5,381", "1,731", "296", "684"].map(it => "{it} mm³")
+
+  press(tab, "Clear all strokes")
+  expect tab.is_visible("Clear the 28 strokes and the 5 locks on specimen 1?")
+  press(tab, "Clear")
+  expect tally(tab) == lab_steps.untouched
+  press(tab, "Undo")
+  expect locked_bones(tab) == labels.bones and report(tab) == before
+}
+
+test "she isn't told to raise Reach for cells that a lock walls off" {
+  set_time_limit(120s)
+  tab = lab_steps.open_lab()
+  set_reach(tab, 0)
+  tab.type("Brush", "1")
+
+  // Bone 1 is on the three neighbors of a corner of the block.
+  for (slice, column, row) in [("1", 1, 0), ("1", 0, 1), ("2", 0, 0)] {
+    tab.type("Top slice", slice)
+    drag_through(tab, :top, [(column, row)])
+  }
+
+  press(tab, "Lock Bone 1")
+  tab.click("Rock")
+  drag_through(tab, :top, [(50, 50)])
+  set_reach(tab, 9)
+  expect tally(tab) == "3 bone + 331,772 rock + 1 unlabeled = 331,776 cells"
+  expect tab.is_visible("Locked bones wall these cells off. Brush them with what they really are.")
 }
