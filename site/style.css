@@ -220,6 +220,7 @@
 .bones .lock { display: flex; width: 4.2rem; min-height: 24px; margin-block: 2px 6px; padding: 0; }
 .bones :is(th, td):first-child { padding-left: 4px; }
 .bones td:first-child { padding-top: 4px; }
+.difference { display: block; font-size: 0.85rem; font-weight: 600; color: var(--primary); }
 .bones button.link { min-width: 24px; justify-content: end; }
 
 .tally-bar { display: block; width: 100%; height: 8px; margin-top: 10px; border-radius: 4px; }

@@ -4,6 +4,7 @@ import worker
 import extra/undo { History }
 import widgets/dialog
 import widgets/toasts
+import ./differences
 import ./keeping { keeper }
 import ./labels { Label }
 import ./locks { Lock, Locks }
@@ -38,6 +39,7 @@ task load_scan {
 
 // Undo would erase what another tab has painted, so it can only go back as far as those strokes.
 fn restart_history(their_count: Size) {
+  differences.forget()
   @history.clear()
   for count in their_count..@strokes.size {
     @history.record(Work { ..@kept.work, strokes: @strokes[..count] })
@@ -49,13 +51,14 @@ pub fn open(number: Int) {
   if chosen == @specimen { return }
   (@specimen, @scan) = (chosen, none)
   @history.clear()
+  differences.forget()
   @last_opened.set(chosen)
 }
 
 // Her own stroke goes on top of whatever has been saved.
 pub fn add_stroke(stroke: Stroke) {
   if @locked.notice_for(shape, stroke) is some(notice) { toasts.show(notice) }
-  if @locked.admit(shape, stroke) is some(rest) { @history.record(@kept.add(rest)) }
+  if @locked.admit(shape, stroke) is some(rest) { record(@kept.add(rest)) }
 }
 
 // The tutor's strokes are one step to undo, and are only right for the paint that it saw.
@@ -84,7 +87,9 @@ pub action ask_to_clear() {
     decline: "Keep them",
     is_destructive: true,
   )
-  if is_sure { replace_work(Work {}) }
+  if not is_sure { return }
+  replace_work(Work {})
+  differences.forget()
 }
 
 // The question is only about the work that it counted.
@@ -96,15 +101,20 @@ task withdraw_question {
 
 fn replace_work(next: Work) {
   before = copy @kept.work
-  if next != before and @kept.replace(before, next) { @history.record(before) }
+  if next != before and @kept.replace(before, next) { record(before) }
+}
+
+fn record(before: Work) {
+  @history.record(before)
+  differences.note_step()
 }
 
 pub fn undo() {
   var all = copy @kept.work
-  if @history.undo(edit all) { _ = @kept.replace(@kept.work, all) }
+  if @history.undo(edit all) and @kept.replace(@kept.work, all) { differences.note_step() }
 }
 
 pub fn redo() {
   var all = copy @kept.work
-  if @history.redo(edit all) { _ = @kept.replace(@kept.work, all) }
+  if @history.redo(edit all) and @kept.replace(@kept.work, all) { differences.note_step() }
 }

@@ -82,7 +82,7 @@ pub view Help() {
           "The advice goes by doubt alone, so it can miss a bone that rock wins clearly. Check my work lists any bone that's not found, and Show me takes you to it."
         </p>
         <p>
-          "Every stroke regrows the whole block, so press Lock in the report when a bone is done. It then keeps just the cells that it has, at any Reach. Nothing grows through them, and the brush, the eraser and the tutor skip them. A locked bone has a padlock by its name, and dots and a thicker line on the slices. Unlock lets it grow again."
+          "Every stroke regrows the whole block, so press Lock in the report when a bone is done. It then keeps just the cells that it has, at any Reach. Nothing grows through them, and the brush, the eraser and the tutor skip them. A locked bone has a padlock by its name, and dots and a thicker line on the slices. Unlock lets it grow again. The figure under a volume is how much your last step changed it."
         </p>
         <p>
           "Scroll over a view to step through its slices, and drag with the right button or Shift to move the crosshair. Click the model to jump to that place."

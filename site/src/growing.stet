@@ -2,6 +2,7 @@
 import browser
 import worker
 import ./bench
+import ./differences
 import ./labels { Label }
 import ./locks { Lock }
 import ./mesh { Mesh }
@@ -43,9 +44,16 @@ task keep_growing {
   (marks, locks, reach) = (bench.marks, bench.locks, reaches.get(@reach_step))
   (fresh, surface) = await worker.run(() => work_out(shades, marks, locks, reach))
     else work_out(shades, marks, locks, reach)
+  differences.note_result(@separation?.report.tally)
   @labels_before = @separation?.growth.labels else []
   (@separation, @mesh, @is_busy) = (fresh, surface, false)
   if not window.match_media("(prefers-reduced-motion: reduce)").matches { await play_wave() }
+}
+
+task forget_differences {
+  restart on @reach_step
+
+  differences.forget()
 }
 
 fn work_out(shades: [u8], marks: [Mark], locks: [Lock], reach: Size?) -> (Separation, Mesh) {

@@ -146,3 +146,10 @@ pub fn drag_rock_across_skull(tab: BrowserTab) {
   tab.click("Rock")
   drag_through(tab, :top, [(52, 5), (52, 30)])
 }
+
+// The difference under each bone's volume, or "" where there's none.
+pub fn differences_shown(tab: BrowserTab) -> List<Text> {
+  labels.bones.map(
+    bone => tab.texts(css(`.bones tr:has(.lock[aria-label$="` + bone.title + `"]) .difference`)).join("")
+  )
+}

@@ -1,8 +1,8 @@
 // Locking a bone, as she meets it on the page.
 import test_tabs { BrowserTab, css }
 import ./lab_steps {
-  brief_notices, drag_rock_across_skull, drag_through, locked_bones, open_page, paint_on,
-  point_at_cell, press, reload, saved_strokes, settle, stage, tally, turn_to, volumes,
+  brief_notices, differences_shown, drag_rock_across_skull, drag_through, locked_bones, open_page,
+  paint_on, point_at_cell, press, reload, saved_strokes, settle, stage, tally, turn_to, volumes,
 }
 import ./scan { shape }
 import ./labels
@@ -82,12 +82,16 @@ test "what a stroke skipped stays skipped, and undoing an unlock brings back the
   stroke = copy saved_strokes(tab)[2]
   expect stroke.skipped.size == 29 and Set.of(stroke.mark(shape).cells).size == 55
   expect brief_notices(tab) == [skipped] and volumes(tab)[0] == "13,366 mm³"
+  expect differences_shown(tab)[0] == ""
   press(tab, "Unlock Bone 1")
-  expect volumes(tab)[0] == "13,314 mm³"
+  expect volumes(tab)[0] == "13,314 mm³" and differences_shown(tab)[0] == "−52"
   press(tab, "Undo")
   expect locked_bones(tab) == [:bone_1] and volumes(tab)[0] == "13,366 mm³"
+  expect differences_shown(tab)[0] == "+52"
   press(tab, "Redo")
+  expect differences_shown(tab)[0] == "−52"
   reload(tab)
+  expect differences_shown(tab)[0] == ""
   expect locked_bones(tab) == [] and volumes(tab)[0] == "13,314 mm³"
 }
 
@@ -126,6 +130,7 @@ test "a lock saves the fang from the tutor's twelfth lesson" {
   expect volumes(tab)[3] == "293 mm³" and fang_score(tab) == "upper fang Bone 4 91%"
   press(tab, "Paint it for me")
   expect volumes(tab)[3] == "462 mm³" and fang_score(tab) == "upper fang Bone 4 76%"
+  expect differences_shown(tab) == ["−140", "+7", "", "+169", ""]
   for button in ["Undo", "Lock Bone 4", "Paint it for me"] { press(tab, button) }
   expect volumes(tab)[3] == "293 mm³" and fang_score(tab) == "upper fang Bone 4 91%"
   expect tab.is_disabled("Redo") and brief_notices(tab) == []

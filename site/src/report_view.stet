@@ -3,6 +3,7 @@ import fields
 import extra/data_table
 import ./bench
 import ./colors { Swatch, color_of }
+import ./differences { Difference }
 import ./growing
 import ./labels { Label }
 import ./report { BoneReport, Fragment, Report, Tally }
@@ -52,6 +53,7 @@ view Volume(found: BoneReport) {
   <span class="volume" class.muted={found.volume == 0}>
     if found.volume == 0 { "not painted" } else { "{found.volume.with_commas()} mm³" }
   </span>
+  <Difference bone={found.bone} volume={found.volume}/>
 }
 
 // It keeps the focus while the labels grow, and ignores a press, since the cells are out of date.

@@ -44,7 +44,7 @@ test "volumes, fragments, contacts and the total" {
   tab.click("Bone 4")
   drag_through(tab, :top, [(23, 11), (43, 11)])
   tab.click("Volume")
-  expect rows(tab)[3..] == ["Bone 1 Lock 14 mm³ 2 Bone 4", "Bone 4 Lock 27 mm³ 1 Bone 1"]
+  expect rows(tab)[3..] == ["Bone 1 Lock 14 mm³ 2 Bone 4", "Bone 4 Lock 27 mm³ +20 1 Bone 1"]
 
   // With a dab of Bone 2 beside it, Bone 4 has the most contacts and Bone 1 the most fragments.
   tab.click("Bone 2")
@@ -60,10 +60,11 @@ test "the report counts the grown cells, and follows an undo" {
   tab = open_lab()
   paint_skull_and_rock(tab)
   volume = skull_and_rock().growth.labels.count(label => label == :bone_1)
-  expect rows(tab)[0] == "Bone 1 Lock {volume.with_commas()} mm³ 1 none"
+  lost = (331_776 - volume).with_commas()
+  expect rows(tab)[0] == "Bone 1 Lock {volume.with_commas()} mm³ −{lost} 1 none"
   tab.click("Undo")
   settle()
-  expect rows(tab)[0] == "Bone 1 Lock 331,776 mm³ 1 none"
+  expect rows(tab)[0] == "Bone 1 Lock 331,776 mm³ +{lost} 1 none"
 }
 
 test "one row's contacts stand well apart from the next row's, at any width" {
