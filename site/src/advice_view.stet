@@ -28,9 +28,13 @@ pub view NextStep() {
       } else if not growing.has_rock {
         <h2>"Now mark some rock"</h2>
         if bench.locked.cells.has(:unlabeled) {
-          <p>"Nothing is holding the bone back yet. Pick Rock, and drag across the darker ground."</p>
+          <p>
+            "Nothing is holding the bone back yet. Pick Rock, and drag across the darker ground."
+          </p>
         } else {
-          <p>"Every cell is locked. Unlock a bone, pick Rock, and drag across the darker ground."</p>
+          <p>
+            "Every cell is locked. Unlock a bone, pick Rock, and drag across the darker ground."
+          </p>
         }
       } else if growing.advice is some(advice) {
         <h2>"Paint next: {advice.slice.title()}"</h2>

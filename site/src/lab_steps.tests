@@ -150,6 +150,7 @@ pub fn drag_rock_across_skull(tab: BrowserTab) {
 // The difference under each bone's volume, or "" where there's none.
 pub fn differences_shown(tab: BrowserTab) -> List<Text> {
   labels.bones.map(
-    bone => tab.texts(css(`.bones tr:has(.lock[aria-label$="` + bone.title + `"]) .difference`)).join("")
+    bone => tab.texts(css(`.bones tr:has(.lock[aria-label$="` + bone.title + `"]) .difference`))
+      .join("")
   )
 }

@@ -44,7 +44,14 @@ pub fn Locks.of(shape: Shape, locks: [Lock]) -> Locks? {
   claim if result is some(laid) { laid.lays_out(shape, locks) }
 
   var bones = List<Label>(), cells = List.filled(shape.cell_count(), Label.unlabeled)
-  for lock in locks {
+  for at, lock in locks {
+    invariant cells.size == shape.cell_count() and bones == locks[..at].map(it => it.bone)
+    invariant every bone in bones { bone.is_bone() }
+    invariant every bone in cells { bone == :unlabeled or bones.has(bone) }
+    invariant every i in 0..at {
+      every cell in 0..cells.size { (cells[cell] == locks[i].bone) == locks[i].holds(cell) }
+    }
+
     if not lock.bone.is_bone() or bones.has(lock.bone) or not lock.apply(edit cells) { return none }
     bones.push(lock.bone)
   }
@@ -66,6 +73,23 @@ pub spec fn Locks.lays_out(self, shape: Shape, locks: [Lock]) -> Bool {
     }
 }
 
+// One more lock takes its own cells, and leaves every other as it was.
+pub proof fn one_more_lock(
+  shape: Shape,
+  locks: [Lock],
+  added: Lock,
+  before: Locks,
+  after: Locks,
+  cell: Size,
+) {
+  require before.lays_out(shape, locks) and after.lays_out(shape, locks + [added])
+  require cell < shape.cell_count()
+  claim after.cells[cell] == if added.holds(cell) { added.bone } else { before.cells[cell] }
+
+  prove every i in 0..locks.size { (locks + [added])[i] == locks[i] }
+  prove (locks + [added])[locks.size] == added
+}
+
 // Whether a lock keeps a label from being painted on a cell, or from growing into it.
 pub spec fn Locks.stop(self, label: Label, cell: Size) -> Bool {
   require cell < @cells.size
@@ -73,10 +97,24 @@ pub spec fn Locks.stop(self, label: Label, cell: Size) -> Bool {
   @cells[cell] != :unlabeled or @bones.has(label)
 }
 
-pub fn Locks.has_cell(self, cell: Size) -> Bool { @cells[cell] != :unlabeled }
+pub fn Locks.has_cell(self, cell: Size) -> Bool {
+  require cell < @cells.size
+
+  @cells[cell] != :unlabeled
+}
 
 // Returns whether it found all its cells free.
 fn Lock.apply(self, edit cells: [Label]) -> Bool {
+  claim if result {
+    every cell in 0..cells.size {
+      if @holds(cell) {
+        cells[cell] == @bone and (old cells)[cell] == :unlabeled
+      } else {
+        cells[cell] == (old cells)[cell]
+      }
+    }
+  }
+
   for (from, to) in @runs {
     if not (from < to <= cells.size) or cells[from..to].any(it => it != :unlabeled) { return false }
     cells[from..to].fill(@bone)

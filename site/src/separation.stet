@@ -3,7 +3,7 @@ import ./advice { Advice, Doubts, Outcome }
 import ./block { Shape }
 import ./growth { Growth, grow }
 import ./labels { Label }
-import ./locks { Lock, Locks }
+import ./locks { Lock, Locks, one_more_lock }
 import ./race_rules { Course, are_earned, are_near_ties, are_unbeaten }
 import ./report { Report }
 import ./report_rules { contacts_are_mutual, describes_the_bones }
@@ -159,5 +159,48 @@ pub proof fn order_changes_nothing(
   prove if strokes.paint(shape, marks) returns one
       and strokes.paint(shape, shuffled) returns other {
     identical(one, other)
+  }
+}
+
+// Locking a bone changes no cell's label, whatever else is locked already.
+pub proof fn locking_changes_no_label(
+  shape: Shape,
+  shades: [u8],
+  marks: [Mark],
+  reach: Size?,
+  locks: [Lock],
+  more: [Lock],
+  added: Lock,
+) {
+  require shades.size == shape.cell_count() and more == locks + [added]
+  require marks.all(mark => mark.cells.all(cell => cell < shape.cell_count()))
+  claim if separate(shape, shades, marks, reach, locks) returns before
+      and Lock.of(added.bone, before.growth.labels) == added
+      and separate(shape, shades, marks, reach, more) returns after {
+    after.growth.labels == before.growth.labels
+  }
+
+  if separate(shape, shades, marks, reach, locks) returns before
+      and Lock.of(added.bone, before.growth.labels) == added
+      and separate(shape, shades, marks, reach, more) returns after {
+    prove after.growth.painted == before.growth.painted
+    prove after.growth.locks.bones == before.growth.locks.bones + [added.bone]
+    prove every cell in 0..shape.cell_count() {
+      after.growth.locks.cells[cell]
+        == if before.growth.labels[cell] == added.bone {
+          added.bone
+        } else {
+          before.growth.locks.cells[cell]
+        }
+    } by {
+      one_more_lock(shape, locks, added, before.growth.locks, after.growth.locks, cell)
+    }
+
+    prove growth.adds_a_lock(before.growth, after.growth, added.bone)
+    prove every cell in 0..shape.cell_count() {
+      after.growth.labels[cell] == before.growth.labels[cell]
+    } by {
+      growth.a_lock_moves_no_border(before.growth, after.growth, added.bone, cell)
+    }
   }
 }

@@ -18,7 +18,7 @@ spec fn trail_from(growth: Growth, cell: Size) -> [Size] {
   [cell] + trail_from(growth, growth.sources[cell])
 }
 
-// Every grown region connects to a stroke of the same label.
+// Every grown region connects to a stroke of the same label. The next lemma is for a locked one.
 pub proof fn connects_to_a_stroke(growth: Growth, cell: Size) {
   require cell < growth.labels.size and growth.labels[cell] != :unlabeled
   require not growth.locks.has_cell(cell)
@@ -31,6 +31,53 @@ pub proof fn connects_to_a_stroke(growth: Growth, cell: Size) {
   decreases growth.arrivals[cell]
 
   if growth.painted[cell] == :unlabeled { connects_to_a_stroke(growth, growth.sources[cell]) }
+}
+
+// A locked bone still has the trails that it had when it was locked. The paint on its cells is
+// still there, since `Locks.admit` lets no stroke cover one.
+pub proof fn a_lock_keeps_its_trails(when_locked: Growth, later: Growth, cell: Size) {
+  require later.shape == when_locked.shape and cell < when_locked.labels.size
+
+  spec bone = when_locked.labels[cell]
+
+  require bone.is_bone() and not when_locked.locks.bones.has(bone)
+  require every other in 0..later.labels.size {
+    if when_locked.labels[other] == bone {
+      later.locks.cells[other] == bone and later.painted[other] == when_locked.painted[other]
+    }
+  }
+
+  claim is_trail(later, trail_from(when_locked, cell), bone)
+  claim trail_from(when_locked, cell)[0] == cell
+
+  connects_to_a_stroke(when_locked, cell)
+}
+
+// Whether two races differ only in that the second has a bone locked as the first left it.
+pub spec fn adds_a_lock(before: Growth, after: Growth, bone: Label) -> Bool {
+  after.shape == before.shape
+    and after.shades == before.shades
+    and after.painted == before.painted
+    and after.reach == before.reach
+    and (every label: Label {
+      after.locks.bones.has(label) == (label == bone or before.locks.bones.has(label))
+    })
+    and every cell in 0..before.labels.size {
+      after.locks.cells[cell]
+        == if before.labels[cell] == bone { bone } else { before.locks.cells[cell] }
+    }
+}
+
+// A lock opens no route, and closes none that a winner took.
+pub proof fn a_lock_moves_no_border(before: Growth, after: Growth, bone: Label, cell: Size) {
+  require adds_a_lock(before, after, bone) and cell < before.labels.size
+  claim after.labels[cell] == before.labels[cell]
+
+  if after.locks.has_cell(cell) { return }
+  if before.labels[cell] != :unlabeled { the_winning_route_stays(before, after, bone, cell) }
+  if after.labels[cell] != :unlabeled {
+    no_route_is_new(before, after, bone, after.labels[cell], cell, after.arrivals[cell])
+  }
 }
 
 // The rest of this file only serves the proofs in growth.stet.
@@ -244,4 +291,52 @@ proof fn walk(shape: Shape, labels: [Label], from: Spot, to: Spot) {
   next =
     from.moved_to(axis, from.along(axis) + if from.along(axis) < to.along(axis) { 1 } else { -1 })
   walk(shape, labels, next, to)
+}
+
+// A winner's route keeps to its own cells, and so misses those that are locked.
+proof fn the_winning_route_stays(before: Growth, after: Growth, bone: Label, cell: Size) {
+  require adds_a_lock(before, after, bone) and cell < before.labels.size
+  require before.labels[cell] != :unlabeled and not after.locks.has_cell(cell)
+  claim can_reach(after.course(), before.labels[cell], cell, before.arrivals[cell])
+  decreases before.arrivals[cell]
+
+  if before.painted[cell] == :unlabeled {
+    the_winning_route_stays(before, after, bone, before.sources[cell])
+  }
+}
+
+proof fn no_route_is_new(
+  before: Growth,
+  after: Growth,
+  bone: Label,
+  label: Label,
+  cell: Size,
+  time: Int,
+) {
+  require adds_a_lock(before, after, bone) and cell < before.labels.size
+  require can_reach(after.course(), label, cell, time) and not after.locks.bones.has(label)
+  claim can_reach(before.course(), label, cell, time)
+  decreases time
+
+  if before.painted[cell] != :unlabeled { return }
+  prove every from in 0..before.labels.size {
+    if touches(before.shape, from, cell)
+        and can_reach(
+          after.course(),
+          label,
+          from,
+          time - step_time(before.shades[from], before.shades[cell]),
+        ) {
+      can_reach(before.course(), label, cell, time)
+    }
+  } by {
+    no_route_is_new(
+      before,
+      after,
+      bone,
+      label,
+      from,
+      time - step_time(before.shades[from], before.shades[cell]),
+    )
+  }
 }
