@@ -44,13 +44,9 @@ pub fn Locks.of(shape: Shape, locks: [Lock]) -> Locks? {
   claim if result is some(laid) { laid.lays_out(shape, locks) }
 
   var bones = List<Label>(), cells = List.filled(shape.cell_count(), Label.unlabeled)
-  for at, lock in locks {
-    invariant cells.size == shape.cell_count() and bones == locks[..at].map(it => it.bone)
+  for lock in locks {
     invariant every bone in bones { bone.is_bone() }
     invariant every bone in cells { bone == :unlabeled or bones.has(bone) }
-    invariant every i in 0..at {
-      every cell in 0..cells.size { (cells[cell] == locks[i].bone) == locks[i].holds(cell) }
-    }
 
     if not lock.bone.is_bone() or bones.has(lock.bone) or not lock.apply(edit cells) { return none }
     bones.push(lock.bone)
@@ -85,9 +81,6 @@ pub proof fn one_more_lock(
   require before.lays_out(shape, locks) and after.lays_out(shape, locks + [added])
   require cell < shape.cell_count()
   claim after.cells[cell] == if added.holds(cell) { added.bone } else { before.cells[cell] }
-
-  prove every i in 0..locks.size { (locks + [added])[i] == locks[i] }
-  prove (locks + [added])[locks.size] == added
 }
 
 // Whether a lock keeps a label from being painted on a cell, or from growing into it.

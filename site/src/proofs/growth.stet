@@ -50,6 +50,7 @@ pub proof fn a_lock_keeps_its_trails(when_locked: Growth, later: Growth, cell: S
   claim is_trail(later, trail_from(when_locked, cell), bone)
   claim trail_from(when_locked, cell)[0] == cell
 
+  // It was a trail then, and none of its cells has changed.
   connects_to_a_stroke(when_locked, cell)
 }
 
