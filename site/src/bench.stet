@@ -5,9 +5,10 @@ import extra/undo { History }
 import widgets/dialog
 import widgets/toasts
 import ./differences
+import ./growth { Growth }
 import ./keeping { keeper }
 import ./labels { Label }
-import ./locks { Lock, Locks }
+import ./locks { Locks }
 import ./scan { Scan, Specimen, shape }
 import ./strokes { Stroke, paint }
 import ./work { Work }
@@ -62,11 +63,12 @@ pub fn add_stroke(stroke: Stroke) {
 }
 
 // The tutor's strokes are one step to undo, and are only right for the paint that it saw.
-pub fn add_lesson(lesson: List<Stroke>) { replace_work(@kept.work.with_strokes(lesson)) }
+pub fn add_lesson(lesson: List<Stroke>) {
+  replace_work(@kept.work.with_strokes(@locked.admit_all(shape, lesson)))
+}
 
-// `grown` has to be what the present strokes and locks have grown into.
-pub fn lock(bone: Label, grown: [Label]) {
-  if Lock.of(bone, grown) is some(made) { replace_work(@kept.work.with_lock(made)) }
+pub fn lock(bone: Label, grown: Growth) {
+  if @kept.work.with_lock(bone, grown) is some(next) { replace_work(next) }
 }
 
 pub fn unlock(bone: Label) { replace_work(@kept.work.without_lock(bone)) }

@@ -64,7 +64,7 @@ view LockButton(bone: Label, has_cells: Bool) {
   fn press() {
     if @is_locked { return bench.unlock(bone) }
     if not growing.is_busy and growing.separation is some(latest) {
-      bench.lock(bone, latest.growth.labels)
+      bench.lock(bone, latest.growth)
     }
   }
 
