@@ -218,6 +218,7 @@
 .contacts:has(.contact) { padding-block: 7px; }
 .contact { gap: 3px; font-size: 0.8rem; line-height: 1.25; }
 .bones .lock { display: flex; width: 4.2rem; min-height: 24px; margin-block: 2px 6px; padding: 0; }
+@media (pointer: coarse) { .bones .lock { min-height: 36px; } }
 .bones :is(th, td):first-child { padding-left: 4px; }
 .bones td:first-child { padding-top: 4px; }
 .difference { display: block; font-size: 0.85rem; font-weight: 600; color: var(--primary); }

@@ -1,5 +1,5 @@
 import test_tabs { BrowserTab, css, open_tab }
-import ./lab_steps { drag_through, open_lab, settle, stage }
+import ./lab_steps { drag_through, open_lab, press, settle, stage }
 
 with test_tabs
 
@@ -46,12 +46,19 @@ test "the views stay where they are, whatever the findings say" {
   tab.set_frame_rate(8)
   settle()
   with_examples = view_offsets(tab)
+  press(tab, "Lock Bone 1")
+  expect tab.has_text(css(".next-step"), "Still to be locked")
+    and view_offsets(tab) == with_examples
   tab.click("Next specimen")
   expect tab.is_visible("Scanning the block…") and view_offsets(tab) == with_examples
   settle()
   expect tab.is_visible("Start with a bone") and view_offsets(tab) == with_examples
   drag_through(tab, :top, [(10, 10)])
   expect tab.is_visible("Now mark some rock") and view_offsets(tab) == with_examples
+  press(tab, "Lock Bone 1")
+  expect tab.has_text(css(".next-step"), "Every cell is locked")
+    and view_offsets(tab) == with_examples
+  press(tab, "Unlock Bone 1")
   tab.click("Paint it for me")
   tab.click("Check my work")
   settle()
