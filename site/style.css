@@ -255,6 +255,8 @@ dialog.help {
 }
 dialog.help[open] { display: grid; }
 .help p { margin-block: 10px; }
+/* This has the focus, and would otherwise scroll a phone past the first words. */
+.help button.primary { position: sticky; bottom: 0; }
 .help dl { margin: 0; font-size: 0.9rem; }
 .help dl :is(div, dt, dd) { min-height: 0; padding-block: 2px; }
 
@@ -293,6 +295,7 @@ dialog.help[open] { display: grid; }
   .pane > header { gap: 4px; padding-left: 6px; }
   .pane .badge { position: absolute; top: 32px; left: 4px; z-index: 1; pointer-events: none; }
   .position { font-size: 0.75rem; }
+  .help button.primary { width: 100%; box-shadow: 0 10px 0 16px var(--popover); }
   .toolbar .tools:first-child { flex: 1 0 100%; flex-wrap: nowrap; }
   .toolbar .tools:first-child button {
     flex: 1;

@@ -68,6 +68,15 @@ test "the views stay where they are, whatever the findings say" {
   expect tab.has_text(css(".next-step"), "no label") and view_offsets(tab) == with_examples
 }
 
+test "on a phone, Help opens at its top" {
+  set_time_limit(120s)
+  tab = open_lab()
+  tab.resize(360, 640)
+  press(tab, "Help")
+  expect tab.is_focused("Back to the block")
+  expect tab.bounding_box(css("dialog h2")).y > tab.bounding_box(css("dialog")).y
+}
+
 test "every tip is on something that the keyboard can reach" {
   set_time_limit(120s)
   tab = open_lab()
