@@ -21,37 +21,47 @@ It's written in Stet, whose pages are experimental. It has only been tried in Ch
 3. Turn the model to see the bones without their rock. **Check my work** names them, scores each
    one against what's really there, and whitens the cells that are wrong. A bone that's not found
    has **Show me**, which moves the crosshair well inside it.
-4. When a bone is done, press **Lock** in its row of the report, so that later strokes can't spoil it.
+4. When a bone is done, press **Lock** in its row of the report, so that later strokes can't spoil
+   it.
 
-Press `?` for the keys. There are 999 specimens, and each one's strokes are kept in the browser
-while it has room.
+Press `?` for the keys. There are 999 specimens, and each one's strokes and locks are kept in the
+browser while it has room.
 
 ## The rules, and how they're checked
 
 ### Proved
 
-These hold for a block of any shape, and any shades, strokes and reach. They reach up to the
-functions that the page calls: `Stroke.mark`, `separate`, `Naming.of`, `scores`, `core_of` and the
-notebook's changes.
+These hold for a block of any shape, and any shades, strokes, locks and reach. They reach up to the
+functions that the page calls: `Stroke.mark`, `Locks.admit`, `Work.with_lock`, `Work.without_lock`,
+`separate`, `Naming.of`, `scores`, `core_of` and the notebook's changes.
 
 - **A stroke covers just the cells that the brush passed over.** Those are the cells of its slice
-  whose centers are within half the brush's width of its path. So no click on a slice is lost.
+  whose centers are within half the brush's width of its path. So no click on a slice is lost,
+  unless a lock stops it.
+- **A stroke skips the locked cells, and covers all the rest.** It's dropped just when it's a locked
+  bone's, or has cells and they're all locked. What it covers doesn't depend on any later unlock.
+- **A locked bone has exactly the cells that it had when it was locked,** with any strokes and at
+  any reach. They're never in doubt, and it's nobody's rival. A lock or an unlock leaves the strokes
+  and the other locks as they were.
+- **Locking a bone changes no cell's label,** at the reach that it's locked at.
 - **A hand-painted cell keeps its label.** It has the label of the last stroke that covered it,
   growth never changes that, and it's never in doubt.
 - **Every grown region connects to a stroke of the same label.** From any labeled cell, a chain of
   touching cells with that label leads to one that was painted with it, in no more steps than the
-  reach.
-- **The first label to arrive wins,** by the quickest of all the routes that cross no other paint.
-  A dead heat goes to rock, and then to the lowest-numbered bone. A cell is unlabeled only if no
-  label could be there within the reach. At a reach of 0 only the paint has labels, and at full
-  reach one painted cell is enough to label every cell.
+  reach. A locked bone keeps the chains that it had when it was locked, whatever the reach is now,
+  so long as the paint on its cells is as it was, and no stroke covers those.
+- **Outside the locked bones, the first label to arrive wins,** by the quickest of all the routes
+  that cross no other paint and no locked cell. A dead heat goes to rock, and then to the
+  lowest-numbered bone. A cell is unlabeled only if no label could be there within the reach. At a
+  reach of 0 only the paint and the locked cells have labels. At full reach, with no lock, one
+  painted cell is enough to label every cell.
 - **The near ties are just those that the rule below gives,** at every reach, and each names a
   runner-up that no other loser is quicker than.
 - **The counts add up.** Each label's count is the number of cells that have it, and with the
   unlabeled ones they total the block's size, in whatever order the strokes were made.
 - **Order matters only where strokes disagree.** Unless two of them give one cell different labels,
   reordering them changes nothing: not the labels, the near ties, the report or the advice. The
-  eraser counts as a label here.
+  eraser counts as a label here. This is for strokes with no lock or unlock between them.
 - **The report has all five bones, and their true figures.** A bone's fragments are exactly its
   connected pieces, largest first, and add up to its volume. Its contacts are exactly the other bones
   that it touches, each with the number of faces that they share. Two bones give the same area for
@@ -65,22 +75,26 @@ notebook's changes.
 - **A score is the Dice overlap** of a true bone and the label that it's matched with, rounded down.
 - **Show me's cell is in the true bone,** and so are the six that touch it, if the bone has any such
   cell.
-- **A change to a tab's notebook drops no stroke unseen.** A new stroke goes after all that are
-  there. Any other change is made just when the specimen's strokes are those that it was told to
-  expect. When storage turns out to have changed, all its strokes stay, and hers go after them.
-  Hers are those that storage lacked at the last try at saving, and those that she has painted by
-  hand since, less any that she no longer has. None of this touches another specimen.
+- **A change to a tab's notebook drops no stroke or lock unseen.** A new stroke goes after all that
+  are there. Any other change is made just when the specimen's strokes and locks are those that it
+  was told to expect. When storage turns out to have changed, all its strokes stay, its locks take
+  the place of hers, and her strokes go after its own and obey those locks. Hers are those that
+  storage lacked at the last try at saving, and those that she has painted by hand since, less any
+  that she no longer has. None of this touches another specimen.
 
 ### Where the proofs stop
 
 - They're about calls that return. That none panics or runs forever is only tested. The lengths of
   the lists that are passed in, and that painted cells are inside the block, are checked as it runs.
+  So is that the locks don't overlap and fit the paint: a locked bone has all of its own paint, and
+  no other. That the page's own steps always keep them so is only tested.
 - They take the block's geometry as given: the small functions in block.stet and slices.stet that
   say where a cell is and which way a plane faces. Tests check those against numbers worked out by
   hand.
-- They don't cover the page's state or its views. That a drag becomes the right path, that the
-  page passes on the right scan, strokes and reach, that it reads storage afresh before each save and
-  writes what the notebook then has, and all that's drawn are only tested.
+- They don't cover the page's state or its views. That a drag becomes the right path, that the page
+  passes on the right scan, strokes, locks and reach, that it puts each stroke through the locks,
+  that it reads storage afresh before each save and writes what the notebook then has, and all
+  that's drawn are only tested.
 
 ### Only tested
 
@@ -90,6 +104,9 @@ notebook's changes.
 - The tutor's strokes are right and spare yours, on generated blocks and on real ones. On one
   specimen of each kind, its painting a dozen recommended slices frees every bone. That isn't so
   for all: in one run over the first 150, it was for 126, and the slowest took 36 slices.
+- Locks: that Lock waits for the labels and then takes any bone that has cells, that the tutor plans
+  round them, Undo and Redo, the notices, and the volumes' differences. The rules that must always
+  hold are also tried together, over generated runs of strokes, locks, unlocks and changes of reach.
 - The making and smoothing of a scan, and the 3D model.
 - Saving: that damage to one specimen spares the others, that an earlier page's strokes open, that
   two tabs lose nothing when storage is full or they save at once, and that there's room for 200
@@ -99,9 +116,9 @@ notebook's changes.
   earlier labels while the new ones grow in.
 
 As a check on the claims themselves, winners, near ties, fragments and contacts are also compared
-with slow, plain versions, on generated blocks of seven shapes up to 4 × 4 × 6. The near ties of the
-example strokes are compared at full size too, with a reach of 128. The pairing of bones and labels
-has a slow version as well.
+with slow, plain versions, on generated blocks of seven shapes up to 4 × 4 × 6, the first two with
+locks and without. The near ties of the example strokes are compared at full size too, with a reach
+of 128. The pairing of bones and labels has a slow version as well.
 
 ## What the brief left open
 
@@ -109,10 +126,10 @@ has a slow version as well.
 - A step between two cells takes 1 + 20 × (their change in brightness)² ticks, up to 2,000, on a copy
   of the scan with its grain smoothed away. The first label to arrive wins a cell. **Reach** is how
   many ticks the labels grow for.
-- A cell is nearly tied if another label could reach it, without crossing paint, in 1.5 times the
-  winner's time. It's in doubt if it's nearly tied or unlabeled. Cells are unlabeled when nothing
-  is painted, or when **Reach** holds the growth back. Reach doesn't hold a rival back, so a cell
-  that has a label is nearly tied at every reach or at none.
+- A cell is nearly tied if another label could reach it, without crossing paint or a locked cell, in
+  1.5 times the winner's time. It's in doubt if it's nearly tied or unlabeled. Cells are unlabeled
+  when nothing is painted, when **Reach** holds the growth back, or when locks wall them off. Reach
+  doesn't hold a rival back, so a cell that has a label is nearly tied at every reach or at none.
 - The page recommends no slice until there's both bone and rock. The advice goes by doubt alone, and
   never looks at the answers, so it can miss a bone that rock wins clearly.
 - The smallest fragments may not show in the model, whose smoothing shrinks them to nothing. The
@@ -124,8 +141,8 @@ has a slow version as well.
   on. The score is their Dice overlap, and a bone is freed at 85%.
 - One pointer paints at a time, and any other is ignored until it lifts. Escape, Undo, an
   interrupted touch or a change of specimen drops the stroke that's being made.
-- Clear asks first, and names the specimen and its number of strokes. Enter and Escape keep them. If
-  they change while the question is open, it closes and nothing is cleared.
+- Clear asks first, and names the specimen and its numbers of strokes and locks. Enter and Escape
+  keep them. If they change while the question is open, it closes and nothing is cleared.
 - If another tab has painted on the specimen and this one hasn't heard, a new stroke is added to
   that work. Undo, Redo, Clear and the tutor then only bring the views up to date. Another tab's
   change ends Undo's steps only if it's to the same specimen.
@@ -134,7 +151,8 @@ has a slow version as well.
 
 These must always hold:
 
-- A locked bone has exactly the cells that it had when it was locked, whatever is painted afterwards.
+- A locked bone has exactly the cells that it had when it was locked, whatever is painted
+  afterwards.
 - Locking a bone changes no cell's label.
 - With locks as without, a hand-painted cell keeps its label, every region connects to a stroke of
   its own label, and the counts add up to the block.
@@ -142,16 +160,17 @@ These must always hold:
 The rules:
 
 - Lock fixes the cells that a bone has at the Reach that's set, and they're then its cells at every
-  Reach. A bone with no cells can't be locked, nor can any while the labels are being worked out, and
-  rock never can. Unlock works at any time, and lets the bone grow from its strokes again.
-- A locked bone grows no further and is nobody's rival. No label grows into or through its cells, and
-  they're never in doubt. A cell that they wall off from every stroke is unlabeled.
+  Reach. A bone with no cells can't be locked, nor can any while the labels are being worked out,
+  and rock never can. Unlock works at any time, and lets the bone grow from its strokes again.
+- A locked bone grows no further and is nobody's rival. No label grows into or through its cells,
+  and they're never in doubt. A cell that they wall off from every stroke is unlabeled.
 - A lock adds no hand paint, so it doesn't change which label is matched with which true bone. The
   strokes under it still count.
 - The brush and the eraser skip locked cells, and a locked bone's own brush paints nothing. A notice
-  names the bone. What a stroke skipped stays skipped, even if the lock is then undone in another tab
-  or dropped. A stroke that a lock leaves with nothing isn't kept, and changes nothing.
-- The tutor never paints a locked cell, or with a locked bone, and says so if that leaves it nothing.
+  names the bone. What a stroke skipped stays skipped, even if the lock is then undone in another
+  tab or dropped. A stroke that a lock leaves with nothing isn't kept, and changes nothing.
+- The tutor never paints a locked cell, or with a locked bone, and says so if that leaves it
+  nothing.
 - A lock or an unlock is one step for Undo and Redo. Clear removes the locks too.
 - A stroke that goes after another tab's lock obeys it. A lock or an unlock that isn't saved yet is
   dropped if another tab changes the specimen first, and a notice says so. That goes for one that's
@@ -159,20 +178,23 @@ The rules:
 - After a stroke, a lesson, a lock, an unlock, Undo or Redo, each volume shows its difference from
   the figure that was shown before. The differences go when Reach or the specimen changes, on Clear,
   on another tab's change to the specimen, and on reload.
-- When nothing is in doubt, the advice names the bones that aren't locked, painted or not. If all five
-  are, it calls the specimen finished. It still asks for rock first, if there's none.
+- When nothing is in doubt, the advice names the bones that aren't locked, painted or not. If all
+  five are, it calls the specimen finished. It still asks for rock first, if there's none.
 
 ## How strokes are kept
 
 - Each specimen's strokes are a file of their own, `strokes/N`, in the browser's IndexedDB, so the
   device's room is the only limit. A change shows at once and is on disk a moment later. Until
   then, the browser asks before the tab is closed.
+- Its locks are in the same file, each as the runs of cells that it has, and a stroke lists any
+  cells that it skipped. So an unlock leaves nothing behind, however many there have been.
 - If a save fails, a notice says so until one succeeds. The tab keeps those strokes, even if she
   moves to another specimen, and tries again at each change. If another tab has painted on that
   specimen meanwhile, its strokes stay, and the unsaved ones go after them. An unsaved Undo or Clear
   then takes away only strokes that were never saved.
-- A specimen whose strokes can't be read starts empty, and a notice names it when it's opened. Before
-  it's saved again, its text is copied to a file under `unread/N/`.
+- A specimen whose strokes can't be read starts empty, and a notice names it when it's opened.
+  Before it's saved again, its text is copied to a file under `unread/N/`. The same goes for one
+  whose locks can't be read, or don't fit its strokes.
 - Earlier pages kept all the specimens in local storage, as `notebook`. That text is never changed.
   A specimen that has no file yet is read from its own part of it, so damage elsewhere doesn't
   matter. If it has no part there, or only the example strokes, a sound one in `notebook.unread` is
@@ -188,8 +210,9 @@ The limits:
 - Tabs take turns by a lock, which a browser only gives over https or on localhost. Elsewhere, two
   tabs that save one specimen at the same moment can lose a stroke.
 - Reload any tab that still runs an earlier page. What it saves isn't seen on a specimen that this
-  page has saved.
-- Damage that leaves sound strokes, such as a changed column, can't be noticed.
+  page has saved, unless it's the page from just before locks. That one doesn't see them, and when
+  it saves a specimen it drops its locks and paints the cells that were skipped.
+- Damage that leaves sound strokes and locks, such as a changed column, can't be noticed.
 
 ## The code
 
@@ -197,13 +220,13 @@ It's all in site/src. Start at separation.stet, which goes from strokes to resul
 
 | For | Files |
 |-|-|
-| The rules | block, slices, labels, strokes, frontier, growth, ties, advice, report, separation |
+| The rules | block, slices, labels, strokes, locks, frontier, growth, ties, advice, report, separation |
 | What the claims hold them to | brush_rules, race_rules, report_rules, with the lemmas in proofs/ |
 | Making a scan | skeletons, burial, noise, denoise, scan, vector |
 | Practice | marking, core, tutor |
 | Pictures | section, mesh, render, colors, canvas |
-| Saving | notebook, keeping, drawer, old_notebook |
-| State, each with its controls | bench, brush, growing, viewer, answers, commands |
+| Saving | work, notebook, keeping, drawer, old_notebook |
+| State, each with its controls | bench, brush, growing, differences, viewer, answers, commands |
 | Views | app, slice_view, overlay, scrubber, model_view, findings, advice_view, report_view |
 
 It uses Stet's look, data table, undo, dialog, shortcuts, tooltips, toasts and icons. It leaves
