@@ -23,6 +23,7 @@ It's written in Stet, whose pages are experimental. It has only been tried in Ch
    has **Show me**, which moves the crosshair well inside it.
 4. When a bone is done, press **Lock** in its row of the report, so that later strokes can't spoil
    it.
+5. If a stroke did harm, pick **Remove a stroke** and click its paint.
 
 Press `?` for the keys. There are 999 specimens, and each one's strokes and locks are kept in the
 browser while it has room.
@@ -146,6 +147,9 @@ of 128. The pairing of bones and labels has a slow version as well.
 - If another tab has painted on the specimen and this one hasn't heard, a new stroke is added to
   that work. Undo, Redo, Clear and the tutor then only bring the views up to date. Another tab's
   change ends Undo's steps only if it's to the same specimen.
+- Only the newest brief notice shows, and a press goes through it to whatever is beneath. Notices
+  that wait to be dismissed all show, and take presses.
+- Check my work scrolls the page just far enough to show all five scores.
 
 ## Locks
 
@@ -175,11 +179,36 @@ The rules:
 - A stroke that goes after another tab's lock obeys it. A lock or an unlock that isn't saved yet is
   dropped if another tab changes the specimen first, and a notice says so. That goes for one that's
   made by Undo, Redo or Clear too.
-- After a stroke, a lesson, a lock, an unlock, Undo or Redo, each volume shows its difference from
-  the figure that was shown before. The differences go when Reach or the specimen changes, on Clear,
-  on another tab's change to the specimen, and on reload.
+- After a stroke, a lesson, a removal, a lock, an unlock, Undo or Redo, each volume shows its
+  difference from the figure that was shown before. The differences go when Reach or the specimen
+  changes, on Clear, on another tab's change to the specimen, and on reload.
 - When nothing is in doubt, the advice names the bones that aren't locked, painted or not. If all
   five are, it calls the specimen finished. It still asks for rock first, if there's none.
+
+## Removing a stroke
+
+These must always hold:
+
+- A removal takes out one stroke at most, and the others stay, in their order.
+- Undoing a removal brings back exactly what was there.
+
+The rules:
+
+- A click, a tap or Enter on a hand-painted cell, in any view, removes the whole stroke that gave
+  the cell its label, whoever made it. Paint that it covered shows again. A cell that's only grown,
+  or that's been erased, has no stroke to remove.
+- The brush's size doesn't matter. A drag counts where it began, and takes effect when it's let go,
+  so whatever drops a stroke that's being made drops a removal too.
+- A brief notice gives the stroke's label and slice, or says why nothing was removed. A removal is
+  one step for Undo and Redo, and a refusal is none.
+- The rules that must always hold for locks come first. So a stroke stays until the bone is unlocked
+  if removing it would uncover that bone's paint outside its cells, uncover other paint inside them,
+  or leave a piece of the bone with no paint. Any other stroke can go, even a locked bone's own, and
+  the bone keeps its cells.
+- If another tab changes the specimen before a saved stroke's removal is saved, the stroke stays,
+  and a notice says so until it's dismissed. That goes for a removal that's made by Redo too.
+- If Undo has brought a stroke back and the save fails, the stroke keeps its place under her later
+  ones, whatever another tab adds meanwhile.
 
 ## How strokes are kept
 
