@@ -247,6 +247,13 @@
 .scores meter { width: 100%; }
 .percent { text-align: end; font-variant-numeric: tabular-nums; }
 
+/* Only the newest brief notice shows, which is the first, and presses go through it. */
+.toasts, .toast[data-kind="info"] { pointer-events: none; }
+.toast:not([data-kind="info"]) { pointer-events: auto; }
+.toast[data-kind="info"] ~ .toast[data-kind="info"], .toast[data-kind="info"] button {
+  display: none;
+}
+
 dialog.help {
   grid-template-columns: repeat(auto-fit, minmax(17rem, 1fr));
   gap: 12px 36px;

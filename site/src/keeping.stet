@@ -79,11 +79,13 @@ pub helper keeper(specimen: Specimen, on.outside_change: Size) {
     @problems.swap_remove(number)
   }
 
+  // It's all said in one notice, since only the newest shows.
   fn report_skips(number: Specimen, carried: [Stroke], theirs: Work) {
     locked = Locks(shape, theirs.locks)
-    for notice in Set.of(carried.filter_map(stroke => locked.notice_for(shape, stroke))) {
-      toasts.show(if number == specimen { notice } else { "On specimen {number}, {notice}" })
-    }
+    reasons = Set.of(carried.filter_map(stroke => locked.notice_for(shape, stroke)))
+    if reasons.is_empty() { return }
+    notice = reasons.keys().join(" ")
+    toasts.show(if number == specimen { notice } else { "On specimen {number}, {notice}" })
   }
 
   fn give_up(number: Specimen, problem: Str) {

@@ -166,6 +166,19 @@ test "a stroke that another tab's lock leaves with nothing isn't kept" with Draw
   expect in_drawer() == example_strokes and other.is_disabled("Undo")
 }
 
+test "one notice tells of all that another tab's lock did to her unsaved strokes"
+    with Drawer = FakeDrawer {} {
+  set_time_limit(120s)
+  (tab, other) = (open_page(), open_page())
+  Drawer.put.answer_next(:refused)
+  drag_through(other, :top, [(5, 5)])
+  press(tab, "Lock Bone 1")
+  drag_rock_across_skull(other)
+  expect brief_notices(other) == [
+    "Bone 1 is locked, so its brush paints nothing. Bone 1 is locked, so those cells were skipped.",
+  ]
+}
+
 fn dropped(deed: Str) -> Text {
   "Another tab changed specimen 1 first, so your {deed} of Bone 1 was dropped."
 }

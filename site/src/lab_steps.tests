@@ -136,10 +136,7 @@ pub fn locked_bones(tab: BrowserTab) -> List<Label> {
   labels.bones.filter(bone => tab.is_visible("Unlock {bone.title}"))
 }
 
-// The newest is first.
-pub fn brief_notices(tab: BrowserTab) -> List<Text> {
-  tab.texts(css("[data-kind=info]")).map(text => text.replace(" ×", ""))
-}
+pub fn brief_notices(tab: BrowserTab) -> List<Text> { tab.texts(css("[data-kind=info]")) }
 
 // On a newcomer's specimen, this runs from the rock above the skull to the rock inside it.
 pub fn drag_rock_across_skull(tab: BrowserTab) {

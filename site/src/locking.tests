@@ -64,7 +64,7 @@ test "a stroke that a lock leaves with nothing brings a notice, and is no step t
   ] {
     tab.press(tool)
     drag_through(tab, :top, [(column, row)])
-    expect brief_notices(tab).first() == notice
+    expect brief_notices(tab) == [notice]
     expect tally(tab) == with_examples and saved_strokes(tab).size == 2
   }
 
