@@ -235,7 +235,7 @@
 .answers { display: grid; gap: 8px; }
 .verdict { margin: 0; }
 .key-mistakes { width: 10px; height: 10px; background: white; }
-.scores { display: grid; gap: 1px; margin: 0; padding: 0; list-style: none; }
+.scores { display: grid; gap: 1px; margin: 0; padding: 0; list-style: none; scroll-margin: 12px; }
 .scores li {
   display: grid;
   grid-template-columns: 9.5rem 4.5rem 1fr 2.6rem;

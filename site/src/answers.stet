@@ -32,10 +32,19 @@ pub fn is_mistake(cell: Size, label: Label) -> Bool {
     and names.label_for(scan.truth[cell]) != label
 }
 
+action toggle_answers() {
+  restart if running
+
+  @is_checking = not @is_checking
+  if not @is_checking { return }
+  await next_draw()
+  Window.scroll_into_view("scores")
+}
+
 pub view Answers() {
   <section class="answers" aria-label="Answers">
     <div class="row">
-      <button aria-expanded={@is_checking} on.click={@is_checking = not @is_checking}>
+      <button aria-expanded={@is_checking} on.click={toggle_answers()}>
         <Icon name={icons.scan_search}/>
         if @is_checking { "Hide the answers" } else { "Check my work" }
       </button>
@@ -66,7 +75,7 @@ view ScoreList(scan: Scan, scores: List<Score>) {
       "Bones that match {pass_mark}% or better: {@freed} of {scores.size}."
     }
   </p>
-  <ul class="scores">
+  <ul id="scores" class="scores">
     for i, score in scores {
       <li>
         <span class="name">

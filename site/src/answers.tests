@@ -1,8 +1,8 @@
 import test_tabs { css }
 import ./block { Spot }
 import ./lab_steps {
-  color_of_cell, drag_through, open_lab, open_page, paint_skull_and_rock, positions, settle,
-  skull_and_rock, tally,
+  color_of_cell, drag_through, open_lab, open_page, paint_skull_and_rock, positions, press,
+  scores_in_view, settle, stage, skull_and_rock, tally,
 }
 import ./scan { shape }
 
@@ -89,4 +89,17 @@ test "Show me takes the crosshair inside a bone that's not found, and paints not
   expect tally(tab) == before and tab.is_disabled("Undo")
   tab.click("Hide the answers")
   expect tab.count(css(".scores button")) == 0
+}
+
+test "Check my work brings all five scores into view, and leaves the views where they are" {
+  set_time_limit(120s)
+  tab = open_page()
+  press(tab, "Paint it for me")
+  before = tab.bounding_box(stage(:top))
+  press(tab, "Check my work")
+  expect scores_in_view(tab, 800) == 5 and tab.bounding_box(stage(:top)) == before
+  press(tab, "Hide the answers")
+  tab.resize(360, 640)
+  press(tab, "Check my work")
+  expect scores_in_view(tab, 640) == 5
 }

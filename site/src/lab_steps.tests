@@ -144,6 +144,11 @@ pub fn drag_rock_across_skull(tab: BrowserTab) {
   drag_through(tab, :top, [(52, 5), (52, 30)])
 }
 
+// How many of the scores are wholly inside a window that's this high.
+pub fn scores_in_view(tab: BrowserTab, height: Int) -> Int {
+  tab.bounding_boxes(css(".scores li")).count(box => 0.0 <= box.y <= F64(height) - box.height)
+}
+
 // The difference under each bone's volume, or "" where there's none.
 pub fn differences_shown(tab: BrowserTab) -> List<Text> {
   labels.bones.map(
