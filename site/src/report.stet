@@ -110,6 +110,23 @@ fn find_fragments(shape: Shape, cells: [Label]) -> List<Fragment> {
   fragments.sorted_by(fragment => -fragment.volume)
 }
 
+pub fn has_paint_in_each_piece(shape: Shape, cells: [Label], painted: [Label], bone: Label) -> Bool {
+  require cells.size == shape.cell_count() and painted.size == cells.size
+
+  var is_found = List.filled(cells.size, false)
+  for cell, label in painted {
+    if label == bone and cells[cell] == bone and not is_found[cell] {
+      _ = flood(shape, cells, cell, edit is_found)
+    }
+  }
+
+  for cell, label in cells {
+    if label == bone and not is_found[cell] { return false }
+  }
+
+  true
+}
+
 // Collects the cells that can be reached from `start` without leaving its label.
 fn flood(shape: Shape, cells: [Label], start: Size, edit is_found: [Bool]) -> List<Size> {
   proved require cells.size == shape.cell_count()

@@ -26,6 +26,8 @@ pub data Stroke {
 
 pub Stroke is Json { omits_defaults = true }
 
+pub fn Stroke.title(self) -> Text { "{@label.title} stroke on {@slice.title()}" }
+
 // A stroke covers the cells of its slice that the brush passed over, apart from any that it
 // skipped.
 pub spec fn Stroke.covers(self, shape: Shape, cell: Size) -> Bool {

@@ -15,7 +15,7 @@ pub fn Work.is_sound(self, shape: Shape) -> Bool {
   locked.fit(@painted(shape))
 }
 
-fn Work.painted(self, shape: Shape) -> List<Label> {
+pub fn Work.painted(self, shape: Shape) -> List<Label> {
   paint(shape, @strokes.map(stroke => stroke.mark(shape)))
 }
 
