@@ -11,7 +11,8 @@ import ./scan { Specimen, shape }
 import ./strokes { Stroke }
 import ./work { Work }
 
-// `on.outside_change` says that the specimen's strokes now start with that many from storage.
+// `on.outside_change` says that storage has changed, and that this many of the specimen's strokes
+// come before those of hers that went on top.
 pub helper keeper(specimen: Specimen, on.outside_change: Size) {
   var notebook = Notebook()
   var damaged = Set<Specimen>()
@@ -62,8 +63,11 @@ pub helper keeper(specimen: Specimen, on.outside_change: Size) {
     own = @notebook.sheet(number)
     if @notebook.take_in(number, newest.work) {
       report_dropped_locks(number, own)
-      report_skips(number, own.carried, newest.work)
-      if number == specimen { on.outside_change(newest.work.strokes.size) }
+      report_skips(number, own.restored + own.carried, newest.work)
+      merged = @notebook.sheet(number)
+      if number == specimen {
+        on.outside_change(merged.work.strokes.size - merged.carried.size)
+      }
     }
 
     next = copy @notebook.work_on(number)
@@ -80,9 +84,9 @@ pub helper keeper(specimen: Specimen, on.outside_change: Size) {
   }
 
   // It's all said in one notice, since only the newest shows.
-  fn report_skips(number: Specimen, carried: [Stroke], theirs: Work) {
+  fn report_skips(number: Specimen, unsaved: [Stroke], theirs: Work) {
     locked = Locks(shape, theirs.locks)
-    reasons = Set.of(carried.filter_map(stroke => locked.notice_for(shape, stroke)))
+    reasons = Set.of(unsaved.filter_map(stroke => locked.notice_for(shape, stroke)))
     if reasons.is_empty() { return }
     notice = reasons.keys().join(" ")
     toasts.show(if number == specimen { notice } else { "On specimen {number}, {notice}" })

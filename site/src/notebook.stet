@@ -1,4 +1,5 @@
 // What this tab knows of each specimen's work, and how much of that it has yet to save.
+import ./changes { Changes, put_back }
 import ./labels { Label }
 import ./locks { Locks }
 import ./scan { Specimen, shape }
@@ -8,7 +9,14 @@ import ./work { Work }
 
 // `saved` is what storage had when it was last looked at, and `work` is what she sees. If another
 // tab turns out to have changed the specimen, only the strokes in `carried` go after its work.
-pub data Sheet { saved: Work = Work {}, work: Work = Work {}, carried: List<Stroke> = [] }
+// Those in `restored` lie under a saved stroke, as after the Undo of a removal, and keep their
+// places.
+pub data Sheet {
+  saved: Work = Work {},
+  work: Work = Work {},
+  carried: List<Stroke> = [],
+  restored: List<Stroke> = [],
+}
 
 // The bones that she has locked or unlocked since then.
 pub fn Sheet.unsaved_locks(self) -> List<Label> {
@@ -47,14 +55,14 @@ pub fn Notebook.add(edit self, specimen: Specimen, stroke: Stroke) -> Work {
   claim @sheet(specimen).carried == was.carried + [stroke] and @sheet(specimen).saved == was.saved
   claim differs_only_on(self, old self, specimen)
 
-  Sheet { saved, work, carried } = @sheet(specimen)
+  sheet = @sheet(specimen)
   @sheets[specimen] = Sheet {
-    saved,
-    work: work.with_strokes([stroke]),
-    carried: carried + [stroke],
+    ..sheet,
+    work: sheet.work.with_strokes([stroke]),
+    carried: sheet.carried + [stroke],
   }
 
-  work
+  sheet.work
 }
 
 // Returns false, and changes nothing, if the specimen's work is no longer what was seen. Nothing
@@ -73,12 +81,13 @@ pub fn Notebook.replace(edit self, specimen: Specimen, seen: Work, next: Work) -
 
   claim @sheet(specimen).saved == was.saved and differs_only_on(self, old self, specimen)
 
-  Sheet { saved, work, carried } = @sheet(specimen)
-  if work != seen { return false }
+  sheet = @sheet(specimen)
+  if sheet.work != seen { return false }
   @sheets[specimen] = Sheet {
-    saved,
+    ..sheet,
     work: next,
-    carried: carried.filter(stroke => next.strokes.has(stroke)),
+    carried: sheet.carried.filter(stroke => next.strokes.has(stroke)),
+    restored: sheet.restored.filter(stroke => next.strokes.has(stroke)),
   }
 
   true
@@ -114,13 +123,21 @@ pub fn Notebook.take_in(edit self, specimen: Specimen, newest: Work) -> Bool {
 
   sheet = @sheet(specimen)
   if newest == sheet.saved { return false }
-  carried = Locks(shape, newest.locks).admit_all(shape, sheet.carried)
-  @sheets[specimen] = Sheet { saved: newest, work: newest.with_strokes(carried), carried }
+  locked = Locks(shape, newest.locks)
+  under = put_back(shape, sheet.restored, sheet.work.strokes, newest.strokes, locked)
+  carried = locked.admit_all(shape, sheet.carried)
+  @sheets[specimen] = Sheet {
+    saved: newest,
+    work: Work { ..newest, strokes: under + carried },
+    carried,
+    restored: locked.admit_all(shape, sheet.restored),
+  }
+
   true
 }
 
 // Ends a try at saving. `written` is what it wrote, if it succeeded. All the strokes that storage
-// still lacks are carried from now on.
+// still lacks are carried or restored from now on.
 pub fn Notebook.settle(edit self, specimen: Specimen, written: Work?) {
   spec was = (old self).sheet(specimen)
   spec stored = written else was.saved
@@ -134,13 +151,8 @@ pub fn Notebook.settle(edit self, specimen: Specimen, written: Work?) {
 
   work = @work_on(specimen)
   saved = written else @sheet(specimen).saved
-  var shared = 0
-  while shared < min(saved.strokes.size, work.strokes.size)
-      and saved.strokes[shared] == work.strokes[shared] {
-    shared += 1
-  }
-
-  @sheets[specimen] = Sheet { carried: work.strokes[shared..], saved, work }
+  changes = Changes.between(saved.strokes, work.strokes)
+  @sheets[specimen] = Sheet { saved, work, carried: changes.added, restored: changes.restored }
 }
 
 // Whether `rest` is the strokes from the first place where they differ from those that are saved.

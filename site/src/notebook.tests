@@ -1,6 +1,6 @@
 import ./locks { Lock }
 
-type Deed = paint | undo | clear | save | fail_to_save
+type Deed = paint | undo | clear | remove(u8) | save | fail_to_save
 data Step { is_first_tab: Bool, is_first_specimen: Bool, deed: Deed }
 
 fn dab(number: Int) -> Stroke { example(:rock, [(number, 0)]) }
@@ -32,6 +32,11 @@ test "a stroke ends up saved once, on its specimen, unless someone saw it and to
         expect tabs[who].replace(at + 1, seen, Work { strokes: seen.strokes[..left] })
         taken_back.extend(seen.strokes[left..])
       }
+      :remove(choice) => if not seen.strokes.is_empty() {
+        var rest = copy seen
+        taken_back.push(rest.strokes.remove(Int(choice) % seen.strokes.size))
+        expect tabs[who].replace(at + 1, seen, rest)
+      }
       :save | :fail_to_save => exchange(edit tabs[who], at + 1, edit stored[at], step.deed == :save)
     }
   }
@@ -57,6 +62,32 @@ test "after a failed save, a lesson goes after another tab's strokes, and an und
   stored.strokes.push(dab(4))
   exchange(edit tab, 1, edit stored, true)
   expect stored == dabs([1, 4, 2, 3])
+}
+
+// What's stored once she has changed her work and failed to save it, another tab has saved its own,
+// and she has tried again.
+fn merge(saved: Work, hers: Work, theirs: Work) -> Work {
+  var tab = Notebook(), stored = copy saved
+  exchange(edit tab, 1, edit stored, true)
+  expect tab.replace(1, saved, hers)
+  exchange(edit tab, 1, edit stored, false)
+  stored = theirs
+  exchange(edit tab, 1, edit stored, true)
+  stored
+}
+
+test "an unsaved removal gives way to another tab, and doubles none of the later strokes" {
+  expect merge(dabs([1, 2, 3]), dabs([1, 3]), dabs([1, 2, 3, 4])) == dabs([1, 2, 3, 4])
+  expect merge(dabs([1, 2, 3]), dabs([2, 3, 5]), dabs([1, 2, 3, 4])) == dabs([1, 2, 3, 4, 5])
+
+  // She has made the same stroke again, so it belongs on top.
+  expect merge(dabs([1, 2]), dabs([2, 1]), dabs([1, 2, 4])) == dabs([1, 2, 4, 1])
+}
+
+test "a stroke that Undo brought back keeps its place when another tab gets in first" {
+  expect merge(dabs([1, 3]), dabs([1, 2, 3, 5]), dabs([1, 3, 4])) == dabs([1, 2, 3, 4, 5])
+  expect merge(dabs([2, 4]), dabs([1, 2, 3, 4]), dabs([4, 5])) == dabs([1, 3, 4, 5])
+  expect merge(dabs([1, 3]), dabs([1, 2, 3, 2]), dabs([1, 3, 4])) == dabs([1, 2, 3, 4, 2])
 }
 
 // This has columns 10 to 19 of the two rows that a dab covers.
@@ -89,4 +120,9 @@ test "her unsaved lock is dropped if another tab paints first, and what it spare
   stored.strokes.push(dab(5))
   exchange(edit tab, 1, edit stored, true)
   expect cell_counts(stored) == [6, 4] and stored.locks == []
+}
+
+test "a stroke that Undo brought back obeys another tab's lock" {
+  theirs = Work { ..dabs([40]), locks: [lock_under_dabs()] }
+  expect cell_counts(merge(dabs([40]), dabs([15, 20, 40]), theirs)) == [4, 6]
 }
