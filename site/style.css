@@ -175,6 +175,8 @@
 }
 .tools { display: flex; flex-wrap: wrap; gap: 2px; }
 .toolbar button { gap: 6px; padding-inline: 8px; }
+/* The labels are tighter, so that the toolbar is one row on a small laptop. */
+.toolbar .tools:first-child button { gap: 4px; padding-inline: 6px; }
 .toolbar button[aria-pressed="true"] {
   background: #3a342e;
   box-shadow: inset 0 0 0 1.5px var(--foreground);

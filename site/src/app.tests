@@ -19,6 +19,14 @@ test "the page fits a phone, a tablet and a laptop" {
   }
 }
 
+test "the toolbar is one row on a small laptop" {
+  set_time_limit(120s)
+  tab = open_lab()
+  one_row = tab.bounding_box(css(".toolbar")).height
+  tab.resize(1366, 650)
+  expect tab.bounding_box(css(".toolbar")).height == one_row
+}
+
 test "on a phone, the first findings don't push the view out from under a finger" {
   set_time_limit(120s)
   tab = open_lab()

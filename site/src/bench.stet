@@ -4,11 +4,13 @@ import worker
 import extra/undo { History }
 import widgets/dialog
 import widgets/toasts
+import ./block { Spot }
 import ./differences
 import ./growth { Growth }
 import ./keeping { keeper }
 import ./labels { Label }
 import ./locks { Locks }
+import ./removal { Removal }
 import ./scan { Scan, Specimen, shape }
 import ./strokes { Stroke, paint }
 import ./work { Work }
@@ -65,6 +67,12 @@ pub fn add_stroke(stroke: Stroke) {
 // The tutor's strokes are one step to undo, and are only right for the paint that it saw.
 pub fn add_lesson(lesson: List<Stroke>) {
   replace_work(@kept.work.with_strokes(@locked.admit_all(shape, lesson)))
+}
+
+pub fn remove_stroke(spot: Spot) {
+  removal = Removal.at(shape, @kept.work, spot)
+  toasts.show(removal.notice())
+  if removal is :made(_, rest) { replace_work(rest) }
 }
 
 pub fn lock(bone: Label, grown: Growth) {

@@ -28,6 +28,7 @@ const commands = List.filled_by(
   + [
     command(:pick(:paint(:rock)), "Rock", "r"),
     command(:pick(:paint(:unlabeled)), "Eraser", "e"),
+    command(:pick(:remove), "Remove a stroke", "x"),
     command(:pick(:look), "Move the crosshair", "m"),
     command(:resize(-1), "Smaller brush", "["),
     command(:resize(1), "Larger brush", "]"),
@@ -85,10 +86,13 @@ pub view Help() {
           "Every stroke regrows the whole block, so press Lock in the report when a bone is done. It then keeps just the cells that it has, at any Reach. Nothing grows through them, and the brush, the eraser and the tutor skip them. A locked bone has a padlock by its name, and dots and a thicker line on the slices. Unlock lets it grow again. The figure under a volume is how much your last step changed it."
         </p>
         <p>
+          "If a stroke did harm, pick Remove a stroke and click or tap its paint, in any view. The whole stroke goes, paint that it covered shows again, and your other strokes stay. Undo brings it back. A stroke that a locked bone needs stays until you unlock the bone."
+        </p>
+        <p>
           "Scroll over a view to step through its slices, and drag with the right button or Shift to move the crosshair. Click the model to jump to that place."
         </p>
         <p>
-          "With a view in focus, the arrows move the crosshair, Enter paints there, and Page Up and Page Down change the slice."
+          "With a view in focus, the arrows move the crosshair, Enter paints or removes there, and Page Up and Page Down change the slice."
         </p>
         <button class="primary" on.click={@shows_help = false}>"Back to the block"</button>
       </div>

@@ -144,6 +144,16 @@ pub fn drag_rock_across_skull(tab: BrowserTab) {
   drag_through(tab, :top, [(52, 5), (52, 30)])
 }
 
+pub fn dab_bone_2(tab: BrowserTab) {
+  tab.click("Bone 2")
+  drag_through(tab, :top, [(19, 60)])
+}
+
+pub fn remove_at(tab: BrowserTab, column: Int, row: Int) {
+  tab.press("x")
+  drag_through(tab, :top, [(column, row)])
+}
+
 // How many of the scores are wholly inside a window that's this high.
 pub fn scores_in_view(tab: BrowserTab, height: Int) -> Int {
   tab.bounding_boxes(css(".scores li")).count(box => 0.0 <= box.y <= F64(height) - box.height)

@@ -74,7 +74,7 @@ pub view Overlay(slice: Slice, section: Section) {
   >
     <Markings section={section}/>
     <Crosshair plane={slice.plane}/>
-    if @hover is some(point) and brush.tool != :look {
+    if @hover is some(point) and brush.tool is :paint(_) {
       <circle
         class="brush"
         cx={F64(point.column) + 0.5}
