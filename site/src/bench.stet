@@ -5,6 +5,7 @@ import extra/undo { History }
 import widgets/dialog
 import widgets/toasts
 import ./block { Spot }
+import ./changes { Changes }
 import ./differences
 import ./growth { Growth }
 import ./keeping { keeper }
@@ -72,7 +73,9 @@ pub fn add_lesson(lesson: List<Stroke>) {
 pub fn remove_stroke(spot: Spot) {
   removal = Removal.at(shape, @kept.work, spot)
   toasts.show(removal.notice())
-  if removal is :made(_, rest) { replace_work(rest) }
+  :made(stroke, rest) = removal else return
+  @kept.note_removal(stroke)
+  replace_work(rest)
 }
 
 pub fn lock(bone: Label, grown: Growth) {
@@ -126,5 +129,9 @@ pub fn undo() {
 
 pub fn redo() {
   var all = copy @kept.work
-  if @history.redo(edit all) and @kept.replace(@kept.work, all) { differences.note_step() }
+  if not @history.redo(edit all) { return }
+
+  // A step that takes away just one stroke is a removal, or a Clear that comes to the same.
+  if Changes.between(@strokes, all.strokes).gone is [stroke] { @kept.note_removal(stroke) }
+  if @kept.replace(@kept.work, all) { differences.note_step() }
 }

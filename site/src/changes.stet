@@ -6,12 +6,13 @@ import ./strokes { Stroke }
 
 // Of the new strokes, those that are `added` come after all the earlier ones that are still there,
 // and those that are `restored` lie under one.
-pub data Changes { restored: List<Stroke> = [], added: List<Stroke> = [] }
+pub data Changes { gone: List<Stroke>, restored: List<Stroke>, added: List<Stroke> }
 
 pub fn Changes.between(earlier: [Stroke], later: [Stroke]) -> Changes {
-  var restored = List<Stroke>(), added = List<Stroke>(), passed = 0
+  var gone = List<Stroke>(), restored = List<Stroke>(), added = List<Stroke>(), passed = 0
   for stroke in later {
     if earlier[passed..].find(stroke) is some(skipped) {
+      gone.extend(earlier[passed..passed + skipped])
       restored.append(replace(edit added, []))
       passed += skipped + 1
     } else {
@@ -19,7 +20,7 @@ pub fn Changes.between(earlier: [Stroke], later: [Stroke]) -> Changes {
     }
   }
 
-  Changes { restored, added }
+  Changes { gone: gone + earlier[passed..], restored, added }
 }
 
 // Puts her restored strokes among another tab's, each after those that it follows in `hers`. They

@@ -36,6 +36,9 @@ pub helper keeper(specimen: Specimen, on.outside_change: Size) {
     is_replaced
   }
 
+  // Call this before the change, so that she's told if another tab gets in first.
+  pub fn note_removal(stroke: Stroke) { @notebook.note_removal(specimen, stroke) }
+
   task load {
     restart on specimen
 
@@ -63,6 +66,7 @@ pub helper keeper(specimen: Specimen, on.outside_change: Size) {
     own = @notebook.sheet(number)
     if @notebook.take_in(number, newest.work) {
       report_dropped_locks(number, own)
+      report_dropped_removals(number, own.removals_dropped_by(newest.work))
       report_skips(number, own.restored + own.carried, newest.work)
       merged = @notebook.sheet(number)
       if number == specimen {
@@ -133,6 +137,16 @@ fn report_dropped_locks(number: Specimen, own: Sheet) {
     deed = if own.work.lock_on(bone) is none { "unlock" } else { "lock" }
     warn("Another tab changed specimen {number} first, so your {deed} of {bone.title} was dropped.")
   }
+}
+
+fn report_dropped_removals(number: Specimen, staying: [Stroke]) {
+  what = match staying {
+    [] => return
+    [stroke] => "the {stroke.title()}"
+    else => "{staying.size} strokes"
+  }
+
+  warn("Another tab changed specimen {number} first, so your removal of {what} was dropped.")
 }
 
 // The old text is never mended, so its size is noted, and she's told only once.

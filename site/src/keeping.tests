@@ -3,9 +3,9 @@ import test_tabs { BrowserTab, css, wait }
 import ./drawer { Drawer, Saved }
 import ./fake_drawer { FakeDrawer, in_drawer, save_unheard }
 import ./lab_steps {
-  brief_notices, drag_rock_across_skull, locked_bones, press, volumes, drag_through, notices,
-  open_lab, open_page, paint_on, reload, saved_columns, saved_strokes, settle, stage, tally,
-  turn_to, untouched,
+  brief_notices, dab_bone_2, remove_at, drag_rock_across_skull, locked_bones, press, volumes,
+  drag_through, notices, open_lab, open_page, paint_on, reload, saved_columns, saved_strokes,
+  settle, stage, tally, turn_to, untouched,
 }
 import ./notebook { example_strokes }
 import ./slices { Point }
@@ -236,4 +236,77 @@ test "locks and unlocks don't pile up in the file" {
   }
 
   expect tab.stored_file("strokes/1")?.text() == json.encode(Saved { strokes: example_strokes })
+}
+
+fn removal_dropped(what: Str) -> Text {
+  "Another tab changed specimen 1 first, so your removal of {what} was dropped."
+}
+
+const the_drag = "the Rock stroke on Top slice 25"
+
+test "a removal is dropped if another tab got in first, and she's told"
+    with Drawer = FakeDrawer {} {
+  set_time_limit(120s)
+  tab = open_page()
+  drag_rock_across_skull(tab)
+  other = open_page()
+  dab_bone_2(tab)
+  remove_at(other, 52, 8)
+  expect notices(other) == [removal_dropped(the_drag)] and other.is_disabled("Undo")
+  expect in_drawer().size == 4
+  for either in [tab, other] { expect volumes(either)[..2] == ["12,858 mm³", "3,776 mm³"] }
+}
+
+test "she's told of a dropped Redo of a removal, but not of a dropped Undo of a stroke"
+    with Drawer = FakeDrawer {} {
+  set_time_limit(120s)
+  button = each("Redo", "Undo")
+  tab = open_page()
+  drag_rock_across_skull(tab)
+  remove_at(tab, 52, 8)
+  press(tab, "Undo")
+  save_unheard(example_strokes[1])
+  press(tab, button)
+  expect notices(tab) == if button == "Redo" { [removal_dropped(the_drag)] } else { [] }
+  expect in_drawer().map(stroke => stroke.path[0].column) == [44, 34, 52, 34]
+}
+
+test "of two tabs that remove at the same moment, the later is told, unless it's the same stroke"
+    with Drawer = FakeDrawer { is_stalled: true } {
+  set_time_limit(120s)
+  is_same = each(false, true)
+  (tab, other) = (open_page(), open_page())
+  remove_at(tab, 52, 16)
+  if is_same { remove_at(other, 52, 16) } else { remove_at(other, 48, 42) }
+  Drawer.is_stalled = false
+  wait(10s)
+  expect in_drawer() == example_strokes[1..] and notices(tab) == []
+  expect notices(other) == if is_same { [] } else { [removal_dropped(the_drag)] }
+}
+
+test "when removals had no room, saved strokes stay, once each, and an unsaved one stays removed" {
+  set_time_limit(120s)
+  tab = open_lab()
+  for at in [10, 20, 30] { drag_through(tab, :top, [(at, at)]) }
+  other = open_page()
+  tab.set_storage_full(true)
+  for at in [40, 50] { drag_through(tab, :top, [(at, at)]) }
+  for at in [10, 20, 40] { remove_at(tab, at, at) }
+  tab.set_storage_full(false)
+  drag_through(other, :top, [(60, 60)])
+  expect notices(tab) == [removal_dropped("2 strokes")]
+  expect saved_columns(tab, 1) == [10, 20, 30, 60, 50]
+}
+
+test "the Undo of a removal that had no room keeps its order, and spares another tab's stroke" {
+  set_time_limit(120s)
+  tab = open_lab()
+  for at in [10, 20] { drag_through(tab, :top, [(at, at)]) }
+  remove_at(tab, 10, 10)
+  other = open_page()
+  tab.set_storage_full(true)
+  press(tab, "Undo")
+  tab.set_storage_full(false)
+  drag_through(other, :top, [(30, 30)])
+  expect saved_columns(tab, 1) == [10, 20, 30] and notices(tab) == [] and tab.is_disabled("Undo")
 }

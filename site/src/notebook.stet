@@ -16,6 +16,14 @@ pub data Sheet {
   work: Work = Work {},
   carried: List<Stroke> = [],
   restored: List<Stroke> = [],
+  // What she has taken out by a removal, as against Undo or Clear, since it was last saved.
+  removed: List<Stroke> = [],
+}
+
+// The saved strokes that she has removed, and that another tab's work still has.
+pub fn Sheet.removals_dropped_by(self, theirs: Work) -> List<Stroke> {
+  Changes.between(@saved.strokes, @work.strokes).gone
+    .filter(stroke => @removed.has(stroke) and theirs.strokes.has(stroke))
 }
 
 // The bones that she has locked or unlocked since then.
@@ -93,6 +101,16 @@ pub fn Notebook.replace(edit self, specimen: Specimen, seen: Work, next: Work) -
   true
 }
 
+pub fn Notebook.note_removal(edit self, specimen: Specimen, stroke: Stroke) {
+  spec was = (old self).sheet(specimen)
+  claim @sheet(specimen) == Sheet { ..was, removed: @sheet(specimen).removed }
+  claim @sheet(specimen).removed == was.removed + [stroke]
+  claim differs_only_on(self, old self, specimen)
+
+  sheet = @sheet(specimen)
+  @sheets[specimen] = Sheet { ..sheet, removed: sheet.removed + [stroke] }
+}
+
 // Takes in what storage has now, and returns whether that's news. If it is, its locks take the
 // place of hers, and her strokes obey them.
 pub fn Notebook.take_in(edit self, specimen: Specimen, newest: Work) -> Bool {
@@ -152,7 +170,13 @@ pub fn Notebook.settle(edit self, specimen: Specimen, written: Work?) {
   work = @work_on(specimen)
   saved = written else @sheet(specimen).saved
   changes = Changes.between(saved.strokes, work.strokes)
-  @sheets[specimen] = Sheet { saved, work, carried: changes.added, restored: changes.restored }
+  @sheets[specimen] = Sheet {
+    saved,
+    work,
+    carried: changes.added,
+    restored: changes.restored,
+    removed: @sheet(specimen).removed.filter(stroke => changes.gone.has(stroke)),
+  }
 }
 
 // Whether `rest` is the strokes from the first place where they differ from those that are saved.
