@@ -1,5 +1,5 @@
 // What this tab knows of each specimen's work, and how much of that it has yet to save.
-import ./changes { Changes, put_back }
+import ./changes { Changes, are_put_back, are_the_new_strokes, put_back }
 import ./labels { Label }
 import ./locks { Locks }
 import ./scan { Specimen, shape }
@@ -18,6 +18,11 @@ pub data Sheet {
   restored: List<Stroke> = [],
   // What she has taken out by a removal, as against Undo or Clear, since it was last saved.
   removed: List<Stroke> = [],
+}
+
+// Her strokes, less as many from the end as are carried.
+spec fn Sheet.beneath(self) -> [Stroke] {
+  @work.strokes[..max(@work.strokes.size - @carried.size, 0)]
 }
 
 // The saved strokes that she has removed, and that another tab's work still has.
@@ -59,7 +64,7 @@ spec fn differs_only_on(one: Notebook, other: Notebook, specimen: Specimen) -> B
 pub fn Notebook.add(edit self, specimen: Specimen, stroke: Stroke) -> Work {
   spec was = (old self).sheet(specimen)
   claim result == was.work and @work_on(specimen).strokes == result.strokes + [stroke]
-  claim @work_on(specimen).locks == result.locks
+  claim @work_on(specimen).locks == result.locks and @sheet(specimen).restored == was.restored
   claim @sheet(specimen).carried == was.carried + [stroke] and @sheet(specimen).saved == was.saved
   claim differs_only_on(self, old self, specimen)
 
@@ -85,6 +90,7 @@ pub fn Notebook.replace(edit self, specimen: Specimen, seen: Work, next: Work) -
   claim if result { @work_on(specimen) == next } else { identical(self, old self) }
   claim if result {
     @sheet(specimen).carried == was.carried.filter(stroke => next.strokes.has(stroke))
+      and @sheet(specimen).restored == was.restored.filter(stroke => next.strokes.has(stroke))
   }
 
   claim @sheet(specimen).saved == was.saved and differs_only_on(self, old self, specimen)
@@ -117,7 +123,7 @@ pub fn Notebook.take_in(edit self, specimen: Specimen, newest: Work) -> Bool {
   spec was = (old self).sheet(specimen)
   claim result == (newest != was.saved)
   claim if result {
-    @work_on(specimen).strokes == newest.strokes + @sheet(specimen).carried
+    @work_on(specimen).strokes == @sheet(specimen).beneath() + @sheet(specimen).carried
       and @work_on(specimen).locks == newest.locks
   } else {
     identical(self, old self)
@@ -125,8 +131,18 @@ pub fn Notebook.take_in(edit self, specimen: Specimen, newest: Work) -> Bool {
 
   claim if result and Locks(shape, newest.locks) returns theirs {
     theirs.let_through(shape, was.carried, @sheet(specimen).carried)
+      and theirs.let_through(shape, was.restored, @sheet(specimen).restored)
+      and are_put_back(
+        shape,
+        was.restored,
+        was.work.strokes,
+        newest.strokes,
+        theirs,
+        @sheet(specimen).beneath(),
+      )
   }
 
+  claim if result and was.restored.is_empty() { @sheet(specimen).beneath() == newest.strokes }
   claim if newest.locks.is_empty() { @sheet(specimen).carried == was.carried }
   claim @sheet(specimen).saved == newest and differs_only_on(self, old self, specimen)
 
@@ -142,11 +158,11 @@ pub fn Notebook.take_in(edit self, specimen: Specimen, newest: Work) -> Bool {
   sheet = @sheet(specimen)
   if newest == sheet.saved { return false }
   locked = Locks(shape, newest.locks)
-  under = put_back(shape, sheet.restored, sheet.work.strokes, newest.strokes, locked)
+  beneath = put_back(shape, sheet.restored, sheet.work.strokes, newest.strokes, locked)
   carried = locked.admit_all(shape, sheet.carried)
   @sheets[specimen] = Sheet {
     saved: newest,
-    work: Work { ..newest, strokes: under + carried },
+    work: Work { ..newest, strokes: beneath + carried },
     carried,
     restored: locked.admit_all(shape, sheet.restored),
   }
@@ -160,9 +176,16 @@ pub fn Notebook.settle(edit self, specimen: Specimen, written: Work?) {
   spec was = (old self).sheet(specimen)
   spec stored = written else was.saved
   claim @work_on(specimen) == was.work and @sheet(specimen).saved == stored
-  claim is_rest(@sheet(specimen).carried, was.work.strokes, stored.strokes)
+  claim are_the_new_strokes(
+    @sheet(specimen).restored,
+    @sheet(specimen).carried,
+    stored.strokes,
+    was.work.strokes,
+  )
   claim every stroke in was.work.strokes {
-    stored.strokes.has(stroke) or @sheet(specimen).carried.has(stroke)
+    stored.strokes.has(stroke)
+      or @sheet(specimen).carried.has(stroke)
+      or @sheet(specimen).restored.has(stroke)
   }
 
   claim differs_only_on(self, old self, specimen)
@@ -177,14 +200,6 @@ pub fn Notebook.settle(edit self, specimen: Specimen, written: Work?) {
     restored: changes.restored,
     removed: @sheet(specimen).removed.filter(stroke => changes.gone.has(stroke)),
   }
-}
-
-// Whether `rest` is the strokes from the first place where they differ from those that are saved.
-spec fn is_rest(rest: [Stroke], strokes: [Stroke], saved: [Stroke]) -> Bool {
-  spec shared = strokes.size - rest.size
-  0 <= shared <= saved.size
-    and strokes == saved[..shared] + rest
-    and (rest.is_empty() or shared == saved.size or saved[shared] != rest[0])
 }
 
 // A newcomer finds two strokes on the first specimen, so that there's something to see at once.

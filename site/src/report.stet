@@ -4,7 +4,8 @@ import ./block { Direction, Shape, Spot, touches }
 import ./labels { Label }
 import ./report_rules {
   Steps, are_contacts, are_fragments, are_joined, contacts_are_mutual, describes_the_bones,
-  faces_of, holds, is_a_face, is_chained, is_largest_first, is_true_to, shared_faces, times_held,
+  faces_of, holds, is_a_face, is_anchored, is_joined_to_paint, is_chained, is_largest_first,
+  is_true_to, shared_faces, times_held,
 }
 
 part proofs/contacts
@@ -110,11 +111,28 @@ fn find_fragments(shape: Shape, cells: [Label]) -> List<Fragment> {
   fragments.sorted_by(fragment => -fragment.volume)
 }
 
-pub fn has_paint_in_each_piece(shape: Shape, cells: [Label], painted: [Label], bone: Label) -> Bool {
+pub fn has_paint_in_each_piece(
+  shape: Shape,
+  cells: [Label],
+  painted: [Label],
+  bone: Label,
+) -> Bool {
   require cells.size == shape.cell_count() and painted.size == cells.size
+  claim result == is_anchored(shape, cells, painted, bone)
 
   var is_found = List.filled(cells.size, false)
   for cell, label in painted {
+    invariant is_found.size == cells.size and has_whole_pieces(shape, cells, is_found)
+    invariant every other in 0..cells.size {
+      is_found[other] == is_joined_to_paint(shape, cells, painted, bone, other, cell)
+    }
+
+    prove every other in 0..cells.size {
+      if are_joined(shape, cells, cell, other) { is_found[cell] == is_found[other] }
+    } by {
+      pieces_are_marked_alike(shape, cells, is_found, cell, other)
+    }
+
     if label == bone and cells[cell] == bone and not is_found[cell] {
       _ = flood(shape, cells, cell, edit is_found)
     }

@@ -25,6 +25,31 @@ pub spec fn are_joined(shape: Shape, cells: [Label], a: Int, b: Int) -> Bool {
   any steps: Steps { is_chained(shape, cells, a, b, steps.count) }
 }
 
+// Each of a bone's cells is joined to one that was painted with it.
+pub spec fn is_anchored(shape: Shape, cells: [Label], painted: [Label], bone: Label) -> Bool {
+  painted.size == cells.size and every cell in 0..cells.size {
+    if cells[cell] == bone {
+      is_joined_to_paint(shape, cells, painted, bone, cell, cells.size)
+    }
+  }
+}
+
+// This only counts paint on the first `count` cells.
+pub spec fn is_joined_to_paint(
+  shape: Shape,
+  cells: [Label],
+  painted: [Label],
+  bone: Label,
+  cell: Int,
+  count: Int,
+) -> Bool {
+  require count <= painted.size and count <= cells.size
+
+  any start in 0..count {
+    painted[start] == bone and cells[start] == bone and are_joined(shape, cells, start, cell)
+  }
+}
+
 // A fragment's cells are all those that are joined to its heart.
 pub spec fn holds(shape: Shape, cells: [Label], fragment: Fragment, cell: Int) -> Bool {
   shape.contains(fragment.heart) and are_joined(shape, cells, shape.cell_at(fragment.heart), cell)

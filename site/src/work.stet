@@ -23,6 +23,12 @@ pub fn Work.with_strokes(self, added: [Stroke]) -> Work {
   Work { ..self, strokes: @strokes + added }
 }
 
+pub fn Work.without_stroke(self, at: Size) -> Work {
+  require at < @strokes.size
+
+  Work { ..self, strokes: @strokes[..at] + @strokes[at + 1..] }
+}
+
 // Gives none if the bone can't be locked, or if `grown` comes from other paint or locks than these,
 // since a lock that's out of date might not fit the strokes.
 pub fn Work.with_lock(self, bone: Label, grown: Growth) -> Work? {
