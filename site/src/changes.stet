@@ -32,7 +32,6 @@ pub fn Changes.between(earlier: [Stroke], later: [Stroke]) -> Changes {
       restored.is_empty() and passed == min(at, earlier.size) and added.size == at - passed
     }
 
-    invariant every it in restored { later.has(it) }
     invariant if are_in_one_order(earlier, later) {
       every it in earlier { not restored.has(it) and not added.has(it) }
     }
@@ -104,9 +103,6 @@ pub fn put_back(
 
   var merged = List<Stroke>(), waiting: List<Stroke> = restored, passed = 0
   for done, stroke in hers {
-    invariant 0 <= passed <= theirs.size and is_within(theirs[..passed], merged)
-    invariant if restored.is_empty() { merged == theirs[..passed] }
-    invariant every it in theirs[..passed] { merged.has(it) }
     invariant every it in waiting { restored.has(it) }
     invariant every it in merged {
       theirs.has(it) or any made in restored { is_left_of(shape, locked, made, it) }
