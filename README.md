@@ -34,7 +34,7 @@ browser while it has room.
 
 These hold for a block of any shape, and any shades, strokes, locks and reach. They reach up to the
 functions that the page calls: `Stroke.mark`, `Locks.admit`, `Work.with_lock`, `Work.without_lock`,
-`separate`, `Naming.of`, `scores`, `core_of` and the notebook's changes.
+`Removal.at`, `separate`, `Naming.of`, `scores`, `core_of` and the notebook's changes.
 
 - **A stroke covers just the cells that the brush passed over.** Those are the cells of its slice
   whose centers are within half the brush's width of its path. So no click on a slice is lost,
@@ -45,6 +45,11 @@ functions that the page calls: `Stroke.mark`, `Locks.admit`, `Work.with_lock`, `
   any reach. They're never in doubt, and it's nobody's rival. A lock or an unlock leaves the strokes
   and the other locks as they were.
 - **Locking a bone changes no cell's label,** at the reach that it's locked at.
+- **A removal takes out just the last stroke on the cell,** and leaves the locks, and the other
+  strokes in their order. It finds no paint just when the cell has no stroke, or the last is the
+  eraser's.
+- **A removal never spoils a lock.** Afterwards a locked bone has all of its own paint and no other,
+  and each of its pieces has some. A removal is refused only if that wouldn't be so.
 - **A hand-painted cell keeps its label.** It has the label of the last stroke that covered it,
   growth never changes that, and it's never in doubt.
 - **Every grown region connects to a stroke of the same label.** From any labeled cell, a chain of
@@ -78,10 +83,13 @@ functions that the page calls: `Stroke.mark`, `Locks.admit`, `Work.with_lock`, `
   cell.
 - **A change to a tab's notebook drops no stroke or lock unseen.** A new stroke goes after all that
   are there. Any other change is made just when the specimen's strokes and locks are those that it
-  was told to expect. When storage turns out to have changed, all its strokes stay, its locks take
-  the place of hers, and her strokes go after its own and obey those locks. Hers are those that
-  storage lacked at the last try at saving, and those that she has painted by hand since, less any
-  that she no longer has. None of this touches another specimen.
+  was told to expect. When storage turns out to have changed, all its strokes stay in their order,
+  its locks take the place of hers, and her strokes obey those locks. Hers are those that storage
+  lacked at the last try at saving, and those that she has painted by hand since, less any that she
+  no longer has. They go after storage's own, but for any that lay under a saved stroke, which go
+  among them. Just where is only tested. No saved stroke is taken for one of hers, so long as the
+  saved ones that she has are in their saved order and none comes twice. None of this touches
+  another specimen.
 
 ### Where the proofs stop
 
@@ -108,6 +116,11 @@ functions that the page calls: `Stroke.mark`, `Locks.admit`, `Work.with_lock`, `
 - Locks: that Lock waits for the labels and then takes any bone that has cells, that the tutor plans
   round them, Undo and Redo, the notices, and the volumes' differences. The rules that must always
   hold are also tried together, over generated runs of strokes, locks, unlocks and changes of reach.
+- Removals: that Undo brings back exactly what was there, Redo, the notices, and that she's told
+  when another tab's change drops one. The refusals are also compared with a plain check of the
+  rules, over generated runs of strokes, locks and removals on one row of cells.
+- That only the newest brief notice shows and lets presses through, and that the scores come into
+  view.
 - The making and smoothing of a scan, and the 3D model.
 - Saving: that damage to one specimen spares the others, that an earlier page's strokes open, that
   two tabs lose nothing when storage is full or they save at once, and that there's room for 200
@@ -145,8 +158,8 @@ of 128. The pairing of bones and labels has a slow version as well.
 - Clear asks first, and names the specimen and its numbers of strokes and locks. Enter and Escape
   keep them. If they change while the question is open, it closes and nothing is cleared.
 - If another tab has painted on the specimen and this one hasn't heard, a new stroke is added to
-  that work. Undo, Redo, Clear and the tutor then only bring the views up to date. Another tab's
-  change ends Undo's steps only if it's to the same specimen.
+  that work. Undo, Redo, Clear, the tutor and a saved stroke's removal then only bring the views up
+  to date. Another tab's change ends Undo's steps only if it's to the same specimen.
 - Only the newest brief notice shows, and a press goes through it to whatever is beneath. Notices
   that wait to be dismissed all show, and take presses.
 - Check my work scrolls the page just far enough to show all five scores.
@@ -207,6 +220,7 @@ The rules:
   the bone keeps its cells.
 - If another tab changes the specimen before a saved stroke's removal is saved, the stroke stays,
   and a notice says so until it's dismissed. That goes for a removal that's made by Redo too.
+  There's no notice if the other tab took out the same stroke.
 - If Undo has brought a stroke back and the save fails, the stroke keeps its place under her later
   ones, whatever another tab adds meanwhile.
 
@@ -219,8 +233,8 @@ The rules:
   cells that it skipped. So an unlock leaves nothing behind, however many there have been.
 - If a save fails, a notice says so until one succeeds. The tab keeps those strokes, even if she
   moves to another specimen, and tries again at each change. If another tab has painted on that
-  specimen meanwhile, its strokes stay, and the unsaved ones go after them. An unsaved Undo or Clear
-  then takes away only strokes that were never saved.
+  specimen meanwhile, its strokes stay, and the unsaved ones go after them, unless they lay under a
+  saved one. An unsaved Undo, Clear or removal then takes away only strokes that were never saved.
 - A specimen whose strokes can't be read starts empty, and a notice names it when it's opened.
   Before it's saved again, its text is copied to a file under `unread/N/`. The same goes for one
   whose locks can't be read, or don't fit its strokes.
@@ -249,16 +263,17 @@ It's all in site/src. Start at separation.stet, which goes from strokes to resul
 
 | For | Files |
 |-|-|
-| The rules | block, slices, labels, strokes, locks, frontier, growth, ties, advice, report, separation |
+| The rules | block, slices, labels, strokes, locks, removal, frontier, growth, ties, advice, report, separation |
 | What the claims hold them to | brush_rules, race_rules, report_rules, with the lemmas in proofs/ |
 | Making a scan | skeletons, burial, noise, denoise, scan, vector |
 | Practice | marking, core, tutor |
 | Pictures | section, mesh, render, colors, canvas |
-| Saving | work, notebook, keeping, drawer, old_notebook |
+| Saving | work, changes, notebook, keeping, drawer, old_notebook |
 | State, each with its controls | bench, brush, growing, differences, viewer, answers, commands |
 | Views | app, slice_view, overlay, scrubber, model_view, findings, advice_view, report_view |
 
-It uses Stet's look, data table, undo, dialog, shortcuts, tooltips, toasts and icons. It leaves
+It uses Stet's look, data table, undo, dialog, shortcuts, tooltips, toasts and icons. The style
+sheet hides the older brief toasts, and relies on the newest being first in the list. It leaves
 extra/zoomable, because a drag on a view has to paint and not pan, and extra/panes, because the
 views' sizes are tied together so that a cell is the same size in each. Any view can be enlarged
 instead.
