@@ -34,7 +34,8 @@ browser while it has room.
 
 These hold for a block of any shape, and any shades, strokes, locks and reach. They reach up to the
 functions that the page calls: `Stroke.mark`, `Locks.admit`, `Work.with_lock`, `Work.without_lock`,
-`Removal.at`, `separate`, `Naming.of`, `scores`, `core_of` and the notebook's changes.
+`Removal.at`, `separate`, `Naming.of`, `scores`, `core_of` and the changes to `Notebook`, which is a
+tab's own copy of the work.
 
 - **A stroke covers just the cells that the brush passed over.** Those are the cells of its slice
   whose centers are within half the brush's width of its path. So no click on a slice is lost,
@@ -48,14 +49,15 @@ functions that the page calls: `Stroke.mark`, `Locks.admit`, `Work.with_lock`, `
 - **A removal takes out just the last stroke on the cell,** and leaves the locks, and the other
   strokes in their order. It finds no paint just when the cell has no stroke, or the last is the
   eraser's.
-- **A removal never spoils a lock.** Afterwards a locked bone has all of its own paint and no other,
-  and each of its pieces has some. A removal is refused only if that wouldn't be so.
+- **A removal never spoils a lock.** Afterwards none of a locked bone's paint lies outside it, no
+  other paint lies inside it, and each of its pieces still has paint. A removal is refused only if
+  that wouldn't be so.
 - **A hand-painted cell keeps its label.** It has the label of the last stroke that covered it,
   growth never changes that, and it's never in doubt.
 - **Every grown region connects to a stroke of the same label.** From any labeled cell, a chain of
   touching cells with that label leads to one that was painted with it, in no more steps than the
-  reach. A locked bone keeps the chains that it had when it was locked, whatever the reach is now,
-  so long as the paint on its cells is as it was, and no stroke covers those.
+  reach. A locked bone is connected when it's locked, and stays so after any stroke or removal,
+  though its chains may then be longer than the reach.
 - **Outside the locked bones, the first label to arrive wins,** by the quickest of all the routes
   that cross no other paint and no locked cell. A dead heat goes to rock, and then to the
   lowest-numbered bone. A cell is unlabeled only if no label could be there within the reach. At a
@@ -81,29 +83,32 @@ functions that the page calls: `Stroke.mark`, `Locks.admit`, `Work.with_lock`, `
 - **A score is the Dice overlap** of a true bone and the label that it's matched with, rounded down.
 - **Show me's cell is in the true bone,** and so are the six that touch it, if the bone has any such
   cell.
-- **A change to a tab's notebook drops no stroke or lock unseen.** A new stroke goes after all that
-  are there. Any other change is made just when the specimen's strokes and locks are those that it
-  was told to expect. When storage turns out to have changed, all its strokes stay in their order,
-  its locks take the place of hers, and her strokes obey those locks. Hers are those that storage
-  lacked at the last try at saving, and those that she has painted by hand since, less any that she
-  no longer has. They go after storage's own, but for any that lay under a saved stroke, which go
-  among them. Just where is only tested. No saved stroke is taken for one of hers, so long as the
-  saved ones that she has are in their saved order and none comes twice. None of this touches
-  another specimen.
+- **A tab's change drops no stroke that the tab hasn't seen.** A new stroke goes after all that are
+  there. Any other change, such as Undo or Clear, is made just when the strokes and locks are still
+  those that it started from. No change touches another specimen.
+- **Catching up with another tab keeps all that it saved:** its strokes, in their order, and its
+  locks. Any unsaved strokes that this tab adds to them obey those locks.
 
 ### Where the proofs stop
 
+- It isn't proved that unsaved work survives another tab's change, and some doesn't. Unsaved locks
+  and unlocks are dropped, and so is a lesson, an Undo or a Redo that the tab hasn't yet tried to
+  save. A stroke can be lost if it's exactly like a saved one, or if Undo brought it back and a lock
+  is in its way. The tutor's unsaved strokes can land on the other tab's paint. REVIEWS.md has the
+  cases. Just where a stroke that Undo brought back goes in the order is only tested.
 - They're about calls that return. That none panics or runs forever is only tested. The lengths of
   the lists that are passed in, and that painted cells are inside the block, are checked as it runs.
-  So is that the locks don't overlap and fit the paint: a locked bone has all of its own paint, and
-  no other. That the page's own steps always keep them so is only tested.
+  So is that the locks don't overlap, and that they fit the paint: none of a locked bone's paint is
+  outside it, and no other is inside. That the page's own steps always keep them so is only tested.
+- Nothing checks that a saved lock's cells still connect to a stroke, so a damaged file can leave a
+  locked bone with no paint.
 - They take the block's geometry as given: the small functions in block.stet and slices.stet that
   say where a cell is and which way a plane faces. Tests check those against numbers worked out by
   hand.
 - They don't cover the page's state or its views. That a drag becomes the right path, that the page
   passes on the right scan, strokes, locks and reach, that it puts each stroke through the locks,
   that it reads storage afresh before each save and writes what the notebook then has, and all
-  that's drawn are only tested.
+  that's drawn are only tested. So is `Work.painted`, which gives a removal the paint to judge by.
 
 ### Only tested
 
@@ -123,8 +128,9 @@ functions that the page calls: `Stroke.mark`, `Locks.admit`, `Work.with_lock`, `
   view.
 - The making and smoothing of a scan, and the 3D model.
 - Saving: that damage to one specimen spares the others, that an earlier page's strokes open, that
-  two tabs lose nothing when storage is full or they save at once, and that there's room for 200
-  specimens of 100 strokes. That Clear asks first is only tested too.
+  two tabs keep each other's strokes when storage is full or they save at once, apart from the gaps
+  above, and that there's room for 200 specimens of 100 strokes. That Clear asks first is only
+  tested too.
 - Page tests paint, undo, reload, interrupt gestures and use two tabs at once, and read back the
   figures and the pictures. For about a second after a change, the views still show some of the
   earlier labels while the new ones grow in.
