@@ -89,3 +89,69 @@ These may be deliberate, and README.md or an earlier note allows for most of the
 - **A long scribble lags.** With size 9, a move takes about 20 ms at first, 90 ms after 1,000 points
   in one drag, and 350 ms after 3,000.
 - **On a 320 px phone,** the report's contacts are cut off until the table is scrolled sideways.
+
+## 2027-01-09, a second review, of commit e1b7350
+
+Two bugs, each with one tab, and each putting paint where she didn't mean it. Neither loses saved
+work. The code hasn't changed since the review above, so its four bugs are still open.
+
+### What was tried
+
+All on the built page in Chromium, with the browser's own mouse, touch and key events. Touch screens
+were emulated, and no real phone or other browser was tried.
+
+- Touch screens from 320 to 1,024 px wide, short windows, and high-contrast mode. Two fingers, two
+  mouse buttons, Help opened during a stroke, the order of Tab, and keys with a slider in focus.
+- 960 random steps in eight sessions, most without waiting for the labels, and with the report sorted
+  in several ways. After every 30, the pictures, the model, the charts, the advice, the contacts, the
+  fragments and the scores were just the same as after a reload.
+- The browser killed 2, 0.3 and 0.05 seconds after a removal, which lost nothing. Back after leaving
+  the page, site data blocked, the worker's script missing, and the server gone after loading.
+- Strokes saved by a build of commit 9a88b1e, sound, damaged and set aside. They opened as README.md
+  says.
+- Undo held down for 100 steps, and 300 dabs in a row, over which memory stayed level. With 1,000
+  strokes of 60 points, a step takes 2 to 4 seconds, and the tab up to 2 GB.
+
+### Bugs
+
+Each starts as a newcomer, on Top slice 25 with size 3. Cells are (column, row).
+
+**1. On a touch screen the views jump when the advice changes, so a finger hits the wrong cells.**
+
+- Input: on a touch screen of 320 × 568, go to specimen 2 and scroll down 200 px. Tap Bone 1 at
+  (20, 30), and wait for the labels. Tap Rock at (5, 5), and at once drag straight from (10, 40) to
+  (60, 40), taking a second over it.
+- Right: a straight stroke along row 40, as a mouse gives in a window of that size. README.md says
+  that a stroke covers just the cells that the brush passed over, and style.css that "a view doesn't
+  move under a finger" when the advice's words change.
+- Seen: the views drop 75 px as the advice arrives. The stroke leaps from (12, 40) to (14, 16), runs
+  along row 16, and is saved so, with no notice. It didn't happen with the page scrolled 240 px.
+- Wider screens jump too, by 16 to 23 px at each of eight widths from 360 to 1,024, but only as
+  specimen 1's advice about the examples comes or goes. At 390 × 844, her first two taps on one spot
+  of the screen paint (5, 20) and then (5, 26). The ticket's case 3 fails there if the finger taps the
+  same spot twice. The second tap should remove the example, and gets "That cell has no hand paint".
+
+**2. The brush goes on painting after the left button is let go, if the right one is down.**
+
+- Input: pick Rock, and press the left button at (52, 5). Press the right button, and then let go of
+  the left. Drag to (52, 30), and let go of the right.
+- Right: a dab at (52, 5), and no more paint. README.md and Help say that a drag with the right
+  button moves the crosshair.
+- Seen: the crosshair stays, and the right button's drag paints Rock across the example of Bone 1,
+  which goes from 13,366 to 12,858 mm³. Undo takes it back.
+
+### For the owner to decide
+
+- **Undo can fail to bring back a Clear.** Its question says that Undo can "until you reload, leave
+  this specimen or change it in another tab". After Clear and 200 dabs, Undo stops at the empty block,
+  and the cleared strokes are gone. Neither the page nor README.md gives that limit of 200 steps.
+- **A pinch paints.** At 390 × 844 a cell is under 4 px wide, so she may well try to zoom. A pinch on
+  the example of Bone 1, with Rock in hand, zoomed nothing, and its first finger's stroke cost Bone 1
+  4,290 mm³. README.md allows this, since a second finger is ignored.
+- **On a phone, Show me seems to do nothing.** It moves the crosshair, but all three views are then
+  above the screen, and there's no scroll or notice.
+- **A bone that she has painted can be "not found".** Clear, and dab Bone 4 at (16, 37) on Top slice
+  18. Check my work calls the upper fang not found, as it does any score under 1%. After one dab of
+  Rock at (5, 5), it's Bone 4, with 5%.
+- **In high-contrast mode,** the labels' colored dots vanish from the report and from all but the
+  chosen tool, and so do the handles of the slices' sliders.
