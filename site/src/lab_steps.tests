@@ -118,6 +118,16 @@ pub fn open_page() -> BrowserTab {
   tab
 }
 
+pub fn open_phone(width: Int, height: Int) -> BrowserTab {
+  tab = open_blank_tab()
+  tab.add_touch_screen()
+  tab.resize(width, height)
+  tab.visit("/")
+  tab.set_frame_rate(8)
+  settle()
+  tab
+}
+
 // The column at which each saved stroke starts.
 pub fn saved_columns(tab: BrowserTab, specimen: Specimen) -> List<Int> {
   saved_strokes(tab, specimen).map(stroke => stroke.path[0].column)

@@ -1,8 +1,8 @@
 // Removing one stroke, as she meets it on the page.
-import test_tabs { BrowserTab, css, open_blank_tab, role }
+import test_tabs { BrowserTab, css, role }
 import ./lab_steps {
   brief_notices, dab_bone_2, differences_shown, drag_rock_across_skull, drag_through, locked_bones,
-  open_page, paint_on, point_at_cell, positions, press, reload, remove_at, saved_strokes,
+  open_page, open_phone, paint_on, point_at_cell, positions, press, reload, remove_at, saved_strokes,
   scores_in_view, settle, stage, tally, volumes,
 }
 import ./notebook { example_strokes }
@@ -178,12 +178,7 @@ test "a stroke that a locked bone needs stays until the bone is unlocked" {
 
 test "on a phone, the tool is beside the eraser, a tap removes, and Help explains it" {
   set_time_limit(120s)
-  tab = open_blank_tab()
-  tab.add_touch_screen()
-  tab.resize(320, 740)
-  tab.visit("/")
-  tab.set_frame_rate(8)
-  settle()
+  tab = open_phone(320, 740)
   tool = role(:button, "Remove a stroke")
   (eraser, beside) = (tab.bounding_box(role(:button, "Eraser")), tab.bounding_box(tool))
   expect beside.y == eraser.y and not tab.overflows_horizontally(css(".toolbar"))
