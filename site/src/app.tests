@@ -1,7 +1,13 @@
-import test_tabs { BrowserTab, css, open_tab, wait }
+import json
+import test_tabs { BoundingBox, BrowserTab, css, open_tab, wait }
+import ./drawer { Saved }
 import ./lab_steps {
-  brief_notices, drag_through, notices, open_lab, open_page, press, saved_strokes, settle, stage,
+  brief_notices, drag_through, notices, open_lab, open_page, open_phone, press, saved_strokes,
+  settle, stage,
 }
+import ./labels { Label }
+import ./slices { Point, Slice }
+import ./strokes { Stroke }
 
 with test_tabs
 
@@ -38,44 +44,86 @@ test "on a phone, the first findings don't push the view out from under a finger
   expect tab.is_visible("Start with a bone") and tab.bounding_box(stage(:top)) == before
 }
 
-// How far down the page the top view is, at each side of each change of layout.
-fn view_offsets(tab: BrowserTab) -> List<Text> {
-  var offsets = List<Text>()
-  for width in [320, 620, 621, 1100, 1101] {
-    tab.resize(width, 900)
-    offset = tab.bounding_box(stage(:top)).y - tab.bounding_box(css(".masthead")).y
-    offsets.push("{offset.to_fixed(0)} at {width}")
-  }
-
-  offsets
+fn lies_within(inner: BoundingBox, outer: BoundingBox) -> Bool {
+  outer.x <= inner.x <= outer.x + outer.width - inner.width
+    and outer.y <= inner.y <= outer.y + outer.height - inner.height
 }
 
-test "the views stay where they are, whatever the findings say" {
-  set_time_limit(180s)
-  tab = open_tab("/")
-  tab.set_frame_rate(8)
-  settle()
-  with_examples = view_offsets(tab)
+// How far down the page each view is, on phones and at each side of each change of layout. The
+// advice's height counts too, since a page that grows or shrinks can be scrolled by the browser.
+fn layouts(tab: BrowserTab) -> List<Text> {
+  var found = List<Text>()
+  for width in [320, 360, 380, 381, 412, 620, 621, 820, 1100, 1101, 1900] {
+    tab.resize(width, 900)
+    (top, card) = (tab.bounding_box(css(".masthead")).y, tab.bounding_box(css(".next-step")))
+    offsets = tab.bounding_boxes(css(".stage")).map(box => (box.y - top).to_fixed(1))
+    found.push("{offsets.join(", ")} under {card.height.to_fixed(1)} at {width}")
+
+    // All its words and buttons show, and none lies over another.
+    parts = tab.bounding_boxes(css(".next-step :is(h2, p, button)"))
+    expect parts.all(part => lies_within(part, card))
+    expect parts.all(part => parts.count(other => other.overlaps(part)) == 1)
+    expect not tab.overflows_horizontally(css(".next-step, .next-step button"))
+  }
+
+  found
+}
+
+fn expect_in_place(tab: BrowserTab, words: Str, expected: [Text]) {
+  expect tab.has_text(css(".next-step"), words)
+  expect layouts(tab) == expected
+}
+
+test "the views stay where they are, whatever the findings say, with a mouse or a finger" {
+  set_time_limit(240s)
+  tab = if each(true, false) { open_phone(1900, 900) } else { open_page() }
+  expect tab.has_text(css(".next-step"), "Two example strokes")
+  first = layouts(tab)
   press(tab, "Lock Bone 1")
-  expect tab.has_text(css(".next-step"), "Still to be locked")
-    and view_offsets(tab) == with_examples
+  expect_in_place(tab, "Still to be locked", first)
   tab.click("Next specimen")
-  expect tab.is_visible("Scanning the block…") and view_offsets(tab) == with_examples
+  expect_in_place(tab, "Scanning the block…", first)
   settle()
-  expect tab.is_visible("Start with a bone") and view_offsets(tab) == with_examples
+  expect_in_place(tab, "Start with a bone", first)
   drag_through(tab, :top, [(10, 10)])
-  expect tab.is_visible("Now mark some rock") and view_offsets(tab) == with_examples
+  expect_in_place(tab, "Nothing is holding the bone back", first)
   press(tab, "Lock Bone 1")
-  expect tab.has_text(css(".next-step"), "Every cell is locked")
-    and view_offsets(tab) == with_examples
+  expect_in_place(tab, "Every cell is locked", first)
   press(tab, "Unlock Bone 1")
   tab.click("Paint it for me")
   tab.click("Check my work")
   settle()
-  expect tab.is_visible("Go to that slice") and view_offsets(tab) == with_examples
+  expect_in_place(tab, "with what it really is", first)
   tab.type("Reach", "0")
   settle()
-  expect tab.has_text(css(".next-step"), "no label") and view_offsets(tab) == with_examples
+  expect_in_place(tab, "raise Reach", first)
+
+  // The five bones are locked as they're painted, and Bone 1 walls off a corner of the block.
+  tab.store_file("strokes/2", json.encode(Saved { strokes: round_a_corner }))
+  settle()
+  for bone in labels.bones { press(tab, "Lock {bone.title}") }
+  tab.type("Reach", "9")
+  settle()
+  expect_in_place(tab, "Locked bones wall these cells off", first)
+  tab.type("Top slice", "1")
+  tab.click("Rock")
+  drag_through(tab, :top, [(0, 0)])
+  expect_in_place(tab, "This specimen is finished", first)
+}
+
+const round_a_corner: List<Stroke> = [
+  speck(:bone_1, 0, 1, 0),
+  speck(:bone_1, 0, 0, 1),
+  speck(:bone_1, 1, 0, 0),
+  speck(:bone_2, 9, 20, 20),
+  speck(:bone_3, 9, 30, 30),
+  speck(:bone_4, 9, 40, 40),
+  speck(:bone_5, 9, 50, 50),
+  speck(:rock, 9, 60, 60),
+]
+
+fn speck(label: Label, index: Int, column: Int, row: Int) -> Stroke {
+  Stroke { label, slice: Slice { plane: :top, index }, size: 1, path: [Point { column, row }] }
 }
 
 test "on a phone, Help opens at its top" {
