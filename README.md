@@ -169,6 +169,8 @@ of 128. The pairing of bones and labels has a slow version as well.
 - Only the newest brief notice shows, and a press goes through it to whatever is beneath. Notices
   that wait to be dismissed all show, and take presses.
 - Check my work scrolls the page just far enough to show all five scores.
+- A view never moves because the advice changed. The advice always has room for the longest thing
+  that it can say.
 
 ## Locks
 

@@ -207,7 +207,14 @@
   border-left: 3px solid var(--primary);
   border-radius: var(--radius);
   background: var(--panel);
+  font-variant-numeric: tabular-nums;
+  /* Or a browser might scroll the page to keep a line still, as those above it come and go. */
+  overflow-anchor: none;
 }
+/* The unseen words and buttons share the real ones' places, and keep room for the longest. */
+.next-step .words { grid-area: 1 / 1; }
+.next-step .row { grid-area: 2 / 1; align-self: end; }
+.unseen { visibility: hidden; }
 .findings h2 { margin: 0 0 4px; font-size: 1.2rem; }
 .next-step p { margin: 2px 0 0; color: var(--muted-foreground); }
 
@@ -269,8 +276,7 @@ dialog.help[open] { display: grid; }
 .help dl { margin: 0; font-size: 0.9rem; }
 .help dl :is(div, dt, dd) { min-height: 0; padding-block: 2px; }
 
-/* In one column, the advice comes before the views and the tools stay in reach. The advice
-   keeps one height, so that a view doesn't move under a finger when its words change. */
+/* In one column, the advice comes before the views and the tools stay in reach. */
 @media (max-width: 1100px) {
   .lab {
     display: flex;
@@ -281,7 +287,6 @@ dialog.help[open] { display: grid; }
     padding: 12px;
   }
   .findings { display: contents; }
-  .next-step { min-height: 10rem; align-content: space-between; }
   .bench { order: 1; position: static; width: auto; }
   .report, .answers { order: 2; }
   .toolbar {
@@ -299,7 +304,6 @@ dialog.help[open] { display: grid; }
     grid-template: "top top" auto "front side" auto "model model" auto / minmax(0, 4fr) minmax(0, 3fr);
     gap: 6px;
   }
-  .next-step { min-height: 12.5rem; }
   .pane { position: relative; }
   .pane > header { gap: 4px; padding-left: 6px; }
   .pane .badge { position: absolute; top: 32px; left: 4px; z-index: 1; pointer-events: none; }
@@ -318,4 +322,10 @@ dialog.help[open] { display: grid; }
   .bones table { table-layout: auto !important; width: 100% !important; min-width: 0 !important; }
   .bones :is(col, th) { width: auto !important; }
   .bones :is(th, td) { padding-inline: 4px; }
+}
+
+/* A touch screen's larger words would wrap the advice's buttons, and push the views far down. */
+@media (max-width: 380px) {
+  .next-step, .next-step button { font-size: 0.875rem; }
+  .next-step button { padding-inline: 10px; }
 }

@@ -53,6 +53,7 @@ fn lies_within(inner: BoundingBox, outer: BoundingBox) -> Bool {
 // advice's height counts too, since a page that grows or shrinks can be scrolled by the browser.
 fn layouts(tab: BrowserTab) -> List<Text> {
   var found = List<Text>()
+  tab.scroll_by(css(".masthead"), 0.0, -9999.0)
   for width in [320, 360, 380, 381, 412, 620, 621, 820, 1100, 1101, 1900] {
     tab.resize(width, 900)
     (top, card) = (tab.bounding_box(css(".masthead")).y, tab.bounding_box(css(".next-step")))

@@ -1,6 +1,6 @@
 // Painting and reading the report on a touch screen.
 import test_tabs { BoundingBox, BrowserTab, css, wait }
-import ./lab_steps { open_phone, saved_strokes, settle, stage, turn_to }
+import ./lab_steps { open_phone, press, saved_strokes, settle, stage, turn_to }
 import ./slices { Point }
 
 with test_tabs
@@ -61,4 +61,17 @@ test "a newcomer's first two taps on one spot paint one cell" {
 
   expect saved_strokes(tab)[2..].flat_map(stroke => stroke.path)
     == List.filled(2, Point { column: 5, row: 20 })
+}
+
+test "the views stay put when the advice is half off the screen" {
+  set_time_limit(120s)
+  tab = open_phone(320, 568)
+  press(tab, "Lock Bone 1")
+  tab.scroll_by(css(".masthead"), 0.0, -9999.0)
+  tab.scroll_by(css(".masthead"), 0.0, tab.bounding_box(css(".next-step p:last-of-type")).y - 1.0)
+  seen = tab.bounding_box(stage(:top))
+  tab.press("ctrl+z")
+  settle()
+  expect tab.is_visible("Go to that slice") and tab.bounding_box(stage(:top)) == seen
+  expect tab.bounding_box(css(".next-step h2")).y < 0.0 < seen.y < 568.0
 }
