@@ -75,3 +75,16 @@ test "the views stay put when the advice is half off the screen" {
   expect tab.is_visible("Go to that slice") and tab.bounding_box(stage(:top)) == seen
   expect tab.bounding_box(css(".next-step h2")).y < 0.0 < seen.y < 568.0
 }
+
+test "the report and the scores fit a phone that's 320 pixels wide" {
+  set_time_limit(120s)
+  tab = open_phone(320, 740)
+  for _ in 0..6 { press(tab, "Paint it for me") }
+  press(tab, "Check my work")
+  expect tab.texts(css(".bones tbody tr", showing: "Bone"))[0]
+    == "Bone 1 Lock 12,906 mm³ 1 Bone 2 Bone 3 Bone 4"
+  expect tab.texts(css(".percent")) == ["96%", "95%", "96%", "91%", "97%"]
+  expect tab.bounding_boxes(css(".contact")).all(box => box.x + box.width <= 320.0)
+  expect tab.bounding_boxes(css(".scores meter")).count(box => box.width >= 40.0) == 5
+  expect not tab.overflows_horizontally(css("html, .bones, .bones div"))
+}
