@@ -3,7 +3,7 @@ import test_tabs { BoundingBox, BrowserTab, css, open_tab, wait }
 import ./drawer { Saved }
 import ./lab_steps {
   brief_notices, drag_through, notices, open_lab, open_page, open_phone, press, saved_strokes,
-  settle, stage,
+  settle, stage, turn_to, volumes,
 }
 import ./labels { Label }
 import ./slices { Point, Slice }
@@ -11,17 +11,47 @@ import ./strokes { Stroke }
 
 with test_tabs
 
-test "the page fits a phone, a tablet and a laptop" {
-  set_time_limit(120s)
-  tab = open_lab()
-  tab.click("Paint it for me")
-  tab.click("Check my work")
-  settle()
-  for (width, height) in [(360, 740), (820, 1100), (1120, 700), (1280, 800)] {
-    tab.resize(width, height)
-    expect not tab.overflows_horizontally(css("html"))
+// Phones, each side of each change of layout, and wide screens.
+const widths = [320, 360, 380, 381, 412, 620, 621, 820, 1100, 1101, 1120, 1280, 1900]
+
+// Nothing spills out of its box or has to be scrolled to, and each bar is long enough to read.
+fn expect_to_fit(tab: BrowserTab) {
+  for width in widths {
+    tab.resize(width, 740)
+    boxes = [
+      "html",
+      ".pane > header",
+      ".bones, .bones :is(div, th, td)",
+      ".scores li, .scores span",
+    ]
+    expect (width, boxes.filter(box => tab.overflows_horizontally(css(box)))) == (width, [])
     table = tab.bounding_box(css(".bones table"))
     expect table.x + table.width <= F64(width)
+    expect tab.bounding_boxes(css(".scores meter")).all(bar => bar.width >= 40.0)
+  }
+}
+
+test "the page fits a phone, a tablet and a laptop, with a mouse or a finger" {
+  set_time_limit(240s)
+  tab = if each(true, false) { open_phone(1900, 900) } else { open_page() }
+
+  // The narrowest view has the badge.
+  for _ in 0..6 { press(tab, "Paint it for me") }
+  for button in ["Go to that slice", "Check my work"] { press(tab, button) }
+  expect tab.has_text(css(".plane-side"), "Paint here next")
+  expect_to_fit(tab)
+
+  // The third specimen has the longest names, and these give the widest figures.
+  dabs = [(40, 30), (49, 30), (58, 30), (40, 39), (49, 39)]
+  made = List.filled_by(5, i => speck(labels.bones[i], 24, dabs[i].0, dabs[i].1))
+  tab.store_file("strokes/3", json.encode(Saved { strokes: made }))
+  for _ in 0..2 { turn_to(tab, "Next") }
+  drag_through(tab, :top, [(5, 5), (90, 5), (90, 68), (5, 68)])
+  press(tab, "Check my work")
+  expect tab.is_visible("second vertebra") and volumes(tab)[0].size >= "100,000 mm³".size
+  for heading in ["Volume", "Fragments"] {
+    tab.click(heading)
+    expect_to_fit(tab)
   }
 }
 
@@ -49,12 +79,12 @@ fn lies_within(inner: BoundingBox, outer: BoundingBox) -> Bool {
     and outer.y <= inner.y <= outer.y + outer.height - inner.height
 }
 
-// How far down the page each view is, on phones and at each side of each change of layout. The
-// advice's height counts too, since a page that grows or shrinks can be scrolled by the browser.
+// How far down the page each view is, at each width. The advice's height counts too, since a page
+// that grows or shrinks can be scrolled by the browser.
 fn layouts(tab: BrowserTab) -> List<Text> {
   var found = List<Text>()
   tab.scroll_by(css(".masthead"), 0.0, -9999.0)
-  for width in [320, 360, 380, 381, 412, 620, 621, 820, 1100, 1101, 1900] {
+  for width in widths {
     tab.resize(width, 900)
     (top, card) = (tab.bounding_box(css(".masthead")).y, tab.bounding_box(css(".next-step")))
     offsets = tab.bounding_boxes(css(".stage")).map(box => (box.y - top).to_fixed(1))
