@@ -171,6 +171,8 @@ of 128. The pairing of bones and labels has a slow version as well.
 - Check my work scrolls the page just far enough to show all five scores.
 - A view never moves because the advice changed. The advice always has room for the longest thing
   that it can say.
+- From 320 pixels wide up, nothing scrolls sideways or is cut off, and a score's bar is at least 40
+  pixels long.
 
 ## Locks
 

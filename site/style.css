@@ -54,6 +54,8 @@
 .plane-side { grid-area: side; }
 
 .pane {
+  container-type: inline-size;
+  position: relative;
   display: flex;
   flex-direction: column;
   border-radius: var(--radius);
@@ -75,6 +77,11 @@
   margin-left: auto;
   color: var(--muted-foreground);
 }
+/* A header that has no room for the badge puts it on the picture, and then does without a word. */
+@container (max-width: 18em) {
+  .pane .badge { position: absolute; top: 32px; left: 4px; z-index: 1; pointer-events: none; }
+}
+@container (max-width: 11em) { .position .noun { display: none; } }
 .views:has(.enlarged) .pane:not(.enlarged) { display: none; }
 .pane.enlarged { grid-area: 1 / 1 / -1 / -1; }
 .model.enlarged .stage { width: min(100%, 100dvh - 170px); margin-inline: auto; }
@@ -221,6 +228,7 @@
 .bones :is(th, td) { height: 32px; padding-block: 0; white-space: nowrap; }
 .bones td { border-color: #4a443e; }
 .bones td:last-child { padding-left: 0; }
+.bones th:last-child button { margin-right: 0; padding-right: 0; }
 .name, .contact { display: inline-flex; align-items: center; gap: 6px; }
 /* The padding keeps a row's names closer to each other than to the next row's. */
 .contacts { display: flex; flex-wrap: wrap; justify-content: end; gap: 0 6px; }
@@ -304,9 +312,7 @@ dialog.help[open] { display: grid; }
     grid-template: "top top" auto "front side" auto "model model" auto / minmax(0, 4fr) minmax(0, 3fr);
     gap: 6px;
   }
-  .pane { position: relative; }
   .pane > header { gap: 4px; padding-left: 6px; }
-  .pane .badge { position: absolute; top: 32px; left: 4px; z-index: 1; pointer-events: none; }
   .position { font-size: 0.75rem; }
   .help button.primary { width: 100%; box-shadow: 0 10px 0 16px var(--popover); }
   .toolbar .tools:first-child { flex: 1 0 100%; flex-wrap: nowrap; }
@@ -317,15 +323,26 @@ dialog.help[open] { display: grid; }
     padding: 4px 0;
     font-size: 0.8rem;
   }
+}
 
-  /* The table's columns have fixed widths, which add up to more than a phone has. */
+/* The table's columns have fixed widths, which add up to more than a phone has, and are too narrow
+   for a touch screen's larger type. */
+@media (max-width: 620px), (pointer: coarse) {
   .bones table { table-layout: auto !important; width: 100% !important; min-width: 0 !important; }
   .bones :is(col, th) { width: auto !important; }
   .bones :is(th, td) { padding-inline: 4px; }
+  .bones th button { margin-inline: 0; padding-inline: 0; }
 }
 
-/* A touch screen's larger words would wrap the advice's buttons, and push the views far down. */
-@media (max-width: 380px) {
-  .next-step, .next-step button { font-size: 0.875rem; }
+/* A narrow phone has no room for a touch screen's larger type. */
+@media (max-width: 420px) {
+  .next-step, .next-step button, .bones td, .scores { font-size: 0.875rem; }
   .next-step button { padding-inline: 10px; }
+
+  /* A heading's arrow goes under it. */
+  .bones :is(th, td) { padding-inline: 2px; }
+  .bones th button { flex-direction: column; gap: 0; font-size: 0.75rem; }
+  .bones .lock { width: 3.75rem; }
+
+  .scores li { grid-template-columns: 8rem 4rem 1fr 2.4rem; gap: 4px; }
 }

@@ -12,7 +12,7 @@ import ./strokes { Stroke }
 with test_tabs
 
 // Phones, each side of each change of layout, and wide screens.
-const widths = [320, 360, 380, 381, 412, 620, 621, 820, 1100, 1101, 1120, 1280, 1900]
+const widths = [320, 360, 420, 421, 620, 621, 820, 1100, 1101, 1120, 1280, 1900]
 
 // Nothing spills out of its box or has to be scrolled to, and each bar is long enough to read.
 fn expect_to_fit(tab: BrowserTab) {
@@ -21,10 +21,12 @@ fn expect_to_fit(tab: BrowserTab) {
     boxes = [
       "html",
       ".pane > header",
-      ".bones, .bones :is(div, th, td)",
+      ".bones, .bones div",
+      ".bones :is(th, td)",
       ".scores li, .scores span",
     ]
-    expect (width, boxes.filter(box => tab.overflows_horizontally(css(box)))) == (width, [])
+    spills = boxes.filter(box => tab.overflows_horizontally(css(box)))
+    expect spills.map(box => "{box} at {width}") == []
     table = tab.bounding_box(css(".bones table"))
     expect table.x + table.width <= F64(width)
     expect tab.bounding_boxes(css(".scores meter")).all(bar => bar.width >= 40.0)

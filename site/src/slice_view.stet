@@ -31,7 +31,9 @@ pub view SliceView(plane: Plane) {
   >
     <header>
       <h2>{plane.title}</h2>
-      <span class="position">"slice {@slice.index + 1} of {plane.slice_count(shape)}"</span>
+      <span class="position">
+        <span class="noun">"slice "</span>"{@slice.index + 1} of {plane.slice_count(shape)}"
+      </span>
       if @is_advised { <span class="badge primary">"Paint here next"</span> }
       <EnlargeButton pane={:slices(plane)} name="the {plane.name} view"/>
     </header>
