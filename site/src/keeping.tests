@@ -310,3 +310,21 @@ test "the Undo of a removal that had no room keeps its order, and spares another
   drag_through(other, :top, [(30, 30)])
   expect saved_columns(tab, 1) == [10, 20, 30] and notices(tab) == [] and tab.is_disabled("Undo")
 }
+
+test "a new dab goes after another tab's work, even if it's just like one that she removed" {
+  set_time_limit(120s)
+  tab = open_page()
+  dab_bone_2(tab)
+  tab.click("Rock")
+  drag_through(tab, :top, [(19, 60)])
+  other = open_page()
+  tab.set_storage_full(true)
+  for _ in 0..2 { remove_at(tab, 19, 60) }
+  dab_bone_2(tab)
+  tab.set_storage_full(false)
+  other.click("Rock")
+  drag_through(other, :top, [(5, 5)])
+  expect saved_columns(tab, 1) == [44, 34, 19, 19, 5, 19]
+  expect paint_on(tab, :top, 19, 60) == :bone_2 and volumes(tab)[1] == "3,776 mm³"
+  expect notices(tab) == [removal_dropped("2 strokes")]
+}
