@@ -245,6 +245,7 @@ The rules:
   moves to another specimen, and tries again at each change. If another tab has painted on that
   specimen meanwhile, its strokes stay, and the unsaved ones go after them, unless they lay under a
   saved one. An unsaved Undo, Clear or removal then takes away only strokes that were never saved.
+- A stroke that she has just made is a new stroke, even if it's exactly like an earlier one.
 - A specimen whose strokes can't be read starts empty, and a notice names it when it's opened.
   Before it's saved again, its text is copied to a file under `unread/N/`. The same goes for one
   whose locks can't be read, or don't fit its strokes.
@@ -278,7 +279,7 @@ It's all in site/src. Start at separation.stet, which goes from strokes to resul
 | Making a scan | skeletons, burial, noise, denoise, scan, vector |
 | Practice | marking, core, tutor |
 | Pictures | section, mesh, render, colors, canvas |
-| Saving | work, changes, notebook, keeping, drawer, old_notebook |
+| Saving | work, versions, merging, notebook, keeping, drawer, old_notebook |
 | State, each with its controls | bench, brush, growing, differences, viewer, answers, commands |
 | Views | app, slice_view, overlay, scrubber, model_view, findings, advice_view, report_view |
 

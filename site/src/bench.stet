@@ -5,22 +5,23 @@ import extra/undo { History }
 import widgets/dialog
 import widgets/toasts
 import ./block { Spot }
-import ./changes { Changes }
 import ./differences
 import ./growth { Growth }
 import ./keeping { keeper }
 import ./labels { Label }
 import ./locks { Locks }
+import ./notebook { Step }
 import ./removal { Removal }
 import ./scan { Scan, Specimen, shape }
 import ./strokes { Stroke, paint }
+import ./versions { Version }
 import ./work { Work }
 
 // An earlier page may have filled local storage, and a notice would be taken to be about strokes.
 live last_opened = storage.slot("specimen", Specimen(1), shows_notice: false)
 
 pub var specimen: Specimen = @last_opened.value
-pub var history = History<Work>.new(max_steps: 200)
+pub var history = History<Version>.new(max_steps: 200)
 
 // This is none until the specimen's own scan is ready.
 pub var scan: Scan? = none
@@ -46,7 +47,7 @@ fn restart_history(their_count: Size) {
   differences.forget()
   @history.clear()
   for count in their_count..@strokes.size {
-    @history.record(Work { ..@kept.work, strokes: @strokes[..count] })
+    @history.record(Version { ..@kept.version, strokes: @kept.version.strokes[..count] })
   }
 }
 
@@ -73,9 +74,7 @@ pub fn add_lesson(lesson: List<Stroke>) {
 pub fn remove_stroke(spot: Spot) {
   removal = Removal.at(shape, @kept.work, spot)
   toasts.show(removal.notice())
-  :made(stroke, rest) = removal else return
-  @kept.note_removal(stroke)
-  replace_work(rest)
+  if removal is :made(_, rest) { replace_work(rest, step: :removal) }
 }
 
 pub fn lock(bone: Label, grown: Growth) {
@@ -112,26 +111,26 @@ task withdraw_question {
   ask_to_clear.stop()
 }
 
-fn replace_work(next: Work) {
-  before = copy @kept.work
-  if next != before and @kept.replace(before, next) { record(before) }
+fn replace_work(next: Work, step: Step = :other) {
+  before = copy @kept.version
+  if next != @kept.work and @kept.replace(before, @kept.next_version(next), step) { record(before) }
 }
 
-fn record(before: Work) {
+fn record(before: Version) {
   @history.record(before)
   differences.note_step()
 }
 
 pub fn undo() {
-  var all = copy @kept.work
-  if @history.undo(edit all) and @kept.replace(@kept.work, all) { differences.note_step() }
+  var all = copy @kept.version
+  if @history.undo(edit all) and @kept.replace(@kept.version, all, :undo) {
+    differences.note_step()
+  }
 }
 
 pub fn redo() {
-  var all = copy @kept.work
-  if not @history.redo(edit all) { return }
-
-  // A step that takes away just one stroke is a removal, or a Clear that comes to the same.
-  if Changes.between(@strokes, all.strokes).gone is [stroke] { @kept.note_removal(stroke) }
-  if @kept.replace(@kept.work, all) { differences.note_step() }
+  var all = copy @kept.version
+  if @history.redo(edit all) and @kept.replace(@kept.version, all, :redo) {
+    differences.note_step()
+  }
 }

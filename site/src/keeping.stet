@@ -5,10 +5,11 @@ import storage
 import widgets/toasts
 import ./drawer
 import ./locks { Locks }
-import ./notebook { Notebook, Sheet }
+import ./notebook { Notebook, Sheet, Step }
 import ./old_notebook
 import ./scan { Specimen, shape }
 import ./strokes { Stroke }
+import ./versions { Version }
 import ./work { Work }
 
 // `on.outside_change` says that storage has changed, and that this many of the specimen's strokes
@@ -21,23 +22,23 @@ pub helper keeper(specimen: Specimen, on.outside_change: Size) {
   var problems = Map<Specimen, Text>()
   var failures = 0
 
-  pub live work = @notebook.work_on(specimen)
+  pub live version = @notebook.shown(specimen)
+  pub live work = @version.work()
   live other_tabs = storage.watch(drawer.folder, on.outside_change: catch_up())
 
-  pub fn add(stroke: Stroke) -> Work {
+  pub fn add(stroke: Stroke) -> Version {
     before = @notebook.add(specimen, stroke)
     catch_up()
     before
   }
 
-  pub fn replace(seen: Work, next: Work) -> Bool {
-    is_replaced = @notebook.replace(specimen, seen, next)
+  pub fn next_version(next: Work) -> Version { @notebook.sheet(specimen).next_version(next) }
+
+  pub fn replace(seen: Version, next: Version, step: Step) -> Bool {
+    is_replaced = @notebook.replace(specimen, seen, next, step)
     catch_up()
     is_replaced
   }
-
-  // Call this before the change, so that she's told if another tab gets in first.
-  pub fn note_removal(stroke: Stroke) { @notebook.note_removal(specimen, stroke) }
 
   task load {
     restart on specimen
@@ -64,17 +65,19 @@ pub helper keeper(specimen: Specimen, on.outside_change: Size) {
 
     note_damage(number, newest.is_damaged)
     own = @notebook.sheet(number)
-    if @notebook.take_in(number, newest.work) {
-      report_dropped_locks(number, own)
-      report_dropped_removals(number, own.removals_dropped_by(newest.work))
-      report_skips(number, own.restored + own.carried, newest.work)
+    if @notebook.take_in(shape, number, newest.work) {
       merged = @notebook.sheet(number)
+      report_dropped_locks(number, own)
+      report_dropped_removals(number, own.removals_dropped_by(merged.saved))
+      unsaved = own.strokes_that_are(:restored) + own.strokes_that_are(:carried)
+      report_skips(number, unsaved.map(it => it.stroke), newest.work)
       if number == specimen {
-        on.outside_change(merged.work.strokes.size - merged.carried.size)
+        on.outside_change(merged.shown.strokes.size - merged.strokes_that_are(:carried).size)
       }
     }
 
-    next = copy @notebook.work_on(number)
+    writing = copy @notebook.sheet(number)
+    next = writing.shown.work()
     if next != newest.work and not await drawer.write(number, next, newest) {
       what = if next.locks == newest.work.locks { "strokes" } else { "strokes and locks" }
       return give_up(
@@ -83,7 +86,7 @@ pub helper keeper(specimen: Specimen, on.outside_change: Size) {
       )
     }
 
-    @notebook.settle(number, next)
+    @notebook.settle(number, writing)
     @problems.swap_remove(number)
   }
 
@@ -134,7 +137,7 @@ pub helper keeper(specimen: Specimen, on.outside_change: Size) {
 // This stays until it's dismissed, since she may be looking at the other tab.
 fn report_dropped_locks(number: Specimen, own: Sheet) {
   for bone in own.unsaved_locks() {
-    deed = if own.work.lock_on(bone) is none { "unlock" } else { "lock" }
+    deed = if own.shown.work().lock_on(bone) is none { "unlock" } else { "lock" }
     warn("Another tab changed specimen {number} first, so your {deed} of {bone.title} was dropped.")
   }
 }

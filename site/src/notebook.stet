@@ -1,40 +1,63 @@
 // What this tab knows of each specimen's work, and how much of that it has yet to save.
-import ./changes { Changes, are_put_back, are_the_new_strokes, put_back }
+import ./block { Shape }
 import ./labels { Label }
 import ./locks { Locks }
-import ./scan { Specimen, shape }
+import ./merging { obeying, put_back }
+import ./scan { Specimen }
 import ./slices { Point, Slice }
 import ./strokes { Stroke }
+import ./versions { Numbered, Version }
 import ./work { Work }
 
-// `saved` is what storage had when it was last looked at, and `work` is what she sees. If another
-// tab turns out to have changed the specimen, only the strokes in `carried` go after its work.
-// Those in `restored` lie under a saved stroke, as after the Undo of a removal, and keep their
-// places.
-pub data Sheet {
-  saved: Work = Work {},
-  work: Work = Work {},
-  carried: List<Stroke> = [],
-  restored: List<Stroke> = [],
-  // What she has taken out by a removal, as against Undo or Clear, since it was last saved.
-  removed: List<Stroke> = [],
+// A change other than painting a stroke.
+pub type Step = removal | undo | redo | other
+
+// How a stroke came into her work. One that Redo or the tutor made is `untried` until a try at
+// saving, and then counts as painted.
+type Origin = painted | brought_back | untried
+data Arrival { number: Int, origin: Origin }
+
+// What becomes of a stroke if another tab turns out to have changed the specimen. One that's
+// `carried` goes after that tab's work, and one that's `restored` keeps its place.
+pub type Fate = as_stored | carried | restored | dropped
+
+// `saved` is what storage had when it was last looked at, and `shown` is what she sees. The
+// arrivals and the removals are hers since then.
+pub type Sheet {
+  pub readonly saved: Version = Version {},
+  pub readonly shown: Version = Version {},
+  arrivals: List<Arrival> = [],
+  removed: List<Int> = [],
+  unused: Int = 0,
 }
 
-// Her strokes, less as many from the end as are carried.
-spec fn Sheet.beneath(self) -> [Stroke] {
-  @work.strokes[..max(@work.strokes.size - @carried.size, 0)]
+// Undo and Redo can bring a stroke in many times over, and it's the first that counts.
+pub fn Sheet.fate_of(self, own: Numbered) -> Fate {
+  if @saved.has(own.number) { return :as_stored }
+  match @arrivals.first_where(it => it.number == own.number)?.origin {
+    some(:painted) => :carried
+    some(:untried) => :dropped
+    else => :restored
+  }
+}
+
+pub fn Sheet.strokes_that_are(self, fate: Fate) -> List<Numbered> {
+  @shown.strokes.filter(it => @fate_of(it) == fate)
 }
 
 // The saved strokes that she has removed, and that another tab's work still has.
-pub fn Sheet.removals_dropped_by(self, theirs: Work) -> List<Stroke> {
-  Changes.between(@saved.strokes, @work.strokes).gone
-    .filter(stroke => @removed.has(stroke) and theirs.strokes.has(stroke))
+pub fn Sheet.removals_dropped_by(self, theirs: Version) -> List<Stroke> {
+  theirs.missing_from(@shown).filter(it => @removed.has(it.number)).map(it => it.stroke)
 }
 
 // The bones that she has locked or unlocked since then.
 pub fn Sheet.unsaved_locks(self) -> List<Label> {
-  labels.bones.filter(bone => @work.lock_on(bone) != @saved.lock_on(bone))
+  (shown, saved) = (@shown.work(), @saved.work())
+  labels.bones.filter(bone => shown.lock_on(bone) != saved.lock_on(bone))
 }
+
+// Numbers the work that a step of hers leads to.
+pub fn Sheet.next_version(self, next: Work) -> Version { @shown.followed_by(next, @unused) }
 
 // Storage may have more in it than a tab has seen. So the notebook can only be changed by the
 // methods here, none of which drops a stroke or a lock unseen, or touches another specimen.
@@ -44,14 +67,14 @@ pub fn Notebook.new() -> Notebook { Notebook {} }
 
 pub fn Notebook.sheet(self, specimen: Specimen) -> Sheet { @sheets.get(specimen) else Sheet {} }
 
-pub fn Notebook.work_on(self, specimen: Specimen) -> Work { @sheet(specimen).work }
+pub fn Notebook.shown(self, specimen: Specimen) -> Version { @sheet(specimen).shown }
 
 pub fn Notebook.unsaved(self) -> List<Specimen> {
   claim every specimen: Specimen {
-    result.has(specimen) == (@work_on(specimen) != @sheet(specimen).saved)
+    result.has(specimen) == (@shown(specimen) != @sheet(specimen).saved)
   }
 
-  @sheets.keys().filter(specimen => @work_on(specimen) != @sheet(specimen).saved)
+  @sheets.keys().filter(specimen => @shown(specimen) != @sheet(specimen).saved)
 }
 
 spec fn differs_only_on(one: Notebook, other: Notebook, specimen: Specimen) -> Bool {
@@ -60,145 +83,103 @@ spec fn differs_only_on(one: Notebook, other: Notebook, specimen: Specimen) -> B
   }
 }
 
-// Returns the work that the specimen had before.
-pub fn Notebook.add(edit self, specimen: Specimen, stroke: Stroke) -> Work {
+// Returns what the specimen had before.
+pub fn Notebook.add(edit self, specimen: Specimen, stroke: Stroke) -> Version {
   spec was = (old self).sheet(specimen)
-  claim result == was.work and @work_on(specimen).strokes == result.strokes + [stroke]
-  claim @work_on(specimen).locks == result.locks and @sheet(specimen).restored == was.restored
-  claim @sheet(specimen).carried == was.carried + [stroke] and @sheet(specimen).saved == was.saved
+  spec added = Numbered { number: was.unused, stroke }
+  claim result == was.shown and @shown(specimen).strokes == result.strokes + [added]
+  claim @shown(specimen).locks == result.locks and @sheet(specimen).saved == was.saved
   claim differs_only_on(self, old self, specimen)
 
   sheet = @sheet(specimen)
+  number = sheet.unused
   @sheets[specimen] = Sheet {
     ..sheet,
-    work: sheet.work.with_strokes([stroke]),
-    carried: sheet.carried + [stroke],
+    shown: Version { ..sheet.shown, strokes: sheet.shown.strokes + [Numbered { number, stroke }] },
+    arrivals: sheet.arrivals + [Arrival { number, origin: :painted }],
+    unused: number + 1,
   }
 
-  sheet.work
+  sheet.shown
 }
 
-// Returns false, and changes nothing, if the specimen's work is no longer what was seen. Nothing
-// that this adds is carried until `settle`, since it may not suit another tab's strokes.
-pub fn Notebook.replace(edit self, specimen: Specimen, seen: Work, next: Work) -> Bool {
+// Returns false, and changes nothing, if the specimen's work is no longer what was seen.
+pub fn Notebook.replace(
+  edit self,
+  specimen: Specimen,
+  seen: Version,
+  next: Version,
+  step: Step,
+) -> Bool {
   spec was = (old self).sheet(specimen)
-  claim every stroke in was.work.strokes {
-    seen.strokes.has(stroke) or @work_on(specimen).strokes.has(stroke)
-  }
-
-  claim result == (was.work == seen)
-  claim if result { @work_on(specimen) == next } else { identical(self, old self) }
-  claim if result {
-    @sheet(specimen).carried == was.carried.filter(stroke => next.strokes.has(stroke))
-      and @sheet(specimen).restored == was.restored.filter(stroke => next.strokes.has(stroke))
-  }
-
+  claim every it in was.shown.strokes { seen.strokes.has(it) or @shown(specimen).strokes.has(it) }
+  claim result == (was.shown == seen)
+  claim if result { @shown(specimen) == next } else { identical(self, old self) }
   claim @sheet(specimen).saved == was.saved and differs_only_on(self, old self, specimen)
 
   sheet = @sheet(specimen)
-  if sheet.work != seen { return false }
+  if sheet.shown != seen { return false }
+  origin: Origin = if step == :undo { :brought_back } else { :untried }
+  arrived = next.missing_from(seen).map(it => Arrival { number: it.number, origin })
+
+  // A Redo that takes away just one stroke is a removal, or a Clear that comes to the same.
+  gone = seen.missing_from(next).map(it => it.number)
+  is_removal = step is :removal | :redo and gone.size == 1
   @sheets[specimen] = Sheet {
-    ..sheet,
-    work: next,
-    carried: sheet.carried.filter(stroke => next.strokes.has(stroke)),
-    restored: sheet.restored.filter(stroke => next.strokes.has(stroke)),
+    saved: sheet.saved,
+    shown: next,
+    arrivals: sheet.arrivals + arrived,
+    removed: if is_removal { sheet.removed + gone } else { sheet.removed },
+    unused: max(sheet.unused, next.strokes.map(it => it.number + 1).max() else 0),
   }
 
   true
-}
-
-pub fn Notebook.note_removal(edit self, specimen: Specimen, stroke: Stroke) {
-  spec was = (old self).sheet(specimen)
-  claim @sheet(specimen) == Sheet { ..was, removed: @sheet(specimen).removed }
-  claim @sheet(specimen).removed == was.removed + [stroke]
-  claim differs_only_on(self, old self, specimen)
-
-  sheet = @sheet(specimen)
-  @sheets[specimen] = Sheet { ..sheet, removed: sheet.removed + [stroke] }
 }
 
 // Takes in what storage has now, and returns whether that's news. If it is, its locks take the
 // place of hers, and her strokes obey them.
-pub fn Notebook.take_in(edit self, specimen: Specimen, newest: Work) -> Bool {
+pub fn Notebook.take_in(edit self, shape: Shape, specimen: Specimen, newest: Work) -> Bool {
   spec was = (old self).sheet(specimen)
-  claim result == (newest != was.saved)
-  claim if result {
-    @work_on(specimen).strokes == @sheet(specimen).beneath() + @sheet(specimen).carried
-      and @work_on(specimen).locks == newest.locks
-  } else {
-    identical(self, old self)
-  }
-
-  claim if result and Locks(shape, newest.locks) returns theirs {
-    theirs.let_through(shape, was.carried, @sheet(specimen).carried)
-      and theirs.let_through(shape, was.restored, @sheet(specimen).restored)
-      and are_put_back(
-        shape,
-        was.restored,
-        was.work.strokes,
-        newest.strokes,
-        theirs,
-        @sheet(specimen).beneath(),
-      )
-  }
-
-  claim if result and was.restored.is_empty() { @sheet(specimen).beneath() == newest.strokes }
-  claim if newest.locks.is_empty() { @sheet(specimen).carried == was.carried }
-  claim @sheet(specimen).saved == newest and differs_only_on(self, old self, specimen)
-
-  // So a save that follows drops nothing that this tab hadn't seen.
-  claim every stroke in newest.strokes {
-    was.saved.strokes.has(stroke) or @work_on(specimen).strokes.has(stroke)
-  }
-
-  claim every lock in newest.locks {
-    was.saved.locks.has(lock) or @work_on(specimen).locks.has(lock)
-  }
+  claim result == (newest != was.saved.work())
+  claim if result { @shown(specimen).locks == newest.locks } else { identical(self, old self) }
+  claim @sheet(specimen).saved.work() == newest and differs_only_on(self, old self, specimen)
 
   sheet = @sheet(specimen)
-  if newest == sheet.saved { return false }
+  if newest == sheet.saved.work() { return false }
+  theirs = sheet.saved.followed_by(newest, sheet.unused)
   locked = Locks(shape, newest.locks)
-  beneath = put_back(shape, sheet.restored, sheet.work.strokes, newest.strokes, locked)
-  carried = locked.admit_all(shape, sheet.carried)
+  restored = obeying(shape, locked, sheet.strokes_that_are(:restored))
+  carried = obeying(shape, locked, sheet.strokes_that_are(:carried))
   @sheets[specimen] = Sheet {
-    saved: newest,
-    work: Work { ..newest, strokes: beneath + carried },
-    carried,
-    restored: locked.admit_all(shape, sheet.restored),
+    saved: theirs,
+    shown: Version {
+      ..theirs,
+      strokes: put_back(restored, sheet.shown.strokes, theirs.strokes) + carried,
+    },
+    arrivals: sheet.arrivals,
+    unused: sheet.unused + newest.strokes.size,
   }
 
   true
 }
 
-// Ends a try at saving. `written` is what it wrote, if it succeeded. All the strokes that storage
-// still lacks are carried or restored from now on.
-pub fn Notebook.settle(edit self, specimen: Specimen, written: Work?) {
+// Ends a try at saving. If it succeeded, `written` is the sheet as it was when the write began.
+pub fn Notebook.settle(edit self, specimen: Specimen, written: Sheet?) {
   spec was = (old self).sheet(specimen)
-  spec stored = written else was.saved
-  claim @work_on(specimen) == was.work and @sheet(specimen).saved == stored
-  claim are_the_new_strokes(
-    @sheet(specimen).restored,
-    @sheet(specimen).carried,
-    stored.strokes,
-    was.work.strokes,
-  )
-  claim every stroke in was.work.strokes {
-    stored.strokes.has(stroke)
-      or @sheet(specimen).carried.has(stroke)
-      or @sheet(specimen).restored.has(stroke)
-  }
-
+  claim @shown(specimen) == was.shown and @sheet(specimen).saved == (written?.shown else was.saved)
   claim differs_only_on(self, old self, specimen)
 
-  work = @work_on(specimen)
-  saved = written else @sheet(specimen).saved
-  changes = Changes.between(saved.strokes, work.strokes)
+  sheet = @sheet(specimen)
+  saved = written?.shown else sheet.saved
   @sheets[specimen] = Sheet {
+    ..sheet,
     saved,
-    work,
-    carried: changes.added,
-    restored: changes.restored,
-    removed: @sheet(specimen).removed.filter(stroke => changes.gone.has(stroke)),
+    arrivals: sheet.arrivals[(written?.arrivals.size else 0)..].map(it => if it.origin == :untried {
+      Arrival { ..it, origin: :painted }
+    } else {
+      it
+    }),
+    removed: sheet.removed.filter(number => saved.has(number) and not sheet.shown.has(number)),
   }
 }
 

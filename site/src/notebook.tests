@@ -1,7 +1,8 @@
 import ./locks { Lock }
+import ./scan { shape }
 
 type Deed = paint | undo | clear | remove(u8) | save | fail_to_save
-data Step { is_first_tab: Bool, is_first_specimen: Bool, deed: Deed }
+data Turn { is_first_tab: Bool, is_first_specimen: Bool, deed: Deed }
 
 fn dab(number: Int) -> Stroke { example(:rock, [(number, 0)]) }
 
@@ -9,19 +10,24 @@ fn dabs(numbers: [Int]) -> Work { Work { strokes: numbers.map(dab) } }
 
 // Takes in what's stored and then writes, as the page does under its lock.
 fn exchange(edit tab: Notebook, specimen: Specimen, edit stored: Work, has_room: Bool) {
-  _ = tab.take_in(specimen, stored)
-  if has_room { stored = tab.work_on(specimen) }
-  tab.settle(specimen, if has_room { some(copy stored) } else { none })
+  _ = tab.take_in(shape, specimen, stored)
+  if has_room { stored = tab.shown(specimen).work() }
+  tab.settle(specimen, if has_room { some(tab.sheet(specimen)) } else { none })
+}
+
+fn change(edit tab: Notebook, specimen: Specimen, next: Work, step: Step) {
+  sheet = copy tab.sheet(specimen)
+  expect tab.replace(specimen, sheet.shown, sheet.next_version(next), step)
 }
 
 test "a stroke ends up saved once, on its specimen, unless someone saw it and took it back" (
-  steps: List<Step>,
+  steps: List<Turn>,
 ) {
   var tabs = [Notebook(), Notebook()], stored = [Work {}, Work {}]
   var made: [List<Stroke>; 2] = [[], []], taken_back = List<Stroke>()
   for number, step in steps {
     (who, at) = (Int(step.is_first_tab), Int(step.is_first_specimen))
-    seen = copy tabs[who].work_on(at + 1)
+    seen = tabs[who].shown(at + 1).work()
     match step.deed {
       :paint => {
         _ = tabs[who].add(at + 1, dab(number))
@@ -29,13 +35,13 @@ test "a stroke ends up saved once, on its specimen, unless someone saw it and to
       }
       :undo | :clear => {
         left = if step.deed == :undo { max(seen.strokes.size - 1, 0) } else { 0 }
-        expect tabs[who].replace(at + 1, seen, Work { strokes: seen.strokes[..left] })
+        change(edit tabs[who], at + 1, Work { strokes: seen.strokes[..left] }, :other)
         taken_back.extend(seen.strokes[left..])
       }
       :remove(choice) => if not seen.strokes.is_empty() {
         var rest = copy seen
         taken_back.push(rest.strokes.remove(Int(choice) % seen.strokes.size))
-        expect tabs[who].replace(at + 1, seen, rest)
+        change(edit tabs[who], at + 1, rest, :removal)
       }
       :save | :fail_to_save => exchange(edit tabs[who], at + 1, edit stored[at], step.deed == :save)
     }
@@ -56,20 +62,21 @@ test "after a failed save, a lesson goes after another tab's strokes, and an und
   var tab = Notebook(), stored = dabs([1])
   exchange(edit tab, 1, edit stored, false)
   for number in [2, 2] { _ = tab.add(1, dab(number)) }
-  expect tab.replace(1, dabs([1, 2, 2]), dabs([1, 2]))
-  expect tab.replace(1, dabs([1, 2]), dabs([1, 2, 3]))
+  change(edit tab, 1, dabs([1, 2]), :undo)
+  change(edit tab, 1, dabs([1, 2, 3]), :other)
   exchange(edit tab, 1, edit stored, false)
   stored.strokes.push(dab(4))
   exchange(edit tab, 1, edit stored, true)
   expect stored == dabs([1, 4, 2, 3])
 }
 
-// What's stored once she has changed her work and failed to save it, another tab has saved its own,
-// and she has tried again.
-fn merge(saved: Work, hers: Work, theirs: Work) -> Work {
+// What's stored once she has gone back to `hers`, painted some more dabs and failed to save,
+// another tab has saved its own work, and she has tried again.
+fn merge(saved: Work, hers: Work, theirs: Work, painted: [Int] = []) -> Work {
   var tab = Notebook(), stored = copy saved
   exchange(edit tab, 1, edit stored, true)
-  expect tab.replace(1, saved, hers)
+  change(edit tab, 1, hers, :undo)
+  for number in painted { _ = tab.add(1, dab(number)) }
   exchange(edit tab, 1, edit stored, false)
   stored = theirs
   exchange(edit tab, 1, edit stored, true)
@@ -78,16 +85,19 @@ fn merge(saved: Work, hers: Work, theirs: Work) -> Work {
 
 test "an unsaved removal gives way to another tab, and doubles none of the later strokes" {
   expect merge(dabs([1, 2, 3]), dabs([1, 3]), dabs([1, 2, 3, 4])) == dabs([1, 2, 3, 4])
-  expect merge(dabs([1, 2, 3]), dabs([2, 3, 5]), dabs([1, 2, 3, 4])) == dabs([1, 2, 3, 4, 5])
+  expect merge(dabs([1, 2, 3]), dabs([2, 3]), dabs([1, 2, 3, 4]), painted: [5])
+    == dabs([1, 2, 3, 4, 5])
 
   // She has made the same stroke again, so it belongs on top.
-  expect merge(dabs([1, 2]), dabs([2, 1]), dabs([1, 2, 4])) == dabs([1, 2, 4, 1])
+  expect merge(dabs([1, 2]), dabs([2]), dabs([1, 2, 4]), painted: [1]) == dabs([1, 2, 4, 1])
 }
 
 test "a stroke that Undo brought back keeps its place when another tab gets in first" {
-  expect merge(dabs([1, 3]), dabs([1, 2, 3, 5]), dabs([1, 3, 4])) == dabs([1, 2, 3, 4, 5])
+  expect merge(dabs([1, 3]), dabs([1, 2, 3]), dabs([1, 3, 4]), painted: [5])
+    == dabs([1, 2, 3, 4, 5])
   expect merge(dabs([2, 4]), dabs([1, 2, 3, 4]), dabs([4, 5])) == dabs([1, 3, 4, 5])
-  expect merge(dabs([1, 3]), dabs([1, 2, 3, 2]), dabs([1, 3, 4])) == dabs([1, 2, 3, 4, 2])
+  expect merge(dabs([1, 3]), dabs([1, 2, 3]), dabs([1, 3, 4]), painted: [2])
+    == dabs([1, 2, 3, 4, 2])
 }
 
 // This has columns 10 to 19 of the two rows that a dab covers.
@@ -114,7 +124,7 @@ test "strokes that go after another tab's lock obey it, and one that's left with
 
 test "her unsaved lock is dropped if another tab paints first, and what it spared stays spared" {
   var tab = Notebook(), stored = Work {}
-  expect tab.replace(1, Work {}, Work { locks: [lock_under_dabs()] })
+  change(edit tab, 1, Work { locks: [lock_under_dabs()] }, :other)
   _ = tab.add(1, Locks(shape, [lock_under_dabs()]).admit(shape, dab(20)) else panic("some is free"))
   exchange(edit tab, 1, edit stored, false)
   stored.strokes.push(dab(5))

@@ -2,8 +2,8 @@
 import test_tabs { BrowserTab, css, role }
 import ./lab_steps {
   brief_notices, dab_bone_2, differences_shown, drag_rock_across_skull, drag_through, locked_bones,
-  open_page, open_phone, paint_on, point_at_cell, positions, press, reload, remove_at, saved_strokes,
-  scores_in_view, settle, stage, tally, volumes,
+  open_page, open_phone, paint_on, point_at_cell, positions, press, reload, remove_at,
+  saved_strokes, scores_in_view, settle, stage, tally, volumes,
 }
 import ./notebook { example_strokes }
 

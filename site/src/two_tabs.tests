@@ -1,56 +1,53 @@
 // Generated sessions in two tabs, on one row of cells.
 import random { Rng }
 import extra/undo { History }
-import ./block { Spot }
-import ./changes { Changes }
+import ./block { Shape, Spot }
 import ./labels { Label }
-import ./notebook { Notebook }
+import ./notebook { Notebook, Step }
 import ./removal { Removal }
-import ./scan { shape }
 import ./slices { Point, Slice }
 import ./strokes { Stroke }
+import ./versions { Version }
 import ./work { Work }
+
+const row = Shape { width: 6, depth: 1, height: 1 }
 
 type Deed = paint(Stroke) | remove(Int) | undo | redo | clear
 
 // This uses a notebook as bench.stet and keeping.stet do.
-data Tab { notebook: Notebook = Notebook(), history: History<Work> = History<Work>.new() }
+data Tab { notebook: Notebook = Notebook(), history: History<Version> = History<Version>.new() }
 
-fn Tab.work(self) -> Work { @notebook.work_on(1) }
+fn Tab.work(self) -> Work { @notebook.shown(1).work() }
 
 fn Tab.act(edit self, deed: Deed) {
-  var next = copy @work()
+  seen = copy @notebook.shown(1)
+  var next = copy seen
   match deed {
     :paint(stroke) => @history.record(@notebook.add(1, stroke))
-    :remove(column) => if Removal.at(shape, next, Spot { x: column, y: 0, z: 0 })
-        is :made(stroke, rest) {
-      @notebook.note_removal(1, stroke)
-      @change_to(rest)
+    :remove(column) => if Removal.at(row, @work(), Spot { x: column, y: 0, z: 0 })
+        is :made(_, rest) {
+      @change_to(rest, :removal)
     }
-    :undo => if @history.undo(edit next) { expect @notebook.replace(1, @work(), next) }
-    :redo => if @history.redo(edit next) {
-      if Changes.between(@work().strokes, next.strokes).gone is [stroke] {
-        @notebook.note_removal(1, stroke)
-      }
-
-      expect @notebook.replace(1, @work(), next)
-    }
-    :clear => @change_to(Work {})
+    :undo => if @history.undo(edit next) { expect @notebook.replace(1, seen, next, :undo) }
+    :redo => if @history.redo(edit next) { expect @notebook.replace(1, seen, next, :redo) }
+    :clear => @change_to(Work {}, :other)
   }
 }
 
-fn Tab.change_to(edit self, next: Work) {
-  before = copy @work()
-  if next != before and @notebook.replace(1, before, next) { @history.record(before) }
+fn Tab.change_to(edit self, next: Work, step: Step) {
+  if next == @work() { return }
+  sheet = copy @notebook.sheet(1)
+  expect @notebook.replace(1, sheet.shown, sheet.next_version(next), step)
+  @history.record(sheet.shown)
 }
 
 // Returns how many removals she's told were dropped.
 fn Tab.exchange(edit self, edit stored: Work, has_room: Bool) -> Size {
   own = copy @notebook.sheet(1)
-  is_news = @notebook.take_in(1, stored)
-  dropped = if is_news { own.removals_dropped_by(stored).size } else { 0 }
+  is_news = @notebook.take_in(row, 1, stored)
+  dropped = if is_news { own.removals_dropped_by(@notebook.sheet(1).saved).size } else { 0 }
   if has_room { stored = @work() }
-  @notebook.settle(1, if has_room { some(copy stored) } else { none })
+  @notebook.settle(1, if has_room { some(@notebook.sheet(1)) } else { none })
   dropped
 }
 

@@ -1,0 +1,41 @@
+// A tab gives each stroke a number, which tells it from any other that's exactly like it. The
+// numbers are the tab's own, and aren't saved.
+import ./locks { Lock }
+import ./strokes { Stroke }
+import ./work { Work }
+
+pub data Numbered { number: Int, stroke: Stroke }
+
+// The work as it stood at one time.
+pub data Version { strokes: List<Numbered> = [], locks: List<Lock> = [] }
+
+pub fn Version.work(self) -> Work {
+  Work { strokes: @strokes.map(it => it.stroke), locks: @locks }
+}
+
+pub fn Version.has(self, number: Int) -> Bool { @strokes.any(it => it.number == number) }
+
+pub fn Version.missing_from(self, other: Version) -> List<Numbered> {
+  @strokes.filter(it => not other.has(it.number))
+}
+
+// Numbers some later work. A stroke that's still there keeps its number, and the others get numbers
+// from `unused` up. Of two that are alike, it's the later that has gone, as it is by a removal.
+pub fn Version.followed_by(self, later: Work, unused: Int) -> Version {
+  claim result.work() == later
+  claim every it in result.strokes {
+    @strokes.has(it) or unused <= it.number < unused + later.strokes.size
+  }
+
+  var numbered = List<Numbered>(), passed = 0
+  for at, stroke in later.strokes {
+    if @strokes[passed..].find_where(it => it.stroke == stroke) is some(skipped) {
+      numbered.push(@strokes[passed + skipped])
+      passed += skipped + 1
+    } else {
+      numbered.push(Numbered { number: unused + at, stroke })
+    }
+  }
+
+  Version { strokes: numbered, locks: later.locks }
+}
