@@ -5,14 +5,16 @@ import ./block { Shape, Spot }
 import ./labels { Label }
 import ./notebook { Notebook, Step }
 import ./removal { Removal }
+import ./separation { Separation, separate }
 import ./slices { Point, Slice }
 import ./strokes { Stroke }
+import ./tutor
 import ./versions { Version }
 import ./work { Work }
 
 const row = Shape { width: 6, depth: 1, height: 1 }
 
-type Deed = paint(Stroke) | remove(Int) | undo | redo | clear
+type Deed = paint(Stroke) | teach(List<Stroke>) | remove(Int) | undo | redo | clear
 
 // This uses a notebook as bench.stet and keeping.stet do.
 data Tab { notebook: Notebook = Notebook(), history: History<Version> = History<Version>.new() }
@@ -24,6 +26,7 @@ fn Tab.act(edit self, deed: Deed) {
   var next = copy seen
   match deed {
     :paint(stroke) => @history.record(@notebook.add(1, stroke))
+    :teach(lesson) => @change_to(@work().with_strokes(lesson), :other)
     :remove(column) => if Removal.at(row, @work(), Spot { x: column, y: 0, z: 0 })
         is :made(_, rest) {
       @change_to(rest, :removal)
@@ -46,6 +49,7 @@ fn Tab.exchange(edit self, edit stored: Work, has_room: Bool) -> Size {
   own = copy @notebook.sheet(1)
   is_news = @notebook.take_in(row, 1, stored)
   dropped = if is_news { own.removals_dropped_by(@notebook.sheet(1).saved).size } else { 0 }
+  if is_news { @history.clear() }
   if has_room { stored = @work() }
   @notebook.settle(1, if has_room { some(@notebook.sheet(1)) } else { none })
   dropped
@@ -66,6 +70,12 @@ const first_tag = 1000
 fn tagged(stroke: Stroke, tag: Int) -> Stroke {
   Stroke { ..stroke, skipped: Set.of([Size(first_tag + tag)]) }
 }
+
+fn tag_of(stroke: Stroke) -> Int {
+  (stroke.skipped.keys().max() else panic("it's tagged")) - first_tag
+}
+
+fn tags_in(work: Work) -> List<Int> { work.strokes.map(tag_of) }
 
 // There are only four different dabs, so most are like an earlier one.
 fn any_dab(edit rng: Rng) -> Stroke {
@@ -96,5 +106,96 @@ test "a stroke fares the same, whether or not another is just like it" (seed: u1
   for session in 0..20 {
     own_seed = Int(seed) * 20 + session
     expect dabbing_session(own_seed, false) == dabbing_session(own_seed, true)
+  }
+}
+
+// A tab's own record of how each stroke came to be unsaved, by its tag.
+data Unsaved { painted: List<Int> = [], taught: List<Int> = [], brought_back: List<Int> = [] }
+
+// A tab that showed `hers` has found `theirs` in storage.
+data Meeting { hers: Work, unsaved: Unsaved, theirs: Work, merged: Work }
+
+data Session { meetings: List<Meeting> = [], tutors_tags: Set<Int> = Set() }
+
+fn grown(work: Work, reach: Size?) -> Separation {
+  separate(row, [9; 6], work.strokes.map(stroke => stroke.mark(row)), reach, locks: work.locks)
+}
+
+fn any_deed(edit rng: Rng, work: Work, turn: Int) -> Deed {
+  match rng.below(20) {
+    0..=4 => {
+      label = [Label.rock, :rock, :bone_1, :bone_1, :bone_2, :unlabeled][rng.below(6)]
+      from = rng.below(6)
+      :paint(tagged(drag(label, from, min(from + rng.below(3), 5)), turn * 10))
+    }
+    5 | 6 => {
+      truth = [Label.bone_1, :bone_1, :rock, :rock, :bone_2, :bone_2]
+      lesson = tutor.lesson(truth, grown(work, 0), Slice { plane: :top, index: 0 })
+      :teach(List.filled_by(lesson.size, i => tagged(lesson[i], turn * 10 + i)))
+    }
+    7..=11 => :remove(rng.below(6))
+    12..=16 => :undo
+    17 | 18 => :redo
+    else => :clear
+  }
+}
+
+// Two tabs take turns of a few steps each. A save often has no room, or is put off.
+fn play(seed: Int) -> Session {
+  var rng = random.new(seed), session = Session {}, stored = Work {}, who = 0
+  var tabs = [Tab {}, Tab {}], last_seen = [Work {}, Work {}], records = [Unsaved {}, Unsaved {}]
+  for turn in 0..60 {
+    if rng.chance(0.2) { who = 1 - who }
+    edit unsaved = records[who]
+    before = tabs[who].work()
+    deed = any_deed(edit rng, before, turn)
+    tabs[who].act(deed)
+    hers = tabs[who].work()
+    for tag in tags_in(hers) {
+      if tags_in(before).has(tag) or tags_in(last_seen[who]).has(tag) { continue }
+      if deed is :teach(_) { session.tutors_tags.add(tag) }
+      match deed {
+        :paint(_) => unsaved.painted.push(tag)
+        :undo => unsaved.brought_back.push(tag)
+        else => if session.tutors_tags.has(tag) { unsaved.taught.push(tag) }
+      }
+    }
+
+    if rng.chance(0.1) { continue }
+    (theirs, has_room) = (copy stored, rng.chance(0.6))
+    _ = tabs[who].exchange(edit stored, has_room)
+    if theirs != last_seen[who] {
+      session.meetings.push(Meeting { hers, unsaved, theirs, merged: tabs[who].work() })
+    }
+
+    last_seen[who] = stored
+    if has_room { unsaved = Unsaved {} }
+  }
+
+  session
+}
+
+fn sessions(seed: u16) -> List<Session> { List.filled_by(20, i => play(Int(seed) * 20 + i)) }
+
+test "the tutor never replaces hand paint, whichever tab made it" (seed: u16) {
+  for session in sessions(seed) {
+    for meeting in session.meetings {
+      var by_hand = [Label.unlabeled; 6]
+      for stroke in meeting.merged.strokes {
+        for cell in stroke.mark(row).cells {
+          if session.tutors_tags.has(tag_of(stroke)) {
+            expect by_hand[cell] == :unlabeled or by_hand[cell] == stroke.label
+          } else {
+            by_hand[cell] = stroke.label
+          }
+        }
+      }
+    }
+  }
+}
+
+test "another tab's change drops every lesson that isn't saved" (seed: u16) {
+  for meeting in sessions(seed).flat_map(session => session.meetings) {
+    expect not tags_in(meeting.merged).any(tag => meeting.unsaved.taught.has(tag))
   }
 }
