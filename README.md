@@ -245,6 +245,9 @@ The rules:
   moves to another specimen, and tries again at each change. If another tab has painted on that
   specimen meanwhile, its strokes stay, and the unsaved ones go after them, unless they lay under a
   saved one. An unsaved Undo, Clear or removal then takes away only strokes that were never saved.
+- If another tab changes the specimen before a lesson is saved, the lesson is dropped, and a notice
+  says so until it's dismissed. That goes for one that's made again by Redo too, and for a stroke
+  that she took out of an unsaved lesson and brought back. Her own unsaved strokes are kept.
 - A stroke that she has just made is a new stroke, even if it's exactly like an earlier one.
 - A specimen whose strokes can't be read starts empty, and a notice names it when it's opened.
   Before it's saved again, its text is copied to a file under `unread/N/`. The same goes for one

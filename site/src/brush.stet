@@ -45,7 +45,8 @@ pub fn begin(slice: Slice, point: Point) {
   if @tool == :remove { @target = slice.spot_at(point) }
 }
 
-// A stroke stays on one slice, so it ends if the view has moved on to another.
+// A stroke stays on one slice, so it ends if the view has moved on to another. No point comes twice
+// running, since that marks a stroke as the tutor's.
 pub fn extend(slice: Slice, point: Point) {
   if @draft is none { return }
   if @draft?.slice != slice { return finish() }

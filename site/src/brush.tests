@@ -126,3 +126,14 @@ test "a stroke is saved whole, even if Enter dabs at the crosshair meanwhile" {
   dab = Stroke { ..drawn_across(10), path: [Point { column: 48, row: 36 }] }
   expect saved_strokes(tab) == [dab, drawn_across(10)]
 }
+
+test "a drag that lingers in its last cell isn't taken for the tutor's" {
+  set_time_limit(120s)
+  tab = open_lab()
+  point_at_cell(tab, :top, 10, 10)
+  tab.pointer_down()
+  for x in [20.2, 20.8] { tab.point_at(stage(:top), x, 10.5) }
+  tab.pointer_up()
+  settle()
+  expect saved_strokes(tab).map(stroke => (stroke.path.size, stroke.is_tutors())) == [(2, false)]
+}

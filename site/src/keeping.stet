@@ -68,6 +68,7 @@ pub helper keeper(specimen: Specimen, on.outside_change: Size) {
     if @notebook.take_in(shape, number, newest.work) {
       merged = @notebook.sheet(number)
       report_dropped_locks(number, own)
+      report_dropped_lesson(number, own)
       report_dropped_removals(number, own.removals_dropped_by(merged.saved))
       unsaved = own.strokes_that_are(:restored) + own.strokes_that_are(:carried)
       report_skips(number, unsaved.map(it => it.stroke), newest.work)
@@ -140,6 +141,11 @@ fn report_dropped_locks(number: Specimen, own: Sheet) {
     deed = if own.shown.work().lock_on(bone) is none { "unlock" } else { "lock" }
     warn("Another tab changed specimen {number} first, so your {deed} of {bone.title} was dropped.")
   }
+}
+
+fn report_dropped_lesson(number: Specimen, own: Sheet) {
+  if own.strokes_that_are(:dropped_lesson).is_empty() { return }
+  warn("Another tab changed specimen {number} first, so the tutor's lesson was dropped.")
 }
 
 fn report_dropped_removals(number: Specimen, staying: [Stroke]) {

@@ -12,14 +12,21 @@ import ./work { Work }
 // A change other than painting a stroke.
 pub type Step = removal | undo | redo | other
 
-// How a stroke came into her work. One that Redo or the tutor made is `untried` until a try at
+// How a stroke came into her work. One of hers that Redo made again is `redone` until a try at
 // saving, and then counts as painted.
-type Origin = painted | brought_back | untried
+type Origin = painted | taught | brought_back | redone
 data Arrival { number: Int, origin: Origin }
 
+table origin_by(step: Step, is_tutors: Bool) -> Origin {
+  :undo | _     => :brought_back
+  _     | true  => :taught
+  _     | false => :redone
+}
+
 // What becomes of a stroke if another tab turns out to have changed the specimen. One that's
-// `carried` goes after that tab's work, and one that's `restored` keeps its place.
-pub type Fate = as_stored | carried | restored | dropped
+// `carried` goes after that tab's work, and one that's `restored` keeps its place. A lesson is only
+// right for the paint that the tutor saw.
+pub type Fate = as_stored | carried | restored | dropped_lesson | dropped_redo
 
 // `saved` is what storage had when it was last looked at, and `shown` is what she sees. The
 // arrivals and the removals are hers since then.
@@ -31,12 +38,14 @@ pub type Sheet {
   unused: Int = 0,
 }
 
-// Undo and Redo can bring a stroke in many times over, and it's the first that counts.
+// Undo and Redo can bring a stroke in many times over. It's the first time that counts, unless one
+// was in a lesson.
 pub fn Sheet.fate_of(self, own: Numbered) -> Fate {
   if @saved.has(own.number) { return :as_stored }
+  if @arrivals.has(Arrival { number: own.number, origin: :taught }) { return :dropped_lesson }
   match @arrivals.first_where(it => it.number == own.number)?.origin {
     some(:painted) => :carried
-    some(:untried) => :dropped
+    some(:redone) => :dropped_redo
     else => :restored
   }
 }
@@ -119,8 +128,8 @@ pub fn Notebook.replace(
 
   sheet = @sheet(specimen)
   if sheet.shown != seen { return false }
-  origin: Origin = if step == :undo { :brought_back } else { :untried }
-  arrived = next.missing_from(seen).map(it => Arrival { number: it.number, origin })
+  arrived = next.missing_from(seen)
+    .map(it => Arrival { number: it.number, origin: origin_by(step, it.stroke.is_tutors()) })
 
   // A Redo that takes away just one stroke is a removal, or a Clear that comes to the same.
   gone = seen.missing_from(next).map(it => it.number)
@@ -174,7 +183,7 @@ pub fn Notebook.settle(edit self, specimen: Specimen, written: Sheet?) {
   @sheets[specimen] = Sheet {
     ..sheet,
     saved,
-    arrivals: sheet.arrivals[(written?.arrivals.size else 0)..].map(it => if it.origin == :untried {
+    arrivals: sheet.arrivals[(written?.arrivals.size else 0)..].map(it => if it.origin == :redone {
       Arrival { ..it, origin: :painted }
     } else {
       it

@@ -58,12 +58,12 @@ test "a stroke ends up saved once, on its specimen, unless someone saw it and to
   expect tabs.all(tab => tab.unsaved().is_empty())
 }
 
-test "after a failed save, a lesson goes after another tab's strokes, and an undone dab doesn't" {
+test "after a failed save, a redone dab goes after another tab's strokes, and an undone one doesn't" {
   var tab = Notebook(), stored = dabs([1])
   exchange(edit tab, 1, edit stored, false)
   for number in [2, 2] { _ = tab.add(1, dab(number)) }
   change(edit tab, 1, dabs([1, 2]), :undo)
-  change(edit tab, 1, dabs([1, 2, 3]), :other)
+  change(edit tab, 1, dabs([1, 2, 3]), :redo)
   exchange(edit tab, 1, edit stored, false)
   stored.strokes.push(dab(4))
   exchange(edit tab, 1, edit stored, true)

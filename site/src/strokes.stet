@@ -28,6 +28,14 @@ pub Stroke is Json { omits_defaults = true }
 
 pub fn Stroke.title(self) -> Text { "{@label.title} stroke on {@slice.title()}" }
 
+// The tutor's path repeats its last point, which a drag never does. A field would be plainer, but a
+// tab that still runs an earlier page takes a file with a new field for a damaged one.
+pub fn tutors_path(from: Point, to: Point) -> List<Point> { [from, to, to] }
+
+pub fn Stroke.is_tutors(self) -> Bool {
+  @path.size >= 2 and @path[@path.size - 2] == @path[@path.size - 1]
+}
+
 // A stroke covers the cells of its slice that the brush passed over, apart from any that it
 // skipped.
 pub spec fn Stroke.covers(self, shape: Shape, cell: Size) -> Bool {

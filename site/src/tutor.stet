@@ -4,7 +4,7 @@ import ./labels { Label }
 import ./marking { Naming }
 import ./separation { Separation }
 import ./slices { Point, Slice }
-import ./strokes { BrushSize, Stroke }
+import ./strokes { BrushSize, Stroke, tutors_path }
 
 const strokes_per_label = 3
 const longest_stroke = 28
@@ -91,7 +91,7 @@ fn point_of(shape: Shape, slice: Slice, cell: Size) -> Point {
   slice.plane.point_at(shape.spot_of(cell))
 }
 
-// The two ends of the longest straight or diagonal line of points. Among equals it's the middle one
+// The path along the longest straight or diagonal line of points. Among equals it's the middle one
 // of those found, which keeps a stroke away from the edge of a wide region.
 fn longest_run(points: Set<Point>) -> List<Point>? {
   var best = List<(Point, Point)>(), longest = 0
@@ -109,5 +109,5 @@ fn longest_run(points: Set<Point>) -> List<Point>? {
   }
 
   (from, to) = try best.get(best.size / 2)
-  [from, to]
+  tutors_path(from, to)
 }

@@ -10,7 +10,7 @@ fn expect_a_sound_lesson(truth: [Label], separation: Separation, slice: Slice) -
   strokes = lesson(truth, separation, slice)
   for stroke in strokes {
     cells = stroke.mark(separation.growth.shape).cells
-    expect stroke.slice == slice and not cells.is_empty()
+    expect stroke.is_tutors() and stroke.slice == slice and not cells.is_empty()
     expect cells.all(cell => stroke.label == naming.label_for(truth[cell]))
     expect cells.all(cell => separation.growth.painted[cell] == :unlabeled)
     expect not separation.growth.locks.bones.has(stroke.label)
