@@ -393,3 +393,17 @@ test "she's told of a lesson that's dropped for a change that she hadn't heard o
   press(tab, "Paint it for me")
   expect in_drawer().size == 3 and notices(tab) == [lesson_dropped]
 }
+
+test "a stroke that Undo brought back shows through a lesson that another tab saved meanwhile" {
+  set_time_limit(120s)
+  tab = open_page()
+  dab_bone_5_on_the_lesson(tab)
+  remove_at(tab, 9, 34)
+  other = open_page()
+  tab.set_storage_full(true)
+  press(tab, "Undo")
+  tab.set_storage_full(false)
+  press(other, "Paint it for me")
+  expect saved_columns(tab, 1)[..4] == [44, 34, 9, 9] and saved_strokes(tab).size == 10
+  for either in [tab, other] { expect paint_on(either, :top, 9, 34) == :bone_5 }
+}
