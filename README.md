@@ -156,7 +156,9 @@ of 128. The pairing of bones and labels has a slow version as well.
   report counts them, and visits them.
 - The brush covers a cell whose center is exactly on its rim. A path's columns and rows are held
   between -999 and 999.
-- Painting or erasing by hand replaces earlier paint. The tutor never does.
+- Painting or erasing by hand replaces earlier paint. The tutor never does, whichever tab made it.
+  If a stroke that Undo brought back ends up under a lesson that was saved without it, the lesson
+  skips that stroke's cells.
 - You number the bones as you like, and checking matches each with the true bone that you painted it
   on. The score is their Dice overlap, and a bone is freed at 85%.
 - One pointer paints at a time, and any other is ignored until it lifts. Escape, Undo, an

@@ -147,7 +147,7 @@ pub fn Locks.admit(self, shape: Shape, stroke: Stroke) -> Stroke? {
   locked = cells.filter(cell => @has_cell(cell))
   if locked.is_empty() { return stroke }
   if cells.all(cell => @has_cell(cell)) { return none }
-  Stroke { ..stroke, skipped: stroke.skipped.union(Set.of(locked)) }
+  stroke.skipping(locked)
 }
 
 pub spec fn Locks.leave_nothing_of(self, shape: Shape, stroke: Stroke) -> Bool {

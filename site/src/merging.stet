@@ -1,5 +1,6 @@
 // Puts the strokes that a tab hasn't saved together with another tab's work.
 import ./block { Shape }
+import ./labels { Label }
 import ./locks { Locks }
 import ./versions { Numbered }
 
@@ -34,4 +35,22 @@ pub fn put_back(restored: [Numbered], hers: [Numbered], theirs: [Numbered]) -> L
 
   proof extends_both(theirs[..passed], merged, theirs[passed..])
   merged + theirs[passed..]
+}
+
+// The tutor only paints bare cells, but a stroke can be put back under a lesson that was planned
+// without it. The tutor's strokes then skip its cells.
+pub fn keep_tutor_off_paint(shape: Shape, laid: [Numbered]) -> List<Numbered> {
+  var painted = List.filled(shape.cell_count(), Label.unlabeled), kept = List<Numbered>()
+  for it in laid {
+    stroke = if it.stroke.is_tutors() {
+      it.stroke.skipping(it.stroke.mark(shape).cells.filter(cell => painted[cell] != :unlabeled))
+    } else {
+      it.stroke
+    }
+
+    stroke.mark(shape).apply(edit painted)
+    kept.push(Numbered { number: it.number, stroke })
+  }
+
+  kept
 }

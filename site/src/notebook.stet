@@ -2,7 +2,7 @@
 import ./block { Shape }
 import ./labels { Label }
 import ./locks { Locks }
-import ./merging { obeying, put_back }
+import ./merging { keep_tutor_off_paint, obeying, put_back }
 import ./scan { Specimen }
 import ./slices { Point, Slice }
 import ./strokes { Stroke }
@@ -159,12 +159,15 @@ pub fn Notebook.take_in(edit self, shape: Shape, specimen: Specimen, newest: Wor
   locked = Locks(shape, newest.locks)
   restored = obeying(shape, locked, sheet.strokes_that_are(:restored))
   carried = obeying(shape, locked, sheet.strokes_that_are(:carried))
+  beneath = if restored.is_empty() {
+    theirs.strokes
+  } else {
+    keep_tutor_off_paint(shape, put_back(restored, sheet.shown.strokes, theirs.strokes))
+  }
+
   @sheets[specimen] = Sheet {
     saved: theirs,
-    shown: Version {
-      ..theirs,
-      strokes: put_back(restored, sheet.shown.strokes, theirs.strokes) + carried,
-    },
+    shown: Version { ..theirs, strokes: beneath + carried },
     arrivals: sheet.arrivals,
     unused: sheet.unused + newest.strokes.size,
   }

@@ -21,12 +21,17 @@ pub data Stroke {
   size: BrushSize,
   path: List<Point>,
   // The cells that were locked when it was made. It keeps them, so that an unlock can't paint them.
+  // One of the tutor's also skips any paint that has been put back under it.
   skipped: Set<Size> = Set(),
 }
 
 pub Stroke is Json { omits_defaults = true }
 
 pub fn Stroke.title(self) -> Text { "{@label.title} stroke on {@slice.title()}" }
+
+pub fn Stroke.skipping(self, cells: [Size]) -> Stroke {
+  Stroke { ..self, skipped: @skipped.union(Set.of(cells)) }
+}
 
 // The tutor's path repeats its last point, which a drag never does. A field would be plainer, but a
 // tab that still runs an earlier page takes a file with a new field for a damaged one.
@@ -193,7 +198,7 @@ pub fn paint(shape: Shape, marks: [Mark]) -> List<Label> {
   painted
 }
 
-fn Mark.apply(self, edit painted: [Label]) {
+pub fn Mark.apply(self, edit painted: [Label]) {
   claim every cell in 0..painted.size {
     painted[cell] == if @cells.has(cell) { @label } else { (old painted)[cell] }
   }

@@ -184,7 +184,7 @@ test "the tutor never replaces hand paint, whichever tab made it" (seed: u16) {
       for stroke in meeting.merged.strokes {
         for cell in stroke.mark(row).cells {
           if session.tutors_tags.has(tag_of(stroke)) {
-            expect by_hand[cell] == :unlabeled or by_hand[cell] == stroke.label
+            expect by_hand[cell] == :unlabeled
           } else {
             by_hand[cell] = stroke.label
           }
