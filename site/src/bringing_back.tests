@@ -1,0 +1,92 @@
+// A stroke that Undo brings back while storage is full, when another tab then gets in first.
+import test_tabs { BrowserTab }
+import ./drawer { Drawer }
+import ./fake_drawer { FakeDrawer, in_drawer }
+import ./lab_steps {
+  brief_notices, dab_bone_2, drag_rock_across_skull, drag_through, locked_bones, notices, open_page,
+  paint_on, press, remove_at, saved_columns, saved_strokes, volumes,
+}
+
+with test_tabs
+
+// Gives a second tab, which has room to save and hasn't seen the Undo.
+fn undo_without_room(tab: BrowserTab) -> BrowserTab {
+  other = open_page()
+  tab.set_storage_full(true)
+  press(tab, "Undo")
+  tab.set_storage_full(false)
+  other
+}
+
+fn dab_rock(tab: BrowserTab, column: Int, row: Int) {
+  tab.click("Rock")
+  drag_through(tab, :top, [(column, row)])
+}
+
+fn speaks_of_a_lock(tab: BrowserTab) -> Bool {
+  (brief_notices(tab) + notices(tab)).any(notice => notice.contains("lock"))
+}
+
+test "a locked bone's own stroke comes back" {
+  set_time_limit(120s)
+  tab = open_page()
+  drag_through(tab, :top, [(66, 19)])
+  press(tab, "Lock Bone 1")
+  remove_at(tab, 52, 16)
+  dab_rock(undo_without_room(tab), 5, 5)
+  expect saved_columns(tab, 1) == [44, 34, 66, 5] and not speaks_of_a_lock(tab)
+  press(tab, "Unlock Bone 1")
+  expect volumes(tab)[0] == "13,366 mm³"
+}
+
+test "a stroke that lay under a locked bone's paint comes back whole" {
+  set_time_limit(120s)
+  tab = open_page()
+  drag_rock_across_skull(tab)
+  tab.click("Bone 1")
+  tab.type("Brush", "9")
+  drag_through(tab, :top, [(52, 16)])
+  press(tab, "Lock Bone 1")
+  remove_at(tab, 52, 8)
+  dab_rock(undo_without_room(tab), 90, 68)
+  expect saved_strokes(tab).map(stroke => stroke.skipped.size) == [0, 0, 0, 0, 0]
+  expect not speaks_of_a_lock(tab)
+  press(tab, "Unlock Bone 1")
+  remove_at(tab, 52, 16)
+  expect paint_on(tab, :top, 52, 16) == :rock and volumes(tab)[0] == "12,858 mm³"
+}
+
+test "a stroke that would now spoil a lock obeys it, and she's told" {
+  set_time_limit(120s)
+  tab = open_page()
+  drag_rock_across_skull(tab)
+  dab_bone_2(tab)
+  remove_at(tab, 52, 8)
+  press(undo_without_room(tab), "Lock Bone 1")
+  expect saved_columns(tab, 1) == [44, 34, 52, 19] and locked_bones(tab) == [:bone_1]
+  expect volumes(tab)[0] == "13,366 mm³" and speaks_of_a_lock(tab)
+  expect brief_notices(tab) == ["Bone 1 is locked, so those cells were skipped."]
+  press(tab, "Unlock Bone 1")
+  expect volumes(tab)[0] == "13,314 mm³"
+}
+
+test "her latest stroke comes back whole too, under the other tab's work" {
+  set_time_limit(120s)
+  tab = open_page()
+  drag_through(tab, :top, [(66, 19)])
+  press(tab, "Lock Bone 1")
+  remove_at(tab, 66, 19)
+  dab_rock(undo_without_room(tab), 5, 5)
+  expect saved_columns(tab, 1) == [44, 34, 66, 5] and not speaks_of_a_lock(tab)
+}
+
+test "so does a stroke whose Undo meets a change that she hadn't heard of"
+    with Drawer = FakeDrawer {} {
+  set_time_limit(120s)
+  tab = open_page()
+  dab_bone_2(tab)
+  remove_at(tab, 19, 60)
+  dab_rock(open_page(), 19, 60)
+  press(tab, "Undo")
+  expect in_drawer()[2..].map(stroke => stroke.label) == [:bone_2, :rock]
+}
