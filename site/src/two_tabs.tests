@@ -3,8 +3,10 @@ import random { Rng }
 import extra/undo { History }
 import ./block { Shape, Spot }
 import ./labels { Label }
+import ./locks { Locks }
 import ./notebook { Notebook, Step }
 import ./removal { Removal }
+import ./report
 import ./separation { Separation, separate }
 import ./slices { Point, Slice }
 import ./strokes { Stroke }
@@ -14,7 +16,14 @@ import ./work { Work }
 
 const row = Shape { width: 6, depth: 1, height: 1 }
 
-type Deed = paint(Stroke) | teach(List<Stroke>) | remove(Int) | undo | redo | clear
+type Deed =
+  | paint(Stroke)
+  | teach(List<Stroke>)
+  | remove(Int)
+  | toggle_lock(Label, Size?)
+  | undo
+  | redo
+  | clear
 
 // This uses a notebook as bench.stet and keeping.stet do.
 data Tab { notebook: Notebook = Notebook(), history: History<Version> = History<Version>.new() }
@@ -25,11 +34,17 @@ fn Tab.act(edit self, deed: Deed) {
   seen = copy @notebook.shown(1)
   var next = copy seen
   match deed {
-    :paint(stroke) => @history.record(@notebook.add(1, stroke))
+    :paint(stroke) => if Locks(row, seen.locks).admit(row, stroke) is some(rest) {
+      @history.record(@notebook.add(1, rest))
+    }
     :teach(lesson) => @change_to(@work().with_strokes(lesson), :other)
     :remove(column) => if Removal.at(row, @work(), Spot { x: column, y: 0, z: 0 })
         is :made(_, rest) {
       @change_to(rest, :removal)
+    }
+    :toggle_lock(bone, reach) => {
+      locked = @work().with_lock(bone, grown(@work(), reach).growth)
+      @change_to(locked else @work().without_lock(bone), :other)
     }
     :undo => if @history.undo(edit next) { expect @notebook.replace(1, seen, next, :undo) }
     :redo => if @history.redo(edit next) { expect @notebook.replace(1, seen, next, :redo) }
@@ -109,8 +124,18 @@ test "a stroke fares the same, whether or not another is just like it" (seed: u1
   }
 }
 
-// A tab's own record of how each stroke came to be unsaved, by its tag.
-data Unsaved { painted: List<Int> = [], taught: List<Int> = [], brought_back: List<Int> = [] }
+// The test's own record of how a tab's strokes came to be unsaved, by their tags. One that was made
+// since the last save is still new after Undo has brought it back.
+data Unsaved {
+  painted: List<Int> = [],
+  taught: List<Int> = [],
+  brought_back: List<Int> = [],
+  redone: List<Int> = [],
+}
+
+fn Unsaved.is_brought_back(self, tag: Int) -> Bool {
+  @brought_back.has(tag) and not @taught.has(tag)
+}
 
 // A tab that showed `hers` has found `theirs` in storage.
 data Meeting { hers: Work, unsaved: Unsaved, theirs: Work, merged: Work }
@@ -122,7 +147,7 @@ fn grown(work: Work, reach: Size?) -> Separation {
 }
 
 fn any_deed(edit rng: Rng, work: Work, turn: Int) -> Deed {
-  match rng.below(20) {
+  match rng.below(24) {
     0..=4 => {
       label = [Label.rock, :rock, :bone_1, :bone_1, :bone_2, :unlabeled][rng.below(6)]
       from = rng.below(6)
@@ -136,19 +161,25 @@ fn any_deed(edit rng: Rng, work: Work, turn: Int) -> Deed {
     7..=11 => :remove(rng.below(6))
     12..=16 => :undo
     17 | 18 => :redo
+    19..=22 => :toggle_lock(labels.bones[rng.below(2)], [some(Size(0)), none][rng.below(2)])
     else => :clear
   }
 }
 
 // Two tabs take turns of a few steps each. A save often has no room, or is put off.
 fn play(seed: Int) -> Session {
-  var rng = random.new(seed), session = Session {}, stored = Work {}, who = 0
+  var rng = random.new(seed), session = Session {}, stored = Work {}, who = 0, deed = Deed.undo
   var tabs = [Tab {}, Tab {}], last_seen = [Work {}, Work {}], records = [Unsaved {}, Unsaved {}]
   for turn in 0..60 {
     if rng.chance(0.2) { who = 1 - who }
     edit unsaved = records[who]
     before = tabs[who].work()
-    deed = any_deed(edit rng, before, turn)
+    deed = if deed is :remove(_) and rng.chance(0.5) {
+      :undo
+    } else {
+      any_deed(edit rng, before, turn)
+    }
+
     tabs[who].act(deed)
     hers = tabs[who].work()
     for tag in tags_in(hers) {
@@ -156,8 +187,11 @@ fn play(seed: Int) -> Session {
       if deed is :teach(_) { session.tutors_tags.add(tag) }
       match deed {
         :paint(_) => unsaved.painted.push(tag)
-        :undo => unsaved.brought_back.push(tag)
-        else => if session.tutors_tags.has(tag) { unsaved.taught.push(tag) }
+        :undo => if not (unsaved.painted + unsaved.redone).has(tag) {
+          unsaved.brought_back.push(tag)
+        }
+        _ if session.tutors_tags.has(tag) => unsaved.taught.push(tag)
+        else => unsaved.redone.push(tag)
       }
     }
 
@@ -177,6 +211,8 @@ fn play(seed: Int) -> Session {
 
 fn sessions(seed: u16) -> List<Session> { List.filled_by(20, i => play(Int(seed) * 20 + i)) }
 
+fn meetings(seed: u16) -> List<Meeting> { sessions(seed).flat_map(session => session.meetings) }
+
 test "the tutor never replaces hand paint, whichever tab made it" (seed: u16) {
   for session in sessions(seed) {
     for meeting in session.meetings {
@@ -195,7 +231,59 @@ test "the tutor never replaces hand paint, whichever tab made it" (seed: u16) {
 }
 
 test "another tab's change drops every lesson that isn't saved" (seed: u16) {
-  for meeting in sessions(seed).flat_map(session => session.meetings) {
+  for meeting in meetings(seed) {
     expect not tags_in(meeting.merged).any(tag => meeting.unsaved.taught.has(tag))
+  }
+}
+
+// Their work, with each stroke that Undo brought back put whole after those that it followed.
+fn with_all_brought_back(meeting: Meeting) -> Work {
+  var all = copy meeting.theirs, at = 0
+  for stroke in meeting.hers.strokes {
+    if meeting.unsaved.is_brought_back(tag_of(stroke)) {
+      all.strokes.insert(at, stroke)
+      at += 1
+    } else if tags_in(all).find(tag_of(stroke)) is some(found) {
+      at = found + 1
+    }
+  }
+
+  all
+}
+
+fn has_paint_under_a_lesson(work: Work) -> Bool {
+  for at, stroke in work.strokes {
+    beneath = Work { strokes: work.strokes[..at] }.painted(row)
+    if stroke.is_tutors() and stroke.mark(row).cells.any(cell => beneath[cell] != :unlabeled) {
+      return true
+    }
+  }
+
+  false
+}
+
+test "what Undo brought back comes back whole and in its place, unless that spoils a lock" (
+  seed: u16,
+) {
+  for meeting in meetings(seed) {
+    whole = with_all_brought_back(meeting)
+    if whole.is_sound(row) and not has_paint_under_a_lesson(whole) {
+      expect meeting.merged.strokes.size >= whole.strokes.size
+      expect meeting.merged.strokes[..whole.strokes.size] == whole.strokes
+    }
+
+    // Whatever is left of them is in that order too.
+    (order, merged) = (tags_in(whole), tags_in(meeting.merged))
+    expect merged.filter(tag => order.has(tag)) == order.filter(tag => merged.has(tag))
+  }
+}
+
+test "no merge spoils a lock, or leaves a piece of a locked bone without paint" (seed: u16) {
+  for meeting in meetings(seed) {
+    expect meeting.merged.locks == meeting.theirs.locks and meeting.merged.is_sound(row)
+    (locked, painted) = (Locks(row, meeting.merged.locks), meeting.merged.painted(row))
+    expect locked.bones.all(
+      bone => report.has_paint_in_each_piece(row, locked.cells, painted, bone)
+    )
   }
 }
