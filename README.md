@@ -166,8 +166,9 @@ of 128. The pairing of bones and labels has a slow version as well.
 - Clear asks first, and names the specimen and its numbers of strokes and locks. Enter and Escape
   keep them. If they change while the question is open, it closes and nothing is cleared.
 - If another tab has painted on the specimen and this one hasn't heard, a new stroke is added to
-  that work. Undo, Redo, Clear, the tutor and a saved stroke's removal then only bring the views up
-  to date. Another tab's change ends Undo's steps only if it's to the same specimen.
+  that work, and so is one that Undo brings back. Otherwise Undo, Redo, Clear, the tutor and a saved
+  stroke's removal then only bring the views up to date. Another tab's change ends Undo's steps only
+  if it's to the same specimen.
 - Only the newest brief notice shows, and a press goes through it to whatever is beneath. Notices
   that wait to be dismissed all show, and take presses.
 - Check my work scrolls the page just far enough to show all five scores.
@@ -201,7 +202,7 @@ The rules:
 - The tutor never paints a locked cell, or with a locked bone, and says so if that leaves it
   nothing.
 - A lock or an unlock is one step for Undo and Redo. Clear removes the locks too.
-- A stroke that goes after another tab's lock obeys it. A lock or an unlock that isn't saved yet is
+- A new stroke that goes after another tab's lock obeys it. A lock or an unlock that isn't saved yet is
   dropped if another tab changes the specimen first, and a notice says so. That goes for one that's
   made by Undo, Redo or Clear too.
 - After a stroke, a lesson, a removal, a lock, an unlock, Undo or Redo, each volume shows its
@@ -233,8 +234,11 @@ The rules:
 - If another tab changes the specimen before a saved stroke's removal is saved, the stroke stays,
   and a notice says so until it's dismissed. That goes for a removal that's made by Redo too.
   There's no notice if the other tab took out the same stroke.
-- If Undo has brought a stroke back and the save fails, the stroke keeps its place under her later
-  ones, whatever another tab adds meanwhile.
+- If Undo brings a stroke back and another tab changes the specimen before that's saved, the stroke
+  stays whole and in its old place, under her later strokes and that tab's new ones. So do those
+  that come back when a Clear is undone. One that was made since the last save is still a new stroke.
+- Such a stroke obeys a lock only if it would now spoil it, by showing as other paint inside the
+  bone or as the bone's paint outside it. She's then told, and the other locks take nothing from it.
 
 ## How strokes are kept
 
@@ -245,8 +249,8 @@ The rules:
   cells that it skipped. So an unlock leaves nothing behind, however many there have been.
 - If a save fails, a notice says so until one succeeds. The tab keeps those strokes, even if she
   moves to another specimen, and tries again at each change. If another tab has painted on that
-  specimen meanwhile, its strokes stay, and the unsaved ones go after them, unless they lay under a
-  saved one. An unsaved Undo, Clear or removal then takes away only strokes that were never saved.
+  specimen meanwhile, its strokes stay, and the unsaved ones go after them, unless Undo brought
+  them back. An unsaved Undo, Clear or removal then takes away only strokes that were never saved.
 - If another tab changes the specimen before a lesson is saved, the lesson is dropped, and a notice
   says so until it's dismissed. That goes for one that's made again by Redo too, and for a stroke
   that she took out of an unsaved lesson and brought back. Her own unsaved strokes are kept.

@@ -4,7 +4,6 @@ import router
 import storage
 import widgets/toasts
 import ./drawer
-import ./locks { Locks }
 import ./notebook { Notebook, Sheet, Step }
 import ./old_notebook
 import ./scan { Specimen, shape }
@@ -65,13 +64,12 @@ pub helper keeper(specimen: Specimen, on.outside_change: Size) {
 
     note_damage(number, newest.is_damaged)
     own = @notebook.sheet(number)
-    if @notebook.take_in(shape, number, newest.work) {
+    if @notebook.take_in(shape, number, newest.work) is some(skips) {
       merged = @notebook.sheet(number)
       report_dropped_locks(number, own)
       report_dropped_lesson(number, own)
       report_dropped_removals(number, own.removals_dropped_by(merged.saved))
-      unsaved = own.strokes_that_are(:restored) + own.strokes_that_are(:carried)
-      report_skips(number, unsaved.map(it => it.stroke), newest.work)
+      report_skips(number, skips)
       if number == specimen {
         on.outside_change(merged.shown.strokes.size - merged.strokes_that_are(:carried).size)
       }
@@ -92,11 +90,9 @@ pub helper keeper(specimen: Specimen, on.outside_change: Size) {
   }
 
   // It's all said in one notice, since only the newest shows.
-  fn report_skips(number: Specimen, unsaved: [Stroke], theirs: Work) {
-    locked = Locks(shape, theirs.locks)
-    reasons = Set.of(unsaved.filter_map(stroke => locked.notice_for(shape, stroke)))
+  fn report_skips(number: Specimen, reasons: [Text]) {
     if reasons.is_empty() { return }
-    notice = reasons.keys().join(" ")
+    notice = Set.of(reasons).keys().join(" ")
     toasts.show(if number == specimen { notice } else { "On specimen {number}, {notice}" })
   }
 

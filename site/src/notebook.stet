@@ -1,8 +1,7 @@
 // What this tab knows of each specimen's work, and how much of that it has yet to save.
 import ./block { Shape }
 import ./labels { Label }
-import ./locks { Locks }
-import ./merging { keep_tutor_off_paint, obeying, put_back }
+import ./merging { carry, restore }
 import ./scan { Specimen }
 import ./slices { Point, Slice }
 import ./strokes { Stroke }
@@ -145,34 +144,32 @@ pub fn Notebook.replace(
   true
 }
 
-// Takes in what storage has now, and returns whether that's news. If it is, its locks take the
-// place of hers, and her strokes obey them.
-pub fn Notebook.take_in(edit self, shape: Shape, specimen: Specimen, newest: Work) -> Bool {
+// Takes in what storage has now, and gives none unless that's news. If it is, its locks take the
+// place of hers, and this gives what to tell her of the strokes that they've stopped.
+pub fn Notebook.take_in(edit self, shape: Shape, specimen: Specimen, newest: Work) -> List<Text>? {
   spec was = (old self).sheet(specimen)
-  claim result == (newest != was.saved.work())
-  claim if result { @shown(specimen).locks == newest.locks } else { identical(self, old self) }
+  claim (result is none) == (newest == was.saved.work())
+  claim if result is none {
+    identical(self, old self)
+  } else {
+    @shown(specimen).locks == newest.locks
+  }
+
   claim @sheet(specimen).saved.work() == newest and differs_only_on(self, old self, specimen)
 
   sheet = @sheet(specimen)
-  if newest == sheet.saved.work() { return false }
+  if newest == sheet.saved.work() { return none }
   theirs = sheet.saved.followed_by(newest, sheet.unused)
-  locked = Locks(shape, newest.locks)
-  restored = obeying(shape, locked, sheet.strokes_that_are(:restored))
-  carried = obeying(shape, locked, sheet.strokes_that_are(:carried))
-  beneath = if restored.is_empty() {
-    theirs.strokes
-  } else {
-    keep_tutor_off_paint(shape, put_back(restored, sheet.shown.strokes, theirs.strokes))
-  }
-
+  beneath = restore(shape, sheet.strokes_that_are(:restored), sheet.shown.strokes, theirs)
+  on_top = carry(shape, sheet.strokes_that_are(:carried), newest.locks)
   @sheets[specimen] = Sheet {
     saved: theirs,
-    shown: Version { ..theirs, strokes: beneath + carried },
+    shown: Version { strokes: beneath.strokes + on_top.strokes, locks: newest.locks },
     arrivals: sheet.arrivals,
     unused: sheet.unused + newest.strokes.size,
   }
 
-  true
+  beneath.notices + on_top.notices
 }
 
 // Ends a try at saving. If it succeeded, `written` is the sheet as it was when the write began.

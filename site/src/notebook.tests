@@ -1,4 +1,4 @@
-import ./locks { Lock }
+import ./locks { Lock, Locks }
 import ./scan { shape }
 
 type Deed = paint | undo | clear | remove(u8) | save | fail_to_save
@@ -135,4 +135,24 @@ test "her unsaved lock is dropped if another tab paints first, and what it spare
 test "a stroke that Undo brought back obeys another tab's lock" {
   theirs = Work { ..dabs([40]), locks: [lock_under_dabs()] }
   expect cell_counts(merge(dabs([40]), dabs([15, 20, 40]), theirs)) == [4, 6]
+}
+
+test "it obeys only the lock that it would spoil, and not one under whose paint it's hidden" {
+  drag = example(:rock, [(10, 0), (40, 0)])
+  cover = Stroke { ..example(:bone_2, [(38, 0), (42, 0)]), size: 1 }
+  hers = Lock { bone: :bone_2, runs: [(first_cell + 38, first_cell + 43)] }
+  saved = Work { strokes: [cover], locks: [hers] }
+  theirs = Work { ..saved, locks: [hers, lock_under_dabs()] }
+  merged = merge(saved, Work { ..saved, strokes: [drag, cover] }, theirs)
+  expect merged.is_sound(shape) and merged.strokes.size == 2
+  expect merged.strokes[0].skipped.keys().map(cell => (cell - first_cell) % 96).sorted()
+    == List.filled_by(20, i => Size(10 + i / 2))
+}
+
+test "it keeps its place over a lesson that another tab has made skip a cell" {
+  taught = example(:bone_2, [(10, 0), (20, 0), (20, 0)])
+  trimmed = taught.skipping([first_cell + 15])
+  (saved, hers) = (Work { strokes: [taught] }, Work { strokes: [taught, dab(50)] })
+  expect merge(saved, hers, Work { strokes: [trimmed, dab(60)] }).strokes
+    == [trimmed, dab(50), dab(60)]
 }

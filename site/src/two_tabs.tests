@@ -59,15 +59,24 @@ fn Tab.change_to(edit self, next: Work, step: Step) {
   @history.record(sheet.shown)
 }
 
-// Returns how many removals she's told were dropped.
-fn Tab.exchange(edit self, edit stored: Work, has_room: Bool) -> Size {
+// How many removals she's told were dropped, and whether she's told of a lesson or of a lock.
+data Told { removals: Size = 0, of_lesson: Bool = false, of_lock: Bool = false }
+
+fn Tab.exchange(edit self, edit stored: Work, has_room: Bool) -> Told {
   own = copy @notebook.sheet(1)
-  is_news = @notebook.take_in(row, 1, stored)
-  dropped = if is_news { own.removals_dropped_by(@notebook.sheet(1).saved).size } else { 0 }
-  if is_news { @history.clear() }
+  var told = Told {}
+  if @notebook.take_in(row, 1, stored) is some(skips) {
+    @history.clear()
+    told = Told {
+      removals: own.removals_dropped_by(@notebook.sheet(1).saved).size,
+      of_lesson: not own.strokes_that_are(:dropped_lesson).is_empty(),
+      of_lock: not skips.is_empty(),
+    }
+  }
+
   if has_room { stored = @work() }
   @notebook.settle(1, if has_room { some(@notebook.sheet(1)) } else { none })
-  dropped
+  told
 }
 
 fn drag(label: Label, from: Int, to: Int) -> Stroke {
@@ -113,7 +122,7 @@ fn dabbing_session(seed: Int, has_tags: Bool) -> (List<Stroke>, Size) {
   }
 
   stored.strokes.push(any_dab(edit rng))
-  dropped = tab.exchange(edit stored, true)
+  dropped = tab.exchange(edit stored, true).removals
   (stored.strokes.map(stroke => Stroke { ..stroke, skipped: Set() }), dropped)
 }
 
@@ -138,7 +147,7 @@ fn Unsaved.is_brought_back(self, tag: Int) -> Bool {
 }
 
 // A tab that showed `hers` has found `theirs` in storage.
-data Meeting { hers: Work, unsaved: Unsaved, theirs: Work, merged: Work }
+data Meeting { hers: Work, unsaved: Unsaved, theirs: Work, merged: Work, told: Told }
 
 data Session { meetings: List<Meeting> = [], tutors_tags: Set<Int> = Set() }
 
@@ -197,9 +206,9 @@ fn play(seed: Int) -> Session {
 
     if rng.chance(0.1) { continue }
     (theirs, has_room) = (copy stored, rng.chance(0.6))
-    _ = tabs[who].exchange(edit stored, has_room)
+    told = tabs[who].exchange(edit stored, has_room)
     if theirs != last_seen[who] {
-      session.meetings.push(Meeting { hers, unsaved, theirs, merged: tabs[who].work() })
+      session.meetings.push(Meeting { hers, unsaved, theirs, merged: tabs[who].work(), told })
     }
 
     last_seen[who] = stored
@@ -230,9 +239,11 @@ test "the tutor never replaces hand paint, whichever tab made it" (seed: u16) {
   }
 }
 
-test "another tab's change drops every lesson that isn't saved" (seed: u16) {
+test "another tab's change drops every lesson that isn't saved, and she's told" (seed: u16) {
   for meeting in meetings(seed) {
     expect not tags_in(meeting.merged).any(tag => meeting.unsaved.taught.has(tag))
+    expect meeting.told.of_lesson
+      == tags_in(meeting.hers).any(tag => meeting.unsaved.taught.has(tag))
   }
 }
 
@@ -275,6 +286,22 @@ test "what Undo brought back comes back whole and in its place, unless that spoi
     // Whatever is left of them is in that order too.
     (order, merged) = (tags_in(whole), tags_in(meeting.merged))
     expect merged.filter(tag => order.has(tag)) == order.filter(tag => merged.has(tag))
+  }
+}
+
+test "she loses nothing that she painted or brought back, unless she's told of a lock" (seed: u16) {
+  for meeting in meetings(seed) {
+    own = meeting.hers.strokes.filter(
+      stroke => meeting.unsaved.painted.has(tag_of(stroke))
+        or meeting.unsaved.is_brought_back(tag_of(stroke))
+    )
+    if meeting.told.of_lock {
+      expect not meeting.theirs.locks.is_empty()
+    } else {
+      // A stroke of the tutor's is kept too, but may have to give way to paint.
+      expect own.all(stroke => tags_in(meeting.merged).has(tag_of(stroke)))
+      expect own.all(stroke => stroke.is_tutors() or meeting.merged.strokes.has(stroke))
+    }
   }
 }
 

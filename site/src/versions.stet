@@ -24,13 +24,13 @@ pub fn Version.missing_from(self, other: Version) -> List<Numbered> {
 pub fn Version.followed_by(self, later: Work, unused: Int) -> Version {
   claim result.work() == later
   claim every it in result.strokes {
-    @strokes.has(it) or unused <= it.number < unused + later.strokes.size
+    @has(it.number) or unused <= it.number < unused + later.strokes.size
   }
 
   var numbered = List<Numbered>(), passed = 0
   for at, stroke in later.strokes {
-    if @strokes[passed..].find_where(it => it.stroke == stroke) is some(skipped) {
-      numbered.push(@strokes[passed + skipped])
+    if place_of(stroke, @strokes[passed..]) is some(skipped) {
+      numbered.push(Numbered { number: @strokes[passed + skipped].number, stroke })
       passed += skipped + 1
     } else {
       numbered.push(Numbered { number: unused + at, stroke })
@@ -38,4 +38,11 @@ pub fn Version.followed_by(self, later: Work, unused: Int) -> Version {
   }
 
   Version { strokes: numbered, locks: later.locks }
+}
+
+// A stroke never changes, unless it's the tutor's and another tab has made it skip some paint.
+fn place_of(stroke: Stroke, earlier: [Numbered]) -> Size? {
+  if earlier.find_where(it => it.stroke == stroke) is some(at) { return at }
+  if not stroke.is_tutors() { return none }
+  earlier.find_where(it => it.stroke.skipping(stroke.skipped.keys()) == stroke)
 }
