@@ -140,7 +140,7 @@ pub fn Locks.admit(self, shape: Shape, stroke: Stroke) -> Stroke? {
   require @cells.size == shape.cell_count()
   claim (result is none) == @leave_nothing_of(shape, stroke)
   claim if result is some(rest) { @leave(shape, stroke, rest) }
-  claim if @bones.is_empty() { result == stroke }
+  claim if not @are_in_the_way_of(shape, stroke) { identical(result, some(stroke)) }
 
   if @bones.has(stroke.label) { return none }
   cells = stroke.mark(shape).cells
@@ -148,6 +148,11 @@ pub fn Locks.admit(self, shape: Shape, stroke: Stroke) -> Stroke? {
   if locked.is_empty() { return stroke }
   if cells.all(cell => @has_cell(cell)) { return none }
   stroke.skipping(locked)
+}
+
+pub spec fn Locks.are_in_the_way_of(self, shape: Shape, stroke: Stroke) -> Bool {
+  @bones.has(stroke.label)
+    or any cell in 0..@cells.size { stroke.covers(shape, cell) and @has_cell(cell) }
 }
 
 pub spec fn Locks.leave_nothing_of(self, shape: Shape, stroke: Stroke) -> Bool {
@@ -183,6 +188,9 @@ pub spec fn Locks.let_through(self, shape: Shape, made: [Stroke], kept: [Stroke]
 
 // What to tell her about a stroke, if a lock is in its way.
 pub fn Locks.notice_for(self, shape: Shape, stroke: Stroke) -> Text? {
+  require @cells.size == shape.cell_count()
+  claim (result is not none) == @are_in_the_way_of(shape, stroke)
+
   if @bones.has(stroke.label) {
     return "{are_locked([stroke.label])}, so its brush paints nothing."
   }

@@ -10,87 +10,266 @@ part proofs/merging
 // Some strokes, and what to tell her of any that a lock has stopped.
 pub data Kept { strokes: List<Numbered>, notices: List<Text> = [] }
 
-// Puts the strokes that Undo brought back in their old places among another tab's.
-pub fn restore(shape: Shape, restored: [Numbered], hers: [Numbered], theirs: Version) -> Kept {
-  if restored.is_empty() { return Kept { strokes: theirs.strokes } }
-  laid = put_back(restored, hers, theirs.strokes)
-  fitted = fit_to_locks(shape, laid, restored, theirs.locks)
-  Kept { ..fitted, strokes: keep_tutor_off_paint(shape, fitted.strokes) }
-}
-
 // Her new strokes go after another tab's, and so obey all its locks.
 pub fn carry(shape: Shape, made: [Numbered], locks: [Lock]) -> Kept {
-  locked = Locks(shape, locks)
-  Kept {
-    strokes: made.filter_map(it => Numbered { ..it, stroke: try locked.admit(shape, it.stroke) }),
-    notices: made.filter_map(it => locked.notice_for(shape, it.stroke)),
-  }
-}
-
-// Each restored stroke goes just after those that it follows in `hers`.
-fn put_back(restored: [Numbered], hers: [Numbered], theirs: [Numbered]) -> List<Numbered> {
-  // All their strokes stay, in order, and between them are just the restored ones.
-  claim is_within(theirs, result) and if restored.is_empty() { result == theirs }
-  claim every it in result { theirs.has(it) or restored.has(it) }
-  claim every it in theirs { result.has(it) }
-
-  var merged = List<Numbered>(), passed = 0
-  for own in hers {
-    if restored.first_where(it => it.number == own.number) is some(back) {
-      merged.push(back)
-    } else if theirs[passed..].find_where(it => it.number == own.number) is some(skipped) {
-      proof extends_both(theirs[..passed], merged, theirs[passed..passed + skipped + 1])
-      merged.extend(theirs[passed..passed + skipped + 1])
-      passed += skipped + 1
-    }
+  claim if Locks(shape, locks) returns locked {
+    locked.let_through(shape, made.map(it => it.stroke), result.strokes.map(it => it.stroke))
   }
 
-  proof extends_both(theirs[..passed], merged, theirs[passed..])
-  merged + theirs[passed..]
-}
+  claim if result.notices.is_empty() { result.strokes == made }
+  claim if locks.is_empty() { result.notices.is_empty() }
+  claim every it in result.strokes {
+    any own in made { own.number == it.number }
+  }
 
-// A restored stroke obeys just the locks that it would spoil, and only paint that shows can spoil
-// one. A lesson hides none of it, since the tutor has to give way.
-fn fit_to_locks(shape: Shape, laid: [Numbered], restored: [Numbered], locks: [Lock]) -> Kept {
   locked = Locks(shape, locks)
-  var kept = Kept { strokes: [] }, hidden = Set<Size>()
-  for it in reverse laid {
-    var stroke = copy it.stroke
-    spoiled = if restored.has(it) { spoiled_by(shape, stroke, hidden, locks, locked) } else { [] }
-    if not spoiled.is_empty() {
-      obeyed = Locks(shape, spoiled)
-      if obeyed.notice_for(shape, stroke) is some(notice) { kept.notices.insert(0, notice) }
-      stroke = obeyed.admit(shape, stroke) else continue
-    }
+  var kept = Kept { strokes: [] }
+  for done, own in made {
+    invariant locked.let_through(
+      shape,
+      made[..done].map(it => it.stroke),
+      kept.strokes.map(it => it.stroke),
+    )
+    invariant if kept.notices.is_empty() { identical(kept.strokes, made[..done]) }
 
-    if not stroke.is_tutors() { 
-      for cell in stroke.mark(shape).cells { hidden.add(cell) }
+    if locked.notice_for(shape, own.stroke) is some(notice) { kept.notices.push(notice) }
+    if locked.admit(shape, own.stroke) is some(stroke) {
+      kept.strokes.push(Numbered { number: own.number, stroke })
     }
-    kept.strokes.insert(0, Numbered { number: it.number, stroke })
   }
 
   kept
 }
 
-fn spoiled_by(
+// Puts the strokes that Undo brought back in their old places among another tab's.
+pub fn restore(shape: Shape, restored: [Numbered], hers: [Numbered], theirs: Version) -> Kept {
+  proved require every it in restored { hers.has(it) and not theirs.has(it.number) }
+  claim keeps_in_order(theirs, result.strokes)
+  claim every it in theirs.strokes { is_whole(it, result.strokes) }
+  claim if result.notices.is_empty() {
+    every it in restored { is_whole(it, result.strokes) }
+  }
+
+  claim every it in result.strokes {
+    theirs.has(it.number) or any own in restored { own.number == it.number }
+  }
+
+  claim if restored.is_empty() {
+    result.strokes == theirs.strokes
+  } else {
+    tutor_paints_only_bare_cells(shape, result.strokes)
+  }
+
+  claim if Locks(shape, theirs.locks) returns locked {
+    not would_spoil(shape, locked, theirs, result.strokes)
+  }
+
+  locked = Locks(shape, theirs.locks)
+  proof their_own_spoil_nothing(shape, locked, theirs, theirs.strokes)
+  if restored.is_empty() { return Kept { strokes: theirs.strokes } }
+  fitted = fit_to_locks(shape, put_back(restored, hers, theirs), theirs, locked)
+  strokes = keep_tutor_off_paint(shape, fitted.strokes)
+  proof giving_way_harms_nothing(shape, locked, theirs, fitted.strokes, strokes)
+  Kept { ..fitted, strokes }
+}
+
+// Whether all their strokes are among these, once each and in their order.
+pub spec fn keeps_in_order(theirs: Version, merged: [Numbered]) -> Bool {
+  share_of(theirs, merged).map(it => it.number) == theirs.strokes.map(it => it.number)
+}
+
+// One of the tutor's may skip more than it did, as `keep_tutor_off_paint` says.
+pub spec fn is_whole(own: Numbered, merged: [Numbered]) -> Bool {
+  merged.has(own) or (own.stroke.is_tutors() and any it in merged { it.number == own.number })
+}
+
+// Each restored stroke goes just after those that it follows in `hers`.
+fn put_back(restored: [Numbered], hers: [Numbered], theirs: Version) -> List<Numbered> {
+  proved require every it in restored { hers.has(it) and not theirs.has(it.number) }
+  claim identical(share_of(theirs, result), theirs.strokes)
+  claim every it: Numbered {
+    result.has(it) == (theirs.strokes.has(it) or restored.has(it))
+  }
+
+  var merged = List<Numbered>(), passed = 0
+  for done, own in hers {
+    invariant 0 <= passed <= theirs.strokes.size
+    invariant identical(share_of(theirs, merged), theirs.strokes[..passed])
+    invariant every it: Numbered {
+      merged.has(it)
+        == (theirs.strokes[..passed].has(it) or (restored.has(it) and hers[..done].has(it)))
+    }
+
+    if restored.has(own) {
+      merged.push(own)
+    } else if theirs.strokes[passed..].find_where(it => it.number == own.number) is some(skipped) {
+      merged.extend(theirs.strokes[passed..passed + skipped + 1])
+      passed += skipped + 1
+    }
+  }
+
+  merged + theirs.strokes[passed..]
+}
+
+// Whether any stroke that isn't theirs would spoil a lock.
+pub spec fn would_spoil(shape: Shape, locked: Locks, theirs: Version, laid: [Numbered]) -> Bool {
+  first = laid.first() else return false
+  would_spoil(shape, locked, theirs, laid[1..])
+    or (not theirs.has(first.number) and shows_at_odds(shape, locked, first.stroke, laid[1..]))
+}
+
+// A lesson hides nothing, since the tutor has to give way.
+spec fn shows_at_odds(shape: Shape, locked: Locks, stroke: Stroke, above: [Numbered]) -> Bool {
+  any cell in 0..locked.cells.size {
+    is_at_odds(shape, locked, stroke, cell) and not is_hidden(shape, above, cell)
+  }
+}
+
+spec fn is_at_odds(shape: Shape, locked: Locks, stroke: Stroke, cell: Size) -> Bool {
+  require cell < locked.cells.size
+
+  stroke.covers(shape, cell)
+    and stroke.label != :unlabeled
+    and locked.stop(stroke.label, cell)
+    and locked.cells[cell] != stroke.label
+}
+
+spec fn is_hidden(shape: Shape, above: [Numbered], cell: Size) -> Bool {
+  any it in above { not it.stroke.is_tutors() and it.stroke.covers(shape, cell) }
+}
+
+// Each stroke that isn't theirs obeys just the locks that it would spoil.
+fn fit_to_locks(shape: Shape, laid: [Numbered], theirs: Version, locked: Locks) -> Kept {
+  proved require locked.lays_out(shape, theirs.locks)
+  claim not would_spoil(shape, locked, theirs, result.strokes)
+  claim result.notices.is_empty() == not would_spoil(shape, locked, theirs, laid)
+  claim if result.notices.is_empty() { identical(result.strokes, laid) }
+  claim identical(share_of(theirs, result.strokes), share_of(theirs, laid))
+  claim every it in result.strokes {
+    any own in laid { own.number == it.number }
+  }
+
+  var kept = Kept { strokes: [] }, hidden = Set<Size>()
+  for at in reverse 0..laid.size {
+    invariant every cell in 0..shape.cell_count() {
+      hidden.has(cell) == is_hidden(shape, kept.strokes, cell)
+    }
+
+    invariant not would_spoil(shape, locked, theirs, kept.strokes)
+    invariant kept.notices.is_empty() == not would_spoil(shape, locked, theirs, laid[at..])
+    invariant if kept.notices.is_empty() { identical(kept.strokes, laid[at..]) }
+    invariant identical(share_of(theirs, kept.strokes), share_of(theirs, laid[at..]))
+    invariant every it in kept.strokes {
+      any own in laid { own.number == it.number }
+    }
+
+    var own = copy laid[at]
+    if not theirs.has(own.number) {
+      (left, notice) = readmit(shape, own.stroke, hidden, theirs.locks, locked)
+      if notice is some(words) { kept.notices.insert(0, words) }
+      own.stroke = left else continue
+    }
+
+    if not own.stroke.is_tutors() { hide(edit hidden, own.stroke.mark(shape).cells) }
+    kept.strokes.insert(0, own)
+  }
+
+  kept
+}
+
+spec fn share_of(theirs: Version, laid: [Numbered]) -> [Numbered] {
+  laid.filter(it => theirs.has(it.number))
+}
+
+fn hide(edit hidden: Set<Size>, cells: [Size]) {
+  claim every cell: Size {
+    hidden.has(cell) == ((old hidden).has(cell) or cells.has(cell))
+  }
+
+  for cell in cells { hidden.add(cell) }
+}
+
+// What's left of a stroke once it obeys the locks that it would spoil, and a notice if there are
+// any.
+fn readmit(
   shape: Shape,
   stroke: Stroke,
   hidden: Set<Size>,
   locks: [Lock],
   locked: Locks,
-) -> List<Lock> {
-  if stroke.label == :unlabeled { return [] }
+) -> (Stroke?, Text?) {
+  proved require locked.lays_out(shape, locks)
+  claim (result.1 is none) == every cell in 0..locked.cells.size {
+    hidden.has(cell) or not is_at_odds(shape, locked, stroke, cell)
+  }
+
+  claim if result.1 is none { identical(result.0, some(stroke)) }
+  claim if result.0 is some(rest) {
+    every cell in 0..locked.cells.size {
+      hidden.has(cell) or not is_at_odds(shape, locked, rest, cell)
+    }
+  }
+
+  // A lock that it wouldn't spoil takes nothing from it.
+  claim every cell in 0..locked.cells.size {
+    if stroke.covers(shape, cell) and not (result.0 is some(rest) and rest.covers(shape, cell)) {
+      any lock in locks {
+        (lock.bone == stroke.label or lock.holds(cell)) and any shown in 0..locked.cells.size {
+          stroke.covers(shape, shown)
+            and not hidden.has(shown)
+            and lock.holds(shown) != (lock.bone == stroke.label)
+        }
+      }
+    }
+  }
+
+  if stroke.label == :unlabeled { return (stroke, none) }
   showing = stroke.mark(shape).cells.filter(cell => not hidden.has(cell))
-  locks.filter(
+  spoiled = locks.filter(
     lock => showing.any(cell => (locked.cells[cell] == lock.bone) != (stroke.label == lock.bone))
   )
+  if spoiled.is_empty() { return (stroke, none) }
+  obeyed = Locks(shape, spoiled)
+  prove every cell in 0..locked.cells.size {
+    if not hidden.has(cell) and is_at_odds(shape, locked, stroke, cell) {
+      obeyed.stop(stroke.label, cell)
+    }
+  }
+
+  (obeyed.admit(shape, stroke), obeyed.notice_for(shape, stroke))
+}
+
+// The label of the last of these strokes on a cell.
+spec fn paint_at(shape: Shape, laid: [Numbered], cell: Size) -> Label {
+  last = laid.last() else return :unlabeled
+  if last.stroke.covers(shape, cell) { return last.stroke.label }
+  paint_at(shape, laid[..laid.size - 1], cell)
+}
+
+pub spec fn tutor_paints_only_bare_cells(shape: Shape, laid: [Numbered]) -> Bool {
+  every at in 0..laid.size {
+    every cell in 0..shape.cell_count() {
+      if laid[at].stroke.is_tutors() and laid[at].stroke.covers(shape, cell) {
+        paint_at(shape, laid[..at], cell) == :unlabeled
+      }
+    }
+  }
 }
 
 // The tutor only paints bare cells, but a stroke can be put back under a lesson that was planned
 // without it. The tutor's strokes then skip its cells.
 fn keep_tutor_off_paint(shape: Shape, laid: [Numbered]) -> List<Numbered> {
+  claim result.size == laid.size
+    and every at in 0..laid.size { gives_way(shape, laid[at], result[at], result[..at]) }
+
   var painted = List.filled(shape.cell_count(), Label.unlabeled), kept = List<Numbered>()
-  for it in laid {
+  for done, it in laid {
+    invariant painted.size == shape.cell_count()
+      and every cell in 0..painted.size { painted[cell] == paint_at(shape, kept, cell) }
+
+    invariant kept.size == done
+      and every at in 0..done { gives_way(shape, laid[at], kept[at], kept[..at]) }
+
     stroke = if it.stroke.is_tutors() {
       it.stroke.skipping(it.stroke.mark(shape).cells.filter(cell => painted[cell] != :unlabeled))
     } else {
@@ -98,8 +277,23 @@ fn keep_tutor_off_paint(shape: Shape, laid: [Numbered]) -> List<Numbered> {
     }
 
     stroke.mark(shape).apply(edit painted)
+    spec beneath = kept
+    prove gives_way(shape, it, Numbered { number: it.number, stroke }, beneath)
     kept.push(Numbered { number: it.number, stroke })
+    prove every at in 0..=done { identical(kept[..at], beneath[..at]) }
   }
 
   kept
+}
+
+// Whether `rest` is the same stroke, less the cells with paint beneath if it's the tutor's.
+spec fn gives_way(shape: Shape, own: Numbered, rest: Numbered, beneath: [Numbered]) -> Bool {
+  if not own.stroke.is_tutors() { return identical(rest, own) }
+  rest.number == own.number
+    and rest.stroke.is_tutors()
+    and rest.stroke.label == own.stroke.label
+    and every cell in 0..shape.cell_count() {
+      rest.stroke.covers(shape, cell)
+        == (own.stroke.covers(shape, cell) and paint_at(shape, beneath, cell) == :unlabeled)
+    }
 }

@@ -1,7 +1,7 @@
 // What this tab knows of each specimen's work, and how much of that it has yet to save.
 import ./block { Shape }
 import ./labels { Label }
-import ./merging { carry, restore }
+import ./merging { Kept, carry, is_whole, keeps_in_order, restore }
 import ./scan { Specimen }
 import ./slices { Point, Slice }
 import ./strokes { Stroke }
@@ -36,6 +36,10 @@ pub type Sheet {
   removed: List<Int> = [],
   unused: Int = 0,
 }
+  // So no new stroke can be taken for an earlier one.
+  claim every it in @saved.strokes { it.number < @unused }
+  claim every it in @shown.strokes { it.number < @unused }
+  claim every it in @arrivals { it.number < @unused }
 
 // Undo and Redo can bring a stroke in many times over. It's the first time that counts, unless one
 // was in a lesson.
@@ -67,6 +71,36 @@ pub fn Sheet.unsaved_locks(self) -> List<Label> {
 // Numbers the work that a step of hers leads to.
 pub fn Sheet.next_version(self, next: Work) -> Version { @shown.followed_by(next, @unused) }
 
+fn Sheet.merged_with(self, shape: Shape, theirs: Version) -> Kept {
+  proved require every it in theirs.strokes { @saved.has(it.number) or it.number >= @unused }
+
+  // So a save that follows drops nothing that this tab hadn't seen.
+  claim keeps_in_order(theirs, result.strokes)
+  claim every it in theirs.strokes { is_whole(it, result.strokes) }
+
+  // She loses nothing that she painted or brought back, unless she's told of a lock.
+  claim if result.notices.is_empty() {
+    every it in @shown.strokes {
+      if @fate_of(it) is :carried | :restored { is_whole(it, result.strokes) }
+    }
+  }
+
+  // Nothing else is added, so a lesson is dropped.
+  claim every it in result.strokes {
+    theirs.has(it.number) or (@shown.has(it.number) and @fate_of(it) is :carried | :restored)
+  }
+
+  // What she brought back is among their strokes, and what she painted goes after them all.
+  claim if restore(shape, @strokes_that_are(:restored), @shown.strokes, theirs) returns under
+      and carry(shape, @strokes_that_are(:carried), theirs.locks) returns over {
+    result.strokes == under.strokes + over.strokes
+  }
+
+  beneath = restore(shape, @strokes_that_are(:restored), @shown.strokes, theirs)
+  on_top = carry(shape, @strokes_that_are(:carried), theirs.locks)
+  Kept { strokes: beneath.strokes + on_top.strokes, notices: beneath.notices + on_top.notices }
+}
+
 // Storage may have more in it than a tab has seen. So the notebook can only be changed by the
 // methods here, none of which drops a stroke or a lock unseen, or touches another specimen.
 pub type Notebook { sheets: Map<Specimen, Sheet> = Map() }
@@ -97,6 +131,10 @@ pub fn Notebook.add(edit self, specimen: Specimen, stroke: Stroke) -> Version {
   spec added = Numbered { number: was.unused, stroke }
   claim result == was.shown and @shown(specimen).strokes == result.strokes + [added]
   claim @shown(specimen).locks == result.locks and @sheet(specimen).saved == was.saved
+
+  // It's a new stroke, whatever it looks like, and it changes no other's fate.
+  claim @sheet(specimen).fate_of(added) == :carried
+  claim every it in was.shown.strokes { @sheet(specimen).fate_of(it) == was.fate_of(it) }
   claim differs_only_on(self, old self, specimen)
 
   sheet = @sheet(specimen)
@@ -124,6 +162,19 @@ pub fn Notebook.replace(
   claim result == (was.shown == seen)
   claim if result { @shown(specimen) == next } else { identical(self, old self) }
   claim @sheet(specimen).saved == was.saved and differs_only_on(self, old self, specimen)
+
+  // A lesson or its Redo is dropped if another tab gets in first. No other fate changes, apart from
+  // a redone stroke's, so one that Undo brings back from before the last save is restored.
+  claim if result {
+    every it in next.strokes {
+      fate = @sheet(specimen).fate_of(it)
+      if seen.has(it.number) or step == :undo {
+        fate == was.fate_of(it)
+      } else if it.stroke.is_tutors() {
+        fate is :as_stored | :dropped_lesson
+      }
+    }
+  }
 
   sheet = @sheet(specimen)
   if sheet.shown != seen { return false }
@@ -156,27 +207,50 @@ pub fn Notebook.take_in(edit self, shape: Shape, specimen: Specimen, newest: Wor
   }
 
   claim @sheet(specimen).saved.work() == newest and differs_only_on(self, old self, specimen)
+  claim if result is some(notices)
+      and was.merged_with(shape, @sheet(specimen).saved) returns merged {
+    @shown(specimen).strokes == merged.strokes and notices == merged.notices
+  }
+
+  // If the save then fails, her strokes are as safe from the next change.
+  claim every it in was.shown.strokes {
+    if was.fate_of(it) != :as_stored { @sheet(specimen).fate_of(it) == was.fate_of(it) }
+  }
 
   sheet = @sheet(specimen)
   if newest == sheet.saved.work() { return none }
   theirs = sheet.saved.followed_by(newest, sheet.unused)
-  beneath = restore(shape, sheet.strokes_that_are(:restored), sheet.shown.strokes, theirs)
-  on_top = carry(shape, sheet.strokes_that_are(:carried), newest.locks)
+  merged = sheet.merged_with(shape, theirs)
   @sheets[specimen] = Sheet {
     saved: theirs,
-    shown: Version { strokes: beneath.strokes + on_top.strokes, locks: newest.locks },
+    shown: Version { ..theirs, strokes: merged.strokes },
     arrivals: sheet.arrivals,
     unused: sheet.unused + newest.strokes.size,
   }
 
-  beneath.notices + on_top.notices
+  merged.notices
 }
 
 // Ends a try at saving. If it succeeded, `written` is the sheet as it was when the write began.
 pub fn Notebook.settle(edit self, specimen: Specimen, written: Sheet?) {
+  require if written is some(earlier) { earlier.unused <= @sheet(specimen).unused }
   spec was = (old self).sheet(specimen)
   claim @shown(specimen) == was.shown and @sheet(specimen).saved == (written?.shown else was.saved)
   claim differs_only_on(self, old self, specimen)
+
+  // A failure changes no stroke's fate, except that one of hers that's redone is carried from now
+  // on.
+  claim if written is none {
+    every it: Numbered {
+      @sheet(specimen).fate_of(it)
+        == if was.fate_of(it) == :dropped_redo { Fate.carried } else { was.fate_of(it) }
+    }
+  }
+
+  // After a success, any stroke that storage lacks could only come back as one that's restored.
+  claim if written == was {
+    every it: Numbered { @sheet(specimen).fate_of(it) is :as_stored | :restored }
+  }
 
   sheet = @sheet(specimen)
   saved = written?.shown else sheet.saved

@@ -156,3 +156,24 @@ test "it keeps its place over a lesson that another tab has made skip a cell" {
   expect merge(saved, hers, Work { strokes: [trimmed, dab(60)] }).strokes
     == [trimmed, dab(50), dab(60)]
 }
+
+test "what Undo or Redo does while a save is under way is judged from that save" {
+  taught = Work { strokes: [dab(1), example(:bone_2, [(10, 0), (20, 0), (20, 0)])] }
+  (unsaved, taken_away, step, expected) = each(
+    (dabs([1, 2]), Step.removal, Step.undo, dabs([1, 2, 3])),
+    (taught, Step.undo, Step.redo, dabs([1, 3])),
+  )
+  var tab = Notebook()
+  for stroke in unsaved.strokes {
+    if stroke.is_tutors() { change(edit tab, 1, unsaved, :other) } else { _ = tab.add(1, stroke) }
+  }
+
+  whole = copy tab.shown(1)
+  change(edit tab, 1, dabs([1]), taken_away)
+  writing = copy tab.sheet(1)
+  expect tab.replace(1, writing.shown, whole, step)
+  tab.settle(1, writing)
+  var stored = dabs([1, 3])
+  exchange(edit tab, 1, edit stored, true)
+  expect stored == expected
+}

@@ -29,7 +29,14 @@ pub Stroke is Json { omits_defaults = true }
 
 pub fn Stroke.title(self) -> Text { "{@label.title} stroke on {@slice.title()}" }
 
-pub fn Stroke.skipping(self, cells: [Size]) -> Stroke {
+pub fn Stroke.skipping(take self, cells: [Size]) -> Stroke {
+  claim result.label == @label and result.is_tutors() == @is_tutors()
+  claim every shape: Shape {
+    every cell in 0..shape.cell_count() {
+      result.covers(shape, cell) == (@covers(shape, cell) and not cells.has(cell))
+    }
+  }
+
   Stroke { ..self, skipped: @skipped.union(Set.of(cells)) }
 }
 

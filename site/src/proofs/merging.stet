@@ -1,17 +1,37 @@
-// This file only serves the proof of `put_back` in merging.stet.
+// This file only serves the proof of `restore` in merging.stet.
 part of merging
 
-// Whether `whole` has these strokes in their order, with any others between them.
-spec fn is_within(some_of: [Numbered], whole: [Numbered]) -> Bool {
-  last = whole.last() else return some_of.is_empty()
-  before = whole[..whole.size - 1]
-  is_within(some_of, before)
-    or (some_of.last() == last and is_within(some_of[..some_of.size - 1], before))
+proof fn their_own_spoil_nothing(shape: Shape, locked: Locks, theirs: Version, laid: [Numbered]) {
+  require every it in laid { theirs.has(it.number) }
+  claim not would_spoil(shape, locked, theirs, laid)
+
+  if laid.size > 0 { their_own_spoil_nothing(shape, locked, theirs, laid[1..]) }
 }
 
-proof fn extends_both(some_of: [Numbered], whole: [Numbered], more: [Numbered]) {
-  require is_within(some_of, whole)
-  claim is_within(some_of + more, whole + more)
+// The tutor's strokes only lose cells, and they hid nothing.
+proof fn giving_way_harms_nothing(
+  shape: Shape,
+  locked: Locks,
+  theirs: Version,
+  before: [Numbered],
+  after: [Numbered],
+) {
+  require locked.cells.size == shape.cell_count() and after.size == before.size
+  require every at in 0..before.size { is_part_of(shape, before[at], after[at]) }
+  claim if would_spoil(shape, locked, theirs, after) { would_spoil(shape, locked, theirs, before) }
+  claim share_of(theirs, after).map(it => it.number)
+    == share_of(theirs, before).map(it => it.number)
 
-  if more.size > 0 { extends_both(some_of, whole, more[..more.size - 1]) }
+  if before.size > 0 {
+    giving_way_harms_nothing(shape, locked, theirs, before[1..], after[1..])
+  }
+}
+
+spec fn is_part_of(shape: Shape, own: Numbered, rest: Numbered) -> Bool {
+  if not own.stroke.is_tutors() { return identical(rest, own) }
+  rest.number == own.number
+    and rest.stroke.label == own.stroke.label
+    and every cell in 0..shape.cell_count() {
+      if rest.stroke.covers(shape, cell) { own.stroke.covers(shape, cell) }
+    }
 }
