@@ -2,6 +2,10 @@
 import ./block { Shape }
 import ./labels { Label }
 import ./locks { Lock, Locks }
+import ./merge_rules {
+  gives_way, is_at_odds, is_hidden, is_whole, keeps_in_order, paint_at, share_of,
+  tutor_paints_only_bare_cells, would_spoil,
+}
 import ./strokes { Stroke }
 import ./versions { Numbered, Version }
 
@@ -64,23 +68,12 @@ pub fn restore(shape: Shape, restored: [Numbered], hers: [Numbered], theirs: Ver
     not would_spoil(shape, locked, theirs, result.strokes)
   }
 
-  locked = Locks(shape, theirs.locks)
-  proof their_own_spoil_nothing(shape, locked, theirs, theirs.strokes)
   if restored.is_empty() { return Kept { strokes: theirs.strokes } }
+  locked = Locks(shape, theirs.locks)
   fitted = fit_to_locks(shape, put_back(restored, hers, theirs), theirs, locked)
   strokes = keep_tutor_off_paint(shape, fitted.strokes)
   proof giving_way_harms_nothing(shape, locked, theirs, fitted.strokes, strokes)
   Kept { ..fitted, strokes }
-}
-
-// Whether all their strokes are among these, once each and in their order.
-pub spec fn keeps_in_order(theirs: Version, merged: [Numbered]) -> Bool {
-  share_of(theirs, merged).map(it => it.number) == theirs.strokes.map(it => it.number)
-}
-
-// One of the tutor's may skip more than it did, as `keep_tutor_off_paint` says.
-pub spec fn is_whole(own: Numbered, merged: [Numbered]) -> Bool {
-  merged.has(own) or (own.stroke.is_tutors() and any it in merged { it.number == own.number })
 }
 
 // Each restored stroke goes just after those that it follows in `hers`.
@@ -93,7 +86,6 @@ fn put_back(restored: [Numbered], hers: [Numbered], theirs: Version) -> List<Num
 
   var merged = List<Numbered>(), passed = 0
   for done, own in hers {
-    invariant 0 <= passed <= theirs.strokes.size
     invariant identical(share_of(theirs, merged), theirs.strokes[..passed])
     invariant every it: Numbered {
       merged.has(it)
@@ -109,33 +101,6 @@ fn put_back(restored: [Numbered], hers: [Numbered], theirs: Version) -> List<Num
   }
 
   merged + theirs.strokes[passed..]
-}
-
-// Whether any stroke that isn't theirs would spoil a lock.
-pub spec fn would_spoil(shape: Shape, locked: Locks, theirs: Version, laid: [Numbered]) -> Bool {
-  first = laid.first() else return false
-  would_spoil(shape, locked, theirs, laid[1..])
-    or (not theirs.has(first.number) and shows_at_odds(shape, locked, first.stroke, laid[1..]))
-}
-
-// A lesson hides nothing, since the tutor has to give way.
-spec fn shows_at_odds(shape: Shape, locked: Locks, stroke: Stroke, above: [Numbered]) -> Bool {
-  any cell in 0..locked.cells.size {
-    is_at_odds(shape, locked, stroke, cell) and not is_hidden(shape, above, cell)
-  }
-}
-
-spec fn is_at_odds(shape: Shape, locked: Locks, stroke: Stroke, cell: Size) -> Bool {
-  require cell < locked.cells.size
-
-  stroke.covers(shape, cell)
-    and stroke.label != :unlabeled
-    and locked.stop(stroke.label, cell)
-    and locked.cells[cell] != stroke.label
-}
-
-spec fn is_hidden(shape: Shape, above: [Numbered], cell: Size) -> Bool {
-  any it in above { not it.stroke.is_tutors() and it.stroke.covers(shape, cell) }
 }
 
 // Each stroke that isn't theirs obeys just the locks that it would spoil.
@@ -175,10 +140,6 @@ fn fit_to_locks(shape: Shape, laid: [Numbered], theirs: Version, locked: Locks) 
   }
 
   kept
-}
-
-spec fn share_of(theirs: Version, laid: [Numbered]) -> [Numbered] {
-  laid.filter(it => theirs.has(it.number))
 }
 
 fn hide(edit hidden: Set<Size>, cells: [Size]) {
@@ -239,23 +200,6 @@ fn readmit(
   (obeyed.admit(shape, stroke), obeyed.notice_for(shape, stroke))
 }
 
-// The label of the last of these strokes on a cell.
-spec fn paint_at(shape: Shape, laid: [Numbered], cell: Size) -> Label {
-  last = laid.last() else return :unlabeled
-  if last.stroke.covers(shape, cell) { return last.stroke.label }
-  paint_at(shape, laid[..laid.size - 1], cell)
-}
-
-pub spec fn tutor_paints_only_bare_cells(shape: Shape, laid: [Numbered]) -> Bool {
-  every at in 0..laid.size {
-    every cell in 0..shape.cell_count() {
-      if laid[at].stroke.is_tutors() and laid[at].stroke.covers(shape, cell) {
-        paint_at(shape, laid[..at], cell) == :unlabeled
-      }
-    }
-  }
-}
-
 // The tutor only paints bare cells, but a stroke can be put back under a lesson that was planned
 // without it. The tutor's strokes then skip its cells.
 fn keep_tutor_off_paint(shape: Shape, laid: [Numbered]) -> List<Numbered> {
@@ -280,20 +224,7 @@ fn keep_tutor_off_paint(shape: Shape, laid: [Numbered]) -> List<Numbered> {
     spec beneath = kept
     prove gives_way(shape, it, Numbered { number: it.number, stroke }, beneath)
     kept.push(Numbered { number: it.number, stroke })
-    prove every at in 0..=done { identical(kept[..at], beneath[..at]) }
   }
 
   kept
-}
-
-// Whether `rest` is the same stroke, less the cells with paint beneath if it's the tutor's.
-spec fn gives_way(shape: Shape, own: Numbered, rest: Numbered, beneath: [Numbered]) -> Bool {
-  if not own.stroke.is_tutors() { return identical(rest, own) }
-  rest.number == own.number
-    and rest.stroke.is_tutors()
-    and rest.stroke.label == own.stroke.label
-    and every cell in 0..shape.cell_count() {
-      rest.stroke.covers(shape, cell)
-        == (own.stroke.covers(shape, cell) and paint_at(shape, beneath, cell) == :unlabeled)
-    }
 }

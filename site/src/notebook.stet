@@ -1,7 +1,8 @@
 // What this tab knows of each specimen's work, and how much of that it has yet to save.
 import ./block { Shape }
 import ./labels { Label }
-import ./merging { Kept, carry, is_whole, keeps_in_order, restore }
+import ./merge_rules { is_whole, keeps_in_order }
+import ./merging { Kept, carry, restore }
 import ./scan { Specimen }
 import ./slices { Point, Slice }
 import ./strokes { Stroke }

@@ -1,13 +1,6 @@
 // This file only serves the proof of `restore` in merging.stet.
 part of merging
 
-proof fn their_own_spoil_nothing(shape: Shape, locked: Locks, theirs: Version, laid: [Numbered]) {
-  require every it in laid { theirs.has(it.number) }
-  claim not would_spoil(shape, locked, theirs, laid)
-
-  if laid.size > 0 { their_own_spoil_nothing(shape, locked, theirs, laid[1..]) }
-}
-
 // The tutor's strokes only lose cells, and they hid nothing.
 proof fn giving_way_harms_nothing(
   shape: Shape,
