@@ -329,6 +329,21 @@ test "a new dab goes after another tab's work, even if it's just like one that s
   expect notices(tab) == [removal_dropped("2 strokes")]
 }
 
+test "so does one that leaves her work looking just as it did when it was saved" {
+  set_time_limit(120s)
+  tab = open_page()
+  dab_bone_2(tab)
+  other = open_page()
+  tab.set_storage_full(true)
+  remove_at(tab, 19, 60)
+  dab_bone_2(tab)
+  tab.set_storage_full(false)
+  other.click("Rock")
+  drag_through(other, :top, [(19, 60)])
+  expect saved_strokes(tab)[2..].map(stroke => stroke.label) == [:bone_2, :rock, :bone_2]
+  expect notices(tab) == [removal_dropped("the Bone 2 stroke on Top slice 25")]
+}
+
 const lesson_dropped = "Another tab changed specimen 1 first, so the tutor's lesson was dropped."
 
 // A newcomer's first lesson is on this slice, and paints this cell with Bone 1.
