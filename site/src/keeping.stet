@@ -77,7 +77,7 @@ pub helper keeper(specimen: Specimen, on.outside_change: Size) {
 
     writing = copy @notebook.sheet(number)
     next = writing.shown.work()
-    if next != newest.work and not await drawer.write(number, next, newest) {
+    if writing.is_unsaved() and not await drawer.write(number, next, newest) {
       what = if next.locks == newest.work.locks { "strokes" } else { "strokes and locks" }
       return give_up(
         number,

@@ -42,6 +42,9 @@ pub type Sheet {
   claim every it in @shown.strokes { it.number < @unused }
   claim every it in @arrivals { it.number < @unused }
 
+// This goes by the numbers too, since a new stroke can be just like one that she has removed.
+pub fn Sheet.is_unsaved(self) -> Bool { @shown != @saved }
+
 // Undo and Redo can bring a stroke in many times over. It's the first time that counts, unless one
 // was in a lesson.
 pub fn Sheet.fate_of(self, own: Numbered) -> Fate {
@@ -117,7 +120,7 @@ pub fn Notebook.unsaved(self) -> List<Specimen> {
     result.has(specimen) == (@shown(specimen) != @sheet(specimen).saved)
   }
 
-  @sheets.keys().filter(specimen => @shown(specimen) != @sheet(specimen).saved)
+  @sheets.keys().filter(specimen => @sheet(specimen).is_unsaved())
 }
 
 spec fn differs_only_on(one: Notebook, other: Notebook, specimen: Specimen) -> Bool {

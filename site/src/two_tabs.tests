@@ -74,8 +74,10 @@ fn Tab.exchange(edit self, edit stored: Work, has_room: Bool) -> Told {
     }
   }
 
-  if has_room { stored = @work() }
-  @notebook.settle(1, if has_room { some(@notebook.sheet(1)) } else { none })
+  writing = copy @notebook.sheet(1)
+  is_saved = has_room or not writing.is_unsaved()
+  if is_saved { stored = @work() }
+  @notebook.settle(1, if is_saved { some(writing) } else { none })
   told
 }
 
@@ -212,7 +214,7 @@ fn play(seed: Int) -> Session {
     }
 
     last_seen[who] = stored
-    if has_room { unsaved = Unsaved {} }
+    if tabs[who].work() == stored { unsaved = Unsaved {} }
   }
 
   session
