@@ -68,6 +68,12 @@ pub fn restore(shape: Shape, restored: [Numbered], hers: [Numbered], theirs: Ver
     not would_spoil(shape, locked, theirs, result.strokes)
   }
 
+  // No lock takes anything if, with all of them whole, none would be spoiled.
+  claim if Locks(shape, theirs.locks) returns locked
+      and put_back(restored, hers, theirs) returns whole {
+    would_spoil(shape, locked, theirs, whole) or result.notices.is_empty()
+  }
+
   if restored.is_empty() { return Kept { strokes: theirs.strokes } }
   locked = Locks(shape, theirs.locks)
   fitted = fit_to_locks(shape, put_back(restored, hers, theirs), theirs, locked)

@@ -98,6 +98,7 @@ fn Sheet.merged_with(self, shape: Shape, theirs: Version) -> Kept {
   claim if restore(shape, @strokes_that_are(:restored), @shown.strokes, theirs) returns under
       and carry(shape, @strokes_that_are(:carried), theirs.locks) returns over {
     result.strokes == under.strokes + over.strokes
+      and result.notices == under.notices + over.notices
   }
 
   beneath = restore(shape, @strokes_that_are(:restored), @shown.strokes, theirs)
