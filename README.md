@@ -71,9 +71,9 @@ tab's own copy of the work.
   reordering them changes nothing: not the labels, the near ties, the report or the advice. The
   eraser counts as a label here. This is for strokes with no lock or unlock between them.
 - **The report has all five bones, and their true figures.** A bone's fragments are exactly its
-  connected pieces, largest first, and add up to its volume. Its contacts are exactly the other bones
-  that it touches, each with the number of faces that they share. Two bones give the same area for
-  each other.
+  connected pieces, largest first, and add up to its volume. Its contacts are exactly the other
+  bones that it touches, each with the number of faces that they share. Two bones give the same area
+  for each other.
 - **No slice has more doubtful cells than the recommended one.** Each slice's count is right, and
   there's a recommendation just when some cell is in doubt. The spot that it points to is on that
   slice, and is in doubt for the reason that's given.
@@ -87,15 +87,24 @@ tab's own copy of the work.
   there. Any other change, such as Undo or Clear, is made just when the strokes and locks are still
   those that it started from. No change touches another specimen.
 - **Catching up with another tab keeps all that it saved:** its strokes, in their order, and its
-  locks. Any unsaved strokes that this tab adds to them obey those locks.
+  locks. Only a stroke of the tutor's can come to skip more cells.
+- **A stroke that she painted, or brought back by Undo, outlasts another tab's change.** It stays
+  whole unless the merge gives a notice about a lock, or it's the tutor's and gives way to paint. A
+  stroke that she has just made counts as new, whatever it looks like, and goes after that tab's
+  work.
+- **Her new strokes obey that tab's locks, and those that Undo brought back never show as other
+  paint inside a locked bone, or as its paint outside.** If they can all come back whole without
+  that, no lock takes anything from them.
+- **An unsaved lesson is dropped** by another tab's change, and so is its Redo. When strokes are put
+  back, none of the tutor's is left on a cell that has paint beneath it.
 
 ### Where the proofs stop
 
-- It isn't proved that unsaved work survives another tab's change, and some doesn't. Unsaved locks
-  and unlocks are dropped, and so is a lesson, an Undo or a Redo that the tab hasn't yet tried to
-  save. A stroke can be lost if it's exactly like a saved one, or if Undo brought it back and a lock
-  is in its way. The tutor's unsaved strokes can land on the other tab's paint. REVIEWS.md has the
-  cases. Just where a stroke that Undo brought back goes in the order is only tested.
+- Some unsaved work doesn't survive another tab's change. Locks, unlocks and lessons are dropped,
+  and so is a step that takes saved strokes away, or a Redo that the tab hasn't yet tried to save.
+- Just where a stroke that Undo brought back goes in the order is only tested, and so is that it
+  obeys no lock but those that it would spoil. So are that the tutor's strokes, and no others, are
+  marked as the tutor's, and that the page shows a merge's notices.
 - They're about calls that return. That none panics or runs forever is only tested. The lengths of
   the lists that are passed in, and that painted cells are inside the block, are checked as it runs.
   So is that the locks don't overlap, and that they fit the paint: none of a locked bone's paint is
@@ -124,13 +133,16 @@ tab's own copy of the work.
 - Removals: that Undo brings back exactly what was there, Redo, the notices, and that she's told
   when another tab's change drops one. The refusals are also compared with a plain check of the
   rules, over generated runs of strokes, locks and removals on one row of cells.
+- Two tabs: over generated sessions of strokes, lessons, removals, locks, Undo, Redo and Clear, with
+  saves that fail or are put off, each merge is held to the rules under "How strokes are kept".
+- Layout: that the views stay put through every wording of the advice, and that nothing is cut off,
+  at twelve widths from 320 to 1,900 pixels, with a mouse and with an emulated touch screen.
 - That only the newest brief notice shows and lets presses through, and that the scores come into
   view.
 - The making and smoothing of a scan, and the 3D model.
 - Saving: that damage to one specimen spares the others, that an earlier page's strokes open, that
-  two tabs keep each other's strokes when storage is full or they save at once, apart from the gaps
-  above, and that there's room for 200 specimens of 100 strokes. That Clear asks first is only
-  tested too.
+  two tabs keep each other's strokes when storage is full or they save at once, and that there's
+  room for 200 specimens of 100 strokes. That Clear asks first is only tested too.
 - Page tests paint, undo, reload, interrupt gestures and use two tabs at once, and read back the
   figures and the pictures. For about a second after a change, the views still show some of the
   earlier labels while the new ones grow in.
@@ -143,9 +155,9 @@ of 128. The pairing of bones and labels has a slow version as well.
 ## What the brief left open
 
 - A cell is a cubic millimeter. Cells touch by their faces, and not by their edges or corners.
-- A step between two cells takes 1 + 20 × (their change in brightness)² ticks, up to 2,000, on a copy
-  of the scan with its grain smoothed away. The first label to arrive wins a cell. **Reach** is how
-  many ticks the labels grow for.
+- A step between two cells takes 1 + 20 × (their change in brightness)² ticks, up to 2,000, on a
+  copy of the scan with its grain smoothed away. The first label to arrive wins a cell. **Reach** is
+  how many ticks the labels grow for.
 - A cell is nearly tied if another label could reach it, without crossing paint or a locked cell, in
   1.5 times the winner's time. It's in doubt if it's nearly tied or unlabeled. Cells are unlabeled
   when nothing is painted, when **Reach** holds the growth back, or when locks wall them off. Reach
@@ -202,9 +214,9 @@ The rules:
 - The tutor never paints a locked cell, or with a locked bone, and says so if that leaves it
   nothing.
 - A lock or an unlock is one step for Undo and Redo. Clear removes the locks too.
-- A new stroke that goes after another tab's lock obeys it. A lock or an unlock that isn't saved yet is
-  dropped if another tab changes the specimen first, and a notice says so. That goes for one that's
-  made by Undo, Redo or Clear too.
+- A new stroke that goes after another tab's lock obeys it. A lock or an unlock that isn't saved yet
+  is dropped if another tab changes the specimen first, and a notice says so. That goes for one
+  that's made by Undo, Redo or Clear too.
 - After a stroke, a lesson, a removal, a lock, an unlock, Undo or Redo, each volume shows its
   difference from the figure that was shown before. The differences go when Reach or the specimen
   changes, on Clear, on another tab's change to the specimen, and on reload.
@@ -236,11 +248,20 @@ The rules:
   There's no notice if the other tab took out the same stroke.
 - If Undo brings a stroke back and another tab changes the specimen before that's saved, the stroke
   stays whole and in its old place, under her later strokes and that tab's new ones. So do those
-  that come back when a Clear is undone. One that was made since the last save is still a new stroke.
+  that come back when a Clear is undone. One that was made since the last save is still a new
+  stroke.
 - Such a stroke obeys a lock only if it would now spoil it, by showing as other paint inside the
   bone or as the bone's paint outside it. She's then told, and the other locks take nothing from it.
 
 ## How strokes are kept
+
+These must always hold:
+
+- The tutor never replaces hand paint, whichever tab made it.
+- If a stroke that she painted, or brought back by Undo, couldn't be saved, another tab's change
+  never costs her any of it, unless a lock stops it and she's told.
+
+The rules:
 
 - Each specimen's strokes are a file of their own, `strokes/N`, in the browser's IndexedDB, so the
   device's room is the only limit. A change shows at once and is on disk a moment later. Until
@@ -254,7 +275,8 @@ The rules:
 - If another tab changes the specimen before a lesson is saved, the lesson is dropped, and a notice
   says so until it's dismissed. That goes for one that's made again by Redo too, and for a stroke
   that she took out of an unsaved lesson and brought back. Her own unsaved strokes are kept.
-- A stroke that she has just made is a new stroke, even if it's exactly like an earlier one.
+- A stroke that she has just made is a new stroke, even if it's exactly like an earlier one, and is
+  unsaved until it has been written.
 - A specimen whose strokes can't be read starts empty, and a notice names it when it's opened.
   Before it's saved again, its text is copied to a file under `unread/N/`. The same goes for one
   whose locks can't be read, or don't fit its strokes.
@@ -275,6 +297,8 @@ The limits:
 - Reload any tab that still runs an earlier page. What it saves isn't seen on a specimen that this
   page has saved, unless it's the page from just before locks. That one doesn't see them, and when
   it saves a specimen it drops its locks and paints the cells that were skipped.
+- A stroke is known as the tutor's by its path, which repeats its last point. An earlier page's
+  lessons mostly lack that, and so count as hand paint when tabs meet.
 - Damage that leaves sound strokes and locks, such as a changed column, can't be noticed.
 
 ## The code
@@ -284,7 +308,7 @@ It's all in site/src. Start at separation.stet, which goes from strokes to resul
 | For | Files |
 |-|-|
 | The rules | block, slices, labels, strokes, locks, removal, frontier, growth, ties, advice, report, separation |
-| What the claims hold them to | brush_rules, race_rules, report_rules, with the lemmas in proofs/ |
+| What the claims hold them to | brush_rules, race_rules, report_rules, merge_rules, with the lemmas in proofs/ |
 | Making a scan | skeletons, burial, noise, denoise, scan, vector |
 | Practice | marking, core, tutor |
 | Pictures | section, mesh, render, colors, canvas |
