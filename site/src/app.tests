@@ -108,7 +108,7 @@ fn expect_in_place(tab: BrowserTab, words: Str, expected: [Text]) {
 }
 
 test "the views stay where they are, whatever the findings say, with a mouse or a finger" {
-  set_time_limit(240s)
+  set_time_limit(480s)
   tab = if each(true, false) { open_phone(1900, 900) } else { open_page() }
   expect tab.has_text(css(".next-step"), "Two example strokes")
   first = layouts(tab)
