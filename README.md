@@ -249,7 +249,7 @@ The rules:
 - If Undo brings a stroke back and another tab changes the specimen before that's saved, the stroke
   stays whole and in its old place, under her later strokes and that tab's new ones. So do those
   that come back when a Clear is undone. One that was made since the last save is still a new
-  stroke.
+  stroke, unless its removal left nothing to save.
 - Such a stroke obeys a lock only if it would now spoil it, by showing as other paint inside the
   bone or as the bone's paint outside it. She's then told, and the other locks take nothing from it.
 
@@ -295,11 +295,21 @@ The limits:
 - Tabs take turns by a lock, which a browser only gives over https or on localhost. Elsewhere, two
   tabs that save one specimen at the same moment can lose a stroke.
 - Reload any tab that still runs an earlier page. What it saves isn't seen on a specimen that this
-  page has saved, unless it's the page from just before locks. That one doesn't see them, and when
-  it saves a specimen it drops its locks and paints the cells that were skipped.
+  page has saved, unless it's the page from just before locks. That one can't read today's files,
+  and one stroke there replaces the specimen's work.
 - A stroke is known as the tutor's by its path, which repeats its last point. An earlier page's
   lessons mostly lack that, and so count as hand paint when tabs meet.
 - Damage that leaves sound strokes and locks, such as a changed column, can't be noticed.
+- Undo keeps 200 steps, also after a Clear.
+- If the right button goes down before the left is let go, its drag paints.
+- A pinch zooms nothing, and its first finger paints.
+- On a phone, Show me can move the crosshair while the views are off the screen.
+- Erased storage empties an open tab, with no notice.
+- An Undo or a Clear that another tab gets ahead of can be dropped with no notice. A dropped unlock
+  takes that bone's later strokes with it.
+- A very long drag lags.
+- A painted bone that scores under 1% is called "not found".
+- High-contrast mode hides the labels' dots and the sliders' handles.
 
 ## The code
 
