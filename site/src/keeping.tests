@@ -1,138 +1,13 @@
-import json
-import test_tabs { BrowserTab, css, wait }
-import ./drawer { Drawer, Saved }
+import test_tabs { BrowserTab, wait }
+import ./drawer { Drawer }
 import ./fake_drawer { FakeDrawer, in_drawer, save_unheard }
 import ./lab_steps {
-  brief_notices, dab_bone_2, remove_at, drag_rock_across_skull, locked_bones, press, volumes,
-  drag_through, notices, open_lab, open_page, paint_on, reload, saved_columns, saved_strokes,
-  settle, stage, tally, turn_to, untouched,
+  brief_notices, dab_bone_2, drag_rock_across_skull, drag_through, locked_bones, no_room, notices,
+  open_lab, open_page, paint_on, press, reload, remove_at, saved_columns, saved_strokes, volumes,
 }
 import ./notebook { example_strokes }
-import ./slices { Point }
 
 with test_tabs
-
-const no_room = "Specimen 1's latest strokes can't be saved. The browser may be out of room."
-
-test "she's told that a stroke isn't saved until it is, and asked before she leaves it" {
-  set_time_limit(120s)
-  tab = open_lab()
-  tab.set_storage_full(true)
-  drag_through(tab, :top, [(10, 10)])
-  expect notices(tab) == ["{no_room} Try again"]
-  turn_to(tab, "Next")
-  expect notices(tab) == ["{no_room} Try again"]
-  expect not tab.has_text(css("body"), "couldn't be saved on this device")
-  tab.set_storage_full(false)
-  tab.click("Try again")
-  settle()
-  expect notices(tab) == [] and saved_columns(tab, 1) == [10]
-  reload(tab)
-  expect tab.browser_messages() == []
-
-  tab.set_storage_full(true)
-  drag_through(tab, :top, [(20, 20)])
-  tab.reload()
-  expect tab.browser_messages() == ["Leave site?"]
-}
-
-test "a damaged file costs only its own specimen, and its text is kept"
-    with Drawer = FakeDrawer {} {
-  set_time_limit(120s)
-  tab = open_lab()
-  drag_through(tab, :top, [(10, 10)])
-  damaged = json.encode(Saved { strokes: in_drawer() }).replace(`"size":3`, `"size":30`)
-  expect Drawer.put("strokes/2", damaged) is :stored
-  reload(tab)
-  expect notices(tab) == [] and paint_on(tab, :top, 10, 10) == :bone_1
-  turn_to(tab, "Next")
-  expect tally(tab) == untouched
-  expect notices(tab) == ["Specimen 2's saved strokes couldn't be read, so it has started empty."]
-
-  // The damaged file isn't written over until there's room for its copy.
-  Drawer.put.answer_next(:refused)
-  drag_through(tab, :top, [(20, 20)])
-  expect Drawer.get("strokes/2") == :found(damaged.bytes)
-  drag_through(tab, :top, [(30, 30)])
-  copies = Drawer.put.calls.filter(call => call.args.key.starts_with("unread/2/"))
-  expect Drawer.get(copies.last()?.args.key else "") == :found(damaged.bytes)
-
-  reload(tab)
-  expect [10, 20, 30].map(at => paint_on(tab, :top, at, at)) == [:unlabeled, :bone_1, :bone_1]
-  turn_to(tab, "Previous")
-  expect [10, 20, 30].map(at => paint_on(tab, :top, at, at)) == [:bone_1, :unlabeled, :unlabeled]
-  expect notices(tab) == []
-}
-
-test "strokes that the browser won't open aren't written over" with Drawer = FakeDrawer {} {
-  set_time_limit(120s)
-  tab = open_lab()
-  save_unheard(example_strokes[1])
-  Drawer.get.answer_next(:refused)
-  drag_through(tab, :top, [(10, 10)])
-  expect tab.is_visible("The browser won't open specimen 1's strokes, or save new ones.")
-  expect in_drawer() == [example_strokes[1]]
-  drag_through(tab, :top, [(20, 20)])
-  expect in_drawer().map(stroke => stroke.path[0].column) == [34, 10, 20] and notices(tab) == []
-}
-
-fn dab_at(tab: BrowserTab, column: Int) {
-  tab.type("Side slice", "{column + 1}")
-  tab.press_in(stage(:top), "enter")
-}
-
-test "what she does while a save is under way is saved after it"
-    with Drawer = FakeDrawer { is_stalled: true } {
-  set_time_limit(120s)
-  tab = open_lab()
-  for column in [10, 20, 30] { dab_at(tab, column) }
-  tab.click("Undo")
-  dab_at(tab, 40)
-  tab.click("Next specimen")
-  expect in_drawer() == []
-  Drawer.is_stalled = false
-  wait(10s)
-  expect in_drawer().map(stroke => stroke.path[0].column) == [10, 20, 40]
-}
-
-test "two tabs that save at the same moment keep both strokes"
-    with Drawer = FakeDrawer { is_stalled: true } {
-  set_time_limit(120s)
-  (tab, other) = (open_lab(), open_page())
-  dab_at(tab, 10)
-  dab_at(other, 20)
-  expect in_drawer() == []
-  Drawer.is_stalled = false
-  wait(10s)
-  expect in_drawer().map(stroke => stroke.path[0].column) == [10, 20]
-}
-
-test "another tab's work on another specimen doesn't end Undo" {
-  set_time_limit(120s)
-  tab = open_lab()
-  drag_through(tab, :top, [(10, 10)])
-  tab.store_file("strokes/2", json.encode(Saved { strokes: example_strokes }))
-  tab.click("Undo")
-  expect saved_strokes(tab) == [] and saved_strokes(tab, 2) == example_strokes
-}
-
-test "there's room for 200 specimens of 100 strokes, and one more stroke" {
-  set_time_limit(180s)
-  strokes = List.filled_by(100, i => Stroke {
-    ..example_strokes[1],
-    path: List.filled_by(30, j => Point { column: 40 + j, row: 20 + i / 2 }),
-  })
-
-  tab = open_lab()
-  text = json.encode(Saved { strokes })
-  for specimen in 1..=200 { tab.store_file("strokes/{specimen}", text) }
-  reload(tab)
-  drag_through(tab, :top, [(10, 10)])
-  expect notices(tab) == []
-  reload(tab)
-  expect paint_on(tab, :top, 10, 10) == :bone_1 and paint_on(tab, :top, 50, 50) == :rock
-  expect saved_strokes(tab)[..100] == strokes and saved_strokes(tab, 200) == strokes
-}
 
 // Writes to a fake drawer aren't heard, so each of these tabs learns of the other's when it saves.
 test "a stroke that goes after another tab's lock obeys it" with Drawer = FakeDrawer {} {
@@ -226,16 +101,6 @@ test "other tabs follow a lock, and one that has no room is kept until there is"
   expect notices(tab) == [] and locked_bones(other) == [:bone_1]
   press(other, "Unlock Bone 1")
   expect notices(tab) == [] and locked_bones(tab) == [] and tab.is_disabled("Undo")
-}
-
-test "locks and unlocks don't pile up in the file" {
-  set_time_limit(180s)
-  tab = open_page()
-  for _ in 0..3 {
-    for verb in ["Lock", "Unlock"] { press(tab, "{verb} Bone 1") }
-  }
-
-  expect tab.stored_file("strokes/1")?.text() == json.encode(Saved { strokes: example_strokes })
 }
 
 fn removal_dropped(what: Str) -> Text {

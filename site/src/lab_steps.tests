@@ -95,6 +95,10 @@ pub fn skull_and_rock(reach: Size? = none) -> Separation {
 
 pub const untouched = "0 bone + 0 rock + 331,776 unlabeled = 331,776 cells"
 
+pub const no_room = "Specimen 1's latest strokes can't be saved. The browser may be out of room."
+
+pub const unreadable = "Specimen 1's saved strokes couldn't be read, so it has started empty."
+
 pub fn tally(tab: BrowserTab) -> Text { tab.texts(css(".tally")).join("") }
 
 pub fn notices(tab: BrowserTab) -> List<Text> {
@@ -157,6 +161,12 @@ pub fn drag_rock_across_skull(tab: BrowserTab) {
 pub fn dab_bone_2(tab: BrowserTab) {
   tab.click("Bone 2")
   drag_through(tab, :top, [(19, 60)])
+}
+
+// Dabs by the keyboard, in the middle row of the top view, and waits for nothing.
+pub fn dab_at(tab: BrowserTab, column: Int) {
+  tab.type("Side slice", "{column + 1}")
+  tab.press_in(stage(:top), "enter")
 }
 
 pub fn remove_at(tab: BrowserTab, column: Int, row: Int) {
