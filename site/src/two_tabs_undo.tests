@@ -1,10 +1,10 @@
-// A stroke that Undo brings back while storage is full, when another tab then gets in first.
+// A stroke that Undo brings back and that isn't saved yet, when another tab gets in first.
 import test_tabs { BrowserTab }
 import ./drawer { Drawer }
 import ./fake_drawer { FakeDrawer, in_drawer }
 import ./lab_steps {
-  brief_notices, dab_bone_2, drag_rock_across_skull, drag_through, locked_bones, notices, open_page,
-  paint_on, press, remove_at, saved_columns, saved_strokes, volumes,
+  brief_notices, dab_bone_2, drag_rock_across_skull, drag_through, locked_bones, notices, open_lab,
+  open_page, paint_on, press, remove_at, saved_columns, saved_strokes, volumes,
 }
 
 with test_tabs
@@ -25,6 +25,19 @@ fn dab_rock(tab: BrowserTab, column: Int, row: Int) {
 
 fn speaks_of_a_lock(tab: BrowserTab) -> Bool {
   (brief_notices(tab) + notices(tab)).any(notice => notice.contains("lock"))
+}
+
+test "the Undo of a removal that had no room keeps its order, and spares another tab's stroke" {
+  set_time_limit(120s)
+  tab = open_lab()
+  for at in [10, 20] { drag_through(tab, :top, [(at, at)]) }
+  remove_at(tab, 10, 10)
+  other = open_page()
+  tab.set_storage_full(true)
+  press(tab, "Undo")
+  tab.set_storage_full(false)
+  drag_through(other, :top, [(30, 30)])
+  expect saved_columns(tab, 1) == [10, 20, 30] and notices(tab) == [] and tab.is_disabled("Undo")
 }
 
 test "a locked bone's own stroke comes back" {
