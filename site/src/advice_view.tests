@@ -1,6 +1,7 @@
-import test_tabs { css, open_tab, role }
+import test_tabs { css, role }
 import ./lab_steps {
-  drag_through, open_lab, paint_skull_and_rock, positions, settle, skull_and_rock, stage,
+  dab_rock, drag_through, open_lab, open_page, paint_skull_and_rock, positions, press, set_reach,
+  settle, skull_and_rock, stage,
 }
 import ./scan { shape }
 import ./slices { Plane, Slice }
@@ -13,8 +14,7 @@ test "it asks for bone, then for rock, and only then recommends a slice" {
   expect tab.is_visible("Start with a bone")
   drag_through(tab, :top, [(60, 17)])
   expect tab.is_visible("Now mark some rock") and not tab.is_visible("Go to that slice")
-  tab.click("Rock")
-  drag_through(tab, :top, [(60, 42)])
+  dab_rock(tab, 60, 42)
   expect tab.is_visible("Go to that slice")
 }
 
@@ -54,8 +54,7 @@ test "the recommended slice is the one with the most near ties, and the button g
   spot = expected.advice?.spot else panic("there's advice")
   expect positions(tab) == ["{spot.z + 1}", "{spot.y + 1}", "{spot.x + 1}"]
 
-  tab.type("Reach", "0")
-  settle()
+  set_reach(tab, 0)
   expect tab.texts(css(".next-step p:first-of-type"))
     == ["It has 6,912 cells in doubt, most often where no label has reached."]
 }
@@ -66,19 +65,16 @@ test "she isn't sent to look for hatching on a slice that has none" {
   paint_skull_and_rock(tab)
   expect tab.texts(css(".next-step p:last-of-type"))
     == ["Brush over the pink hatching with what it really is."]
-  tab.type("Reach", "0")
-  settle()
+  set_reach(tab, 0)
   expect tab.texts(css(".next-step p:last-of-type"))
     == ["Brush the bare cells with what they really are, or raise Reach."]
 }
 
 test "at every reach, the advice speaks of hatching only if its slice has some" {
   set_time_limit(180s)
-  tab = open_tab("/")
-  tab.set_frame_rate(8)
+  tab = open_page()
   for step in 0..=9 {
-    tab.type("Reach", "{step}")
-    settle()
+    set_reach(tab, step)
     tab.click("Go to that slice")
     hatching = tab.attribute(css(".pane:has(.badge) .flagged"), "d")
     speaks_of_hatching = tab.has_text(css(".next-step"), "hatching")
@@ -90,18 +86,15 @@ test "at every reach, the advice speaks of hatching only if its slice has some" 
 test "the tutor paints a slice as one step to undo, and then goes where the advice says" {
   set_time_limit(120s)
   tab = open_lab()
-  tab.click("Paint it for me")
-  settle()
+  press(tab, "Paint it for me")
   advised = tab.texts(css(".next-step h2"))[0]
   expect advised.starts_with("Paint next: ")
   tally = tab.texts(css(".tally"))
 
-  tab.click("Paint it for me")
-  settle()
+  press(tab, "Paint it for me")
   expect Plane.all.any(plane => "Paint next: {tab.name_of(stage(plane))}" == advised)
   expect tab.texts(css(".tally")) != tally
-  tab.click("Undo")
-  settle()
+  press(tab, "Undo")
   expect tab.texts(css(".tally")) == tally
 }
 
@@ -118,8 +111,7 @@ test "the tutor starts where there's bone, wherever the views have been left" {
   set_time_limit(120s)
   tab = open_lab()
   tab.type("Top slice", "1")
-  tab.click("Paint it for me")
-  settle()
+  press(tab, "Paint it for me")
   expect tab.is_visible("Go to that slice") and tab.value("Top slice") == "25"
 }
 

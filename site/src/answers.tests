@@ -2,7 +2,7 @@ import test_tabs { css }
 import ./block { Spot }
 import ./lab_steps {
   color_of_cell, drag_through, open_lab, open_page, paint_skull_and_rock, positions, press,
-  scores_in_view, settle, stage, skull_and_rock, tally,
+  scores_in_view, set_reach, settle, skull_and_rock, stage, tally,
 }
 import ./scan { shape }
 
@@ -59,8 +59,7 @@ test "a label stands for the bone that it was painted on, and an unlabeled cell 
   expect tab.texts(css(".scores li"))[0] == "skull not found Show me"
   expect color_of_cell(tab, :top, 60, 12).g > 230
 
-  tab.type("Reach", "0")
-  settle()
+  set_reach(tab, 0)
   expect color_of_cell(tab, :top, 60, 12).g < 200
   expect tab.texts(css(".scores li"))[4].starts_with("shed tooth Bone 2 ")
 }

@@ -1,7 +1,8 @@
 // What's on the bench: the examples, a change of specimen, and Clear.
-import test_tabs { css, open_tab, role }
+import test_tabs { css, role }
 import ./lab_steps {
-  drag_through, open_lab, open_page, paint_on, point_at_cell, positions, settle, tally, untouched,
+  drag_through, open_lab, open_page, paint_on, point_at_cell, positions, press, reload, settle,
+  tally, turn_to, untouched, with_examples,
 }
 import ./notebook { example_strokes }
 
@@ -14,14 +15,11 @@ test "a newcomer's example strokes are right, and stay cleared once they're clea
     expect stroke.mark(shape).cells.all(cell => truth[cell] == stroke.label)
   }
 
-  tab = open_tab("/")
-  tab.set_frame_rate(8)
-  settle()
+  tab = open_page()
   expect tab.is_visible("Go to that slice")
   tab.click("Clear all strokes")
   tab.click("Clear")
-  tab.reload()
-  settle()
+  reload(tab)
   expect tally(tab) == untouched
 }
 
@@ -39,11 +37,9 @@ test "each specimen keeps its own strokes, through a reload" {
   expect positions(tab) == ["25", "37", "49"]
   drag_through(tab, :top, [(30, 30)])
 
-  tab.reload()
-  settle()
+  reload(tab)
   expect tab.is_visible("Specimen 2") and paint_on(tab, :top, 30, 30) == :bone_1
-  tab.click("Previous specimen")
-  settle()
+  turn_to(tab, "Previous")
   expect paint_on(tab, :top, 10, 10) == :bone_1 and paint_on(tab, :top, 30, 30) == :unlabeled
 }
 
@@ -58,8 +54,6 @@ test "a half-made stroke doesn't land on the next specimen" {
   expect tab.is_visible("Specimen 2") and tally(tab) == untouched
 }
 
-const with_examples = "13,366 bone + 318,410 rock + 0 unlabeled = 331,776 cells"
-
 test "Clear asks first, Enter and Escape keep the strokes, and a yes can be undone" {
   set_time_limit(120s)
   tab = open_page()
@@ -72,10 +66,8 @@ test "Clear asks first, Enter and Escape keep the strokes, and a yes can be undo
   }
 
   tab.click(role(:button, "Clear all strokes"))
-  tab.click("Clear")
-  settle()
+  press(tab, "Clear")
   expect tally(tab) == untouched
-  tab.click("Undo")
-  settle()
+  press(tab, "Undo")
   expect tally(tab) == with_examples
 }

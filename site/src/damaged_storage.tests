@@ -4,9 +4,8 @@ import test_tabs
 import ./drawer { Drawer, Saved }
 import ./fake_drawer { FakeDrawer, in_drawer }
 import ./lab_steps {
-  drag_through, notices, open_lab, paint_on, reload, settle, tally, turn_to, unreadable, untouched,
+  drag_through, notices, open_lab, paint_on, reload, tally, turn_to, unreadable, untouched,
 }
-import ./scan { Specimen }
 
 with test_tabs
 
@@ -15,8 +14,7 @@ test "painting goes on when storage is damaged or full" {
   tab = open_lab()
   tab.store(:local, "notebook", "[oops")
   tab.store(:local, "specimen", "-4")
-  tab.reload()
-  settle()
+  reload(tab)
   tab.set_storage_full(true)
   drag_through(tab, :top, [(10, 10)])
   expect tab.is_visible("Specimen 1") and paint_on(tab, :top, 10, 10) == :bone_1
@@ -28,8 +26,7 @@ test "she's told if her saved strokes can't be read" {
   drag_through(tab, :top, [(10, 10)])
   saved = tab.stored_file("strokes/1")?.text() else panic("there's a file")
   tab.store_file("strokes/1", saved.replace(`"size":3`, `"size":10`))
-  tab.reload()
-  settle()
+  reload(tab)
   expect tab.is_visible(unreadable)
 }
 

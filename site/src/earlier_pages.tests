@@ -2,7 +2,7 @@
 import json
 import test_tabs { BrowserTab, open_blank_tab }
 import ./lab_steps {
-  drag_through, notices, open_lab, paint_on, reload, saved_columns, settle, tally, turn_to,
+  drag_through, load_page, notices, open_lab, paint_on, reload, saved_columns, tally, turn_to,
   unreadable, untouched,
 }
 import ./notebook { example_strokes }
@@ -27,9 +27,7 @@ test "a notebook is either read or reported, and its text is never lost" {
   for at, (text, expected) in cases {
     tab = open_blank_tab(browser: "browser {at}")
     tab.store(:local, "notebook", text)
-    tab.visit("/")
-    tab.set_frame_rate(8)
-    settle()
+    load_page(tab)
     expect notices(tab).sorted() == expected and (tally(tab) == untouched) == (text != sound)
     drag_through(tab, :top, [(10, 10)])
     reload(tab)

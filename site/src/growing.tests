@@ -1,6 +1,6 @@
 import test_tabs { BrowserTab, css, role, wait }
 import ./lab_steps {
-  color_of_cell, drag_through, open_lab, paint_skull_and_rock, point_at_cell, settle,
+  color_of_cell, drag_through, open_lab, paint_skull_and_rock, point_at_cell, set_reach, settle,
   skull_and_rock,
 }
 import ./section { Section, Tile }
@@ -28,8 +28,7 @@ test "two strokes find the cheek, far from where they were made" {
   tab.click("Grown labels")
   expect tint_in_front_view(tab, 60, 15) == :unlabeled
   tab.click("Grown labels")
-  tab.type("Reach", "1")
-  settle()
+  set_reach(tab, 1)
   expect tint_in_front_view(tab, 60, 15) == :unlabeled and tab.is_visible("grow for 4 ticks")
 }
 
@@ -59,8 +58,7 @@ test "the hatching and the counts are those of the reach that the slider names" 
   set_time_limit(120s)
   tab = open_lab()
   paint_skull_and_rock(tab)
-  tab.type("Reach", "6")
-  settle()
+  set_reach(tab, 6)
   expect tab.is_visible("grow for 128 ticks")
 
   expected = skull_and_rock(reach: 128)
@@ -71,8 +69,7 @@ test "the hatching and the counts are those of the reach that the slider names" 
   unlabeled = expected.report.tally.count(:unlabeled)
   expect unlabeled > 0 and tab.has_text(css(".tally"), "+ {unlabeled.with_commas()} unlabeled")
 
-  tab.type("Reach", "9")
-  settle()
+  set_reach(tab, 9)
   expect tab.is_visible("whole block") and tab.has_text(css(".tally"), "+ 0 unlabeled")
 }
 

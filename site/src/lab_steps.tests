@@ -1,6 +1,6 @@
 // Steps that the page tests share.
 import json
-import test_tabs { BrowserTab, TestColor, css, open_blank_tab, open_tab, role, wait }
+import test_tabs { BrowserTab, TestColor, css, open_blank_tab, role, wait }
 import ./colors { color_of }
 import ./labels { Label }
 import ./drawer { Saved }
@@ -9,14 +9,33 @@ import ./separation { Separation, separate }
 import ./slices { Plane, Point, Slice }
 import ./strokes { Stroke }
 
+// Opens the page as a newcomer finds it, or as the test's other tabs have left it.
+pub fn open_page() -> BrowserTab {
+  tab = open_blank_tab()
+  load_page(tab)
+  tab
+}
+
 // Opens the first specimen with no strokes on it.
 pub fn open_lab() -> BrowserTab {
   tab = open_blank_tab()
   tab.store(:local, "notebook", "\{}")
+  load_page(tab)
+  tab
+}
+
+pub fn open_phone(width: Int, height: Int) -> BrowserTab {
+  tab = open_blank_tab()
+  tab.add_touch_screen()
+  tab.resize(width, height)
+  load_page(tab)
+  tab
+}
+
+pub fn load_page(tab: BrowserTab) {
   tab.visit("/")
   tab.set_frame_rate(8)
   settle()
-  tab
 }
 
 // Waits for the worker and for any animation.
@@ -94,6 +113,7 @@ pub fn skull_and_rock(reach: Size? = none) -> Separation {
 }
 
 pub const untouched = "0 bone + 0 rock + 331,776 unlabeled = 331,776 cells"
+pub const with_examples = "13,366 bone + 318,410 rock + 0 unlabeled = 331,776 cells"
 
 pub const no_room = "Specimen 1's latest strokes can't be saved. The browser may be out of room."
 
@@ -105,31 +125,16 @@ pub fn notices(tab: BrowserTab) -> List<Text> {
   tab.texts(css("[data-kind=error]")).map(text => text.replace(" ×", ""))
 }
 
-pub fn turn_to(tab: BrowserTab, button: Str) {
-  tab.click("{button} specimen")
-  settle()
-}
+pub fn turn_to(tab: BrowserTab, button: Str) { press(tab, "{button} specimen") }
 
 pub fn reload(tab: BrowserTab) {
   tab.reload()
   settle()
 }
 
-pub fn open_page() -> BrowserTab {
-  tab = open_tab("/")
-  tab.set_frame_rate(8)
+pub fn set_reach(tab: BrowserTab, step: Int) {
+  tab.type("Reach", "{step}")
   settle()
-  tab
-}
-
-pub fn open_phone(width: Int, height: Int) -> BrowserTab {
-  tab = open_blank_tab()
-  tab.add_touch_screen()
-  tab.resize(width, height)
-  tab.visit("/")
-  tab.set_frame_rate(8)
-  settle()
-  tab
 }
 
 // The column at which each saved stroke starts.
@@ -156,6 +161,11 @@ pub fn brief_notices(tab: BrowserTab) -> List<Text> { tab.texts(css("[data-kind=
 pub fn drag_rock_across_skull(tab: BrowserTab) {
   tab.click("Rock")
   drag_through(tab, :top, [(52, 5), (52, 30)])
+}
+
+pub fn dab_rock(tab: BrowserTab, column: Int, row: Int) {
+  tab.click("Rock")
+  drag_through(tab, :top, [(column, row)])
 }
 
 pub fn dab_bone_2(tab: BrowserTab) {

@@ -3,8 +3,8 @@ import json
 import test_tabs { BoundingBox, BrowserTab, css, wait }
 import ./drawer { Saved }
 import ./lab_steps {
-  drag_through, open_lab, open_page, open_phone, press, saved_strokes, settle, stage, turn_to,
-  volumes,
+  dab_rock, drag_through, open_lab, open_page, open_phone, press, saved_strokes, set_reach, settle,
+  stage, turn_to, volumes,
 }
 import ./labels { Label }
 import ./slices { Point, Slice }
@@ -147,23 +147,19 @@ test "the views stay where they are, whatever the findings say, with a mouse or 
   expect_in_place(tab, "Every cell is locked", first)
   press(tab, "Unlock Bone 1")
   tab.click("Paint it for me")
-  tab.click("Check my work")
-  settle()
+  press(tab, "Check my work")
   expect_in_place(tab, "with what it really is", first)
-  tab.type("Reach", "0")
-  settle()
+  set_reach(tab, 0)
   expect_in_place(tab, "raise Reach", first)
 
   // The five bones are locked as they're painted, and Bone 1 walls off a corner of the block.
   tab.store_file("strokes/2", json.encode(Saved { strokes: round_a_corner }))
   settle()
   for bone in labels.bones { press(tab, "Lock {bone.title}") }
-  tab.type("Reach", "9")
-  settle()
+  set_reach(tab, 9)
   expect_in_place(tab, "Locked bones wall these cells off", first)
   tab.type("Top slice", "1")
-  tab.click("Rock")
-  drag_through(tab, :top, [(0, 0)])
+  dab_rock(tab, 0, 0)
   expect_in_place(tab, "This specimen is finished", first)
 }
 

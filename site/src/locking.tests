@@ -1,21 +1,16 @@
 // Locking a bone, as she meets it on the page.
 import test_tabs { BrowserTab, css }
 import ./lab_steps {
-  brief_notices, differences_shown, drag_rock_across_skull, drag_through, locked_bones, open_page,
-  paint_on, point_at_cell, press, reload, saved_strokes, settle, stage, tally, turn_to, volumes,
+  brief_notices, color_of_cell, dab_rock, differences_shown, drag_rock_across_skull, drag_through,
+  locked_bones, open_lab, open_page, paint_on, point_at_cell, press, reload, saved_strokes,
+  set_reach, settle, tally, turn_to, untouched, volumes, with_examples,
 }
 import ./scan { shape }
 import ./labels
 
 with test_tabs
 
-const with_examples = "13,366 bone + 318,410 rock + 0 unlabeled = 331,776 cells"
 const skipped = "Bone 1 is locked, so those cells were skipped."
-
-fn set_reach(tab: BrowserTab, step: Int) {
-  tab.type("Reach", "{step}")
-  settle()
-}
 
 test "a locked bone has the same cells at any reach, and after a reload" {
   set_time_limit(120s)
@@ -113,7 +108,7 @@ test "Clear's question counts the locks apart from the strokes, and Undo brings 
   press(tab, "Clear all strokes")
   expect tab.is_visible("Clear the 2 strokes and the 1 lock on specimen 1?")
   press(tab, "Clear")
-  expect locked_bones(tab) == [] and tally(tab) == lab_steps.untouched
+  expect locked_bones(tab) == [] and tally(tab) == untouched
   press(tab, "Undo")
   expect locked_bones(tab) == [:bone_1] and tally(tab) == with_examples
 }
@@ -138,7 +133,7 @@ test "a lock saves the fang from the tutor's twelfth lesson" {
 
 test "the tutor says so if a lock leaves it nothing to paint" {
   set_time_limit(120s)
-  tab = lab_steps.open_lab()
+  tab = open_lab()
   drag_through(tab, :top, [(60, 17)])
   for button in ["Lock Bone 1", "Paint it for me"] { press(tab, button) }
   expect brief_notices(tab)
@@ -150,7 +145,7 @@ fn dotted(tab: BrowserTab) -> Text? { tab.attribute(css(".plane-top path.locked"
 
 test "a locked bone has a padlock in the toolbar and the report, and dots on the slices" {
   set_time_limit(120s)
-  tab = lab_steps.open_lab()
+  tab = open_lab()
   set_reach(tab, 0)
   tab.type("Brush", "1")
   for (key, row) in [("1", 10), ("4", 20)] {
@@ -174,9 +169,9 @@ test "a locked bone has a padlock in the toolbar and the report, and dots on the
 test "locked cells aren't drawn as hand paint" {
   set_time_limit(120s)
   tab = open_page()
-  before = lab_steps.color_of_cell(tab, :front, 60, 15)
+  before = color_of_cell(tab, :front, 60, 15)
   press(tab, "Lock Bone 1")
-  expect lab_steps.color_of_cell(tab, :front, 60, 15) == before
+  expect color_of_cell(tab, :front, 60, 15) == before
   expect tab.attribute(css(".plane-front path.locked"), "d") != ""
   tab.click("Grown labels")
   expect tab.attribute(css(".plane-front path.locked"), "d") == ""
@@ -205,14 +200,14 @@ test "with all five bones locked the specimen is finished, and its report is as 
   press(tab, "Clear all strokes")
   expect tab.is_visible("Clear the 28 strokes and the 5 locks on specimen 1?")
   press(tab, "Clear")
-  expect tally(tab) == lab_steps.untouched
+  expect tally(tab) == untouched
   press(tab, "Undo")
   expect locked_bones(tab) == labels.bones and report(tab) == before
 }
 
 test "she isn't told to raise Reach for cells that a lock walls off" {
   set_time_limit(120s)
-  tab = lab_steps.open_lab()
+  tab = open_lab()
   set_reach(tab, 0)
   tab.type("Brush", "1")
 
@@ -223,8 +218,7 @@ test "she isn't told to raise Reach for cells that a lock walls off" {
   }
 
   press(tab, "Lock Bone 1")
-  tab.click("Rock")
-  drag_through(tab, :top, [(50, 50)])
+  dab_rock(tab, 50, 50)
   set_reach(tab, 9)
   expect tally(tab) == "3 bone + 331,772 rock + 1 unlabeled = 331,776 cells"
   expect tab.is_visible("Locked bones wall these cells off. Brush them with what they really are.")

@@ -1,5 +1,5 @@
 // Removing one stroke, as she meets it on the page.
-import test_tabs { BrowserTab, css, role }
+import test_tabs { css, role }
 import ./lab_steps {
   brief_notices, dab_bone_2, differences_shown, drag_rock_across_skull, drag_through, locked_bones,
   open_page, open_phone, paint_on, point_at_cell, positions, press, reload, remove_at,

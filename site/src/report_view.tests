@@ -1,6 +1,6 @@
 import test_tabs { BrowserTab, css }
 import ./lab_steps {
-  drag_through, open_lab, paint_skull_and_rock, positions, settle, skull_and_rock,
+  drag_through, open_lab, paint_skull_and_rock, positions, press, skull_and_rock,
 }
 
 with test_tabs
@@ -62,8 +62,7 @@ test "the report counts the grown cells, and follows an undo" {
   volume = skull_and_rock().growth.labels.count(label => label == :bone_1)
   lost = (331_776 - volume).with_commas()
   expect rows(tab)[0] == "Bone 1 Lock {volume.with_commas()} mm³ −{lost} 1 none"
-  tab.click("Undo")
-  settle()
+  press(tab, "Undo")
   expect rows(tab)[0] == "Bone 1 Lock 331,776 mm³ +{lost} 1 none"
 }
 

@@ -5,7 +5,7 @@ import ./drawer { Drawer, Saved }
 import ./fake_drawer { FakeDrawer, in_drawer, save_unheard }
 import ./lab_steps {
   dab_at, drag_through, no_room, notices, open_lab, open_page, paint_on, press, reload,
-  saved_columns, saved_strokes, settle, turn_to,
+  saved_columns, saved_strokes, turn_to,
 }
 import ./notebook { example_strokes }
 import ./slices { Point }
@@ -23,8 +23,7 @@ test "she's told that a stroke isn't saved until it is, and asked before she lea
   expect notices(tab) == ["{no_room} Try again"]
   expect not tab.has_text(css("body"), "couldn't be saved on this device")
   tab.set_storage_full(false)
-  tab.click("Try again")
-  settle()
+  press(tab, "Try again")
   expect notices(tab) == [] and saved_columns(tab, 1) == [10]
   reload(tab)
   expect tab.browser_messages() == []

@@ -3,8 +3,8 @@ import test_tabs { wait }
 import ./drawer { Drawer }
 import ./fake_drawer { FakeDrawer, in_drawer, save_unheard }
 import ./lab_steps {
-  dab_bone_2, drag_rock_across_skull, drag_through, notices, open_lab, open_page, paint_on, press,
-  remove_at, saved_columns, saved_strokes, volumes,
+  dab_bone_2, dab_rock, drag_rock_across_skull, drag_through, notices, open_lab, open_page,
+  paint_on, press, remove_at, saved_columns, saved_strokes, volumes,
 }
 import ./notebook { example_strokes }
 
@@ -74,15 +74,13 @@ test "a new dab goes after another tab's work, even if it's just like one that s
   set_time_limit(120s)
   tab = open_page()
   dab_bone_2(tab)
-  tab.click("Rock")
-  drag_through(tab, :top, [(19, 60)])
+  dab_rock(tab, 19, 60)
   other = open_page()
   tab.set_storage_full(true)
   for _ in 0..2 { remove_at(tab, 19, 60) }
   dab_bone_2(tab)
   tab.set_storage_full(false)
-  other.click("Rock")
-  drag_through(other, :top, [(5, 5)])
+  dab_rock(other, 5, 5)
   expect saved_columns(tab, 1) == [44, 34, 19, 19, 5, 19]
   expect paint_on(tab, :top, 19, 60) == :bone_2 and volumes(tab)[1] == "3,776 mm³"
   expect notices(tab) == [removal_dropped("2 strokes")]
@@ -97,8 +95,7 @@ test "so does one that leaves her work looking just as it did when it was saved"
   remove_at(tab, 19, 60)
   dab_bone_2(tab)
   tab.set_storage_full(false)
-  other.click("Rock")
-  drag_through(other, :top, [(19, 60)])
+  dab_rock(other, 19, 60)
   expect saved_strokes(tab)[2..].map(stroke => stroke.label) == [:bone_2, :rock, :bone_2]
   expect notices(tab) == [removal_dropped("the Bone 2 stroke on Top slice 25")]
 }

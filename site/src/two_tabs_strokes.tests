@@ -1,11 +1,11 @@
 // Painting, Undo and Clear, when two tabs have one specimen open.
 import json
 import random
-import test_tabs { css, open_tab, wait }
+import test_tabs { css, wait }
 import ./drawer { Drawer, Saved }
 import ./fake_drawer { FakeDrawer, in_drawer, save_unheard }
 import ./lab_steps {
-  dab_at, drag_through, open_lab, open_page, paint_on, point_at_cell, reload, saved_columns,
+  dab_at, drag_through, open_lab, open_page, paint_on, point_at_cell, press, reload, saved_columns,
   saved_strokes, settle, stage, turn_to,
 }
 import ./notebook { example_strokes }
@@ -17,9 +17,7 @@ with test_tabs
 
 test "two tabs that paint at the same time keep both strokes, and neither can undo the other's" {
   set_time_limit(120s)
-  (one, other) = (open_lab(), open_tab("/"))
-  other.set_frame_rate(8)
-  settle()
+  (one, other) = (open_lab(), open_page())
   point_at_cell(one, :top, 10, 10)
   one.pointer_down()
   drag_through(other, :top, [(30, 30)])
@@ -118,8 +116,7 @@ test "a button that goes by strokes that are out of date only brings them up to 
   tab.type("Reach", "0")
   for at, button in ["Undo", "Redo", "Clear all strokes", "Paint it for me"] {
     for column in [10, 20] { drag_through(tab, :top, [(column, 10 + 5 * at)]) }
-    tab.click("Undo")
-    settle()
+    press(tab, "Undo")
 
     save_unheard(Stroke { ..example_strokes[0], path: [Point { column: 90, row: 10 + 5 * at }] })
 
@@ -154,8 +151,7 @@ test "a yes clears nothing if another tab has painted unheard" with Drawer = Fak
   tab.click("Clear all strokes")
   added = Stroke { ..example_strokes[0], path: [Point { column: 10, row: 10 }] }
   for stroke in example_strokes + [added] { save_unheard(stroke) }
-  tab.click("Clear")
-  settle()
+  press(tab, "Clear")
   expect in_drawer() == example_strokes + [added] and tab.is_disabled("Undo")
   expect paint_on(tab, :top, 10, 10) == :bone_1 and paint_on(tab, :top, 48, 42) == :rock
 }

@@ -3,8 +3,8 @@ import test_tabs { BrowserTab }
 import ./drawer { Drawer }
 import ./fake_drawer { FakeDrawer, in_drawer }
 import ./lab_steps {
-  brief_notices, dab_bone_2, drag_rock_across_skull, drag_through, locked_bones, notices, open_lab,
-  open_page, paint_on, press, remove_at, saved_columns, saved_strokes, volumes,
+  brief_notices, dab_bone_2, dab_rock, drag_rock_across_skull, drag_through, locked_bones, notices,
+  open_lab, open_page, paint_on, press, remove_at, saved_columns, saved_strokes, volumes,
 }
 
 with test_tabs
@@ -16,11 +16,6 @@ fn undo_without_room(tab: BrowserTab) -> BrowserTab {
   press(tab, "Undo")
   tab.set_storage_full(false)
   other
-}
-
-fn dab_rock(tab: BrowserTab, column: Int, row: Int) {
-  tab.click("Rock")
-  drag_through(tab, :top, [(column, row)])
 }
 
 fn speaks_of_a_lock(tab: BrowserTab) -> Bool {
