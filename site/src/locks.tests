@@ -1,15 +1,4 @@
-import ./slices { Point, Slice }
-
-const row = Shape { width: 6, depth: 1, height: 1 }
-
-// A dot is no label, r is rock, and a digit is that bone.
-fn cells(picture: Str) -> List<Label> {
-  picture.bytes.map(symbol => match symbol {
-    '.' => Label.unlabeled
-    'r' => Label.rock
-    else => labels.bones[symbol - '1']
-  })
-}
+import ./sketches { cells, drag, row }
 
 expect Lock.of(:bone_1, cells("11r2.1")) == Lock { bone: :bone_1, runs: [(0, 2), (5, 6)] }
 
@@ -43,15 +32,6 @@ test "a lock fits paint that's all inside it, with no other paint there" {
   locked = Locks(row, [Lock { bone: :bone_1, runs: [(1, 3)] }])
   expect locked.fit(cells("r1.2.."))
   expect not locked.fit(cells("r1r2..")) and not locked.fit(cells("r1.1.."))
-}
-
-fn drag(label: Label, from: Int, to: Int) -> Stroke {
-  Stroke {
-    label,
-    slice: Slice { plane: :top, index: 0 },
-    size: 1,
-    path: [Point { column: from, row: 0 }, Point { column: to, row: 0 }],
-  }
 }
 
 fn two_locks() -> Locks {

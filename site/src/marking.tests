@@ -1,13 +1,5 @@
 import random
-
-// A digit is a bone, r is rock and a dot is unlabeled.
-fn cells(picture: Str) -> List<Label> {
-  picture.bytes.map(symbol => match symbol {
-    '.' => Label.unlabeled
-    'r' => Label.rock
-    else => labels.bones[symbol - '1']
-  })
-}
+import ./sketches { cells }
 
 test "bones are matched by where they were painted, and scored by what grew" {
   truth = cells("1111rr2222r33rr")

@@ -1,10 +1,11 @@
 import ./locks { Lock, Locks }
 import ./scan { shape }
+import ./sketches { drag, tutors_drag }
 
 type Deed = paint | undo | clear | remove(u8) | save | fail_to_save
 data Turn { is_first_tab: Bool, is_first_specimen: Bool, deed: Deed }
 
-fn dab(number: Int) -> Stroke { example(:rock, [(number, 0)]) }
+fn dab(number: Int) -> Stroke { sketches.dab(:rock, number, size: 3) }
 
 fn dabs(numbers: [Int]) -> Work { Work { strokes: numbers.map(dab) } }
 
@@ -101,14 +102,7 @@ test "a stroke that Undo brought back keeps its place when another tab gets in f
 }
 
 // This has columns 10 to 19 of the two rows that a dab covers.
-fn lock_under_dabs() -> Lock {
-  Lock {
-    bone: :bone_1,
-    runs: [0, 1].map(row => (first_cell + Size(row) * 96 + 10, first_cell + Size(row) * 96 + 20)),
-  }
-}
-
-const first_cell: Size = 24 * 96 * 72
+fn lock_under_dabs() -> Lock { Lock { bone: :bone_1, runs: [(10, 20), (96 + 10, 96 + 20)] } }
 
 fn cell_counts(stored: Work) -> List<Size> {
   stored.strokes.map(stroke => Set.of(stroke.mark(shape).cells).size)
@@ -138,27 +132,27 @@ test "a stroke that Undo brought back obeys another tab's lock" {
 }
 
 test "it obeys only the lock that it would spoil, and not one under whose paint it's hidden" {
-  drag = example(:rock, [(10, 0), (40, 0)])
-  cover = Stroke { ..example(:bone_2, [(38, 0), (42, 0)]), size: 1 }
-  hers = Lock { bone: :bone_2, runs: [(first_cell + 38, first_cell + 43)] }
+  rock = drag(:rock, 10, 40, size: 3)
+  cover = drag(:bone_2, 38, 42)
+  hers = Lock { bone: :bone_2, runs: [(38, 43)] }
   saved = Work { strokes: [cover], locks: [hers] }
   theirs = Work { ..saved, locks: [hers, lock_under_dabs()] }
-  merged = merge(saved, Work { ..saved, strokes: [drag, cover] }, theirs)
+  merged = merge(saved, Work { ..saved, strokes: [rock, cover] }, theirs)
   expect merged.is_sound(shape) and merged.strokes.size == 2
-  expect merged.strokes[0].skipped.keys().map(cell => (cell - first_cell) % 96).sorted()
+  expect merged.strokes[0].skipped.keys().map(cell => cell % 96).sorted()
     == List.filled_by(20, i => Size(10 + i / 2))
 }
 
 test "it keeps its place over a lesson that another tab has made skip a cell" {
-  taught = example(:bone_2, [(10, 0), (20, 0), (20, 0)])
-  trimmed = taught.skipping([first_cell + 15])
+  taught = tutors_drag(:bone_2, 10, 20, size: 3)
+  trimmed = taught.skipping([15])
   (saved, hers) = (Work { strokes: [taught] }, Work { strokes: [taught, dab(50)] })
   expect merge(saved, hers, Work { strokes: [trimmed, dab(60)] }).strokes
     == [trimmed, dab(50), dab(60)]
 }
 
 test "what Undo or Redo does while a save is under way is judged from that save" {
-  taught = Work { strokes: [dab(1), example(:bone_2, [(10, 0), (20, 0), (20, 0)])] }
+  taught = Work { strokes: [dab(1), tutors_drag(:bone_2, 10, 20, size: 3)] }
   (unsaved, taken_away, step, expected) = each(
     (dabs([1, 2]), Step.removal, Step.undo, dabs([1, 2, 3])),
     (taught, Step.undo, Step.redo, dabs([1, 3])),

@@ -1,17 +1,5 @@
-import ./growth { grow }
 import ./locks { Lock }
-import ./slices { Point, Slice }
-
-const row = Shape { width: 6, depth: 1, height: 1 }
-
-fn drag(label: Label, from: Int, to: Int) -> Stroke {
-  Stroke {
-    label,
-    slice: Slice { plane: :top, index: 0 },
-    size: 1,
-    path: [Point { column: from, row: 0 }, Point { column: to, row: 0 }],
-  }
-}
+import ./sketches { drag, grown, row }
 
 fn remove(work: Work, column: Int) -> Removal {
   Removal.at(row, work, Spot { x: column, y: 0, z: 0 })
@@ -76,11 +64,11 @@ type Deed = stroke(Brush, Column, Column) | toggle_lock(Bool) | remove(Column)
 fn keeps_the_rules(work: Work) -> Bool {
   if not work.is_sound(row) { return false }
   painted = work.painted(row)
-  grown = grow(row, [9; 6], painted, Locks(row, work.locks)).labels
+  cells = grown(work).growth.labels
   var from = 0
   for to in 1..=6 {
-    if grown.get(to) == grown[from] { continue }
-    if not painted[from..to].has(grown[from]) { return false }
+    if cells.get(to) == cells[from] { continue }
+    if not painted[from..to].has(cells[from]) { return false }
     from = to
   }
 
@@ -100,8 +88,7 @@ test "through any strokes and locks, a removal is refused just when it would bre
       }
       :toggle_lock(is_first) => {
         bone: Label = if is_first { :bone_1 } else { :bone_2 }
-        work = work.with_lock(bone, grow(row, [9; 6], work.painted(row), locked))
-          else work.without_lock(bone)
+        work = work.with_lock(bone, grown(work).growth) else work.without_lock(bone)
       }
       :remove(column) => {
         removal = remove(work, column)

@@ -1,15 +1,10 @@
 import random
+import ./sketches
 import ./tiny_blocks { neighbors }
 
-// Two layers of three rows, in which a digit is a bone, r is rock and a dot is unlabeled.
+// The picture has two layers of three rows.
 fn report_on(picture: Str) -> Report {
-  cells = picture.replace(" ", "").bytes.map(symbol => match symbol {
-    '.' => Label.unlabeled
-    'r' => Label.rock
-    else => labels.bones[symbol - '1']
-  })
-
-  Report.of(Shape { width: 4, depth: 3, height: 2 }, cells)
+  Report.of(Shape { width: 4, depth: 3, height: 2 }, sketches.cells(picture))
 }
 
 test "a block that was worked out by hand" {

@@ -1,20 +1,18 @@
 // Generated sessions in two tabs, on one row of cells.
 import random { Rng }
 import extra/undo { History }
-import ./block { Shape, Spot }
+import ./block { Spot }
 import ./labels { Label }
 import ./locks { Locks }
 import ./notebook { Notebook, Step }
 import ./removal { Removal }
 import ./report
-import ./separation { Separation, separate }
-import ./slices { Point, Slice }
+import ./sketches { drag, grown, row }
+import ./slices { Slice }
 import ./strokes { Stroke }
 import ./tutor
 import ./versions { Version }
 import ./work { Work }
-
-const row = Shape { width: 6, depth: 1, height: 1 }
 
 type Deed =
   | paint(Stroke)
@@ -43,7 +41,7 @@ fn Tab.act(edit self, deed: Deed) {
       @change_to(rest, :removal)
     }
     :toggle_lock(bone, reach) => {
-      locked = @work().with_lock(bone, grown(@work(), reach).growth)
+      locked = @work().with_lock(bone, grown(@work(), reach: reach).growth)
       @change_to(locked else @work().without_lock(bone), :other)
     }
     :undo => if @history.undo(edit next) { expect @notebook.replace(1, seen, next, :undo) }
@@ -79,15 +77,6 @@ fn Tab.exchange(edit self, edit stored: Work, has_room: Bool) -> Told {
   if is_saved { stored = @work() }
   @notebook.settle(1, if is_saved { some(writing) } else { none })
   told
-}
-
-fn drag(label: Label, from: Int, to: Int) -> Stroke {
-  Stroke {
-    label,
-    slice: Slice { plane: :top, index: 0 },
-    size: 1,
-    path: Set.of([from, to]).keys().map(column => Point { column, row: 0 }),
-  }
 }
 
 // A tag is a skipped cell that's off the row, so it tells strokes apart and changes no paint.
@@ -153,10 +142,6 @@ data Meeting { hers: Work, unsaved: Unsaved, theirs: Work, merged: Work, told: T
 
 data Session { meetings: List<Meeting> = [], tutors_tags: Set<Int> = Set() }
 
-fn grown(work: Work, reach: Size?) -> Separation {
-  separate(row, [9; 6], work.strokes.map(stroke => stroke.mark(row)), reach, locks: work.locks)
-}
-
 fn any_deed(edit rng: Rng, work: Work, turn: Int) -> Deed {
   match rng.below(24) {
     0..=4 => {
@@ -166,7 +151,7 @@ fn any_deed(edit rng: Rng, work: Work, turn: Int) -> Deed {
     }
     5 | 6 => {
       truth = [Label.bone_1, :bone_1, :rock, :rock, :bone_2, :bone_2]
-      lesson = tutor.lesson(truth, grown(work, 0), Slice { plane: :top, index: 0 })
+      lesson = tutor.lesson(truth, grown(work, reach: 0), Slice { plane: :top, index: 0 })
       :teach(List.filled_by(lesson.size, i => tagged(lesson[i], turn * 10 + i)))
     }
     7..=11 => :remove(rng.below(6))
