@@ -1,24 +1,17 @@
+import ./fake_keeper { change }
 import ./locks { Lock, Locks }
 import ./scan { shape }
 import ./sketches { drag, tutors_drag }
 
-type Deed = paint | undo | clear | remove(u8) | save | fail_to_save
+type Deed = paint | undo | clear | remove(u8) | save | fail_to_save | fail_to_read
 data Turn { is_first_tab: Bool, is_first_specimen: Bool, deed: Deed }
 
 fn dab(number: Int) -> Stroke { sketches.dab(:rock, number, size: 3) }
 
 fn dabs(numbers: [Int]) -> Work { Work { strokes: numbers.map(dab) } }
 
-// Takes in what's stored and then writes, as the page does under its lock.
 fn exchange(edit tab: Notebook, specimen: Specimen, edit stored: Work, has_room: Bool) {
-  _ = tab.take_in(shape, specimen, stored)
-  if has_room { stored = tab.shown(specimen).work() }
-  tab.settle(specimen, if has_room { some(tab.sheet(specimen)) } else { none })
-}
-
-fn change(edit tab: Notebook, specimen: Specimen, next: Work, step: Step) {
-  sheet = copy tab.sheet(specimen)
-  expect tab.replace(specimen, sheet.shown, sheet.next_version(next), step)
+  _ = fake_keeper.exchange(edit tab, shape, specimen, edit stored, has_room)
 }
 
 test "a stroke ends up saved once, on its specimen, unless someone saw it and took it back" (
@@ -45,6 +38,7 @@ test "a stroke ends up saved once, on its specimen, unless someone saw it and to
         change(edit tabs[who], at + 1, rest, :removal)
       }
       :save | :fail_to_save => exchange(edit tabs[who], at + 1, edit stored[at], step.deed == :save)
+      :fail_to_read => tabs[who].settle(at + 1, none)
     }
   }
 

@@ -2,6 +2,7 @@
 import random { Rng }
 import extra/undo { History }
 import ./block { Spot }
+import ./fake_keeper { Told, change }
 import ./labels { Label }
 import ./locks { Locks }
 import ./notebook { Notebook, Step }
@@ -23,7 +24,6 @@ type Deed =
   | redo
   | clear
 
-// This uses a notebook as bench.stet and keeping.stet do.
 data Tab { notebook: Notebook = Notebook(), history: History<Version> = History<Version>.new() }
 
 fn Tab.work(self) -> Work { @notebook.shown(1).work() }
@@ -52,30 +52,13 @@ fn Tab.act(edit self, deed: Deed) {
 
 fn Tab.change_to(edit self, next: Work, step: Step) {
   if next == @work() { return }
-  sheet = copy @notebook.sheet(1)
-  expect @notebook.replace(1, sheet.shown, sheet.next_version(next), step)
-  @history.record(sheet.shown)
+  @history.record(@notebook.shown(1))
+  change(edit @notebook, 1, next, step)
 }
 
-// How many removals she's told were dropped, and whether she's told of a lesson or of a lock.
-data Told { removals: Size = 0, of_lesson: Bool = false, of_lock: Bool = false }
-
 fn Tab.exchange(edit self, edit stored: Work, has_room: Bool) -> Told {
-  own = copy @notebook.sheet(1)
-  var told = Told {}
-  if @notebook.take_in(row, 1, stored) is some(skips) {
-    @history.clear()
-    told = Told {
-      removals: own.removals_dropped_by(@notebook.sheet(1).saved).size,
-      of_lesson: not own.strokes_that_are(:dropped_lesson).is_empty(),
-      of_lock: not skips.is_empty(),
-    }
-  }
-
-  writing = copy @notebook.sheet(1)
-  is_saved = has_room or not writing.is_unsaved()
-  if is_saved { stored = @work() }
-  @notebook.settle(1, if is_saved { some(writing) } else { none })
+  told = fake_keeper.exchange(edit @notebook, row, 1, edit stored, has_room) else return Told {}
+  @history.clear()
   told
 }
 
