@@ -1,8 +1,8 @@
 import test_tabs { css }
 import ./block { Spot }
 import ./lab_steps {
-  color_of_cell, drag_through, open_lab, open_page, paint_skull_and_rock, positions, press,
-  scores_in_view, set_reach, settle, skull_and_rock, stage, tally,
+  color_of_cell, drag_through, open_lab, open_page, paint_skull_and_rock, positions, press, reload,
+  saved_strokes, scores_in_view, set_reach, settle, skull_and_rock, stage, tally,
 }
 import ./scan { shape }
 
@@ -101,4 +101,17 @@ test "Check my work brings all five scores into view, and leaves the views where
   tab.resize(360, 640)
   press(tab, "Check my work")
   expect scores_in_view(tab, 640) == 5
+}
+
+test "the last specimen can be painted and checked" {
+  set_time_limit(120s)
+  tab = open_page()
+  tab.store(:local, "specimen", "999")
+  reload(tab)
+  expect tab.is_visible("Specimen 999") and tab.is_disabled("Next specimen")
+  for button in ["Paint it for me", "Check my work"] { press(tab, button) }
+  expect saved_strokes(tab, 999).size == 13
+  expect tally(tab) == "12,625 bone + 319,151 rock + 0 unlabeled = 331,776 cells"
+  expect tab.texts(css(".percent")) == ["77%", "91%", "96%", "74%", "74%"]
+  expect tab.has_text(css(".verdict"), "Bones that match 85% or better: 2 of 5.")
 }

@@ -1,6 +1,7 @@
 import test_tabs { BrowserTab, css }
 import ./lab_steps {
-  drag_through, open_lab, paint_skull_and_rock, positions, press, skull_and_rock,
+  drag_through, open_lab, open_page, paint_skull_and_rock, positions, press, set_reach,
+  skull_and_rock, volumes,
 }
 
 with test_tabs
@@ -86,4 +87,33 @@ test "one row's contacts stand well apart from the next row's, at any width" {
       expect above.all(one => below.all(other => other.y - (one.y + one.height) >= 12.0))
     }
   }
+}
+
+test "strokes on the front and the side views grow into bones that touch" {
+  set_time_limit(120s)
+  tab = open_page()
+  tab.click("Bone 2")
+  drag_through(tab, :front, [(22, 27), (36, 33)])
+  tab.click("Rock")
+  drag_through(tab, :side, [(5, 5), (60, 5)])
+  expect volumes(tab)[..2] == ["10,503 mm³", "6,682 mm³"]
+  expect tab.is_visible("Bone 1: 1 fragment") and tab.is_visible("Bone 2: 1 fragment")
+  expect tab.is_visible("Touches Bone 2 over 361 mm²")
+  expect tab.is_visible("Paint next: Top slice 48")
+  expect tab.has_text(css(".next-step"), "It has 2,280 cells in doubt")
+}
+
+test "the tip on a bone's fragments lists the six largest" {
+  set_time_limit(120s)
+  tab = open_page()
+  set_reach(tab, 0)
+  tab.type("Brush", "1")
+  tab.click("Bone 3")
+  for column in 10..=20 by 2 { drag_through(tab, :top, [(column, 5)]) }
+  expect tab.attribute("Bone 3: 6 fragments", "data-tip")
+    == "1 + 1 + 1 + 1 + 1 + 1 mm³. Press to visit each in turn."
+  drag_through(tab, :top, [(22, 5), (24, 5)])
+  expect volumes(tab)[2] == "9 mm³"
+  expect tab.attribute("Bone 3: 7 fragments", "data-tip")
+    == "3 + 1 + 1 + 1 + 1 + 1 + … mm³. Press to visit each in turn."
 }

@@ -3,8 +3,8 @@ import test_tabs { BrowserTab, wait }
 import ./drawer { Drawer }
 import ./fake_drawer { FakeDrawer, in_drawer }
 import ./lab_steps {
-  dab_bone_2, drag_through, notices, open_page, paint_on, press, remove_at, saved_columns,
-  saved_strokes, volumes,
+  brief_notices, dab_bone_2, drag_through, notices, open_page, paint_on, press, remove_at,
+  saved_columns, saved_strokes, volumes,
 }
 
 with test_tabs
@@ -86,4 +86,18 @@ test "a stroke that Undo brought back shows through a lesson that another tab sa
   press(other, "Paint it for me")
   expect saved_columns(tab, 1)[..4] == [44, 34, 9, 9] and saved_strokes(tab).size == 10
   for either in [tab, other] { expect paint_on(either, :top, 9, 34) == :bone_5 }
+}
+
+test "a stroke that she took out of an unsaved lesson and brought back is dropped with it" {
+  set_time_limit(120s)
+  (tab, other) = (open_page(), open_page())
+  tab.set_storage_full(true)
+  press(tab, "Paint it for me")
+  remove_at(tab, 9, 34)
+  expect brief_notices(tab) == ["Removed the Bone 1 stroke on Top slice 17."]
+  press(tab, "Undo")
+  tab.set_storage_full(false)
+  dab_bone_2(other)
+  expect saved_columns(tab, 1) == [44, 34, 19] and notices(tab) == [lesson_dropped]
+  expect volumes(tab)[..2] == ["13,366 mm³", "3,776 mm³"]
 }

@@ -5,7 +5,7 @@ import ./drawer { Drawer }
 import ./fake_drawer { FakeDrawer, in_drawer }
 import ./lab_steps {
   brief_notices, drag_rock_across_skull, drag_through, locked_bones, no_room, notices, open_page,
-  press, reload, volumes,
+  press, reload, saved_strokes, turn_to, volumes,
 }
 import ./notebook { example_strokes }
 
@@ -102,4 +102,17 @@ test "other tabs follow a lock, and one that has no room is kept until there is"
   expect notices(tab) == [] and locked_bones(other) == [:bone_1]
   press(other, "Unlock Bone 1")
   expect notices(tab) == [] and locked_bones(tab) == [] and tab.is_disabled("Undo")
+}
+
+test "an unsaved stroke on a specimen that she has left obeys a lock, and the notice names it" {
+  set_time_limit(120s)
+  (tab, other) = (open_page(), open_page())
+  tab.set_storage_full(true)
+  drag_rock_across_skull(tab)
+  turn_to(tab, "Next")
+  tab.set_storage_full(false)
+  press(other, "Lock Bone 1")
+  expect brief_notices(tab) == ["On specimen 1, Bone 1 is locked, so those cells were skipped."]
+  expect saved_strokes(tab).map(stroke => stroke.skipped.size) == [0, 0, 29]
+  expect volumes(other)[0] == "13,366 mm³"
 }

@@ -43,6 +43,19 @@ test "she's told of a dropped Redo of a removal, but not of a dropped Undo of a 
   expect in_drawer().map(stroke => stroke.path[0].column) == [44, 34, 52, 34]
 }
 
+test "the Redo of a Clear counts as a removal only if it takes away just one stroke"
+    with Drawer = FakeDrawer {} {
+  set_time_limit(120s)
+  is_one = each(true, false)
+  tab = open_page()
+  if is_one { remove_at(tab, 52, 16) }
+  for button in ["Clear all strokes", "Clear", "Undo"] { press(tab, button) }
+  save_unheard(example_strokes[0])
+  press(tab, "Redo")
+  expect notices(tab) == if is_one { [removal_dropped(the_drag)] } else { [] }
+  expect in_drawer().size == if is_one { 2 } else { 3 }
+}
+
 test "of two tabs that remove at the same moment, the later is told, unless it's the same stroke"
     with Drawer = FakeDrawer { is_stalled: true } {
   set_time_limit(120s)

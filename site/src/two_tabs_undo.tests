@@ -98,3 +98,36 @@ test "so does a stroke whose Undo meets a change that she hadn't heard of"
   press(tab, "Undo")
   expect in_drawer()[2..].map(stroke => stroke.label) == [:bone_2, :rock]
 }
+
+test "the strokes of a Clear that's undone come back under the other tab's" {
+  set_time_limit(120s)
+  tab = open_page()
+  for button in ["Clear all strokes", "Clear"] { press(tab, button) }
+  other = undo_without_room(tab)
+  drag_rock_across_skull(other)
+  expect saved_columns(tab, 1) == [44, 34, 52]
+  for either in [tab, other] {
+    expect volumes(either)[0] == "12,858 mm³" and notices(either) + brief_notices(either) == []
+  }
+}
+
+test "an unsaved dab is still new after Undo, unless its removal left nothing to save" {
+  set_time_limit(120s)
+  has_more_to_save = each(false, true)
+  (tab, other) = (open_page(), open_page())
+  tab.set_storage_full(true)
+  if has_more_to_save { dab_rock(tab, 5, 5) }
+  dab_bone_2(tab)
+  remove_at(tab, 19, 60)
+  press(tab, "Undo")
+  tab.set_storage_full(false)
+  dab_rock(other, 19, 60)
+  saved = saved_strokes(tab)[2..].map(stroke => (stroke.label, stroke.path[0].column))
+  if has_more_to_save {
+    expect saved == [(:rock, 19), (:rock, 5), (:bone_2, 19)]
+    expect paint_on(tab, :top, 19, 60) == :bone_2 and volumes(tab)[1] == "3,776 mm³"
+  } else {
+    expect saved == [(:bone_2, 19), (:rock, 19)]
+    expect paint_on(tab, :top, 19, 60) == :rock and volumes(tab)[1] == "not painted"
+  }
+}
