@@ -116,17 +116,40 @@ fn Lock.apply(self, edit cells: [Label]) -> Bool {
   not @runs.is_empty()
 }
 
-// A locked bone has all the cells that were painted with it, and none that were painted otherwise.
+// A locked bone keeps its cells, and a painted cell its label, so the two have to agree. Paint
+// spoils a bone's lock if it's the bone's own and lies outside it, or is any other and lies inside.
+pub fn Locks.is_spoiled(self, bone: Label, cell: Size, paint: Label) -> Bool {
+  require cell < @cells.size
+
+  paint != :unlabeled and (paint == bone) != (@cells[cell] == bone)
+}
+
+// The locked bones that a block's paint spoils.
+pub fn Locks.spoiled_by(self, painted: [Label]) -> Set<Label> {
+  require painted.size == @cells.size
+  claim every bone: Label {
+    result.has(bone)
+      == (@bones.has(bone) and any cell in 0..painted.size {
+        painted[cell] != :unlabeled and (painted[cell] == bone) != (@cells[cell] == bone)
+      })
+  }
+
+  var spoiled = Set<Label>()
+  for cell, paint in painted {
+    // Most cells are bare, so this saves asking about each bone.
+    if paint == :unlabeled { continue }
+    for bone in @bones {
+      if @is_spoiled(bone, cell, paint) { spoiled.add(bone) }
+    }
+  }
+
+  spoiled
+}
+
 pub fn Locks.fit(self, painted: [Label]) -> Bool {
   claim result == @agree_with(painted)
 
-  if painted.size != @cells.size { return false }
-  for cell, label in painted {
-    if label == :unlabeled { continue }
-    if @cells[cell] != if @bones.has(label) { label } else { :unlabeled } { return false }
-  }
-
-  true
+  painted.size == @cells.size and @spoiled_by(painted).is_empty()
 }
 
 pub spec fn Locks.agree_with(self, painted: [Label]) -> Bool {

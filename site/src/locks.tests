@@ -34,6 +34,12 @@ test "a lock fits paint that's all inside it, with no other paint there" {
   expect not locked.fit(cells("r1r2..")) and not locked.fit(cells("r1.1.."))
 }
 
+test "one cell's paint can spoil the lock that it's in, and its own bone's" {
+  expect two_locks().spoiled_by(cells("r3.21.")).is_empty()
+  expect two_locks().spoiled_by(cells(".r....")) == Set.of([Label.bone_3])
+  expect two_locks().spoiled_by(cells(".1....")) == Set.of([Label.bone_1, :bone_3])
+}
+
 fn two_locks() -> Locks {
   Locks(row, [Lock { bone: :bone_3, runs: [(1, 3)] }, Lock { bone: :bone_1, runs: [(4, 5)] }])
 }

@@ -193,7 +193,7 @@ fn readmit(
   if stroke.label == :unlabeled { return (stroke, none) }
   showing = stroke.mark(shape).cells.filter(cell => not hidden.has(cell))
   spoiled = locks.filter(
-    lock => showing.any(cell => (locked.cells[cell] == lock.bone) != (stroke.label == lock.bone))
+    lock => showing.any(cell => locked.is_spoiled(lock.bone, cell, stroke.label))
   )
   if spoiled.is_empty() { return (stroke, none) }
   obeyed = Locks(shape, spoiled)

@@ -72,28 +72,16 @@ fn painter_of(shape: Shape, made: [Stroke], spot: Spot) -> Size? {
   if made[at].label == :unlabeled { none } else { at }
 }
 
-// A locked bone keeps its cells, and a painted cell its label, so the two have to agree. Each piece
-// of the bone also has to connect to a stroke.
+// The paint has to agree with each lock, and each piece of a locked bone has to connect to a
+// stroke.
 fn spoiled_lock(shape: Shape, work: Work) -> Label? {
   if work.locks.is_empty() { return none }
   (locked, painted) = (Locks(shape, work.locks), work.painted(shape))
+  spoiled = locked.spoiled_by(painted)
   locked.bones.first_where(
-    bone => not agree_on(bone, locked.cells, painted)
+    bone => spoiled.has(bone)
       or not report.has_paint_in_each_piece(shape, locked.cells, painted, bone)
   )
-}
-
-fn agree_on(bone: Label, cells: [Label], painted: [Label]) -> Bool {
-  require cells.size == painted.size
-  claim result == every cell in 0..painted.size {
-    painted[cell] == :unlabeled or (painted[cell] == bone) == (cells[cell] == bone)
-  }
-
-  for cell, label in painted {
-    if label != :unlabeled and (label == bone) != (cells[cell] == bone) { return false }
-  }
-
-  true
 }
 
 pub fn Removal.notice(self) -> Text {
