@@ -62,8 +62,9 @@ pub fn open(number: Int) {
 
 // Her own stroke goes on top of whatever has been saved.
 pub fn add_stroke(stroke: Stroke) {
-  if @locked.notice_for(shape, stroke) is some(notice) { toasts.show(notice) }
-  if @locked.admit(shape, stroke) is some(rest) { record(@kept.add(rest)) }
+  admitted = @locked.admit(shape, stroke)
+  if admitted.obstacle is some(obstacle) { toasts.show(obstacle.notice()) }
+  if admitted.rest is some(rest) { record(@kept.add(rest)) }
 }
 
 // The tutor's strokes are one step to undo, and are only right for the paint that it saw.

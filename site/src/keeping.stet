@@ -69,7 +69,7 @@ pub helper keeper(specimen: Specimen, on.outside_change: Size) {
       report_dropped_locks(number, own)
       report_dropped_lesson(number, own)
       report_dropped_removals(number, own.removals_dropped_by(merged.saved))
-      report_skips(number, skips)
+      report_skips(number, skips.map(obstacle => obstacle.notice()))
       if number == specimen {
         on.outside_change(merged.shown.strokes.size - merged.strokes_that_are(:carried).size)
       }

@@ -158,19 +158,30 @@ pub spec fn Locks.agree_with(self, painted: [Label]) -> Bool {
   }
 }
 
-// What the locks leave of a stroke, or none if they leave nothing.
-pub fn Locks.admit(self, shape: Shape, stroke: Stroke) -> Stroke? {
-  require @cells.size == shape.cell_count()
-  claim (result is none) == @leave_nothing_of(shape, stroke)
-  claim if result is some(rest) { @leave(shape, stroke, rest) }
-  claim if not @are_in_the_way_of(shape, stroke) { identical(result, some(stroke)) }
+// What the locks leave of a stroke, if anything, and what was in its way, if anything was.
+pub data Admission { rest: Stroke?, obstacle: Obstacle? = none }
 
-  if @bones.has(stroke.label) { return none }
+// The stroke is a locked bone's, or it crosses the cells of these locked bones.
+pub type Obstacle = locked_brush(Label) | locked_cells(List<Label>)
+
+pub fn Locks.admit(self, shape: Shape, stroke: Stroke) -> Admission {
+  require @cells.size == shape.cell_count()
+  claim (result.rest is none) == @leave_nothing_of(shape, stroke)
+  claim if result.rest is some(rest) { @leave(shape, stroke, rest) }
+  claim if not @are_in_the_way_of(shape, stroke) { identical(result.rest, some(stroke)) }
+  claim (result.obstacle is not none) == @are_in_the_way_of(shape, stroke)
+
+  if @bones.has(stroke.label) {
+    return Admission { rest: none, obstacle: :locked_brush(stroke.label) }
+  }
+
   cells = stroke.mark(shape).cells
   locked = cells.filter(cell => @has_cell(cell))
-  if locked.is_empty() { return stroke }
-  if cells.all(cell => @has_cell(cell)) { return none }
-  stroke.skipping(locked)
+  if locked.is_empty() { return Admission { rest: stroke } }
+  Admission {
+    rest: if cells.all(cell => @has_cell(cell)) { none } else { stroke.skipping(locked) },
+    obstacle: :locked_cells(labels.bones.filter(bone => locked.any(cell => @cells[cell] == bone))),
+  }
 }
 
 pub spec fn Locks.are_in_the_way_of(self, shape: Shape, stroke: Stroke) -> Bool {
@@ -198,7 +209,7 @@ pub fn Locks.admit_all(self, shape: Shape, made: [Stroke]) -> List<Stroke> {
   claim @let_through(shape, made, result)
   claim if @bones.is_empty() { result == made }
 
-  made.filter_map(stroke => @admit(shape, stroke))
+  made.filter_map(stroke => @admit(shape, stroke).rest)
 }
 
 // Whether `kept` is what the locks leave of some strokes, in their order.
@@ -209,18 +220,11 @@ pub spec fn Locks.let_through(self, shape: Shape, made: [Stroke], kept: [Stroke]
   @leave(shape, stroke, rest) and @let_through(shape, made[..made.size - 1], kept[..kept.size - 1])
 }
 
-// What to tell her about a stroke, if a lock is in its way.
-pub fn Locks.notice_for(self, shape: Shape, stroke: Stroke) -> Text? {
-  require @cells.size == shape.cell_count()
-  claim (result is not none) == @are_in_the_way_of(shape, stroke)
-
-  if @bones.has(stroke.label) {
-    return "{are_locked([stroke.label])}, so its brush paints nothing."
+pub fn Obstacle.notice(self) -> Text {
+  match self {
+    :locked_brush(bone) => "{are_locked([bone])}, so its brush paints nothing."
+    :locked_cells(bones) => "{are_locked(bones)}, so those cells were skipped."
   }
-
-  cells = stroke.mark(shape).cells
-  crossed = labels.bones.filter(bone => cells.any(cell => @cells[cell] == bone))
-  if crossed.is_empty() { none } else { "{are_locked(crossed)}, so those cells were skipped." }
 }
 
 pub fn are_locked(bones: [Label]) -> Text {

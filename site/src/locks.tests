@@ -46,22 +46,22 @@ fn two_locks() -> Locks {
 
 test "the brush and the eraser skip locked cells, and she's told whose" {
   stroke = drag(each(Label.rock, :unlabeled, :bone_2), 0, 5)
-  rest = two_locks().admit(row, stroke) else panic("some cells are free")
+  admitted = two_locks().admit(row, stroke)
+  rest = admitted.rest else panic("some cells are free")
   expect Set.of(rest.mark(row).cells) == Set.of([0, 3, 5]) and rest.label == stroke.label
-  expect two_locks().notice_for(row, stroke)
-    == "Bone 1 and Bone 3 are locked, so those cells were skipped."
+  expect admitted.obstacle?.notice() == "Bone 1 and Bone 3 are locked, so those cells were skipped."
 
   // It still skips those when it meets other locks.
-  again = Locks(row, [Lock { bone: :bone_4, runs: [(3, 4)] }]).admit(row, rest)
+  again = Locks(row, [Lock { bone: :bone_4, runs: [(3, 4)] }]).admit(row, rest).rest
   expect again.map(it => Set.of(it.mark(row).cells)) == Set.of([0, 5])
 }
 
 test "a stroke is lost only if it's all on locked cells, or is a locked bone's" {
-  expect two_locks().admit(row, drag(:rock, 1, 2)) is none
-  expect two_locks().admit(row, drag(:bone_1, 0, 0)) is none
-  expect two_locks().notice_for(row, drag(:bone_1, 0, 2))
+  expect two_locks().admit(row, drag(:rock, 1, 2)).rest is none
+  expect two_locks().admit(row, drag(:bone_1, 0, 0)).rest is none
+  expect two_locks().admit(row, drag(:bone_1, 0, 2)).obstacle?.notice()
     == "Bone 1 is locked, so its brush paints nothing."
   for clear in [drag(:rock, 0, 0), drag(:rock, 8, 9)] {
-    expect two_locks().admit(row, clear) == clear and two_locks().notice_for(row, clear) is none
+    expect two_locks().admit(row, clear) == Admission { rest: clear, obstacle: none }
   }
 }

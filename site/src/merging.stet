@@ -1,7 +1,7 @@
 // Puts the strokes that a tab hasn't saved together with another tab's work.
 import ./block { Shape }
 import ./labels { Label }
-import ./locks { Lock, Locks }
+import ./locks { Admission, Lock, Locks, Obstacle }
 import ./merge_rules {
   gives_way, is_at_odds, is_hidden, is_whole, keeps_in_order, paint_at, share_of,
   tutor_paints_only_bare_cells, would_spoil,
@@ -11,8 +11,8 @@ import ./versions { Numbered, Version }
 
 part proofs/merging
 
-// Some strokes, and what to tell her of any that a lock has stopped.
-pub data Kept { strokes: List<Numbered>, notices: List<Text> = [] }
+// Some strokes, and what was in the way of any that a lock has stopped.
+pub data Kept { strokes: List<Numbered>, obstacles: List<Obstacle> = [] }
 
 // Her new strokes go after another tab's, and so obey all its locks.
 pub fn carry(shape: Shape, made: [Numbered], locks: [Lock]) -> Kept {
@@ -20,8 +20,8 @@ pub fn carry(shape: Shape, made: [Numbered], locks: [Lock]) -> Kept {
     locked.let_through(shape, made.map(it => it.stroke), result.strokes.map(it => it.stroke))
   }
 
-  claim if result.notices.is_empty() { result.strokes == made }
-  claim if locks.is_empty() { result.notices.is_empty() }
+  claim if result.obstacles.is_empty() { result.strokes == made }
+  claim if locks.is_empty() { result.obstacles.is_empty() }
   claim every it in result.strokes {
     any own in made { own.number == it.number }
   }
@@ -34,12 +34,11 @@ pub fn carry(shape: Shape, made: [Numbered], locks: [Lock]) -> Kept {
       made[..done].map(it => it.stroke),
       kept.strokes.map(it => it.stroke),
     )
-    invariant if kept.notices.is_empty() { identical(kept.strokes, made[..done]) }
+    invariant if kept.obstacles.is_empty() { identical(kept.strokes, made[..done]) }
 
-    if locked.notice_for(shape, own.stroke) is some(notice) { kept.notices.push(notice) }
-    if locked.admit(shape, own.stroke) is some(stroke) {
-      kept.strokes.push(Numbered { number: own.number, stroke })
-    }
+    admitted = locked.admit(shape, own.stroke)
+    if admitted.obstacle is some(obstacle) { kept.obstacles.push(obstacle) }
+    if admitted.rest is some(stroke) { kept.strokes.push(Numbered { number: own.number, stroke }) }
   }
 
   kept
@@ -50,7 +49,7 @@ pub fn restore(shape: Shape, restored: [Numbered], hers: [Numbered], theirs: Ver
   proved require every it in restored { hers.has(it) and not theirs.has(it.number) }
   claim keeps_in_order(theirs, result.strokes)
   claim every it in theirs.strokes { is_whole(it, result.strokes) }
-  claim if result.notices.is_empty() {
+  claim if result.obstacles.is_empty() {
     every it in restored { is_whole(it, result.strokes) }
   }
 
@@ -71,7 +70,7 @@ pub fn restore(shape: Shape, restored: [Numbered], hers: [Numbered], theirs: Ver
   // No lock takes anything if, with all of them whole, none would be spoiled.
   claim if Locks(shape, theirs.locks) returns locked
       and put_back(restored, hers, theirs) returns whole {
-    would_spoil(shape, locked, theirs, whole) or result.notices.is_empty()
+    would_spoil(shape, locked, theirs, whole) or result.obstacles.is_empty()
   }
 
   if restored.is_empty() { return Kept { strokes: theirs.strokes } }
@@ -113,8 +112,8 @@ fn put_back(restored: [Numbered], hers: [Numbered], theirs: Version) -> List<Num
 fn fit_to_locks(shape: Shape, laid: [Numbered], theirs: Version, locked: Locks) -> Kept {
   proved require locked.lays_out(shape, theirs.locks)
   claim not would_spoil(shape, locked, theirs, result.strokes)
-  claim result.notices.is_empty() == not would_spoil(shape, locked, theirs, laid)
-  claim if result.notices.is_empty() { identical(result.strokes, laid) }
+  claim result.obstacles.is_empty() == not would_spoil(shape, locked, theirs, laid)
+  claim if result.obstacles.is_empty() { identical(result.strokes, laid) }
   claim identical(share_of(theirs, result.strokes), share_of(theirs, laid))
   claim every it in result.strokes {
     any own in laid { own.number == it.number }
@@ -127,8 +126,8 @@ fn fit_to_locks(shape: Shape, laid: [Numbered], theirs: Version, locked: Locks) 
     }
 
     invariant not would_spoil(shape, locked, theirs, kept.strokes)
-    invariant kept.notices.is_empty() == not would_spoil(shape, locked, theirs, laid[at..])
-    invariant if kept.notices.is_empty() { identical(kept.strokes, laid[at..]) }
+    invariant kept.obstacles.is_empty() == not would_spoil(shape, locked, theirs, laid[at..])
+    invariant if kept.obstacles.is_empty() { identical(kept.strokes, laid[at..]) }
     invariant identical(share_of(theirs, kept.strokes), share_of(theirs, laid[at..]))
     invariant every it in kept.strokes {
       any own in laid { own.number == it.number }
@@ -136,9 +135,9 @@ fn fit_to_locks(shape: Shape, laid: [Numbered], theirs: Version, locked: Locks) 
 
     var own = copy laid[at]
     if not theirs.has(own.number) {
-      (left, notice) = readmit(shape, own.stroke, hidden, theirs.locks, locked)
-      if notice is some(words) { kept.notices.insert(0, words) }
-      own.stroke = left else continue
+      admitted = readmit(shape, own.stroke, hidden, theirs.locks, locked)
+      if admitted.obstacle is some(obstacle) { kept.obstacles.insert(0, obstacle) }
+      own.stroke = admitted.rest else continue
     }
 
     if not own.stroke.is_tutors() { hide(edit hidden, own.stroke.mark(shape).cells) }
@@ -156,22 +155,21 @@ fn hide(edit hidden: Set<Size>, cells: [Size]) {
   for cell in cells { hidden.add(cell) }
 }
 
-// What's left of a stroke once it obeys the locks that it would spoil, and a notice if there are
-// any.
+// Puts a stroke through just the locks that it would spoil.
 fn readmit(
   shape: Shape,
   stroke: Stroke,
   hidden: Set<Size>,
   locks: [Lock],
   locked: Locks,
-) -> (Stroke?, Text?) {
+) -> Admission {
   proved require locked.lays_out(shape, locks)
-  claim (result.1 is none) == every cell in 0..locked.cells.size {
+  claim (result.obstacle is none) == every cell in 0..locked.cells.size {
     hidden.has(cell) or not is_at_odds(shape, locked, stroke, cell)
   }
 
-  claim if result.1 is none { identical(result.0, some(stroke)) }
-  claim if result.0 is some(rest) {
+  claim if result.obstacle is none { identical(result.rest, some(stroke)) }
+  claim if result.rest is some(rest) {
     every cell in 0..locked.cells.size {
       hidden.has(cell) or not is_at_odds(shape, locked, rest, cell)
     }
@@ -179,7 +177,7 @@ fn readmit(
 
   // A lock that it wouldn't spoil takes nothing from it.
   claim every cell in 0..locked.cells.size {
-    if stroke.covers(shape, cell) and not (result.0 is some(rest) and rest.covers(shape, cell)) {
+    if stroke.covers(shape, cell) and not (result.rest is some(rest) and rest.covers(shape, cell)) {
       any lock in locks {
         (lock.bone == stroke.label or lock.holds(cell)) and any shown in 0..locked.cells.size {
           stroke.covers(shape, shown)
@@ -190,12 +188,12 @@ fn readmit(
     }
   }
 
-  if stroke.label == :unlabeled { return (stroke, none) }
+  if stroke.label == :unlabeled { return Admission { rest: stroke } }
   showing = stroke.mark(shape).cells.filter(cell => not hidden.has(cell))
   spoiled = locks.filter(
     lock => showing.any(cell => locked.is_spoiled(lock.bone, cell, stroke.label))
   )
-  if spoiled.is_empty() { return (stroke, none) }
+  if spoiled.is_empty() { return Admission { rest: stroke } }
   obeyed = Locks(shape, spoiled)
   prove every cell in 0..locked.cells.size {
     if not hidden.has(cell) and is_at_odds(shape, locked, stroke, cell) {
@@ -203,7 +201,7 @@ fn readmit(
     }
   }
 
-  (obeyed.admit(shape, stroke), obeyed.notice_for(shape, stroke))
+  obeyed.admit(shape, stroke)
 }
 
 // The tutor only paints bare cells, but a stroke can be put back under a lesson that was planned

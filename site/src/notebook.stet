@@ -1,6 +1,7 @@
 // What this tab knows of each specimen's work, and how much of that it has yet to save.
 import ./block { Shape }
 import ./labels { Label }
+import ./locks { Obstacle }
 import ./merge_rules { is_whole, keeps_in_order }
 import ./merging { Kept, carry, restore }
 import ./scan { Specimen }
@@ -83,7 +84,7 @@ fn Sheet.merged_with(self, shape: Shape, theirs: Version) -> Kept {
   claim every it in theirs.strokes { is_whole(it, result.strokes) }
 
   // She loses nothing that she painted or brought back, unless she's told of a lock.
-  claim if result.notices.is_empty() {
+  claim if result.obstacles.is_empty() {
     every it in @shown.strokes {
       if @fate_of(it) is :carried | :restored { is_whole(it, result.strokes) }
     }
@@ -98,12 +99,15 @@ fn Sheet.merged_with(self, shape: Shape, theirs: Version) -> Kept {
   claim if restore(shape, @strokes_that_are(:restored), @shown.strokes, theirs) returns under
       and carry(shape, @strokes_that_are(:carried), theirs.locks) returns over {
     result.strokes == under.strokes + over.strokes
-      and result.notices == under.notices + over.notices
+      and result.obstacles == under.obstacles + over.obstacles
   }
 
   beneath = restore(shape, @strokes_that_are(:restored), @shown.strokes, theirs)
   on_top = carry(shape, @strokes_that_are(:carried), theirs.locks)
-  Kept { strokes: beneath.strokes + on_top.strokes, notices: beneath.notices + on_top.notices }
+  Kept {
+    strokes: beneath.strokes + on_top.strokes,
+    obstacles: beneath.obstacles + on_top.obstacles,
+  }
 }
 
 // Storage may have more in it than a tab has seen. So the notebook can only be changed by the
@@ -201,8 +205,13 @@ pub fn Notebook.replace(
 }
 
 // Takes in what storage has now, and gives none unless that's news. If it is, its locks take the
-// place of hers, and this gives what to tell her of the strokes that they've stopped.
-pub fn Notebook.take_in(edit self, shape: Shape, specimen: Specimen, newest: Work) -> List<Text>? {
+// place of hers, and this gives what was in the way of the strokes that they've stopped.
+pub fn Notebook.take_in(
+  edit self,
+  shape: Shape,
+  specimen: Specimen,
+  newest: Work,
+) -> List<Obstacle>? {
   spec was = (old self).sheet(specimen)
   claim (result is none) == (newest == was.saved.work())
   claim if result is none {
@@ -212,9 +221,9 @@ pub fn Notebook.take_in(edit self, shape: Shape, specimen: Specimen, newest: Wor
   }
 
   claim @sheet(specimen).saved.work() == newest and differs_only_on(self, old self, specimen)
-  claim if result is some(notices)
+  claim if result is some(obstacles)
       and was.merged_with(shape, @sheet(specimen).saved) returns merged {
-    @shown(specimen).strokes == merged.strokes and notices == merged.notices
+    @shown(specimen).strokes == merged.strokes and obstacles == merged.obstacles
   }
 
   // If the save then fails, her strokes are as safe from the next change.
@@ -233,7 +242,7 @@ pub fn Notebook.take_in(edit self, shape: Shape, specimen: Specimen, newest: Wor
     unused: sheet.unused + newest.strokes.size,
   }
 
-  merged.notices
+  merged.obstacles
 }
 
 // Ends a try at saving. If it succeeded, `written` is the sheet as it was when the write began.

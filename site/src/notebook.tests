@@ -113,7 +113,8 @@ test "strokes that go after another tab's lock obey it, and one that's left with
 test "her unsaved lock is dropped if another tab paints first, and what it spared stays spared" {
   var tab = Notebook(), stored = Work {}
   change(edit tab, 1, Work { locks: [lock_under_dabs()] }, :other)
-  _ = tab.add(1, Locks(shape, [lock_under_dabs()]).admit(shape, dab(20)) else panic("some is free"))
+  admitted = Locks(shape, [lock_under_dabs()]).admit(shape, dab(20))
+  _ = tab.add(1, admitted.rest else panic("some is free"))
   exchange(edit tab, 1, edit stored, false)
   stored.strokes.push(dab(5))
   exchange(edit tab, 1, edit stored, true)

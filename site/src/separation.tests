@@ -87,7 +87,7 @@ test "through any strokes, locks and unlocks, a locked bone keeps its cells and 
       :stroke(label, from, to) => {
         path = [from, to].map(cell => Point { column: cell % 8, row: cell / 8 % 4 })
         stroke = Stroke { label, slice: Slice { plane: :top, index: from / 48 }, size: 1, path }
-        if before.locks.admit(shape, stroke) is some(rest) { marks.push(rest.mark(shape)) }
+        if before.locks.admit(shape, stroke).rest is some(rest) { marks.push(rest.mark(shape)) }
       }
       :toggle_lock(bone) => if when_locked.swap_remove(bone) is not none {
         made.retain(lock => lock.bone != bone)

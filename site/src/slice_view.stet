@@ -50,7 +50,7 @@ pub view SliceView(plane: Plane) {
 }
 
 fn section_of(slice: Slice) -> Section {
-  allowed = if brush.draft is some(draft) { bench.locked.admit(shape, draft) } else { none }
+  allowed = if brush.draft is some(draft) { bench.locked.admit(shape, draft).rest } else { none }
   mark = allowed.map(stroke => stroke.mark(shape))
   drafted = Set.of(mark?.cells else [])
   tiles = slice.cells(shape).map(cell => {

@@ -32,7 +32,7 @@ fn Tab.act(edit self, deed: Deed) {
   seen = copy @notebook.shown(1)
   var next = copy seen
   match deed {
-    :paint(stroke) => if Locks(row, seen.locks).admit(row, stroke) is some(rest) {
+    :paint(stroke) => if Locks(row, seen.locks).admit(row, stroke).rest is some(rest) {
       @history.record(@notebook.add(1, rest))
     }
     :teach(lesson) => @change_to(@work().with_strokes(lesson), :other)
