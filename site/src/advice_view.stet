@@ -2,10 +2,10 @@
 import widgets/toasts
 import ./advice { Advice }
 import ./bench
+import ./examples { example_strokes }
 import ./growing
 import ./labels { Label }
 import ./locks { are_locked }
-import ./notebook
 import ./scan { shape }
 import ./slices { Plane, Slice }
 import ./tutor
@@ -63,7 +63,7 @@ fn current_wording() -> Wording {
   if growing.advice is some(advice) {
     hint: Hint = if advice.dispute == :unreached {
       if latest.growth.reach is none { :walled_off } else { :short_reach }
-    } else if bench.strokes == notebook.example_strokes {
+    } else if bench.strokes == example_strokes {
       :examples
     } else {
       :hatching

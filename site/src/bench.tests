@@ -1,10 +1,10 @@
 // What's on the bench: the examples, a change of specimen, and Clear.
 import test_tabs { css, role }
+import ./examples { example_strokes }
 import ./lab_steps {
   drag_through, open_lab, open_page, paint_on, point_at_cell, positions, press, reload, settle,
   tally, turn_to, untouched, with_examples,
 }
-import ./notebook { example_strokes }
 
 with test_tabs
 

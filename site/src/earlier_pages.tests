@@ -1,11 +1,11 @@
 // Opening the work that earlier pages saved in local storage, sound or damaged.
 import json
 import test_tabs { BrowserTab, open_blank_tab }
+import ./examples { example_strokes }
 import ./lab_steps {
   drag_through, load_page, notices, open_lab, paint_on, reload, saved_columns, tally, turn_to,
   unreadable, untouched,
 }
-import ./notebook { example_strokes }
 import ./scan { Specimen }
 
 with test_tabs

@@ -5,7 +5,6 @@ import ./locks { Obstacle }
 import ./merge_rules { is_whole, keeps_in_order }
 import ./merging { Kept, carry, restore }
 import ./scan { Specimen }
-import ./slices { Point, Slice }
 import ./strokes { Stroke }
 import ./versions { Numbered, Version }
 import ./work { Work }
@@ -277,20 +276,5 @@ pub fn Notebook.settle(edit self, specimen: Specimen, written: Sheet?) {
       it
     }),
     removed: sheet.removed.filter(number => saved.has(number) and not sheet.shown.has(number)),
-  }
-}
-
-// A newcomer finds two strokes on the first specimen, so that there's something to see at once.
-pub const example_strokes: List<Stroke> = [
-  example(:bone_1, [(44, 18), (52, 16), (61, 17), (68, 20)]),
-  example(:rock, [(34, 47), (48, 42), (66, 42), (84, 47)]),
-]
-
-fn example(label: Label, path: [(Int, Int)]) -> Stroke {
-  Stroke {
-    label,
-    slice: Slice { plane: :top, index: 24 },
-    size: 3,
-    path: path.map(((column, row)) => Point { column, row }),
   }
 }

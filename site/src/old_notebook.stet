@@ -1,7 +1,7 @@
 // Earlier pages saved every specimen's strokes in one text, as {"strokes":[[1,[…]],[2,[…]]]}. It's
 // cut into entries before any is parsed, so that damage to one can't spoil the rest.
 import json { Json }
-import ./notebook { example_strokes }
+import ./examples { example_strokes }
 import ./scan { Specimen }
 import ./strokes { Stroke }
 

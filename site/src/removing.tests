@@ -1,11 +1,11 @@
 // Removing one stroke, as she meets it on the page.
 import test_tabs { css, role }
+import ./examples { example_strokes }
 import ./lab_steps {
   brief_notices, dab_bone_2, differences_shown, drag_rock_across_skull, drag_through, locked_bones,
   open_page, open_phone, paint_on, point_at_cell, positions, press, reload, remove_at,
   saved_strokes, scores_in_view, settle, stage, tally, volumes,
 }
-import ./notebook { example_strokes }
 
 with test_tabs
 

@@ -2,12 +2,12 @@
 import json
 import test_tabs { css, wait }
 import ./drawer { Drawer, Saved }
+import ./examples { example_strokes }
 import ./fake_drawer { FakeDrawer, in_drawer, save_unheard }
 import ./lab_steps {
   dab_at, drag_through, no_room, notices, open_lab, open_page, paint_on, press, reload,
   saved_columns, saved_strokes, turn_to,
 }
-import ./notebook { example_strokes }
 import ./slices { Point }
 import ./strokes { Stroke }
 

@@ -1,7 +1,7 @@
 import ./block { Shape }
+import ./examples { example_strokes }
 import ./growth { grow }
 import ./locks { Lock, Locks }
-import ./notebook { example_strokes }
 import ./scan { Scan }
 import ./separation { separate }
 import ./strokes { paint }

@@ -2,12 +2,12 @@
 // has one learns of the other's when it saves.
 import test_tabs { wait }
 import ./drawer { Drawer }
+import ./examples { example_strokes }
 import ./fake_drawer { FakeDrawer, in_drawer }
 import ./lab_steps {
   brief_notices, drag_rock_across_skull, drag_through, locked_bones, no_room, notices, open_page,
   press, reload, saved_strokes, turn_to, volumes,
 }
-import ./notebook { example_strokes }
 
 with test_tabs
 

@@ -1,12 +1,12 @@
 // A removal that isn't saved yet, when another tab gets in first.
 import test_tabs { wait }
 import ./drawer { Drawer }
+import ./examples { example_strokes }
 import ./fake_drawer { FakeDrawer, in_drawer, save_unheard }
 import ./lab_steps {
   dab_bone_2, dab_rock, drag_rock_across_skull, drag_through, notices, open_lab, open_page,
   paint_on, press, remove_at, saved_columns, saved_strokes, volumes,
 }
-import ./notebook { example_strokes }
 
 with test_tabs
 

@@ -3,12 +3,12 @@ import json
 import random
 import test_tabs { css, wait }
 import ./drawer { Drawer, Saved }
+import ./examples { example_strokes }
 import ./fake_drawer { FakeDrawer, in_drawer, save_unheard }
 import ./lab_steps {
   dab_at, drag_through, open_lab, open_page, paint_on, point_at_cell, press, reload, saved_columns,
   saved_strokes, settle, stage, turn_to,
 }
-import ./notebook { example_strokes }
 import ./scan { Specimen }
 import ./slices { Point }
 import ./strokes { Stroke }
