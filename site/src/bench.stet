@@ -7,10 +7,10 @@ import widgets/toasts
 import ./block { Spot }
 import ./differences
 import ./growth { Growth }
+import ./journal { Step }
 import ./keeping { keeper }
 import ./labels { Label }
 import ./locks { Locks }
-import ./notebook { Step }
 import ./removal { Removal }
 import ./scan { Scan, Specimen, shape }
 import ./strokes { Stroke, paint }

@@ -1,6 +1,7 @@
 // Uses a notebook as bench.stet and keeping.stet do, with a plain value in place of storage.
 import ./block { Shape }
-import ./notebook { Notebook, Step }
+import ./journal { Step }
+import ./notebook { Notebook }
 import ./scan { Specimen }
 import ./work { Work }
 

@@ -4,7 +4,8 @@ import router
 import storage
 import widgets/toasts
 import ./drawer
-import ./notebook { Notebook, Sheet, Step }
+import ./journal { Step }
+import ./notebook { Notebook, Sheet }
 import ./old_notebook
 import ./scan { Specimen, shape }
 import ./strokes { Stroke }

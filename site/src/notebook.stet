@@ -1,5 +1,6 @@
 // What this tab knows of each specimen's work, and how much of that it has yet to save.
 import ./block { Shape }
+import ./journal { Fate, Journal, Step }
 import ./labels { Label }
 import ./locks { Obstacle }
 import ./merge_rules { is_whole, keeps_in_order }
@@ -9,53 +10,23 @@ import ./strokes { Stroke }
 import ./versions { Numbered, Version }
 import ./work { Work }
 
-// A change other than painting a stroke.
-pub type Step = removal | undo | redo | other
-
-// How a stroke came into her work. One of hers that Redo made again is `redone` until a try at
-// saving, and then counts as painted.
-type Origin = painted | taught | brought_back | redone
-data Arrival { number: Int, origin: Origin }
-
-table origin_by(step: Step, is_tutors: Bool) -> Origin {
-  :undo | _     => :brought_back
-  _     | true  => :taught
-  _     | false => :redone
-}
-
-// What becomes of a stroke if another tab turns out to have changed the specimen. One that's
-// `carried` goes after that tab's work, and one that's `restored` keeps its place. A lesson is only
-// right for the paint that the tutor saw.
-pub type Fate = as_stored | carried | restored | dropped_lesson | dropped_redo
-
-// `saved` is what storage had when it was last looked at, and `shown` is what she sees. The
-// arrivals and the removals are hers since then.
+// `saved` is what storage had when it was last looked at, `shown` is what she sees, and the journal
+// says how she got from the one to the other.
 pub type Sheet {
   pub readonly saved: Version = Version {},
   pub readonly shown: Version = Version {},
-  arrivals: List<Arrival> = [],
-  removed: List<Int> = [],
+  journal: Journal = Journal(),
   unused: Int = 0,
 }
   // So no new stroke can be taken for an earlier one.
   claim every it in @saved.strokes { it.number < @unused }
   claim every it in @shown.strokes { it.number < @unused }
-  claim every it in @arrivals { it.number < @unused }
+  claim every it in @journal.arrivals { it.number < @unused }
 
 // This goes by the numbers too, since a new stroke can be just like one that she has removed.
 pub fn Sheet.is_unsaved(self) -> Bool { @shown != @saved }
 
-// Undo and Redo can bring a stroke in many times over. It's the first time that counts, unless one
-// was in a lesson.
-pub fn Sheet.fate_of(self, own: Numbered) -> Fate {
-  if @saved.has(own.number) { return :as_stored }
-  if @arrivals.has(Arrival { number: own.number, origin: :taught }) { return :dropped_lesson }
-  match @arrivals.first_where(it => it.number == own.number)?.origin {
-    some(:painted) => :carried
-    some(:redone) => :dropped_redo
-    else => :restored
-  }
-}
+pub fn Sheet.fate_of(self, own: Numbered) -> Fate { @journal.fate_of(own.number, @saved) }
 
 pub fn Sheet.strokes_that_are(self, fate: Fate) -> List<Numbered> {
   @shown.strokes.filter(it => @fate_of(it) == fate)
@@ -63,7 +34,7 @@ pub fn Sheet.strokes_that_are(self, fate: Fate) -> List<Numbered> {
 
 // The saved strokes that she has removed, and that another tab's work still has.
 pub fn Sheet.removals_dropped_by(self, theirs: Version) -> List<Stroke> {
-  theirs.missing_from(@shown).filter(it => @removed.has(it.number)).map(it => it.stroke)
+  theirs.missing_from(@shown).filter(it => @journal.removed.has(it.number)).map(it => it.stroke)
 }
 
 // The bones that she has locked or unlocked since then.
@@ -143,15 +114,16 @@ pub fn Notebook.add(edit self, specimen: Specimen, stroke: Stroke) -> Version {
   // It's a new stroke, whatever it looks like, and it changes no other's fate.
   claim @sheet(specimen).fate_of(added) == :carried
   claim every it in was.shown.strokes { @sheet(specimen).fate_of(it) == was.fate_of(it) }
+  claim @sheet(specimen).journal.removed == was.journal.removed
   claim differs_only_on(self, old self, specimen)
 
   sheet = @sheet(specimen)
-  number = sheet.unused
+  made = Numbered { number: sheet.unused, stroke }
   @sheets[specimen] = Sheet {
     ..sheet,
-    shown: Version { ..sheet.shown, strokes: sheet.shown.strokes + [Numbered { number, stroke }] },
-    arrivals: sheet.arrivals + [Arrival { number, origin: :painted }],
-    unused: number + 1,
+    shown: Version { ..sheet.shown, strokes: sheet.shown.strokes + [made] },
+    journal: sheet.journal.after_step(:paint, [made], []),
+    unused: made.number + 1,
   }
 
   sheet.shown
@@ -178,25 +150,28 @@ pub fn Notebook.replace(
       fate = @sheet(specimen).fate_of(it)
       if seen.has(it.number) or step == :undo {
         fate == was.fate_of(it)
-      } else if it.stroke.is_tutors() {
+      } else if step != :paint and it.stroke.is_tutors() {
         fate is :as_stored | :dropped_lesson
       }
     }
   }
 
+  // A removal is noted, and so is a Redo that takes away just one stroke, but no other step is.
+  spec is_noted = step == :removal or (step == :redo and seen.missing_from(next).size == 1)
+  claim if result {
+    every number: Int {
+      @sheet(specimen).journal.removed.has(number)
+        == (was.journal.removed.has(number)
+          or (is_noted and seen.has(number) and not next.has(number)))
+    }
+  }
+
   sheet = @sheet(specimen)
   if sheet.shown != seen { return false }
-  arrived = next.missing_from(seen)
-    .map(it => Arrival { number: it.number, origin: origin_by(step, it.stroke.is_tutors()) })
-
-  // A Redo that takes away just one stroke is a removal, or a Clear that comes to the same.
-  gone = seen.missing_from(next).map(it => it.number)
-  is_removal = step is :removal | :redo and gone.size == 1
   @sheets[specimen] = Sheet {
     saved: sheet.saved,
     shown: next,
-    arrivals: sheet.arrivals + arrived,
-    removed: if is_removal { sheet.removed + gone } else { sheet.removed },
+    journal: sheet.journal.after_step(step, next.missing_from(seen), seen.missing_from(next)),
     unused: max(sheet.unused, next.strokes.map(it => it.number + 1).max() else 0),
   }
 
@@ -237,7 +212,7 @@ pub fn Notebook.take_in(
   @sheets[specimen] = Sheet {
     saved: theirs,
     shown: Version { ..theirs, strokes: merged.strokes },
-    arrivals: sheet.arrivals,
+    journal: sheet.journal.after_merge(),
     unused: sheet.unused + newest.strokes.size,
   }
 
@@ -265,16 +240,17 @@ pub fn Notebook.settle(edit self, specimen: Specimen, written: Sheet?) {
     every it: Numbered { @sheet(specimen).fate_of(it) is :as_stored | :restored }
   }
 
+  // A removal stays noted until it's saved or undone.
+  claim every number in was.journal.removed {
+    @sheet(specimen).journal.removed.has(number)
+      == (@sheet(specimen).saved.has(number) and not was.shown.has(number))
+  }
+
   sheet = @sheet(specimen)
   saved = written?.shown else sheet.saved
   @sheets[specimen] = Sheet {
     ..sheet,
     saved,
-    arrivals: sheet.arrivals[(written?.arrivals.size else 0)..].map(it => if it.origin == :redone {
-      Arrival { ..it, origin: :painted }
-    } else {
-      it
-    }),
-    removed: sheet.removed.filter(number => saved.has(number) and not sheet.shown.has(number)),
+    journal: sheet.journal.after_try(written?.journal.arrivals.size else 0, saved, sheet.shown),
   }
 }

@@ -3,9 +3,10 @@ import random { Rng }
 import extra/undo { History }
 import ./block { Spot }
 import ./fake_keeper { Told, change }
+import ./journal { Step }
 import ./labels { Label }
 import ./locks { Locks }
-import ./notebook { Notebook, Step }
+import ./notebook { Notebook }
 import ./removal { Removal }
 import ./report
 import ./sketches { drag, grown, row }
