@@ -11,6 +11,7 @@ import ./journal { Step }
 import ./keeping { keeper }
 import ./labels { Label }
 import ./locks { Locks }
+import ./merging { Merge }
 import ./removal { Removal }
 import ./scan { Scan, Specimen, shape }
 import ./strokes { Stroke, paint }
@@ -42,12 +43,14 @@ task load_scan {
   @scan = await worker.run(() => Scan.of(number)) else Scan.of(number)
 }
 
-// Undo would erase what another tab has painted, so it can only go back as far as those strokes.
-fn restart_history(their_count: Size) {
+// Undo would erase what another tab has done, so it can only take back the strokes that went on top.
+fn restart_history(merge: Merge) {
   differences.forget()
   @history.clear()
-  for count in their_count..@strokes.size {
-    @history.record(Version { ..@kept.version, strokes: @kept.version.strokes[..count] })
+  var before = merge.base
+  for stroke in merge.carried {
+    @history.record(before)
+    before.strokes.push(stroke)
   }
 }
 

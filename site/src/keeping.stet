@@ -5,16 +5,17 @@ import storage
 import widgets/toasts
 import ./drawer
 import ./journal { Step }
-import ./notebook { Notebook, Sheet }
+import ./merge_notices
+import ./merging { Merge }
+import ./notebook { Notebook }
 import ./old_notebook
 import ./scan { Specimen, shape }
 import ./strokes { Stroke }
 import ./versions { Version }
 import ./work { Work }
 
-// `on.outside_change` says that storage has changed, and that this many of the specimen's strokes
-// come before those of hers that went on top.
-pub helper keeper(specimen: Specimen, on.outside_change: Size) {
+// `on.outside_change` says that another tab has changed the open specimen, and what came of that.
+pub helper keeper(specimen: Specimen, on.outside_change: Merge) {
   var notebook = Notebook()
   var damaged = Set<Specimen>()
 
@@ -64,18 +65,7 @@ pub helper keeper(specimen: Specimen, on.outside_change: Size) {
     )
 
     note_damage(number, newest.is_damaged)
-    own = @notebook.sheet(number)
-    if @notebook.take_in(shape, number, newest.work) is some(skips) {
-      merged = @notebook.sheet(number)
-      report_dropped_locks(number, own)
-      report_dropped_lesson(number, own)
-      report_dropped_removals(number, own.removals_dropped_by(merged.saved))
-      report_skips(number, skips.map(obstacle => obstacle.notice()))
-      if number == specimen {
-        on.outside_change(merged.shown.strokes.size - merged.strokes_that_are(:carried).size)
-      }
-    }
-
+    if @notebook.take_in(shape, number, newest.work) is some(merge) { announce(number, merge) }
     writing = copy @notebook.sheet(number)
     next = writing.shown.work()
     if writing.is_unsaved() and not await drawer.write(number, next, newest) {
@@ -90,11 +80,12 @@ pub helper keeper(specimen: Specimen, on.outside_change: Size) {
     @problems.swap_remove(number)
   }
 
-  // It's all said in one notice, since only the newest shows.
-  fn report_skips(number: Specimen, reasons: [Text]) {
-    if reasons.is_empty() { return }
-    notice = Set.of(reasons).keys().join(" ")
-    toasts.show(if number == specimen { notice } else { "On specimen {number}, {notice}" })
+  // A loss stays until it's dismissed, since she may be looking at the other tab.
+  fn announce(number: Specimen, merge: Merge) {
+    is_open = number == specimen
+    for notice in merge_notices.of_losses(merge, number) { warn(notice) }
+    if merge_notices.of_obstacles(merge, number, is_open) is some(notice) { toasts.show(notice) }
+    if is_open { on.outside_change(merge) }
   }
 
   fn give_up(number: Specimen, problem: Str) {
@@ -130,29 +121,6 @@ pub helper keeper(specimen: Specimen, on.outside_change: Size) {
 
     await router.ask_before_leaving("Your latest strokes haven't been saved. Leave anyway?")
   }
-}
-
-// This stays until it's dismissed, since she may be looking at the other tab.
-fn report_dropped_locks(number: Specimen, own: Sheet) {
-  for bone in own.unsaved_locks() {
-    deed = if own.shown.work().lock_on(bone) is none { "unlock" } else { "lock" }
-    warn("Another tab changed specimen {number} first, so your {deed} of {bone.title} was dropped.")
-  }
-}
-
-fn report_dropped_lesson(number: Specimen, own: Sheet) {
-  if own.strokes_that_are(:dropped_lesson).is_empty() { return }
-  warn("Another tab changed specimen {number} first, so the tutor's lesson was dropped.")
-}
-
-fn report_dropped_removals(number: Specimen, staying: [Stroke]) {
-  what = match staying {
-    [] => return
-    [stroke] => "the {stroke.title()}"
-    else => "{staying.size} strokes"
-  }
-
-  warn("Another tab changed specimen {number} first, so your removal of {what} was dropped.")
 }
 
 // The old text is never mended, so its size is noted, and she's told only once.

@@ -11,6 +11,22 @@ import ./versions { Numbered, Version }
 
 part proofs/merging
 
+// What came of putting her unsaved work together with another tab's.
+pub data Merge {
+  // That tab's work, with the strokes that Undo brought back in their old places.
+  base: Version,
+  // What's left of her new strokes, which go after those.
+  carried: List<Numbered>,
+  // What was in the way of any of her strokes.
+  obstacles: List<Obstacle> = [],
+  dropped_locks: List<LockChange> = [],
+  is_lesson_dropped: Bool = false,
+  // The strokes that she had removed, and that stay.
+  dropped_removals: List<Stroke> = [],
+}
+
+pub type LockChange = lock(Label) | unlock(Label)
+
 // Some strokes, and what was in the way of any that a lock has stopped.
 pub data Kept { strokes: List<Numbered>, obstacles: List<Obstacle> = [] }
 

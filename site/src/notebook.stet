@@ -1,10 +1,9 @@
 // What this tab knows of each specimen's work, and how much of that it has yet to save.
 import ./block { Shape }
 import ./journal { Fate, Journal, Step }
-import ./labels { Label }
-import ./locks { Obstacle }
+import ./labels
 import ./merge_rules { is_whole, keeps_in_order }
-import ./merging { Kept, carry, restore }
+import ./merging { LockChange, Merge, carry, restore }
 import ./scan { Specimen }
 import ./strokes { Stroke }
 import ./versions { Numbered, Version }
@@ -26,57 +25,69 @@ pub type Sheet {
 // This goes by the numbers too, since a new stroke can be just like one that she has removed.
 pub fn Sheet.is_unsaved(self) -> Bool { @shown != @saved }
 
-pub fn Sheet.fate_of(self, own: Numbered) -> Fate { @journal.fate_of(own.number, @saved) }
+fn Sheet.fate_of(self, own: Numbered) -> Fate { @journal.fate_of(own.number, @saved) }
 
-pub fn Sheet.strokes_that_are(self, fate: Fate) -> List<Numbered> {
+fn Sheet.strokes_that_are(self, fate: Fate) -> List<Numbered> {
   @shown.strokes.filter(it => @fate_of(it) == fate)
 }
 
-// The saved strokes that she has removed, and that another tab's work still has.
-pub fn Sheet.removals_dropped_by(self, theirs: Version) -> List<Stroke> {
-  theirs.missing_from(@shown).filter(it => @journal.removed.has(it.number)).map(it => it.stroke)
-}
-
-// The bones that she has locked or unlocked since then.
-pub fn Sheet.unsaved_locks(self) -> List<Label> {
+fn Sheet.unsaved_locks(self) -> List<LockChange> {
   (shown, saved) = (@shown.work(), @saved.work())
-  labels.bones.filter(bone => shown.lock_on(bone) != saved.lock_on(bone))
+  labels.bones
+    .filter(bone => shown.lock_on(bone) != saved.lock_on(bone))
+    .map(bone => if shown.lock_on(bone) is none { LockChange.unlock(bone) } else { :lock(bone) })
 }
 
 // Numbers the work that a step of hers leads to.
 pub fn Sheet.next_version(self, next: Work) -> Version { @shown.followed_by(next, @unused) }
 
-fn Sheet.merged_with(self, shape: Shape, theirs: Version) -> Kept {
+fn Sheet.merged_with(self, shape: Shape, theirs: Version) -> Merge {
   proved require every it in theirs.strokes { @saved.has(it.number) or it.number >= @unused }
+  spec merged = result.base.strokes + result.carried
 
   // So a save that follows drops nothing that this tab hadn't seen.
-  claim keeps_in_order(theirs, result.strokes)
-  claim every it in theirs.strokes { is_whole(it, result.strokes) }
+  claim keeps_in_order(theirs, merged) and result.base.locks == theirs.locks
+  claim every it in theirs.strokes { is_whole(it, merged) }
 
-  // She loses nothing that she painted or brought back, unless she's told of a lock.
+  // She loses nothing that she painted or brought back, unless a lock is named as in its way.
   claim if result.obstacles.is_empty() {
     every it in @shown.strokes {
-      if @fate_of(it) is :carried | :restored { is_whole(it, result.strokes) }
+      if @fate_of(it) is :carried | :restored { is_whole(it, merged) }
     }
   }
 
   // Nothing else is added, so a lesson is dropped.
-  claim every it in result.strokes {
+  claim every it in merged {
     theirs.has(it.number) or (@shown.has(it.number) and @fate_of(it) is :carried | :restored)
   }
 
   // What she brought back is among their strokes, and what she painted goes after them all.
   claim if restore(shape, @strokes_that_are(:restored), @shown.strokes, theirs) returns under
       and carry(shape, @strokes_that_are(:carried), theirs.locks) returns over {
-    result.strokes == under.strokes + over.strokes
+    result.base.strokes == under.strokes
+      and result.carried == over.strokes
       and result.obstacles == under.obstacles + over.obstacles
+  }
+
+  // A lesson or a removal that's dropped is named as such.
+  claim result.is_lesson_dropped == any it in @shown.strokes { @fate_of(it) == :dropped_lesson }
+  claim every it in theirs.strokes {
+    if @journal.removed.has(it.number) and not @shown.has(it.number) {
+      result.dropped_removals.has(it.stroke)
+    }
   }
 
   beneath = restore(shape, @strokes_that_are(:restored), @shown.strokes, theirs)
   on_top = carry(shape, @strokes_that_are(:carried), theirs.locks)
-  Kept {
-    strokes: beneath.strokes + on_top.strokes,
+  Merge {
+    base: Version { strokes: beneath.strokes, locks: theirs.locks },
+    carried: on_top.strokes,
     obstacles: beneath.obstacles + on_top.obstacles,
+    dropped_locks: @unsaved_locks(),
+    is_lesson_dropped: not @strokes_that_are(:dropped_lesson).is_empty(),
+    dropped_removals: theirs.missing_from(@shown)
+      .filter(it => @journal.removed.has(it.number))
+      .map(it => it.stroke),
   }
 }
 
@@ -178,14 +189,9 @@ pub fn Notebook.replace(
   true
 }
 
-// Takes in what storage has now, and gives none unless that's news. If it is, its locks take the
-// place of hers, and this gives what was in the way of the strokes that they've stopped.
-pub fn Notebook.take_in(
-  edit self,
-  shape: Shape,
-  specimen: Specimen,
-  newest: Work,
-) -> List<Obstacle>? {
+// Takes in what storage has now. If another tab has changed that, there's a merge, in which its
+// locks take the place of hers.
+pub fn Notebook.take_in(edit self, shape: Shape, specimen: Specimen, newest: Work) -> Merge? {
   spec was = (old self).sheet(specimen)
   claim (result is none) == (newest == was.saved.work())
   claim if result is none {
@@ -195,9 +201,9 @@ pub fn Notebook.take_in(
   }
 
   claim @sheet(specimen).saved.work() == newest and differs_only_on(self, old self, specimen)
-  claim if result is some(obstacles)
-      and was.merged_with(shape, @sheet(specimen).saved) returns merged {
-    @shown(specimen).strokes == merged.strokes and obstacles == merged.obstacles
+  claim if result is some(merge)
+      and was.merged_with(shape, @sheet(specimen).saved) returns expected {
+    merge == expected and @shown(specimen).strokes == merge.base.strokes + merge.carried
   }
 
   // If the save then fails, her strokes are as safe from the next change.
@@ -208,15 +214,15 @@ pub fn Notebook.take_in(
   sheet = @sheet(specimen)
   if newest == sheet.saved.work() { return none }
   theirs = sheet.saved.followed_by(newest, sheet.unused)
-  merged = sheet.merged_with(shape, theirs)
+  merge = sheet.merged_with(shape, theirs)
   @sheets[specimen] = Sheet {
     saved: theirs,
-    shown: Version { ..theirs, strokes: merged.strokes },
+    shown: Version { ..theirs, strokes: merge.base.strokes + merge.carried },
     journal: sheet.journal.after_merge(),
     unused: sheet.unused + newest.strokes.size,
   }
 
-  merged.obstacles
+  merge
 }
 
 // Ends a try at saving. If it succeeded, `written` is the sheet as it was when the write began.

@@ -2,7 +2,7 @@
 import random { Rng }
 import extra/undo { History }
 import ./block { Spot }
-import ./fake_keeper { Told, change }
+import ./fake_keeper { change }
 import ./journal { Step }
 import ./labels { Label }
 import ./locks { Locks }
@@ -57,10 +57,17 @@ fn Tab.change_to(edit self, next: Work, step: Step) {
   change(edit @notebook, 1, next, step)
 }
 
+// How many removals she's told were dropped, and whether she's told of a lesson or of a lock.
+data Told { removals: Size = 0, of_lesson: Bool = false, of_lock: Bool = false }
+
 fn Tab.exchange(edit self, edit stored: Work, has_room: Bool) -> Told {
-  told = fake_keeper.exchange(edit @notebook, row, 1, edit stored, has_room) else return Told {}
+  merge = fake_keeper.exchange(edit @notebook, row, 1, edit stored, has_room) else return Told {}
   @history.clear()
-  told
+  Told {
+    removals: merge.dropped_removals.size,
+    of_lesson: merge.is_lesson_dropped,
+    of_lock: not merge.obstacles.is_empty(),
+  }
 }
 
 // A tag is a skipped cell that's off the row, so it tells strokes apart and changes no paint.
