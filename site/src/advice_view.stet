@@ -1,14 +1,12 @@
 // Tells the preparator where to paint next.
-import widgets/toasts
 import ./advice { Advice }
 import ./bench
 import ./examples { example_strokes }
 import ./growing
 import ./labels { Label }
-import ./locks { are_locked }
 import ./scan { shape }
-import ./slices { Plane, Slice }
-import ./tutor
+import ./slices { Slice }
+import ./tutoring { TutorButton }
 import ./viewer
 
 data Wording { heading: Text, paragraphs: List<Text> }
@@ -113,30 +111,6 @@ view Words(wording: Wording) {
 
 view GoButton() {
   <button class="primary" on.click={viewer.follow_advice()}>"Go to that slice"</button>
-}
-
-view TutorButton() {
-  <button aria-disabled={growing.is_busy} on.click={ask_tutor()}>"Paint it for me"</button>
-}
-
-// The tutor paints the recommended slice, or the middle one if there's no advice yet. A press while
-// the labels are growing is ignored, since the advice is then out of date.
-fn ask_tutor() {
-  if growing.is_busy { return }
-  (some(scan), some(separation)) = (bench.scan, growing.separation) else return
-  spot = growing.advice?.spot else shape.middle()
-  plane = growing.advice?.slice.plane else Plane.top
-  viewer.go_to(plane, spot)
-  strokes = tutor.lesson(scan.truth, separation, plane.slice_at(spot))
-  if strokes.is_empty() {
-    match tutor.locks_in_the_way(scan.truth, separation, plane.slice_at(spot)) {
-      [] => toasts.show("The tutor won't paint over your strokes on this slice.")
-      bones =>
-        toasts.show("The tutor has nothing to paint on this slice while {are_locked(bones)}.")
-    }
-  }
-
-  bench.add_lesson(strokes)
 }
 
 fn reason(advice: Advice) -> Text {

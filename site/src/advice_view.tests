@@ -1,7 +1,7 @@
 import test_tabs { css, role }
 import ./lab_steps {
-  dab_rock, drag_through, open_lab, open_page, paint_skull_and_rock, positions, press, set_reach,
-  settle, skull_and_rock, stage,
+  dab_rock, drag_through, open_lab, open_page, paint_skull_and_rock, positions, set_reach, settle,
+  skull_and_rock, stage,
 }
 import ./scan { shape }
 import ./slices { Plane, Slice }
@@ -83,38 +83,6 @@ test "at every reach, the advice speaks of hatching only if its slice has some" 
   }
 }
 
-test "the tutor paints a slice as one step to undo, and then goes where the advice says" {
-  set_time_limit(120s)
-  tab = open_lab()
-  press(tab, "Paint it for me")
-  advised = tab.texts(css(".next-step h2"))[0]
-  expect advised.starts_with("Paint next: ")
-  tally = tab.texts(css(".tally"))
-
-  press(tab, "Paint it for me")
-  expect Plane.all.any(plane => "Paint next: {tab.name_of(stage(plane))}" == advised)
-  expect tab.texts(css(".tally")) != tally
-  press(tab, "Undo")
-  expect tab.texts(css(".tally")) == tally
-}
-
-test "the tutor waits for the labels, and doesn't paint from advice that's out of date" {
-  set_time_limit(120s)
-  tab = open_lab()
-  tab.double_click("Paint it for me")
-  settle()
-  tab.click("Undo")
-  expect tab.is_disabled("Undo") and tab.is_disabled("Clear all strokes")
-}
-
-test "the tutor starts where there's bone, wherever the views have been left" {
-  set_time_limit(120s)
-  tab = open_lab()
-  tab.type("Top slice", "1")
-  press(tab, "Paint it for me")
-  expect tab.is_visible("Go to that slice") and tab.value("Top slice") == "25"
-}
-
 test "a slice loses its mark when its strokes are erased" {
   set_time_limit(120s)
   tab = open_lab()
@@ -124,16 +92,6 @@ test "a slice loses its mark when its strokes are erased" {
   drag_through(tab, :front, [(10, 10)])
   expect tab.attribute(css(".plane-front .painted"), "d") == ""
     and tab.is_visible("Start with a bone")
-}
-
-test "with another view enlarged, the tutor shows the slice that it paints" {
-  set_time_limit(120s)
-  tab = open_lab()
-  paint_skull_and_rock(tab)
-  expect tab.is_visible("Paint next: Top slice 17")
-  tab.click("Enlarge the side view")
-  tab.click("Paint it for me")
-  expect tab.texts(css(".pane h2")) == ["Top"] and tab.value("Top slice") == "17"
 }
 
 test "whatever is enlarged, both buttons end on the recommended slice" {
