@@ -9,14 +9,14 @@ import ./slices { Slice }
 import ./tutoring { TutorButton }
 import ./viewer
 
-data Wording { heading: Text, paragraphs: List<Text> }
+// The words and the buttons both go by this. Once it's `settled`, nothing is in doubt.
+type State = scanning | lacking(Lack) | recommending(Advice, Hint) | settled(unlocked: List<Label>)
 
-table Prompt | heading: Str                | detail: Str {
-  scanning   | "Scanning the block…"       | ""
-  no_bone    | "Start with a bone"         | "The paler shapes are bone. Pick Bone 1, and drag a short stroke inside one of them."
-  no_rock    | "Now mark some rock"        | "Nothing is holding the bone back yet. Pick Rock, and drag across the darker ground."
-  all_locked | "Now mark some rock"        | "Every cell is locked. Unlock a bone, pick Rock, and drag across the darker ground."
-  finished   | "This specimen is finished" | "Nothing is in doubt, and all five bones are locked."
+// What has to be painted before a slice can be recommended.
+table Lack   | heading: Str         | detail: Str {
+  no_bone    | "Start with a bone"  | "The paler shapes are bone. Pick Bone 1, and drag a short stroke inside one of them."
+  no_rock    | "Now mark some rock" | "Nothing is holding the bone back yet. Pick Rock, and drag across the darker ground."
+  all_locked | "Now mark some rock" | "Every cell is locked. Unlock a bone, pick Rock, and drag across the darker ground."
 }
 
 // What to do on the recommended slice.
@@ -27,35 +27,11 @@ table Hint    | words: Str {
   hatching    | "Brush over the pink hatching with what it really is."
 }
 
-fn prompting(prompt: Prompt) -> Wording {
-  Wording {
-    heading: prompt.heading,
-    paragraphs: if prompt.detail.is_empty() { [] } else { [prompt.detail] },
-  }
-}
-
-fn recommending(advice: Advice, hint: Hint) -> Wording {
-  Wording {
-    heading: "Paint next: {advice.slice.title()}",
-    paragraphs: [reason(advice), hint.words],
-  }
-}
-
-fn asking_to_lock(unlocked: [Label]) -> Wording {
-  Wording {
-    heading: "Nothing is in doubt",
-    paragraphs: [
-      "Every cell has a clear winner.",
-      "Still to be locked: {labels.listed(unlocked)}.",
-    ],
-  }
-}
-
-fn current_wording() -> Wording {
-  latest = growing.separation else return prompting(:scanning)
-  if not growing.has_bone { return prompting(:no_bone) }
+fn current_state() -> State {
+  latest = growing.separation else return :scanning
+  if not growing.has_bone { return :lacking(:no_bone) }
   if not growing.has_rock {
-    return prompting(if bench.locked.cells.has(:unlabeled) { :no_rock } else { :all_locked })
+    return :lacking(if bench.locked.cells.has(:unlabeled) { :no_rock } else { :all_locked })
   }
 
   if growing.advice is some(advice) {
@@ -67,11 +43,34 @@ fn current_wording() -> Wording {
       :hatching
     }
 
-    return recommending(advice, hint)
+    return :recommending(advice, hint)
   }
 
-  unlocked = labels.bones.filter(bone => not latest.growth.locks.bones.has(bone))
-  if unlocked.is_empty() { prompting(:finished) } else { asking_to_lock(unlocked) }
+  :settled(labels.bones.filter(bone => not latest.growth.locks.bones.has(bone)))
+}
+
+data Wording { heading: Text, paragraphs: List<Text> = [] }
+
+fn State.wording(self) -> Wording {
+  match self {
+    :scanning => Wording { heading: "Scanning the block…" }
+    :lacking(lack) => Wording { heading: lack.heading, paragraphs: [lack.detail] }
+    :recommending(advice, hint) => Wording {
+      heading: "Paint next: {advice.slice.title()}",
+      paragraphs: [reason(advice), hint.words],
+    }
+    :settled(unlocked) if unlocked.is_empty() => Wording {
+      heading: "This specimen is finished",
+      paragraphs: ["Nothing is in doubt, and all five bones are locked."],
+    }
+    :settled(unlocked) => Wording {
+      heading: "Nothing is in doubt",
+      paragraphs: [
+        "Every cell has a clear winner.",
+        "Still to be locked: {labels.listed(unlocked)}.",
+      ],
+    }
+  }
 }
 
 const longest_advice = Advice {
@@ -81,21 +80,22 @@ const longest_advice = Advice {
   dispute: :between(:bone_1, :bone_2),
 }
 
-const longest_wordings: List<Wording> = Prompt.all.map(prompting)
-  + Hint.all.map(hint => recommending(longest_advice, hint))
-  + [asking_to_lock(labels.bones)]
+const wordiest_states: List<State> = [State.scanning, :settled([]), :settled(labels.bones)]
+  + Lack.all.map(lack => State.lacking(lack))
+  + Hint.all.map(hint => State.recommending(longest_advice, hint))
+
+const longest_wordings: List<Wording> = wordiest_states.map(state => state.wording())
 
 // Everything that this can say is laid out unseen behind it, with both buttons. So it has one
 // height at each width and in each font, and the views never move when its words change.
 pub view NextStep() {
-  is_scanning = growing.separation is none
-  is_settled = growing.has_bone and growing.has_rock and growing.advice is none
+  live state = current_state()
 
   <section class="next-step" aria-label="Next step">
-    <div class="words" role="status"><Words wording={current_wording()}/></div>
+    <div class="words" role="status"><Words wording={@state.wording()}/></div>
     <div class="row">
-      if growing.advice is not none { <GoButton/> }
-      if not is_scanning and not is_settled { <TutorButton/> }
+      if @state is :recommending(_, _) { <GoButton/> }
+      if @state is :lacking(_) | :recommending(_, _) { <TutorButton/> }
     </div>
     for i, wording in longest_wordings key i {
       <div class="words unseen"><Words wording={wording}/></div>

@@ -1,7 +1,7 @@
-import test_tabs { css, role }
+import test_tabs { BrowserTab, css, role }
 import ./lab_steps {
-  dab_rock, drag_through, open_lab, open_page, paint_skull_and_rock, positions, set_reach, settle,
-  skull_and_rock, stage,
+  dab_rock, drag_through, open_lab, open_page, paint_skull_and_rock, positions, press, set_reach,
+  settle, skull_and_rock, stage,
 }
 import ./scan { shape }
 import ./slices { Plane, Slice }
@@ -16,6 +16,25 @@ test "it asks for bone, then for rock, and only then recommends a slice" {
   expect tab.is_visible("Now mark some rock") and not tab.is_visible("Go to that slice")
   dab_rock(tab, 60, 42)
   expect tab.is_visible("Go to that slice")
+}
+
+fn offer(tab: BrowserTab) -> List<Text> { tab.texts(css(".next-step :is(h2, button)")) }
+
+test "the buttons go with the words" {
+  set_time_limit(120s)
+  tab = open_page()
+  expect offer(tab) == ["Paint next: Top slice 17", "Go to that slice", "Paint it for me"]
+  press(tab, "Lock Bone 1")
+  expect offer(tab) == ["Nothing is in doubt"]
+  tab.click("Next specimen")
+  expect offer(tab) == ["Scanning the block…"] and not tab.is_visible(css(".next-step p"))
+  settle()
+  expect offer(tab) == ["Start with a bone", "Paint it for me"]
+  drag_through(tab, :top, [(10, 10)])
+  expect offer(tab) == ["Now mark some rock", "Paint it for me"]
+  press(tab, "Lock Bone 1")
+  expect tab.has_text(css(".next-step"), "Every cell is locked.")
+  expect offer(tab) == ["Now mark some rock", "Paint it for me"]
 }
 
 test "the recommended slice is the one with the most near ties, and the button goes there" {

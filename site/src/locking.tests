@@ -195,6 +195,7 @@ test "with all five bones locked the specimen is finished, and its report is as 
   expect not tab.is_visible("This specimen is finished")
   press(tab, "Lock Bone 5")
   expect tab.is_visible("This specimen is finished") and report(tab) == before
+  expect not tab.is_visible(css(".next-step button"))
   expect volumes(tab) == ["12,906", "5,381", "1,731", "296", "684"].map(it => "{it} mm³")
 
   press(tab, "Clear all strokes")
