@@ -43,7 +43,8 @@ task load_scan {
   @scan = await worker.run(() => Scan.of(number)) else Scan.of(number)
 }
 
-// Undo would erase what another tab has done, so it can only take back the strokes that went on top.
+// Undo would erase what another tab has done, so it can only take back the strokes that went on
+// top.
 fn restart_history(merge: Merge) {
   differences.forget()
   @history.clear()

@@ -17,20 +17,20 @@ fn Arrival.fate(self) -> Fate { fate_by(@step, @is_tutors, @is_tried) }
 
 table fate_by(step: Step, is_tutors: Bool, is_tried: Bool) -> Fate {
   // She has just made it, so it belongs on top of whatever is there.
-  :paint | _ | _ => :carried
+  :paint | _     | _     => :carried
 
   // Undo has to bring back exactly what was there.
-  :undo | _ | _ => :restored
+  :undo  | _     | _     => :restored
 
   // A lesson is only right for the paint that the tutor saw, and so is its Redo.
-  _ | true | _ => :dropped_lesson
+  _      | true  | _     => :dropped_lesson
 
   // All that's left is a Redo of her own stroke. If its first try at saving meets the other tab's
   // change, it went by work that was out of date, and only brings the views up to date.
-  _ | false | false => :dropped_redo
+  _      | false | false => :dropped_redo
 
   // If it has outlasted a try, she has seen it stand, and it's as safe as one that she painted.
-  _ | false | true => :carried
+  _      | false | true  => :carried
 }
 
 // She's told if a removal is dropped, and not if an Undo or a Clear is. Undo's history keeps only
@@ -61,14 +61,15 @@ pub fn Journal.fate_of(self, number: Int, saved: Version) -> Fate {
 
 // Notes a step, by the strokes that it brought in and those that it took away.
 pub fn Journal.after_step(self, step: Step, arrived: [Numbered], gone: [Numbered]) -> Journal {
-  Journal {
-    arrivals: @arrivals + arrived.map(it => Arrival { number: it.number, step, is_tutors: it.stroke.is_tutors() }),
-    removed: if is_removal(step, gone.size) { @removed + gone.map(it => it.number) } else { @removed },
-  }
+  arrivals =
+    arrived.map(it => Arrival { number: it.number, step, is_tutors: it.stroke.is_tutors() })
+  removed = if is_removal(step, gone.size) { gone.map(it => it.number) } else { [] }
+  Journal { arrivals: @arrivals + arrivals, removed: @removed + removed }
 }
 
-// Notes a try at saving, which got the first `written` arrivals into storage. A removal only counts
-// while storage has the stroke and she doesn't.
+// Notes a try at saving, which got the first `written` arrivals into storage. A try that finds
+// nothing to save counts as writing them all, since her work is then just what storage has. A
+// removal only counts while storage has the stroke and she doesn't.
 pub fn Journal.after_try(self, written: Size, saved: Version, shown: Version) -> Journal {
   Journal {
     arrivals: @arrivals[written..].map(it => Arrival { ..it, is_tried: true }),

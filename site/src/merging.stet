@@ -206,9 +206,8 @@ fn readmit(
 
   if stroke.label == :unlabeled { return Admission { rest: stroke } }
   showing = stroke.mark(shape).cells.filter(cell => not hidden.has(cell))
-  spoiled = locks.filter(
-    lock => showing.any(cell => locked.is_spoiled(lock.bone, cell, stroke.label))
-  )
+  spoiled =
+    locks.filter(lock => showing.any(cell => locked.is_spoiled(lock.bone, cell, stroke.label)))
   if spoiled.is_empty() { return Admission { rest: stroke } }
   obeyed = Locks(shape, spoiled)
   prove every cell in 0..locked.cells.size {

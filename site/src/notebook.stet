@@ -140,7 +140,8 @@ pub fn Notebook.add(edit self, specimen: Specimen, stroke: Stroke) -> Version {
   sheet.shown
 }
 
-// Returns false, and changes nothing, if the specimen's work is no longer what was seen.
+// Makes any step but painting. Returns false, and changes nothing, if the specimen's work is no
+// longer what was seen.
 pub fn Notebook.replace(
   edit self,
   specimen: Specimen,
@@ -148,6 +149,7 @@ pub fn Notebook.replace(
   next: Version,
   step: Step,
 ) -> Bool {
+  require step != :paint
   spec was = (old self).sheet(specimen)
   claim every it in was.shown.strokes { seen.strokes.has(it) or @shown(specimen).strokes.has(it) }
   claim result == (was.shown == seen)
@@ -161,7 +163,7 @@ pub fn Notebook.replace(
       fate = @sheet(specimen).fate_of(it)
       if seen.has(it.number) or step == :undo {
         fate == was.fate_of(it)
-      } else if step != :paint and it.stroke.is_tutors() {
+      } else if it.stroke.is_tutors() {
         fate is :as_stored | :dropped_lesson
       }
     }
