@@ -43,8 +43,7 @@ task load_scan {
   @scan = await worker.run(() => Scan.of(number)) else Scan.of(number)
 }
 
-// Undo would erase what another tab has done, so it can only take back the strokes that went on
-// top.
+// Undo would erase what another tab has done, so it can only go back as far as the merge's base.
 fn restart_history(merge: Merge) {
   differences.forget()
   @history.clear()

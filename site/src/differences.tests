@@ -1,6 +1,6 @@
 import test_tabs { BrowserTab, css }
 import ./lab_steps {
-  differences_shown, drag_through, open_lab, open_page, press, settle, stage, turn_to,
+  dab_at, differences_shown, drag_through, open_lab, open_page, press, settle, turn_to,
 }
 
 with test_tabs
@@ -36,11 +36,7 @@ test "the differences go on a change of reach or specimen, on Clear, and on anot
 test "a difference is from the figure that was shown, however many steps there were since" {
   set_time_limit(120s)
   tab = open_with_a_dab()
-  for column in [20, 30] {
-    tab.type("Side slice", "{column}")
-    tab.press_in(stage(:top), "enter")
-  }
-
+  for column in [19, 29] { dab_at(tab, column) }
   settle()
   expect differences_shown(tab)[0] == "+18"
   press(tab, "Lock Bone 1")

@@ -7,7 +7,7 @@ import ./examples { example_strokes }
 import ./fake_drawer { FakeDrawer, in_drawer, save_unheard }
 import ./lab_steps {
   dab_at, drag_through, open_lab, open_page, paint_on, point_at_cell, press, reload, saved_columns,
-  saved_strokes, settle, stage, turn_to,
+  saved_strokes, settle, turn_to,
 }
 import ./scan { Specimen }
 import ./slices { Point }
@@ -85,8 +85,7 @@ test "once there's room, two tabs save every stroke, once and in order" {
       opened[who] = 3 - opened[who]
     }
 
-    tabs[who].type("Side slice", "{column + 1}")
-    tabs[who].press_in(stage(:top), "enter")
+    dab_at(tabs[who], column)
     made.push((who, opened[who], column))
   }
 
